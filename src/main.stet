@@ -1,0 +1,68 @@
+// monthend
+//
+// Reconciles a shop's books with its bank statement, one month at a time.
+import cli
+import io
+import screen_io { ScreenIo }
+import terminal
+import time { YearMonth }
+import extra/term_ui as ui
+import ./app { App }
+import ./entries { Entry }
+import ./reconciliation { Reconciliation }
+import ./view
+
+// Reconciles a shop's books with its bank statement.
+data Options {
+  month: YearMonth,     // such as 2026-11
+  statement: cli.File,  // the bank's lines for the month, as CSV
+  books: cli.File,      // the books' entries for the month, as CSV
+}
+
+Options is cli.Cli {
+  month as "MONTH", statement as "--statement CSV", books as "--books CSV"
+}
+
+// How long the program has to finish after a signal such as SIGTERM.
+const time_to_stop = 5s
+
+// Why the program has to stop, in words for the bookkeeper.
+type Failure { message: Text }
+
+fn read_entries(path: Path) -> List<Entry> {
+  text = io.read_text(path) catch e { fail Failure { message: e.unquoted() } }
+  entries.read(text) catch e { fail Failure { message: "{path.display()}: {e}" } }
+}
+
+// Takes over the terminal, runs the view until it ends, and then puts the terminal back.
+fn run_on_screen(edit app: App) -> ui.Ending {
+  (ending, received) = terminal.full_screen(time_to_stop, screen => with ScreenIo = screen.io() {
+    ui.run(edit app, (edit draft, edit provider) => with ui.View = edit provider {
+      view.show(edit draft)
+    })
+  }) catch e {
+    fail Failure { message: "can't use the terminal: {e}" }
+  }
+
+  // If a signal stopped the program, it exits by that signal once main has returned.
+  if received is some(signal) { Signals.exit_with_signal(signal) }
+  ending
+}
+
+fn run(options: Options) -> u8 {
+  statement = read_entries(options.statement.path())
+  books = read_entries(options.books.path())
+  var app = App.new(Reconciliation.new(options.month, statement, books))
+  match run_on_screen(edit app) {
+    :quit => 0
+    :interrupted => 130  // as a shell reports Ctrl-C
+  }
+}
+
+fn main() -> u8 {
+  options = cli.read<Options>("monthend") catch e { return cli.report(e) }
+  run(options) catch failure {
+    io.print_error("monthend: {failure.message}")
+    1
+  }
+}

@@ -1,0 +1,12 @@
+#!/usr/bin/env python3
+"""Types into the built program, on a real terminal and with real files."""
+from pathlib import Path
+from screen import Program
+
+HEADER = "date,reference,description,amount\n"
+Path("bank.csv").write_text(HEADER + "2026-11-04,,Deposit,250.00\n")
+Path("books.csv").write_text(HEADER + "2026-11-03,R1,Ann,250.00\n")
+
+program = Program("2026-11", "--statement", "bank.csv", "--books", "books.csv")
+program.press("", "R1 Ann")
+program.quit()
