@@ -8,7 +8,7 @@ import terminal
 import time { YearMonth }
 import extra/term_ui as ui
 import ./app { App }
-import ./entries { Entry }
+import ./entries { DateOrder, Entry, Side }
 import ./reconciliation { Reconciliation }
 import ./view
 
@@ -17,10 +17,11 @@ data Options {
   month: YearMonth,     // such as 2026-11
   statement: cli.File,  // the bank's lines for the month, as CSV
   books: cli.File,      // the books' entries for the month, as CSV
+  dates: DateOrder?,    // how to read a date such as 03/11/2026
 }
 
 Options is cli.Cli {
-  month as "MONTH", statement as "--statement CSV", books as "--books CSV"
+  month as "MONTH", statement as "--statement CSV", books as "--books CSV", dates as "--dates"
 }
 
 // How long the program has to finish after a signal such as SIGTERM.
@@ -29,9 +30,11 @@ const time_to_stop = 5s
 // Why the program has to stop, in words for the bookkeeper.
 type Failure { message: Text }
 
-fn read_entries(path: Path) -> List<Entry> {
-  text = io.read_text(path) catch e { fail Failure { message: e.unquoted() } }
-  entries.read(text) catch e { fail Failure { message: "{path.display()}: {e}" } }
+fn read_entries(path: Path, side: Side, order: DateOrder?) -> List<Entry> {
+  file = io.read(path) catch e { fail Failure { message: e.unquoted() } }
+  entries.read(file, side, order) catch e {
+    fail Failure { message: "{path.display()}: line {e.line}: {e.reason}" }
+  }
 }
 
 // Takes over the terminal, runs the view until it ends, and then puts the terminal back.
@@ -50,8 +53,8 @@ fn run_on_screen(edit app: App) -> ui.Ending {
 }
 
 fn run(options: Options) -> u8 {
-  statement = read_entries(options.statement.path())
-  books = read_entries(options.books.path())
+  statement = read_entries(options.statement.path(), :statement, options.dates)
+  books = read_entries(options.books.path(), :books, options.dates)
   var app = App.new(Reconciliation.new(options.month, statement, books))
   match run_on_screen(edit app) {
     :quit => 0

@@ -63,7 +63,6 @@ test "a list that can't be read is named, with the line" with scenarios {
   in_shop(() => {
     write_file("books.csv", header + "2026-11-03,R1,Ann,lots\n")
     result = run_command(start_november)
-    expect result.exit_code == 1 and result.stderr.contains("books.csv:")
-    expect result.stderr.contains("line 2")
+    expect result.exit_code == 1 and result.stderr.contains(`books.csv: line 2: "lots"`)
   })
 }

@@ -1,14 +1,19 @@
-// One month's reconciliation: the lines of both lists. This module knows nothing about the screen
-// or about files.
+// One month's reconciliation: the lines of both lists, and what the bookkeeper has written beside
+// them. This module knows nothing about the screen or about files.
 import time { YearMonth }
-import ./entries { Entry }
+import ./entries { Entry, Side }
+import ./money { Amount }
 
-pub table Side | title: Str {
-  statement    | "Statement"
-  books        | "Books"
-}
+pub type Label = Text where not it.is_empty()
 
-pub data Line { side: Side, entry: Entry }
+// What's written beside a line. There's room for one label, so **no line belongs to two matches.**
+pub type Mark = blank | label(Label)
+
+pub data Line { side: Side, entry: Entry, mark: Mark = :blank }
+
+pub fn Line.amount(self) -> Amount { @entry.amount }
+
+pub fn Line.has_label(self, label: Str) -> Bool { @mark is :label(own) and own == label }
 
 // A line is known by its index in `lines`.
 pub type Reconciliation { pub readonly month: YearMonth, pub readonly lines: List<Line> }
@@ -31,4 +36,12 @@ pub fn Reconciliation.by_date(self, side: Side) -> List<Size> {
 
   indexes.sort_by_int(index => @lines[index].entry.date.day_number())
   indexes
+}
+
+pub fn Reconciliation.set_mark(edit self, index: Size, mark: Mark) {
+  require index < @lines.size
+
+  claim @lines == (old @lines).with_item_at(index, Line { ..(old @lines)[index], mark })
+
+  @lines[index].mark = mark
 }

@@ -1,11 +1,25 @@
 // What the screen shows, and what each key does.
 import extra/term_ui as ui
 import extra/tui { Style }
-import ./app { App }
+import ./app { App, label_width }
+import ./entries { Side }
 import ./money
-import ./reconciliation { Line, Side }
+import ./tally { Standing }
 
 const bold = Style { bold: true }
+
+// Each standing has a symbol as well as a color, for terminals that have none.
+table symbol(standing: Standing) -> Str {
+  :open       => " "
+  :unbalanced => "≠"
+  :matched    => "✓"
+}
+
+table row_style(standing: Standing) -> Style {
+  :open       => Style {}
+  :unbalanced => Style { color: :yellow }
+  :matched    => Style { color: :green }
+}
 
 // This runs again after every key or timer, so the state changes only in answer to an event.
 pub fn show(edit app: App) {
@@ -14,29 +28,81 @@ pub fn show(edit app: App) {
     for side in Side.all { line_list(edit app, side) }
   })
 
+  ui.label(" {app.notice}")
+  match app.mode {
+    :browsing => browsing_keys(edit app)
+    :labeling(_) => labeling_keys(edit app)
+  }
+}
+
+fn browsing_keys(edit app: App) {
   if ui.is_pressed(:left) { ui.focus(Side.statement.name) }
   if ui.is_pressed(:right) { ui.focus(Side.books.name) }
+  for digit in "0123456789".chars {
+    if ui.is_pressed(:char(digit)) { app.apply(:type_char(digit)) }
+  }
+
+  if ui.is_pressed(:enter, help: "label") { app.apply(:begin_label) }
+  if ui.is_pressed(:char(' ')) { app.apply(:repeat_label) }
+  if ui.is_pressed(:delete) or ui.is_pressed(:backspace) { app.apply(:clear_mark) }
   if ui.is_pressed(:char('q'), help: "quit") { ui.quit() }
   ui.key_help()
+}
+
+// As in a spreadsheet, Enter goes on to the next row, and a key that moves keeps what was typed.
+fn labeling_keys(edit app: App) {
+  ui.label(" Type letters or digits. Enter keeps the label, and Esc drops it.", style: bold)
+  ui.intercept_keys(event => {
+    :key(key, mods) = event else return true
+    match key {
+      :char(char) if mods is :plain => app.apply(:type_char(char))
+      :backspace => app.apply(:erase_char)
+      :escape => app.apply(:cancel)
+      :enter => {
+        app.apply(:end_label)
+        app.apply(:next_row)
+      }
+      else => {
+        app.apply(:end_label)
+        if key is :left { ui.focus(Side.statement.name) }
+        if key is :right { ui.focus(Side.books.name) }
+        return key is :left | :right
+      }
+    }
+
+    true
+  })
 }
 
 fn line_list(edit app: App, side: Side) {
   ui.panel(side.title, width: :fill, () => {
     pane = app.pane(side)
-    row = ui.list(side.name, pane.rows.size, pane.selected, at => {
-      line_row(app.work.lines[pane.rows[at]])
-    })
+    row = ui.list(side.name, pane.rows.size, pane.selected, at => { line_row(app, pane.rows[at]) })
 
     has_moved = row != pane.selected or (ui.has_focus(side.name) and app.side != side)
     if has_moved { app.apply(:select(side, row)) }
   })
 }
 
-fn line_row(line: Line) {
+fn line_row(app: App, index: Size) {
+  line = app.work.lines[index]
   entry = line.entry
-  ui.row(gap: 1, () => {
+  standing = app.tally.standings[index]
+  ui.row(gap: 1, style: row_style(standing), () => {
+    ui.label("{symbol(standing)}{mark_text(app, index)}", width: :fixed(label_width + 1))
     ui.label("{entry.date.month.zero_pad(2)}-{entry.date.day.zero_pad(2)}")
     ui.label("{entry.reference} {entry.description}".trim(), width: :fill)
-    ui.label(money.format(entry.amount))
+    ui.label(money.format(line.amount()))
   })
+}
+
+fn mark_text(app: App, index: Size) -> Text {
+  if app.mode is :labeling(typed) and app.selected_line() == index {
+    return typed.pad_end(label_width, '_')
+  }
+
+  match app.work.lines[index].mark {
+    :blank => ""
+    :label(label) => label
+  }
 }

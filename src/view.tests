@@ -1,11 +1,14 @@
 // A Session runs the view with no terminal.
 import extra/tui { Frame }
-import ./reconciliation { Reconciliation }
+import ./reconciliation { Mark, Reconciliation }
 import ./samples { month_of, on }
 
+const up = "\x1b[A"
 const down = "\x1b[B"
 const right = "\x1b[C"
 const left = "\x1b[D"
+const delete = "\x1b[3~"
+const escape = "\x1b"
 
 // The program on a screen of 80 by 24.
 type Desk { app: App, session: ui.Session }
@@ -26,6 +29,8 @@ fn Desk.press(edit self, keys: Str) -> Text {
   @render().text().lines().map(line => line.words().list().join(" ")).join("\n")
 }
 
+fn Desk.marks(self) -> List<Mark> { @app.work.lines.map(line => line.mark) }
+
 // The statement's lines are 0 and 1, and the books' are 2 to 4.
 fn small_shop() -> Desk {
   Desk.new(
@@ -41,7 +46,7 @@ test "both lists are shown side by side, in order of date" {
   screen = desk.press("")
   expect screen.contains("November 2026")
   expect screen.lines()[2].contains("11-04 Deposit 1,250.00")
-  expect screen.lines()[2].contains("11-01 1041 Window cleaner -80.00")
+  expect screen.lines()[2].contains("11-01 1041 Window clea… -80.00")
 }
 
 test "each list keeps its own place" {
@@ -54,4 +59,34 @@ test "each list keeps its own place" {
   expect desk.app.selected_line() == 1
   _ = desk.press("\t")
   expect desk.app.selected_line() == 2
+}
+
+test "labels are typed beside rows, and become a match when the sides agree" {
+  var desk = small_shop()
+  expect desk.press("7").contains("7____ 11-04")
+  expect desk.press("\r").contains("≠7 11-04")
+  expect desk.press(right + down + " ").contains("7 is 250.00 apart")
+
+  screen = desk.press(" ")
+  expect screen.contains("7 is a match, with 1,250.00 on each side.")
+  expect screen.count("✓7") == 3
+}
+
+test "Enter starts a label of letters, in which no letter is a command" {
+  var desk = small_shop()
+  _ = desk.press("\rq-é1x\x7fabcdef\r")
+  expect desk.marks()[0] == :label("Q1ABC") and not desk.session.has_quit()
+}
+
+test "a key that moves keeps the label, and Esc drops it" {
+  var desk = small_shop()
+  _ = desk.press("1" + down + "2" + right + "3" + escape)
+  expect desk.marks() == [:label("1"), :label("2"), :blank, :blank, :blank]
+  expect desk.app.selected_line() == 4
+}
+
+test "Delete or an empty label clears a mark" {
+  var desk = small_shop()
+  _ = desk.press("1\r2\r" + delete + up + "\r\x7f\r")
+  expect desk.marks().all(mark => mark is :blank)
 }

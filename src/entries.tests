@@ -1,0 +1,48 @@
+import ./samples { on }
+
+test "columns are found by their headings, in any order" {
+  file = "Balance, Amount ,Payee,Check_Number,DATE\r\n9,\"-1,080.00\",\"Ng, J\",1041,2026-11-09\r\n"
+  expect read(file, :statement) == [on(9, -1080, "1041", "Ng, J")]
+}
+
+test "a date and an amount are enough, and empty rows are skipped" {
+  expect read("\u{feff}date;amount\n2026/11/03;5\n;\n\n", :books) == [on(3, 5)]
+  expect read("date,amount\n", :books).is_empty()
+}
+
+test "money in and money out may have a column each" {
+  file = "Date,Paid out,Paid in\n2026-11-01,80,\n2026-11-02,0.00,25\n"
+  expect read(file, each(Side.all)) == [on(1, -80), on(2, 25)]
+}
+
+test "a debit is money out on the statement, and money in in the books" {
+  file = "Date,Debit,Credit\n2026-11-01,80,\n"
+  expect read(file, :statement) == [on(1, -80)]
+  expect read(file, :books) == [on(1, 80)]
+}
+
+test "the order of day and month is never guessed" {
+  expect read("date,amount\n03/11/2026,5\n", :books) fails Unreadable { line: 2, .. }
+  expect read("date,amount\n03/11/2026,5\n3.11.26,6\n", :books, :dmy) == [on(3, 5), on(3, 6)]
+  expect read("date,amount\n11/03/2026,5\n2026-11-04,6\n", :books, :mdy) == [on(3, 5), on(4, 6)]
+}
+
+test "an older spreadsheet's accents are read" {
+  file = concat(["date,amount,memo\n2026-11-01,5,Caf", [u8(0xe9)]])
+  expect read(file, :books) == [on(1, 5, description: "Café")]
+}
+
+test "one bad row refuses the file, and its line is named" {
+  bad = each("2026-11-31,5,", "2026-11-01,5.001,", "2026-11-01,,", "2026-11-01,,-5", "2026-11-01,5")
+  file = "date,money in,money out\n2026-11-01,5,\n{bad}\n"
+  expect read(file, :books) fails Unreadable { line: 3, .. }
+}
+
+test "a file without the columns is refused" {
+  file = each("", "amount\n5\n", "date,money in\n2026-11-01,5\n")
+  expect read(file, :books) fails Unreadable { line: 1, .. }
+}
+
+test "no row makes the reader panic" (row: Text, order: DateOrder?) {
+  _ = read("date,amount\n{row}", :books, order) catch Unreadable(_) {}
+}

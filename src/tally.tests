@@ -1,0 +1,25 @@
+import ./samples { month_of, on }
+
+test "a label is a match only while its sides agree to the cent" {
+  var work = month_of([on(4, 100)], [on(3, 60), on(3, 40), on(3, 39.99)])
+  for index in [0, 1, 3] { work.set_mark(index, :label("A")) }
+  expect Tally.new(work.lines).standings == [:unbalanced, :unbalanced, :open, :unbalanced]
+  expect Tally.new(work.lines).label_sides("A").gap() == 0.01
+
+  work.set_mark(3, :blank)
+  work.set_mark(2, :label("A"))
+  expect Tally.new(work.lines).standings == [:matched, :matched, :matched, :open]
+}
+
+test "a line that's given a second label leaves its first match" {
+  var work = month_of([on(4, 100), on(5, 100)], [on(3, 100)])
+  for index in [0, 2] { work.set_mark(index, :label("A")) }
+  for index in [1, 2] { work.set_mark(index, :label("B")) }
+  expect Tally.new(work.lines).standings == [:unbalanced, :matched, :matched]
+}
+
+test "a cheque and its cancellation match each other" {
+  var work = month_of([], [on(3, -75), on(8, 75)])
+  for index in [0, 1] { work.set_mark(index, :label("VOID")) }
+  expect Tally.new(work.lines).standings == [:matched, :matched]
+}
