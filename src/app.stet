@@ -35,11 +35,12 @@ pub type Action =
   | end_label
   | repeat_label
   | clear_mark
+  | toggle_outstanding
   | next_row
   | cancel
 
 pub fn App.new(take work: Reconciliation) -> App {
-  var app = App { tally: Tally.new(work.lines), work }
+  var app = App { tally: Tally.new(work), work }
   app.refresh()
   app
 }
@@ -64,6 +65,7 @@ pub fn App.apply(edit self, action: Action) {
     :end_label => @end_label()
     :repeat_label => @repeat_label()
     :clear_mark => @mark_selected(:blank)
+    :toggle_outstanding => @toggle_outstanding()
     :next_row => @next_row()
     :cancel => @mode = :browsing
   }
@@ -107,6 +109,17 @@ fn App.repeat_label(edit self) {
   @next_row()
 }
 
+fn App.toggle_outstanding(edit self) {
+  index = @selected_line() else return
+  match @work.lines[index].mark {
+    :blank => @mark_selected(:outstanding)
+    :outstanding => @mark_selected(:blank)
+    :label(label) => return @tell("This line has the label {label}. Delete takes that off.")
+  }
+
+  @next_row()
+}
+
 fn App.mark_selected(edit self, mark: Mark) {
   index = @selected_line() else return
   @work.set_mark(index, mark)
@@ -118,7 +131,7 @@ fn App.tell(edit self, notice: Str) { @notice = notice }
 
 // Works out again all that follows from the reconciliation.
 fn App.refresh(edit self) {
-  @tally = Tally.new(@work.lines)
+  @tally = Tally.new(@work)
   @statement.rows = @work.by_date(:statement)
   @books.rows = @work.by_date(:books)
 }

@@ -3,7 +3,9 @@ import extra/tui
 import server/scenarios { HostProcess, becomes_true, run_command, start_command, write_file }
 
 const header = "date,reference,description,amount\n"
-const start_november = "2026-11 --statement bank.csv --books books.csv"
+
+const start_november =
+  "2026-11 --statement bank.csv --books books.csv --opening 1,000 --closing 1,250"
 
 fn in_shop(story: fn()) {
   scenarios.run(main, autostart: false, () => {
@@ -64,5 +66,13 @@ test "a list that can't be read is named, with the line" with scenarios {
     write_file("books.csv", header + "2026-11-03,R1,Ann,lots\n")
     result = run_command(start_november)
     expect result.exit_code == 1 and result.stderr.contains(`books.csv: line 2: "lots"`)
+  })
+}
+
+test "a statement that doesn't reach its closing balance is refused" with scenarios {
+  in_shop(() => {
+    result = run_command(start_november.replace("1,250", "1,520"))
+    expect result.exit_code == 1
+    expect result.stderr.contains("from 1,000.00 to 1,250.00, and not to 1,520.00")
   })
 }

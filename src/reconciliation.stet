@@ -2,30 +2,53 @@
 // them. This module knows nothing about the screen or about files.
 import time { YearMonth }
 import ./entries { Entry, Side }
-import ./money { Amount }
+import ./money { Amount, Money }
 
 pub type Label = Text where not it.is_empty()
 
 // What's written beside a line. There's room for one label, so **no line belongs to two matches.**
-pub type Mark = blank | label(Label)
+pub type Mark =
+  | blank
+  | label(Label)
+  // The line is right, and the other list hasn't caught up with it yet.
+  | outstanding
 
 pub data Line { side: Side, entry: Entry, mark: Mark = :blank }
 
 pub fn Line.amount(self) -> Amount { @entry.amount }
 
+// Returns its amount if it's on that side, and otherwise 0.
+pub fn Line.amount_on(self, side: Side) -> Amount {
+  if @side == side { @amount() } else { 0 }
+}
+
 pub fn Line.has_label(self, label: Str) -> Bool { @mark is :label(own) and own == label }
 
 // A line is known by its index in `lines`.
-pub type Reconciliation { pub readonly month: YearMonth, pub readonly lines: List<Line> }
+pub type Reconciliation {
+  pub readonly month: YearMonth,
+  // The statement's balance at the start of the month.
+  pub readonly opening: Amount,
+  pub readonly lines: List<Line>,
+}
 
-pub fn Reconciliation.new(month: YearMonth, statement: [Entry], books: [Entry]) -> Reconciliation {
+pub fn Reconciliation.new(
+  month: YearMonth,
+  opening: Amount,
+  statement: [Entry],
+  books: [Entry],
+) -> Reconciliation {
   lines = statement.map(entry => Line { side: :statement, entry })
     + books.map(entry => Line { side: :books, entry })
-  Reconciliation { month, lines }
+  Reconciliation { month, opening, lines }
 }
 
 // Returns the month in words, such as "November 2026".
 pub fn Reconciliation.title(self) -> Text { "{time.month_names[@month.month - 1]} {@month.year}" }
+
+pub fn Reconciliation.closing(self, side: Side) -> Money {
+  @opening + @lines.sum(line => line.amount_on(side))
+}
 
 // Returns the indexes of one side's lines, in order of date.
 pub fn Reconciliation.by_date(self, side: Side) -> List<Size> {

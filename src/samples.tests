@@ -12,7 +12,7 @@ pub fn on(day: Int, amount: Amount, reference: Str = "", description: Str = "") 
   Entry { date, reference, description, amount }
 }
 
-// The statement's lines have the first indexes, and the books' follow them.
+// It opens at 1,000.00. The statement's lines have the first indexes, and the books' follow them.
 pub fn month_of(statement: [Entry], books: [Entry]) -> Reconciliation {
-  Reconciliation.new(november, statement, books)
+  Reconciliation.new(november, 1000, statement, books)
 }

@@ -1,8 +1,10 @@
-// Works out which labels are matches. Nothing here is stored, so a match can't go stale: it ends as
-// soon as its two sides stop agreeing.
+// Works out which labels are matches, and how much is left to explain. Nothing here is stored, so a
+// match can't go stale: it ends as soon as its two sides stop agreeing.
+part tally_lemmas
+
 import ./entries { Side }
 import ./money { Money }
-import ./reconciliation { Label, Line }
+import ./reconciliation { Label, Line, Mark, Reconciliation }
 
 // Where a line stands. Those that are settled need no more work this month.
 pub table Standing | is_settled: Bool {
@@ -10,9 +12,14 @@ pub table Standing | is_settled: Bool {
   // It has a label, whose two sides don't agree yet.
   unbalanced       | false
   matched          | true
+  outstanding      | true
 }
 
 pub data Sides { statement: Money = 0, books: Money = 0 }
+
+pub fn Sides.on(self, side: Side) -> Money {
+  if side is :statement { @statement } else { @books }
+}
 
 pub fn Sides.gap(self) -> Money { @statement - @books }
 
@@ -20,7 +27,26 @@ pub data Tally {
   // One for each line.
   standings: List<Standing>,
   labels: Map<Label, Sides>,
+  closing: Sides,
+  outstanding: Sides,
+  // The lines that aren't settled.
+  unsettled: Sides,
 }
+
+// The closing balances, each with the other list's outstanding items. These are what have to agree.
+pub fn Tally.adjusted(self) -> Sides {
+  Sides {
+    statement: @closing.statement + @outstanding.books,
+    books: @closing.books + @outstanding.statement,
+  }
+}
+
+pub fn Tally.unexplained(self) -> Money { @adjusted().gap() }
+
+pub fn Tally.unsettled_count(self) -> Size { @standings.count(standing => not standing.is_settled) }
+
+// A difference of 0 isn't enough, since two slips can cancel out.
+pub fn Tally.is_reconciled(self) -> Bool { @standings.all(standing => standing.is_settled) }
 
 // What the lines with this label add up to on one side.
 pub spec fn labeled(lines: [Line], label: Label, side: Side) -> Int {
@@ -35,16 +61,58 @@ pub spec fn is_in_a_match(lines: [Line], line: Line) -> Bool {
   line.mark is :label(label) and labeled(lines, label, :statement) == labeled(lines, label, :books)
 }
 
-pub fn Tally.new(lines: [Line]) -> Tally {
-  claim result.standings.size == lines.size
+// How far a line puts the statement ahead of the books.
+spec fn lead(line: Line) -> Int {
+  if line.side is :statement { line.amount().units } else { -line.amount().units }
+}
+
+spec fn is_dealt_with(lines: [Line], line: Line) -> Bool {
+  line.mark is :outstanding or is_in_a_match(lines, line)
+}
+
+pub fn Tally.new(work: Reconciliation) -> Tally {
+  claim result.standings.size == work.lines.size
 
   // **To the cent.** A line counts as matched exactly when its label's two sides are equal.
-  claim every index, line in lines {
-    (result.standings[index] is :matched) == is_in_a_match(lines, line)
+  claim every index, line in work.lines {
+    (result.standings[index] is :matched) == is_in_a_match(work.lines, line)
   }
 
+  // **An honest difference.** What's left between the two balances is what the lines that haven't
+  // been dealt with add up to.
+  claim result.unexplained().units
+    == work.lines.sum(line => if is_dealt_with(work.lines, line) { 0 } else { lead(line) })
+  claim result.unsettled.gap() == result.unexplained()
+
+  // **No false all-clear.**
+  claim result.is_reconciled() == every line in work.lines { is_dealt_with(work.lines, line) }
+  claim if result.is_reconciled() { result.unexplained() == 0 }
+
+  lines = work.lines
   labels = add_up_labels(lines)
-  Tally { standings: lines.map(line => standing(line, labels)), labels }
+  proof unsettled_is_the_difference(lines)
+  Tally {
+    standings: lines.map(line => standing(line, labels)),
+    closing: closing_balances(work),
+    outstanding: add_up(lines, line => line.mark is :outstanding),
+    unsettled: add_up(lines, line => not standing(line, labels).is_settled),
+    labels,
+  }
+}
+
+fn closing_balances(work: Reconciliation) -> Sides {
+  claim result.gap().units == work.lines.sum(line => lead(line))
+
+  Sides { statement: work.closing(:statement), books: work.closing(:books) }
+}
+
+fn add_up(lines: [Line], counts: fn(Line) -> Bool) -> Sides {
+  claim result.gap().units == lines.sum(line => if counts(line) { lead(line) } else { 0 })
+
+  Sides {
+    statement: lines.sum(line => if counts(line) { line.amount_on(:statement) } else { 0 }),
+    books: lines.sum(line => if counts(line) { line.amount_on(:books) } else { 0 }),
+  }
 }
 
 fn add_up_labels(lines: [Line]) -> Map<Label, Sides> {
@@ -77,6 +145,7 @@ fn sides_of(labels: Map<Label, Sides>, label: Label) -> Sides { labels.get(label
 fn standing(line: Line, labels: Map<Label, Sides>) -> Standing {
   match line.mark {
     :blank => :open
+    :outstanding => :outstanding
     :label(label) => if sides_of(labels, label).gap() == 0 { :matched } else { :unbalanced }
   }
 }

@@ -3,36 +3,77 @@ import extra/term_ui as ui
 import extra/tui { Style }
 import ./app { App, label_width }
 import ./entries { Side }
-import ./money
-import ./tally { Standing }
+import ./money { Money }
+import ./tally { Standing, Tally }
 
 const bold = Style { bold: true }
+const dim = Style { dim: true }
 
 // Each standing has a symbol as well as a color, for terminals that have none.
 table symbol(standing: Standing) -> Str {
-  :open       => " "
-  :unbalanced => "≠"
-  :matched    => "✓"
+  :open        => " "
+  :unbalanced  => "≠"
+  :matched     => "✓"
+  :outstanding => "→"
 }
 
 table row_style(standing: Standing) -> Style {
-  :open       => Style {}
-  :unbalanced => Style { color: :yellow }
-  :matched    => Style { color: :green }
+  :open        => Style {}
+  :unbalanced  => Style { color: :yellow }
+  :matched     => Style { color: :green }
+  :outstanding => Style { color: :cyan }
 }
 
 // This runs again after every key or timer, so the state changes only in answer to an event.
 pub fn show(edit app: App) {
-  ui.label(" Month End Reconciliation: {app.work.title()}", style: bold)
+  headline(app)
   ui.row(() => {
     for side in Side.all { line_list(edit app, side) }
   })
 
+  balances(app.tally)
   ui.label(" {app.notice}")
   match app.mode {
     :browsing => browsing_keys(edit app)
     :labeling(_) => labeling_keys(edit app)
   }
+}
+
+fn headline(app: App) {
+  tally = app.tally
+  ui.row(gap: 1, padding: (1, 0), () => {
+    ui.label(app.work.title(), style: bold, width: :fill)
+    if tally.is_reconciled() {
+      ui.label(" Reconciled ", style: Style { color: :green, bold: true, reverse: true })
+    } else {
+      ui.label("{tally.unsettled_count().with_noun("line", "lines")} to go")
+      ui.label(" Unexplained {money.format(tally.unexplained())} ", style: Style {
+        color: :yellow,
+        bold: true,
+        reverse: true,
+      })
+    }
+  })
+}
+
+// Each list's figures go under it.
+fn balances(tally: Tally) {
+  ui.row(() => {
+    for side in Side.all {
+      ui.column(width: :fill, padding: (1, 0), () => {
+        figure("Closing balance", tally.closing.on(side))
+        figure("Outstanding", tally.outstanding.on(side))
+        figure("Not matched yet", tally.unsettled.on(side))
+      })
+    }
+  })
+}
+
+fn figure(name: Str, amount: Money) {
+  ui.row(() => {
+    ui.label(name, style: dim, width: :fill)
+    ui.label(money.format(amount))
+  })
 }
 
 fn browsing_keys(edit app: App) {
@@ -45,6 +86,7 @@ fn browsing_keys(edit app: App) {
   if ui.is_pressed(:enter, help: "label") { app.apply(:begin_label) }
   if ui.is_pressed(:char(' ')) { app.apply(:repeat_label) }
   if ui.is_pressed(:delete) or ui.is_pressed(:backspace) { app.apply(:clear_mark) }
+  if ui.is_pressed(:char('o'), help: "outstanding") { app.apply(:toggle_outstanding) }
   if ui.is_pressed(:char('q'), help: "quit") { ui.quit() }
   ui.key_help()
 }
@@ -103,6 +145,7 @@ fn mark_text(app: App, index: Size) -> Text {
 
   match app.work.lines[index].mark {
     :blank => ""
+    :outstanding => "next"
     :label(label) => label
   }
 }

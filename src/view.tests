@@ -90,3 +90,21 @@ test "Delete or an empty label clears a mark" {
   _ = desk.press("1\r2\r" + delete + up + "\r\x7f\r")
   expect desk.marks().all(mark => mark is :blank)
 }
+
+test "the unexplained difference and the totals follow the work" {
+  var desk = Desk.new(month_of([on(4, 100)], [on(3, 100), on(29, -80)]))
+  screen = desk.press("")
+  expect screen.contains("3 lines to go Unexplained 80.00")
+  expect screen.contains("Closing balance 1,100.00 Closing balance 1,020.00")
+  expect screen.contains("Not matched yet 100.00 Not matched yet 20.00")
+  expect desk.press("1" + right + " ").contains("Not matched yet 0.00 Not matched yet -80.00")
+  expect desk.press("o").contains("Reconciled")
+  expect desk.press("").contains("Outstanding 0.00 Outstanding -80.00")
+  expect desk.press("o").contains("1 line to go Unexplained 80.00")
+}
+
+test "o doesn't take a line out of its match" {
+  var desk = small_shop()
+  expect desk.press("1\r" + up + "o").contains("This line has the label 1")
+  expect desk.marks()[0] == :label("1")
+}

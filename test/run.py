@@ -7,6 +7,7 @@ HEADER = "date,reference,description,amount\n"
 Path("bank.csv").write_text(HEADER + "2026-11-04,,Deposit,250.00\n")
 Path("books.csv").write_text(HEADER + "2026-11-03,R1,Ann,250.00\n")
 
-program = Program("2026-11", "--statement", "bank.csv", "--books", "books.csv")
+program = Program("2026-11", "--statement", "bank.csv", "--books", "books.csv",
+                  "--opening", "0", "--closing", "250")
 program.press("", "R1 Ann")
 program.quit()
