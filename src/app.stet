@@ -1,6 +1,7 @@
 // The state of the interface, and what the bookkeeper can do to it.
 import ./entries { Side }
 import ./reconciliation { Label, Mark, Reconciliation }
+import ./suggestions { Choices, Finder, Suggestion }
 import ./tally { Tally }
 
 // The width of the column that labels are typed in.
@@ -13,10 +14,17 @@ pub type Mode =
   | browsing
   // A label is being typed beside the selected line.
   | labeling(Text)
+  // She's picking one of the selected line's suggestions.
+  | choosing
 
 pub type App {
   pub readonly work: Reconciliation,
   pub readonly tally: Tally,
+  finder: Finder,
+  // The suggestions for the selected line.
+  pub readonly choices: Choices = Choices {},
+  // The selected row of whichever dialog is open.
+  pub readonly dialog_row: Size = 0,
   pub readonly mode: Mode = :browsing,
   // What came of the last action.
   pub readonly notice: Text = "",
@@ -37,10 +45,13 @@ pub type Action =
   | clear_mark
   | toggle_outstanding
   | next_row
+  | show_choices
+  | select_in_dialog(Size)
+  | take_choice
   | cancel
 
 pub fn App.new(take work: Reconciliation) -> App {
-  var app = App { tally: Tally.new(work), work }
+  var app = App { tally: Tally.new(work), finder: Finder.new(work.lines), work }
   app.refresh()
   app
 }
@@ -67,6 +78,9 @@ pub fn App.apply(edit self, action: Action) {
     :clear_mark => @mark_selected(:blank)
     :toggle_outstanding => @toggle_outstanding()
     :next_row => @next_row()
+    :show_choices => @show_choices()
+    :select_in_dialog(row) => @dialog_row = row
+    :take_choice => @take_choice()
     :cancel => @mode = :browsing
   }
 }
@@ -76,6 +90,7 @@ fn App.select(edit self, side: Side, row: Size) {
   @mode = :browsing
   @side = side
   if side is :statement { @statement.selected = row } else { @books.selected = row }
+  @refresh_choices()
 }
 
 fn App.next_row(edit self) {
@@ -127,6 +142,21 @@ fn App.mark_selected(edit self, mark: Mark) {
   @tell(if mark is :label(label) { @tally.describe_label(label) } else { "" })
 }
 
+fn App.show_choices(edit self) {
+  if @choices.all.is_empty() { return @tell("There's no suggestion for this line.") }
+  (@mode, @dialog_row) = (:choosing, 0)
+}
+
+fn App.take_choice(edit self) {
+  suggestion = @choices.all.get(@dialog_row) else return
+  label = @work.unused_label()
+  @work.add_match(suggestion.lines(), label) catch _ { panic("a suggestion is a valid match") }
+  @mode = :browsing
+  @next_row()
+  @refresh()
+  @tell(@tally.describe_label(label))
+}
+
 fn App.tell(edit self, notice: Str) { @notice = notice }
 
 // Works out again all that follows from the reconciliation.
@@ -134,4 +164,10 @@ fn App.refresh(edit self) {
   @tally = Tally.new(@work)
   @statement.rows = @work.by_date(:statement)
   @books.rows = @work.by_date(:books)
+  @finder = Finder.new(@work.lines)
+  @refresh_choices()
+}
+
+fn App.refresh_choices(edit self) {
+  @choices = if @selected_line() is some(index) { @finder.choices(index) } else { Choices {} }
 }

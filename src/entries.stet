@@ -9,8 +9,17 @@ pub table Side | title: Str {
   books        | "Books"
 }
 
+pub fn Side.other(self) -> Side {
+  if self is :statement { :books } else { :statement }
+}
+
 // One row of either list, as it was written there.
 pub data Entry { date: Date, reference: Text = "", description: Text = "", amount: Amount }
+
+// Returns the reference and the description together.
+pub fn Entry.name(self) -> Text { "{@reference} {@description}".trim() }
+
+pub fn Entry.short_date(self) -> Text { "{@date.month.zero_pad(2)}-{@date.day.zero_pad(2)}" }
 
 // How to read a date that doesn't begin with its year.
 pub type DateOrder = dmy | mdy

@@ -22,7 +22,15 @@ pub fn Line.amount_on(self, side: Side) -> Amount {
   if @side == side { @amount() } else { 0 }
 }
 
+pub fn Line.is_free(self) -> Bool { @mark is :blank }
+
 pub fn Line.has_label(self, label: Str) -> Bool { @mark is :label(own) and own == label }
+
+// Such as "11-03 R1 Ann 250.00".
+pub fn Line.summary(self) -> Text {
+  parts: List<Text> = [@entry.short_date(), @entry.name(), money.format(@amount())]
+  parts.filter(part => not part.is_empty()).join(" ")
+}
 
 // A line is known by its index in `lines`.
 pub type Reconciliation {
@@ -67,4 +75,52 @@ pub fn Reconciliation.set_mark(edit self, index: Size, mark: Mark) {
   claim @lines == (old @lines).with_item_at(index, Line { ..(old @lines)[index], mark })
 
   @lines[index].mark = mark
+}
+
+// Returns the next of M1, M2 and so on that no line has.
+pub fn Reconciliation.unused_label(self) -> Label {
+  var taken = Set<Text>()
+  for line in @lines {
+    if line.mark is :label(label) { taken.add(label) }
+  }
+
+  var number = 1
+  while taken.has("M{number}") { number += 1 }
+  "M{number}"
+}
+
+pub type MatchError = label_taken | line_taken | sides_differ
+
+// Gives the lines a new label, all at once. Whatever a search proposes has to get past this.
+pub fn Reconciliation.add_match(edit self, indexes: [Size], label: Label) {
+  require every index in indexes { index < @lines.size }
+
+  claim @lines.size == old @lines.size and @opening == old @opening
+  claim if fails { @lines == old @lines }
+
+  // It never takes a line from another match, and it changes nothing but these lines' marks.
+  claim if succeeds {
+    every index, was in old @lines {
+      if indexes.has(index) {
+        was.mark is :blank and @lines[index] == Line { ..was, mark: :label(label) }
+      } else {
+        not was.has_label(label) and @lines[index] == was
+      }
+    }
+  }
+
+  claim if succeeds {
+    indexes.sum(index => (old @lines)[index].amount_on(:statement))
+      == indexes.sum(index => (old @lines)[index].amount_on(:books))
+  }
+
+  if @lines.any(line => line.has_label(label)) { fail MatchError.label_taken }
+  if Set.of(indexes).size < indexes.size or not indexes.all(index => @lines[index].is_free()) {
+    fail MatchError.line_taken
+  }
+
+  on_statement = indexes.sum(index => @lines[index].amount_on(:statement))
+  in_books = indexes.sum(index => @lines[index].amount_on(:books))
+  if on_statement != in_books { fail MatchError.sides_differ }
+  for index in indexes { @lines[index].mark = :label(label) }
 }

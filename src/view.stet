@@ -1,13 +1,18 @@
 // What the screen shows, and what each key does.
+part view_suggestions
+
 import extra/term_ui as ui
 import extra/tui { Style }
 import ./app { App, label_width }
 import ./entries { Side }
 import ./money { Money }
+import ./reconciliation { Line }
+import ./suggestions { Choices, Suggestion }
 import ./tally { Standing, Tally }
 
 const bold = Style { bold: true }
 const dim = Style { dim: true }
+const suggested = Style { color: :magenta, bold: true }
 
 // Each standing has a symbol as well as a color, for terminals that have none.
 table symbol(standing: Standing) -> Str {
@@ -32,10 +37,12 @@ pub fn show(edit app: App) {
   })
 
   balances(app.tally)
+  suggestion_panel(app)
   ui.label(" {app.notice}")
   match app.mode {
     :browsing => browsing_keys(edit app)
     :labeling(_) => labeling_keys(edit app)
+    :choosing => choice_dialog(edit app)
   }
 }
 
@@ -86,6 +93,7 @@ fn browsing_keys(edit app: App) {
   if ui.is_pressed(:enter, help: "label") { app.apply(:begin_label) }
   if ui.is_pressed(:char(' ')) { app.apply(:repeat_label) }
   if ui.is_pressed(:delete) or ui.is_pressed(:backspace) { app.apply(:clear_mark) }
+  if ui.is_pressed(:char('m'), help: "match") { app.apply(:show_choices) }
   if ui.is_pressed(:char('o'), help: "outstanding") { app.apply(:toggle_outstanding) }
   if ui.is_pressed(:char('q'), help: "quit") { ui.quit() }
   ui.key_help()
@@ -128,12 +136,16 @@ fn line_list(edit app: App, side: Side) {
 
 fn line_row(app: App, index: Size) {
   line = app.work.lines[index]
-  entry = line.entry
   standing = app.tally.standings[index]
-  ui.row(gap: 1, style: row_style(standing), () => {
-    ui.label("{symbol(standing)}{mark_text(app, index)}", width: :fixed(label_width + 1))
-    ui.label("{entry.date.month.zero_pad(2)}-{entry.date.day.zero_pad(2)}")
-    ui.label("{entry.reference} {entry.description}".trim(), width: :fill)
+  is_suggested = is_among_best(app.choices, index) and app.selected_line() != index
+  style = if is_suggested { suggested } else { row_style(standing) }
+  ui.row(gap: 1, style: style, () => {
+    ui.label(
+      "{if is_suggested { "▸" } else { symbol(standing) }}{mark_text(app, index)}",
+      width: :fixed(label_width + 1),
+    )
+    ui.label(line.entry.short_date())
+    ui.label(line.entry.name(), width: :fill)
     ui.label(money.format(line.amount()))
   })
 }

@@ -108,3 +108,19 @@ test "o doesn't take a line out of its match" {
   expect desk.press("1\r" + up + "o").contains("This line has the label 1")
   expect desk.marks()[0] == :label("1")
 }
+
+test "equally good candidates are shown together, and she picks one" {
+  var desk = Desk.new(month_of([on(4, 45)], [on(3, 45, "R1"), on(3, 45, "R2"), on(20, 45, "R3")]))
+  screen = desk.press("")
+  expect screen.contains("2 equally good candidates, and 1 weaker")
+  expect screen.contains("▸ 11-03 R1 45.00 close dates, 1 day")
+  expect screen.contains("▸ 11-03 R2 45.00 close dates, 1 day")
+
+  expect desk.press("m").count("Equally good:") == 2
+  _ = desk.press(escape)
+  expect desk.marks().all(mark => mark is :blank)
+
+  expect desk.press("m" + down + "\r").contains("M1 is a match")
+  expect desk.marks() == [:label("M1"), :blank, :label("M1"), :blank]
+  expect desk.press("m").contains("There's no suggestion for this line.")
+}

@@ -1,0 +1,128 @@
+// Finds the lines that a line might match. It only proposes: `Reconciliation.add_match` decides.
+import ./entries { Entry, Side }
+import ./money { Money }
+import ./reconciliation { Line }
+
+// Two dates are close if a long weekend and a day or two in the post could explain the gap.
+pub const close_days = 5
+
+// How good the evidence is, from the best down. The amounts always agree.
+pub table Grade      | reason: Str {
+  reference_and_date | "same reference"
+  reference          | "same reference"
+  date               | "close dates"
+  amount_only        | "only the amount agrees"
+}
+
+// One statement line, and the lines in the books that make it up.
+pub data Suggestion { statement: Size, books: List<Size>, grade: Grade, days_apart: Size }
+
+pub fn Suggestion.lines(self) -> List<Size> { [@statement] + @books }
+
+// Lower is better, and suggestions of one rank are equally good.
+fn Suggestion.rank(self) -> (Int, Int) { (Int(@grade), @days_apart) }
+
+// All the suggestions for one line, the best first. The first `best_count` are equally good.
+pub data Choices { all: List<Suggestion> = [], best_count: Size = 0 }
+
+fn Choices.new(take found: List<Suggestion>) -> Choices {
+  claim is_permutation(result.all, old found)
+
+  // **Ties are kept together.** A suggestion is among the best exactly when none is better.
+  claim every index, suggestion in result.all {
+    (index < result.best_count) == every other in result.all { suggestion.rank() <= other.rank() }
+  }
+
+  found.sort_by(suggestion => suggestion.rank())
+  best = found.first() else return Choices {}
+  best_count = found.find_where(suggestion => suggestion.rank() != best.rank()) else found.size
+  Choices { all: found, best_count }
+}
+
+// What's compared of a line, worked out once.
+type Clues { side: Side, amount: Money, day: Int, reference: Text, words: List<Text> }
+
+fn Clues.new(line: Line) -> Clues {
+  Clues {
+    side: line.side,
+    amount: line.amount(),
+    day: line.entry.date.day_number(),
+    reference: reference_key(line.entry.reference),
+    words: line.entry.description.words().map(word => reference_key(word)),
+  }
+}
+
+// Banks pad and punctuate references in their own ways, so "#001041" has the same key as "1041".
+pub fn reference_key(reference: Str) -> Text {
+  var key = ""
+  for char in reference.chars {
+    is_kept = char is 'a'..='z' | 'A'..='Z' | '1'..='9' or Int(char) > 127
+    if is_kept or (char == '0' and not key.is_empty()) { key.push_char(char.lower_ascii()) }
+  }
+
+  key
+}
+
+// A statement often has no column for references, and puts them in the description.
+fn Clues.is_named_by(self, other: Clues) -> Bool {
+  not @reference.is_empty() and (@reference == other.reference or other.words.has(@reference))
+}
+
+fn Clues.has_number(self) -> Bool {
+  not @reference.is_empty() and @reference.bytes.all(byte => byte.is_digit())
+}
+
+fn grade_of(a: Clues, b: Clues) -> Grade {
+  is_close = (a.day - b.day).abs() <= close_days
+  if a.is_named_by(b) or b.is_named_by(a) {
+    return if is_close { :reference_and_date } else { :reference }
+  }
+
+  // Two different numbers are probably two different cheques.
+  if is_close and not (a.has_number() and b.has_number()) { :date } else { :amount_only }
+}
+
+// An index of the lines that are free to be matched. Make a new one after any change.
+pub type Finder {
+  clues: List<Clues>,
+  is_free: List<Bool>,
+  by_amount: Map<(Side, Money), List<Size>>,
+}
+
+pub fn Finder.new(lines: [Line]) -> Finder {
+  var by_amount = Map<(Side, Money), List<Size>>()
+  for index, line in lines {
+    if line.is_free() {
+      by_amount.get_or_insert((line.side, line.amount()), []).push(index)
+    }
+  }
+
+  Finder {
+    clues: lines.map(line => Clues(line)),
+    is_free: lines.map(line => line.is_free()),
+    by_amount,
+  }
+}
+
+pub fn Finder.choices(self, index: Size) -> Choices {
+  if not @is_free[index] { return Choices {} }
+  Choices.new(@pairs(index))
+}
+
+fn Finder.pairs(self, index: Size) -> List<Suggestion> {
+  own = @clues[index]
+  partners = @by_amount.get((own.side.other(), own.amount)) else return []
+  partners.map(partner => {
+    (statement, book) = if own.side is :statement { (index, partner) } else { (partner, index) }
+    @suggestion(statement, [book], grade_of(own, @clues[partner]))
+  })
+}
+
+fn Finder.suggestion(self, statement: Size, take books: List<Size>, grade: Grade) -> Suggestion {
+  var days_apart: Size = 0
+  for book in books {
+    days_apart = max(days_apart, (@clues[statement].day - @clues[book].day).abs())
+  }
+
+  Suggestion { statement, books, grade, days_apart }
+}

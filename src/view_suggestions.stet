@@ -1,0 +1,100 @@
+// The panel of suggestions under the lists, and the dialog in which one is chosen.
+part of view
+
+const previewed_suggestions = 3
+
+fn is_among_best(choices: Choices, index: Size) -> Bool {
+  choices.all.first_items(choices.best_count)
+    .any(best => best.statement == index or best.books.has(index))
+}
+
+// Its title is the selected line in full, since the lists have to cut long descriptions short.
+fn suggestion_panel(app: App) {
+  height: ui.Length = :fixed(previewed_suggestions + 3)
+  index = app.selected_line()
+    else return ui.panel("", height: height, () => ui.label("This list is empty."))
+  line = app.work.lines[index]
+  ui.panel(line.summary(), height: height, padding: (1, 0), () => {
+    match line.mark {
+      :label(label) => ui.label(app.tally.describe_label(label))
+      :outstanding => ui.label("Outstanding, so it will be carried into next month.")
+      :blank => preview(app, line)
+    }
+  })
+}
+
+fn preview(app: App, line: Line) {
+  choices = app.choices
+  if choices.all.is_empty() {
+    return ui.label("Nothing in the other list makes this amount.")
+  }
+
+  ui.label("{heading(choices)}. Press m to choose.", style: bold)
+  for row, suggestion in choices.all.first_items(previewed_suggestions) {
+    others: List<Size> = if line.side is :statement {
+      suggestion.books
+    } else {
+      [suggestion.statement]
+    }
+
+    is_best = row < choices.best_count
+    ui.row(gap: 1, style: if is_best { suggested } else { Style {} }, () => {
+      ui.label(if is_best { "▸" } else { " " })
+      ui.label(others.map(index => app.work.lines[index].summary()).join(" + "), width: :fill)
+      ui.label(evidence(suggestion))
+    })
+  }
+}
+
+fn heading(choices: Choices) -> Text {
+  best = if choices.best_count == 1 {
+    "One best candidate"
+  } else {
+    "{choices.best_count} equally good candidates"
+  }
+
+  weaker = choices.all.size - choices.best_count
+  if weaker == 0 { best } else { "{best}, and {weaker} weaker" }
+}
+
+fn evidence(suggestion: Suggestion) -> Text {
+  days = if suggestion.days_apart == 0 {
+    "same day"
+  } else {
+    suggestion.days_apart.with_noun("day", "days")
+  }
+
+  "{suggestion.grade.reason}, {days}"
+}
+
+fn choice_dialog(edit app: App) {
+  ui.dialog("choose", heading(app.choices), width: :percent(90), height: :percent(80), () => {
+    row = ui.list("choices", app.choices.all.size, app.dialog_row, at => choice(app, at))
+    if row != app.dialog_row { app.apply(:select_in_dialog(row)) }
+    if ui.is_pressed(:enter, help: "match these") { app.apply(:take_choice) }
+    if ui.is_pressed(:escape, help: "leave them") { app.apply(:cancel) }
+    ui.key_help()
+  })
+}
+
+fn choice(app: App, row: Size) {
+  suggestion = app.choices.all[row]
+  verdict = if row >= app.choices.best_count {
+    "Weaker"
+  } else if app.choices.best_count > 1 {
+    "Equally good"
+  } else {
+    "Best"
+  }
+
+  ui.label("{row + 1}. {verdict}: {evidence(suggestion)}", style: bold)
+  for index in suggestion.lines() { dialog_line(app.work.lines[index]) }
+}
+
+fn dialog_line(line: Line) {
+  ui.row(gap: 1, padding: (3, 0), () => {
+    ui.label(line.side.title, width: :fixed(9))
+    ui.label("{line.entry.date} {line.entry.name()}", width: :fill)
+    ui.label(money.format(line.amount()))
+  })
+}
