@@ -1,7 +1,10 @@
 // Finds the lines that a line might match. It only proposes: `Reconciliation.add_match` decides.
+part bundles
+
 import ./entries { Entry, Side }
 import ./money { Money }
 import ./reconciliation { Line }
+import ./subset_sum { Search }
 
 // Two dates are close if a long weekend and a day or two in the post could explain the gap.
 pub const close_days = 5
@@ -10,7 +13,9 @@ pub const close_days = 5
 pub table Grade      | reason: Str {
   reference_and_date | "same reference"
   reference          | "same reference"
+  slip_bundle        | "bundle with one reference"
   date               | "close dates"
+  bundle             | "bundle"
   amount_only        | "only the amount agrees"
 }
 
@@ -20,10 +25,10 @@ pub data Suggestion { statement: Size, books: List<Size>, grade: Grade, days_apa
 pub fn Suggestion.lines(self) -> List<Size> { [@statement] + @books }
 
 // Lower is better, and suggestions of one rank are equally good.
-fn Suggestion.rank(self) -> (Int, Int) { (Int(@grade), @days_apart) }
+fn Suggestion.rank(self) -> (Int, Int, Int) { (Int(@grade), @books.size, @days_apart) }
 
 // All the suggestions for one line, the best first. The first `best_count` are equally good.
-pub data Choices { all: List<Suggestion> = [], best_count: Size = 0 }
+pub data Choices { all: List<Suggestion> = [], best_count: Size = 0, may_have_more: Bool = false }
 
 fn Choices.new(take found: List<Suggestion>) -> Choices {
   claim is_permutation(result.all, old found)
@@ -87,26 +92,41 @@ pub type Finder {
   clues: List<Clues>,
   is_free: List<Bool>,
   by_amount: Map<(Side, Money), List<Size>>,
+  // Only has lines in the books.
+  by_reference: Map<Text, List<Size>>,
+  // From the smallest amount to the largest, whatever their signs.
+  by_size: List<Size>,
 }
 
 pub fn Finder.new(lines: [Line]) -> Finder {
-  var by_amount = Map<(Side, Money), List<Size>>()
-  for index, line in lines {
-    if line.is_free() {
-      by_amount.get_or_insert((line.side, line.amount()), []).push(index)
+  clues = lines.map(line => Clues(line))
+  var by_amount = Map<(Side, Money), List<Size>>(), by_reference = Map<Text, List<Size>>()
+  var by_size = List<Size>()
+  for index, own in clues {
+    if not lines[index].is_free() { continue }
+    by_size.push(index)
+    by_amount.get_or_insert((own.side, own.amount), []).push(index)
+    if own.side is :books and not own.reference.is_empty() {
+      by_reference.get_or_insert(own.reference, []).push(index)
     }
   }
 
-  Finder {
-    clues: lines.map(line => Clues(line)),
-    is_free: lines.map(line => line.is_free()),
-    by_amount,
-  }
+  by_size.sort_by_int(index => clues[index].cents())
+  Finder { clues, is_free: lines.map(line => line.is_free()), by_amount, by_reference, by_size }
 }
 
 pub fn Finder.choices(self, index: Size) -> Choices {
   if not @is_free[index] { return Choices {} }
-  Choices.new(@pairs(index))
+  direct = @pairs(index) + @slip_bundles(index)
+
+  // Beside a reference that agrees, sums that happen to work out would only be noise.
+  if direct.any(suggestion => suggestion.grade is :reference_and_date | :slip_bundle) {
+    return Choices.new(direct)
+  }
+
+  var search = Search.new(max_search_steps, max_bundles)
+  bundles = @dated_bundles(index, edit search)
+  Choices { ..Choices.new(direct + bundles), may_have_more: search.was_cut_short }
 }
 
 fn Finder.pairs(self, index: Size) -> List<Suggestion> {

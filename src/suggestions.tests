@@ -1,4 +1,4 @@
-import ./samples { month_of, on }
+import ./samples { Crowded, crowded_month, month_of, on }
 
 // The one statement line is line 0, so the books' lines count from 1.
 fn choices_for(statement: Entry, books: [Entry]) -> Choices {
@@ -43,4 +43,58 @@ test "a line that has a mark is neither offered nor offered anything" {
   var work = month_of([on(4, 45)], [on(4, 45)])
   work.set_mark(1, each(:label("A"), :outstanding))
   expect Finder.new(work.lines).choices(each(0, 1)).all.is_empty()
+}
+
+test "a deposit is made of up to five receipts from the week before it" {
+  receipts = [on(3, 1), on(4, 2), on(5, 4), on(6, 8), on(10, 16), on(10, 32)]
+  expect choices_for(on(10, 31), receipts).books() == [[1, 2, 3, 4, 5]]
+  expect choices_for(on(10, 63), receipts).all.is_empty()
+  expect choices_for(on(11, 3), receipts).all.is_empty()
+  expect choices_for(on(9, 24), receipts).all.is_empty()
+}
+
+test "payments are bundled too, but not with receipts" {
+  expect choices_for(on(5, -30), [on(4, -10), on(4, -20), on(4, 10), on(4, -40)]).books()
+    == [[1, 2]]
+}
+
+test "bundles of one size are equally good, and larger ones are weaker" {
+  choices = choices_for(on(5, 100), [on(4, 60), on(4, 40), on(4, 70), on(4, 30), on(4, 10)])
+  expect choices.books().first_items(2).sorted() == [[1, 2], [3, 4]]
+  expect choices.books()[2..] == [[1, 4, 5]] and choices.best_count == 2
+}
+
+test "any number of receipts with the deposit's reference make a bundle" {
+  receipts = List.filled(8, on(1, 10, "S-12")) + [on(1, -5, "s12"), on(20, 75)]
+  choices = choices_for(on(20, 75, description: "Paying-in S12"), receipts)
+  expect choices.books() == [[1, 2, 3, 4, 5, 6, 7, 8, 9], [10]] and choices.best_count == 1
+}
+
+test "a receipt is offered the bundles that it's in" {
+  books = [on(4, 60), on(4, 40), on(4, 10), on(1, 1, "S1"), on(1, 2, "S1")]
+  finder = Finder.new(month_of([on(5, 100), on(6, 70), on(30, 3, "S1")], books).lines)
+  expect finder.choices(3).all.map(found => found.lines()) == [[0, 3, 4], [1, 3, 5]]
+  expect finder.choices(7).all.map(found => found.lines()) == [[2, 6, 7]]
+}
+
+test "a search with too many answers says that there may be more" {
+  choices = choices_for(on(5, 30), List.filled(40, on(4, 10)))
+  expect choices.all.size == max_bundles and choices.may_have_more
+}
+
+test "every suggestion has the line, and would be accepted as a match" (
+  statement: List<Crowded>,
+  books: List<Crowded>,
+) {
+  work = crowded_month(statement, books)
+  finder = Finder.new(work.lines)
+  for index in 0..work.lines.size {
+    all = finder.choices(index).all
+    expect Set.of(all.map(suggestion => suggestion.lines())).size == all.size
+    for suggestion in all {
+      var matched = copy work
+      matched.add_match(suggestion.lines(), "A")
+      expect matched.lines[index].has_label("A")
+    }
+  }
 }

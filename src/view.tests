@@ -124,3 +124,16 @@ test "equally good candidates are shown together, and she picks one" {
   expect desk.marks() == [:label("M1"), :blank, :label("M1"), :blank]
   expect desk.press("m").contains("There's no suggestion for this line.")
 }
+
+test "a bundled deposit is found and matched" {
+  var desk = small_shop()
+  screen = desk.press("")
+  expect screen.contains("▸ 11-03 R1 Ann 1,000.00 + 11-03 R2 Bo 250.00 bundle, 1 day")
+  expect screen.contains("│▸ 11-03 R2 Bo 250.00 │")
+  expect desk.press("m\r").count("✓M1") == 3
+}
+
+test "the screen says when a search for bundles was cut short" {
+  var desk = Desk.new(month_of([on(5, 30)], List.filled(40, on(4, 10))))
+  expect desk.press("").contains("100 equally good candidates (there may be more)")
+}

@@ -26,10 +26,16 @@ fn suggestion_panel(app: App) {
 fn preview(app: App, line: Line) {
   choices = app.choices
   if choices.all.is_empty() {
-    return ui.label("Nothing in the other list makes this amount.")
+    return ui.label(
+      if choices.may_have_more {
+        "No match was found, but there were too many bundles to try them all."
+      } else {
+        "No line or bundle was found to match this."
+      }
+    )
   }
 
-  ui.label("{heading(choices)}. Press m to choose.", style: bold)
+  ui.label("{heading(choices)}. Press m.", style: bold)
   for row, suggestion in choices.all.first_items(previewed_suggestions) {
     others: List<Size> = if line.side is :statement {
       suggestion.books
@@ -54,7 +60,8 @@ fn heading(choices: Choices) -> Text {
   }
 
   weaker = choices.all.size - choices.best_count
-  if weaker == 0 { best } else { "{best}, and {weaker} weaker" }
+  found = if weaker == 0 { best } else { "{best}, and {weaker} weaker" }
+  if choices.may_have_more { "{found} (there may be more)" } else { found }
 }
 
 fn evidence(suggestion: Suggestion) -> Text {

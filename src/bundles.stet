@@ -1,0 +1,76 @@
+// Finds the groups of receipts that make one deposit, and of payments that make one withdrawal.
+part of suggestions
+
+// Receipts are banked within a week. Beyond five of them, some group makes almost any total.
+const max_bundle_days = 7
+const max_bundle_size = 5
+
+// The search runs whenever the cursor moves, so it has to end in a few hundredths of a second.
+const max_search_steps = 1_000_000
+const max_bundles = 100
+
+// Returns the bundles with this line in which all the receipts that have one reference, such as a
+// paying-in slip's number, make a deposit that names it. They may be of any size.
+fn Finder.slip_bundles(self, index: Size) -> List<Suggestion> {
+  own = @clues[index]
+  references: List<Text> = if own.side is :books {
+    [own.reference]
+  } else {
+    [own.reference] + own.words
+  }
+
+  var found = List<Suggestion>()
+  for reference in Set.of(references) {
+    receipts = @by_reference.get(reference) else continue
+    if receipts.size < 2 { continue }
+    total = receipts.sum(receipt => @clues[receipt].amount)
+    for deposit in @by_amount.get((:statement, total)) else continue {
+      is_wanted = own.side is :books or deposit == index
+      if is_wanted and @clues[receipts[0]].is_named_by(@clues[deposit]) {
+        found.push(@suggestion(deposit, receipts, :slip_bundle))
+      }
+    }
+  }
+
+  found
+}
+
+fn Clues.can_be_part_of(self, deposit: Clues) -> Bool {
+  @side is :books
+    and deposit.side is :statement
+    and 0 <= deposit.day - @day <= max_bundle_days
+    and (0 < @amount < deposit.amount or deposit.amount < @amount < 0)
+}
+
+fn Clues.cents(self) -> Int { @amount.units.abs() }
+
+// Returns the bundles with this line that only amounts and dates point to. It looks for the
+// smallest first, so that a search that's cut short has the likeliest.
+fn Finder.dated_bundles(self, index: Size, edit search: Search) -> List<Suggestion> {
+  own = @clues[index]
+  is_receipt = own.side is :books
+  deposits: List<Size> = if is_receipt {
+    @by_size.filter(other => own.can_be_part_of(@clues[other]))
+  } else {
+    [index]
+  }
+
+  given: List<Size> = if is_receipt { [index] } else { [] }
+
+  var found = List<Suggestion>()
+  for size in 2..=max_bundle_size {
+    for deposit in deposits {
+      if not search.spend(@by_size.size) { return found }
+      pool =
+        @by_size.filter(other => other != index and @clues[other].can_be_part_of(@clues[deposit]))
+      amounts = pool.map(receipt => @clues[receipt].cents())
+      total = @clues[deposit].cents() - given.sum(receipt => @clues[receipt].cents())
+      for group in search.groups(amounts, size - given.size, total) {
+        receipts = given + group.map(position => pool[position])
+        found.push(@suggestion(deposit, receipts.sorted(), :bundle))
+      }
+    }
+  }
+
+  found
+}
