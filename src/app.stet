@@ -1,7 +1,7 @@
 // The state of the interface, and what the bookkeeper can do to it.
 import ./entries { Side }
 import ./reconciliation { Label, Mark, Reconciliation }
-import ./suggestions { Choices, Finder, Suggestion }
+import ./suggestions { Choices, Finder }
 import ./tally { Tally }
 
 // The width of the column that labels are typed in.
@@ -48,6 +48,7 @@ pub type Action =
   | show_choices
   | select_in_dialog(Size)
   | take_choice
+  | match_clear_ones
   | cancel
 
 pub fn App.new(take work: Reconciliation) -> App {
@@ -81,6 +82,7 @@ pub fn App.apply(edit self, action: Action) {
     :show_choices => @show_choices()
     :select_in_dialog(row) => @dialog_row = row
     :take_choice => @take_choice()
+    :match_clear_ones => @match_clear_ones()
     :cancel => @mode = :browsing
   }
 }
@@ -150,11 +152,19 @@ fn App.show_choices(edit self) {
 fn App.take_choice(edit self) {
   suggestion = @choices.all.get(@dialog_row) else return
   label = @work.unused_label()
-  @work.add_match(suggestion.lines(), label) catch _ { panic("a suggestion is a valid match") }
+  suggestion.make_match(edit @work, label)
   @mode = :browsing
   @next_row()
   @refresh()
   @tell(@tally.describe_label(label))
+}
+
+fn App.match_clear_ones(edit self) {
+  count = suggestions.match_clear_ones(edit @work)
+  @refresh()
+  @tell(
+    "Made {count.with_noun("clear match", "clear matches")}. Ties and likely bundles are left for you."
+  )
 }
 
 fn App.tell(edit self, notice: Str) { @notice = notice }

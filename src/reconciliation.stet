@@ -77,17 +77,23 @@ pub fn Reconciliation.set_mark(edit self, index: Size, mark: Mark) {
   @lines[index].mark = mark
 }
 
-// Returns the next of M1, M2 and so on that no line has.
-pub fn Reconciliation.unused_label(self) -> Label {
+// Returns the first of M1, M2 and so on that no line has.
+pub fn Reconciliation.unused_labels(self, count: Size) -> List<Label> {
   var taken = Set<Text>()
   for line in @lines {
     if line.mark is :label(label) { taken.add(label) }
   }
 
-  var number = 1
-  while taken.has("M{number}") { number += 1 }
-  "M{number}"
+  var labels = List<Label>(), number = 1
+  while labels.size < count {
+    if not taken.has("M{number}") { labels.push("M{number}") }
+    number += 1
+  }
+
+  labels
 }
+
+pub fn Reconciliation.unused_label(self) -> Label { @unused_labels(1)[0] }
 
 pub type MatchError = label_taken | line_taken | sides_differ
 

@@ -3,20 +3,21 @@ part bundles
 
 import ./entries { Entry, Side }
 import ./money { Money }
-import ./reconciliation { Line }
+import ./reconciliation { Label, Line, Reconciliation }
 import ./subset_sum { Search }
 
 // Two dates are close if a long weekend and a day or two in the post could explain the gap.
 pub const close_days = 5
 
-// How good the evidence is, from the best down. The amounts always agree.
-pub table Grade      | reason: Str {
-  reference_and_date | "same reference"
-  reference          | "same reference"
-  slip_bundle        | "bundle with one reference"
-  date               | "close dates"
-  bundle             | "bundle"
-  amount_only        | "only the amount agrees"
+// How good the evidence is, from the best down. The amounts always agree. What needs review
+// could well be a coincidence, so it's never matched in bulk.
+pub table Grade      | reason: Str                 | needs_review: Bool {
+  reference_and_date | "same reference"            | false
+  reference          | "same reference"            | false
+  slip_bundle        | "bundle with one reference" | false
+  date               | "close dates"               | false
+  bundle             | "bundle"                    | true
+  amount_only        | "only the amount agrees"    | true
 }
 
 // One statement line, and the lines in the books that make it up.
@@ -117,7 +118,7 @@ pub fn Finder.new(lines: [Line]) -> Finder {
 
 pub fn Finder.choices(self, index: Size) -> Choices {
   if not @is_free[index] { return Choices {} }
-  direct = @pairs(index) + @slip_bundles(index)
+  direct = @direct(index)
 
   // Beside a reference that agrees, sums that happen to work out would only be noise.
   if direct.any(suggestion => suggestion.grade is :reference_and_date | :slip_bundle) {
@@ -128,6 +129,9 @@ pub fn Finder.choices(self, index: Size) -> Choices {
   bundles = @dated_bundles(index, edit search)
   Choices { ..Choices.new(direct + bundles), may_have_more: search.was_cut_short }
 }
+
+// Returns the suggestions that take no search to find.
+fn Finder.direct(self, index: Size) -> List<Suggestion> { @pairs(index) + @slip_bundles(index) }
 
 fn Finder.pairs(self, index: Size) -> List<Suggestion> {
   own = @clues[index]
@@ -145,4 +149,57 @@ fn Finder.suggestion(self, statement: Size, take books: List<Size>, grade: Grade
   }
 
   Suggestion { statement, books, grade, days_apart }
+}
+
+// Returns the suggestion that has better evidence than all the rest, if there is one. Being a day
+// closer isn't enough.
+fn unrivaled(found: [Suggestion]) -> Suggestion? {
+  // **No guessing.** It never returns one of several that are equally good.
+  claim (result is not none) == any at, _ in found { stands_out(found, at) }
+  claim if result is some(chosen) {
+    any at, each in found { each == chosen and stands_out(found, at) }
+  }
+
+  at = try found.find_min_by(suggestion => Int(suggestion.grade))
+  best = found[at]
+  if best.grade.needs_review { return none }
+  for other, suggestion in found {
+    if other != at and suggestion.grade == best.grade { return none }
+  }
+
+  best
+}
+
+spec fn stands_out(found: [Suggestion], at: Size) -> Bool {
+  at < found.size
+    and not found[at].grade.needs_review
+    and every other, rival in found { other == at or Int(found[at].grade) < Int(rival.grade) }
+}
+
+// Returns the suggestions that are unrivaled for each one of their lines, so no two share a line.
+fn Finder.clear_matches(self) -> List<Suggestion> {
+  var clear = List<Suggestion>()
+  for index, own in @clues {
+    if own.side is :books or not @is_free[index] { continue }
+    best = unrivaled(@direct(index)) else continue
+    if best.books.all(book => unrivaled(@direct(book)) == best) { clear.push(best) }
+  }
+
+  clear
+}
+
+// Makes every match that leaves nothing to choose, and returns how many it made. One match can
+// remove another's only rival, so it goes round again until there are no more.
+pub fn match_clear_ones(edit work: Reconciliation) -> Size {
+  var count: Size = 0
+  loop {
+    clear = Finder.new(work.lines).clear_matches()
+    if clear.is_empty() { return count }
+    for at, label in work.unused_labels(clear.size) { clear[at].make_match(edit work, label) }
+    count += clear.size
+  }
+}
+
+pub fn Suggestion.make_match(self, edit work: Reconciliation, label: Label) {
+  work.add_match(@lines(), label) catch _ { panic("a suggestion's lines are free, and agree") }
 }

@@ -98,3 +98,53 @@ test "every suggestion has the line, and would be accepted as a match" (
     }
   }
 }
+
+fn clear_count(statement: [Entry], books: [Entry]) -> Size {
+  var work = month_of(statement, books)
+  match_clear_ones(edit work)
+}
+
+test "clear matches are made in bulk" {
+  expect clear_count(
+    [on(4, 45), on(25, 45), on(28, -80, "7")],
+    [on(3, 45), on(24, 45), on(1, -80, "7")],
+  ) == 3
+  expect clear_count([on(4, 45, "S1")], [on(3, 40, "S1"), on(3, 5, "S1")]) == 1
+}
+
+test "a rival on either side leaves the choice to her, even one that's a day further off" {
+  expect clear_count([on(4, 45)], [on(4, 45), on(3, 45)]) == 0
+  expect clear_count([on(4, 45), on(3, 45)], [on(4, 45)]) == 0
+}
+
+test "what may be a coincidence is left to her" {
+  expect clear_count([on(4, 45)], [on(3, 40), on(3, 5)]) == 0
+  expect clear_count([on(24, 45)], [on(3, 45)]) == 0
+}
+
+test "a match by reference can clear the way for one by date" {
+  expect clear_count([on(4, 45, "A"), on(4, 45)], [on(3, 45, "A"), on(3, 45)]) == 2
+}
+
+// Returns the entries that are matched in bulk, in an order that doesn't depend on the lists'.
+fn matched_in_bulk(take work: Reconciliation) -> List<Text> {
+  _ = match_clear_ones(edit work)
+  work.lines
+    .filter(line => line.mark is not :blank)
+    .map(line => "{line.side} {line.summary()}")
+    .sorted()
+}
+
+test "the order of the rows never decides a match" (statement: [Crowded; 5], books: [Crowded; 7]) {
+  expect matched_in_bulk(crowded_month(statement, books))
+    == matched_in_bulk(crowded_month(statement.reversed(), books.reversed()))
+}
+
+test "a line that has a twin is never matched alone" (
+  statement: [Crowded; 5],
+  books: [Crowded; 6],
+) {
+  var work = crowded_month(statement, books.map(each => each) + [books[0]])
+  _ = match_clear_ones(edit work)
+  expect work.lines[5].mark == work.lines[11].mark
+}

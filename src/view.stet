@@ -93,6 +93,7 @@ fn browsing_keys(edit app: App) {
   if ui.is_pressed(:enter, help: "label") { app.apply(:begin_label) }
   if ui.is_pressed(:char(' ')) { app.apply(:repeat_label) }
   if ui.is_pressed(:delete) or ui.is_pressed(:backspace) { app.apply(:clear_mark) }
+  if ui.is_pressed(:char('a'), help: "auto") { app.apply(:match_clear_ones) }
   if ui.is_pressed(:char('m'), help: "match") { app.apply(:show_choices) }
   if ui.is_pressed(:char('o'), help: "outstanding") { app.apply(:toggle_outstanding) }
   if ui.is_pressed(:char('q'), help: "quit") { ui.quit() }

@@ -137,3 +137,9 @@ test "the screen says when a search for bundles was cut short" {
   var desk = Desk.new(month_of([on(5, 30)], List.filled(40, on(4, 10))))
   expect desk.press("").contains("100 equally good candidates (there may be more)")
 }
+
+test "a makes the clear matches" {
+  var desk = small_shop()
+  expect desk.press("a").contains("Made 1 clear match.")
+  expect desk.marks() == [:blank, :label("M1"), :blank, :blank, :label("M1")]
+}
