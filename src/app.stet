@@ -7,6 +7,9 @@ import ./tally { Tally }
 // The width of the column that labels are typed in.
 pub const label_width = 5
 
+// Each step keeps a copy of the month.
+pub const max_undo_steps = 100
+
 // One of the two lists on the screen. Each row is the index of a line.
 pub data Pane { rows: List<Size> = [], selected: Size = 0 }
 
@@ -28,6 +31,9 @@ pub type App {
   pub readonly mode: Mode = :browsing,
   // What came of the last action.
   pub readonly notice: Text = "",
+  pub readonly hides_settled: Bool = false,
+  // Earlier versions of `work`, the latest last.
+  history: List<Frozen<Reconciliation>> = [],
   last_label: Label? = none,
   // The list that the cursor is in.
   pub readonly side: Side = :statement,
@@ -41,14 +47,16 @@ pub type Action =
   | type_char(Char)
   | erase_char
   | end_label
+  | end_label_and_move_on
   | repeat_label
   | clear_mark
   | toggle_outstanding
-  | next_row
   | show_choices
   | select_in_dialog(Size)
   | take_choice
   | match_clear_ones
+  | toggle_settled
+  | undo
   | cancel
 
 pub fn App.new(take work: Reconciliation) -> App {
@@ -75,14 +83,16 @@ pub fn App.apply(edit self, action: Action) {
     :type_char(char) => @type_char(char)
     :erase_char => if edit @mode is :labeling(typed) { _ = typed.pop() }
     :end_label => @end_label()
+    :end_label_and_move_on => @end_label_and_move_on()
     :repeat_label => @repeat_label()
     :clear_mark => @mark_selected(:blank)
     :toggle_outstanding => @toggle_outstanding()
-    :next_row => @next_row()
     :show_choices => @show_choices()
     :select_in_dialog(row) => @dialog_row = row
     :take_choice => @take_choice()
     :match_clear_ones => @match_clear_ones()
+    :toggle_settled => @toggle_settled()
+    :undo => @undo()
     :cancel => @mode = :browsing
   }
 }
@@ -95,9 +105,12 @@ fn App.select(edit self, side: Side, row: Size) {
   @refresh_choices()
 }
 
-fn App.next_row(edit self) {
+// Goes to the next row, unless the cursor has moved already because the line was hidden.
+fn App.move_on_from(edit self, index: Size?) {
   pane = @pane(@side)
-  if pane.selected + 1 < pane.rows.size { @select(@side, pane.selected + 1) }
+  if @selected_line() == index and pane.selected + 1 < pane.rows.size {
+    @select(@side, pane.selected + 1)
+  }
 }
 
 fn App.begin_label(edit self) {
@@ -120,10 +133,17 @@ fn App.end_label(edit self) {
   @last_label = label
 }
 
+fn App.end_label_and_move_on(edit self) {
+  index = @selected_line()
+  @end_label()
+  @move_on_from(index)
+}
+
 fn App.repeat_label(edit self) {
   label = @last_label else return @tell("Type a label first, and Space will repeat it.")
+  index = @selected_line()
   @mark_selected(:label(label))
-  @next_row()
+  @move_on_from(index)
 }
 
 fn App.toggle_outstanding(edit self) {
@@ -134,13 +154,14 @@ fn App.toggle_outstanding(edit self) {
     :label(label) => return @tell("This line has the label {label}. Delete takes that off.")
   }
 
-  @next_row()
+  @move_on_from(index)
 }
 
 fn App.mark_selected(edit self, mark: Mark) {
   index = @selected_line() else return
-  @work.set_mark(index, mark)
-  @refresh()
+  var next = copy @work
+  next.set_mark(index, mark)
+  @commit(next)
   @tell(if mark is :label(label) { @tally.describe_label(label) } else { "" })
 }
 
@@ -152,19 +173,49 @@ fn App.show_choices(edit self) {
 fn App.take_choice(edit self) {
   suggestion = @choices.all.get(@dialog_row) else return
   label = @work.unused_label()
-  suggestion.make_match(edit @work, label)
-  @mode = :browsing
-  @next_row()
-  @refresh()
+  index = @selected_line()
+  var next = copy @work
+  suggestion.make_match(edit next, label)
+  @commit(next)
+  @move_on_from(index)
   @tell(@tally.describe_label(label))
 }
 
 fn App.match_clear_ones(edit self) {
-  count = suggestions.match_clear_ones(edit @work)
-  @refresh()
+  var next = copy @work
+  count = suggestions.match_clear_ones(edit next)
+  @commit(next)
   @tell(
     "Made {count.with_noun("clear match", "clear matches")}. Ties and likely bundles are left for you."
   )
+}
+
+fn App.toggle_settled(edit self) {
+  @hides_settled = not @hides_settled
+  @refresh()
+  @tell(
+    if @hides_settled {
+      "Only the lines that are still to do are shown. Press f for all."
+    } else {
+      ""
+    }
+  )
+}
+
+// Makes this the current version, as one step that can be undone.
+fn App.commit(edit self, take next: Reconciliation) {
+  @mode = :browsing
+  if next == @work { return }
+  if @history.size == max_undo_steps { @history.remove(0) }
+  @history.push(Frozen.of(replace(edit @work, next)))
+  @refresh()
+}
+
+fn App.undo(edit self) {
+  earlier = @history.pop() else return @tell("There's nothing to undo.")
+  @work = earlier.value
+  @refresh()
+  @tell("Undone.")
 }
 
 fn App.tell(edit self, notice: Str) { @notice = notice }
@@ -172,10 +223,23 @@ fn App.tell(edit self, notice: Str) { @notice = notice }
 // Works out again all that follows from the reconciliation.
 fn App.refresh(edit self) {
   @tally = Tally.new(@work)
-  @statement.rows = @work.by_date(:statement)
-  @books.rows = @work.by_date(:books)
+  @statement = @refreshed_pane(:statement)
+  @books = @refreshed_pane(:books)
   @finder = Finder.new(@work.lines)
   @refresh_choices()
+}
+
+// The cursor stays on its line, or goes to the next if that one is now hidden.
+fn App.refreshed_pane(self, side: Side) -> Pane {
+  earlier = @pane(side)
+  cursor_line = earlier.rows.get(earlier.selected)
+  var rows = List<Size>(), selected = earlier.selected
+  for index in @work.by_date(side) {
+    if index == cursor_line { selected = rows.size }
+    if not (@hides_settled and @tally.standings[index].is_settled) { rows.push(index) }
+  }
+
+  Pane { selected: min(selected, max(rows.size - 1, 0)), rows }
 }
 
 fn App.refresh_choices(edit self) {

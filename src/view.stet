@@ -96,6 +96,8 @@ fn browsing_keys(edit app: App) {
   if ui.is_pressed(:char('a'), help: "auto") { app.apply(:match_clear_ones) }
   if ui.is_pressed(:char('m'), help: "match") { app.apply(:show_choices) }
   if ui.is_pressed(:char('o'), help: "outstanding") { app.apply(:toggle_outstanding) }
+  if ui.is_pressed(:char('f'), help: "filter") { app.apply(:toggle_settled) }
+  if ui.is_pressed(:char('u'), help: "undo") { app.apply(:undo) }
   if ui.is_pressed(:char('q'), help: "quit") { ui.quit() }
   ui.key_help()
 }
@@ -109,10 +111,7 @@ fn labeling_keys(edit app: App) {
       :char(char) if mods is :plain => app.apply(:type_char(char))
       :backspace => app.apply(:erase_char)
       :escape => app.apply(:cancel)
-      :enter => {
-        app.apply(:end_label)
-        app.apply(:next_row)
-      }
+      :enter | :down => app.apply(:end_label_and_move_on)
       else => {
         app.apply(:end_label)
         if key is :left { ui.focus(Side.statement.name) }
@@ -126,7 +125,8 @@ fn labeling_keys(edit app: App) {
 }
 
 fn line_list(edit app: App, side: Side) {
-  ui.panel(side.title, width: :fill, () => {
+  title: Text = if app.hides_settled { "{side.title}: still to do" } else { side.title }
+  ui.panel(title, width: :fill, () => {
     pane = app.pane(side)
     row = ui.list(side.name, pane.rows.size, pane.selected, at => { line_row(app, pane.rows[at]) })
 

@@ -1,5 +1,6 @@
 // A Session runs the view with no terminal.
 import extra/tui { Frame }
+import ./app { max_undo_steps }
 import ./reconciliation { Mark, Reconciliation }
 import ./samples { month_of, on }
 
@@ -142,4 +143,27 @@ test "a makes the clear matches" {
   var desk = small_shop()
   expect desk.press("a").contains("Made 1 clear match.")
   expect desk.marks() == [:blank, :label("M1"), :blank, :blank, :label("M1")]
+}
+
+test "u undoes one step at a time, and a key that changed nothing isn't a step" {
+  var desk = small_shop()
+  _ = desk.press("a1\r" + up + delete + delete + "u")
+  expect desk.marks() == [:label("1"), :label("M1"), :blank, :blank, :label("M1")]
+  _ = desk.press("uu")
+  expect desk.marks().all(mark => mark is :blank)
+  expect desk.press("u").contains("There's nothing to undo.")
+}
+
+test "only the latest steps can be undone" {
+  var desk = Desk.new(month_of([on(1, 5)], []))
+  _ = desk.press("o".repeat(max_undo_steps + 1) + "u".repeat(max_undo_steps + 1))
+  expect desk.marks() == [:outstanding]
+}
+
+test "f hides what's settled, and the cursor skips no line as they go" {
+  var desk = Desk.new(month_of([on(1, 1), on(2, 2), on(3, 3), on(4, 4)], [on(2, 2), on(9, 9)]))
+  expect not desk.press("fo").contains("11-01") and desk.app.selected_line() == 1
+  expect not desk.press("m\r").contains("11-02") and desk.app.selected_line() == 2
+  expect desk.press("f").contains("✓M1 11-02") and desk.app.selected_line() == 2
+  expect desk.press("foo").contains("This list is empty.")
 }
