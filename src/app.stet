@@ -1,6 +1,8 @@
 // The state of the interface, and what the bookkeeper can do to it.
 import ./entries { Side }
-import ./reconciliation { Label, Mark, Reconciliation }
+import ./money
+import ./proposals { Proposal }
+import ./reconciliation { Correction, Label, Mark, Reconciliation, differ_only_in_marks }
 import ./suggestions { Choices, Finder }
 import ./tally { Tally }
 
@@ -19,6 +21,10 @@ pub type Mode =
   | labeling(Text)
   // She's picking one of the selected line's suggestions.
   | choosing
+  // A new amount is being typed for the selected line.
+  | amending(Text)
+  // These changes to the books are waiting for her answer.
+  | reviewing(List<Proposal>)
 
 pub type App {
   pub readonly work: Reconciliation,
@@ -55,6 +61,12 @@ pub type Action =
   | select_in_dialog(Size)
   | take_choice
   | match_clear_ones
+  | begin_amount
+  | type_amount(Text)
+  | end_amount
+  | propose_missing
+  | propose_withdrawal
+  | accept
   | toggle_settled
   | undo
   | cancel
@@ -77,6 +89,12 @@ pub fn App.selected_line(self) -> Size? {
 
 // Everything that the bookkeeper does comes through here.
 pub fn App.apply(edit self, action: Action) {
+  // **The books wait for her.** No amount or line changes unless she accepts a change that has been
+  // put to her, or undoes a step.
+  claim differ_only_in_marks(@work, old @work)
+    or (action is :accept and old @mode is :reviewing(_))
+    or action is :undo
+
   match action {
     :select(side, row) => @select(side, row)
     :begin_label => @begin_label()
@@ -91,6 +109,12 @@ pub fn App.apply(edit self, action: Action) {
     :select_in_dialog(row) => @dialog_row = row
     :take_choice => @take_choice()
     :match_clear_ones => @match_clear_ones()
+    :begin_amount => @begin_amount()
+    :type_amount(typed) => if @mode is :amending(_) { @mode = :amending(typed) }
+    :end_amount => @end_amount()
+    :propose_missing => @propose_missing()
+    :propose_withdrawal => @propose_withdrawal()
+    :accept => @accept()
     :toggle_settled => @toggle_settled()
     :undo => @undo()
     :cancel => @mode = :browsing
@@ -188,6 +212,42 @@ fn App.match_clear_ones(edit self) {
   @tell(
     "Made {count.with_noun("clear match", "clear matches")}. Ties and likely bundles are left for you."
   )
+}
+
+fn App.begin_amount(edit self) {
+  if @side is :statement { return @tell("Only the books can be corrected.") }
+  if @selected_line() is not none { (@mode, @notice) = (:amending(""), "") }
+}
+
+fn App.end_amount(edit self) {
+  (:amending(typed), some(index)) = (@mode, @selected_line()) else return
+  amount = money.parse(typed) else return @tell("That isn't an amount.")
+  @review([proposals.correct(@work, index, Correction { amount, reason: :by_hand })])
+}
+
+fn App.propose_missing(edit self) {
+  index = @selected_line() else return
+  proposal = proposals.add_missing(@work, @tally, index) catch e { return @tell(e.message) }
+  @review([proposal])
+}
+
+fn App.propose_withdrawal(edit self) {
+  index = @selected_line() else return
+  proposal = proposals.withdraw(@work, index) catch e { return @tell(e.message) }
+  @review([proposal])
+}
+
+fn App.review(edit self, take offered: List<Proposal>) {
+  (@mode, @dialog_row, @notice) = (:reviewing(offered), 0, "")
+}
+
+fn App.accept(edit self) {
+  :reviewing(offered) = @mode else return
+  proposal = offered.get(@dialog_row) else return
+  var next = copy @work
+  next.accept(proposal.change)
+  @commit(next)
+  @tell("Accepted. {proposal.title}")
 }
 
 fn App.toggle_settled(edit self) {

@@ -1,5 +1,7 @@
 // One month's reconciliation: the lines of both lists, and what the bookkeeper has written beside
 // them. This module knows nothing about the screen or about files.
+part corrections
+
 import time { YearMonth }
 import ./entries { Entry, Side }
 import ./money { Amount, Money }
@@ -13,16 +15,28 @@ pub type Mark =
   // The line is right, and the other list hasn't caught up with it yet.
   | outstanding
 
-pub data Line { side: Side, entry: Entry, mark: Mark = :blank }
+pub type Origin =
+  // It was in one of this month's files.
+  | listed
+  // The bookkeeper added it to the books here.
+  | added
 
-pub fn Line.amount(self) -> Amount { @entry.amount }
+pub data Line {
+  side: Side,
+  entry: Entry,
+  origin: Origin = :listed,
+  correction: Correction? = none,
+  mark: Mark = :blank,
+}
+
+pub fn Line.amount(self) -> Amount { @correction?.amount else @entry.amount }
 
 // Returns its amount if it's on that side, and otherwise 0.
 pub fn Line.amount_on(self, side: Side) -> Amount {
   if @side == side { @amount() } else { 0 }
 }
 
-pub fn Line.is_free(self) -> Bool { @mark is :blank }
+pub fn Line.is_free(self) -> Bool { @mark is :blank and @amount() != 0 }
 
 pub fn Line.has_label(self, label: Str) -> Bool { @mark is :label(own) and own == label }
 
@@ -38,6 +52,14 @@ pub type Reconciliation {
   // The statement's balance at the start of the month.
   pub readonly opening: Amount,
   pub readonly lines: List<Line>,
+}
+  claim every line in @lines { line.side is :books or not line.is_changed() }
+
+// Both lists have the same lines with the same amounts, whatever is written beside them.
+pub spec fn differ_only_in_marks(a: Reconciliation, b: Reconciliation) -> Bool {
+  a.opening == b.opening and a.lines.size == b.lines.size and every index, line in a.lines {
+    Line { ..line, mark: b.lines[index].mark } == b.lines[index]
+  }
 }
 
 pub fn Reconciliation.new(
@@ -101,7 +123,7 @@ pub type MatchError = label_taken | line_taken | sides_differ
 pub fn Reconciliation.add_match(edit self, indexes: [Size], label: Label) {
   require every index in indexes { index < @lines.size }
 
-  claim @lines.size == old @lines.size and @opening == old @opening
+  claim differ_only_in_marks(self, old self)
   claim if fails { @lines == old @lines }
 
   // It never takes a line from another match, and it changes nothing but these lines' marks.

@@ -17,3 +17,22 @@ test "a match is refused if it's a cent out, or reuses a line or a label" {
   expect work.add_match([1, 3], "A") fails :label_taken
   expect not work.lines.any(line => line.has_label("B"))
 }
+
+test "a correction changes the books' balance, and can be withdrawn" {
+  original = month_of([on(4, 54)], [on(3, 45)])
+  var work = copy original
+  work.accept(:correct(1, Correction { amount: 54, reason: :swapped_digits }))
+  expect work.closing(:books) == 1054 and work.lines[1].entry.amount == 45
+
+  work.accept(each(:withdraw(1), :correct(1, Correction { amount: 45, reason: :by_hand })))
+  expect work == original
+}
+
+test "a corrected line keeps a label unless it's struck out, and is no longer outstanding" {
+  var work = month_of([], [on(3, 45), on(3, 45), on(3, 45)])
+  for index, mark in [Mark.label("A"), :label("A"), :outstanding] { work.set_mark(index, mark) }
+  work.accept(:correct(0, Correction { amount: 54, reason: :by_hand }))
+  work.accept(:correct(1, Correction { amount: 0, reason: :duplicate }))
+  work.accept(:correct(2, Correction { amount: 54, reason: :by_hand }))
+  expect work.lines.map(line => line.mark) == [:label("A"), :blank, :blank]
+}

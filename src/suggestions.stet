@@ -3,7 +3,7 @@ part bundles
 
 import ./entries { Entry, Side }
 import ./money { Money }
-import ./reconciliation { Label, Line, Reconciliation }
+import ./reconciliation { Label, Line, Reconciliation, differ_only_in_marks }
 import ./subset_sum { Search }
 
 // Two dates are close if a long weekend and a day or two in the post could explain the gap.
@@ -191,8 +191,12 @@ fn Finder.clear_matches(self) -> List<Suggestion> {
 // Makes every match that leaves nothing to choose, and returns how many it made. One match can
 // remove another's only rival, so it goes round again until there are no more.
 pub fn match_clear_ones(edit work: Reconciliation) -> Size {
+  claim differ_only_in_marks(work, old work)
+
   var count: Size = 0
   loop {
+    invariant differ_only_in_marks(work, old work)
+
     clear = Finder.new(work.lines).clear_matches()
     if clear.is_empty() { return count }
     for at, label in work.unused_labels(clear.size) { clear[at].make_match(edit work, label) }

@@ -13,6 +13,8 @@ pub table Standing | is_settled: Bool {
   unbalanced       | false
   matched          | true
   outstanding      | true
+  // Its amount is 0, so there's nothing to match.
+  void             | true
 }
 
 pub data Sides { statement: Money = 0, books: Money = 0 }
@@ -67,7 +69,9 @@ spec fn lead(line: Line) -> Int {
 }
 
 spec fn is_dealt_with(lines: [Line], line: Line) -> Bool {
-  line.mark is :outstanding or is_in_a_match(lines, line)
+  line.mark is :outstanding
+    or is_in_a_match(lines, line)
+    or (line.mark is :blank and line.amount() == 0)
 }
 
 pub fn Tally.new(work: Reconciliation) -> Tally {
@@ -144,7 +148,7 @@ fn sides_of(labels: Map<Label, Sides>, label: Label) -> Sides { labels.get(label
 
 fn standing(line: Line, labels: Map<Label, Sides>) -> Standing {
   match line.mark {
-    :blank => :open
+    :blank => if line.amount() == 0 { :void } else { :open }
     :outstanding => :outstanding
     :label(label) => if sides_of(labels, label).gap() == 0 { :matched } else { :unbalanced }
   }

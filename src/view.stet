@@ -1,11 +1,12 @@
 // What the screen shows, and what each key does.
-part view_suggestions
+part view_corrections, view_suggestions
 
 import extra/term_ui as ui
 import extra/tui { Style }
 import ./app { App, label_width }
 import ./entries { Side }
 import ./money { Money }
+import ./proposals { Proposal }
 import ./reconciliation { Line }
 import ./suggestions { Choices, Suggestion }
 import ./tally { Standing, Tally }
@@ -20,6 +21,7 @@ table symbol(standing: Standing) -> Str {
   :unbalanced  => "≠"
   :matched     => "✓"
   :outstanding => "→"
+  :void        => "✓"
 }
 
 table row_style(standing: Standing) -> Style {
@@ -27,6 +29,7 @@ table row_style(standing: Standing) -> Style {
   :unbalanced  => Style { color: :yellow }
   :matched     => Style { color: :green }
   :outstanding => Style { color: :cyan }
+  :void        => Style { dim: true, strike: true }
 }
 
 // This runs again after every key or timer, so the state changes only in answer to an event.
@@ -43,6 +46,8 @@ pub fn show(edit app: App) {
     :browsing => browsing_keys(edit app)
     :labeling(_) => labeling_keys(edit app)
     :choosing => choice_dialog(edit app)
+    :amending(typed) => amount_dialog(edit app, typed)
+    :reviewing(offered) => review_dialog(edit app, offered)
   }
 }
 
@@ -96,6 +101,9 @@ fn browsing_keys(edit app: App) {
   if ui.is_pressed(:char('a'), help: "auto") { app.apply(:match_clear_ones) }
   if ui.is_pressed(:char('m'), help: "match") { app.apply(:show_choices) }
   if ui.is_pressed(:char('o'), help: "outstanding") { app.apply(:toggle_outstanding) }
+  if ui.is_pressed(:char('e')) { app.apply(:begin_amount) }
+  if ui.is_pressed(:char('b')) { app.apply(:propose_missing) }
+  if ui.is_pressed(:char('w')) { app.apply(:propose_withdrawal) }
   if ui.is_pressed(:char('f'), help: "filter") { app.apply(:toggle_settled) }
   if ui.is_pressed(:char('u'), help: "undo") { app.apply(:undo) }
   if ui.is_pressed(:char('q'), help: "quit") { ui.quit() }
@@ -147,7 +155,7 @@ fn line_row(app: App, index: Size) {
     )
     ui.label(line.entry.short_date())
     ui.label(line.entry.name(), width: :fill)
-    ui.label(money.format(line.amount()))
+    ui.label("{if line.is_changed() { "*" } else { "" }}{money.format(line.amount())}")
   })
 }
 

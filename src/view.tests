@@ -167,3 +167,33 @@ test "f hides what's settled, and the cursor skips no line as they go" {
   expect desk.press("f").contains("✓M1 11-02") and desk.app.selected_line() == 2
   expect desk.press("foo").contains("This list is empty.")
 }
+
+test "an amount that she corrects changes only after y" {
+  var desk = Desk.new(month_of([on(4, -54)], [on(3, -50, "R1")]))
+  expect desk.press("e").contains("Only the books can be corrected.")
+  expect desk.press(right + "e-5q\r").contains("That isn't an amount.")
+  screen = desk.press("\x7f4\r\r")
+  expect screen.contains("Wrong amount: 11-03 R1 -50.00 should be -54.00")
+  expect screen.contains("would go from -4.00 to 0.00")
+  expect desk.app.work.closing(:books) == 950
+
+  expect desk.press("y").contains("11-03 R1 -54.00 (was -50.00)")
+  expect desk.app.work.closing(:books) == 946
+  expect not desk.press("wy").contains("(was") and desk.app.work.closing(:books) == 950
+}
+
+test "b adds a bank's fee to the books, and matches it" {
+  var desk = Desk.new(month_of([on(30, -12, description: "Fee")], []))
+  expect desk.press("b").contains("Add to the books: 2026-11-30 Fee -12.00")
+  expect desk.press(each("n", escape)).contains("Unexplained -12.00")
+  expect desk.press("by").contains("Reconciled") and desk.press("").contains("Fee *-12.00")
+  expect desk.press("b").contains("This line is settled already.")
+  expect desk.press(right + "wy").contains("Unexplained -12.00") and desk.app.work.lines.size == 1
+}
+
+test "b on a label adds what it's short by" {
+  var desk = Desk.new(month_of([on(4, 97, description: "Cards")], [on(3, 100)]))
+  expect desk.press(right + "b").contains("This line is in the books already.")
+  expect desk.press("1" + left + " b").contains("2026-11-04 Difference on Cards -3.00")
+  expect desk.press("y").count("✓1") == 3
+}

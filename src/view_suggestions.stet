@@ -14,13 +14,19 @@ fn suggestion_panel(app: App) {
   index = app.selected_line()
     else return ui.panel("", height: height, () => ui.label("This list is empty."))
   line = app.work.lines[index]
-  ui.panel(line.summary(), height: height, padding: (1, 0), () => {
+  ui.panel(line.summary() + history(line), height: height, padding: (1, 0), () => {
     match line.mark {
       :label(label) => ui.label(app.tally.describe_label(label))
       :outstanding => ui.label("Outstanding, so it will be carried into next month.")
+      :blank if line.amount() == 0 => ui.label("There's nothing to match.")
       :blank => preview(app, line)
     }
   })
+}
+
+fn history(line: Line) -> Text {
+  if line.origin is :added { return " (added here)" }
+  if line.correction is none { "" } else { " (was {money.format(line.entry.amount)})" }
 }
 
 fn preview(app: App, line: Line) {

@@ -1,0 +1,73 @@
+// Changes to the books that are put to the bookkeeper, in words, for her to accept or refuse.
+import ./entries { Entry }
+import ./money { Amount, Money }
+import ./reconciliation { Change, Correction, Reconciliation }
+import ./tally { Tally }
+
+pub data Proposal { change: Change, title: Text, reason: Text = "" }
+
+// Why there's nothing to propose.
+pub data Refusal { message: Text }
+
+// Returns what the unexplained difference would be if she accepted it.
+pub fn Proposal.outcome(self, work: Reconciliation) -> Money {
+  var trial = copy work
+  trial.accept(@change)
+  Tally.new(trial).unexplained()
+}
+
+pub fn correct(
+  work: Reconciliation,
+  index: Size,
+  correction: Correction,
+  reason: Str = "",
+) -> Proposal {
+  what = if correction.reason is :duplicate {
+    "should be struck out"
+  } else {
+    "should be {money.format(correction.amount)}"
+  }
+
+  Proposal {
+    change: :correct(index, correction),
+    title: "{correction.reason.title}: {work.lines[index].summary()} {what}",
+    reason,
+  }
+}
+
+// Proposes the entry that would give this line a match: all of it if it's alone on the statement,
+// or else what its label is short by, as when a fee is taken out of a deposit.
+pub fn add_missing(work: Reconciliation, tally: Tally, index: Size) -> Proposal {
+  line = work.lines[index]
+  if tally.standings[index].is_settled { fail Refusal { message: "This line is settled already." } }
+  entry = match line.mark {
+    :label(label) => Entry {
+      date: line.entry.date,
+      description: "Difference on {line.entry.name()}".trim(),
+      amount: Amount.of(tally.label_sides(label).gap())
+        else fail Refusal { message: "That's too much for one entry." },
+    }
+    _ if line.side is :statement => line.entry
+    else => fail Refusal { message: "This line is in the books already." }
+  }
+
+  Proposal {
+    change: :add_beside(index, entry),
+    title: "Add to the books: {entry.date} {entry.name()} {money.format(entry.amount)}",
+  }
+}
+
+pub fn withdraw(work: Reconciliation, index: Size) -> Proposal {
+  line = work.lines[index]
+  if not line.is_changed() {
+    fail Refusal { message: "This line has no correction to withdraw." }
+  }
+
+  what = if line.origin is :added {
+    "is taken out again"
+  } else {
+    "goes back to {money.format(line.entry.amount)}"
+  }
+
+  Proposal { change: :withdraw(index), title: "Withdraw: {line.summary()} {what}" }
+}

@@ -1,0 +1,37 @@
+// The dialogs in which a change to the books is typed, and accepted or refused.
+part of view
+
+fn amount_dialog(edit app: App, typed: Str) {
+  ui.dialog("amend", "Correct the amount in the books", () => {
+    if app.selected_line() is some(index) { ui.label(app.work.lines[index].summary()) }
+    var edited: Text = typed
+    is_entered = ui.text_input("amount", edit edited, placeholder: "such as -1,234.50")
+    if edited != typed { app.apply(:type_amount(edited)) }
+    if is_entered { app.apply(:end_amount) }
+    if ui.is_pressed(:escape) { app.apply(:cancel) }
+    ui.label(app.notice, style: Style { color: :red })
+    ui.label("Money out is negative. Enter goes on, Esc cancels.", style: dim)
+  })
+}
+
+// It takes y and not Enter, so that the Enter that opened it can't also accept it.
+fn review_dialog(edit app: App, offered: [Proposal]) {
+  ui.dialog("review", "Change the books?", width: :percent(90), height: :percent(60), () => {
+    row = ui.list("proposals", offered.size, app.dialog_row, at => {
+      ui.text(offered[at].title, style: bold)
+      if not offered[at].reason.is_empty() { ui.text("  {offered[at].reason}") }
+    })
+
+    if row != app.dialog_row { app.apply(:select_in_dialog(row)) }
+    before = money.format(app.tally.unexplained())
+    after = money.format(offered[row].outcome(app.work))
+    ui.separator()
+    ui.label("The unexplained difference would go from {before} to {after}.")
+    if ui.is_pressed(:char('y'), help: "accept") { app.apply(:accept) }
+    if ui.is_pressed(:escape, help: "leave the books alone") or ui.is_pressed(:char('n')) {
+      app.apply(:cancel)
+    }
+
+    ui.key_help()
+  })
+}
