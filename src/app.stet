@@ -3,6 +3,7 @@ import ./entries { Side }
 import ./money
 import ./proposals { Proposal }
 import ./reconciliation { Correction, Label, Mark, Reconciliation, differ_only_in_marks }
+import ./slips { Hint }
 import ./suggestions { Choices, Finder }
 import ./tally { Tally }
 
@@ -30,6 +31,7 @@ pub type App {
   pub readonly work: Reconciliation,
   pub readonly tally: Tally,
   finder: Finder,
+  pub readonly hints: List<Hint> = [],
   // The suggestions for the selected line.
   pub readonly choices: Choices = Choices {},
   // The selected row of whichever dialog is open.
@@ -66,6 +68,7 @@ pub type Action =
   | end_amount
   | propose_missing
   | propose_withdrawal
+  | show_hints
   | accept
   | toggle_settled
   | undo
@@ -114,6 +117,7 @@ pub fn App.apply(edit self, action: Action) {
     :end_amount => @end_amount()
     :propose_missing => @propose_missing()
     :propose_withdrawal => @propose_withdrawal()
+    :show_hints => @show_hints()
     :accept => @accept()
     :toggle_settled => @toggle_settled()
     :undo => @undo()
@@ -237,6 +241,14 @@ fn App.propose_withdrawal(edit self) {
   @review([proposal])
 }
 
+fn App.show_hints(edit self) {
+  if @hints.is_empty() {
+    return @tell("No swapped digits, reversed sign or duplicate was found.")
+  }
+
+  @review(@hints.map(hint => hint.proposal))
+}
+
 fn App.review(edit self, take offered: List<Proposal>) {
   (@mode, @dialog_row, @notice) = (:reviewing(offered), 0, "")
 }
@@ -286,6 +298,7 @@ fn App.refresh(edit self) {
   @statement = @refreshed_pane(:statement)
   @books = @refreshed_pane(:books)
   @finder = Finder.new(@work.lines)
+  @hints = slips.find(@work, @tally, @finder)
   @refresh_choices()
 }
 

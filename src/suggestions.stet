@@ -7,7 +7,7 @@ import ./reconciliation { Label, Line, Reconciliation, differ_only_in_marks }
 import ./subset_sum { Search }
 
 // Two dates are close if a long weekend and a day or two in the post could explain the gap.
-pub const close_days = 5
+const close_days = 5
 
 // How good the evidence is, from the best down. The amounts always agree. What needs review
 // could well be a coincidence, so it's never matched in bulk.
@@ -78,8 +78,21 @@ fn Clues.has_number(self) -> Bool {
   not @reference.is_empty() and @reference.bytes.all(byte => byte.is_digit())
 }
 
+fn Clues.is_close_to(self, other: Clues) -> Bool { (@day - other.day).abs() <= close_days }
+
+// The amount with the reference, or with the description if there's no reference.
+type Look { amount: Money, reference: Text, words: List<Text> }
+
+fn Clues.look(self) -> Look {
+  Look {
+    amount: @amount,
+    reference: @reference,
+    words: if @reference.is_empty() { @words } else { [] },
+  }
+}
+
 fn grade_of(a: Clues, b: Clues) -> Grade {
-  is_close = (a.day - b.day).abs() <= close_days
+  is_close = a.is_close_to(b)
   if a.is_named_by(b) or b.is_named_by(a) {
     return if is_close { :reference_and_date } else { :reference }
   }
@@ -97,13 +110,16 @@ pub type Finder {
   by_reference: Map<Text, List<Size>>,
   // From the smallest amount to the largest, whatever their signs.
   by_size: List<Size>,
+  // Lines in the books that look alike, whether they're free or not.
+  lookalikes: Map<Look, List<Size>>,
 }
 
 pub fn Finder.new(lines: [Line]) -> Finder {
   clues = lines.map(line => Clues(line))
   var by_amount = Map<(Side, Money), List<Size>>(), by_reference = Map<Text, List<Size>>()
-  var by_size = List<Size>()
+  var by_size = List<Size>(), lookalikes = Map<Look, List<Size>>()
   for index, own in clues {
+    if own.side is :books { lookalikes.get_or_insert(own.look(), []).push(index) }
     if not lines[index].is_free() { continue }
     by_size.push(index)
     by_amount.get_or_insert((own.side, own.amount), []).push(index)
@@ -113,7 +129,14 @@ pub fn Finder.new(lines: [Line]) -> Finder {
   }
 
   by_size.sort_by_int(index => clues[index].cents())
-  Finder { clues, is_free: lines.map(line => line.is_free()), by_amount, by_reference, by_size }
+  Finder {
+    clues,
+    is_free: lines.map(line => line.is_free()),
+    by_amount,
+    by_reference,
+    by_size,
+    lookalikes,
+  }
 }
 
 pub fn Finder.choices(self, index: Size) -> Choices {
@@ -128,6 +151,23 @@ pub fn Finder.choices(self, index: Size) -> Choices {
   var search = Search.new(max_search_steps, max_bundles)
   bundles = @dated_bundles(index, edit search)
   Choices { ..Choices.new(direct + bundles), may_have_more: search.was_cut_short }
+}
+
+// Returns a free line on the other side that this one would match by its date or its reference, if
+// its amount were `amount`.
+pub fn Finder.likely_partner(self, index: Size, amount: Money) -> Size? {
+  own = @clues[index]
+  partners = try @by_amount.get((own.side.other(), amount))
+  partners.first_where(partner => grade_of(own, @clues[partner]) is not :amount_only)
+}
+
+// Returns another line in the books that looks like the same entry. A reference with a number in it
+// names one entry, but one such as RENT comes round again, so then the dates have to be close.
+pub fn Finder.twin(self, index: Size) -> Size? {
+  own = @clues[index]
+  is_numbered = own.reference.bytes.any(byte => byte.is_digit())
+  alike = try @lookalikes.get(own.look())
+  alike.first_where(other => other != index and (is_numbered or own.is_close_to(@clues[other])))
 }
 
 // Returns the suggestions that take no search to find.

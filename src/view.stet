@@ -8,6 +8,7 @@ import ./entries { Side }
 import ./money { Money }
 import ./proposals { Proposal }
 import ./reconciliation { Line }
+import ./slips { Hint }
 import ./suggestions { Choices, Suggestion }
 import ./tally { Standing, Tally }
 
@@ -41,6 +42,7 @@ pub fn show(edit app: App) {
 
   balances(app.tally)
   suggestion_panel(app)
+  hint_line(app.hints)
   ui.label(" {app.notice}")
   match app.mode {
     :browsing => browsing_keys(edit app)
@@ -101,6 +103,7 @@ fn browsing_keys(edit app: App) {
   if ui.is_pressed(:char('a'), help: "auto") { app.apply(:match_clear_ones) }
   if ui.is_pressed(:char('m'), help: "match") { app.apply(:show_choices) }
   if ui.is_pressed(:char('o'), help: "outstanding") { app.apply(:toggle_outstanding) }
+  if ui.is_pressed(:char('h'), help: "hints") { app.apply(:show_hints) }
   if ui.is_pressed(:char('e')) { app.apply(:begin_amount) }
   if ui.is_pressed(:char('b')) { app.apply(:propose_missing) }
   if ui.is_pressed(:char('w')) { app.apply(:propose_withdrawal) }

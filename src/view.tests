@@ -197,3 +197,26 @@ test "b on a label adds what it's short by" {
   expect desk.press("1" + left + " b").contains("2026-11-04 Difference on Cards -3.00")
   expect desk.press("y").count("✓1") == 3
 }
+
+test "a hint appears as the difference narrows, and changes nothing until it's accepted" {
+  var desk = Desk.new(month_of([on(4, 154)], [on(3, 100), on(3, 45, "R2"), on(30, -7)]))
+  expect not desk.press("").contains("Hint:")
+  expect desk.press("h").contains("No swapped digits")
+  expect desk.press(right + down + down + "o")
+    .contains("Hint: Swapped digits: 11-03 R2 45.00 should be 54.00")
+
+  before = desk.app.work
+  expect desk.press("h").contains("would go from 9.00 to 0.00")
+  _ = desk.press("\r" + escape)
+  expect desk.app.work == before
+  expect desk.press("hy").contains("Unexplained 0.00")
+  expect desk.press("u").contains("Unexplained 9.00") and desk.app.work == before
+}
+
+test "equally strong hints are shown together" {
+  var desk = Desk.new(month_of([on(4, 44)], [on(3, 12), on(3, 23)]))
+  expect desk.press("").contains("Hint: 2 possible slips.")
+  expect desk.press("h").count("Swapped digits:") == 2
+  _ = desk.press(down + "y")
+  expect desk.app.work.lines.map(line => line.amount()) == [44, 12, 32]
+}

@@ -1,5 +1,14 @@
-// The dialogs in which a change to the books is typed, and accepted or refused.
+// The hint about slips, and the dialogs in which a change to the books is typed, and accepted or
+// refused.
 part of view
+
+// Of several that are equally strong, it favors none.
+fn hint_line(hints: [Hint]) {
+  best = hints.first() else return ui.label("")
+  tied = hints.count(hint => hint.strength == best.strength)
+  text = if tied == 1 { best.proposal.title } else { "{tied} possible slips. Press h to see them." }
+  ui.label(" Hint: {text}", style: Style { color: :yellow })
+}
 
 fn amount_dialog(edit app: App, typed: Str) {
   ui.dialog("amend", "Correct the amount in the books", () => {

@@ -1,0 +1,104 @@
+import ./reconciliation { Change, Reason }
+import ./samples { Crowded, crowded_month, month_of, on }
+
+fn hints_for(work: Reconciliation) -> List<Hint> {
+  find(work, Tally.new(work), Finder.new(work.lines))
+}
+
+fn changes_for(work: Reconciliation) -> List<Change> {
+  hints_for(work).map(hint => hint.proposal.change)
+}
+
+fn to(index: Size, amount: Amount, reason: Reason) -> Change {
+  :correct(index, Correction { amount, reason })
+}
+
+test "any two digits may be swapped, but not to put a zero in front" {
+  expect swapped_digits(-1.23) == [-2.13, -3.21, -1.32]
+  expect swapped_digits(10.50) == [50.10, 15.00, 10.05]
+  expect swapped_digits(0.05) == [5.00, 0.50]
+  expect swapped_digits(7.77).is_empty()
+}
+
+test "a swap can always be swapped back, and is out by a multiple of nine" (amount: Amount) {
+  for meant in swapped_digits(amount) {
+    expect swapped_digits(meant).has(amount) and (meant - amount).units % 9 == 0
+  }
+}
+
+test "several slips are each found by the statement line that they'd match" {
+  work = month_of([on(4, -163.2), on(9, -40), on(12, 77)], [on(3, -136.2), on(8, 40), on(12, 75)])
+  expect changes_for(work) == [to(3, -163.2, :swapped_digits), to(4, -40, :reversed_sign)]
+  expect hints_for(work)[0].proposal.reason == "The statement has 11-04 -163.20."
+}
+
+test "a slip inside a bundle is found by the total, or by its label" {
+  alone = month_of([on(4, 154)], [on(3, 100), on(3, 45)])
+  expect changes_for(alone) == [to(2, 54, :swapped_digits)]
+
+  var work = month_of([on(4, 154), on(30, -1)], [on(3, 100), on(3, 45)])
+  expect changes_for(work).is_empty()
+  for index in [0, 2, 3] { work.set_mark(index, :label("A")) }
+  expect changes_for(work) == [to(3, 54, :swapped_digits)]
+}
+
+test "slips that explain the total equally well are all offered, after one that has a clue" {
+  work = month_of([on(4, 35), on(20, 76)], [on(3, 12), on(3, 23), on(20, 67)])
+  expect hints_for(work).map(hint => hint.strength) == [:clue_and_total, :total, :total]
+  expect changes_for(work)[0] == to(4, 76, :swapped_digits)
+}
+
+test "lines that have their own likely matches aren't called slips" {
+  expect changes_for(month_of([on(4, 45), on(4, 54)], [on(3, 45), on(3, 54)])).is_empty()
+  expect changes_for(month_of([on(4, 9), on(4, 9)], [on(3, 9), on(3, 9)])).is_empty()
+}
+
+test "a duplicate is found after its twin is matched, even if it was marked as outstanding" {
+  var work = month_of([on(4, -80, "1041")], [on(1, -80, "1041"), on(20, -80, "01041")])
+  work.add_match([0, 1], "A")
+  work.set_mark(2, each(:blank, :outstanding))
+  expect changes_for(work) == [to(2, 0, :duplicate)]
+}
+
+test "a weekly payment, another cheque or another customer isn't a duplicate" {
+  (first, second) = each(
+    (on(1, -80, "RENT"), on(8, -80, "RENT")),
+    (on(1, -80, "1041", "Milk"), on(1, -80, "1042", "Milk")),
+    (on(1, 80, description: "Ann"), on(1, 80, description: "Bo")),
+  )
+
+  // With nothing else in the month, one of them could still be the other's reversal.
+  reversals: List<Change> = [
+    to(0, -first.amount, :reversed_sign),
+    to(1, -second.amount, :reversed_sign),
+  ]
+  expect changes_for(month_of([], [first, second])) == reversals
+}
+
+test "a slip is found in a line that was marked as outstanding" {
+  var work = month_of([on(4, 54)], [on(3, 45)])
+  work.set_mark(1, :outstanding)
+  expect changes_for(work) == [to(1, 54, :swapped_digits)]
+  expect hints_for(work)[0].strength == :clue_and_total
+}
+
+test "a hint says that it explains the whole difference exactly when it does" (
+  statement: [Crowded; 3],
+  books: [Crowded; 3],
+  is_outstanding: Bool,
+) {
+  var work = crowded_month(statement, books)
+  if is_outstanding { work.set_mark(3, :outstanding) }
+  for hint in hints_for(work) {
+    clears = Tally.new(work).unexplained() != 0 and hint.proposal.outcome(work) == 0
+    expect hint.proposal.reason.contains("the whole difference") == clears
+  }
+}
+
+test "a slip that's planted in books that agree is always found" (amount: Amount, pick: u8) {
+  if amount == 0 { return }
+  slips = retypings(amount)
+  slip = slips[pick % slips.size]
+  work = month_of([on(4, amount), on(20, 5)], [on(3, slip.amount), on(20, 5)])
+  expect changes_for(work).first() == to(2, amount, slip.reason)
+}
