@@ -26,6 +26,12 @@ pub type Mode =
   | amending(Text)
   // These changes to the books are waiting for her answer.
   | reviewing(List<Proposal>)
+  // She has asked to quit, which happens once the work is saved.
+  | leaving
+  // It couldn't be saved, so she's asked whether to quit anyway.
+  | confirming_loss
+
+pub type Saving = saved | pending | failed(Text)
 
 pub type App {
   pub readonly work: Reconciliation,
@@ -39,6 +45,7 @@ pub type App {
   pub readonly mode: Mode = :browsing,
   // What came of the last action.
   pub readonly notice: Text = "",
+  pub readonly saving: Saving = :saved,
   pub readonly hides_settled: Bool = false,
   // Earlier versions of `work`, the latest last.
   history: List<Frozen<Reconciliation>> = [],
@@ -72,6 +79,9 @@ pub type Action =
   | accept
   | toggle_settled
   | undo
+  | record_save(Saving)
+  | leave
+  | warn_before_leaving
   | cancel
 
 pub fn App.new(take work: Reconciliation) -> App {
@@ -90,7 +100,7 @@ pub fn App.selected_line(self) -> Size? {
   pane.rows.get(pane.selected)
 }
 
-// Everything that the bookkeeper does comes through here.
+// Every change to the state comes through here.
 pub fn App.apply(edit self, action: Action) {
   // **The books wait for her.** No amount or line changes unless she accepts a change that has been
   // put to her, or undoes a step.
@@ -121,6 +131,9 @@ pub fn App.apply(edit self, action: Action) {
     :accept => @accept()
     :toggle_settled => @toggle_settled()
     :undo => @undo()
+    :record_save(outcome) => @saving = outcome
+    :leave => @mode = :leaving
+    :warn_before_leaving => @mode = :confirming_loss
     :cancel => @mode = :browsing
   }
 }
@@ -280,14 +293,20 @@ fn App.commit(edit self, take next: Reconciliation) {
   if next == @work { return }
   if @history.size == max_undo_steps { @history.remove(0) }
   @history.push(Frozen.of(replace(edit @work, next)))
-  @refresh()
+  @after_change()
 }
 
 fn App.undo(edit self) {
   earlier = @history.pop() else return @tell("There's nothing to undo.")
   @work = earlier.value
-  @refresh()
+  @after_change()
   @tell("Undone.")
+}
+
+// The warning about a save that failed stays up until one succeeds.
+fn App.after_change(edit self) {
+  if @saving is :saved { @saving = :pending }
+  @refresh()
 }
 
 fn App.tell(edit self, notice: Str) { @notice = notice }

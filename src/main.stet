@@ -3,40 +3,39 @@
 // Reconciles a shop's books with its bank statement, one month at a time.
 import cli
 import io
-import screen_io { ScreenIo }
-import terminal
 import time { YearMonth }
-import extra/term_ui as ui
-import ./app { App }
 import ./entries { DateOrder, Entry, Side }
+import ./failure { Failure }
+import ./folder
 import ./money { Amount }
 import ./reconciliation { Reconciliation }
-import ./view
+import ./sitting
 
-// Reconciles a shop's books with its bank statement.
-data Options {
-  month: YearMonth,     // such as 2026-11
-  statement: cli.File,  // the bank's lines for the month, as CSV
-  books: cli.File,      // the books' entries for the month, as CSV
+// Reconciles a shop's books with its bank statement. FOLDER keeps one account's months, and with no
+// command, the latest is opened.
+data Options { folder: cli.File, command: Command? }
+
+type Command =
+  | start(month: YearMonth, Start)  // begin a month, such as 2026-11, from its two lists
+  | open(month: YearMonth?)         // go back to a month
+
+data Start {
+  statement: cli.File,  // the bank's lines for the month
+  books: cli.File,      // the books' entries for the month
   opening: Text,        // the statement's opening balance
   closing: Text,        // the statement's closing balance
   dates: DateOrder?,    // how to read a date such as 03/11/2026
 }
 
-Options is cli.Cli {
-  month as "MONTH",
+Options is cli.Cli { folder as "FOLDER", command as "COMMAND" }
+
+Start is cli.Cli {
   statement as "--statement CSV",
   books as "--books CSV",
   opening as "--opening AMOUNT",
   closing as "--closing AMOUNT",
   dates as "--dates"
 }
-
-// How long the program has to finish after a signal such as SIGTERM.
-const time_to_stop = 5s
-
-// Why the program has to stop, in words for the bookkeeper.
-type Failure { message: Text }
 
 fn read_entries(path: Path, side: Side, order: DateOrder?) -> List<Entry> {
   file = io.read(path) catch e { fail Failure { message: e.unquoted() } }
@@ -60,31 +59,41 @@ fn check_statement(work: Reconciliation, closing: Amount) {
   }
 }
 
-// Takes over the terminal, runs the view until it ends, and then puts the terminal back.
-fn run_on_screen(edit app: App) -> ui.Ending {
-  (ending, received) = terminal.full_screen(time_to_stop, screen => with ScreenIo = screen.io() {
-    ui.run(edit app, (edit draft, edit provider) => with ui.View = edit provider {
-      view.show(edit draft)
-    })
-  }) catch e {
-    fail Failure { message: "can't use the terminal: {e}" }
+fn start(account: Path, month: YearMonth, options: Start) -> u8 {
+  statement = read_entries(options.statement.path(), :statement, options.dates)
+  books = read_entries(options.books.path(), :books, options.dates)
+  folder.make(account)
+  _lock = folder.lock(account)
+  if folder.latest_month(account) is some(latest) and latest.months_until(month) <= 0 {
+    fail Failure {
+      message: "{latest} has been started already. To begin it again, remove {latest}.json from the folder.",
+    }
   }
 
-  // If a signal stopped the program, it exits by that signal once main has returned.
-  if received is some(signal) { Signals.exit_with_signal(signal) }
-  ending
+  opening = read_balance("--opening", options.opening)
+  work = Reconciliation.new(month, opening, statement, books)
+  check_statement(work, read_balance("--closing", options.closing))
+  folder.create(account, work)
+  sitting.run(account, work)
+}
+
+fn latest_month(account: Path) -> YearMonth {
+  folder.latest_month(account) else fail Failure {
+    message: "no month has been started in {account.display()}. See monthend --help.",
+  }
+}
+
+fn open(account: Path, month: YearMonth?) -> u8 {
+  _lock = folder.lock(account)
+  sitting.run(account, folder.load(account, month else latest_month(account)))
 }
 
 fn run(options: Options) -> u8 {
-  statement = read_entries(options.statement.path(), :statement, options.dates)
-  books = read_entries(options.books.path(), :books, options.dates)
-  opening = read_balance("--opening", options.opening)
-  work = Reconciliation.new(options.month, opening, statement, books)
-  check_statement(work, read_balance("--closing", options.closing))
-  var app = App.new(work)
-  match run_on_screen(edit app) {
-    :quit => 0
-    :interrupted => 130  // as a shell reports Ctrl-C
+  account = options.folder.path()
+  match options.command {
+    some(:start(month, start_options)) => start(account, month, start_options)
+    some(:open(month)) => open(account, month)
+    none => open(account, none)
   }
 }
 

@@ -1,11 +1,14 @@
 // These tests run the real main on a simulated machine, where waiting takes no time.
 import extra/tui
-import server/scenarios { HostProcess, becomes_true, run_command, start_command, write_file }
+import server/scenarios {
+  HostProcess, becomes_true, power_loss, read_file, run_command, set_disk_fault, start_command,
+  wait, write_file,
+}
 
 const header = "date,reference,description,amount\n"
 
 const start_november =
-  "2026-11 --statement bank.csv --books books.csv --opening 1,000 --closing 1,250"
+  "shop start 2026-11 --statement bank.csv --books books.csv --opening 1,000 --closing 1,250"
 
 fn in_shop(story: fn()) {
   scenarios.run(main, autostart: false, () => {
@@ -74,5 +77,120 @@ test "a statement that doesn't reach its closing balance is refused" with scenar
     result = run_command(start_november.replace("1,250", "1,520"))
     expect result.exit_code == 1
     expect result.stderr.contains("from 1,000.00 to 1,250.00, and not to 1,520.00")
+  })
+}
+
+test "work is saved however the program ends, and is there when it's opened again" with scenarios {
+  in_shop(() => {
+    program = launch(start_november)
+    press(program, "a", "1 line to go")
+    match each(0..4) {
+      0 => program.type_text("q")
+      1 => program.type_text("\x03")
+      2 => program.signal(each(:term, :hup))
+      else => {
+        wait(1s)
+        power_loss()
+      }
+    }
+
+    expect program.wait_for_exit(10s) is not none
+    again = launch(each("shop", "shop open 2026-11"))
+    expect screen(again).count("✓M1") == 2
+    quit(again)
+  })
+}
+
+test "a correction never touches her files" with scenarios {
+  in_shop(() => {
+    before = (read_file("bank.csv"), read_file("books.csv"))
+    program = launch(start_november)
+    press(program, "\te205\r", "Change the books?")
+    press(program, "y", "*205.00")
+    quit(program)
+    expect (read_file("bank.csv"), read_file("books.csv")) == before
+  })
+}
+
+test "a month can't be started over saved work" with scenarios {
+  in_shop(() => {
+    program = launch(start_november)
+    press(program, "a", "1 line to go")
+    quit(program)
+    saved = read_file("shop/2026-11.json")
+    result = run_command(start_november.replace("2026-11", each("2026-11", "2026-10")))
+    expect result.exit_code == 1 and result.stderr.contains("2026-11 has been started already")
+    expect read_file("shop/2026-11.json") == saved
+  })
+}
+
+test "of two copies that start at once, only one gets the folder" with scenarios {
+  in_shop(() => {
+    quit(launch(start_november))
+    copies = [start_command("shop", has_terminal: true), start_command("shop", has_terminal: true)]
+    wait(1s)
+    [running] = copies.filter(program => program.exit_code() is none) else panic("not just one")
+    expect copies.any(program => program.terminal_output().contains("open in another window"))
+    quit(running)
+    quit(launch("shop"))
+  })
+}
+
+test "a full disk is reported, and the work is saved once there's room" with scenarios {
+  in_shop(() => {
+    program = launch(start_november)
+    set_disk_fault(:full)
+    press(program, "a", "Not saved")
+    press(program, "q", "Quit without saving?")
+    set_disk_fault(:ok)
+    press(program, "\x1b", "November 2026 saved")
+    program.signal(:kill)
+    expect program.wait_for_exit(5s) is not none
+    expect screen(launch("shop")).contains("1 line to go")
+  })
+}
+
+test "quitting without a save isn't a success, and leaves the earlier save" with scenarios {
+  in_shop(() => {
+    program = launch(start_november)
+    saved = read_file("shop/2026-11.json")
+    set_disk_fault(:full)
+    press(program, "aq", "Quit without saving?")
+    program.type_text("y")
+    expect program.wait_for_exit(5s) == 1 and read_file("shop/2026-11.json") == saved
+  })
+}
+
+test "whatever fails during a save, the file is the old one or the new one" with scenarios {
+  in_shop(() => {
+    quit(launch(start_november))
+    exit_code = simulate(() => {
+      program = start_command("shop", has_terminal: true)
+      program.type_text("aq")
+      program.wait_for_exit(1m) else {
+        program.signal(:kill)
+        program.wait_for_exit(1m) else panic("it was killed")
+      }
+    })
+
+    shown = screen(launch("shop"))
+    expect shown.contains("1 line to go") or (exit_code != 0 and shown.contains("3 lines to go"))
+  })
+}
+
+test "a file that's damaged or misnamed is refused, and left alone" with scenarios {
+  in_shop(() => {
+    quit(launch(start_november))
+    saved = read_file("shop/2026-11.json") else panic("it was saved")
+    damaged = each(
+      saved.first_bytes(90),
+      saved.replace(`"2026-11",`, `"2026-10",`),
+      saved.replace(`"listed"`, `"added"`),
+      saved.replace(`"mark"`, `"mask"`),
+    )
+    write_file("shop/2026-11.json", damaged)
+    result = run_command("shop")
+    expect result.exit_code == 1 and result.stderr.contains("2026-11.json")
+    expect read_file("shop/2026-11.json") == damaged
   })
 }

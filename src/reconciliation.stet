@@ -2,6 +2,7 @@
 // them. This module knows nothing about the screen or about files.
 part corrections
 
+import json { Json }
 import time { YearMonth }
 import ./entries { Entry, Side }
 import ./money { Amount, Money }
@@ -54,6 +55,8 @@ pub type Reconciliation {
   pub readonly lines: List<Line>,
 }
   claim every line in @lines { line.side is :books or not line.is_changed() }
+
+pub Reconciliation is Json { is_saved = true }
 
 // Both lists have the same lines with the same amounts, whatever is written beside them.
 pub spec fn differ_only_in_marks(a: Reconciliation, b: Reconciliation) -> Bool {
@@ -152,3 +155,6 @@ pub fn Reconciliation.add_match(edit self, indexes: [Size], label: Label) {
   if on_statement != in_books { fail MatchError.sides_differ }
   for index in indexes { @lines[index].mark = :label(label) }
 }
+
+// **What's saved is what comes back.**
+claim every work: Reconciliation { json.try_decode<Reconciliation>(json.encode(work)) == work }

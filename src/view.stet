@@ -43,20 +43,28 @@ pub fn show(edit app: App) {
   balances(app.tally)
   suggestion_panel(app)
   hint_line(app.hints)
-  ui.label(" {app.notice}")
+  if app.saving is :failed(reason) {
+    ui.label(" Not saved: {reason}", style: Style { color: :red, bold: true })
+  } else {
+    ui.label(" {app.notice}")
+  }
+
   match app.mode {
     :browsing => browsing_keys(edit app)
     :labeling(_) => labeling_keys(edit app)
     :choosing => choice_dialog(edit app)
     :amending(typed) => amount_dialog(edit app, typed)
     :reviewing(offered) => review_dialog(edit app, offered)
+    :leaving => {}
+    :confirming_loss => loss_dialog(edit app)
   }
 }
 
 fn headline(app: App) {
   tally = app.tally
   ui.row(gap: 1, padding: (1, 0), () => {
-    ui.label(app.work.title(), style: bold, width: :fill)
+    ui.label(app.work.title(), style: bold)
+    ui.label(if app.saving is :saved { "saved" } else { "" }, style: dim, width: :fill)
     if tally.is_reconciled() {
       ui.label(" Reconciled ", style: Style { color: :green, bold: true, reverse: true })
     } else {
@@ -109,7 +117,7 @@ fn browsing_keys(edit app: App) {
   if ui.is_pressed(:char('w')) { app.apply(:propose_withdrawal) }
   if ui.is_pressed(:char('f'), help: "filter") { app.apply(:toggle_settled) }
   if ui.is_pressed(:char('u'), help: "undo") { app.apply(:undo) }
-  if ui.is_pressed(:char('q'), help: "quit") { ui.quit() }
+  if ui.is_pressed(:char('q'), help: "quit") { app.apply(:leave) }
   ui.key_help()
 }
 
@@ -132,6 +140,21 @@ fn labeling_keys(edit app: App) {
     }
 
     true
+  })
+}
+
+fn loss_dialog(edit app: App) {
+  ui.dialog("loss", "Quit without saving?", () => {
+    ui.text(
+      if app.saving is :failed(reason) {
+        "Your latest changes aren't saved: {reason}"
+      } else {
+        "They have been saved now."
+      }
+    )
+    if ui.is_pressed(:char('y'), help: "quit anyway") { ui.quit() }
+    if ui.is_pressed(:escape, help: "stay") { app.apply(:cancel) }
+    ui.key_help()
   })
 }
 

@@ -1,0 +1,58 @@
+// One sitting at the matching table: takes over the terminal, and saves the work as it changes.
+import screen_io { ScreenIo }
+import terminal
+import extra/term_ui as ui
+import ./app { App }
+import ./failure { Failure }
+import ./folder
+import ./reconciliation { Reconciliation }
+import ./view
+
+// How long the program has to finish after a signal such as SIGTERM.
+const time_to_stop = 5s
+const save_interval = 250ms
+
+// Returns the exit code. The work has to be in the folder already.
+pub fn run(account: Path, take work: Reconciliation) -> u8 {
+  var app = App.new(work)
+  (ending, received) = terminal.full_screen(time_to_stop, screen => with ScreenIo = screen.io() {
+    ui.run(
+      edit app,
+      ui.Options { uses_alt: false },
+      (edit draft, edit provider) => with ui.View = edit provider {
+        view.show(edit draft)
+        keep_saved(account, edit draft)
+      },
+    )
+  }) catch e {
+    fail Failure { message: "can't use the terminal: {e}" }
+  }
+
+  // If a signal stopped the program, it exits by that signal once main has returned.
+  if received is some(signal) { Signals.exit_with_signal(signal) }
+
+  save(account, edit app)
+  if app.saving is :failed(reason) {
+    fail Failure { message: "your latest changes weren't saved: {reason}" }
+  }
+
+  match ending {
+    :quit => 0
+    :interrupted => 130  // as a shell reports Ctrl-C
+  }
+}
+
+// A save that fails is tried again and again, so she only has to mend the cause.
+fn keep_saved(account: Path, edit app: App) {
+  if app.saving is not :saved and ui.every("save", save_interval) { save(account, edit app) }
+  if app.mode is :leaving {
+    save(account, edit app)
+    if app.saving is :saved { ui.quit() } else { app.apply(:warn_before_leaving) }
+  }
+}
+
+fn save(account: Path, edit app: App) {
+  if app.saving is :saved { return }
+  folder.save(account, app.work) catch e { return app.apply(:record_save(:failed(e.message))) }
+  app.apply(:record_save(:saved))
+}
