@@ -35,6 +35,8 @@ pub type Saving = saved | pending | failed(Text)
 
 pub type App {
   pub readonly work: Reconciliation,
+  // A later month was started from this one, so changing it now would leave that one wrong.
+  pub readonly is_closed: Bool,
   pub readonly tally: Tally,
   finder: Finder,
   pub readonly hints: List<Hint> = [],
@@ -84,11 +86,37 @@ pub type Action =
   | warn_before_leaving
   | cancel
 
-pub fn App.new(take work: Reconciliation) -> App {
-  var app = App { tally: Tally.new(work), finder: Finder.new(work.lines), work }
+pub fn App.new(take work: Reconciliation, is_closed: Bool = false) -> App {
+  var app = App {
+    tally: Tally.new(work),
+    finder: Finder.new(work.lines),
+    notice: greeting(work),
+    work,
+    is_closed,
+  }
+
   app.refresh()
   app
 }
+
+// Lines from another month may mean that she has opened the wrong file.
+fn greeting(work: Reconciliation) -> Text {
+  carried = work.lines.count(line => line.origin is :carried)
+  strays =
+    work.lines.count(line => line.origin is :listed and line.entry.date.year_month() != work.month)
+  var notice = ""
+  if carried > 0 {
+    notice.add("{carried.with_noun("item was", "items were")} carried in. ")
+  }
+
+  if strays > 0 {
+    notice.add("{strays.with_noun("line is", "lines are")} dated outside this month.")
+  }
+
+  notice
+}
+
+fn Action.only_looks(self) -> Bool { self is :select(_, _) | :toggle_settled | :leave | :cancel }
 
 pub fn App.pane(self, side: Side) -> read Pane {
   if side is :statement { @statement } else { @books }
@@ -107,6 +135,12 @@ pub fn App.apply(edit self, action: Action) {
   claim differ_only_in_marks(@work, old @work)
     or (action is :accept and old @mode is :reviewing(_))
     or action is :undo
+
+  claim if @is_closed { @work == old @work }
+
+  if @is_closed and not action.only_looks() {
+    return @tell("This month has been carried forward, so it can't be changed.")
+  }
 
   match action {
     :select(side, row) => @select(side, row)

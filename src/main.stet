@@ -4,6 +4,7 @@
 import cli
 import io
 import time { YearMonth }
+import ./carry
 import ./entries { DateOrder, Entry, Side }
 import ./failure { Failure }
 import ./folder
@@ -20,11 +21,12 @@ type Command =
   | open(month: YearMonth?)         // go back to a month
 
 data Start {
-  statement: cli.File,  // the bank's lines for the month
-  books: cli.File,      // the books' entries for the month
-  opening: Text,        // the statement's opening balance
-  closing: Text,        // the statement's closing balance
-  dates: DateOrder?,    // how to read a date such as 03/11/2026
+  statement: cli.File,   // the bank's lines for the month
+  books: cli.File,       // the books' entries for the month
+  opening: Text?,        // the statement's opening balance, which only the first month needs
+  closing: Text,         // the statement's closing balance
+  books_opening: Text?,  // the books' opening balance, to check it too
+  dates: DateOrder?,     // how to read a date such as 03/11/2026
 }
 
 Options is cli.Cli { folder as "FOLDER", command as "COMMAND" }
@@ -34,6 +36,7 @@ Start is cli.Cli {
   books as "--books CSV",
   opening as "--opening AMOUNT",
   closing as "--closing AMOUNT",
+  books_opening as "--books-opening AMOUNT",
   dates as "--dates"
 }
 
@@ -64,17 +67,65 @@ fn start(account: Path, month: YearMonth, options: Start) -> u8 {
   books = read_entries(options.books.path(), :books, options.dates)
   folder.make(account)
   _lock = folder.lock(account)
-  if folder.latest_month(account) is some(latest) and latest.months_until(month) <= 0 {
-    fail Failure {
-      message: "{latest} has been started already. To begin it again, remove {latest}.json from the folder.",
+  opening: Amount? = if options.opening is some(written) {
+    read_balance("--opening", written)
+  } else {
+    none
+  }
+
+  var work = if folder.latest_month(account) is some(latest) {
+    check_order(latest, month)
+    follow(folder.load(account, latest), month, opening, statement, books)
+  } else {
+    first = opening else fail Failure { message: "the first month needs --opening" }
+    Reconciliation.new(month, first, statement, books)
+  }
+
+  check_statement(work, read_balance("--closing", options.closing))
+  if options.books_opening is some(written) {
+    carry.allow_for_books_opening(edit work, read_balance("--books-opening", written)) catch _ {
+      fail Failure { message: "the two opening balances are too far apart" }
     }
   }
 
-  opening = read_balance("--opening", options.opening)
-  work = Reconciliation.new(month, opening, statement, books)
-  check_statement(work, read_balance("--closing", options.closing))
   folder.create(account, work)
-  sitting.run(account, work)
+  sitting.run(account, work, is_closed: false)
+}
+
+fn check_order(latest: YearMonth, month: YearMonth) {
+  if latest.months_until(month) > 0 { return }
+  advice = if month == latest {
+    "To begin it again, remove {latest}.json from the folder."
+  } else {
+    "A new month has to come after it."
+  }
+
+  fail Failure { message: "{latest} has been started already. {advice}" }
+}
+
+fn follow(
+  previous: Reconciliation,
+  month: YearMonth,
+  opening: Amount?,
+  statement: [Entry],
+  books: [Entry],
+) -> Reconciliation {
+  work = carry.next_month(previous, month, statement, books) catch e {
+    fail Failure {
+      message: match e {
+        :unsettled(count) => "{previous.title()} has {count.with_noun("line", "lines")} left to match or mark as outstanding"
+        :balance_too_large => "{previous.title()} closes with too large a balance"
+      },
+    }
+  }
+
+  if opening is some(given) and given != work.opening {
+    fail Failure {
+      message: "the statement for {previous.title()} closed at {money.format(work.opening)}, and not at {money.format(given)}",
+    }
+  }
+
+  work
 }
 
 fn latest_month(account: Path) -> YearMonth {
@@ -85,7 +136,9 @@ fn latest_month(account: Path) -> YearMonth {
 
 fn open(account: Path, month: YearMonth?) -> u8 {
   _lock = folder.lock(account)
-  sitting.run(account, folder.load(account, month else latest_month(account)))
+  latest = latest_month(account)
+  work = folder.load(account, month else latest)
+  sitting.run(account, work, is_closed: work.month != latest)
 }
 
 fn run(options: Options) -> u8 {

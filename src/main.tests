@@ -10,10 +10,15 @@ const header = "date,reference,description,amount\n"
 const start_november =
   "shop start 2026-11 --statement bank.csv --books books.csv --opening 1,000 --closing 1,250"
 
+const start_december =
+  "shop start 2026-12 --statement december.csv --books none.csv --closing 1,170"
+
 fn in_shop(story: fn()) {
   scenarios.run(main, autostart: false, () => {
     write_file("bank.csv", header + "2026-11-04,,Deposit,250.00\n")
     write_file("books.csv", header + "2026-11-03,R1,Ann,250.00\n2026-11-29,1042,Printer,-80.00\n")
+    write_file("december.csv", header + "2026-12-02,1042,Cheque,-80.00\n")
+    write_file("none.csv", header)
     story()
   })
 }
@@ -192,5 +197,51 @@ test "a file that's damaged or misnamed is refused, and left alone" with scenari
     result = run_command("shop")
     expect result.exit_code == 1 and result.stderr.contains("2026-11.json")
     expect read_file("shop/2026-11.json") == damaged
+  })
+}
+
+fn reconcile_november() {
+  program = launch(start_november)
+  press(program, "a\t\x1b[Bo", "Reconciled")
+  quit(program)
+}
+
+test "an outstanding cheque is carried into next month, and the old month is closed"
+    with scenarios {
+  in_shop(() => {
+    reconcile_november()
+    saved = read_file("shop/2026-11.json")
+    december = launch(start_december)
+    expect screen(december).contains("1 item was carried in.")
+    press(december, "a", "Reconciled")
+    quit(december)
+
+    november = launch("shop open 2026-11")
+    press(november, each("o", "\x7f", "1", "\te"), "so it can't be changed")
+    quit(november)
+    expect read_file("shop/2026-11.json") == saved
+    expect screen(launch("shop")).contains("December 2026")
+  })
+}
+
+test "next month can't start until this one is reconciled" with scenarios {
+  in_shop(() => {
+    expect run_command(start_december).stderr.contains("the first month needs --opening")
+    quit(launch(start_november))
+    result = run_command(start_december)
+    expect result.exit_code == 1 and result.stderr.contains("November 2026 has 3 lines left")
+    expect read_file("shop/2026-12.json") is none
+  })
+}
+
+test "opening balances that she gives are compared with last month's closing ones" with scenarios {
+  in_shop(() => {
+    reconcile_november()
+    result = run_command("{start_december} --opening 1,205")
+    expect result.exit_code == 1
+      and result.stderr.contains("closed at 1,250.00, and not at 1,205.00")
+
+    program = launch("{start_december} --opening 1,250 --books-opening 1,175")
+    press(program, "a", "Unexplained -5.00")
   })
 }

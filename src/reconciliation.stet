@@ -19,6 +19,8 @@ pub type Mark =
 pub type Origin =
   // It was in one of this month's files.
   | listed
+  // It was outstanding when the month began, so it's in its own side's opening balance already.
+  | carried
   // The bookkeeper added it to the books here.
   | added
 
@@ -35,6 +37,16 @@ pub fn Line.amount(self) -> Amount { @correction?.amount else @entry.amount }
 // Returns its amount if it's on that side, and otherwise 0.
 pub fn Line.amount_on(self, side: Side) -> Amount {
   if @side == side { @amount() } else { 0 }
+}
+
+// How far it put the statement behind the books at the start of the month.
+pub fn Line.carried_lag(self) -> Money {
+  if @origin is not :carried { 0 } else if @side is :books { @entry.amount } else { -@entry.amount }
+}
+
+// What it adds to that side's balance during the month. A carried line only adds its correction.
+pub fn Line.movement_on(self, side: Side) -> Money {
+  if @side == side and @origin is :carried { @amount() - @entry.amount } else { @amount_on(side) }
 }
 
 pub fn Line.is_free(self) -> Bool { @mark is :blank and @amount() != 0 }
@@ -79,8 +91,25 @@ pub fn Reconciliation.new(
 // Returns the month in words, such as "November 2026".
 pub fn Reconciliation.title(self) -> Text { "{time.month_names[@month.month - 1]} {@month.year}" }
 
+// In cents, and with no limit on its size.
+pub spec fn books_opening(work: Reconciliation) -> Int {
+  work.opening.units + work.lines.sum(line => line.carried_lag().units)
+}
+
+// The books open apart from the statement by just the items that were carried in.
+pub fn Reconciliation.opening_on(self, side: Side) -> Money {
+  claim result.units == if side is :books { books_opening(self) } else { @opening.units }
+
+  if side is :statement { return @opening }
+  @opening + @lines.sum(line => line.carried_lag())
+}
+
 pub fn Reconciliation.closing(self, side: Side) -> Money {
-  @opening + @lines.sum(line => line.amount_on(side))
+  @opening_on(side) + @lines.sum(line => line.movement_on(side))
+}
+
+pub fn Reconciliation.carry_in(edit self, side: Side, entry: Entry) {
+  @lines.push(Line { side, entry, origin: :carried })
 }
 
 // Returns the indexes of one side's lines, in order of date.

@@ -13,8 +13,8 @@ const time_to_stop = 5s
 const save_interval = 250ms
 
 // Returns the exit code. The work has to be in the folder already.
-pub fn run(account: Path, take work: Reconciliation) -> u8 {
-  var app = App.new(work)
+pub fn run(account: Path, take work: Reconciliation, is_closed: Bool) -> u8 {
+  var app = App.new(work, is_closed)
   (ending, received) = terminal.full_screen(time_to_stop, screen => with ScreenIo = screen.io() {
     ui.run(
       edit app,

@@ -64,11 +64,11 @@ pub spec fn is_in_a_match(lines: [Line], line: Line) -> Bool {
 }
 
 // How far a line puts the statement ahead of the books.
-spec fn lead(line: Line) -> Int {
+pub spec fn lead(line: Line) -> Int {
   if line.side is :statement { line.amount().units } else { -line.amount().units }
 }
 
-spec fn is_dealt_with(lines: [Line], line: Line) -> Bool {
+pub spec fn is_dealt_with(lines: [Line], line: Line) -> Bool {
   line.mark is :outstanding
     or is_in_a_match(lines, line)
     or (line.mark is :blank and line.amount() == 0)
@@ -87,6 +87,10 @@ pub fn Tally.new(work: Reconciliation) -> Tally {
   claim result.unexplained().units
     == work.lines.sum(line => if is_dealt_with(work.lines, line) { 0 } else { lead(line) })
   claim result.unsettled.gap() == result.unexplained()
+
+  claim result.closing == Sides { statement: work.closing(:statement), books: work.closing(:books) }
+  claim result.outstanding.gap().units
+    == work.lines.sum(line => if line.mark is :outstanding { lead(line) } else { 0 })
 
   // **No false all-clear.**
   claim result.is_reconciled() == every line in work.lines { is_dealt_with(work.lines, line) }

@@ -64,7 +64,11 @@ fn headline(app: App) {
   tally = app.tally
   ui.row(gap: 1, padding: (1, 0), () => {
     ui.label(app.work.title(), style: bold)
-    ui.label(if app.saving is :saved { "saved" } else { "" }, style: dim, width: :fill)
+    ui.label(
+      if app.is_closed { "carried forward" } else if app.saving is :saved { "saved" } else { "" },
+      style: dim,
+      width: :fill,
+    )
     if tally.is_reconciled() {
       ui.label(" Reconciled ", style: Style { color: :green, bold: true, reverse: true })
     } else {

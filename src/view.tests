@@ -1,6 +1,8 @@
 // A Session runs the view with no terminal.
+import time { Date }
 import extra/tui { Frame }
 import ./app { max_undo_steps }
+import ./entries { Entry }
 import ./reconciliation { Mark, Reconciliation }
 import ./samples { month_of, on }
 
@@ -219,4 +221,11 @@ test "equally strong hints are shown together" {
   expect desk.press("h").count("Swapped digits:") == 2
   _ = desk.press(down + "y")
   expect desk.app.work.lines.map(line => line.amount()) == [44, 12, 32]
+}
+
+test "she's told of lines from another month" {
+  entry = on(4, 5)
+  var desk =
+    Desk.new(month_of([entry], [Entry { ..entry, date: Date { year: 2025, month: 11, day: 4 } }]))
+  expect desk.press("").contains("1 line is dated outside this month.")
 }

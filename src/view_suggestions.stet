@@ -25,8 +25,13 @@ fn suggestion_panel(app: App) {
 }
 
 fn history(line: Line) -> Text {
-  if line.origin is :added { return " (added here)" }
-  if line.correction is none { "" } else { " (was {money.format(line.entry.amount)})" }
+  origin = match line.origin {
+    :listed => ""
+    :carried => " (carried in)"
+    :added => " (added here)"
+  }
+
+  if line.correction is none { origin } else { "{origin} (was {money.format(line.entry.amount)})" }
 }
 
 fn preview(app: App, line: Line) {
