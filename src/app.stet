@@ -26,6 +26,8 @@ pub type Mode =
   | amending(Text)
   // These changes to the books are waiting for her answer.
   | reviewing(List<Proposal>)
+  // She has asked for the work and its report to be saved now.
+  | reporting
   // She has asked to quit, which happens once the work is saved.
   | leaving
   // It couldn't be saved, so she's asked whether to quit anyway.
@@ -82,6 +84,8 @@ pub type Action =
   | toggle_settled
   | undo
   | record_save(Saving)
+  | begin_report
+  | end_report(notice: Text)
   | leave
   | warn_before_leaving
   | cancel
@@ -116,7 +120,9 @@ fn greeting(work: Reconciliation) -> Text {
   notice
 }
 
-fn Action.only_looks(self) -> Bool { self is :select(_, _) | :toggle_settled | :leave | :cancel }
+fn Action.only_looks(self) -> Bool {
+  self is :select(_, _) | :toggle_settled | :begin_report | :end_report(_) | :leave | :cancel
+}
 
 pub fn App.pane(self, side: Side) -> read Pane {
   if side is :statement { @statement } else { @books }
@@ -166,6 +172,8 @@ pub fn App.apply(edit self, action: Action) {
     :toggle_settled => @toggle_settled()
     :undo => @undo()
     :record_save(outcome) => @saving = outcome
+    :begin_report => @mode = :reporting
+    :end_report(notice) => (@mode, @notice) = (:browsing, notice)
     :leave => @mode = :leaving
     :warn_before_leaving => @mode = :confirming_loss
     :cancel => @mode = :browsing

@@ -4,6 +4,7 @@ import json
 import time { YearMonth }
 import ./failure { Failure }
 import ./reconciliation { Reconciliation }
+import ./report
 
 fn file_of(folder: Path, month: YearMonth) -> Path { "{folder}/{month}.json" }
 
@@ -52,4 +53,11 @@ pub fn create(folder: Path, work: Reconciliation) {
 
 pub fn save(folder: Path, work: Reconciliation) {
   io.save(file_of(folder, work.month), encode(work)) catch e { fail failure_of(e) }
+}
+
+// Returns the name of the file.
+pub fn save_report(folder: Path, work: Reconciliation) -> Text {
+  file: Path = "{folder}/{work.month}.txt"
+  io.save(file, report.text(work)) catch e { fail failure_of(e) }
+  "{file.display()}"
 }

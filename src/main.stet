@@ -10,6 +10,7 @@ import ./failure { Failure }
 import ./folder
 import ./money { Amount }
 import ./reconciliation { Reconciliation }
+import ./report
 import ./sitting
 
 // Reconciles a shop's books with its bank statement. FOLDER keeps one account's months, and with no
@@ -19,6 +20,7 @@ data Options { folder: cli.File, command: Command? }
 type Command =
   | start(month: YearMonth, Start)  // begin a month, such as 2026-11, from its two lists
   | open(month: YearMonth?)         // go back to a month
+  | report(month: YearMonth?)       // print a month's reconciliation
 
 data Start {
   statement: cli.File,   // the bank's lines for the month
@@ -141,11 +143,18 @@ fn open(account: Path, month: YearMonth?) -> u8 {
   sitting.run(account, work, is_closed: work.month != latest)
 }
 
+fn print_report(account: Path, month: YearMonth?) -> u8 {
+  work = folder.load(account, month else latest_month(account))
+  io.write_stdout(report.text(work)) catch e { fail Failure { message: e.unquoted() } }
+  0
+}
+
 fn run(options: Options) -> u8 {
   account = options.folder.path()
   match options.command {
     some(:start(month, start_options)) => start(account, month, start_options)
     some(:open(month)) => open(account, month)
+    some(:report(month)) => print_report(account, month)
     none => open(account, none)
   }
 }

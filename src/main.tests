@@ -245,3 +245,17 @@ test "opening balances that she gives are compared with last month's closing one
     press(program, "a", "Unexplained -5.00")
   })
 }
+
+test "s saves a report beside the month, and the report command prints the same" with scenarios {
+  in_shop(() => {
+    reconcile_november()
+    program = launch("shop")
+    press(program, "s", "Saved, with a report in shop/2026-11.txt")
+    printed = run_command(each("shop report", "shop report 2026-11")).stdout
+    expect printed.starts_with("November 2026: reconciled\n")
+    expect read_file("shop/2026-11.txt") == printed
+
+    set_disk_fault(:full)
+    press(program, "s", "The report wasn't saved")
+  })
+}

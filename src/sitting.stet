@@ -45,6 +45,11 @@ pub fn run(account: Path, take work: Reconciliation, is_closed: Bool) -> u8 {
 // A save that fails is tried again and again, so she only has to mend the cause.
 fn keep_saved(account: Path, edit app: App) {
   if app.saving is not :saved and ui.every("save", save_interval) { save(account, edit app) }
+  if app.mode is :reporting {
+    save(account, edit app)
+    app.apply(:end_report(save_report(account, app.work)))
+  }
+
   if app.mode is :leaving {
     save(account, edit app)
     if app.saving is :saved { ui.quit() } else { app.apply(:warn_before_leaving) }
@@ -55,4 +60,10 @@ fn save(account: Path, edit app: App) {
   if app.saving is :saved { return }
   folder.save(account, app.work) catch e { return app.apply(:record_save(:failed(e.message))) }
   app.apply(:record_save(:saved))
+}
+
+// Returns what to tell her.
+fn save_report(account: Path, work: Reconciliation) -> Text {
+  name = folder.save_report(account, work) catch e { return "The report wasn't saved: {e.message}" }
+  "Saved, with a report in {name}"
 }

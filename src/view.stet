@@ -55,7 +55,7 @@ pub fn show(edit app: App) {
     :choosing => choice_dialog(edit app)
     :amending(typed) => amount_dialog(edit app, typed)
     :reviewing(offered) => review_dialog(edit app, offered)
-    :leaving => {}
+    :reporting | :leaving => {}
     :confirming_loss => loss_dialog(edit app)
   }
 }
@@ -121,6 +121,7 @@ fn browsing_keys(edit app: App) {
   if ui.is_pressed(:char('w')) { app.apply(:propose_withdrawal) }
   if ui.is_pressed(:char('f'), help: "filter") { app.apply(:toggle_settled) }
   if ui.is_pressed(:char('u'), help: "undo") { app.apply(:undo) }
+  if ui.is_pressed(:char('s'), help: "save") { app.apply(:begin_report) }
   if ui.is_pressed(:char('q'), help: "quit") { app.apply(:leave) }
   ui.key_help()
 }

@@ -1,0 +1,93 @@
+// The reconciliation as a page of text, to print or to hand to an accountant.
+import unicode
+import ./entries { Side }
+import ./money { Money }
+import ./reconciliation { Line, Reconciliation }
+import ./tally { Standing, Tally }
+
+// Rows of a description and an amount.
+type Page { rows: List<List<Text>> = [] }
+
+fn Page.heading(edit self, title: Str) { @rows.append([[""], [title]]) }
+
+fn Page.figure(edit self, title: Str, amount: Money) {
+  @rows.push(["  {title}", money.format(amount)])
+}
+
+pub fn text(work: Reconciliation) -> Text {
+  tally = Tally.new(work)
+  verdict = if tally.is_reconciled() {
+    "reconciled"
+  } else {
+    "NOT RECONCILED, {tally.unsettled_count().with_noun("line", "lines")} to go"
+  }
+
+  var page = Page { rows: [["{work.title()}: {verdict}"]] }
+  for side in Side.all { page.balance(work, tally, side) }
+
+  page.rows.append([[""], ["Unexplained difference", money.format(tally.unexplained())]])
+  page.listing("Still to explain", lines_that(work, tally, standing => not standing.is_settled))
+  page.listing("Matches", lines_that(work, tally, standing => standing is :matched))
+  unicode.format_table(page.rows, [:left, :right])
+}
+
+// Shows how one side gets from its opening balance to the figure that both should reach.
+fn Page.balance(edit self, work: Reconciliation, tally: Tally, side: Side) {
+  changed = work.lines.filter(line => line.side == side and line.is_changed())
+  @heading(side.title)
+  @figure("Opening balance", work.opening_on(side))
+  if not changed.is_empty() {
+    @figure(
+      "Closing balance before corrections",
+      work.closing(side) - changed.sum(line => change_in(line)),
+    )
+    for line in changed { @figure("  {describe_change(line)}", change_in(line)) }
+  }
+
+  @figure("Closing balance", work.closing(side))
+  for index in work.by_date(side.other()) {
+    line = work.lines[index]
+    if line.mark is :outstanding { @figure("  Outstanding: {describe(line)}", line.amount()) }
+  }
+
+  @figure("Adjusted balance", tally.adjusted().on(side))
+}
+
+fn change_in(line: Line) -> Money {
+  if line.origin is :added { line.amount() } else { line.amount() - line.entry.amount }
+}
+
+fn describe(line: Line) -> Text { "{line.entry.date} {line.entry.name()}".trim() }
+
+fn describe_change(line: Line) -> Text {
+  if line.origin is :listed | :carried and line.correction is some(correction) {
+    amounts = "{money.format(line.entry.amount)} to {money.format(correction.amount)}"
+    return "{correction.reason.title}: {describe(line)}, {amounts}"
+  }
+
+  "Added: {describe(line)}"
+}
+
+fn label_of(line: Line) -> Str {
+  if line.mark is :label(label) { label } else { "" }
+}
+
+// Each label's lines are together, and M9 comes before M10.
+fn lines_that(work: Reconciliation, tally: Tally, is_wanted: fn(Standing) -> Bool) -> List<Line> {
+  var lines = List<Line>()
+  for index, line in work.lines {
+    if is_wanted(tally.standings[index]) { lines.push(line) }
+  }
+
+  lines.sorted_by(line => (label_of(line).size, label_of(line), Int(line.side)))
+}
+
+fn Page.listing(edit self, title: Str, lines: [Line]) {
+  if not lines.is_empty() { @heading(title) }
+  for line in lines {
+    @figure(
+      "{label_of(line).pad_end(5)} {line.side.title.pad_end(9)} {describe(line)}",
+      line.amount(),
+    )
+  }
+}
