@@ -26,6 +26,7 @@ pub type Mode =
   | amending(Text)
   // These changes to the books are waiting for her answer.
   | reviewing(List<Proposal>)
+  | helping
   // She has asked for the work and its report to be saved now.
   | reporting
   // She has asked to quit, which happens once the work is saved.
@@ -84,6 +85,7 @@ pub type Action =
   | toggle_settled
   | undo
   | record_save(Saving)
+  | show_help
   | begin_report
   | end_report(notice: Text)
   | leave
@@ -121,7 +123,13 @@ fn greeting(work: Reconciliation) -> Text {
 }
 
 fn Action.only_looks(self) -> Bool {
-  self is :select(_, _) | :toggle_settled | :begin_report | :end_report(_) | :leave | :cancel
+  self is :select(_, _)
+    | :toggle_settled
+    | :show_help
+    | :begin_report
+    | :end_report(_)
+    | :leave
+    | :cancel
 }
 
 pub fn App.pane(self, side: Side) -> read Pane {
@@ -172,6 +180,7 @@ pub fn App.apply(edit self, action: Action) {
     :toggle_settled => @toggle_settled()
     :undo => @undo()
     :record_save(outcome) => @saving = outcome
+    :show_help => @mode = :helping
     :begin_report => @mode = :reporting
     :end_report(notice) => (@mode, @notice) = (:browsing, notice)
     :leave => @mode = :leaving

@@ -1,5 +1,5 @@
 // What the screen shows, and what each key does.
-part view_corrections, view_suggestions
+part view_corrections, view_help, view_suggestions
 
 import extra/term_ui as ui
 import extra/tui { Style }
@@ -55,6 +55,7 @@ pub fn show(edit app: App) {
     :choosing => choice_dialog(edit app)
     :amending(typed) => amount_dialog(edit app, typed)
     :reviewing(offered) => review_dialog(edit app, offered)
+    :helping => help_dialog(edit app)
     :reporting | :leaving => {}
     :confirming_loss => loss_dialog(edit app)
   }
@@ -119,9 +120,10 @@ fn browsing_keys(edit app: App) {
   if ui.is_pressed(:char('e')) { app.apply(:begin_amount) }
   if ui.is_pressed(:char('b')) { app.apply(:propose_missing) }
   if ui.is_pressed(:char('w')) { app.apply(:propose_withdrawal) }
-  if ui.is_pressed(:char('f'), help: "filter") { app.apply(:toggle_settled) }
-  if ui.is_pressed(:char('u'), help: "undo") { app.apply(:undo) }
+  if ui.is_pressed(:char('f')) { app.apply(:toggle_settled) }
+  if ui.is_pressed(:char('u')) { app.apply(:undo) }
   if ui.is_pressed(:char('s'), help: "save") { app.apply(:begin_report) }
+  if ui.is_pressed(:char('?'), help: "keys") { app.apply(:show_help) }
   if ui.is_pressed(:char('q'), help: "quit") { app.apply(:leave) }
   ui.key_help()
 }

@@ -229,3 +229,15 @@ test "she's told of lines from another month" {
     Desk.new(month_of([entry], [Entry { ..entry, date: Date { year: 2025, month: 11, day: 4 } }]))
   expect desk.press("").contains("1 line is dated outside this month.")
 }
+
+test "? lists the keys" {
+  var desk = small_shop()
+  expect desk.press("?").contains("w Withdraw a correction")
+  expect not desk.press(each("?", escape)).contains("Withdraw")
+}
+
+test "the keys and their list fit 80 columns" {
+  var desk = small_shop()
+  expect desk.press("").lines().last() is some(keys) and keys.starts_with("enter label")
+  expect desk.press("?").contains("once they agree") and desk.press("").contains("* corrected")
+}
