@@ -131,8 +131,9 @@ test "equally good candidates are shown together, and she picks one" {
 test "a bundled deposit is found and matched" {
   var desk = small_shop()
   screen = desk.press("")
-  expect screen.contains("▸ 11-03 R1 Ann 1,000.00 + 11-03 R2 Bo 250.00 bundle, 1 day")
+  expect screen.contains("▸ 1,000.00 + 250.00 bundle, 1 day")
   expect screen.contains("│▸ 11-03 R2 Bo 250.00 │")
+  expect desk.press(right + down).contains("▸ 1,000.00 + 250.00 = 11-04 Deposit 1,250.00")
   expect desk.press("m\r").count("✓M1") == 3
 }
 

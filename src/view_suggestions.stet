@@ -48,19 +48,23 @@ fn preview(app: App, line: Line) {
 
   ui.label("{heading(choices)}. Press m.", style: bold)
   for row, suggestion in choices.all.first_items(previewed_suggestions) {
-    others: List<Size> = if line.side is :statement {
-      suggestion.books
-    } else {
-      [suggestion.statement]
-    }
-
     is_best = row < choices.best_count
     ui.row(gap: 1, style: if is_best { suggested } else { Style {} }, () => {
       ui.label(if is_best { "▸" } else { " " })
-      ui.label(others.map(index => app.work.lines[index].summary()).join(" + "), width: :fill)
+      ui.label(counterpart(app.work.lines, line, suggestion), width: :fill)
       ui.label(evidence(suggestion))
     })
   }
+}
+
+// A bundle's receipts wouldn't fit in full, so they're given as a sum.
+fn counterpart(lines: [Line], line: Line, suggestion: Suggestion) -> Text {
+  if suggestion.books is [only] {
+    return lines[if line.side is :statement { only } else { suggestion.statement }].summary()
+  }
+
+  sum = suggestion.books.map(index => money.format(lines[index].amount())).join(" + ")
+  if line.side is :statement { sum } else { "{sum} = {lines[suggestion.statement].summary()}" }
 }
 
 fn heading(choices: Choices) -> Text {
