@@ -3,8 +3,9 @@ import time { Date }
 import extra/tui { Frame }
 import ./app { max_undo_steps }
 import ./entries { Entry }
+import ./money { Amount }
 import ./reconciliation { Mark, Reconciliation }
-import ./samples { month_of, on }
+import ./samples { Crowded, crowded_month, month_of, on }
 
 const up = "\x1b[A"
 const down = "\x1b[B"
@@ -241,4 +242,78 @@ test "the keys and their list fit 80 columns" {
   var desk = small_shop()
   expect desk.press("").lines().last() is some(keys) and keys.starts_with("enter label")
   expect desk.press("?").contains("once they agree") and desk.press("").contains("* corrected")
+}
+
+const any_keys: List<Text> = [
+  up,
+  down,
+  down,
+  left,
+  right,
+  right,
+  delete,
+  escape,
+  "\r",
+  "\t",
+  " ",
+  "1\r",
+  "2\r",
+  "a",
+  "m",
+  "m\r",
+  "o",
+  "h",
+  "e",
+  "e21\r",
+  "e0\r",
+  "b",
+  "w",
+  "y",
+  "y",
+  "f",
+  "u",
+  "?",
+]
+
+fn amounts_on(work: Reconciliation, side: Side) -> List<Amount> {
+  work.lines.filter(line => line.side == side).map(line => line.amount())
+}
+
+test "whatever is typed, only y or u changes the books, and the screen's difference is right" (
+  statement: [Crowded; 3],
+  books: List<Crowded>,
+  choices: [u8; 30],
+) {
+  first = crowded_month(statement, books.first_items(4))
+  var desk = Desk.new(first), shown = ""
+  for choice in choices {
+    keys = any_keys[choice % any_keys.size]
+    before = amounts_on(desk.app.work, :books)
+    is_answer = keys == "y" and shown.contains("Change the books?")
+    shown = desk.press(keys)
+    work = desk.app.work
+    expect amounts_on(work, :books) == before or is_answer or keys == "u"
+    expect amounts_on(work, :statement) == amounts_on(first, :statement)
+
+    counted = work.lines.filter(line => line.mark is not :outstanding)
+    difference = counted.sum(line => line.amount_on(:statement) - line.amount_on(:books))
+    expect shown.contains("Unexplained {money.format(difference)}")
+      or (shown.contains("Reconciled") and difference == 0)
+  }
+}
+
+test "a screen of any size can be drawn" (columns: u8, rows: u8) {
+  var desk = small_shop()
+  desk.session.resize((Int(columns), Int(rows)))
+  _ = desk.press(each("", "1", "m", "b", "\te", "?"))
+}
+
+test "a month with no lines can be worked on" {
+  var desk = Desk.new(month_of([], []))
+  for keys in any_keys { expect desk.press(keys).contains("Reconciled") }
+}
+
+test "the cursor can leave an empty list" {
+  var desk = Desk.new(month_of([], [on(3, 5)]))
+  expect desk.press(right + "o").contains("Reconciled")
 }

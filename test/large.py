@@ -1,0 +1,58 @@
+#!/usr/bin/env python3
+"""Works through months that are far larger and more awkward than a shop's, and prints the times."""
+import os
+import random
+import subprocess
+import time
+from pathlib import Path
+from screen import Program
+
+LINES = 5000
+rng = random.Random(1)
+
+
+def money(cents):
+    return f"{'-' if cents < 0 else ''}{abs(cents) // 100}.{abs(cents) % 100:02}"
+
+
+def write(name, rows):
+    lines = [f"2026-11-{day:02},{reference},Sale,{money(cents)}\n" for day, reference, cents in rows]
+    Path(name).write_text("date,reference,description,amount\n" + "".join(lines))
+
+
+def work_through(folder, statement, books, matches):
+    write("bank.csv", statement)
+    write("books.csv", books)
+    closing = money(sum(cents for _, _, cents in statement))
+    program = Program(folder, "start", "2026-11", "--statement", "bank.csv", "--books", "books.csv",
+                      "--opening", "0", "--closing", closing)
+    for name, keys, expected in [
+        ("open", "", "lines to go"),
+        ("move 40 rows", "\x1b[6~" * 20 + "\t" + "\x1b[B" * 20 + "?", "Repeat the last label"),
+        ("label", "?7\r", "7 is"),
+        ("undo", "u", "Undone"),
+        ("auto", "a", f"Made {matches:,} clear"),
+        ("save", "s", "Saved, with a report"),
+    ]:
+        began = time.time()
+        program.press(keys, expected)
+        print(f"{folder}: {name}: {time.time() - began:.2f} s")
+    program.quit()
+    return subprocess.check_output([os.environ["PROGRAM"], folder, "report"], text=True)
+
+
+def day():
+    return rng.randint(1, 30)
+
+
+rows = [(day(), f"R{n}", rng.randint(1, 99999)) for n in range(LINES)]
+assert work_through("varied", rows, rows, LINES).startswith("November 2026: reconciled")
+
+# Every line is a candidate for every line on the other side.
+rows = [(day(), "", 2500) for _ in range(LINES // 2)]
+work_through("alike", rows, rows, 0)
+
+# No group of even amounts makes an odd one, so every search for a bundle uses its whole allowance.
+deposits = [(day(), "", rng.randint(50000, 99999) * 2 + 1) for _ in range(LINES)]
+receipts = [(day(), "", rng.randint(1, 49999) * 2) for _ in range(LINES)]
+work_through("hopeless", deposits, receipts, 0)
