@@ -3,9 +3,12 @@
 ## Open questions
 SPEC.md is a short brief. These are the guesses that the owner is most likely to want changed.
 
-- **What form do the two lists take?** They're read as CSV files, named on the command line.
+- **What form do the two lists take?** They're read as CSV files, named on the command line. They're
+  copied in when a month starts, so to use a new export she has to remove that month's file and
+  begin again.
 - **Does accepting a correction rewrite her books file?** No. It changes the books inside the
-  reconciliation, and the report lists it for her to copy into her accounts.
+  reconciliation, and the report lists it for her to copy into her accounts. If she posts it in the
+  next month instead, she gives `--books-opening` then, and matches the entry with the gap.
 - **May she go on to next month with a difference?** Only by marking each remaining line as
   outstanding. Nothing is written off silently.
 
@@ -17,3 +20,48 @@ SPEC.md is a short brief. These are the guesses that the owner is most likely to
 5. The unexplained difference is exactly what the lines that I haven't dealt with add up to.
 6. Every outstanding item reaches next month once, and next month opens where this one closed.
 7. A reconciliation that I've saved is never damaged or overwritten by another.
+
+## Other rules
+Reading the lists
+- One row that can't be read refuses the file. Amounts have a decimal point and at most two places,
+  and are under ten billion. Money in and Money out can't be negative.
+- Debit is money out on the statement and money in in the books, and Credit is the reverse.
+- A file that isn't UTF-8 is read as Latin-1. A year of two digits is in the 2000s.
+- A month isn't started if the statement's lines don't lead from its opening balance to its closing one.
+- Lines that are dated outside the month are kept, and she's told how many there are.
+
+Matching
+- A typed label has up to five letters or digits, in either case. Suggested matches get M1, M2 and so on.
+- A match may have any number of lines on each side, or none on one, as with a cheque and its
+  cancellation. It ends as soon as its sides stop agreeing.
+- A match leaves the unexplained difference as it was, since its sides are equal. It lowers the two
+  totals of what isn't matched yet. Outstanding marks and corrections move the difference.
+- Lines on either side can be outstanding. A line of 0.00 needs no match.
+- Only lines with no label or mark are suggested. From the best down, the evidence is: the same
+  reference within five days, the same reference, a bundle with one reference, dates within five
+  days, any other bundle, and the amount alone. Then fewer lines are better, and then closer dates.
+  Candidates that tie on all three are equally good.
+- References ignore case, punctuation and leading zeros, and are also looked for in the other line's
+  description. Two that are different numbers cancel the evidence of close dates.
+- A bundle with one reference may be of any size. Any other has two to five entries of one sign, from
+  the day of the statement's line or the seven before it. Those aren't looked for if the line has a
+  bundle with one reference, or the same reference within five days.
+- The search for bundles stops at 100 of them or a fixed amount of work, and the screen then says so.
+- `a` makes a match only if none of its lines has another with the same or better evidence. It never
+  makes one on the amount alone, or a bundle without a reference.
+
+Slips and corrections
+- A slip is hinted at if mending it would give the line a likely match, make its label agree, or
+  explain the whole difference. Slips are looked for only in the books, one to a line.
+- A duplicate has the same amount and reference as another entry, or the same description if neither
+  has a reference. Their dates are within five days, unless the reference has a digit. It's hinted at
+  only if the statement has no likely match left for it, or it would explain the whole difference.
+- A corrected line loses an outstanding mark, and one that's struck out loses its label too.
+- Undo goes back up to 100 steps, within one sitting.
+
+Saving
+- Only one copy of the program can have a folder open. `report` works at any time.
+- A save that fails is shown and tried again. If she quits anyway, the exit code is 1.
+- A month's report file is as of the last time that she pressed `s`.
+- A new month has to come after the latest, but needn't be the very next. Removing the latest month's
+  file opens the one before it to changes again.

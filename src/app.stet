@@ -277,9 +277,8 @@ fn App.match_clear_ones(edit self) {
   var next = copy @work
   count = suggestions.match_clear_ones(edit next)
   @commit(next)
-  @tell(
-    "Made {count.with_noun("clear match", "clear matches")}. Ties and likely bundles are left for you."
-  )
+  rest = if @tally.is_reconciled() { "" } else { " The rest need your judgment." }
+  @tell("Made {count.with_noun("clear match", "clear matches")}.{rest}")
 }
 
 fn App.begin_amount(edit self) {

@@ -1,18 +1,37 @@
 #!/usr/bin/env python3
-"""Types into the built program, on a real terminal and with real files."""
+"""Follows README.md's tour in the built program, on a real terminal and with real files."""
 from pathlib import Path
 from screen import Program
 
-HEADER = "date,reference,description,amount\n"
-Path("bank.csv").write_text(HEADER + "2026-11-04,,Deposit,250.00\n")
-Path("books.csv").write_text(HEADER + "2026-11-03,R1,Ann,250.00\n")
+SAMPLE = Path(__file__).resolve().parent.parent / "sample"
 
-program = Program("shop", "start", "2026-11", "--statement", "bank.csv", "--books", "books.csv",
-                  "--opening", "0", "--closing", "250")
-program.press("", "R1 Ann")
-program.press("a", "Reconciled")
-program.quit()
 
-program = Program("shop")
-program.press("", "Reconciled")
-program.quit()
+def start(month, *balances):
+    program = Program("shop", "start", month, "--statement", str(SAMPLE / f"bank-{month}.csv"),
+                      "--books", str(SAMPLE / f"books-{month}.csv"), *balances)
+    program.press("", "lines to go")
+    return program
+
+
+november = start("2026-11", "--opening", "3,000.00", "--closing", "4,279.36")
+november.press("af", "14 lines to go")
+november.press("m\r", "2 equally good candidates")
+november.press("m\r", "8 lines to go")
+november.press("hy", "Accepted. Swapped digits")
+november.press("hy", "Accepted. Reversed sign")
+november.press("hy", "Accepted. Duplicate")
+november.press("a", "3 lines to go")
+november.press("by", "Accepted. Add to the books")
+november.quit()
+
+november = Program("shop")
+november.press("", "Unexplained 195.00")
+november.press("f\too", "Reconciled")
+november.press("s", "Saved, with a report")
+november.quit()
+assert Path("shop/2026-11.txt").read_text().startswith("November 2026: reconciled")
+
+december = start("2026-12", "--closing", "5,450.16")
+december.press("", "2 items were carried in")
+december.press("a", "Unexplained -402.15")
+december.quit()
