@@ -105,6 +105,16 @@ pub fn Reconciliation.opening_on(self, side: Side) -> Money {
 }
 
 pub fn Reconciliation.closing(self, side: Side) -> Money {
+  // The statement closes where the bank's own lines for the month take it.
+  claim if side is :statement {
+    result.units
+      == @opening.units + @lines.sum(line => if line.side is :statement and line.origin is :listed {
+        line.entry.amount.units
+      } else {
+        0
+      })
+  }
+
   @opening_on(side) + @lines.sum(line => line.movement_on(side))
 }
 
