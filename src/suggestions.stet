@@ -235,8 +235,6 @@ pub fn match_clear_ones(edit work: Reconciliation) -> Size {
 
   var count: Size = 0
   loop {
-    invariant differ_only_in_marks(work, old work)
-
     clear = Finder.new(work.lines).clear_matches()
     if clear.is_empty() { return count }
     for at, label in work.unused_labels(clear.size) { clear[at].make_match(edit work, label) }

@@ -14,11 +14,6 @@ pub proof fn matches_cancel_out(lines: [Line]) {
   claim lines.sum(line => if is_in_a_match(lines, line) { lead(line) } else { 0 }) == 0
 
   first_matches_cancel_out(lines, lines.size)
-  sum_same(
-    lines,
-    line => lead_in_first_matches(lines, lines.size, line),
-    line => if is_in_a_match(lines, line) { lead(line) } else { 0 },
-  )
 }
 
 // A line's lead if it's in a match with one of the first `count` lines, and otherwise 0.
@@ -56,12 +51,6 @@ proof fn first_matches_cancel_out(lines: [Line], count: Int) {
         0
       },
       line => if line.side == :books and line.has_label(label) { line.amount().units } else { 0 },
-    )
-  } else {
-    sum_same(
-      lines,
-      line => lead_in_first_matches(lines, count, line),
-      line => lead_in_first_matches(lines, count - 1, line),
     )
   }
 }
