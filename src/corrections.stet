@@ -31,12 +31,51 @@ pub spec fn statement_of(lines: [Line]) -> [Entry] {
   lines.filter(line => line.side is :statement).map(line => line.entry)
 }
 
+// Going from `was` to `now` makes this change, and no other.
+pub spec fn is_made(change: Change, was: [Line], now: [Line]) -> Bool {
+  match change {
+    :correct(index, correction) => is_amended(was, now, index, correction)
+    :add_beside(index, entry) => is_added_beside(was, now, index, entry)
+    :withdraw(index) if index < was.size and was[index].origin is :added =>
+      now == was.without(index)
+    :withdraw(index) => is_amended(was, now, index, none)
+  }
+}
+
+// One line gets that correction, or is left with none if its amount is the one first written. It
+// keeps a label unless it's struck out, and loses any other mark.
+spec fn is_amended(was: [Line], now: [Line], index: Size, wanted: Correction?) -> Bool {
+  if index >= was.size or now.size != was.size { return false }
+  (before, after) = (was[index], now[index])
+  amount = wanted?.amount else before.entry.amount
+  correction: Correction? = if amount == before.entry.amount { none } else { wanted }
+  is_struck_out = wanted is not none and amount == 0
+  mark: Mark = if before.mark is :label(_) and not is_struck_out { before.mark } else { :blank }
+  after == Line { ..before, correction, mark }
+    and after.amount() == amount
+    and now == was.with_item_at(index, after)
+}
+
+// The entry goes at the end of the books. It shares that line's label, or else one that's new.
+spec fn is_added_beside(was: [Line], now: [Line], index: Size, entry: Entry) -> Bool {
+  if index >= was.size or now.size != was.size + 1 { return false }
+  (before, mark) = (was[index], now[index].mark)
+  added = Line { side: :books, entry, origin: :added, mark }
+  is_new = every line in was { line.mark != mark }
+  now == was.with_item_at(index, Line { ..before, mark }) + [added]
+    and mark is :label(_)
+    and if before.mark is :label(_) { mark == before.mark } else { is_new }
+}
+
 pub fn Reconciliation.accept(edit self, change: Change) {
   require change.index() < @lines.size
   require change is :add_beside(_, _) or @lines[change.index()].side is :books
 
   // **The statement never changes.**
   claim statement_of(@lines) == statement_of(old @lines) and @opening == old @opening
+
+  // **Just what she accepted.**
+  claim is_made(change, old @lines, @lines) and @month == old @month
 
   // A correction gives one line its new amount, and touches no other.
   claim if change is :correct(index, correction) {

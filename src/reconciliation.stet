@@ -72,9 +72,12 @@ pub Reconciliation is Json { is_saved = true }
 
 // Both lists have the same lines with the same amounts, whatever is written beside them.
 pub spec fn differ_only_in_marks(a: Reconciliation, b: Reconciliation) -> Bool {
-  a.opening == b.opening and a.lines.size == b.lines.size and every index, line in a.lines {
-    Line { ..line, mark: b.lines[index].mark } == b.lines[index]
-  }
+  a.month == b.month
+    and a.opening == b.opening
+    and a.lines.size == b.lines.size
+    and every index, line in a.lines {
+      Line { ..line, mark: b.lines[index].mark } == b.lines[index]
+    }
 }
 
 pub fn Reconciliation.new(
@@ -143,13 +146,24 @@ pub fn Reconciliation.set_mark(edit self, index: Size, mark: Mark) {
 
 // Returns the first of M1, M2 and so on that no line has.
 pub fn Reconciliation.unused_labels(self, count: Size) -> List<Label> {
+  claim result.size == count
+  claim every label in result {
+    every line in @lines { not line.has_label(label) }
+  }
+
   var taken = Set<Text>()
-  for line in @lines {
+  for at, line in @lines {
+    invariant every earlier in @lines[..at] {
+      if earlier.mark is :label(label) { taken.has(label) }
+    }
+
     if line.mark is :label(label) { taken.add(label) }
   }
 
   var labels = List<Label>(), number = 1
   while labels.size < count {
+    invariant every label in labels { not taken.has(label) }
+
     if not taken.has("M{number}") { labels.push("M{number}") }
     number += 1
   }

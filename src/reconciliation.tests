@@ -36,3 +36,16 @@ test "a corrected line keeps a label unless it's struck out, and is no longer ou
   work.accept(:correct(2, Correction { amount: 54, reason: :by_hand }))
   expect work.lines.map(line => line.mark) == [:label("A"), :blank, :blank]
 }
+
+test "an added entry joins its line's label or gets a new one, and can be withdrawn alone" {
+  var work = month_of([on(4, 97), on(30, -12)], [on(3, 100)])
+  for index in [0, 2] { work.set_mark(index, :label("M1")) }
+  work.accept(:add_beside(0, on(4, -3)))
+  work.accept(:add_beside(1, on(30, -12)))
+  expect work.lines.map(line => line.has_label("M1")) == [true, false, true, true, false]
+  expect work.closing(:books) == 1085
+
+  before = work.lines
+  work.accept(:withdraw(3))
+  expect work.lines == before[..3] + before[4..] and work.closing(:books) == 1088
+}
