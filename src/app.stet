@@ -2,7 +2,9 @@
 import ./entries { Side }
 import ./money
 import ./proposals { Proposal }
-import ./reconciliation { Correction, Label, Mark, Reconciliation, differ_only_in_marks }
+import ./reconciliation {
+  Change, Correction, Label, Mark, Reconciliation, differ_only_in_marks, is_made,
+}
 import ./slips { Hint }
 import ./suggestions { Choices, Finder }
 import ./tally { Tally }
@@ -60,6 +62,8 @@ pub type App {
   statement: Pane = Pane {},
   books: Pane = Pane {},
 }
+  claim @history.size <= max_undo_steps
+  claim every earlier in @history { earlier.month == @work.month }
 
 pub type Action =
   | select(Side, Size)
@@ -142,6 +146,12 @@ pub fn App.selected_line(self) -> Size? {
   pane.rows.get(pane.selected)
 }
 
+// The change that's highlighted in the dialog, if one is waiting for her answer.
+spec fn selected_change(app: App) -> Change? {
+  :reviewing(offered) = app.mode else return none
+  offered.get(app.dialog_row)?.change
+}
+
 // Every change to the state comes through here.
 pub fn App.apply(edit self, action: Action) {
   // **The books wait for her.** No amount or line changes unless she accepts a change that has been
@@ -150,6 +160,40 @@ pub fn App.apply(edit self, action: Action) {
     or (action is :accept and old @mode is :reviewing(_))
     or action is :undo
 
+  // **The change that she picked.** Accepting makes that one, and does nothing if there's none.
+  claim if action is :accept and not @is_closed {
+    if selected_change(old self) is some(change) {
+      is_made(change, old @work.lines, @work.lines) and @work.opening == old @work.opening
+    } else {
+      @work == old @work
+    }
+  }
+
+  // **Undo goes back one step.** It gives back the latest version that was kept, and forgets it.
+  claim if action is :undo and not @is_closed {
+    if (old @history).last() is some(earlier) {
+      @work == earlier.value and @history + [earlier] == old @history
+    } else {
+      @work == old @work and @history.is_empty()
+    }
+  }
+
+  // Any other action that changes the work keeps the version that it replaced, and nothing else is
+  // ever kept. Only the oldest is dropped to make room.
+  claim if action is not :undo {
+    if @work == old @work {
+      @history == old @history
+    } else {
+      @history.last() is some(kept)
+        and kept.value == old @work
+        and @history == (old @history).last_items(max_undo_steps - 1) + [kept]
+    }
+  }
+
+  // No dialog stays open about work that has changed, and the change is waiting to be saved.
+  claim if @work != old @work { @mode is :browsing and @saving is not :saved }
+
+  claim @is_closed == old @is_closed and @work.month == old @work.month
   claim if @is_closed { @work == old @work }
 
   if @is_closed and not action.only_looks() {
@@ -339,6 +383,8 @@ fn App.toggle_settled(edit self) {
 
 // Makes this the current version, as one step that can be undone.
 fn App.commit(edit self, take next: Reconciliation) {
+  proved require next.month == @work.month
+
   @mode = :browsing
   if next == @work { return }
   if @history.size == max_undo_steps { @history.remove(0) }
@@ -348,7 +394,7 @@ fn App.commit(edit self, take next: Reconciliation) {
 
 fn App.undo(edit self) {
   earlier = @history.pop() else return @tell("There's nothing to undo.")
-  @work = earlier.value
+  (@work, @mode) = (earlier.value, :browsing)
   @after_change()
   @tell("Undone.")
 }

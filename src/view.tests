@@ -317,3 +317,26 @@ test "the cursor can leave an empty list" {
   var desk = Desk.new(month_of([], [on(3, 5)]))
   expect desk.press(right + "o").contains("Reconciled")
 }
+
+test "undo goes back through each version, whatever was typed" (
+  statement: [Crowded; 3],
+  books: [Crowded; 4],
+  choices: [u8; 30],
+) {
+  var desk = Desk.new(crowded_month(statement, books))
+  var versions: List<Reconciliation> = [desk.app.work]
+  for choice in choices {
+    keys = any_keys[choice % any_keys.size]
+    if keys == "u" { continue }
+    _ = desk.press(keys)
+    if desk.app.work != versions.last() { versions.push(desk.app.work) }
+  }
+
+  _ = desk.press(escape)
+  for version in reverse versions {
+    expect desk.app.work == version
+    _ = desk.press("u")
+  }
+
+  expect desk.press("").contains("There's nothing to undo.")
+}
