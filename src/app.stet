@@ -1,4 +1,5 @@
 // The state of the interface, and what the bookkeeper can do to it.
+import ./cursor { Cursor }
 import ./entries { Side }
 import ./money
 import ./proposals { Proposal }
@@ -14,9 +15,6 @@ pub const label_width = 5
 
 // Each step keeps a copy of the month.
 pub const max_undo_steps = 100
-
-// One of the two lists on the screen. Each row is the index of a line.
-pub data Pane { rows: List<Size> = [], selected: Size = 0 }
 
 pub type Mode =
   | browsing
@@ -44,9 +42,10 @@ pub type App {
   pub readonly is_closed: Bool,
   pub readonly tally: Tally,
   finder: Finder,
-  pub readonly hints: List<Hint> = [],
+  pub readonly hints: List<Hint>,
+  pub readonly cursor: Cursor,
   // The suggestions for the selected line.
-  pub readonly choices: Choices = Choices {},
+  pub readonly choices: Choices,
   // The selected row of whichever dialog is open.
   pub readonly dialog_row: Size = 0,
   pub readonly mode: Mode = :browsing,
@@ -57,11 +56,13 @@ pub type App {
   // Earlier versions of `work`, the latest last.
   history: List<Frozen<Reconciliation>> = [],
   last_label: Label? = none,
-  // The list that the cursor is in.
-  pub readonly side: Side = :statement,
-  statement: Pane = Pane {},
-  books: Pane = Pane {},
 }
+  // **Never stale.** The figures on the screen are those of the current work, and the suggestions
+  // are those of the line under the cursor.
+  claim identical(@tally, Tally.new(@work))
+  claim identical(@finder, Finder.new(@work.lines))
+  claim @choices == choices_for(@finder, @cursor.line())
+
   claim @history.size <= max_undo_steps
   claim every earlier in @history { earlier.month == @work.month }
 
@@ -97,16 +98,20 @@ pub type Action =
   | cancel
 
 pub fn App.new(take work: Reconciliation, is_closed: Bool = false) -> App {
-  var app = App {
-    tally: Tally.new(work),
-    finder: Finder.new(work.lines),
+  claim result.work == old work and result.is_closed == is_closed and result.history.is_empty()
+
+  (tally, finder) = (Tally.new(work), Finder.new(work.lines))
+  cursor = Cursor.new(work, tally)
+  App {
+    hints: slips.find(work, tally, finder),
+    choices: choices_for(finder, cursor.line()),
     notice: greeting(work),
     work,
     is_closed,
+    tally,
+    finder,
+    cursor,
   }
-
-  app.refresh()
-  app
 }
 
 // Lines from another month may mean that she has opened the wrong file.
@@ -136,15 +141,7 @@ fn Action.only_looks(self) -> Bool {
     | :cancel
 }
 
-pub fn App.pane(self, side: Side) -> read Pane {
-  if side is :statement { @statement } else { @books }
-}
-
-// Returns the index of the line under the cursor, or none if its list is empty.
-pub fn App.selected_line(self) -> Size? {
-  pane = @pane(@side)
-  pane.rows.get(pane.selected)
-}
+pub fn App.selected_line(self) -> Size? { @cursor.line() }
 
 // The change that's highlighted in the dialog, if one is waiting for her answer.
 spec fn selected_change(app: App) -> Change? {
@@ -236,16 +233,15 @@ pub fn App.apply(edit self, action: Action) {
 // A click on another row drops a label that's half typed, so that it can't land on the wrong line.
 fn App.select(edit self, side: Side, row: Size) {
   @mode = :browsing
-  @side = side
-  if side is :statement { @statement.selected = row } else { @books.selected = row }
-  @refresh_choices()
+  @cursor.select(side, row)
+  @choices = choices_for(@finder, @cursor.line())
 }
 
 // Goes to the next row, unless the cursor has moved already because the line was hidden.
 fn App.move_on_from(edit self, index: Size?) {
-  pane = @pane(@side)
+  pane = @cursor.pane(@cursor.side)
   if @selected_line() == index and pane.selected + 1 < pane.rows.size {
-    @select(@side, pane.selected + 1)
+    @select(@cursor.side, pane.selected + 1)
   }
 }
 
@@ -326,7 +322,7 @@ fn App.match_clear_ones(edit self) {
 }
 
 fn App.begin_amount(edit self) {
-  if @side is :statement { return @tell("Only the books can be corrected.") }
+  if @cursor.side is :statement { return @tell("Only the books can be corrected.") }
   if @selected_line() is not none { (@mode, @notice) = (:amending(""), "") }
 }
 
@@ -371,7 +367,8 @@ fn App.accept(edit self) {
 
 fn App.toggle_settled(edit self) {
   @hides_settled = not @hides_settled
-  @refresh()
+  @cursor.refresh(@work, @tally, @hides_settled)
+  @choices = choices_for(@finder, @cursor.line())
   @tell(
     if @hides_settled {
       "Only the lines that are still to do are shown. Press f for all."
@@ -388,48 +385,33 @@ fn App.commit(edit self, take next: Reconciliation) {
   @mode = :browsing
   if next == @work { return }
   if @history.size == max_undo_steps { @history.remove(0) }
-  @history.push(Frozen.of(replace(edit @work, next)))
-  @after_change()
+  replaced = @switch_to(next)
+  @history.push(Frozen.of(replaced))
 }
 
 fn App.undo(edit self) {
   earlier = @history.pop() else return @tell("There's nothing to undo.")
-  (@work, @mode) = (earlier.value, :browsing)
-  @after_change()
+  _ = @switch_to(earlier.value)
   @tell("Undone.")
 }
 
-// The warning about a save that failed stays up until one succeeds.
-fn App.after_change(edit self) {
+// Works out again all that follows from the work, and returns the version that it replaces.
+fn App.switch_to(edit self, take version: Reconciliation) -> Reconciliation {
+  proved require version.month == @work.month
+
+  replaced = replace(edit @work, version)
+  (@tally, @finder, @mode) = (Tally.new(@work), Finder.new(@work.lines), :browsing)
+  @hints = slips.find(@work, @tally, @finder)
+  @cursor.refresh(@work, @tally, @hides_settled)
+  @choices = choices_for(@finder, @cursor.line())
+
+  // The warning about a save that failed stays up until one succeeds.
   if @saving is :saved { @saving = :pending }
-  @refresh()
+  replaced
 }
 
 fn App.tell(edit self, notice: Str) { @notice = notice }
 
-// Works out again all that follows from the reconciliation.
-fn App.refresh(edit self) {
-  @tally = Tally.new(@work)
-  @statement = @refreshed_pane(:statement)
-  @books = @refreshed_pane(:books)
-  @finder = Finder.new(@work.lines)
-  @hints = slips.find(@work, @tally, @finder)
-  @refresh_choices()
-}
-
-// The cursor stays on its line, or goes to the next if that one is now hidden.
-fn App.refreshed_pane(self, side: Side) -> Pane {
-  earlier = @pane(side)
-  cursor_line = earlier.rows.get(earlier.selected)
-  var rows = List<Size>(), selected = earlier.selected
-  for index in @work.by_date(side) {
-    if index == cursor_line { selected = rows.size }
-    if not (@hides_settled and @tally.standings[index].is_settled) { rows.push(index) }
-  }
-
-  Pane { selected: min(selected, max(rows.size - 1, 0)), rows }
-}
-
-fn App.refresh_choices(edit self) {
-  @choices = if @selected_line() is some(index) { @finder.choices(index) } else { Choices {} }
+fn choices_for(finder: Finder, line: Size?) -> Choices {
+  if line is some(index) { finder.choices(index) } else { Choices {} }
 }

@@ -168,10 +168,10 @@ fn loss_dialog(edit app: App) {
 fn line_list(edit app: App, side: Side) {
   title: Text = if app.hides_settled { "{side.title}: still to do" } else { side.title }
   ui.panel(title, width: :fill, () => {
-    pane = app.pane(side)
+    pane = app.cursor.pane(side)
     row = ui.list(side.name, pane.rows.size, pane.selected, at => { line_row(app, pane.rows[at]) })
 
-    has_moved = row != pane.selected or (ui.has_focus(side.name) and app.side != side)
+    has_moved = row != pane.selected or (ui.has_focus(side.name) and app.cursor.side != side)
     if has_moved { app.apply(:select(side, row)) }
   })
 }
