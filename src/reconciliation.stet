@@ -118,6 +118,17 @@ pub fn Reconciliation.closing(self, side: Side) -> Money {
       })
   }
 
+  // The books move by this month's entries as they now stand. One that was carried in is in the
+  // opening balance already, so it only moves them by its correction.
+  claim if side is :books {
+    result.units
+      == books_opening(self) + @lines.sum(line => match (line.side, line.origin) {
+        (:statement, _) => 0
+        (:books, :carried) => line.amount().units - line.entry.amount.units
+        (:books, :listed | :added) => line.amount().units
+      })
+  }
+
   @opening_on(side) + @lines.sum(line => line.movement_on(side))
 }
 

@@ -74,6 +74,14 @@ pub spec fn is_dealt_with(lines: [Line], line: Line) -> Bool {
     or (line.mark is :blank and line.amount() == 0)
 }
 
+// Each side is the total of its own lines, of those that count.
+spec fn adds_up(sides: Sides, lines: [Line], counts: fn(Line) -> Bool) -> Bool {
+  sides.statement.units
+      == lines.sum(line => if line.side is :statement and counts(line) { lead(line) } else { 0 })
+    and sides.books.units
+      == lines.sum(line => if line.side is :books and counts(line) { -lead(line) } else { 0 })
+}
+
 pub fn Tally.new(work: Reconciliation) -> Tally {
   claim result.standings.size == work.lines.size
 
@@ -91,6 +99,21 @@ pub fn Tally.new(work: Reconciliation) -> Tally {
   claim result.closing == Sides { statement: work.closing(:statement), books: work.closing(:books) }
   claim result.outstanding.gap().units
     == work.lines.sum(line => if line.mark is :outstanding { lead(line) } else { 0 })
+
+  // The figures under each list, which a mistake on both sides could leave the right gap apart.
+  claim adds_up(result.outstanding, work.lines, line => line.mark is :outstanding)
+  claim adds_up(result.unsettled, work.lines, line => not is_dealt_with(work.lines, line))
+  claim every label: Label {
+    result.label_sides(label).statement.units == labeled(work.lines, label, :statement)
+      and result.label_sides(label).books.units == labeled(work.lines, label, :books)
+  }
+
+  // The lines that are hidden as settled, and the number that are still to go.
+  claim every index, line in work.lines {
+    result.standings[index].is_settled == is_dealt_with(work.lines, line)
+  }
+
+  claim result.unsettled_count() == work.lines.count(line => not is_dealt_with(work.lines, line))
 
   // **No false all-clear.**
   claim result.is_reconciled() == every line in work.lines { is_dealt_with(work.lines, line) }
@@ -116,6 +139,7 @@ fn closing_balances(work: Reconciliation) -> Sides {
 
 fn add_up(lines: [Line], counts: fn(Line) -> Bool) -> Sides {
   claim result.gap().units == lines.sum(line => if counts(line) { lead(line) } else { 0 })
+  claim adds_up(result, lines, counts)
 
   Sides {
     statement: lines.sum(line => if counts(line) { line.amount_on(:statement) } else { 0 }),
