@@ -1,5 +1,6 @@
+import ./plain
 import ./reconciliation { Correction }
-import ./samples { month_of, on }
+import ./samples { Worked, month_of, on }
 
 test "the report leads from each opening balance to the adjusted one" {
   fee = on(30, -12, description: "Fee")
@@ -44,4 +45,80 @@ test "the report leads from each opening balance to the adjusted one" {
 
 test "a description can't send codes to the terminal" {
   expect not text(month_of([on(4, 5, description: "\x1b[2J")], [])).contains("\x1b")
+}
+
+// A row of the printed page, with each run of spaces made into one.
+data Row { title: Text, amount: Money }
+
+// Reads back the rows of the paragraph that begins with these words.
+fn rows_of(page: Str, heading: Str) -> List<Row> {
+  paragraph = page.split_text("\n\n").first_where(each => each.starts_with(heading)) else return []
+  paragraph.lines().filter_map(row => {
+    (title, amount) = row.words().list().join(" ").cut_last(' ')
+    Row { title, amount: try money.parse(try amount) }
+  })
+}
+
+fn name_of(line: Line) -> Text { "{line.entry.date} {line.entry.reference}".trim() }
+
+fn listed(line: Line) -> Row {
+  label: Text = if line.mark is :label(own) { own } else { "" }
+  Row { title: "{label} {line.side.title} {name_of(line)}".trim(), amount: plain.amount(line) }
+}
+
+fn in_order(rows: [Row]) -> List<Row> { rows.sorted_by(row => (row.title[..], row.amount)) }
+
+test "each side's printed figures are right, and add up" (worked: Worked) {
+  work = worked.month()
+  side = each(Side.all)
+  rows = rows_of(text(work), side.title)
+  expect rows[0] == Row { title: "Opening balance", amount: plain.opening(work, side) }
+
+  at = rows.find_where(row => row.title == "Closing balance") else panic("it's always printed")
+  expect rows[at].amount == plain.closing(work, side)
+
+  changed = work.lines.filter(
+    line => line.side == side and (line.origin is :added or line.correction is not none)
+  )
+  if changed.is_empty() {
+    expect at == 1
+  } else {
+    as_written = work.lines.filter(line => line.side == side and line.origin is :listed)
+    expect rows[1].amount == rows[0].amount + as_written.sum(line => line.entry.amount)
+    expect rows[2..at].map(row => row.amount) == changed.map(line => {
+      plain.amount(line) - if line.origin is :added { 0 } else { line.entry.amount }
+    })
+
+    expect rows[1..at].sum(row => row.amount) == rows[at].amount
+  }
+
+  last = rows.size - 1
+  awaited = plain.outstanding(work).filter(line => line.side != side)
+  expect in_order(rows[at + 1..last]) == in_order(awaited.map(line => Row {
+    title: "Outstanding: {name_of(line)}",
+    amount: plain.amount(line),
+  }))
+
+  expect rows[last]
+    == Row { title: "Adjusted balance", amount: rows[at..last].sum(row => row.amount) }
+}
+
+test "the printed difference is what the lines still to explain add up to" (worked: Worked) {
+  work = worked.month()
+  (page, unsettled) = (text(work), plain.unsettled(work))
+  difference = plain.gap(unsettled)
+  expect rows_of(page, "Unexplained")
+    == [Row { title: "Unexplained difference", amount: difference }]
+  expect in_order(rows_of(page, "Still to explain"))
+    == in_order(unsettled.map(line => listed(line)))
+  expect page.contains(
+    if unsettled.is_empty() { ": reconciled" } else { "NOT RECONCILED, {unsettled.size} line" }
+  )
+
+  adjusted =
+    Side.all.map(side => rows_of(page, side.title).last()?.amount else panic("it's always printed"))
+  expect adjusted[0] - adjusted[1] == difference
+
+  matched = work.lines.filter(line => line.mark is :label(_) and not unsettled.has(line))
+  expect in_order(rows_of(page, "Matches")) == in_order(matched.map(line => listed(line)))
 }

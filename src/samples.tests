@@ -1,8 +1,8 @@
 // Short ways to write lines and reconciliations in tests.
 import time { Date, YearMonth }
-import ./entries { Entry }
+import ./entries { Entry, Side }
 import ./money { Amount }
-import ./reconciliation { Reconciliation }
+import ./reconciliation { Correction, Reconciliation }
 
 pub const november = YearMonth { year: 2026, month: 11 }
 
@@ -33,4 +33,38 @@ pub fn crowded_month(statement: [Crowded], books: [Crowded]) -> Reconciliation {
     statement.first_items(6).map(each => each.entry()),
     books.first_items(9).map(each => each.entry()),
   )
+}
+
+// Something done to a line, which is picked by a number.
+pub type Step =
+  | label_a(u8)
+  | label_b(u8)
+  | outstanding(u8)
+  | correct(u8, Choice)
+  | add_beside(u8, Crowded)
+  | carry_in(Side, Crowded)
+
+// A month that's part of the way through, with every kind of line and mark.
+pub data Worked { statement: [Crowded; 3], books: [Crowded; 4], steps: [Step; 8] }
+
+pub fn Worked.month(self) -> Reconciliation {
+  var work = crowded_month(@statement, @books)
+  for step in @steps {
+    count = work.lines.size
+    match step {
+      :label_a(pick) => work.set_mark(pick % count, :label("A"))
+      :label_b(pick) => work.set_mark(pick % count, :label("B"))
+      :outstanding(pick) => work.set_mark(pick % count, :outstanding)
+      :correct(pick, amount) => if work.lines[pick % count].side is :books {
+        work.accept(:correct(pick % count, Correction {
+          amount: amounts[amount],
+          reason: :by_hand,
+        }))
+      }
+      :add_beside(pick, added) => work.accept(:add_beside(pick % count, added.entry()))
+      :carry_in(side, carried) => work.carry_in(side, carried.entry())
+    }
+  }
+
+  work
 }

@@ -4,8 +4,9 @@ import extra/tui { Frame }
 import ./app { max_undo_steps }
 import ./entries { Entry }
 import ./money { Amount }
+import ./plain
 import ./reconciliation { Mark, Reconciliation }
-import ./samples { Crowded, crowded_month, month_of, on }
+import ./samples { Crowded, Worked, crowded_month, month_of, on }
 
 const up = "\x1b[A"
 const down = "\x1b[B"
@@ -339,4 +340,30 @@ test "undo goes back through each version, whatever was typed" (
   }
 
   expect desk.press("").contains("There's nothing to undo.")
+}
+
+fn figure_row(name: Str, amount_on: fn(Side) -> Money) -> Text {
+  Side.all.map(side => "{name} {money.format(amount_on(side))}").join(" ")
+}
+
+test "every figure on the screen follows the work" (worked: Worked, choices: [u8; 12]) {
+  var desk = Desk.new(worked.month())
+  for choice in choices {
+    shown = desk.press(any_keys[choice % any_keys.size])
+    if desk.app.mode is not :browsing { continue }  // A dialog covers the figures.
+    (work, rows) = (desk.app.work, shown.lines())
+    unsettled = plain.unsettled(work)
+    expect rows.has(figure_row("Closing balance", side => plain.closing(work, side)))
+    expect rows.has(figure_row("Outstanding", side => plain.total(plain.outstanding(work), side)))
+    expect rows.has(figure_row("Not matched yet", side => plain.total(unsettled, side)))
+
+    to_go = "{unsettled.size.with_noun("line", "lines")} to go"
+    expect rows[0].ends_with(
+      if unsettled.is_empty() {
+        " Reconciled"
+      } else {
+        " {to_go} Unexplained {money.format(plain.gap(unsettled))}"
+      }
+    )
+  }
 }
