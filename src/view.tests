@@ -367,3 +367,47 @@ test "every figure on the screen follows the work" (worked: Worked, choices: [u8
     )
   }
 }
+
+// Returns the ways to describe the step from `was` to `now`, going only by the lines.
+fn descriptions(was: [Line], now: [Line]) -> List<Text> {
+  if now.size > was.size {
+    added = now[was.size].entry
+    return ["Add to the books: {added.date} {added.name()} {money.format(added.amount)}"]
+  }
+
+  var at: Size = 0
+  while at < now.size and was[at] == now[at] { at += 1 }
+  if now.size < was.size { return ["{was[at].summary()} is taken out again"] }
+
+  amount = money.format(plain.amount(now[at]))
+  var endings: List<Text> = ["should be {amount}"]
+  if plain.amount(now[at]) == 0 { endings.push("should be struck out") }
+  if now[at].correction is none { endings.push("goes back to {amount}") }
+  endings.map(ending => "{was[at].summary()} {ending}")
+}
+
+test "y makes the change that was highlighted, with the outcome that was shown" (
+  worked: Worked,
+  proposal: u8,
+) {
+  work = worked.month()
+  keys = each("h", "b", "w", "e21\r", "e0\r")
+  for side in Side.all {
+    for row in 0..work.lines.count(line => line.side == side) {
+      var desk = Desk.new(work)
+      _ = desk.press((if side is :books { right } else { "" }) + down.repeat(row))
+      if side is :statement and keys.starts_with("e") { continue }
+      if not desk.press(keys).contains("Change the books?") { continue }
+      shown = desk.press(down.repeat(proposal % 3))
+      highlighted = ui.highlighted_text(desk.render())
+      expect desk.app.work == work
+
+      _ = desk.press("y")
+      now = desk.app.work
+      expect now == work
+        or descriptions(work.lines, now.lines).any(words => highlighted.contains(words))
+      (before, after) = (plain.gap(plain.unsettled(work)), plain.gap(plain.unsettled(now)))
+      expect shown.contains("would go from {money.format(before)} to {money.format(after)}.")
+    }
+  }
+}
