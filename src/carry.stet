@@ -2,14 +2,18 @@
 import time { YearMonth }
 import ./entries { Entry, Side }
 import ./money { Amount }
-import ./reconciliation { Line, Reconciliation, books_opening }
+import ./reconciliation { Line, Reconciliation, as_listed, books_opening, untouched }
 import ./tally { Tally, is_dealt_with, lead }
 
 pub type CarryError = unsettled(count: Size) | balance_too_large
 
 // What an outstanding line is next month: unmarked, and at its corrected amount.
 spec fn brought_forward(line: Line) -> Line {
-  Line { side: line.side, entry: Entry { ..line.entry, amount: line.amount() }, origin: :carried }
+  untouched(line.side, Entry { ..line.entry, amount: line.amount() }, :carried)
+}
+
+pub spec fn carried_from(lines: [Line]) -> [Line] {
+  lines.filter(line => line.mark is :outstanding).map(line => brought_forward(line))
 }
 
 pub fn next_month(
@@ -22,10 +26,18 @@ pub fn next_month(
   claim (fails CarryError.unsettled(_))
     == any line in previous.lines { not is_dealt_with(previous.lines, line) }
 
+  // The only other reason is a balance of ten billion or more.
+  claim if fails CarryError.balance_too_large { Amount.of(previous.closing(:statement)) is none }
+
   // **Each outstanding item is carried once,** and nothing else is.
   claim if succeeds {
-    result.lines.filter(line => line.origin is :carried)
-      == previous.lines.filter(line => line.mark is :outstanding).map(line => brought_forward(line))
+    result.lines.filter(line => line.origin is :carried) == carried_from(previous.lines)
+  }
+
+  // **The other lines are just the rows of the two lists.**
+  claim if succeeds {
+    result.month == month
+      and result.lines == as_listed(statement, books) + carried_from(previous.lines)
   }
 
   // **Both balances open where they closed.**
@@ -40,11 +52,10 @@ pub fn next_month(
 
   var next = Reconciliation.new(month, opening, statement, books)
   for at, line in previous.lines {
-    invariant next.opening == opening
+    invariant next.opening == opening and next.month == month
+    invariant next.lines == as_listed(statement, books) + carried_from(previous.lines[..at])
     invariant next.lines.filter(each => each.origin is :carried)
-      == previous.lines[..at]
-        .filter(each => each.mark is :outstanding)
-        .map(each => brought_forward(each))
+      == carried_from(previous.lines[..at])
     invariant next.lines.sum(each => each.carried_lag().units)
       == previous.lines[..at].sum(each => if each.mark is :outstanding { -lead(each) } else { 0 })
 
@@ -53,6 +64,8 @@ pub fn next_month(
     }
   }
 
+  prove next.lines.sum(each => each.carried_lag().units) == -tally.outstanding.gap().units
+  prove tally.unexplained() == 0
   next
 }
 
@@ -60,6 +73,15 @@ pub fn next_month(
 // any other. It may be old cheques, or a correction that she made in the wrong month.
 pub fn allow_for_books_opening(edit work: Reconciliation, opening: Amount) {
   claim if succeeds { books_opening(work) == opening.units }
+
+  // It adds one unmarked line to the books if there's a gap, and changes nothing else.
+  claim work.month == old work.month and work.opening == old work.opening
+  claim if fails or books_opening(old work) == opening.units {
+    work.lines == old work.lines
+  } else {
+    work.lines.last() is some(gap)
+      and work.lines == old work.lines + [untouched(:books, gap.entry, :carried)]
+  }
 
   amount = Amount.of(opening - work.opening_on(:books)) else fail CarryError.balance_too_large
   if amount == 0 { return }

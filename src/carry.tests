@@ -51,3 +51,21 @@ test "a different opening balance in the books becomes a line to explain" {
   allow_for_books_opening(edit work, 970)
   expect suggestions.match_clear_ones(edit work) == 1 and work.closing(:books) == 970
 }
+
+test "the new month has the rows of both lists, and then what was carried" {
+  work = next_month(reconciled_november(), december, [on(1, 5)], [on(2, 6), on(2, 6)])
+  expect work.month == december
+    and work.lines[..3] == [
+      Line { side: :statement, entry: on(1, 5) },
+      Line { side: :books, entry: on(2, 6) },
+      Line { side: :books, entry: on(2, 6) },
+    ]
+  expect work.lines[3..] == next_month(reconciled_november(), december, [], []).lines
+}
+
+test "a balance of ten billion is refused, and never cut down" {
+  var work = month_of([on(4, 9_999_999_000)], [])
+  work.set_mark(0, :outstanding)
+  expect next_month(work, december, [], []) fails :balance_too_large
+  expect allow_for_books_opening(edit work, -9_999_999_000) fails :balance_too_large
+}

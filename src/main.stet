@@ -4,12 +4,12 @@
 import cli
 import io
 import time { YearMonth }
-import ./carry
+import ./carry { carried_from }
 import ./entries { DateOrder, Entry, Side }
 import ./failure { Failure }
 import ./folder
 import ./money { Amount }
-import ./reconciliation { Reconciliation }
+import ./reconciliation { Line, Reconciliation, as_listed }
 import ./report
 import ./sitting
 
@@ -64,7 +64,39 @@ fn check_statement(work: Reconciliation, closing: Amount) {
   }
 }
 
+// The work has these lines, and then what the latest month left outstanding.
+spec fn is_begun_from(work: Reconciliation, listed: [Line], options: Start) -> Bool {
+  if last folder.latest_month returned some(latest) {
+    last folder.load(_, loaded) returned previous
+      and loaded == latest
+      and has_just(work, listed + carried_from(previous.lines), options)
+      and work.opening == previous.closing(:statement)
+  } else {
+    has_just(work, listed, options)
+  }
+}
+
+// Only --books-opening can add a line.
+spec fn has_just(work: Reconciliation, lines: [Line], options: Start) -> Bool {
+  room = if options.books_opening is none { 0 } else { 1 }
+  lines.is_prefix_of(work.lines) and work.lines.size <= lines.size + room
+}
+
 fn start(account: Path, month: YearMonth, options: Start) -> u8 {
+  // **What's saved for a new month** comes from the two lists and the month before.
+  claim before folder.create(_, work) {
+    any read_entries(bank_file, bank_side, _) returned statement {
+      any read_entries(books_file, books_side, _) returned books {
+        bank_file == options.statement.path()
+          and bank_side is :statement
+          and books_file == options.books.path()
+          and books_side is :books
+          and work.month == month
+          and is_begun_from(work, as_listed(statement, books), options)
+      }
+    }
+  }
+
   statement = read_entries(options.statement.path(), :statement, options.dates)
   books = read_entries(options.books.path(), :books, options.dates)
   folder.make(account)

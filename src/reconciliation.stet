@@ -80,12 +80,26 @@ pub spec fn differ_only_in_marks(a: Reconciliation, b: Reconciliation) -> Bool {
     }
 }
 
+// A line for each row of the two lists, on its own side, with no mark and no correction.
+pub spec fn as_listed(statement: [Entry], books: [Entry]) -> [Line] {
+  statement.map(entry => untouched(:statement, entry, :listed))
+    + books.map(entry => untouched(:books, entry, :listed))
+}
+
+// It gives every field, so that a wrong default in Line can't go unnoticed.
+pub spec fn untouched(side: Side, entry: Entry, origin: Origin) -> Line {
+  Line { side, entry, origin, correction: none, mark: :blank }
+}
+
 pub fn Reconciliation.new(
   month: YearMonth,
   opening: Amount,
   statement: [Entry],
   books: [Entry],
 ) -> Reconciliation {
+  claim result.lines == as_listed(statement, books)
+  claim result.month == month and result.opening == opening
+
   lines = statement.map(entry => Line { side: :statement, entry })
     + books.map(entry => Line { side: :books, entry })
   Reconciliation { month, opening, lines }
