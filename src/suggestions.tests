@@ -1,3 +1,7 @@
+import random
+import ./money { Amount }
+import ./plain_matching
+import ./reconciliation { Mark }
 import ./samples { Crowded, crowded_month, month_of, on }
 
 // The one statement line is line 0, so the books' lines count from 1.
@@ -147,4 +151,53 @@ test "a line that has a twin is never matched alone" (
   var work = crowded_month(statement, books.map(each => each) + [books[0]])
   _ = match_clear_ones(edit work)
   expect work.lines[5].mark == work.lines[11].mark
+}
+
+// Returns a month in which there are many rivals of every grade, and some lines are marked already.
+fn tangled_month(seed: u64) -> Reconciliation {
+  var rng = random.new(seed)
+  statement = List.filled_by(4, _ => tangled_entry(edit rng, [1, 2, 3, 3, 4, 5, -2, 0]))
+  books = List.filled_by(7, _ => tangled_entry(edit rng, [1, 1, 1, 2, 2, 3, -1, 0]))
+  var work = month_of(statement, books)
+  marks: List<Mark> = [:blank, :outstanding, :label("M1"), :label("A")]
+  for _ in 0..2 { work.set_mark(rng.below(11), marks[rng.below(4)]) }
+  work
+}
+
+const references: [Str; 8] = ["", "", "", "1", "#01", "2", "A", "a"]
+const descriptions: [Str; 6] = ["", "", "", "Sale", "Slip 001", "A 2"]
+
+fn tangled_entry(edit rng: random.Rng, amounts: [Amount; 8]) -> Entry {
+  on(1 + rng.below(10), amounts[rng.below(8)], references[rng.below(8)], descriptions[rng.below(6)])
+}
+
+fn in_order(found: [Suggestion]) -> List<Suggestion> { found.sorted_by(each => each.lines()) }
+
+test "a line is offered just what trying every group finds, with all the best together" (
+  seed: u64,
+) {
+  work = tangled_month(seed)
+  (finder, candidates) = (Finder.new(work.lines), plain_matching.candidates(work.lines))
+  for index in 0..work.lines.size {
+    (choices, offered) = (finder.choices(index), plain_matching.offered(candidates, index))
+    expect in_order(choices.all) == in_order(offered) and not choices.may_have_more
+
+    ranks = choices.all.map(each => plain_matching.rank(each))
+    expect ranks.is_sorted() and choices.best_count == ranks.count(rank => rank == ranks[0])
+  }
+}
+
+test "the matches made in bulk are just the clear ones, and her own marks stay" (seed: u64) {
+  before = tangled_month(seed)
+  var work = copy before, made = Map<Label, List<Size>>()
+  count = match_clear_ones(edit work)
+  for index, line in work.lines {
+    if line == before.lines[index] { continue }
+    :label(label) = line.mark else panic("it only gives labels")
+    expect before.lines[index].mark is :blank and before.lines.all(each => each.mark != line.mark)
+    made.get_or_insert(label, []).push(index)
+  }
+
+  expect made.values().sorted() == plain_matching.clear_matches(before.lines).sorted()
+  expect count == made.size
 }

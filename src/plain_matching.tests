@@ -1,0 +1,128 @@
+// NOTES.md's rules for suggestions, done the slow way, by trying every group of lines. It's for
+// checking the Finder, so it shares no code with that.
+import ./entries { Entry }
+import ./plain
+import ./reconciliation { Line }
+import ./suggestions { Grade, Suggestion }
+
+fn key(reference: Str) -> Text {
+  var kept = ""
+  for byte in reference.upper_ascii().bytes {
+    if byte.is_digit() or byte.is_letter() { kept.push_char(Char(byte)) }
+  }
+
+  while kept.starts_with("0") { kept = "{kept.trim_prefix("0")}" }
+  kept
+}
+
+fn names(entry: Entry, other: Entry) -> Bool {
+  wanted = key(other.reference)
+  wanted != ""
+    and (key(entry.reference) == wanted
+      or entry.description.words().any(word => key(word) == wanted))
+}
+
+fn days_after(entry: Entry, other: Entry) -> Int {
+  entry.date.day_number() - other.date.day_number()
+}
+
+fn pair_grade(a: Entry, b: Entry) -> Grade {
+  is_close = -5 <= days_after(a, b) <= 5
+  are_numbers = key(a.reference).to_int() is not none and key(b.reference).to_int() is not none
+  match (names(a, b) or names(b, a), is_close) {
+    (true, true) => :reference_and_date
+    (true, false) => :reference
+    (false, true) if not are_numbers => :date
+    else => :amount_only
+  }
+}
+
+fn is_free(line: Line) -> Bool { line.mark is :blank and plain.amount(line) != 0 }
+
+// Returns none if these aren't worth suggesting, though their amounts agree.
+fn grade(lines: [Line], deposit: Line, receipts: [Line]) -> Grade? {
+  first = receipts[0].entry
+  if receipts.size == 1 { return pair_grade(deposit.entry, first) }
+
+  on_slip = lines.filter(
+    line => line.side is :books
+      and is_free(line)
+      and key(line.entry.reference) == key(first.reference)
+  )
+  if names(deposit.entry, first) and receipts == on_slip { return :slip_bundle }
+
+  is_bundle = receipts.size <= 5 and receipts.all(receipt => {
+    0 <= days_after(deposit.entry, receipt.entry) <= 7
+      and (plain.amount(receipt) > 0) == (plain.amount(deposit) > 0)
+  })
+
+  if is_bundle { :bundle } else { none }
+}
+
+pub fn candidates(lines: [Line]) -> List<Suggestion> {
+  var groups: List<List<Size>> = [[]], found = List<Suggestion>()
+  for index, line in lines {
+    if line.side is :books and is_free(line) { groups.append(groups.map(group => group + [index])) }
+  }
+
+  for statement, deposit in lines {
+    if deposit.side is :books or not is_free(deposit) { continue }
+    for books in groups {
+      if books.sum(index => plain.amount(lines[index])) != plain.amount(deposit) { continue }
+      receipts = books.map(index => lines[index])
+      days = receipts.map(receipt => days_after(deposit.entry, receipt.entry).abs())
+      found.push(Suggestion {
+        statement,
+        books,
+        grade: grade(lines, deposit, receipts) else continue,
+        days_apart: days.max() else 0,
+      })
+    }
+  }
+
+  found
+}
+
+// Returns those of the candidates that this line is offered.
+pub fn offered(found: [Suggestion], index: Size) -> List<Suggestion> {
+  own = found.filter(each => each.statement == index or each.books.has(index))
+  has_reference = own.any(each => each.grade is :reference_and_date | :slip_bundle)
+  own.filter(each => not (has_reference and each.grade is :bundle))
+}
+
+const best_first: List<Grade> = [
+  :reference_and_date,
+  :reference,
+  :slip_bundle,
+  :date,
+  :bundle,
+  :amount_only,
+]
+
+fn place(suggestion: Suggestion) -> Int {
+  best_first.find(suggestion.grade) else panic("it's listed")
+}
+
+pub fn rank(suggestion: Suggestion) -> (Int, Int, Int) {
+  (place(suggestion), suggestion.books.size, suggestion.days_apart)
+}
+
+// Returns the lines of each match that `a` should make.
+pub fn clear_matches(take lines: List<Line>) -> List<List<Size>> {
+  var made = List<List<Size>>()
+  loop {
+    found = candidates(lines)
+    clear = found.filter(
+      each => each.grade is not :bundle | :amount_only and found.all(rival => {
+        shares_a_line =
+          rival.statement == each.statement or rival.books.any(book => each.books.has(book))
+        rival == each or not shares_a_line or place(each) < place(rival)
+      })
+    )
+    if clear.is_empty() { return made }
+    for each in clear {
+      made.push([each.statement] + each.books)
+      for index in [each.statement] + each.books { lines[index].mark = :label("X") }
+    }
+  }
+}
