@@ -12,6 +12,14 @@ const max_bundles = 100
 // Returns the bundles with this line in which all the receipts that have one reference, such as a
 // paying-in slip's number, make a deposit that names it. They may be of any size.
 fn Finder.slip_bundles(self, index: Size) -> List<Suggestion> {
+  claim if @is_free.get(index) == true {
+    every found in result { @is_slip_bundle(found) and found.has(index) }
+  }
+
+  claim every bundle: Suggestion {
+    if @is_slip_bundle(bundle) and bundle.has(index) { is_among(result, bundle) }
+  }
+
   own = @clues[index]
   references: List<Text> = if own.side is :books {
     [own.reference]
@@ -19,16 +27,63 @@ fn Finder.slip_bundles(self, index: Size) -> List<Suggestion> {
     [own.reference] + own.words
   }
 
+  only: Size? = if own.side is :books { none } else { index }
+  distinct = Set.of(references).keys()
+  prove every bundle: Suggestion {
+    if @is_slip_bundle(bundle) and bundle.has(index) {
+      distinct.has(@clues[bundle.books[0]].reference)
+        and @is_bundle_for(@clues[bundle.books[0]].reference, only, bundle)
+    }
+  }
+
   var found = List<Suggestion>()
-  for reference in Set.of(references) {
-    receipts = @by_reference.get(reference) else continue
-    if receipts.size < 2 { continue }
-    total = receipts.sum(receipt => @clues[receipt].amount)
-    for deposit in @by_amount.get((:statement, total)) else continue {
-      is_wanted = own.side is :books or deposit == index
-      if is_wanted and @clues[receipts[0]].is_named_by(@clues[deposit]) {
-        found.push(@suggestion(deposit, receipts, :slip_bundle))
+  for at, reference in distinct {
+    invariant if @is_free.get(index) == true {
+      every each in found { @is_slip_bundle(each) and each.has(index) }
+    }
+
+    invariant every bundle: Suggestion {
+      every done in distinct[..at] {
+        if @is_bundle_for(done, only, bundle) { is_among(found, bundle) }
       }
+    }
+
+    found.append(@bundles_for(reference, only))
+  }
+
+  found
+}
+
+// Returns the bundles that this reference makes with that deposit, or else with any.
+fn Finder.bundles_for(self, reference: Text, only: Size?) -> List<Suggestion> {
+  claim every found in result { @is_bundle_for(reference, only, found) }
+  claim every bundle: Suggestion {
+    if @is_bundle_for(reference, only, bundle) { is_among(result, bundle) }
+  }
+
+  receipts = @by_reference.get(reference) else return []
+  if receipts.size < 2 { return [] }
+  total = receipts.sum(receipt => @clues[receipt].amount)
+  prove total.units == receipts.sum(receipt => @clues[receipt].amount.units)
+  prove every bundle: Suggestion {
+    if @is_bundle_for(reference, only, bundle) {
+      bundle.books == receipts and @clues[bundle.statement].amount == total
+    }
+  }
+
+  deposits = @by_amount.get((:statement, total)) else return []
+  var found = List<Suggestion>()
+  for at, deposit in deposits {
+    invariant every each in found { @is_bundle_for(reference, only, each) }
+    invariant every bundle: Suggestion {
+      if @is_bundle_for(reference, only, bundle) and deposits[..at].has(bundle.statement) {
+        is_among(found, bundle)
+      }
+    }
+
+    is_wanted = only is none or only == deposit
+    if is_wanted and @clues[receipts[0]].is_named_by(@clues[deposit]) {
+      found.push(@suggestion(deposit, receipts, :slip_bundle))
     }
   }
 

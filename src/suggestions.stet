@@ -1,5 +1,5 @@
 // Finds the lines that a line might match. It only proposes: `Reconciliation.add_match` decides.
-part bundles
+part bundles, candidates
 
 import ./entries { Entry, Side }
 import ./money { Money }
@@ -31,13 +31,16 @@ fn Suggestion.rank(self) -> (Int, Int, Int) { (Int(@grade), @books.size, @days_a
 // All the suggestions for one line, the best first. The first `best_count` are equally good.
 pub data Choices { all: List<Suggestion> = [], best_count: Size = 0, may_have_more: Bool = false }
 
+// **Ties are kept together.** A suggestion is among the best exactly when none is better.
+spec fn keeps_ties_together(choices: Choices) -> Bool {
+  every index, suggestion in choices.all {
+    (index < choices.best_count) == every other in choices.all { suggestion.rank() <= other.rank() }
+  }
+}
+
 fn Choices.new(take found: List<Suggestion>) -> Choices {
   claim is_permutation(result.all, old found)
-
-  // **Ties are kept together.** A suggestion is among the best exactly when none is better.
-  claim every index, suggestion in result.all {
-    (index < result.best_count) == every other in result.all { suggestion.rank() <= other.rank() }
-  }
+  claim keeps_ties_together(result)
 
   found.sort_by(suggestion => suggestion.rank())
   best = found.first() else return Choices {}
@@ -113,14 +116,26 @@ pub type Finder {
   // Lines in the books that look alike, whether they're free or not.
   lookalikes: Map<Look, List<Size>>,
 }
+  claim @is_free.size == @clues.size
+
+  // `by_amount` and `by_reference` have every free line that they should, and no other.
+  claim indexes_amounts(@by_amount, @clues, @is_free, @clues.size)
+  claim indexes_references(@by_reference, @clues, @is_free, @clues.size)
 
 pub fn Finder.new(lines: [Line]) -> Finder {
+  claim result.clues == lines.map(line => Clues(line))
+  claim result.is_free == lines.map(line => line.is_free())
+
   clues = lines.map(line => Clues(line))
+  is_free = lines.map(line => line.is_free())
   var by_amount = Map<(Side, Money), List<Size>>(), by_reference = Map<Text, List<Size>>()
   var by_size = List<Size>(), lookalikes = Map<Look, List<Size>>()
   for index, own in clues {
+    invariant indexes_amounts(by_amount, clues, is_free, index)
+    invariant indexes_references(by_reference, clues, is_free, index)
+
     if own.side is :books { lookalikes.get_or_insert(own.look(), []).push(index) }
-    if not lines[index].is_free() { continue }
+    if not is_free[index] { continue }
     by_size.push(index)
     by_amount.get_or_insert((own.side, own.amount), []).push(index)
     if own.side is :books and not own.reference.is_empty() {
@@ -129,17 +144,17 @@ pub fn Finder.new(lines: [Line]) -> Finder {
   }
 
   by_size.sort_by_int(index => clues[index].cents())
-  Finder {
-    clues,
-    is_free: lines.map(line => line.is_free()),
-    by_amount,
-    by_reference,
-    by_size,
-    lookalikes,
-  }
+  Finder { clues, is_free, by_amount, by_reference, by_size, lookalikes }
 }
 
 pub fn Finder.choices(self, index: Size) -> Choices {
+  // **No rival is hidden.** Every pair and every bundle with one reference is offered.
+  claim every candidate: Suggestion {
+    if @is_candidate(candidate) and candidate.has(index) { is_among(result.all, candidate) }
+  }
+
+  claim keeps_ties_together(result)
+
   if not @is_free[index] { return Choices {} }
   direct = @direct(index)
 
@@ -171,9 +186,27 @@ pub fn Finder.twin(self, index: Size) -> Size? {
 }
 
 // Returns the suggestions that take no search to find.
-fn Finder.direct(self, index: Size) -> List<Suggestion> { @pairs(index) + @slip_bundles(index) }
+fn Finder.direct(self, index: Size) -> List<Suggestion> {
+  claim if @is_free.get(index) == true {
+    every found in result { @is_candidate(found) and found.has(index) }
+  }
+
+  claim every candidate: Suggestion {
+    if @is_candidate(candidate) and candidate.has(index) { is_among(result, candidate) }
+  }
+
+  @pairs(index) + @slip_bundles(index)
+}
 
 fn Finder.pairs(self, index: Size) -> List<Suggestion> {
+  claim if @is_free.get(index) == true {
+    every found in result { @is_pair(found) and found.has(index) }
+  }
+
+  claim every pair: Suggestion {
+    if @is_pair(pair) and pair.has(index) { is_among(result, pair) }
+  }
+
   own = @clues[index]
   partners = @by_amount.get((own.side.other(), own.amount)) else return []
   partners.map(partner => {
@@ -183,6 +216,8 @@ fn Finder.pairs(self, index: Size) -> List<Suggestion> {
 }
 
 fn Finder.suggestion(self, statement: Size, take books: List<Size>, grade: Grade) -> Suggestion {
+  claim result.statement == statement and result.books == old books and result.grade == grade
+
   var days_apart: Size = 0
   for book in books {
     days_apart = max(days_apart, (@clues[statement].day - @clues[book].day).abs())
