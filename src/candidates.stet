@@ -2,7 +2,7 @@
 // to aren't among them, since the search for those may be cut short.
 part of suggestions
 
-spec fn Suggestion.has(self, index: Size) -> Bool { @statement == index or @books.has(index) }
+pub spec fn Suggestion.has(self, index: Size) -> Bool { @statement == index or @books.has(index) }
 
 // They match the same lines, on the same evidence.
 spec fn Suggestion.is_like(self, other: Suggestion) -> Bool {

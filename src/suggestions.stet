@@ -1,9 +1,10 @@
 // Finds the lines that a line might match. It only proposes: `Reconciliation.add_match` decides.
-part bundles, candidates
+part bundles, candidates, clear_matches
 
+import time { DayNumber }
 import ./entries { Entry, Side }
 import ./money { Money }
-import ./reconciliation { Label, Line, Reconciliation, differ_only_in_marks }
+import ./reconciliation { Label, Line, Mark, Reconciliation, differ_only_in_marks }
 import ./subset_sum { Search }
 
 // Two dates are close if a long weekend and a day or two in the post could explain the gap.
@@ -49,7 +50,7 @@ fn Choices.new(take found: List<Suggestion>) -> Choices {
 }
 
 // What's compared of a line, worked out once.
-type Clues { side: Side, amount: Money, day: Int, reference: Text, words: List<Text> }
+type Clues { side: Side, amount: Money, day: DayNumber, reference: Text, words: List<Text> }
 
 fn Clues.new(line: Line) -> Clues {
   Clues {
@@ -226,57 +227,20 @@ fn Finder.suggestion(self, statement: Size, take books: List<Size>, grade: Grade
   Suggestion { statement, books, grade, days_apart }
 }
 
-// Returns the suggestion that has better evidence than all the rest, if there is one. Being a day
-// closer isn't enough.
-fn unrivaled(found: [Suggestion]) -> Suggestion? {
-  // **No guessing.** It never returns one of several that are equally good.
-  claim (result is not none) == any at, _ in found { stands_out(found, at) }
-  claim if result is some(chosen) {
-    any at, each in found { each == chosen and stands_out(found, at) }
-  }
-
-  at = try found.find_min_by(suggestion => Int(suggestion.grade))
-  best = found[at]
-  if best.grade.needs_review { return none }
-  for other, suggestion in found {
-    if other != at and suggestion.grade == best.grade { return none }
-  }
-
-  best
-}
-
-spec fn stands_out(found: [Suggestion], at: Size) -> Bool {
-  at < found.size
-    and not found[at].grade.needs_review
-    and every other, rival in found { other == at or Int(found[at].grade) < Int(rival.grade) }
-}
-
-// Returns the suggestions that are unrivaled for each one of their lines, so no two share a line.
-fn Finder.clear_matches(self) -> List<Suggestion> {
-  var clear = List<Suggestion>()
-  for index, own in @clues {
-    if own.side is :books or not @is_free[index] { continue }
-    best = unrivaled(@direct(index)) else continue
-    if best.books.all(book => unrivaled(@direct(book)) == best) { clear.push(best) }
-  }
-
-  clear
-}
-
-// Makes every match that leaves nothing to choose, and returns how many it made. One match can
-// remove another's only rival, so it goes round again until there are no more.
-pub fn match_clear_ones(edit work: Reconciliation) -> Size {
-  claim differ_only_in_marks(work, old work)
-
-  var count: Size = 0
-  loop {
-    clear = Finder.new(work.lines).clear_matches()
-    if clear.is_empty() { return count }
-    for at, label in work.unused_labels(clear.size) { clear[at].make_match(edit work, label) }
-    count += clear.size
-  }
-}
-
 pub fn Suggestion.make_match(self, edit work: Reconciliation, label: Label) {
+  claim differ_only_in_marks(work, old work)
+  claim @is_matched(label, old work.lines, work.lines)
+
   work.add_match(@lines(), label) catch _ { panic("a suggestion's lines are free, and agree") }
+}
+
+// Just its lines have changed. They had no mark, and now they alone have this label.
+pub spec fn Suggestion.is_matched(self, label: Label, was: [Line], now: [Line]) -> Bool {
+  now.size == was.size and every index, line in was {
+    if @has(index) {
+      line.mark is :blank and now[index] == Line { ..line, mark: :label(label) }
+    } else {
+      not line.has_label(label) and now[index] == line
+    }
+  }
 }

@@ -1,7 +1,6 @@
 import random
 import ./money { Amount }
 import ./plain_matching
-import ./reconciliation { Mark }
 import ./samples { Crowded, crowded_month, month_of, on }
 
 // The one statement line is line 0, so the books' lines count from 1.
