@@ -4,10 +4,10 @@ import ./entries { Side }
 import ./money
 import ./proposals { Proposal }
 import ./reconciliation {
-  Change, Correction, Label, Mark, Reconciliation, differ_only_in_marks, is_made,
+  Change, Correction, Label, Line, Mark, Reconciliation, differ_only_in_marks, is_made,
 }
 import ./slips { Hint }
-import ./suggestions { Choices, Finder }
+import ./suggestions { Choices, Finder, favors_neither_twin, keeps_marks }
 import ./tally { Tally }
 
 // The width of the column that labels are typed in.
@@ -143,6 +143,17 @@ fn Action.only_looks(self) -> Bool {
 
 pub fn App.selected_line(self) -> Size? { @cursor.line() }
 
+spec fn Action.writes_a_mark(self) -> Bool {
+  self is :end_label | :end_label_and_move_on | :repeat_label | :clear_mark | :toggle_outstanding
+}
+
+spec fn differ_only_at(line: Size?, was: [Line], now: [Line]) -> Bool {
+  line is some(index)
+    and index < was.size
+    and now.size == was.size
+    and now == was.with_item_at(index, now[index])
+}
+
 // The change that's highlighted in the dialog, if one is waiting for her answer.
 spec fn selected_change(app: App) -> Change? {
   :reviewing(offered) = app.mode else return none
@@ -164,6 +175,27 @@ pub fn App.apply(edit self, action: Action) {
     } else {
       @work == old @work
     }
+  }
+
+  // **The candidate that she picked.** Taking a suggestion matches just its lines.
+  claim if action is :take_choice and not @is_closed {
+    if (old @choices).all.get(old @dialog_row) is some(picked) {
+      any label: Label { picked.is_matched(label, old @work.lines, @work.lines) }
+    } else {
+      @work == old @work
+    }
+  }
+
+  claim if action is :match_clear_ones {
+    keeps_marks(old @work.lines, @work.lines) and favors_neither_twin(old @work.lines, @work.lines)
+  }
+
+  // **Nothing else is matched for her.** Any other action leaves the work alone, except that one
+  // that writes a mark does so beside the line under the cursor.
+  claim if action is not :accept | :undo | :take_choice | :match_clear_ones {
+    @work == old @work
+      or (action.writes_a_mark()
+        and differ_only_at((old self).selected_line(), old @work.lines, @work.lines))
   }
 
   // **Undo goes back one step.** It gives back the latest version that was kept, and forgets it.
