@@ -61,6 +61,8 @@ Slips and corrections
 
 Saving
 - Only one copy of the program can have a folder open. `report` works at any time.
+- Nothing is saved while a folder that's open has been moved, or replaced by another. Saving goes on
+  if it's put back.
 - A save that fails is shown and tried again. If she quits anyway, the exit code is 1.
 - A month's report file is as of the last time that she pressed `s`.
 - A new month has to come after the latest, but needn't be the very next. Removing the latest month's

@@ -1,4 +1,5 @@
 // The folder that holds one bank account's reconciliations, with a file for each month.
+import file_details
 import io
 import json
 import time { YearMonth }
@@ -14,12 +15,25 @@ pub fn make(folder: Path) {
   io.make_folders(folder) catch e { fail failure_of(e) }
 }
 
-// Whoever may save holds this for as long as they run, so that no copy overwrites another's work.
-pub fn lock(folder: Path) -> io.Lock {
-  io.lock("{folder}/", 0s) catch e {
+// A folder that no other copy of the program can lock while this exists. Saving takes one, so that
+// no copy overwrites another's work.
+pub type Locked { path: Path, lock: io.Lock }
+
+pub fn lock(folder: Path) -> Locked {
+  lock = io.lock("{folder}/", 0s) catch e {
     if e.reason is not :busy { fail failure_of(e) }
     fail Failure { message: "{folder.display()} is open in another window. Quit that one first." }
   }
+
+  Locked { path: folder, lock }
+}
+
+// The lock moves with the folder, so a new one that's given its name may be another copy's.
+fn Locked.check_in_place(self) {
+  held = file_details.metadata_of(@lock.file) catch e { fail failure_of(e) }
+  named = file_details.metadata(@path, follow: true) catch e { fail failure_of(e) }
+  if named is some(found) and (found.device, found.inode) == (held.device, held.inode) { return }
+  fail Failure { message: "{@path.display()} has been moved or replaced since it was opened" }
 }
 
 // Returns the last month that has been started.
@@ -46,18 +60,20 @@ pub fn load(folder: Path, month: YearMonth) -> Reconciliation {
 fn encode(work: Reconciliation) -> Text { json.pretty(json.encode(work)) + "\n" }
 
 // Saves a month for the first time. It never replaces a file.
-pub fn create(folder: Path, work: Reconciliation) {
-  file = file_of(folder, work.month)
-  io.save_new(file, encode(work)) catch e { fail failure_of(e) }
+pub fn Locked.create(self, work: Reconciliation) {
+  @check_in_place()
+  io.save_new(file_of(@path, work.month), encode(work)) catch e { fail failure_of(e) }
 }
 
-pub fn save(folder: Path, work: Reconciliation) {
-  io.save(file_of(folder, work.month), encode(work)) catch e { fail failure_of(e) }
+pub fn Locked.save(self, work: Reconciliation) {
+  @check_in_place()
+  io.save(file_of(@path, work.month), encode(work)) catch e { fail failure_of(e) }
 }
 
 // Returns the name of the file.
-pub fn save_report(folder: Path, work: Reconciliation) -> Text {
-  file: Path = "{folder}/{work.month}.txt"
+pub fn Locked.save_report(self, work: Reconciliation) -> Text {
+  file: Path = "{@path}/{work.month}.txt"
+  @check_in_place()
   io.save(file, report.text(work)) catch e { fail failure_of(e) }
   "{file.display()}"
 }

@@ -84,7 +84,7 @@ spec fn has_just(work: Reconciliation, lines: [Line], options: Start) -> Bool {
 
 fn start(account: Path, month: YearMonth, options: Start) -> u8 {
   // **What's saved for a new month** comes from the two lists and the month before.
-  claim before folder.create(_, work) {
+  claim before folder.Locked.create(_, work) {
     any read_entries(bank_file, bank_side, _) returned statement {
       any read_entries(books_file, books_side, _) returned books {
         bank_file == options.statement.path()
@@ -100,7 +100,7 @@ fn start(account: Path, month: YearMonth, options: Start) -> u8 {
   statement = read_entries(options.statement.path(), :statement, options.dates)
   books = read_entries(options.books.path(), :books, options.dates)
   folder.make(account)
-  _lock = folder.lock(account)
+  locked = folder.lock(account)
   opening: Amount? = if options.opening is some(written) {
     read_balance("--opening", written)
   } else {
@@ -122,8 +122,8 @@ fn start(account: Path, month: YearMonth, options: Start) -> u8 {
     }
   }
 
-  folder.create(account, work)
-  sitting.run(account, work, is_closed: false)
+  locked.create(work)
+  sitting.run(locked, work, is_closed: false)
 }
 
 fn check_order(latest: YearMonth, month: YearMonth) {
@@ -169,10 +169,10 @@ fn latest_month(account: Path) -> YearMonth {
 }
 
 fn open(account: Path, month: YearMonth?) -> u8 {
-  _lock = folder.lock(account)
+  locked = folder.lock(account)
   latest = latest_month(account)
   work = folder.load(account, month else latest)
-  sitting.run(account, work, is_closed: work.month != latest)
+  sitting.run(locked, work, is_closed: work.month != latest)
 }
 
 fn print_report(account: Path, month: YearMonth?) -> u8 {

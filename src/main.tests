@@ -2,7 +2,7 @@
 import extra/tui
 import server/scenarios {
   HostProcess, becomes_true, power_loss, read_file, run_command, set_disk_fault, start_command,
-  wait, write_file,
+  main_host, wait, write_file,
 }
 
 const header = "date,reference,description,amount\n"
@@ -257,5 +257,28 @@ test "s saves a report beside the month, and the report command prints the same"
 
     set_disk_fault(:full)
     press(program, "s", "The report wasn't saved")
+  })
+}
+
+fn rename(from: Path, to: Path) {
+  outcome = main_host().edit_disk(disk => with Fs = edit disk { Fs.rename(:path(from), :path(to)) })
+  expect outcome is :done
+}
+
+test "a copy whose folder was moved away can't overwrite the one that took its name"
+    with scenarios {
+  in_shop(() => {
+    first = launch(start_november)
+    rename("shop", "old")
+    reconcile_november()
+    saved = read_file("shop/2026-11.json")
+    press(first, "os", "Not saved: shop has been moved or replaced")
+    expect read_file("shop/2026-11.json") == saved and read_file("shop/2026-11.txt") is none
+
+    rename("shop", "new")
+    rename("old", "shop")
+    press(first, "", "November 2026 saved")
+    quit(first)
+    expect screen(launch("shop")).contains("2 lines to go")
   })
 }

@@ -4,7 +4,7 @@ import terminal
 import extra/term_ui as ui
 import ./app { App }
 import ./failure { Failure }
-import ./folder
+import ./folder { Locked }
 import ./reconciliation { Reconciliation }
 import ./view
 
@@ -13,7 +13,7 @@ const time_to_stop = 5s
 const save_interval = 250ms
 
 // Returns the exit code. The work has to be in the folder already.
-pub fn run(account: Path, take work: Reconciliation, is_closed: Bool) -> u8 {
+pub fn run(account: Locked, take work: Reconciliation, is_closed: Bool) -> u8 {
   var app = App.new(work, is_closed)
   (ending, received) = terminal.full_screen(time_to_stop, screen => with ScreenIo = screen.io() {
     ui.run(
@@ -43,7 +43,7 @@ pub fn run(account: Path, take work: Reconciliation, is_closed: Bool) -> u8 {
 }
 
 // A save that fails is tried again and again, so she only has to mend the cause.
-fn keep_saved(account: Path, edit app: App) {
+fn keep_saved(account: Locked, edit app: App) {
   if app.saving is not :saved and ui.every("save", save_interval) { save(account, edit app) }
   if app.mode is :reporting {
     save(account, edit app)
@@ -56,14 +56,14 @@ fn keep_saved(account: Path, edit app: App) {
   }
 }
 
-fn save(account: Path, edit app: App) {
+fn save(account: Locked, edit app: App) {
   if app.saving is :saved { return }
-  folder.save(account, app.work) catch e { return app.apply(:record_save(:failed(e.message))) }
+  account.save(app.work) catch e { return app.apply(:record_save(:failed(e.message))) }
   app.apply(:record_save(:saved))
 }
 
 // Returns what to tell her.
-fn save_report(account: Path, work: Reconciliation) -> Text {
-  name = folder.save_report(account, work) catch e { return "The report wasn't saved: {e.message}" }
+fn save_report(account: Locked, work: Reconciliation) -> Text {
+  name = account.save_report(work) catch e { return "The report wasn't saved: {e.message}" }
   "Saved, with a report in {name}"
 }
