@@ -64,6 +64,7 @@ Saving
 - Nothing is saved while a folder that's open has been moved, or replaced by another. Saving goes on
   if it's put back.
 - A save that fails is shown and tried again. If she quits anyway, the exit code is 1.
-- A month's report file is as of the last time that she pressed `s`.
+- A month's report file is as of the last time that she pressed `s`. It never replaces a file of
+  that name that isn't a report for that month.
 - A new month has to come after the latest, but needn't be the very next. Removing the latest month's
   file opens the one before it to changes again.

@@ -74,6 +74,20 @@ pub fn Locked.save(self, work: Reconciliation) {
 pub fn Locked.save_report(self, work: Reconciliation) -> Text {
   file: Path = "{@path}/{work.month}.txt"
   @check_in_place()
+  if not has_room_for_report(file, work) {
+    fail Failure { message: "{file.display()} is in the way, and isn't a report" }
+  }
+
   io.save(file, report.text(work)) catch e { fail failure_of(e) }
   "{file.display()}"
+}
+
+// One of her own lists could well have the report's name, so only an earlier report is replaced.
+fn has_room_for_report(file: Path, work: Reconciliation) -> Bool {
+  present = io.read(file) catch e {
+    if e.reason is :missing { return true }
+    fail failure_of(e)
+  }
+
+  present.starts_with(report.first_words(work))
 }

@@ -282,3 +282,19 @@ test "a copy whose folder was moved away can't overwrite the one that took its n
     expect screen(launch("shop")).contains("2 lines to go")
   })
 }
+
+test "a report replaces an earlier one, but never a list of hers that has its name" with scenarios {
+  in_shop(() => {
+    list = header + "2026-11-04,,Deposit,250.00\n"
+    write_file("shop/2026-11.txt", list)
+    program = launch(start_november.replace("bank.csv", "shop/2026-11.txt"))
+    press(program, "s", "shop/2026-11.txt is in the way")
+    expect read_file("shop/2026-11.txt") == list
+
+    rename("shop/2026-11.txt", "shop/bank.txt")
+    press(program, "s", "Saved, with a report")
+    press(program, "a", "1 line to go")
+    press(program, "s", "Saved, with a report")
+    expect read_file("shop/2026-11.txt") is some(page) and page.contains("1 line to go")
+  })
+}

@@ -14,6 +14,8 @@ fn Page.figure(edit self, title: Str, amount: Money) {
   @rows.push(["  {title}", money.format(amount)])
 }
 
+pub fn first_words(work: Reconciliation) -> Text { "{work.title()}: " }
+
 pub fn text(work: Reconciliation) -> Text {
   tally = Tally.new(work)
   verdict = if tally.is_reconciled() {
@@ -22,7 +24,7 @@ pub fn text(work: Reconciliation) -> Text {
     "NOT RECONCILED, {tally.unsettled_count().with_noun("line", "lines")} to go"
   }
 
-  var page = Page { rows: [["{work.title()}: {verdict}"]] }
+  var page = Page { rows: [[first_words(work) + verdict]] }
   for side in Side.all { page.balance(work, tally, side) }
 
   page.rows.append([[""], ["Unexplained difference", money.format(tally.unexplained())]])
