@@ -222,6 +222,9 @@ pub fn App.apply(edit self, action: Action) {
   // No dialog stays open about work that has changed, and the change is waiting to be saved.
   claim if @work != old @work { @mode is :browsing and @saving is not :saved }
 
+  claim if @saving is :saved and old @saving is not :saved { action is :record_save(:saved) }
+  claim if action is :record_save(outcome) and not @is_closed { @saving == outcome }
+
   claim @is_closed == old @is_closed and @work.month == old @work.month
   claim if @is_closed { @work == old @work }
 

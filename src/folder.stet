@@ -44,6 +44,8 @@ pub fn latest_month(folder: Path) -> YearMonth? {
 }
 
 pub fn load(folder: Path, month: YearMonth) -> Reconciliation {
+  claim if succeeds { result.month == month }
+
   file = file_of(folder, month)
   saved = io.read(file) catch e { fail failure_of(e) }
   work = json.decode_saved<Reconciliation>(saved) catch e {
@@ -59,13 +61,32 @@ pub fn load(folder: Path, month: YearMonth) -> Reconciliation {
 
 fn encode(work: Reconciliation) -> Text { json.pretty(json.encode(work)) + "\n" }
 
+// **A month goes only to its own file,** in a folder that was found to be still the locked one.
+spec fn Locked.may_write(self, file: Path, contents: [u8], work: Reconciliation) -> Bool {
+  file == file_of(@path, work.month)
+    and contents == encode(work).bytes
+    and Locked.check_in_place returned _
+}
+
 // Saves a month for the first time. It never replaces a file.
 pub fn Locked.create(self, work: Reconciliation) {
+  claim never uses files except [files.read, io.save_new]
+  claim before io.save_new(file, contents, _) { @may_write(file, contents, work) }
+  claim if succeeds { io.save_new returned _ }
+
   @check_in_place()
   io.save_new(file_of(@path, work.month), encode(work)) catch e { fail failure_of(e) }
 }
 
 pub fn Locked.save(self, work: Reconciliation) {
+  // `io.save` replaces the whole file at once, so a crash leaves the old one or the new one.
+  claim never uses files except [files.read, io.save]
+  claim before io.save(file, contents, is_durable) {
+    @may_write(file, contents, work) and is_durable
+  }
+
+  claim if succeeds { io.save returned _ }
+
   @check_in_place()
   io.save(file_of(@path, work.month), encode(work)) catch e { fail failure_of(e) }
 }

@@ -42,6 +42,16 @@ Start is cli.Cli {
   dates as "--dates"
 }
 
+// **Nothing else writes a file.**
+claim never uses files except [
+  files.read,
+  folder.make,
+  folder.lock,
+  folder.Locked.create,
+  folder.Locked.save,
+  folder.Locked.save_report,
+]
+
 fn read_entries(path: Path, side: Side, order: DateOrder?) -> List<Entry> {
   file = io.read(path) catch e { fail Failure { message: e.unquoted() } }
   entries.read(file, side, order) catch e {
@@ -96,6 +106,9 @@ fn start(account: Path, month: YearMonth, options: Start) -> u8 {
       }
     }
   }
+
+  // It's the latest month because no other copy can start one meanwhile.
+  claim before folder.latest_month(_) { folder.lock returned _ }
 
   statement = read_entries(options.statement.path(), :statement, options.dates)
   books = read_entries(options.books.path(), :books, options.dates)
@@ -169,6 +182,14 @@ fn latest_month(account: Path) -> YearMonth {
 }
 
 fn open(account: Path, month: YearMonth?) -> u8 {
+  // The work is read under the lock, so it's never an older version than another copy has saved.
+  claim before folder.load(_, _) { folder.lock returned _ }
+
+  // Only the latest month can be changed, since the next one was begun from any other.
+  claim before sitting.run(_, work, is_closed) {
+    last folder.latest_month returned some(latest) and is_closed == (work.month != latest)
+  }
+
   locked = folder.lock(account)
   latest = latest_month(account)
   work = folder.load(account, month else latest)

@@ -57,6 +57,13 @@ fn keep_saved(account: Locked, edit app: App) {
 }
 
 fn save(account: Locked, edit app: App) {
+  // **No false "saved".** Work that's waiting counts as saved only once that very work has been.
+  claim app.work == old app.work
+  claim before Locked.save(_, written) { written == (old app).work }
+  claim if app.saving is :saved and old app.saving is not :saved {
+    last Locked.save(_, written) returned _ and written == app.work
+  }
+
   if app.saving is :saved { return }
   account.save(app.work) catch e { return app.apply(:record_save(:failed(e.message))) }
   app.apply(:record_save(:saved))

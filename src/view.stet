@@ -35,6 +35,13 @@ table row_style(standing: Standing) -> Style {
 
 // This runs again after every key or timer, so the state changes only in answer to an event.
 pub fn show(edit app: App) {
+  // **Only y accepts a change.**
+  claim before App.apply(_, action) {
+    if action is :accept {
+      last ui.is_pressed(key: key) returned true and key is :char('y')
+    }
+  }
+
   headline(app)
   ui.row(() => {
     for side in Side.all { line_list(edit app, side) }
