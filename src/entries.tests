@@ -46,3 +46,31 @@ test "a file without the columns is refused" {
 test "no row makes the reader panic" (row: Text, order: DateOrder?) {
   _ = read("date,amount\n{row}", :books, order) catch Unreadable(_) {}
 }
+
+type Cell = Text where it.size <= 12 and it == it.trim()
+
+fn quoted(cell: Str) -> Text { "\"{cell.replace("\"", "\"\"")}\"" }
+
+test "every row comes back once, in order and as it was written" (
+  rows: List<(Date, Cell, Cell, Amount)>,
+) {
+  entries = rows.map(((date, reference, description, amount)) => Entry {
+    date,
+    reference,
+    description,
+    amount,
+  })
+
+  var file = "Date,Reference,Description,Amount\n"
+  for entry in entries + entries {
+    cells: List<Text> = [
+      "{entry.date}",
+      entry.reference,
+      entry.description,
+      money.format(entry.amount),
+    ]
+    file.add(cells.map(cell => quoted(cell)).join(",") + "\n")
+  }
+
+  expect read(file, each(Side.all)) == entries + entries
+}

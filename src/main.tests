@@ -298,3 +298,69 @@ test "a report replaces an earlier one, but never a list of hers that has its na
     expect read_file("shop/2026-11.txt") is some(page) and page.contains("1 line to go")
   })
 }
+
+test "while a month is open, no other copy can open or start one" with scenarios {
+  in_shop(() => {
+    var program = launch(start_november)
+    press(program, "a\t\x1b[Bo", "Reconciled")
+    if each(false, true) {
+      quit(program)
+      program = launch("shop")
+    }
+
+    result = run_command(each("shop", start_december))
+    expect result.exit_code == 1 and result.stderr.contains("open in another window")
+    expect read_file("shop/2026-12.json") is none
+    quit(program)
+  })
+}
+
+test "of two copies that start different first months at once, just one does" with scenarios {
+  in_shop(() => {
+    months = ["2026-10", "2026-11"]
+    started = simulate(only: [], () => {
+      copies = months.map(
+        month => start_command(start_november.replace("2026-11", month), has_terminal: true)
+      )
+      wait(1m)
+      is_running = copies.map(program => program.exit_code() is none)
+      for program in copies.filter(each => each.exit_code() is none) { quit(program) }
+      is_running
+    })
+
+    expect started.count(is_running => is_running) == 1
+    expect months.map(month => read_file("shop/{month}.json") is not none) == started
+  })
+}
+
+test "whatever fails as next month starts, the old one is whole and the cheque is carried once"
+    with scenarios {
+  in_shop(() => {
+    reconcile_november()
+    november = read_file("shop/2026-11.json")
+    exit_code = simulate(() => {
+      program = start_command(start_december, has_terminal: true)
+      program.type_text("q")
+      program.wait_for_exit(1m) else {
+        program.signal(:kill)
+        program.wait_for_exit(1m) else panic("it was killed")
+      }
+    })
+
+    has_begun = read_file("shop/2026-12.json") is not none
+    expect has_begun or exit_code != 0
+    quit(launch(if has_begun { "shop" } else { start_december }))
+    printed = run_command("shop report").stdout
+    expect printed.starts_with("December 2026: NOT RECONCILED, 2 lines to go")
+    expect printed.count("1042 Printer") == 1 and read_file("shop/2026-11.json") == november
+  })
+}
+
+test "Debit and Credit are read the bank's way in one list, and the shop's way in the other"
+    with scenarios {
+  in_shop(() => {
+    write_file("bank.csv", "date,debit,credit\n2026-11-04,,250\n")
+    write_file("books.csv", "date,debit,credit\n2026-11-03,250,\n")
+    press(launch(start_november), "a", "Reconciled")
+  })
+}
