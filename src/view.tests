@@ -411,3 +411,10 @@ test "y makes the change that was highlighted, with the outcome that was shown" 
     }
   }
 }
+
+test "the outcome that's shown is that of the highlighted hint" {
+  var desk = Desk.new(month_of([on(4, 54), on(20, -40)], [on(3, 45), on(20, 40)]))
+  expect desk.press("h").contains("would go from -71.00 to -80.00")
+  expect desk.press(down).contains("would go from -71.00 to 9.00")
+  expect desk.press("y").contains("Unexplained 9.00")
+}
