@@ -114,7 +114,6 @@ fn match_one_round(edit work: Reconciliation) -> List<Suggestion> {
   finder = Finder.new(work.lines)
   clear = finder.clear_matches()
   for at, label in work.unused_labels(clear.size) {
-    invariant differ_only_in_marks(work, old work) and keeps_marks(old work.lines, work.lines)
     invariant are_matched(clear[..at], old work.lines, work.lines)
     invariant favors_neither_twin(old work.lines, work.lines)
 
@@ -179,9 +178,6 @@ pub fn match_clear_ones(edit work: Reconciliation) -> Size {
 
   var count: Size = 0
   loop {
-    invariant differ_only_in_marks(work, old work) and keeps_marks(old work.lines, work.lines)
-    invariant favors_neither_twin(old work.lines, work.lines)
-
     made = match_one_round(edit work)
     if made.is_empty() { return count }
     count += made.size

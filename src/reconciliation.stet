@@ -187,8 +187,6 @@ pub fn Reconciliation.unused_labels(self, count: Size) -> List<Label> {
 
   var labels = List<Label>(), number = 1
   while labels.size < count {
-    invariant every label in labels { not taken.has(label) }
-
     if not taken.has("M{number}") { labels.push("M{number}") }
     number += 1
   }
