@@ -9,9 +9,13 @@ import ./report
 
 fn file_of(folder: Path, month: YearMonth) -> Path { "{folder}/{month}.json" }
 
+fn report_file_of(folder: Path, month: YearMonth) -> Path { "{folder}/{month}.txt" }
+
 fn failure_of(error: io.Error) -> Failure { Failure { message: error.unquoted() } }
 
 pub fn make(folder: Path) {
+  claim never uses files except [io.make_folders]
+
   io.make_folders(folder) catch e { fail failure_of(e) }
 }
 
@@ -20,6 +24,8 @@ pub fn make(folder: Path) {
 pub type Locked { path: Path, lock: io.Lock }
 
 pub fn lock(folder: Path) -> Locked {
+  claim never uses files except [io.lock]
+
   lock = io.lock("{folder}/", 0s) catch e {
     if e.reason is not :busy { fail failure_of(e) }
     fail Failure { message: "{folder.display()} is open in another window. Quit that one first." }
@@ -93,7 +99,14 @@ pub fn Locked.save(self, work: Reconciliation) {
 
 // Returns the name of the file.
 pub fn Locked.save_report(self, work: Reconciliation) -> Text {
-  file: Path = "{@path}/{work.month}.txt"
+  claim never uses files except [files.read, io.save]
+  claim before io.save(target, _, _) {
+    target == report_file_of(@path, work.month)
+      and last has_room_for_report(checked, _) returned true
+      and checked == target
+  }
+
+  file = report_file_of(@path, work.month)
   @check_in_place()
   if not has_room_for_report(file, work) {
     fail Failure { message: "{file.display()} is in the way, and isn't a report" }
