@@ -58,20 +58,74 @@ Your files are never changed. Corrections are listed in the report, for you to c
 accounts.
 
 ## What's proved
+The numbers are those of the rules in NOTES.md. The proofs are about calls that return, and don't
+rule out a panic.
+
+**Matches (1 and 2)**
 - A line counts as matched exactly when the two sides of its label agree to the cent. A line has
-  room for only one label, and making a suggested match never takes a line from another.
+  room for only one label.
+- Taking a suggestion gives a new label to just the lines of the one that's selected, and none of
+  them had a mark.
+- `a` changes no label or outstanding mark of yours, and adds no line to a label that's in use.
+- An action that writes or clears a mark touches only the line under the cursor.
+
+**Ties (3)**
+- A free line is offered every free line on the other side that has its amount, and every bundle
+  with one reference that it's in. All of the suggestions that none outranks are the best together.
+- `a` works in rounds. In each, it makes a match only if none of its lines has another such
+  candidate with evidence as good. Of two lines that are exactly alike, it never picks one.
+- The suggestions are always those of the current work, and of the line under the cursor.
+- *Only tested:* that evidence is graded and ranked as NOTES.md says, the search for bundles
+  without a reference, and that `a` makes every match that it could. These are compared with a
+  model that tries every group of lines, on small generated months.
+
+**The books (4)**
+- No action changes a line or an amount, except accepting a change that's under review, and undo.
+- The screen accepts a change only on `y`. That makes the selected change, and no other: one entry
+  is corrected, added or taken back. It never changes the statement.
+- Undo gives back the version from before the last change, for up to 100 steps.
+- Only the latest month is reopened to changes. No action changes a month that's open as carried
+  forward.
+- *Only tested:* that the words and the outcome in the dialog describe that change, and finding
+  the slips.
+
+**The difference (5)**
 - The unexplained difference is what the lines that are neither matched nor outstanding add up to. A
   month counts as reconciled only when there are none, apart from lines of 0.00.
-- Among the suggestions that were found for a line, all those that none outranks are the best
-  together. The rule that `a` goes by never picks one that has a rival with evidence as good.
-- No action changes a line or an amount, except accepting a change that's under review, and undo.
-  Accepting one never changes the statement. No action changes a month that's open as carried forward.
-- Next month starts only from a reconciled one. It gets each outstanding item once, at its corrected
-  amount, and both balances open where they closed.
-- A reconciliation's JSON decodes to the same reconciliation.
+- The number of lines to go, and each side's closing balance, outstanding total and unmatched total,
+  are what its lines make them. The figures that the screen is given are always those of the current
+  work.
+- *Only tested:* drawing those figures, and the report. Both are read back and compared with a plain
+  model, on generated months.
 
-## What's only tested
-Reading the lists, finding and ranking suggestions, bundles and slips, that `a` applies its rule to
-every line of a match, what undo restores, the keys, the screen and the report. So is saving, which
-is tried with a full disk, a power cut and two copies at once. The built program is run on months of
-10,000 lines.
+**Next month (6)**
+- A new month has just the rows that were read from the two lists, each on its own side and
+  unmarked, and then each outstanding item of the latest month once, at its corrected amount.
+  `--books-opening` can add one line, for the gap.
+- Next month starts only from a reconciled one. Both balances open where they closed, unless
+  `--books-opening` gives the books another.
+- *Only tested:* reading the lists, finding the latest month in the folder, and the checks on the
+  order of months and the statement's balances.
+
+**Saving (7)**
+- The program writes only a month's file, its report and the folder, and saves only through the
+  folder's lock. A month goes to its own file, whole, and starting one never replaces a file.
+- No action changes which month is open. A change is waiting to be saved until a save of that very
+  work has succeeded.
+- A reconciliation's JSON decodes to the same reconciliation.
+- *Only tested:* that the lock keeps a second copy out, that a saved file reads back, and that
+  saves are made on time. Saving and starting a month are tried with a failing disk, a kill, a power
+  cut and two copies at once.
+
+## What's checked as it runs
+- A suggestion's lines are checked to be free and to agree to the cent each time that it's taken, by
+  you or by `a`.
+- Before each save, the folder is checked to be still the one that was locked. Before a report, any
+  file of that name is checked to be an earlier report. Both are only moments before the write.
+- A month's file is checked as it's read, and refused if it's malformed, is another month's or has a
+  correction on the statement. An edit by hand that leaves it well formed isn't noticed, and one that's
+  made while the month is open is lost at the next save.
+
+## What else is only tested
+The other keys, the cursor and the layout of the screen. The built program is run on the tour above,
+and on months of 10,000 lines.
