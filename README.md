@@ -83,7 +83,8 @@ rule out a panic.
 - No action changes a line or an amount, except accepting a change that's under review, and undo.
 - The screen accepts a change only on `y`. That makes the selected change, and no other: one entry
   is corrected, added or taken back. It never changes the statement.
-- Undo gives back the version from before the last change, for up to 100 steps.
+- Undo gives back the version from before the last change, and so on back. Only the oldest version
+  is ever dropped to make room.
 - Only the latest month is reopened to changes. No action changes a month that's open as carried
   forward.
 - *Only tested:* that the words and the outcome in the dialog describe that change, and finding
@@ -110,8 +111,8 @@ rule out a panic.
 **Saving (7)**
 - The program writes only a month's file, its report and the folder, and saves only through the
   folder's lock. A month goes to its own file, whole, and starting one never replaces a file.
-- No action changes which month is open. A change is waiting to be saved until a save of that very
-  work has succeeded.
+- No action changes which month is open. Every change leaves the work waiting to be saved. No key
+  ends that wait, and a save ends it only once that very work has been written.
 - A reconciliation's JSON decodes to the same reconciliation.
 - *Only tested:* that the lock keeps a second copy out, that a saved file reads back, and that
   saves are made on time. Saving and starting a month are tried with a failing disk, a kill, a power

@@ -14,6 +14,8 @@ const save_interval = 250ms
 
 // Returns the exit code. The work has to be in the folder already.
 pub fn run(account: Locked, take work: Reconciliation, is_closed: Bool) -> u8 {
+  claim before App.new(opened, as_closed) { opened == old work and as_closed == is_closed }
+
   var app = App.new(work, is_closed)
   (ending, received) = terminal.full_screen(time_to_stop, screen => with ScreenIo = screen.io() {
     ui.run(

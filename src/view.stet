@@ -42,6 +42,9 @@ pub fn show(edit app: App) {
     }
   }
 
+  // Only a save can say that the work is saved.
+  claim before App.apply(_, action) { action is not :record_save(_) }
+
   headline(app)
   ui.row(() => {
     for side in Side.all { line_list(edit app, side) }
