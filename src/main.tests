@@ -364,3 +364,48 @@ test "Debit and Credit are read the bank's way in one list, and the shop's way i
     press(launch(start_november), "a", "Reconciled")
   })
 }
+
+test "a month that's restored from a backup while it's open isn't overwritten" with scenarios {
+  in_shop(() => {
+    reconcile_november()
+    backup = read_file("shop/2026-11.json") else panic("it was saved")
+    program = launch("shop")
+    press(program, "\x7f", "2 lines to go")
+    wait(1s)
+    write_file("shop/2026-11.json", backup)
+    press(program, "o", "1 line to go")
+    wait(1s)
+    expect read_file("shop/2026-11.json") == backup
+    press(program, "", "Not saved: 2026-11.json was changed outside this window")
+
+    rename("shop/2026-11.json", "shop/backup.json")
+    press(program, "", "November 2026 saved")
+    quit(program)
+    expect screen(launch("shop")).contains("1 line to go")
+  })
+}
+
+test "a month isn't changed once a later one has arrived in its folder" with scenarios {
+  in_shop(() => {
+    reconcile_november()
+    saved = read_file("shop/2026-11.json")
+    quit(launch(start_december))
+    rename("shop/2026-12.json", "elsewhere.json")
+    november = launch("shop")
+    rename("elsewhere.json", "shop/2026-12.json")
+    press(november, "\x7f", "2 lines to go")
+    wait(1s)
+    expect read_file("shop/2026-11.json") == saved
+    press(november, "", "Not saved: 2026-12 has been started")
+  })
+}
+
+test "s saves a month whose file has gone, though nothing has changed" with scenarios {
+  in_shop(() => {
+    program = launch(start_november)
+    saved = read_file("shop/2026-11.json")
+    rename("shop/2026-11.json", "trash.json")
+    press(program, "s", "Saved, with a report")
+    expect read_file("shop/2026-11.json") == saved
+  })
+}
