@@ -2,7 +2,7 @@
 import extra/tui
 import server/scenarios {
   HostProcess, becomes_true, power_loss, read_file, run_command, set_disk_fault, start_command,
-  main_host, wait, write_file,
+  main_host, remove_file, wait, write_file,
 }
 
 const header = "date,reference,description,amount\n"
@@ -407,5 +407,55 @@ test "s saves a month whose file has gone, though nothing has changed" with scen
     rename("shop/2026-11.json", "trash.json")
     press(program, "s", "Saved, with a report")
     expect read_file("shop/2026-11.json") == saved
+  })
+}
+
+// What she does in the window, and what something else does to the folder meanwhile.
+type Happening =
+  | toggle_mark
+  | press_s
+  | replace_month
+  | damage_month
+  | remove_month
+  | add_later_month
+  | remove_later_month
+
+test "whatever happens to the folder, a sitting replaces only its own work, and says if it can't" (
+  happenings: [Happening; 6],
+) with scenarios {
+  in_shop(() => {
+    (month, page, later) = ("shop/2026-11.json", "shop/2026-11.txt", "shop/2026-12.json")
+    program = launch(start_november)
+    first = read_file(month) else panic("it was saved")
+    var is_marked = false, is_foreign = false
+    for happening in happenings {
+      match happening {
+        :replace_month => write_file(month, first.replace("Ann", "Bo"))
+        :damage_month => write_file(month, first.first_bytes(90))
+        :remove_month => remove_file(month)
+        :add_later_month => write_file(later, first.replace(`"2026-11",`, `"2026-12",`))
+        :remove_later_month => remove_file(later)
+        :toggle_mark => is_marked = not is_marked
+        :press_s => {}
+      }
+
+      is_foreign = happening is :replace_month | :damage_month
+        or (is_foreign and happening is not :remove_month)
+      (month_before, page_before) = (read_file(month), read_file(page))
+      if happening is :toggle_mark { program.type_text("o") }
+      if happening is :press_s { program.type_text("s") }
+      wait(1s)
+
+      may_save = not is_foreign and read_file(later) is none
+      if not may_save { expect read_file(month) == month_before }
+      if is_foreign { expect read_file(page) == page_before }
+      if happening is :toggle_mark | :press_s {
+        is_on_disk = not is_foreign
+          and read_file(month) is some(saved)
+          and saved.contains("outstanding") == is_marked
+        is_warned = screen(program).contains("Not saved")
+        expect if may_save { is_on_disk and not is_warned } else { is_on_disk or is_warned }
+      }
+    }
   })
 }
