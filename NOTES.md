@@ -63,8 +63,11 @@ Saving
 - Only one copy of the program can have a folder open. `report` works at any time.
 - Nothing is saved while a folder that's open has been moved, or replaced by another. Saving goes on
   if it's put back.
+- Nor is a month saved over a file that something else has changed since it was opened, or once a
+  later month has appeared in the folder. She can quit to keep that file, or move it away to keep her
+  window's work. A file that has gone is written again at her next change, or by `s`.
 - A save that fails is shown and tried again. If she quits anyway, the exit code is 1.
-- A month's report file is as of the last time that she pressed `s`. It never replaces a file of
-  that name that isn't a report for that month.
+- A month's report file is as of the last time that she pressed `s` and the month could be saved.
+  It never replaces a file of that name that isn't a report for that month.
 - A new month has to come after the latest, but needn't be the very next. Removing the latest month's
   file opens the one before it to changes again.

@@ -111,21 +111,23 @@ rule out a panic.
 **Saving (7)**
 - The program writes only a month's file, its report and the folder, and saves only through the
   folder's lock. A month goes to its own file, whole, and starting one never replaces a file.
+- A save replaces a file only after finding in it a version that the sitting counts as its own, and
+  finding no later month. Saving adds nothing to those versions but the work being saved.
 - No action changes which month is open. Every change leaves the work waiting to be saved. No key
   ends that wait, and a save ends it only once that very work has been written.
 - A reconciliation's JSON decodes to the same reconciliation.
 - *Only tested:* that the lock keeps a second copy out, that a saved file reads back, and that
   saves are made on time. Saving and starting a month are tried with a failing disk, a kill, a power
-  cut and two copies at once.
+  cut and two copies at once, and saving with files that are replaced, damaged or removed meanwhile.
 
 ## What's checked as it runs
 - A suggestion's lines are checked to be free and to agree to the cent each time that it's taken, by
   you or by `a`.
-- Before each save, the folder is checked to be still the one that was locked. Before a report, any
-  file of that name is checked to be an earlier report. Both are only moments before the write.
+- Before each save, the folder is checked to be still the one that was locked, and the month's file
+  to be as the sitting left it. Before a report, any file of that name is checked to be an earlier
+  report. A change in the moment between a check and the write is still lost.
 - A month's file is checked as it's read, and refused if it's malformed, is another month's or has a
-  correction on the statement. An edit by hand that leaves it well formed isn't noticed, and one that's
-  made while the month is open is lost at the next save.
+  correction on the statement. An edit by hand that leaves it well formed isn't noticed when it's opened.
 
 ## What else is only tested
 The other keys, the cursor and the layout of the screen. The built program is run on the tour above,

@@ -42,11 +42,14 @@ fn Locked.check_in_place(self) {
   fail Failure { message: "{@path.display()} has been moved or replaced since it was opened" }
 }
 
+fn started_months(folder: Path) -> List<YearMonth> {
+  names = io.list_names(folder) catch e { fail failure_of(e) }
+  names.filter_map(name => YearMonth.parse(try name.strip_suffix(".json")))
+}
+
 // Returns the last month that has been started.
 pub fn latest_month(folder: Path) -> YearMonth? {
-  names = io.list_names(folder) catch e { fail failure_of(e) }
-  months = names.filter_map(name => YearMonth.parse(try name.strip_suffix(".json")))
-  months.max_by(month => month.first_day())
+  started_months(folder).max_by(month => month.first_day())
 }
 
 pub fn load(folder: Path, month: YearMonth) -> Reconciliation {
@@ -84,7 +87,40 @@ pub fn Locked.create(self, work: Reconciliation) {
   io.save_new(file_of(@path, work.month), encode(work)) catch e { fail failure_of(e) }
 }
 
-pub fn Locked.save(self, work: Reconciliation) {
+type Contents = nothing | month(Reconciliation) | unreadable
+
+fn contents_of(file: Path) -> Contents {
+  saved = io.read(file) catch e {
+    if e.reason is :missing { return :nothing }
+    fail failure_of(e)
+  }
+
+  work = json.decode_saved<Reconciliation>(saved) catch _ { return :unreadable }
+  :month(work)
+}
+
+pub fn Locked.holds(self, work: Reconciliation) -> Bool {
+  contents_of(file_of(@path, work.month)) == :month(work)
+}
+
+// The versions of a month that one sitting may replace. A save that fails may still have been
+// written, so there can be two.
+pub type OwnVersions { saved: Frozen<Reconciliation>, attempted: Frozen<Reconciliation> }
+
+pub fn OwnVersions.new(opened: Reconciliation) -> OwnVersions {
+  claim every version: Reconciliation { result.has(version) == (version == opened) }
+
+  saved = Frozen.of(opened)
+  OwnVersions { saved, attempted: saved }
+}
+
+fn OwnVersions.has(self, version: Reconciliation) -> Bool {
+  version == @saved.value or version == @attempted.value
+}
+
+// The lock doesn't keep out a restore from a backup, or a folder that's synced with another
+// computer, so this looks at what it's about to replace.
+pub fn Locked.save(self, work: Reconciliation, edit own: OwnVersions) {
   // `io.save` replaces the whole file at once, so a crash leaves the old one or the new one.
   claim never uses files except [files.read, io.save]
   claim before io.save(file, contents, is_durable) {
@@ -93,8 +129,40 @@ pub fn Locked.save(self, work: Reconciliation) {
 
   claim if succeeds { io.save returned _ }
 
+  // **It replaces only the sitting's own work.**
+  claim before io.save(file, _, _) {
+    last contents_of(checked) returned present
+      and checked == file
+      and (present is :nothing or (present is :month(found) and (old own).has(found)))
+  }
+
+  claim every version: Reconciliation {
+    if own.has(version) { version == work or (old own).has(version) }
+  }
+
+  // A month that another was begun from stays as it is.
+  claim before io.save(_, _, _) {
+    last started_months returned months
+      and every month in months { work.month.months_until(month) <= 0 }
+  }
+
+  (target, text) = (file_of(@path, work.month), encode(work))
   @check_in_place()
-  io.save(file_of(@path, work.month), encode(work)) catch e { fail failure_of(e) }
+  if started_months(@path).first_where(each => work.month.months_until(each) > 0) is some(later) {
+    fail Failure { message: "{later} has been started since this month was opened" }
+  }
+
+  match take contents_of(target) {
+    :nothing => {}
+    :month(there) if own.has(there) => own.saved = Frozen.of(there)
+    :month(_) | :unreadable => fail Failure {
+      message: "{work.month}.json was changed outside this window. Quit, or move it away.",
+    }
+  }
+
+  own.attempted = Frozen.of(work)
+  io.save(target, text) catch e { fail failure_of(e) }
+  own.saved = own.attempted
 }
 
 // Returns the name of the file.

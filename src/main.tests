@@ -459,3 +459,17 @@ test "whatever happens to the folder, a sitting replaces only its own work, and 
     }
   })
 }
+
+test "a save that fails partway is never mistaken for an outside change" with scenarios {
+  in_shop(() => {
+    program = launch(start_november)
+    set_disk_fault(:error_after(each(0..5)), optional: true)
+    press(program, "a", "1 line to go")
+    wait(1s)
+    press(program, "\t\x1b[Bo", "Reconciled")
+    wait(1s)
+    set_disk_fault(:ok)
+    quit(program)
+    expect run_command("shop report").stdout.starts_with("November 2026: reconciled")
+  })
+}
