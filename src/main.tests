@@ -473,3 +473,14 @@ test "a save that fails partway is never mistaken for an outside change" with sc
     expect run_command("shop report").stdout.starts_with("November 2026: reconciled")
   })
 }
+
+test "a report doesn't replace her notes, though they begin with the month's name" with scenarios {
+  in_shop(() => {
+    notes = "November 2026: questions for the accountant\n"
+    write_file("shop/2026-11.txt", notes)
+    program = launch(start_november)
+    program.type_text("s")
+    wait(1s)
+    expect read_file("shop/2026-11.txt") == notes and screen(program).contains("is in the way")
+  })
+}
