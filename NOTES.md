@@ -68,6 +68,6 @@ Saving
   window's work. A file that has gone is written again at her next change, or by `s`.
 - A save that fails is shown and tried again. If she quits anyway, the exit code is 1.
 - A month's report file is as of the last time that she pressed `s` and the month could be saved.
-  It never replaces a file of that name that isn't a report for that month.
+  It replaces an earlier report for that month, even one that she has added to, and no other file.
 - A new month has to come after the latest, but needn't be the very next. Removing the latest month's
   file opens the one before it to changes again.

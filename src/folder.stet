@@ -191,5 +191,5 @@ fn has_room_for_report(file: Path, work: Reconciliation) -> Bool {
     fail failure_of(e)
   }
 
-  present.starts_with(report.first_words(work))
+  report.is_of_month(present, work)
 }

@@ -14,7 +14,13 @@ fn Page.figure(edit self, title: Str, amount: Money) {
   @rows.push(["  {title}", money.format(amount)])
 }
 
-pub fn first_words(work: Reconciliation) -> Text { "{work.title()}: " }
+fn first_words(work: Reconciliation) -> Text { "{work.title()}: " }
+
+// Her own notes could well begin with the month's name, so it goes by the next rows too.
+pub fn is_of_month(page: [u8], work: Reconciliation) -> Bool {
+  (headline, some(rest)) = page.cut('\n') else return false
+  headline.starts_with(first_words(work)) and rest.starts_with("\nStatement\n  Opening balance ")
+}
 
 pub fn text(work: Reconciliation) -> Text {
   tally = Tally.new(work)
