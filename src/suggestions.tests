@@ -29,6 +29,17 @@ test "a reference is found however it's padded, and in a description" {
   expect choices_for(on(20, -80, "inv 7"), [on(1, -80, "INV-7")]).all[0].grade == :reference
 }
 
+test "the entry that the bank names is matched, and not another with a closer date" {
+  (statement, reference) = each(
+    (on(20, 80, description: "TRANSFER INV 207"), "INV 207"),
+    (on(20, 80, "ЧЕК-7"), "чек-7"),
+    (on(20, 80, "№1041"), "1041"),
+  )
+  var work = month_of([statement], [on(4, 80, reference), on(19, 80, "INV 208")])
+  expect match_clear_ones(edit work) == 1
+  expect work.lines.map(line => line.is_free()) == [false, false, true]
+}
+
 test "blank references aren't the same reference" {
   expect choices_for(on(20, -80, "000", "a - b"), [on(1, -80)]).all[0].grade == :amount_only
 }
