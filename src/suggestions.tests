@@ -40,6 +40,47 @@ test "the entry that the bank names is matched, and not another with a closer da
   expect work.lines.map(line => line.is_free()) == [false, false, true]
 }
 
+// Each part of a reference, in lower case and in upper.
+const reference_parts: [(Str, Str); 6] = [
+  ("inv", "INV"),
+  ("207", "207"),
+  ("7", "7"),
+  ("é", "É"),
+  ("чек", "ЧЕК"),
+  ("票", "票"),
+]
+
+const prefixes: [Str; 5] = ["", "#", "№", "00", "«"]
+const separators: [Str; 6] = ["", " ", "-", "/", "–", "\u{a0}"]
+
+// One way to write a reference.
+data Spelling { prefix: u8, separator: u8, is_upper: Bool }
+
+fn Spelling.of(self, picks: [u8]) -> Text {
+  parts = picks.map(pick => reference_parts[pick % reference_parts.size])
+  joined = parts
+    .map(((lower, upper)) => if @is_upper { upper } else { lower })
+    .join(separators[@separator % separators.size])
+  "{prefixes[@prefix % prefixes.size]}{joined}"
+}
+
+test "a reference is recognized however each list spells it, and a longer one isn't taken for it" (
+  picks: [u8; 4],
+  count: u8,
+  bank: Spelling,
+  shop: Spelling,
+) {
+  parts = picks.first_items(1 + count % 4)
+  (theirs, ours) = (bank.of(parts), shop.of(parts))
+  statement = each(on(20, 80, theirs), on(20, 80, description: "Paid {theirs} today"))
+  grades = choices_for(statement, [on(4, 80, ours), on(4, 80, "{ours}9")]).all
+    .map(found => (found.books[0], found.grade))
+  expect grades == [(1, :reference), (2, :amount_only)]
+
+  on_slip = choices_for(statement, [on(4, 30, ours), on(4, 50, theirs)])
+  expect on_slip.all.map(found => found.grade) == [:slip_bundle]
+}
+
 test "blank references aren't the same reference" {
   expect choices_for(on(20, -80, "000", "a - b"), [on(1, -80)]).all[0].grade == :amount_only
 }
