@@ -41,8 +41,9 @@ Matching
   reference within five days, the same reference, a bundle with one reference, dates within five
   days, any other bundle, and the amount alone. Then fewer lines are better, and then closer dates.
   Candidates that tie on all three are equally good.
-- References ignore case, punctuation and leading zeros, and are also looked for in the other line's
-  description. Two that are different numbers cancel the evidence of close dates.
+- References ignore case, spaces, punctuation and zeros at their start. They're also looked for in
+  the other line's description, as one to four whole words.
+- Two references that are different numbers cancel the evidence of close dates.
 - A bundle with one reference may be of any size. Any other has two to five entries of one sign, from
   the day of the statement's line or the seven before it. Those aren't looked for if the line has a
   bundle with one reference, or the same reference within five days.

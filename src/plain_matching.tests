@@ -17,9 +17,15 @@ fn key(reference: Str) -> Text {
 
 fn names(entry: Entry, other: Entry) -> Bool {
   wanted = key(other.reference)
-  wanted != ""
-    and (key(entry.reference) == wanted
-      or entry.description.words().any(word => key(word) == wanted))
+  if wanted == "" { return false }
+  words = entry.description.words().list()
+  for end in 1..=words.size {
+    for start in max(end - 4, 0)..end {
+      if key(words[start..end].join(" ")) == wanted { return true }
+    }
+  }
+
+  key(entry.reference) == wanted
 }
 
 fn days_after(entry: Entry, other: Entry) -> Int {

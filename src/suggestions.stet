@@ -2,6 +2,7 @@
 part bundles, candidates, clear_matches
 
 import time { DayNumber }
+import unicode
 import ./entries { Entry, Side }
 import ./money { Money }
 import ./reconciliation { Label, Line, Mark, Reconciliation, differ_only_in_marks }
@@ -9,6 +10,9 @@ import ./subset_sum { Search }
 
 // Two dates are close if a long weekend and a day or two in the post could explain the gap.
 const close_days = 5
+
+// A reference may have spaces in it, as INV 2026 207 does.
+const max_reference_words = 4
 
 // How good the evidence is, from the best down. The amounts always agree. What needs review
 // could well be a coincidence, so it's never matched in bulk.
@@ -50,7 +54,7 @@ fn Choices.new(take found: List<Suggestion>) -> Choices {
 }
 
 // What's compared of a line, worked out once.
-type Clues { side: Side, amount: Money, day: DayNumber, reference: Text, words: List<Text> }
+type Clues { side: Side, amount: Money, day: DayNumber, reference: Text, phrases: List<Text> }
 
 fn Clues.new(line: Line) -> Clues {
   Clues {
@@ -58,16 +62,33 @@ fn Clues.new(line: Line) -> Clues {
     amount: line.amount(),
     day: line.entry.date.day_number(),
     reference: reference_key(line.entry.reference),
-    words: line.entry.description.words().map(word => reference_key(word)),
+    phrases: phrases_in(line.entry.description),
   }
+}
+
+// Returns the key of each run of words that could be a reference.
+fn phrases_in(description: Str) -> List<Text> {
+  words = unicode.words(description)
+  var phrases = List<Text>()
+  for first in 0..words.size {
+    var phrase = ""
+    for word in words[first..].first_items(max_reference_words) {
+      phrase.add(word)
+      phrases.push(reference_key(phrase))
+    }
+  }
+
+  phrases
 }
 
 // Banks pad and punctuate references in their own ways, so "#001041" has the same key as "1041".
 pub fn reference_key(reference: Str) -> Text {
   var key = ""
   for char in reference.chars {
-    is_kept = char is 'a'..='z' | 'A'..='Z' | '1'..='9' or Int(char) > 127
-    if is_kept or (char == '0' and not key.is_empty()) { key.push_char(char.lower_ascii()) }
+    is_blank = char.is_space() or not unicode.is_printable(char)
+    is_padding = char == '0' and key.is_empty()
+    if is_blank or is_padding or unicode.is_punctuation_or_symbol(char) { continue }
+    key.push_char(unicode.fold_char(char))
   }
 
   key
@@ -75,7 +96,7 @@ pub fn reference_key(reference: Str) -> Text {
 
 // A statement often has no column for references, and puts them in the description.
 fn Clues.is_named_by(self, other: Clues) -> Bool {
-  not @reference.is_empty() and (@reference == other.reference or other.words.has(@reference))
+  not @reference.is_empty() and (@reference == other.reference or other.phrases.has(@reference))
 }
 
 fn Clues.has_number(self) -> Bool {
@@ -85,13 +106,13 @@ fn Clues.has_number(self) -> Bool {
 fn Clues.is_close_to(self, other: Clues) -> Bool { (@day - other.day).abs() <= close_days }
 
 // The amount with the reference, or with the description if there's no reference.
-type Look { amount: Money, reference: Text, words: List<Text> }
+type Look { amount: Money, reference: Text, phrases: List<Text> }
 
 fn Clues.look(self) -> Look {
   Look {
     amount: @amount,
     reference: @reference,
-    words: if @reference.is_empty() { @words } else { [] },
+    phrases: if @reference.is_empty() { @phrases } else { [] },
   }
 }
 

@@ -81,6 +81,11 @@ test "a reference is recognized however each list spells it, and a longer one is
   expect on_slip.all.map(found => found.grade) == [:slip_bundle]
 }
 
+test "an accent or a vowel sign tells two references apart" {
+  (one, other) = each(("é1", "e1"), ("e\u{301}1", "e1"), ("कि7", "का7"))
+  expect reference_key(one) != reference_key(other)
+}
+
 test "blank references aren't the same reference" {
   expect choices_for(on(20, -80, "000", "a - b"), [on(1, -80)]).all[0].grade == :amount_only
 }
@@ -215,11 +220,11 @@ fn tangled_month(seed: u64) -> Reconciliation {
   work
 }
 
-const references: [Str; 8] = ["", "", "", "1", "#01", "2", "A", "a"]
+const references: [Str; 9] = ["", "", "", "1", "#01", "2", "A", "a", "a-2"]
 const descriptions: [Str; 6] = ["", "", "", "Sale", "Slip 001", "A 2"]
 
 fn tangled_entry(edit rng: random.Rng, amounts: [Amount; 8]) -> Entry {
-  on(1 + rng.below(10), amounts[rng.below(8)], references[rng.below(8)], descriptions[rng.below(6)])
+  on(1 + rng.below(10), amounts[rng.below(8)], references[rng.below(9)], descriptions[rng.below(6)])
 }
 
 fn in_order(found: [Suggestion]) -> List<Suggestion> { found.sorted_by(each => each.lines()) }
