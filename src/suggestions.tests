@@ -94,6 +94,10 @@ test "another cheque's number outweighs a close date" {
   expect choices_for(on(20, -80, "1041"), [on(20, -80, "1042")]).all[0].grade == :amount_only
 }
 
+test "a cheque that the statement only numbers in its description isn't matched with another" {
+  expect clear_count([on(5, -80, description: "CHEQUE 001041")], [on(4, -80, "1042")]) == 0
+}
+
 test "equally good candidates are all among the best" {
   choices = choices_for(on(10, 45), [on(7, 45), on(9, 45), on(11, 45), on(9, 45)])
   expect choices.books() == [[2], [3], [4], [1]] and choices.best_count == 3
