@@ -98,6 +98,32 @@ test "a cheque that the statement only numbers in its description isn't matched 
   expect clear_count([on(5, -80, description: "CHEQUE 001041")], [on(4, -80, "1042")]) == 0
 }
 
+// Each way that a list may give a cheque's number.
+fn cheque(day: Int, number: u16) -> Entry {
+  each(
+    on(day, -80, "{number}"),
+    on(day, -80, "CHQ {number}", "Printer"),
+    on(day, -80, description: "CHEQUE 00{number}"),
+    on(day, -80, "TX-{day}", "Check #{number} paid"),
+    on(day, -80, description: "Printer, cheque no. {number}"),
+  )
+}
+
+test "two cheques are matched in bulk exactly when they have one number, wherever it's written" (
+  number: u16,
+  other: u16,
+) {
+  if number == 0 or other == 0 { return }
+  in_books = each(number, other)
+  expect clear_count([cheque(5, number)], [cheque(4, in_books)])
+    == if in_books == number { 1 } else { 0 }
+}
+
+test "a number in a description that isn't a cheque's doesn't outweigh a close date" {
+  description = each("CARD 4921 PAPER CO", "CHECK CARD 4921", "CHEQUE DEPOSIT")
+  expect clear_count([on(5, -80, "", description)], [on(4, -80, "1042")]) == 1
+}
+
 test "equally good candidates are all among the best" {
   choices = choices_for(on(10, 45), [on(7, 45), on(9, 45), on(11, 45), on(9, 45)])
   expect choices.books() == [[2], [3], [4], [1]] and choices.best_count == 3
