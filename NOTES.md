@@ -43,7 +43,8 @@ Matching
   Candidates that tie on all three are equally good.
 - References ignore case, spaces, punctuation and zeros at their start. They're also looked for in
   the other line's description, as one to four whole words.
-- Two references that are different numbers cancel the evidence of close dates.
+- If both lines have numbers and share none, that cancels the evidence of close dates. A line's
+  numbers are a reference that's all digits, and one that follows the word cheque, check or chq.
 - A bundle with one reference may be of any size. Any other has two to five entries of one sign, from
   the day of the statement's line or the seven before it. Those aren't looked for if the line has a
   bundle with one reference, or the same reference within five days.

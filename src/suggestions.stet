@@ -54,7 +54,14 @@ fn Choices.new(take found: List<Suggestion>) -> Choices {
 }
 
 // What's compared of a line, worked out once.
-type Clues { side: Side, amount: Money, day: DayNumber, reference: Text, phrases: List<Text> }
+type Clues {
+  side: Side,
+  amount: Money,
+  day: DayNumber,
+  reference: Text,
+  phrases: List<Text>,
+  numbers: List<Text>,
+}
 
 fn Clues.new(line: Line) -> Clues {
   Clues {
@@ -63,7 +70,22 @@ fn Clues.new(line: Line) -> Clues {
     day: line.entry.date.day_number(),
     reference: reference_key(line.entry.reference),
     phrases: phrases_in(line.entry.description),
+    numbers: numbers_of(line.entry),
   }
+}
+
+// Returns its reference if that's a number, and any number that it calls a cheque's. Other numbers
+// in a description could be anything, such as a card's.
+fn numbers_of(entry: Entry) -> List<Text> {
+  var keys: List<Text> = [reference_key(entry.reference)], follows_cheque = false
+  for word in unicode.words(entry.name()) {
+    key = reference_key(word)
+    if key is "" | "no" | "number" { continue }
+    if follows_cheque { keys.push(key) }
+    follows_cheque = key is "cheque" | "check" | "chq"
+  }
+
+  keys.filter(key => not key.is_empty() and key.bytes.all(byte => byte.is_digit()))
 }
 
 // Returns the key of each run of words that could be a reference.
@@ -99,8 +121,11 @@ fn Clues.is_named_by(self, other: Clues) -> Bool {
   not @reference.is_empty() and (@reference == other.reference or other.phrases.has(@reference))
 }
 
-fn Clues.has_number(self) -> Bool {
-  not @reference.is_empty() and @reference.bytes.all(byte => byte.is_digit())
+// Two different numbers are probably two different cheques.
+fn Clues.has_other_number(self, other: Clues) -> Bool {
+  not @numbers.is_empty()
+    and not other.numbers.is_empty()
+    and not @numbers.any(number => other.numbers.has(number))
 }
 
 fn Clues.is_close_to(self, other: Clues) -> Bool { (@day - other.day).abs() <= close_days }
@@ -122,8 +147,7 @@ fn grade_of(a: Clues, b: Clues) -> Grade {
     return if is_close { :reference_and_date } else { :reference }
   }
 
-  // Two different numbers are probably two different cheques.
-  if is_close and not (a.has_number() and b.has_number()) { :date } else { :amount_only }
+  if is_close and not a.has_other_number(b) { :date } else { :amount_only }
 }
 
 // An index of the lines that are free to be matched. Make a new one after any change.

@@ -119,6 +119,11 @@ test "two cheques are matched in bulk exactly when they have one number, whereve
     == if in_books == number { 1 } else { 0 }
 }
 
+test "an entry's own number doesn't outweigh the cheque's that both lists give" {
+  statement = on(5, -80, description: "CHEQUE 001041")
+  expect clear_count([statement], [on(4, -80, "77", "Cheque 1041")]) == 1
+}
+
 test "a number in a description that isn't a cheque's doesn't outweigh a close date" {
   description = each("CARD 4921 PAPER CO", "CHECK CARD 4921", "CHEQUE DEPOSIT")
   expect clear_count([on(5, -80, "", description)], [on(4, -80, "1042")]) == 1
