@@ -53,6 +53,11 @@ test "lines that have their own likely matches aren't called slips" {
   expect changes_for(month_of([on(4, 9), on(4, 9)], [on(3, 9), on(3, 9)])).is_empty()
 }
 
+test "two equal receipts that their paying-in slip accounts for aren't called duplicates" {
+  deposit = on(5, 90, description: "PAYING-IN S12")
+  expect changes_for(month_of([deposit], [on(3, 45, "S12"), on(4, 45, "S12")])).is_empty()
+}
+
 test "a duplicate is found after its twin is matched, even if it was marked as outstanding" {
   var work = month_of([on(4, -80, "1041")], [on(1, -80, "1041"), on(20, -80, "01041")])
   work.add_match([0, 1], "A")
