@@ -1,3 +1,6 @@
+import random
+import ./entries { Entry }
+import ./plain_matching
 import ./reconciliation { Change, Reason }
 import ./samples { Crowded, crowded_month, month_of, on }
 
@@ -106,4 +109,32 @@ test "a slip that's planted in books that agree is always found" (amount: Amount
   slip = slips[pick % slips.size]
   work = month_of([on(4, amount), on(20, 5)], [on(3, slip.amount), on(20, 5)])
   expect changes_for(work).first() == to(2, amount, slip.reason)
+}
+
+// Returns a month that's full of twins, near misses and bundles with one reference.
+fn slippery_month(seed: u64) -> Reconciliation {
+  var rng = random.new(seed)
+  statement = List.filled_by(4, _ => slippery_entry(edit rng, [12, 21, 21, 24, 42]))
+  books = List.filled_by(5, _ => slippery_entry(edit rng, [12, 12, 21, 24, -21]))
+  month_of(statement, books)
+}
+
+fn slippery_entry(edit rng: random.Rng, amounts: [Amount; 5]) -> Entry {
+  references: [Str; 4] = ["", "", "S1", "S2"]
+  on(1 + rng.below(20), amounts[rng.below(5)], references[rng.below(4)])
+}
+
+// Returns the lines of each candidate that couldn't well be a coincidence.
+fn likely_matches(work: Reconciliation) -> List<List<Size>> {
+  plain_matching.candidates(work.lines)
+    .filter(each => each.grade is not :bundle | :amount_only)
+    .map(each => each.lines())
+}
+
+test "a line that has a likely match of any kind is doubted only for the total" (seed: u64) {
+  work = slippery_month(seed)
+  likely = likely_matches(work)
+  for hint in hints_for(work) {
+    expect hint.strength is :total or not likely.any(each => each.has(hint.proposal.change.index()))
+  }
 }
