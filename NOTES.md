@@ -53,8 +53,10 @@ Matching
   makes one on the amount alone, or a bundle without a reference.
 
 Slips and corrections
-- A slip is hinted at if mending it would give the line a likely match, make its label agree, or
-  explain the whole difference. Slips are looked for only in the books, one to a line.
+- A likely match is a pair with the same reference or close dates, or a bundle with one reference.
+- A slip is hinted at if mending it would make a likely pair of two lines that have no likely match,
+  make its label agree, or explain the whole difference. Slips are looked for only in the books, one
+  to a line.
 - A duplicate has the same amount and reference as another entry, or the same description if neither
   has a reference. Their dates are within five days, unless the reference has a digit. It's hinted at
   only if the statement has no likely match left for it, or it would explain the whole difference.

@@ -90,6 +90,16 @@ fn Finder.bundles_for(self, reference: Text, only: Size?) -> List<Suggestion> {
   found
 }
 
+// Returns every line that's in a bundle with one reference.
+pub fn Finder.lines_on_slips(self) -> Set<Size> {
+  var lines = Set<Size>()
+  for reference, _ in @by_reference {
+    for bundle in @bundles_for(reference, none) { lines.extend(bundle.lines()) }
+  }
+
+  lines
+}
+
 fn Clues.can_be_part_of(self, deposit: Clues) -> Bool {
   @side is :books
     and deposit.side is :statement

@@ -13,7 +13,7 @@ pub data Hint { proposal: Proposal, strength: Strength }
 
 // Returns the hints, the strongest first.
 pub fn find(work: Reconciliation, tally: Tally, finder: Finder) -> List<Hint> {
-  evidence = Evidence { work, tally, finder }
+  evidence = Evidence { work, tally, finder, on_slips: finder.lines_on_slips() }
   var hints = List<Hint>()
   for index, line in work.lines {
     if line.side is :statement or tally.standings[index] is :matched | :void { continue }
@@ -57,7 +57,13 @@ fn swapped_digits(amount: Amount) -> List<Amount> {
   found
 }
 
-type Evidence { work: read Reconciliation, tally: read Tally, finder: read Finder }
+type Evidence {
+  work: read Reconciliation,
+  tally: read Tally,
+  finder: read Finder,
+  // The lines that are in a bundle with one reference.
+  on_slips: Set<Size>,
+}
 
 // Returns a hint if there's a clue, or if the correction would clear the whole difference.
 fn Evidence.hint(self, index: Size, correction: Correction, clue: Text?) -> Hint? {
@@ -85,7 +91,7 @@ fn Evidence.retyping_clue(self, index: Size, meant: Amount) -> Text? {
 
   // Neither of the two may have a likely match as it stands.
   partner = try @finder.likely_partner(index, meant)
-  if @has_partner(index) or @has_partner(partner) { return none }
+  if @has_likely_match(index) or @has_likely_match(partner) { return none }
   "The statement has {@work.lines[partner].summary()}."
 }
 
@@ -95,8 +101,8 @@ fn Evidence.label_clue(self, line: Line, meant: Amount) -> Text? {
   "That makes {label} a match."
 }
 
-fn Evidence.has_partner(self, index: Size) -> Bool {
-  @finder.likely_partner(index, @work.lines[index].amount()) is not none
+fn Evidence.has_likely_match(self, index: Size) -> Bool {
+  @on_slips.has(index) or @finder.likely_partner(index, @work.lines[index].amount()) is not none
 }
 
 // A twin is only a clue if the statement has nothing left for this line. Otherwise they may be two
@@ -107,7 +113,7 @@ fn Evidence.duplicate_hint(self, index: Size) -> Hint? {
   is_spare = if line.mark is :label(_) {
     @label_clue(line, 0) is not none
   } else {
-    not @has_partner(index)
+    not @has_likely_match(index)
   }
 
   clue: Text? = if is_spare { "The books also have {@work.lines[twin].summary()}." } else { none }
