@@ -35,6 +35,12 @@ test "several slips are each found by the statement line that they'd match" {
   expect hints_for(work)[0].proposal.reason == "The statement has 11-04 -163.20."
 }
 
+test "a slip is found though an earlier statement line for that amount has its own match" {
+  work = month_of([on(4, 54), on(8, 54), on(20, -1)], [on(1, 54), on(8, 45)])
+  expect changes_for(work) == [to(4, 54, :swapped_digits)]
+  expect hints_for(work)[0].proposal.reason == "The statement has 11-08 54.00."
+}
+
 test "a slip inside a bundle is found by the total, or by its label" {
   alone = month_of([on(4, 154)], [on(3, 100), on(3, 45)])
   expect changes_for(alone) == [to(2, 54, :swapped_digits)]
