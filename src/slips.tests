@@ -144,3 +144,28 @@ test "a line that has a likely match of any kind is doubted only for the total" 
     expect hint.strength is :total or not likely.any(each => each.has(hint.proposal.change.index()))
   }
 }
+
+test "a retyping has a clue exactly when it would pair two lines that have no likely match" (
+  seed: u64,
+) {
+  work = slippery_month(seed)
+  (hints, likely) = (hints_for(work), likely_matches(work))
+  for index, line in work.lines {
+    if line.side is :statement { continue }
+    for correction in retypings(line.amount()) {
+      change: Change = :correct(index, correction)
+      var mended = copy work
+      mended.accept(change)
+      gained = likely_matches(mended).filter(
+        pair => pair.size == 2
+          and pair.has(index)
+          and not likely.any(each => each.has(pair[0]) or each.has(index))
+      )
+      hint = hints.first_where(each => each.proposal.change == change and each.strength != :total)
+      expect (hint is none) == gained.is_empty()
+      if hint is some(found) {
+        expect gained.any(pair => found.proposal.reason.contains(work.lines[pair[0]].summary()))
+      }
+    }
+  }
+}
