@@ -13,15 +13,13 @@ pub data Hint { proposal: Proposal, strength: Strength }
 
 // Returns the hints, the strongest first.
 pub fn find(work: Reconciliation, tally: Tally, finder: Finder) -> List<Hint> {
-  evidence = Evidence { work, tally, finder, on_slips: finder.lines_on_slips() }
+  var evidence = Evidence { work, tally, finder, on_slips: finder.lines_on_slips() }
   var hints = List<Hint>()
   for index, line in work.lines {
     if line.side is :statement or tally.standings[index] is :matched | :void { continue }
     for correction in retypings(line.amount()) {
-      if evidence.hint(index, correction, evidence.retyping_clue(index, correction.amount))
-          is some(hint) {
-        hints.push(hint)
-      }
+      clue = evidence.retyping_clue(index, correction.amount)
+      if evidence.hint(index, correction, clue) is some(hint) { hints.push(hint) }
     }
 
     if evidence.duplicate_hint(index) is some(hint) { hints.push(hint) }
@@ -63,6 +61,8 @@ type Evidence {
   finder: read Finder,
   // The lines that are in a bundle with one reference.
   on_slips: Set<Size>,
+  // Whether a line has a likely pair, once it's been asked. Many slips may ask about one line.
+  has_pair: Map<Size, Bool> = Map(),
 }
 
 // Returns a hint if there's a clue, or if the correction would clear the whole difference.
@@ -85,13 +85,14 @@ fn Evidence.hint(self, index: Size, correction: Correction, clue: Text?) -> Hint
   Hint { proposal: proposals.correct(@work, index, correction, reason), strength }
 }
 
-fn Evidence.retyping_clue(self, index: Size, meant: Amount) -> Text? {
+fn Evidence.retyping_clue(edit self, index: Size, meant: Amount) -> Text? {
   line = @work.lines[index]
   if line.mark is :label(_) { return @label_clue(line, meant) }
 
   // Neither of the two may have a likely match as it stands.
-  partner = try @finder.likely_partner(index, meant)
-  if @has_likely_match(index) or @has_likely_match(partner) { return none }
+  partners = @finder.likely_partners(index, meant)
+  if partners.is_empty() or @has_likely_match(index) { return none }
+  partner = try partners.first_where(each => not @has_likely_match(each))
   "The statement has {@work.lines[partner].summary()}."
 }
 
@@ -101,13 +102,15 @@ fn Evidence.label_clue(self, line: Line, meant: Amount) -> Text? {
   "That makes {label} a match."
 }
 
-fn Evidence.has_likely_match(self, index: Size) -> Bool {
-  @on_slips.has(index) or @finder.likely_partner(index, @work.lines[index].amount()) is not none
+fn Evidence.has_likely_match(edit self, index: Size) -> Bool {
+  @on_slips.has(index) or @has_pair.get_or_insert_by(index, () => {
+    not @finder.likely_partners(index, @work.lines[index].amount()).is_empty()
+  })
 }
 
 // A twin is only a clue if the statement has nothing left for this line. Otherwise they may be two
 // real sales.
-fn Evidence.duplicate_hint(self, index: Size) -> Hint? {
+fn Evidence.duplicate_hint(edit self, index: Size) -> Hint? {
   line = @work.lines[index]
   twin = try @finder.twin(index)
   is_spare = if line.mark is :label(_) {

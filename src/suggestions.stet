@@ -214,12 +214,12 @@ pub fn Finder.choices(self, index: Size) -> Choices {
   Choices { ..Choices.new(direct + bundles), may_have_more: search.was_cut_short }
 }
 
-// Returns a free line on the other side that this one would match by its date or its reference, if
-// its amount were `amount`.
-pub fn Finder.likely_partner(self, index: Size, amount: Money) -> Size? {
+// Returns the free lines on the other side that this one would match by its date or its reference,
+// if its amount were `amount`.
+pub fn Finder.likely_partners(self, index: Size, amount: Money) -> List<Size> {
   own = @clues[index]
-  partners = try @by_amount.get((own.side.other(), amount))
-  partners.first_where(partner => grade_of(own, @clues[partner]) is not :amount_only)
+  partners = @by_amount.get((own.side.other(), amount)) else return []
+  partners.filter(partner => grade_of(own, @clues[partner]) is not :amount_only)
 }
 
 // Returns another line in the books that looks like the same entry. A reference with a number in it
