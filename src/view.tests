@@ -139,6 +139,18 @@ test "a bundled deposit is found and matched" {
   expect desk.press("m\r").count("✓M1") == 3
 }
 
+// That many receipts of 1.00 on one paying-in slip, and two deposits that they might be.
+fn long_slip(count: Size) -> Desk {
+  deposits = [on(20, Money(count), "S1", "First"), on(20, Money(count), "S1", "Second")]
+  Desk.new(month_of(deposits, List.filled_by(count, at => on(4, 1, "S1", "Till{at}"))))
+}
+
+test "a long bundle doesn't hide an equally good one, and can be read to its end" {
+  var desk = long_slip(20)
+  expect desk.press(right + "m").count("Equally good:") == 2
+  expect desk.press("\t" + down.repeat(20)).contains("2026-11-04 S1 Till19 1.00")
+}
+
 test "the screen says when a search for bundles was cut short" {
   var desk = Desk.new(month_of([on(5, 30)], List.filled(40, on(4, 10))))
   expect desk.press("").contains("100 equally good candidates (there may be more)")
