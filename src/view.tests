@@ -151,6 +151,26 @@ test "a long bundle doesn't hide an equally good one, and can be read to its end
   expect desk.press("\t" + down.repeat(20)).contains("2026-11-04 S1 Till19 1.00")
 }
 
+type SlipSize = Size where 2 <= it <= 30
+
+test "every line of a bundle of any size can be seen, and Enter takes the one that was read" (
+  count: SlipSize,
+) {
+  var desk = long_slip(count)
+  deposit = each(0, 1)
+  var seen = desk.press(right + "m" + down.repeat(deposit))
+  expect seen.count("Equally good:") == 2
+
+  if seen.contains("Tab") {
+    _ = desk.press("\t")
+    for _ in 0..count { seen.add(desk.press(down)) }
+  }
+
+  for at in 0..count { expect seen.contains("2026-11-04 S1 Till{at} 1.00") }
+  _ = desk.press("\r")
+  expect desk.marks()[deposit] == :label("M1") and desk.marks()[1 - deposit] == :blank
+}
+
 test "the screen says when a search for bundles was cut short" {
   var desk = Desk.new(month_of([on(5, 30)], List.filled(40, on(4, 10))))
   expect desk.press("").contains("100 equally good candidates (there may be more)")
