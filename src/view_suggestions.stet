@@ -3,6 +3,10 @@ part of view
 
 const previewed_suggestions = 3
 
+// A list can't scroll within an item, so a longer bundle scrolls by itself. Two of these fit 24
+// rows.
+const receipts_in_view = 5
+
 fn is_among_best(choices: Choices, index: Size) -> Bool {
   choices.all.first_items(choices.best_count)
     .any(best => best.statement == index or best.books.has(index))
@@ -109,8 +113,17 @@ fn choice(app: App, row: Size) {
     "Best"
   }
 
-  ui.label("{row + 1}. {verdict}: {evidence(suggestion)}", style: bold)
-  for index in suggestion.lines() { dialog_line(app.work.lines[index]) }
+  is_long = suggestion.books.size > receipts_in_view
+  advice = if is_long { " (Tab to scroll)" } else { "" }
+  ui.label("{row + 1}. {verdict}: {evidence(suggestion)}{advice}", style: bold)
+  dialog_line(app.work.lines[suggestion.statement])
+  if is_long {
+    ui.scroll_list("receipts", suggestion.books.size, height: :fixed(receipts_in_view), at => {
+      dialog_line(app.work.lines[suggestion.books[at]])
+    })
+  } else {
+    for index in suggestion.books { dialog_line(app.work.lines[index]) }
+  }
 }
 
 fn dialog_line(line: Line) {
