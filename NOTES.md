@@ -11,6 +11,14 @@ SPEC.md is a short brief. These are the guesses that the owner is most likely to
   next month instead, she gives `--books-opening` then, and matches the entry with the gap.
 - **May she go on to next month with a difference?** Only by marking each remaining line as
   outstanding. Nothing is written off silently.
+- **Should opening a month check that it still follows the one before?** That's only checked as it
+  starts. If she restores another version of November, or moves December's file away, changes November
+  and puts it back, the two no longer join up (rule 6), and nothing says so. It could warn or refuse.
+- **Should `a` be more cautious?** With no better candidate, it matches INV-207 with INV-208 if their
+  dates are close, and WAGES on the 2nd with WAGES on the 27th. It could leave those to her, who
+  would then have more to match by hand wherever the bank uses references of its own.
+- **Should a bundle without a reference stop a hint of a duplicate?** It doesn't, since it may be a
+  coincidence. So two like sales of 45.00 are queried until she matches their deposit of 90.00.
 
 ## Rules that must always hold
 1. The two sides of a match agree to the cent.

@@ -88,7 +88,7 @@ rule out a panic.
 - Only the latest month is reopened to changes. No action changes a month that's open as carried
   forward.
 - *Only tested:* that the words and the outcome in the dialog describe that change, and finding
-  the slips.
+  the slips. The hints are compared with the same model as the suggestions.
 
 **The difference (5)**
 - The unexplained difference is what the lines that are neither matched nor outstanding add up to. A
@@ -105,6 +105,7 @@ rule out a panic.
   `--books-opening` can add one line, for the gap.
 - Next month starts only from a reconciled one. Both balances open where they closed, unless
   `--books-opening` gives the books another.
+- That's all as the month starts. If an earlier month's file is replaced afterward, it isn't noticed.
 - *Only tested:* reading the lists, finding the latest month in the folder, and the checks on the
   order of months and the statement's balances.
 
@@ -116,9 +117,10 @@ rule out a panic.
 - No action changes which month is open. Every change leaves the work waiting to be saved. No key
   ends that wait, and a save ends it only once that very work has been written.
 - A reconciliation's JSON decodes to the same reconciliation.
-- *Only tested:* that the lock keeps a second copy out, that a saved file reads back, and that
-  saves are made on time. Saving and starting a month are tried with a failing disk, a kill, a power
-  cut and two copies at once, and saving with files that are replaced, damaged or removed meanwhile.
+- *Only tested:* that the lock keeps a second copy out, that a saved file reads back, reading what's
+  in the folder before a save, that a sitting saves only the month that it opened, and that saves are
+  made on time. Saving and starting a month are tried with a failing disk, a kill, a power cut and two
+  copies at once, and saving with files that are replaced, damaged or removed meanwhile.
 
 ## What's checked as it runs
 - A suggestion's lines are checked to be free and to agree to the cent each time that it's taken, by
@@ -127,7 +129,8 @@ rule out a panic.
   to be as the sitting left it. Before a report, any file of that name is checked to be an earlier
   report. A change in the moment between a check and the write is still lost.
 - A month's file is checked as it's read, and refused if it's malformed, is another month's or has a
-  correction on the statement. An edit by hand that leaves it well formed isn't noticed when it's opened.
+  correction on the statement. An edit by hand that leaves it well formed isn't noticed when
+  it's opened.
 
 ## What else is only tested
 The other keys, the cursor and the layout of the screen. The built program is run on the tour above,
