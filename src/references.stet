@@ -1,0 +1,47 @@
+// Reads references and numbers out of what's written on a line.
+part of suggestions
+
+// A reference may have spaces in it, as INV 2026 207 does.
+const max_reference_words = 4
+
+// Returns its reference if that's a number, and any number that it calls a cheque's. Other numbers
+// in a description could be anything, such as a card's.
+fn numbers_of(entry: Entry) -> List<Text> {
+  var keys: List<Text> = [reference_key(entry.reference)], follows_cheque = false
+  for word in unicode.words(entry.name()) {
+    key = reference_key(word)
+    if key is "" | "no" | "number" { continue }
+    if follows_cheque { keys.push(key) }
+    follows_cheque = key is "cheque" | "check" | "chq"
+  }
+
+  keys.filter(key => not key.is_empty() and key.bytes.all(byte => byte.is_digit()))
+}
+
+// Returns the key of each run of words that could be a reference.
+fn phrases_in(description: Str) -> List<Text> {
+  words = unicode.words(description)
+  var phrases = List<Text>()
+  for first in 0..words.size {
+    var phrase = ""
+    for word in words[first..].first_items(max_reference_words) {
+      phrase.add(word)
+      phrases.push(reference_key(phrase))
+    }
+  }
+
+  phrases
+}
+
+// Banks pad and punctuate references in their own ways, so "#001041" has the same key as "1041".
+pub fn reference_key(reference: Str) -> Text {
+  var key = ""
+  for char in reference.chars {
+    is_blank = char.is_space() or not unicode.is_printable(char)
+    is_padding = char == '0' and key.is_empty()
+    if is_blank or is_padding or unicode.is_punctuation_or_symbol(char) { continue }
+    key.push_char(unicode.fold_char(char))
+  }
+
+  key
+}
