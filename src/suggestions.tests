@@ -40,6 +40,22 @@ test "the entry that the bank names is matched, and not another with a closer da
   expect work.lines.map(line => line.is_free()) == [false, false, true]
 }
 
+test "an invoice is found though punctuation joins it to the next word" {
+  description = each("TRANSFER REF:INV207", "TRANSFER REF/INV207", "INV207/LIND")
+  var work = month_of(
+    [on(26, 120, "", description)],
+    [on(4, 120, "INV207", "Lind"), on(25, 120, "INV208", "Marsh")],
+  )
+  expect match_clear_ones(edit work) == 1
+  expect work.lines.map(line => line.is_free()) == [false, false, true]
+}
+
+test "part of a date isn't a reference" {
+  (statement, books) = (on(26, -30, "", "CARD 12/11/2026"), on(4, -30, "12", "Stationery"))
+  expect choices_for(statement, [books]).all[0].grade == :amount_only
+  expect clear_count([statement], [books]) == 0
+}
+
 // Each part of a reference, in lower case and in upper.
 const reference_parts: [(Str, Str); 6] = [
   ("inv", "INV"),
