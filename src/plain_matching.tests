@@ -15,13 +15,27 @@ fn key(reference: Str) -> Text {
   kept
 }
 
+fn punctuation_as_spaces(text: Str) -> Text {
+  var spaced = ""
+  for at, byte in text.bytes {
+    is_in_number = text.get(at - 1)?.is_digit() == true and text.get(at + 1)?.is_digit() == true
+    spaced.push_char(
+      if byte.is_digit() or byte.is_letter() or is_in_number { Char(byte) } else { ' ' }
+    )
+  }
+
+  spaced
+}
+
 fn names(entry: Entry, other: Entry) -> Bool {
   wanted = key(other.reference)
   if wanted == "" { return false }
-  words = entry.description.words().list()
-  for end in 1..=words.size {
-    for start in max(end - 4, 0)..end {
-      if key(words[start..end].join(" ")) == wanted { return true }
+  for text in [entry.description, punctuation_as_spaces(entry.description)] {
+    words = text.words().list()
+    for end in 1..=words.size {
+      for start in max(end - 4, 0)..end {
+        if key(words[start..end].join(" ")) == wanted { return true }
+      }
     }
   }
 

@@ -74,6 +74,11 @@ test "a duplicate is found after its twin is matched, even if it was marked as o
   expect changes_for(work) == [to(2, 0, :duplicate)]
 }
 
+test "punctuation within a word doesn't hide a duplicate" {
+  books = [on(1, 80, description: "O'Neil"), on(1, 80, description: "ONEIL")]
+  expect changes_for(month_of([], books)).has(to(1, 0, :duplicate))
+}
+
 test "a weekly payment, another cheque or another customer isn't a duplicate" {
   (first, second) = each(
     (on(1, -80, "RENT"), on(8, -80, "RENT")),

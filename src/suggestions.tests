@@ -97,6 +97,36 @@ test "a reference is recognized however each list spells it, and a longer one is
   expect on_slip.all.map(found => found.grade) == [:slip_bundle]
 }
 
+const joiners: [Str; 9] = [" ", ": ", ":", "/", "-", ".", "+", "–", "、"]
+const neighbors: [Str; 4] = ["REF", "Линд", "55", "٥"]
+
+test "a reference is found whatever joins it to its neighbors, unless that makes a longer number" (
+  picks: [u8; 4],
+  count: u8,
+  spelling: Spelling,
+  beside: [u8; 2],
+  joins: [u8; 2],
+) {
+  reference = Spelling { ..spelling, prefix: 0 }.of(picks.first_items(1 + count % 4))
+  [before, after] = beside.map(pick => neighbors[pick % neighbors.size]) else panic("it has two")
+  [left, right] = joins.map(pick => joiners[pick % joiners.size]) else panic("it has two")
+  is_swallowed = (before is "55" | "٥" and not left.contains(" ") and reference[0].is_digit())
+    or (after is "55" | "٥" and not right.contains(" ") and reference.ends_with("7"))
+
+  statement = on(20, 80, description: "{before}{left}{reference}{right}{after}")
+  grades = choices_for(statement, [on(4, 80, reference)]).all.map(found => found.grade)
+  expect grades == if is_swallowed { [:amount_only] } else { [:reference] }
+
+  on_slip = choices_for(statement, [on(4, 30, reference), on(4, 50, reference)])
+  expect on_slip.all.is_empty() == is_swallowed
+}
+
+test "a reference with no space in it is found however many parts it has" (picks: [u8; 8]) {
+  reference = Spelling { prefix: 0, separator: 2, is_upper: true }.of(picks)
+  statement = on(20, 80, description: "Paid {reference} today")
+  expect choices_for(statement, [on(4, 80, reference)]).all[0].grade == :reference
+}
+
 test "an accent or a vowel sign tells two references apart" {
   (one, other) = each(("é1", "e1"), ("e\u{301}1", "e1"), ("कि7", "का7"))
   expect reference_key(one) != reference_key(other)
@@ -122,6 +152,8 @@ fn cheque(day: Int, number: u16) -> Entry {
     on(day, -80, description: "CHEQUE 00{number}"),
     on(day, -80, "TX-{day}", "Check #{number} paid"),
     on(day, -80, description: "Printer, cheque no. {number}"),
+    on(day, -80, description: "PRINTER/CHQ:{number}/PAID"),
+    on(day, -80, description: "C.H.Q. {number}"),
   )
 }
 
@@ -272,10 +304,10 @@ fn tangled_month(seed: u64) -> Reconciliation {
 }
 
 const references: [Str; 9] = ["", "", "", "1", "#01", "2", "A", "a", "a-2"]
-const descriptions: [Str; 6] = ["", "", "", "Sale", "Slip 001", "A 2"]
+const descriptions: [Str; 8] = ["", "", "", "Sale", "Slip 001", "A 2", "Ref:A2/Bo", "1/2"]
 
 fn tangled_entry(edit rng: random.Rng, amounts: [Amount; 8]) -> Entry {
-  on(1 + rng.below(10), amounts[rng.below(8)], references[rng.below(9)], descriptions[rng.below(6)])
+  on(1 + rng.below(10), amounts[rng.below(8)], references[rng.below(9)], descriptions[rng.below(8)])
 }
 
 fn in_order(found: [Suggestion]) -> List<Suggestion> { found.sorted_by(each => each.lines()) }
