@@ -50,7 +50,9 @@ Matching
   days, any other bundle, and the amount alone. Then fewer lines are better, and then closer dates.
   Candidates that tie on all three are equally good.
 - References ignore case, spaces, punctuation and zeros at their start. They're also looked for in
-  the other line's description, as one to four whole words.
+  the other line's description, as one to four whole words. Punctuation or a symbol separates words
+  as a space does, unless it has a digit on each side. Words may also be counted by spaces alone, so
+  A-B-C-D-5 is found.
 - If both lines have numbers and share none, that cancels the evidence of close dates. A line's
   numbers are a reference that's all digits, and one that follows the word cheque, check or chq.
 - A bundle with one reference may be of any size. Any other has two to five entries of one sign, from

@@ -24,7 +24,7 @@ fn Finder.slip_bundles(self, index: Size) -> List<Suggestion> {
   references: List<Text> = if own.side is :books {
     [own.reference]
   } else {
-    [own.reference] + own.phrases
+    [own.reference] + own.phrases + own.inner_phrases
   }
 
   only: Size? = if own.side is :books { none } else { index }

@@ -56,24 +56,38 @@ type Clues {
   amount: Money,
   day: DayNumber,
   reference: Text,
+  // The description's phrases, and the further ones that dividing it at punctuation gives.
   phrases: List<Text>,
+  inner_phrases: List<Text>,
   numbers: List<Text>,
 }
 
 fn Clues.new(line: Line) -> Clues {
+  described = readings(line.entry.description)
+  phrases = phrases_in(described[0])
+  inner_phrases: List<Text> = if described is [_, punctuated] {
+    Set.of(phrases_in(punctuated)).difference(Set.of(phrases)).keys()
+  } else {
+    []
+  }
+
   Clues {
     side: line.side,
     amount: line.amount(),
     day: line.entry.date.day_number(),
     reference: reference_key(line.entry.reference),
-    phrases: phrases_in(line.entry.description),
+    phrases,
+    inner_phrases,
     numbers: numbers_of(line.entry),
   }
 }
 
 // A statement often has no column for references, and puts them in the description.
 fn Clues.is_named_by(self, other: Clues) -> Bool {
-  not @reference.is_empty() and (@reference == other.reference or other.phrases.has(@reference))
+  not @reference.is_empty()
+    and (@reference == other.reference
+      or other.phrases.has(@reference)
+      or other.inner_phrases.has(@reference))
 }
 
 // Two different numbers are probably two different cheques.
