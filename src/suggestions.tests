@@ -177,6 +177,22 @@ test "a number in a description that isn't a cheque's doesn't outweigh a close d
   expect clear_count([on(5, -80, "", description)], [on(4, -80, "1042")]) == 1
 }
 
+test "a payment for one invoice isn't matched with another by their dates" {
+  statement = each(
+    on(6, 120, "", "TRANSFER INV-207"),
+    on(6, 120, "", "TRANSFER INV 207"),
+    on(6, 120, "INV-207", "TRANSFER"),
+  )
+  books = [on(4, 120, "INV-208", "Lind")]
+  expect clear_count([statement], books) == 0
+  expect choices_for(statement, books).all.map(found => found.grade.reason)
+    == ["only the amount agrees"]
+}
+
+test "the bank's own reference doesn't outweigh a close date" {
+  expect clear_count([on(6, 120, "FPI88213", "TRANSFER")], [on(4, 120, "INV-208", "Lind")]) == 1
+}
+
 test "equally good candidates are all among the best" {
   choices = choices_for(on(10, 45), [on(7, 45), on(9, 45), on(11, 45), on(9, 45)])
   expect choices.books() == [[2], [3], [4], [1]] and choices.best_count == 3
