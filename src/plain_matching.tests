@@ -27,19 +27,40 @@ fn punctuation_as_spaces(text: Str) -> Text {
   spaced
 }
 
-fn names(entry: Entry, other: Entry) -> Bool {
-  wanted = key(other.reference)
-  if wanted == "" { return false }
-  for text in [entry.description, punctuation_as_spaces(entry.description)] {
+fn phrases(written: Str) -> List<Text> {
+  var found = List<Text>()
+  for text in [written, punctuation_as_spaces(written)] {
     words = text.words().list()
     for end in 1..=words.size {
-      for start in max(end - 4, 0)..end {
-        if key(words[start..end].join(" ")) == wanted { return true }
-      }
+      for start in max(end - 4, 0)..end { found.push(key(words[start..end].join(" "))) }
     }
   }
 
-  key(entry.reference) == wanted
+  found
+}
+
+fn names(entry: Entry, other: Entry) -> Bool {
+  wanted = key(other.reference)
+  wanted != "" and (key(entry.reference) == wanted or phrases(entry.description).has(wanted))
+}
+
+fn letters_and_number(written: Str) -> (Text, Int)? {
+  at = try written.bytes.find_where(byte => byte.is_digit())
+  (written[..at], try written[at..].to_int())
+}
+
+// The entry doesn't name the other's reference, and has another like it. A plain number is only
+// like another that's a reference, and the generated months have no cheques in their descriptions.
+fn contradicts(entry: Entry, other: Entry) -> Bool {
+  (letters, number) = letters_and_number(key(other.reference)) else return false
+  if names(entry, other) { return false }
+  if letters == "" {
+    return key(entry.reference).to_int() is not none and not names(other, entry)
+  }
+
+  (phrases(entry.reference) + phrases(entry.description)).any(phrase => {
+    letters_and_number(phrase) is some(found) and found.0 == letters and found.1 != number
+  })
 }
 
 fn days_after(entry: Entry, other: Entry) -> Int {
@@ -47,12 +68,11 @@ fn days_after(entry: Entry, other: Entry) -> Int {
 }
 
 fn pair_grade(a: Entry, b: Entry) -> Grade {
-  is_close = -5 <= days_after(a, b) <= 5
-  are_numbers = key(a.reference).to_int() is not none and key(b.reference).to_int() is not none
+  is_close = -5 <= days_after(a, b) <= 5 and not contradicts(a, b) and not contradicts(b, a)
   match (names(a, b) or names(b, a), is_close) {
     (true, true) => :reference_and_date
     (true, false) => :reference
-    (false, true) if not are_numbers => :date
+    (false, true) => :date
     else => :amount_only
   }
 }

@@ -193,6 +193,50 @@ test "the bank's own reference doesn't outweigh a close date" {
   expect clear_count([on(6, 120, "FPI88213", "TRANSFER")], [on(4, 120, "INV-208", "Lind")]) == 1
 }
 
+const series: [Str; 5] = ["INV", "PINV", "R", "счёт", "S/O"]
+
+// Each way that a line may give a reference of letters and digits.
+fn giving(letters: Str, separator: Str, number: Int) -> Entry {
+  written = "{letters}{separator}{number}"
+  each(
+    on(5, 80, written),
+    on(5, 80, "{written} Lind"),
+    on(5, 80, "TX9", "Paid {written} today"),
+    on(5, 80, "", "REF:{written}/LIND"),
+    on(5, 80, "", "{written}A"),
+    on(5, 80, "", "{letters}{separator}00{number} 12/11/2026"),
+  )
+}
+
+test "close dates make a match unless the other line has the same letters with another number" (
+  letters: [u8; 2],
+  numbers: [u16; 2],
+  separator: u8,
+) {
+  ours = series[letters[0] % series.size]
+  theirs = each(ours, series[letters[1] % series.size])
+  number = each(numbers)
+  one = on(4, 80, "{unicode.lower(ours)}-{numbers[0]}")
+  other = giving(theirs, separators[separator % separators.size], number)
+  expected = if theirs == ours and number != numbers[0] { 0 } else { 1 }
+  expect clear_count([one], [other]) == expected and clear_count([other], [one]) == expected
+}
+
+test "a line that names an invoice among others is matched with it" {
+  expect clear_count([on(6, 120, "", "INV-207 INV-208")], [on(4, 120, "INV-208")]) == 1
+}
+
+test "close dates don't decide between two entries in favor of one that disagrees" {
+  statement = on(26, 120, "AC55", "TRANSFER INV-207")
+  books = [on(4, 120, "INV-207"), on(25, 120, "INV-208", "Account AC55")]
+  expect clear_count([statement], books) == 0
+}
+
+test "the bank's own number doesn't disagree with one that its line names" {
+  statement = on(5, -80, "88213", "PAYMENT 1041")
+  expect choices_for(statement, [on(4, -80, "1041")]).all[0].grade == :reference_and_date
+}
+
 test "equally good candidates are all among the best" {
   choices = choices_for(on(10, 45), [on(7, 45), on(9, 45), on(11, 45), on(9, 45)])
   expect choices.books() == [[2], [3], [4], [1]] and choices.best_count == 3
@@ -319,11 +363,16 @@ fn tangled_month(seed: u64) -> Reconciliation {
   work
 }
 
-const references: [Str; 9] = ["", "", "", "1", "#01", "2", "A", "a", "a-2"]
+const references: [Str; 11] = ["", "", "", "1", "#01", "2", "A", "a", "a-2", "A1", "B1"]
 const descriptions: [Str; 8] = ["", "", "", "Sale", "Slip 001", "A 2", "Ref:A2/Bo", "1/2"]
 
 fn tangled_entry(edit rng: random.Rng, amounts: [Amount; 8]) -> Entry {
-  on(1 + rng.below(10), amounts[rng.below(8)], references[rng.below(9)], descriptions[rng.below(8)])
+  on(
+    1 + rng.below(10),
+    amounts[rng.below(8)],
+    references[rng.below(11)],
+    descriptions[rng.below(8)],
+  )
 }
 
 fn in_order(found: [Suggestion]) -> List<Suggestion> { found.sorted_by(each => each.lines()) }
