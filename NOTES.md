@@ -28,6 +28,7 @@ SPEC.md is a short brief. These are the guesses that the owner is most likely to
 5. The unexplained difference is exactly what the lines that I haven't dealt with add up to.
 6. Every outstanding item reaches next month once, and next month opens where this one closed.
 7. A reconciliation that I've saved is never damaged or overwritten by another.
+8. `a` never pairs two lines by their dates when their references disagree.
 
 ## Other rules
 Reading the lists
@@ -53,8 +54,13 @@ Matching
   the other line's description, as one to four whole words. Punctuation or a symbol separates words
   as a space does, unless it has a digit on each side. Words may also be counted by spaces alone, so
   A-B-C-D-5 is found.
-- If both lines have numbers and share none, that cancels the evidence of close dates. A line's
-  numbers are a reference that's all digits, and one that follows the word cheque, check or chq.
+- References that disagree cancel the evidence of close dates, even if the lines share another.
+  - Two lines disagree if both have numbers and share none, unless one is a reference that the other
+    line names. A line's numbers are a reference that's all digits, and one that follows the word
+    cheque, check or chq.
+  - A reference of letters and then digits disagrees with a line that doesn't name it, and has the
+    same letters followed by another number, in its reference or its description. The letters have
+    to begin a word. Zeros in front don't make another number.
 - A bundle with one reference may be of any size. Any other has two to five entries of one sign, from
   the day of the statement's line or the seven before it. Those aren't looked for if the line has a
   bundle with one reference, or the same reference within five days.

@@ -108,6 +108,17 @@ fn match_one_round(edit work: Reconciliation) -> List<Suggestion> {
   claim every made in result { Finder.new(old work.lines).is_clear(made) }
   claim are_matched(result, old work.lines, work.lines)
 
+  // **No tick by dates against the references.** Two lines that disagree are paired only if one
+  // names the other, and their dates count for nothing.
+  claim every made in result {
+    if made.books is [book] {
+      (bank, entry) = (Clues((old work.lines)[made.statement]), Clues((old work.lines)[book]))
+      if bank.disagrees_with(entry) {
+        made.grade is :reference and (bank.is_named_by(entry) or entry.is_named_by(bank))
+      }
+    }
+  }
+
   claim differ_only_in_marks(work, old work) and keeps_marks(old work.lines, work.lines)
   claim favors_neither_twin(old work.lines, work.lines)
 

@@ -64,6 +64,44 @@ fn phrases_in(words: [Str]) -> List<Text> {
   phrases
 }
 
+// Letters and then a number, as in INV-208. The number has no zeros in front.
+type Serial { letters: Text, number: Text }
+
+fn has_digit(text: Str) -> Bool { text.chars.any(char => unicode.is_digit(char)) }
+
+// Returns the key of what comes before the first digit, the number there, and the key of the rest.
+fn cut_at_number(text: Str) -> (Text, Text, Text) {
+  (letters, from_number) = unicode.split_prefix_where(text, char => not unicode.is_digit(char))
+  key = reference_key(from_number)
+  (number, rest) = unicode.split_prefix_where(key, char => unicode.is_digit(char))
+  (reference_key(letters), number, rest)
+}
+
+// Returns none unless the whole reference is letters and then digits.
+fn serial_of(reference: Str) -> Serial? {
+  (letters, number, rest) = cut_at_number(reference)
+  if letters.is_empty() or not has_digit(reference) or not rest.is_empty() { return none }
+  Serial { letters, number }
+}
+
+// Returns each number with the letters before it, which may begin a few words earlier.
+fn serials_in(words: [Str]) -> List<Serial> {
+  var serials = List<Serial>()
+  for at, word in words {
+    if not has_digit(word) { continue }
+    (own_letters, number, _) = cut_at_number(word)
+    var letters = own_letters
+    if not letters.is_empty() { serials.push(Serial { letters, number }) }
+    for earlier in reverse words[..at].last_items(max_reference_words - 1) {
+      if has_digit(earlier) { break }
+      letters = reference_key(earlier) + letters
+      serials.push(Serial { letters, number })
+    }
+  }
+
+  serials
+}
+
 // Banks pad and punctuate references in their own ways, so "#001041" has the same key as "1041".
 pub fn reference_key(reference: Str) -> Text {
   var key = ""

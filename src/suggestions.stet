@@ -60,6 +60,9 @@ type Clues {
   phrases: List<Text>,
   inner_phrases: List<Text>,
   numbers: List<Text>,
+  // Its reference, if that's a serial, and every serial within its reference or its description.
+  serial: Serial?,
+  serials: List<Serial>,
 }
 
 fn Clues.new(line: Line) -> Clues {
@@ -79,6 +82,8 @@ fn Clues.new(line: Line) -> Clues {
     phrases,
     inner_phrases,
     numbers: numbers_of(line.entry),
+    serial: serial_of(line.entry.reference),
+    serials: (readings(line.entry.reference) + described).flat_map(words => serials_in(words)),
   }
 }
 
@@ -95,6 +100,23 @@ fn Clues.has_other_number(self, other: Clues) -> Bool {
   not @numbers.is_empty()
     and not other.numbers.is_empty()
     and not @numbers.any(number => other.numbers.has(number))
+    and not @is_number_named_by(other)
+    and not other.is_number_named_by(self)
+}
+
+fn Clues.is_number_named_by(self, other: Clues) -> Bool {
+  @numbers.has(@reference) and @is_named_by(other)
+}
+
+// INV-207 and INV-208 are two invoices, but a reference with other letters may be the bank's own.
+fn Clues.has_other_serial(self, other: Clues) -> Bool {
+  own = @serial else return false
+  other.serials.any(each => each.letters == own.letters and each.number != own.number)
+    and not @is_named_by(other)
+}
+
+fn Clues.disagrees_with(self, other: Clues) -> Bool {
+  @has_other_number(other) or @has_other_serial(other) or other.has_other_serial(self)
 }
 
 fn Clues.is_close_to(self, other: Clues) -> Bool { (@day - other.day).abs() <= close_days }
@@ -111,12 +133,12 @@ fn Clues.look(self) -> Look {
 }
 
 fn grade_of(a: Clues, b: Clues) -> Grade {
-  is_close = a.is_close_to(b)
+  dates_count = a.is_close_to(b) and not a.disagrees_with(b)
   if a.is_named_by(b) or b.is_named_by(a) {
-    return if is_close { :reference_and_date } else { :reference }
+    return if dates_count { :reference_and_date } else { :reference }
   }
 
-  if is_close and not a.has_other_number(b) { :date } else { :amount_only }
+  if dates_count { :date } else { :amount_only }
 }
 
 // An index of the lines that are free to be matched. Make a new one after any change.
