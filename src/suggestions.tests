@@ -327,6 +327,15 @@ test "what may be a coincidence is left to her" {
   expect clear_count([on(24, 45)], [on(3, 45)]) == 0
 }
 
+test "one payday isn't matched with another, or with anything weaker" {
+  (statement, wages) = (on(28, -900, "WAGES", "Pay"), on(22, -900, "WAGES", "Pay"))
+  books = [wages, on(27, -900, "", "Rent")].first_items(each(1, 2))
+  expect clear_count([statement], books) == 0
+  best = choices_for(statement, books).all[0]
+  expect best.books == [1] and best.grade.reason == "same reference"
+  expect clear_count([on(27, -900, "WAGES", "Pay")], [wages]) == 1
+}
+
 test "a match by reference can clear the way for one by date" {
   expect clear_count([on(4, 45, "A"), on(4, 45)], [on(3, 45, "A"), on(3, 45)]) == 2
 }
