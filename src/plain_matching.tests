@@ -147,13 +147,23 @@ pub fn rank(suggestion: Suggestion) -> (Int, Int, Int) {
   (place(suggestion), suggestion.books.size, suggestion.days_apart)
 }
 
+fn names_by_a_digit(entry: Entry, other: Entry) -> Bool {
+  names(entry, other) and key(other.reference).bytes.any(byte => byte.is_digit())
+}
+
+fn is_left_to_her(lines: [Line], candidate: Suggestion) -> Bool {
+  (a, b) = (lines[candidate.statement].entry, lines[candidate.books[0]].entry)
+  candidate.grade is :bundle | :amount_only
+    or (candidate.grade is :reference and not names_by_a_digit(a, b) and not names_by_a_digit(b, a))
+}
+
 // Returns the lines of each match that `a` should make.
 pub fn clear_matches(take lines: List<Line>) -> List<List<Size>> {
   var made = List<List<Size>>()
   loop {
     found = candidates(lines)
     clear = found.filter(
-      each => each.grade is not :bundle | :amount_only and found.all(rival => {
+      each => not is_left_to_her(lines, each) and found.all(rival => {
         shares_a_line =
           rival.statement == each.statement or rival.books.any(book => each.books.has(book))
         rival == each or not shares_a_line or place(each) < place(rival)

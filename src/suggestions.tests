@@ -336,6 +336,36 @@ test "one payday isn't matched with another, or with anything weaker" {
   expect clear_count([on(27, -900, "WAGES", "Pay")], [wages]) == 1
 }
 
+test "a reference alone makes a match at any distance only if it has a digit" (days: [u8; 2]) {
+  (bank_day, shop_day) = (1 + Int(days[0]) % 30, 1 + Int(days[1]) % 30)
+  (reference, is_numbered) =
+    each(("WAGES", false), ("Нал. сбор", false), ("WAGES 47", true), ("7", true), ("أجر٧", true))
+  one = on(shop_day, -900, reference)
+  other = each(on(bank_day, -900, reference), on(bank_day, -900, "TX9", "BACS:{reference} paid"))
+  expected = if is_numbered or (bank_day - shop_day).abs() <= 5 { 1 } else { 0 }
+  expect clear_count([one], [other]) == expected and clear_count([other], [one]) == expected
+}
+
+test "a pair that also shares a numbered reference or a cheque is matched at any distance" {
+  (statement, entry) = each(
+    (on(28, 120, "LIND", "INV-208"), on(2, 120, "INV-208", "Lind")),
+    (on(28, -900, "WAGES", "CHEQUE 1041"), on(2, -900, "WAGES", "Cheque 1041")),
+  )
+  expect clear_count([statement], [entry]) == 1
+}
+
+test "a reference that comes round again doesn't pair two lines that disagree" {
+  (statement, entry) = each(
+    (on(6, 120, "LIND", "TRANSFER INV-207"), on(4, 120, "INV-208", "Lind")),
+    (on(6, -900, "WAGES", "CHEQUE 1041"), on(4, -900, "WAGES", "Cheque 1042")),
+  )
+  expect clear_count([statement], [entry]) == 0
+}
+
+test "a bundle whose reference has no digit is still matched at any distance" {
+  expect clear_count([on(28, -900, "WAGES")], [on(2, -400, "WAGES"), on(2, -500, "WAGES")]) == 1
+}
+
 test "a match by reference can clear the way for one by date" {
   expect clear_count([on(4, 45, "A"), on(4, 45)], [on(3, 45, "A"), on(3, 45)]) == 2
 }
