@@ -67,6 +67,9 @@ Matching
 - The search for bundles stops at 100 of them or a fixed amount of work, and the screen then says so.
 - `a` makes a match only if none of its lines has another with the same or better evidence. It never
   makes one on the amount alone, or a bundle without a reference.
+- A reference with no digit comes round again. If a pair shares only that, and no cheque's number or
+  reference with a digit, `a` leaves it to her unless it has the evidence of close dates. It keeps its
+  place in `m`, and still stops `a` from making a weaker match for either line.
 
 Slips and corrections
 - A likely match is a pair with the same reference or close dates, or a bundle with one reference.

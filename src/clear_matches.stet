@@ -26,12 +26,22 @@ spec fn stands_out(found: [Suggestion], at: Size) -> Bool {
     and every other, rival in found { other == at or Int(found[at].grade) < Int(rival.grade) }
 }
 
+// All that the pair has is a reference such as WAGES, so these may be two paydays. It's still a
+// rival to other candidates, like any pair of its grade.
+fn Finder.may_be_recurring(self, suggestion: Suggestion) -> Bool {
+  suggestion.grade is :reference
+    and not @clues[suggestion.statement].is_identified_with(@clues[suggestion.books[0]])
+}
+
 // Its evidence needs no review, and is better than that of any other candidate for any of its
 // lines.
 spec fn Finder.is_clear(self, chosen: Suggestion) -> Bool {
-  @is_candidate(chosen) and not chosen.grade.needs_review and every index: Size {
-    if chosen.has(index) { @is_best_for(index, chosen) }
-  }
+  @is_candidate(chosen)
+    and not chosen.grade.needs_review
+    and not @may_be_recurring(chosen)
+    and every index: Size {
+      if chosen.has(index) { @is_best_for(index, chosen) }
+    }
 }
 
 spec fn Finder.is_best_for(self, index: Size, chosen: Suggestion) -> Bool {
@@ -64,6 +74,7 @@ fn Finder.clear_matches(self) -> List<Suggestion> {
 
     if own.side is :books or not @is_free[index] { continue }
     best = @unrivaled_for(index) else continue
+    if @may_be_recurring(best) { continue }
     if best.books.all(book => @unrivaled_for(book) == best) { clear.push(best) }
   }
 
@@ -108,13 +119,15 @@ fn match_one_round(edit work: Reconciliation) -> List<Suggestion> {
   claim every made in result { Finder.new(old work.lines).is_clear(made) }
   claim are_matched(result, old work.lines, work.lines)
 
-  // **No tick by dates against the references.** Two lines that disagree are paired only if one
-  // names the other, and their dates count for nothing.
+  // **No false tick.** Two lines that disagree, or whose dates are far apart, are paired only if
+  // they share something that names one payment. If they disagree, their dates count for nothing.
   claim every made in result {
     if made.books is [book] {
       (bank, entry) = (Clues((old work.lines)[made.statement]), Clues((old work.lines)[book]))
-      if bank.disagrees_with(entry) {
-        made.grade is :reference and (bank.is_named_by(entry) or entry.is_named_by(bank))
+      if bank.disagrees_with(entry) or (bank.day - entry.day).abs() > 5 {
+        made.grade is :reference
+          and (bank.is_named_by(entry) or entry.is_named_by(bank))
+          and bank.is_identified_with(entry)
       }
     }
   }

@@ -95,11 +95,22 @@ fn Clues.is_named_by(self, other: Clues) -> Bool {
       or other.inner_phrases.has(@reference))
 }
 
+fn Clues.shares_a_number(self, other: Clues) -> Bool {
+  @numbers.any(number => other.numbers.has(number))
+}
+
+// They share something that names one payment. A reference with no digit comes round again.
+fn Clues.is_identified_with(self, other: Clues) -> Bool {
+  (has_digit(@reference) and @is_named_by(other))
+    or (has_digit(other.reference) and other.is_named_by(self))
+    or @shares_a_number(other)
+}
+
 // Two different numbers are probably two different cheques.
 fn Clues.has_other_number(self, other: Clues) -> Bool {
   not @numbers.is_empty()
     and not other.numbers.is_empty()
-    and not @numbers.any(number => other.numbers.has(number))
+    and not @shares_a_number(other)
     and not @is_number_named_by(other)
     and not other.is_number_named_by(self)
 }
