@@ -484,3 +484,87 @@ test "a report doesn't replace her notes, though they begin with the month's nam
     expect read_file("shop/2026-11.txt") == notes and screen(program).contains("is in the way")
   })
 }
+
+const november_file = "shop/2026-11.json"
+const not_following = "doesn't follow November 2026"
+const to_second_entry = "\t\x1b[B"
+
+// November closes with a painter's cheque outstanding, and December is begun from it.
+fn begin_after_painter(options: Str = "") -> HostProcess {
+  write_file("bank.csv", header + "2026-11-06,,Till,100.00\n")
+  write_file("books.csv", header + "2026-11-06,,Till,100.00\n2026-11-28,1042,Painter,-120.00\n")
+  write_file("december.csv", header + "2026-12-06,,CHEQUE 1042,-120.00\n")
+  november = launch(start_november.replace("1,250", "1,100"))
+  press(november, "a{to_second_entry}o", "Reconciled")
+  quit(november)
+  launch(start_december.replace("1,170", "980{options}"))
+}
+
+// She moves December's file away, works on November, and puts it back.
+fn rework_november(keys: Str, expected: Str) {
+  rename("shop/2026-12.json", "elsewhere.json")
+  november = launch("shop")
+  press(november, keys, expected)
+  quit(november)
+  rename("elsewhere.json", "shop/2026-12.json")
+}
+
+// Returns December's screen and its report, which has to be the same printed and saved.
+fn look_at_december() -> (Text, Text) {
+  december = launch("shop open 2026-12")
+  shown = screen(december)
+  press(december, "s", "Saved, with a report")
+  quit(december)
+  printed = run_command("shop report 2026-12")
+  expect printed.exit_code == 0 and read_file("shop/2026-12.txt") == printed.stdout
+  (shown, printed.stdout)
+}
+
+fn top_of(page: Str) -> Str { page.cut_text("\nStatement\n").0 }
+
+fn expect_no_warning() {
+  (shown, page) = look_at_december()
+  expect not shown.contains("Warning") and not page.contains("Warning")
+}
+
+test "a month warns while the one before it closes at another balance" with scenarios {
+  in_shop(() => {
+    december = begin_after_painter()
+    press(december, "a", "Reconciled")
+    quit(december)
+    expect_no_warning()
+
+    first = read_file(november_file) else panic("it was saved")
+    rework_november("{to_second_entry}e-210\ryo", "890.00")
+    (shown, page) = look_at_december()
+    expect shown.contains(not_following)
+    expect [not_following, "890.00", "980.00"].all(words => top_of(page).contains(words))
+
+    write_file(november_file, first)
+    expect_no_warning()
+  })
+}
+
+test "a month warns if the balances join, but an item it carried isn't outstanding" with scenarios {
+  in_shop(() => {
+    quit(begin_after_painter())
+    rework_november("{to_second_entry}o", "1 line to go")
+    (shown, page) = look_at_december()
+    expect shown.contains(not_following)
+    expect top_of(page).contains(not_following) and top_of(page).contains("1042 Painter")
+    expect not top_of(page).contains("980.00")
+  })
+}
+
+test "a gap that she declared, and her work on a carried item, are no cause for a warning"
+    with scenarios {
+  in_shop(() => {
+    december = begin_after_painter(" --books-opening 990.00")
+    expect not screen(december).contains("Warning")
+    press(december, "\te-210\ry", "*-210.00")
+    quit(december)
+    expect_no_warning()
+    rename(november_file, "elsewhere.json")
+    expect_no_warning()
+  })
+}
