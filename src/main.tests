@@ -1,9 +1,11 @@
 // These tests run the real main on a simulated machine, where waiting takes no time.
+import json
 import extra/tui
 import server/scenarios {
   HostProcess, becomes_true, power_loss, read_file, run_command, set_disk_fault, start_command,
   main_host, remove_file, wait, write_file,
 }
+import ./two_months { TwoMonths }
 
 const header = "date,reference,description,amount\n"
 
@@ -566,5 +568,17 @@ test "a gap that she declared, and her work on a carried item, are no cause for 
     expect_no_warning()
     rename(november_file, "elsewhere.json")
     expect_no_warning()
+  })
+}
+
+test "a month has the warning exactly when the one before no longer hands on what it did" (
+  months: TwoMonths,
+) with scenarios {
+  in_shop(() => {
+    write_file(november_file, json.encode(months.november()))
+    write_file("shop/2026-12.json", json.encode(months.december()))
+    (shown, page) = look_at_december()
+    expect shown.contains(not_following) != months.still_join()
+    expect top_of(page).contains(not_following) != months.still_join()
   })
 }

@@ -49,22 +49,20 @@ pub data Worked { statement: [Crowded; 3], books: [Crowded; 4], steps: [Step; 8]
 
 pub fn Worked.month(self) -> Reconciliation {
   var work = crowded_month(@statement, @books)
-  for step in @steps {
-    count = work.lines.size
-    match step {
-      :label_a(pick) => work.set_mark(pick % count, :label("A"))
-      :label_b(pick) => work.set_mark(pick % count, :label("B"))
-      :outstanding(pick) => work.set_mark(pick % count, :outstanding)
-      :correct(pick, amount) => if work.lines[pick % count].side is :books {
-        work.accept(:correct(pick % count, Correction {
-          amount: amounts[amount],
-          reason: :by_hand,
-        }))
-      }
-      :add_beside(pick, added) => work.accept(:add_beside(pick % count, added.entry()))
-      :carry_in(side, carried) => work.carry_in(side, carried.entry())
-    }
-  }
-
+  for step in @steps { step.apply(edit work) }
   work
+}
+
+pub fn Step.apply(self, edit work: Reconciliation) {
+  count = work.lines.size
+  match self {
+    :label_a(pick) => work.set_mark(pick % count, :label("A"))
+    :label_b(pick) => work.set_mark(pick % count, :label("B"))
+    :outstanding(pick) => work.set_mark(pick % count, :outstanding)
+    :correct(pick, amount) => if work.lines[pick % count].side is :books {
+      work.accept(:correct(pick % count, Correction { amount: amounts[amount], reason: :by_hand }))
+    }
+    :add_beside(pick, added) => work.accept(:add_beside(pick % count, added.entry()))
+    :carry_in(side, carried) => work.carry_in(side, carried.entry())
+  }
 }
