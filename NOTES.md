@@ -26,7 +26,9 @@ SPEC.md is a short brief. These are the guesses that the owner is most likely to
 3. When candidates are equally good, I see them together, and the program never picks one for me.
 4. My books don't change until I accept a correction, and the statement never changes.
 5. The unexplained difference is exactly what the lines that I haven't dealt with add up to.
-6. Every outstanding item reaches next month once, and next month opens where this one closed.
+6. Every outstanding item reaches next month once, and next month opens where this one closed. A
+   month that doesn't follow the one before it is never shown or reported without a warning, and one
+   that does never has it.
 7. A reconciliation that I've saved is never damaged or overwritten by another.
 8. `a` never pairs two lines by their dates when their references disagree.
 
@@ -81,6 +83,17 @@ Slips and corrections
   only if the statement has no likely match left for it, or it would explain the whole difference.
 - A corrected line loses an outstanding mark, and one that's struck out loses its label too.
 - Undo goes back up to 100 steps, within one sitting.
+
+Following the month before
+- Whenever a month is opened or reported, it's compared with the latest earlier month in the folder,
+  if there is one. It should have been begun from that month's two closing balances, and from just
+  its outstanding items: the same side, date, reference, description and amount, in any order.
+- If it wasn't, a warning that names that month stays on the screen, and heads the report with the
+  balances and items that differ. If that month can't be read, both say that it couldn't be checked.
+  Either way she can work and go on to the next month, and nothing is changed for her.
+- Her work within the later month is no cause for it, nor is a gap from `--books-opening`. The gap is
+  known by being the last line carried in, dated the 1st, as "Difference in the opening balance".
+- `s` compares them again, so the warning on the screen comes or goes with the report's.
 
 Saving
 - Only one copy of the program can have a folder open. `report` works at any time.

@@ -1,4 +1,5 @@
 // The state of the interface, and what the bookkeeper can do to it.
+import ./continuity { Continuity }
 import ./cursor { Cursor }
 import ./entries { Side }
 import ./money
@@ -40,6 +41,8 @@ pub type App {
   pub readonly work: Reconciliation,
   // A later month was started from this one, so changing it now would leave that one wrong.
   pub readonly is_closed: Bool,
+  // Whether it follows the month before, as of when it was opened or last reported.
+  pub readonly continuity: Continuity,
   pub readonly tally: Tally,
   finder: Finder,
   pub readonly hints: List<Hint>,
@@ -90,6 +93,7 @@ pub type Action =
   | toggle_settled
   | undo
   | record_save(Saving)
+  | record_continuity(Continuity)
   | show_help
   | begin_report
   | end_report(notice: Text)
@@ -97,7 +101,11 @@ pub type Action =
   | warn_before_leaving
   | cancel
 
-pub fn App.new(take work: Reconciliation, is_closed: Bool = false) -> App {
+pub fn App.new(
+  take work: Reconciliation,
+  is_closed: Bool = false,
+  continuity: Continuity = :unbroken,
+) -> App {
   claim result.work == old work and result.is_closed == is_closed and result.history.is_empty()
 
   (tally, finder) = (Tally.new(work), Finder.new(work.lines))
@@ -108,6 +116,7 @@ pub fn App.new(take work: Reconciliation, is_closed: Bool = false) -> App {
     notice: greeting(work),
     work,
     is_closed,
+    continuity,
     tally,
     finder,
     cursor,
@@ -134,6 +143,7 @@ fn greeting(work: Reconciliation) -> Text {
 fn Action.only_looks(self) -> Bool {
   self is :select(_, _)
     | :toggle_settled
+    | :record_continuity(_)
     | :show_help
     | :begin_report
     | :end_report(_)
@@ -256,6 +266,7 @@ pub fn App.apply(edit self, action: Action) {
     :toggle_settled => @toggle_settled()
     :undo => @undo()
     :record_save(outcome) => @saving = outcome
+    :record_continuity(found) => @continuity = found
     :show_help => @mode = :helping
     :begin_report => @mode = :reporting
     :end_report(notice) => (@mode, @notice) = (:browsing, notice)

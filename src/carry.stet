@@ -85,9 +85,10 @@ pub fn allow_for_books_opening(edit work: Reconciliation, opening: Amount) {
 
   amount = Amount.of(opening - work.opening_on(:books)) else fail CarryError.balance_too_large
   if amount == 0 { return }
-  work.carry_in(:books, Entry {
-    date: work.month.first_day(),
-    description: "Difference in the opening balance",
-    amount,
-  })
+  work.carry_in(:books, opening_gap(work.month, amount))
+}
+
+// In a saved month, only this date and these words tell the gap from an outstanding item.
+pub fn opening_gap(month: YearMonth, amount: Amount) -> Entry {
+  Entry { date: month.first_day(), description: "Difference in the opening balance", amount }
 }

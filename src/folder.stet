@@ -3,6 +3,7 @@ import file_details
 import io
 import json
 import time { YearMonth }
+import ./continuity { Continuity }
 import ./failure { Failure }
 import ./reconciliation { Reconciliation }
 import ./report
@@ -21,7 +22,7 @@ pub fn make(folder: Path) {
 
 // A folder that no other copy of the program can lock while this exists. Saving takes one, so that
 // no copy overwrites another's work.
-pub type Locked { path: Path, lock: io.Lock }
+pub type Locked { pub readonly path: Path, lock: io.Lock }
 
 pub fn lock(folder: Path) -> Locked {
   claim never uses files except [io.lock]
@@ -66,6 +67,17 @@ pub fn load(folder: Path, month: YearMonth) -> Reconciliation {
   }
 
   work
+}
+
+// Compares the work with the latest month before it, as that is in the folder now.
+pub fn continuity_of(folder: Path, work: Reconciliation) -> Continuity {
+  months = started_months(folder) catch _ { return :unchecked(none) }
+  before = months
+      .filter(month => month.months_until(work.month) > 0)
+      .max_by(month => month.first_day())
+    else return :unbroken
+  earlier = load(folder, before) catch _ { return :unchecked(before) }
+  continuity.compare(earlier, work)
 }
 
 fn encode(work: Reconciliation) -> Text { json.pretty(json.encode(work)) + "\n" }
@@ -166,7 +178,7 @@ pub fn Locked.save(self, work: Reconciliation, edit own: OwnVersions) {
 }
 
 // Returns the name of the file.
-pub fn Locked.save_report(self, work: Reconciliation) -> Text {
+pub fn Locked.save_report(self, work: Reconciliation, continuity: Continuity) -> Text {
   claim never uses files except [files.read, io.save]
   claim before io.save(target, _, _) {
     target == report_file_of(@path, work.month)
@@ -180,7 +192,7 @@ pub fn Locked.save_report(self, work: Reconciliation) -> Text {
     fail Failure { message: "{file.display()} is in the way, and isn't a report" }
   }
 
-  io.save(file, report.text(work)) catch e { fail failure_of(e) }
+  io.save(file, report.text(work, continuity)) catch e { fail failure_of(e) }
   "{file.display()}"
 }
 

@@ -198,7 +198,8 @@ fn open(account: Path, month: YearMonth?) -> u8 {
 
 fn print_report(account: Path, month: YearMonth?) -> u8 {
   work = folder.load(account, month else latest_month(account))
-  io.write_stdout(report.text(work)) catch e { fail Failure { message: e.unquoted() } }
+  page = report.text(work, folder.continuity_of(account, work))
+  io.write_stdout(page) catch e { fail Failure { message: e.unquoted() } }
   0
 }
 

@@ -106,7 +106,9 @@ pub fn Reconciliation.new(
 }
 
 // Returns the month in words, such as "November 2026".
-pub fn Reconciliation.title(self) -> Text { "{time.month_names[@month.month - 1]} {@month.year}" }
+pub fn title_of(month: YearMonth) -> Text { "{time.month_names[month.month - 1]} {month.year}" }
+
+pub fn Reconciliation.title(self) -> Text { title_of(@month) }
 
 // In cents, and with no limit on its size.
 pub spec fn books_opening(work: Reconciliation) -> Int {

@@ -1,9 +1,12 @@
 // The reconciliation as a page of text, to print or to hand to an accountant.
 import unicode
+import ./continuity { Break, Continuity }
 import ./entries { Side }
 import ./money { Money }
-import ./reconciliation { Line, Reconciliation }
+import ./reconciliation { Line, Reconciliation, title_of }
 import ./tally { Standing, Tally }
+
+const warning_prefix = "Warning: "
 
 // Rows of a description and an amount.
 type Page { rows: List<List<Text>> = [] }
@@ -19,10 +22,13 @@ fn first_words(work: Reconciliation) -> Text { "{work.title()}: " }
 // Her own notes could well begin with the month's name, so it goes by the next rows too.
 pub fn is_of_month(page: [u8], work: Reconciliation) -> Bool {
   (headline, some(rest)) = page.cut('\n') else return false
-  headline.starts_with(first_words(work)) and rest.starts_with("\nStatement\n  Opening balance ")
+  (paragraph, next) = rest.cut_bytes("\n\n")
+  figures = if paragraph.starts_with("\n{warning_prefix}") { next } else { rest.strip_prefix("\n") }
+  headline.starts_with(first_words(work))
+    and figures?.starts_with("Statement\n  Opening balance ") == true
 }
 
-pub fn text(work: Reconciliation) -> Text {
+pub fn text(work: Reconciliation, continuity: Continuity) -> Text {
   tally = Tally.new(work)
   verdict = if tally.is_reconciled() {
     "reconciled"
@@ -31,12 +37,34 @@ pub fn text(work: Reconciliation) -> Text {
   }
 
   var page = Page { rows: [[first_words(work) + verdict]] }
+  if continuity.warning() is some(warning) { page.heading("{warning_prefix}{warning}") }
+  if continuity is :broken(found) { page.differences(found) }
   for side in Side.all { page.balance(work, tally, side) }
 
   page.rows.append([[""], ["Unexplained difference", money.format(tally.unexplained())]])
   page.listing("Still to explain", lines_that(work, tally, standing => not standing.is_settled))
   page.listing("Matches", lines_that(work, tally, standing => standing is :matched))
   unicode.format_table(page.rows, [:left, :right])
+}
+
+fn Page.differences(edit self, found: Break) {
+  earlier = title_of(found.earlier)
+  for side in Side.all {
+    (closed_at, begun_from) = (found.closed_at.on(side), found.begun_from.on(side))
+    if closed_at == begun_from { continue }
+    @figure("{side.title}: {earlier} closes at", closed_at)
+    @figure("{side.title}: this month was begun from", begun_from)
+  }
+
+  @items("Outstanding in {earlier}, but not carried in:", found.not_carried)
+  @items("Carried in, but not outstanding in {earlier}:", found.not_outstanding)
+}
+
+fn Page.items(edit self, title: Str, lines: [Line]) {
+  if not lines.is_empty() { @rows.push(["  {title}"]) }
+  for line in lines {
+    @figure("  {line.side.title.pad_end(9)} {describe(line)}", line.amount())
+  }
 }
 
 // Shows how one side gets from its opening balance to the figure that both should reach.

@@ -1,3 +1,5 @@
+import time { YearMonth }
+import ./carry
 import ./plain
 import ./reconciliation { Correction }
 import ./samples { Worked, month_of, on }
@@ -12,7 +14,7 @@ test "the report leads from each opening balance to the adjusted one" {
   work.add_match([0, 3], "A")
   work.accept(:add_beside(1, fee))
   work.set_mark(4, :outstanding)
-  expect text(work) == """
+  expect text(work, :unbroken) == """
     November 2026: NOT RECONCILED, 1 line to go
 
     Statement
@@ -43,8 +45,31 @@ test "the report leads from each opening balance to the adjusted one" {
     """
 }
 
+test "a warning comes first, with the balances and the items that differ" {
+  var begun = month_of([], [on(28, -120, "1042", "Painter")])
+  var changed = month_of([on(30, -5, "", "Fee")], [on(28, -210, "1042", "Painter")])
+  begun.set_mark(0, :outstanding)
+  for index in [0, 1] { changed.set_mark(index, :outstanding) }
+  work = carry.next_month(begun, YearMonth { year: 2026, month: 12 }, [], [])
+  expect text(work, continuity.compare(changed, work)).cut_text("\nStatement\n").0 == """
+    December 2026: NOT RECONCILED, 1 line to go
+
+    Warning: This month doesn't follow November 2026.
+      Statement: November 2026 closes at                   995.00
+      Statement: this month was begun from               1,000.00
+      Books: November 2026 closes at                       790.00
+      Books: this month was begun from                     880.00
+      Outstanding in November 2026, but not carried in:
+        Statement 2026-11-30 Fee                            -5.00
+        Books     2026-11-28 1042 Painter                 -210.00
+      Carried in, but not outstanding in November 2026:
+        Books     2026-11-28 1042 Painter                 -120.00
+
+    """
+}
+
 test "a description can't send codes to the terminal" {
-  expect not text(month_of([on(4, 5, description: "\x1b[2J")], [])).contains("\x1b")
+  expect not text(month_of([on(4, 5, description: "\x1b[2J")], []), :unbroken).contains("\x1b")
 }
 
 // A row of the printed page, with each run of spaces made into one.
@@ -71,7 +96,7 @@ fn in_order(rows: [Row]) -> List<Row> { rows.sorted_by(row => (row.title[..], ro
 test "each side's printed figures are right, and add up" (worked: Worked) {
   work = worked.month()
   side = each(Side.all)
-  rows = rows_of(text(work), side.title)
+  rows = rows_of(text(work, :unbroken), side.title)
   expect rows[0] == Row { title: "Opening balance", amount: plain.opening(work, side) }
 
   at = rows.find_where(row => row.title == "Closing balance") else panic("it's always printed")
@@ -105,7 +130,7 @@ test "each side's printed figures are right, and add up" (worked: Worked) {
 
 test "the printed difference is what the lines still to explain add up to" (worked: Worked) {
   work = worked.month()
-  (page, unsettled) = (text(work), plain.unsettled(work))
+  (page, unsettled) = (text(work, :unbroken), plain.unsettled(work))
   difference = plain.gap(unsettled)
   expect rows_of(page, "Unexplained")
     == [Row { title: "Unexplained difference", amount: difference }]

@@ -16,10 +16,11 @@ type Sitting { app: App, own: OwnVersions }
 
 // Returns the exit code. The work has to be in the folder already.
 pub fn run(account: Locked, take work: Reconciliation, is_closed: Bool) -> u8 {
-  claim before App.new(opened, as_closed) { opened == old work and as_closed == is_closed }
+  claim before App.new(opened, as_closed, _) { opened == old work and as_closed == is_closed }
   claim before OwnVersions.new(opened) { opened == old work }
 
-  var sitting = Sitting { own: OwnVersions.new(work), app: App.new(work, is_closed) }
+  continuity = folder.continuity_of(account.path, work)
+  var sitting = Sitting { own: OwnVersions.new(work), app: App.new(work, is_closed, continuity) }
   (ending, received) = terminal.full_screen(time_to_stop, screen => with ScreenIo = screen.io() {
     ui.run(
       edit sitting,
@@ -80,11 +81,14 @@ fn save(account: Locked, edit app: App, edit own: OwnVersions) {
 // Returns what to tell her.
 fn save_with_report(account: Locked, edit app: App, edit own: OwnVersions) -> Text {
   // A report is only of work that was just found in the folder, or just put there.
-  claim before Locked.save_report(_, reported) {
+  claim before Locked.save_report(_, reported, _) {
     (old app).is_closed
       or (last Locked.holds(_, found) returned true and found == reported)
       or (last Locked.save(_, written, _) returned _ and written == reported)
   }
+
+  // The month before may have been changed since this one was opened.
+  app.apply(:record_continuity(folder.continuity_of(account.path, app.work)))
 
   // If the file can't be read, saving it says why.
   is_there = app.is_closed or (account.holds(app.work) catch _ { false })
@@ -94,6 +98,9 @@ fn save_with_report(account: Locked, edit app: App, edit own: OwnVersions) -> Te
     return "The report wasn't saved, since the month couldn't be."
   }
 
-  name = account.save_report(app.work) catch e { return "The report wasn't saved: {e.message}" }
+  name = account.save_report(app.work, app.continuity) catch e {
+    return "The report wasn't saved: {e.message}"
+  }
+
   "Saved, with a report in {name}"
 }

@@ -14,6 +14,7 @@ import ./tally { Standing, Tally }
 
 const bold = Style { bold: true }
 const dim = Style { dim: true }
+const alarming = Style { color: :red, bold: true }
 const suggested = Style { color: :magenta, bold: true }
 
 // Each standing has a symbol as well as a color, for terminals that have none.
@@ -46,6 +47,7 @@ pub fn show(edit app: App) {
   claim before App.apply(_, action) { action is not :record_save(_) }
 
   headline(app)
+  if app.continuity.warning() is some(warning) { ui.text(" Warning: {warning}", style: alarming) }
   ui.row(() => {
     for side in Side.all { line_list(edit app, side) }
   })
@@ -54,7 +56,7 @@ pub fn show(edit app: App) {
   suggestion_panel(app)
   hint_line(app.hints)
   if app.saving is :failed(reason) {
-    ui.label(" Not saved: {reason}", style: Style { color: :red, bold: true })
+    ui.label(" Not saved: {reason}", style: alarming)
   } else {
     ui.label(" {app.notice}")
   }
