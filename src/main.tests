@@ -582,3 +582,77 @@ test "a month has the warning exactly when the one before no longer hands on wha
     expect top_of(page).contains(not_following) != months.still_join()
   })
 }
+
+test "an earlier month that can't be read is said to be unchecked, and she can go on"
+    with scenarios {
+  in_shop(() => {
+    quit(begin_after_painter())
+    write_file(
+      november_file,
+      each(Text("\{"), read_file("shop/2026-12.json") else panic("it was saved")),
+    )
+    (shown, page) = look_at_december()
+    for text in [shown[..], top_of(page)] {
+      expect text.contains("November 2026 can't be read, so it couldn't be checked")
+      expect not text.contains(not_following)
+    }
+
+    press(launch("shop"), "a", "Reconciled")
+  })
+}
+
+test "the warning stays through every dialog and her work, and she can go on to next month"
+    with scenarios {
+  in_shop(() => {
+    quit(begin_after_painter())
+    rework_november("{to_second_entry}o", "1 line to go")
+    (november, december) = (read_file(november_file), launch("shop"))
+    for (keys, expected) in [
+      ("?", "Repeat the last label"),
+      ("?m", "match these"),
+      ("\r\te", "Correct the amount"),
+      ("5\r", "Change the books?"),
+      ("nu", "Undone"),
+      ("a", "Reconciled"),
+    ] {
+      press(december, keys, expected)
+      expect screen(december).contains(not_following)
+    }
+
+    quit(december)
+    write_file("empty.csv", header)
+    january = launch("shop start 2027-01 --statement none.csv --books empty.csv --closing 980")
+    expect not screen(january).contains("Warning")
+    quit(january)
+    expect not run_command("shop report").stdout.contains("Warning")
+
+    (shown, page) = look_at_december()
+    expect shown.contains(not_following) and page.contains(not_following)
+    expect read_file(november_file) == november
+  })
+}
+
+test "s compares the months again, for the report and for the screen" with scenarios {
+  in_shop(() => {
+    december = begin_after_painter()
+    first = read_file(november_file) else panic("it was saved")
+    for (november, is_warned) in [(first.replace("1042", "1043"), true), (first, false)] {
+      write_file(november_file, november)
+      december.type_text("s")
+      wait(1s)
+      expect screen(december).contains(not_following) == is_warned
+      expect read_file("shop/2026-12.txt")?.contains(not_following) == is_warned
+    }
+  })
+}
+
+test "a month is compared with the latest before it, however long ago that was" with scenarios {
+  in_shop(() => {
+    quit(begin_after_painter())
+    write_file("shop/2025-12.json", "damaged")
+    write_file("shop/2027-01.json", "damaged")
+    expect_no_warning()
+    rename(november_file, "elsewhere.json")
+    expect look_at_december().0.contains("December 2025 can't be read")
+  })
+}
