@@ -107,6 +107,7 @@ pub fn App.new(
   continuity: Continuity = :unbroken,
 ) -> App {
   claim result.work == old work and result.is_closed == is_closed and result.history.is_empty()
+  claim result.continuity == continuity
 
   (tally, finder) = (Tally.new(work), Finder.new(work.lines))
   cursor = Cursor.new(work, tally)
@@ -234,6 +235,9 @@ pub fn App.apply(edit self, action: Action) {
 
   claim if @saving is :saved and old @saving is not :saved { action is :record_save(:saved) }
   claim if action is :record_save(outcome) and not @is_closed { @saving == outcome }
+
+  // **The warning stays.** Only a new comparison with the month before changes it.
+  claim @continuity == if action is :record_continuity(found) { found } else { old @continuity }
 
   claim @is_closed == old @is_closed and @work.month == old @work.month
   claim if @is_closed { @work == old @work }

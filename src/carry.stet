@@ -16,6 +16,26 @@ pub spec fn carried_from(lines: [Line]) -> [Line] {
   lines.filter(line => line.mark is :outstanding).map(line => brought_forward(line))
 }
 
+// The lines that were carried in, as they were before she marked or corrected them.
+pub spec fn carried_into(work: Reconciliation) -> [Line] {
+  work.lines
+    .filter(line => line.origin is :carried)
+    .map(line => untouched(line.side, line.entry, :carried))
+}
+
+// It was begun from both closing balances and just the outstanding items, apart from a declared
+// gap.
+pub spec fn follows(earlier: Reconciliation, work: Reconciliation) -> Bool {
+  (carried, outstanding) = (carried_into(work), carried_from(earlier.lines))
+  lead = books_opening(work) - earlier.closing(:books).units
+  work.opening == earlier.closing(:statement)
+    and ((lead == 0 and is_permutation(carried, outstanding))
+      or (carried.last() is some(gap)
+        and gap == untouched(:books, opening_gap(work.month, gap.entry.amount), :carried)
+        and lead == gap.entry.amount.units
+        and is_permutation(carried[..carried.size - 1], outstanding)))
+}
+
 pub fn next_month(
   previous: Reconciliation,
   month: YearMonth,
@@ -67,6 +87,18 @@ pub fn next_month(
   prove next.lines.sum(each => each.carried_lag().units) == -tally.outstanding.gap().units
   prove tally.unexplained() == 0
   next
+}
+
+// **A month that's as `next_month` leaves it has no warning.**
+pub proof fn new_month_follows(previous: Reconciliation, next: Reconciliation) {
+  require next.lines.filter(line => line.origin is :carried) == carried_from(previous.lines)
+
+  claim if next.opening == previous.closing(:statement)
+      and books_opening(next) == previous.closing(:books).units {
+    follows(previous, next)
+  }
+
+  prove carried_into(next) == carried_from(previous.lines)
 }
 
 // If her accounts don't open where the reconciliation does, the gap becomes a line to explain like

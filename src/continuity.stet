@@ -1,6 +1,6 @@
 // Checks that a month still follows the one before it, whose file may have been changed since.
 import time { YearMonth }
-import ./carry { opening_gap }
+import ./carry { carried_from, carried_into, follows, opening_gap }
 import ./entries { Entry }
 import ./money { Money }
 import ./reconciliation { Line, Reconciliation, title_of }
@@ -32,6 +32,10 @@ pub fn Continuity.warning(self) -> Text? {
 }
 
 pub fn compare(earlier: Reconciliation, work: Reconciliation) -> Continuity {
+  // **No warning is missed, and none is false.**
+  claim (result is :unbroken) == follows(earlier, work)
+  claim result is :unbroken or (result is :broken(found) and found.earlier == earlier.month)
+
   outstanding = earlier.lines.filter(line => line.mark is :outstanding).map(line => Line {
     side: line.side,
     entry: Entry { ..line.entry, amount: line.amount() },
@@ -41,6 +45,14 @@ pub fn compare(earlier: Reconciliation, work: Reconciliation) -> Continuity {
   var carried = work.lines
     .filter(line => line.origin is :carried)
     .map(line => Line { side: line.side, entry: line.entry, origin: :carried })
+
+  prove outstanding == carried_from(earlier.lines) and carried == carried_into(work)
+
+  prove if carried.last() is some(last) {
+    carried.count(line => line == last) == carried.count_of(last)
+      and outstanding.count(line => line == last) == outstanding.count_of(last)
+      and carried[..carried.size - 1].count_of(last) == carried.count_of(last) - 1
+  }
 
   // A gap that she declared is carried in last, and wasn't left by the earlier month.
   var gap: Money = 0
@@ -61,14 +73,37 @@ pub fn compare(earlier: Reconciliation, work: Reconciliation) -> Continuity {
   }
 
   items_agree = found.not_carried.is_empty() and found.not_outstanding.is_empty()
+  prove if found.not_carried.first() is some(item) {
+    outstanding.count_of(item) > carried.count_of(item)
+  }
+
+  prove if found.not_outstanding.first() is some(item) {
+    carried.count_of(item) > outstanding.count_of(item)
+  }
+
+  prove items_agree == is_permutation(carried, outstanding)
   if items_agree and found.closed_at == found.begun_from { :unbroken } else { :broken(found) }
 }
 
 // Returns the items that remain when each of the others has cancelled one that's just like it.
 fn left_over(items: [Line], others: [Line]) -> List<Line> {
+  claim every line: Line {
+    result.count_of(line) == max(items.count_of(line) - others.count_of(line), 0)
+  }
+
   var unused = Map<Line, Int>(), left = List<Line>()
-  for other in others { unused[other] = (unused.get(other) else 0) + 1 }
-  for item in items {
+  for at, other in others {
+    invariant every line: Line { (unused.get(line) else 0) == others[..at].count_of(line) }
+
+    unused[other] = (unused.get(other) else 0) + 1
+  }
+
+  for at, item in items {
+    invariant every line: Line {
+      surplus = items[..at].count_of(line) - others.count_of(line)
+      left.count_of(line) == max(surplus, 0) and (unused.get(line) else 0) == max(-surplus, 0)
+    }
+
     count = unused.get(item) else 0
     if count > 0 { unused[item] = count - 1 } else { left.push(item) }
   }

@@ -71,6 +71,21 @@ pub fn load(folder: Path, month: YearMonth) -> Reconciliation {
 
 // Compares the work with the latest month before it, as that is in the folder now.
 pub fn continuity_of(folder: Path, work: Reconciliation) -> Continuity {
+  // It finds nothing to say only if there's no earlier month, or the latest of them is followed.
+  claim if result is not :unchecked(_) {
+    last started_months returned months
+      and if months.any(month => month.months_until(work.month) > 0) {
+        last load(_, loaded) returned earlier
+          and loaded.months_until(work.month) > 0
+          and every month in months {
+            month.months_until(work.month) <= 0 or month.months_until(loaded) >= 0
+          }
+          and result == continuity.compare(earlier, work)
+      } else {
+        result is :unbroken
+      }
+  }
+
   months = started_months(folder) catch _ { return :unchecked(none) }
   before = months
       .filter(month => month.months_until(work.month) > 0)
@@ -185,6 +200,8 @@ pub fn Locked.save_report(self, work: Reconciliation, continuity: Continuity) ->
       and last has_room_for_report(checked, _) returned true
       and checked == target
   }
+
+  claim before report.text(reported, warned) { reported == work and warned == continuity }
 
   file = report_file_of(@path, work.month)
   @check_in_place()

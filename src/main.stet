@@ -197,6 +197,10 @@ fn open(account: Path, month: YearMonth?) -> u8 {
 }
 
 fn print_report(account: Path, month: YearMonth?) -> u8 {
+  claim before report.text(reported, warned) {
+    last folder.continuity_of(_, checked) returned found and checked == reported and found == warned
+  }
+
   work = folder.load(account, month else latest_month(account))
   page = report.text(work, folder.continuity_of(account, work))
   io.write_stdout(page) catch e { fail Failure { message: e.unquoted() } }

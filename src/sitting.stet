@@ -17,6 +17,10 @@ type Sitting { app: App, own: OwnVersions }
 // Returns the exit code. The work has to be in the folder already.
 pub fn run(account: Locked, take work: Reconciliation, is_closed: Bool) -> u8 {
   claim before App.new(opened, as_closed, _) { opened == old work and as_closed == is_closed }
+  claim before App.new(opened, _, warned) {
+    last folder.continuity_of(_, checked) returned found and checked == opened and found == warned
+  }
+
   claim before OwnVersions.new(opened) { opened == old work }
 
   continuity = folder.continuity_of(account.path, work)
@@ -85,6 +89,10 @@ fn save_with_report(account: Locked, edit app: App, edit own: OwnVersions) -> Te
     (old app).is_closed
       or (last Locked.holds(_, found) returned true and found == reported)
       or (last Locked.save(_, written, _) returned _ and written == reported)
+  }
+
+  claim before Locked.save_report(_, reported, warned) {
+    last folder.continuity_of(_, checked) returned found and checked == reported and found == warned
   }
 
   // The month before may have been changed since this one was opened.

@@ -46,6 +46,9 @@ pub fn show(edit app: App) {
   // Only a save can say that the work is saved.
   claim before App.apply(_, action) { action is not :record_save(_) }
 
+  // No key dismisses the warning about the month before.
+  claim before App.apply(_, action) { action is not :record_continuity(_) }
+
   headline(app)
   if app.continuity.warning() is some(warning) { ui.text(" Warning: {warning}", style: alarming) }
   ui.row(() => {
