@@ -79,6 +79,19 @@ test "a list that can't be read is named, with the line" with scenarios {
   })
 }
 
+test "one file is refused as both lists, but a copy of it isn't" with scenarios {
+  in_shop(() => {
+    write_file("old/other.csv", header)
+    spelling = each("bank.csv", "./bank.csv", "old/../bank.csv")
+    result = run_command(start_november.replace("books.csv", spelling))
+    expect result.exit_code == 1 and result.stderr.contains("are the same file")
+    expect read_file("shop/2026-11.json") is none
+
+    write_file("copy.csv", read_file("bank.csv") else panic("it was written"))
+    quit(launch(start_november.replace("books.csv", "copy.csv")))
+  })
+}
+
 test "a statement that doesn't reach its closing balance is refused" with scenarios {
   in_shop(() => {
     result = run_command(start_november.replace("1,250", "1,520"))
