@@ -39,6 +39,8 @@ Reading the lists
 - Debit is money out on the statement and money in in the books, and Credit is the reverse.
 - A file that isn't UTF-8 is read as Latin-1. A year of two digits is in the 2000s.
 - A month isn't started if the statement's lines don't lead from its opening balance to its closing one.
+- Nor is it started if the two lists are one file, by whatever name or link. Nothing is written, and
+  the exit code is 1. Two files with the same rows are fine.
 - Lines that are dated outside the month are kept, and she's told how many there are.
 
 Matching

@@ -59,6 +59,17 @@ fn read_entries(path: Path, side: Side, order: DateOrder?) -> List<Entry> {
   }
 }
 
+// A list agrees with itself, so it would be reconciled with nothing checked.
+fn check_two_files(statement: Path, books: Path) {
+  claim if succeeds { io.is_same_file(statement, books) returned false }
+
+  is_same = io.is_same_file(statement, books) catch e { fail Failure { message: e.unquoted() } }
+  if not is_same { return }
+  fail Failure {
+    message: "--statement and --books are the same file, {statement.display()}. Give the bank's list and your own.",
+  }
+}
+
 fn read_balance(option: Str, written: Str) -> Amount {
   money.parse(written) else fail Failure { message: "{option} needs an amount, such as 1,234.50" }
 }
@@ -110,6 +121,11 @@ fn start(account: Path, month: YearMonth, options: Start) -> u8 {
   // It's the latest month because no other copy can start one meanwhile.
   claim before folder.latest_month(_) { folder.lock returned _ }
 
+  claim before folder.make(_) {
+    check_two_files(options.statement.path(), options.books.path()) returned _
+  }
+
+  check_two_files(options.statement.path(), options.books.path())
   statement = read_entries(options.statement.path(), :statement, options.dates)
   books = read_entries(options.books.path(), :books, options.dates)
   folder.make(account)
