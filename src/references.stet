@@ -52,12 +52,13 @@ fn numbers_of(entry: Entry) -> List<Text> {
 
 // Returns the key of each run of words that could be a reference.
 fn phrases_in(words: [Str]) -> List<Text> {
+  plain_words = words.map(word => letters_and_digits(word))
   var phrases = List<Text>()
   for first in 0..words.size {
     var phrase = ""
-    for word in words[first..].first_items(max_reference_words) {
+    for word in plain_words[first..].first_items(max_reference_words) {
       phrase.add(word)
-      phrases.push(reference_key(phrase))
+      phrases.push(without_padding(phrase))
     }
   }
 
@@ -103,14 +104,18 @@ fn serials_in(words: [Str]) -> List<Serial> {
 }
 
 // Banks pad and punctuate references in their own ways, so "#001041" has the same key as "1041".
-pub fn reference_key(reference: Str) -> Text {
-  var key = ""
-  for char in reference.chars {
+pub fn reference_key(reference: Str) -> Text { without_padding(letters_and_digits(reference)) }
+
+fn without_padding(key: Str) -> Str { key[key.skip(0, "0")..] }
+
+// They're all in one case.
+fn letters_and_digits(text: Str) -> Text {
+  var kept = ""
+  for char in text.chars {
     is_blank = char.is_space() or not unicode.is_printable(char)
-    is_padding = char == '0' and key.is_empty()
-    if is_blank or is_padding or unicode.is_punctuation_or_symbol(char) { continue }
-    key.push_char(unicode.fold_char(char))
+    if is_blank or unicode.is_punctuation_or_symbol(char) { continue }
+    kept.push_char(unicode.fold_char(char))
   }
 
-  key
+  kept
 }
