@@ -56,3 +56,20 @@ work_through("alike", rows, rows, 0)
 deposits = [(day(), "", rng.randint(50000, 99999) * 2 + 1) for _ in range(LINES)]
 receipts = [(day(), "", rng.randint(1, 49999) * 2) for _ in range(LINES)]
 work_through("hopeless", deposits, receipts, 0)
+
+# All 10,000 lines are carried into December, and then November comes back with each one reworded.
+november = Path("hopeless/2026-11.json")
+november.write_text(november.read_text().replace('"blank"', '"outstanding"'))
+write("bank.csv", [])
+write("books.csv", [])
+december = Program("hopeless", "start", "2026-12", "--statement", "bank.csv", "--books", "books.csv",
+                   "--closing", money(sum(cents for _, _, cents in deposits)))
+december.press("", "lines to go")
+assert "Warning" not in december.screen()
+november.write_text(november.read_text().replace("Sale", "Sold"))
+began = time.time()
+december.press("s", "doesn't follow November 2026")
+print(f"hopeless: compare months: {time.time() - began:.2f} s")
+december.quit()
+warning = Path("hopeless/2026-12.txt").read_text().split("\n\n")[1]
+assert warning.count("Sale") == warning.count("Sold") == 2 * LINES
