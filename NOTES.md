@@ -1,24 +1,10 @@
 # Notes
 
 ## Open questions
-SPEC.md is a short brief. These are the guesses that the owner is most likely to want changed.
-
-- **What form do the two lists take?** They're read as CSV files, named on the command line. They're
-  copied in when a month starts, so to use a new export she has to remove that month's file and
-  begin again.
-- **Does accepting a correction rewrite her books file?** No. It changes the books inside the
-  reconciliation, and the report lists it for her to copy into her accounts. If she posts it in the
-  next month instead, she gives `--books-opening` then, and matches the entry with the gap.
-- **May she go on to next month with a difference?** Only by marking each remaining line as
-  outstanding. Nothing is written off silently.
-- **Should opening a month check that it still follows the one before?** That's only checked as it
-  starts. If she restores another version of November, or moves December's file away, changes November
-  and puts it back, the two no longer join up (rule 6), and nothing says so. It could warn or refuse.
-- **Should `a` be more cautious?** With no better candidate, it matches INV-207 with INV-208 if their
-  dates are close, and WAGES on the 2nd with WAGES on the 27th. It could leave those to her, who
-  would then have more to match by hand wherever the bank uses references of its own.
-- **Should a bundle without a reference stop a hint of a duplicate?** It doesn't, since it may be a
-  coincidence. So two like sales of 45.00 are queried until she matches their deposit of 90.00.
+- **Should a window that's open notice a change to the month before?** The two are compared when a
+  month is opened and at each report, so until she presses `s`, the screen is as of its opening.
+- **Should a shared cheque number outweigh references that disagree?** It doesn't. If both lines say
+  cheque 1041, but their own references are TX-5 and TX-4, `a` leaves them to her (rule 8).
 
 ## Rules that must always hold
 1. The two sides of a match agree to the cent.
@@ -34,6 +20,8 @@ SPEC.md is a short brief. These are the guesses that the owner is most likely to
 
 ## Other rules
 Reading the lists
+- The lists are copied in when a month starts, so to use a new export she has to remove that month's
+  file and begin again.
 - One row that can't be read refuses the file. Amounts have a decimal point and at most two places,
   and are under ten billion. Money in and Money out can't be negative.
 - Debit is money out on the statement and money in in the books, and Credit is the reverse.
@@ -83,6 +71,9 @@ Slips and corrections
 - A duplicate has the same amount and reference as another entry, or the same description if neither
   has a reference. Their dates are within five days, unless the reference has a digit. It's hinted at
   only if the statement has no likely match left for it, or it would explain the whole difference.
+  A bundle without a reference doesn't stop that hint, since it may be a coincidence.
+- If she posts a correction in the next month's accounts instead of this one's, she gives
+  `--books-opening` then, and matches the entry with the gap.
 - A corrected line loses an outstanding mark, and one that's struck out loses its label too.
 - Undo goes back up to 100 steps, within one sitting.
 

@@ -29,6 +29,10 @@ Your work is saved as you go. To reopen the latest month, print it, or go on to 
 
 `out/monthend shop open 2026-11` shows an earlier month, which can no longer be changed.
 
+If a month's file is changed or restored after the next one has begun, the two may stop joining up.
+The later month then has a warning on its screen and in its report, which lists the balances and
+outstanding items that differ. It's only a warning, and you can carry on.
+
 ## Keys
 | Key | What it does |
 |-|-|
@@ -48,7 +52,7 @@ Your work is saved as you go. To reopen the latest month, print it, or go on to 
 Each is a CSV file of that month's lines, with a row of headings. It needs a Date, and either an
 Amount, in which money out is negative, or Money in and Money out. Reference and Description are
 optional, and other columns are ignored. Dates look like 2026-11-30, or else add `--dates dmy` or
-`--dates mdy`.
+`--dates mdy`. They have to be two different files.
 
 `--opening` and `--closing` are the balances printed on the statement. The books are taken to open
 where the last month left them, or in the first month where the statement does. Give
@@ -56,6 +60,29 @@ where the last month left them, or in the first month where the statement does. 
 
 Your files are never changed. Corrections are listed in the report, for you to copy into your
 accounts.
+
+## References
+A reference is looked for in the other line's reference and description, whatever its case, spaces
+and punctuation, so INV-207 is found in `TRANSFER REF:INV207`. Close dates count for nothing if the
+lines have different cheque numbers, or the same letters with different numbers, as INV-207 and
+INV-208 do. A reference with no digit, such as WAGES, comes round again, so on that alone `a` only
+matches lines within five days.
+
+These rules don't recognize:
+- **A reference that's run into other letters or digits.** INV207 isn't found in `REFINV207` or
+  `INV207LIND`. Nor is it in `INV207/208` or `INV207/12`, where the mark is between two digits, and
+  so part of another number.
+- **Other zeros, or another abbreviation.** INV-207 isn't found in `INV-0207`, `INVOICE 207` or `207`.
+- **Part of a Reference column,** such as INV-207 in `INV-207 LIND`. That column has to be equal.
+- **A reference of more than four words,** unless it's written with no space and has one on each side.
+- **Two invoices whose letters differ.** INV-208 doesn't disagree with `INVOICE 207`, `INV NO 207`,
+  `REFINV207` or a bare `207`.
+- **Two invoices, if neither is a reference of just letters and then digits.** INV-207A doesn't
+  disagree with INV-208A, and two that are both only in descriptions aren't compared.
+- **A reference that has a digit and still comes round again,** such as FLAT2. `a` matches that at any
+  distance.
+
+Where no disagreement is recognized, `a` may still match two lines by their amount and close dates.
 
 ## What's proved
 The numbers are those of the rules in NOTES.md. The proofs are about calls that return, and don't
@@ -78,6 +105,13 @@ rule out a panic.
 - *Only tested:* that evidence is graded and ranked as NOTES.md says, the search for bundles
   without a reference, and that `a` makes every match that it could. These are compared with a
   model that tries every group of lines, on small generated months.
+
+**False ticks (8)**
+- If two lines are found to disagree, or are more than five days apart, `a` pairs them only if one
+  names the other's reference, and they share a reference with a digit or a cheque's number. If they
+  disagree, close dates don't count as evidence.
+- *Only tested:* finding the references in a line, and deciding which disagree and which have a digit.
+  The proof uses the program's own answers to those.
 
 **The books (4)**
 - No action changes a line or an amount, except accepting a change that's under review, and undo.
@@ -105,9 +139,15 @@ rule out a panic.
   `--books-opening` can add one line, for the gap.
 - Next month starts only from a reconciled one. Both balances open where they closed, unless
   `--books-opening` gives the books another.
-- That's all as the month starts. If an earlier month's file is replaced afterward, it isn't noticed.
+- A month is found to follow another exactly when it was begun from both its closing balances and
+  just its outstanding items, apart from a last carried line with the date and words of a
+  `--books-opening` gap. One that has just been begun without a gap does follow.
+- It's compared with the latest earlier month that's listed in the folder. The screen as it opens, and
+  each report, are given the result of comparing that very work. Only a new comparison changes it.
 - *Only tested:* reading the lists, finding the latest month in the folder, and the checks on the
-  order of months and the statement's balances.
+  order of months and the statement's balances. Also showing the warning and its details, that
+  neither a declared gap nor your work within the month brings it on, and that a month goes unchecked
+  only if the earlier one can't be read.
 
 **Saving (7)**
 - The program writes only a month's file, its report and the folder, and saves only through the
@@ -123,6 +163,7 @@ rule out a panic.
   copies at once, and saving with files that are replaced, damaged or removed meanwhile.
 
 ## What's checked as it runs
+- Before a month is started, its two lists are checked to be different files.
 - A suggestion's lines are checked to be free and to agree to the cent each time that it's taken, by
   you or by `a`.
 - Before each save, the folder is checked to be still the one that was locked, and the month's file
