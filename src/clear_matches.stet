@@ -139,6 +139,8 @@ fn match_one_round(edit work: Reconciliation) -> List<Suggestion> {
   clear = finder.clear_matches()
   for at, label in work.unused_labels(clear.size) {
     invariant are_matched(clear[..at], old work.lines, work.lines)
+
+    // Each match keeps this, because it takes both of two twins or neither.
     invariant favors_neither_twin(old work.lines, work.lines)
 
     proof takes_both_twins(finder, clear[at])
