@@ -1,10 +1,7 @@
 # Notes
 
 ## Open questions
-- **Should a window that's open notice a change to the month before?** The two are compared when a
-  month is opened and at each report, so until she presses `s`, the screen is as of its opening.
-- **Should a shared cheque number outweigh references that disagree?** It doesn't. If both lines say
-  cheque 1041, but their own references are TX-5 and TX-4, `a` leaves them to her (rule 8).
+None.
 
 ## Rules that must always hold
 1. The two sides of a match agree to the cent.
@@ -17,6 +14,10 @@
    that does never has it.
 7. A reconciliation that I've saved is never damaged or overwritten by another.
 8. `a` never pairs two lines by their dates when their references disagree.
+9. A payout's fee is in my books only once I've accepted it, only as part of that payout's match, and
+   is exactly what the takings exceed the payout by.
+10. `p` takes just what it showed me, and never chooses between two payouts for one line.
+11. With no payout rules, every suggestion, hint and figure is as it was before there were payouts.
 
 ## Other rules
 Reading the lists
@@ -40,13 +41,15 @@ Matching
 - Lines on either side can be outstanding. A line of 0.00 needs no match.
 - Only lines with no label or mark are suggested. From the best down, the evidence is: the same
   reference within five days, the same reference, a bundle with one reference, dates within five
-  days, any other bundle, and the amount alone. Then fewer lines are better, and then closer dates.
-  Candidates that tie on all three are equally good.
+  days, a payout, any other bundle, and the amount alone. Then fewer lines are better, and then closer
+  dates. Candidates that tie on all three are equally good. The same lines are offered once, at their
+  best rank.
 - References ignore case, spaces, punctuation and zeros at their start. They're also looked for in
   the other line's description, as one to four whole words. Punctuation or a symbol separates words
   as a space does, unless it has a digit on each side. Words may also be counted by spaces alone, so
   A-B-C-D-5 is found.
-- References that disagree cancel the evidence of close dates, even if the lines share another.
+- References that disagree cancel the evidence of close dates, even if the lines share another, or a
+  cheque's number.
   - Two lines disagree if both have numbers and share none, unless one is a reference that the other
     line names. A line's numbers are a reference that's all digits, and one that follows the word
     cheque, check or chq.
@@ -58,13 +61,37 @@ Matching
   bundle with one reference, or the same reference within five days.
 - The search for bundles stops at 100 of them or a fixed amount of work, and the screen then says so.
 - `a` makes a match only if none of its lines has another with the same or better evidence. It never
-  makes one on the amount alone, or a bundle without a reference.
+  makes one on the amount alone, or a bundle without a reference, and it takes no notice of payouts.
 - A reference with no digit comes round again. If a pair shares only that, and no cheque's number or
   reference with a digit, `a` leaves it to her unless it has the evidence of close dates. It keeps its
   place in `m`, and still stops `a` from making a weaker match for either line.
 
+Payouts
+- A rule has words for the statement, words for the books, and a lowest and a highest fee, from 0 to
+  20 percent with two places at most. A % may follow the number. Any other number is refused, as are
+  a lowest above the highest and words that are empty or only punctuation.
+- A line has the words if they come together, whole and in any case, within its reference or within
+  its description. Punctuation separates words, in the rule too, unless it has a digit on each side.
+- Rules are saved with the month and copied into the next. Adding or removing one can be undone, and
+  changes no match. A month that was saved before there were rules has none.
+- A payout is one free statement line of money in, with a rule's words, and its takings. Those are
+  free entries with that rule's words for the books, from the line's day or the seven before it: one
+  entry, or all of them from one date to another. Refunds and carried lines count.
+- The fee is the takings' total less the line. It has to be within the rule's percentages of that
+  total, with the lowest rounded down to the cent and the highest rounded up.
+- Taking a payout with a fee asks first, and adds one entry, "Fee on" the statement's line, with that
+  line's date. With a fee of 0.00 it's an ordinary match.
+- `p` lists every payout none of whose lines is in another payout, or in a suggestion of other lines
+  with better evidence than a payout. Lines that fit two rules are one payout, and so are those that
+  also make a pair or a bundle. It doesn't go round again, so taking them may leave more to list.
+- While a match has a fee, its lines can't be relabelled, unmarked or corrected, and no other line can
+  take its label. `w` on any of them removes the fee and frees the rest, which keep their corrections.
+- The report lists each payout that has a fee, and their total. Among the books' corrections the fees
+  are one figure.
+
 Slips and corrections
-- A likely match is a pair with the same reference or close dates, or a bundle with one reference.
+- A likely match is a pair with the same reference or close dates, a bundle with one reference, or a
+  payout. No slip is looked for to make a payout.
 - A slip is hinted at if mending it would make a likely pair of two lines that have no likely match,
   make its label agree, or explain the whole difference. Slips are looked for only in the books, one
   to a line.
@@ -86,7 +113,8 @@ Following the month before
   Either way she can work and go on to the next month, and nothing is changed for her.
 - Her work within the later month is no cause for it, nor is a gap from `--books-opening`. The gap is
   known by being the last line carried in, dated the 1st, as "Difference in the opening balance".
-- `s` compares them again, so the warning on the screen comes or goes with the report's.
+- `s` compares them again, so the warning on the screen comes or goes with the report's. Until then,
+  an open window doesn't notice a change to the month before.
 
 Saving
 - Only one copy of the program can have a folder open. `report` works at any time.
