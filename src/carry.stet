@@ -66,13 +66,15 @@ pub fn next_month(
       and books_opening(result) == previous.closing(:books).units
   }
 
+  claim if succeeds { result.rules == previous.rules }
+
   tally = Tally.new(previous)
   if not tally.is_reconciled() { fail CarryError.unsettled(tally.unsettled_count()) }
   opening = Amount.of(tally.closing.statement) else fail CarryError.balance_too_large
 
-  var next = Reconciliation.new(month, opening, statement, books)
+  var next = Reconciliation.new(month, opening, statement, books, previous.rules)
   for at, line in previous.lines {
-    invariant next.opening == opening and next.month == month
+    invariant next.opening == opening and next.month == month and next.rules == previous.rules
     invariant next.lines == as_listed(statement, books) + carried_from(previous.lines[..at])
     invariant next.lines.filter(each => each.origin is :carried)
       == carried_from(previous.lines[..at])
@@ -108,6 +110,7 @@ pub fn allow_for_books_opening(edit work: Reconciliation, opening: Amount) {
 
   // It adds one unmarked line to the books if there's a gap, and changes nothing else.
   claim work.month == old work.month and work.opening == old work.opening
+  claim work.rules == old work.rules
   claim if fails or books_opening(old work) == opening.units {
     work.lines == old work.lines
   } else {

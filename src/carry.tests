@@ -1,5 +1,5 @@
 import ./reconciliation { Correction }
-import ./samples { month_of, on }
+import ./samples { card_rule, cash_rule, month_of, on }
 import ./suggestions
 
 const december = YearMonth { year: 2026, month: 12 }
@@ -68,4 +68,9 @@ test "a balance of ten billion is refused, and never cut down" {
   work.set_mark(0, :outstanding)
   expect next_month(work, december, [], []) fails :balance_too_large
   expect allow_for_books_opening(edit work, -9_999_999_000) fails :balance_too_large
+}
+
+test "her payout rules are copied into next month" {
+  work = next_month(month_of([], [], [card_rule, cash_rule]), december, [], [])
+  expect work.rules == [card_rule, cash_rule]
 }

@@ -6,6 +6,7 @@ import json { Json }
 import time { YearMonth }
 import ./entries { Entry, Side }
 import ./money { Amount, Money }
+import ./payout_rules { Rule }
 
 pub type Label = Text where not it.is_empty()
 
@@ -65,6 +66,7 @@ pub type Reconciliation {
   // The statement's balance at the start of the month.
   pub readonly opening: Amount,
   pub readonly lines: List<Line>,
+  pub readonly rules: List<Rule> = [],
 }
   claim every line in @lines { line.side is :books or not line.is_changed() }
 
@@ -96,13 +98,14 @@ pub fn Reconciliation.new(
   opening: Amount,
   statement: [Entry],
   books: [Entry],
+  rules: [Rule] = [],
 ) -> Reconciliation {
   claim result.lines == as_listed(statement, books)
-  claim result.month == month and result.opening == opening
+  claim result.month == month and result.opening == opening and result.rules == rules
 
   lines = statement.map(entry => Line { side: :statement, entry })
     + books.map(entry => Line { side: :books, entry })
-  Reconciliation { month, opening, lines }
+  Reconciliation { month, opening, lines, rules }
 }
 
 // Returns the month in words, such as "November 2026".
@@ -150,6 +153,14 @@ pub fn Reconciliation.closing(self, side: Side) -> Money {
 
 pub fn Reconciliation.carry_in(edit self, side: Side, entry: Entry) {
   @lines.push(Line { side, entry, origin: :carried })
+}
+
+pub fn Reconciliation.add_rule(edit self, rule: Rule) { @rules.push(rule) }
+
+pub fn Reconciliation.remove_rule(edit self, at: Size) {
+  require at < @rules.size
+
+  @rules.remove(at)
 }
 
 // Returns the indexes of one side's lines, in order of date.

@@ -1,4 +1,4 @@
-import ./samples { month_of, on }
+import ./samples { card_rule, month_of, on }
 
 test "a match gets a label that nothing else has" {
   var work = month_of([on(4, 100), on(5, 7)], [on(3, 60), on(3, 40), on(5, 7)])
@@ -48,4 +48,17 @@ test "an added entry joins its line's label or gets a new one, and can be withdr
   before = work.lines
   work.accept(:withdraw(3))
   expect work.lines == before[..3] + before[4..] and work.closing(:books) == 1088
+}
+
+test "a month that was saved before there were rules opens with none" {
+  saved = `{"month": "2026-11", "opening": 1000.00, "lines": []}`
+  expect json.decode_saved<Reconciliation>(saved) == month_of([], [])
+}
+
+test "rules are saved, and one that she couldn't have typed isn't read" {
+  work = month_of([], [], [card_rule])
+  saved = json.encode(work)
+  expect json.decode_saved<Reconciliation>(saved) == work
+  (from, to) = each(("1.80", "20.01"), ("1.80", "1.69"), ("card takings", ""))
+  expect json.decode_saved<Reconciliation>(saved.replace(from, to)) fails json.Error { .. }
 }

@@ -7,30 +7,8 @@ const max_reference_words = 4
 // Returns the ways to divide the text into words. The first is at its spaces, so that a reference
 // with any amount of punctuation is one word. Any second is at its punctuation too.
 fn readings(text: Str) -> List<List<Str>> {
-  (spaced, punctuated) = (unicode.words(text), words_between_punctuation(text))
+  (spaced, punctuated) = (unicode.words(text), wording.between_punctuation(text))
   if spaced == punctuated { [spaced] } else { [spaced, punctuated] }
-}
-
-// A mark between two digits is part of a date or an amount, so it doesn't end a word.
-fn words_between_punctuation(text: Str) -> List<Str> {
-  var words = List<Str>(), start: Size = 0, follows_digit = false
-  for (at, char) in unicode.char_indices(text) {
-    end = at + char.utf8_size()
-    is_mark = unicode.is_punctuation_or_symbol(char)
-    if char.is_space() or (is_mark and not (follows_digit and starts_with_digit(text[end..]))) {
-      if start < at { words.push(text[start..at]) }
-      start = end
-    }
-
-    follows_digit = unicode.is_digit(char)
-  }
-
-  if start < text.size { words.push(text[start..]) }
-  words
-}
-
-fn starts_with_digit(text: Str) -> Bool {
-  text.decode_char(0) is some((first, _)) and unicode.is_digit(first)
 }
 
 // Returns its reference if that's a number, and any number that it calls a cheque's. Other numbers

@@ -2,6 +2,7 @@
 import time { Date, YearMonth }
 import ./entries { Entry, Side }
 import ./money { Amount }
+import ./payout_rules { Rule }
 import ./reconciliation { Correction, Reconciliation }
 
 pub const november = YearMonth { year: 2026, month: 11 }
@@ -12,9 +13,23 @@ pub fn on(day: Int, amount: Amount, reference: Str = "", description: Str = "") 
   Entry { date, reference, description, amount }
 }
 
+pub const card_rule = Rule {
+  statement_words: "card settlement",
+  books_words: "card takings",
+  lowest: 1.70,
+  highest: 1.80,
+}
+
+pub const cash_rule = Rule {
+  statement_words: "counter deposit",
+  books_words: "till cash",
+  lowest: 0,
+  highest: 0,
+}
+
 // It opens at 1,000.00. The statement's lines have the first indexes, and the books' follow them.
-pub fn month_of(statement: [Entry], books: [Entry]) -> Reconciliation {
-  Reconciliation.new(november, 1000, statement, books)
+pub fn month_of(statement: [Entry], books: [Entry], rules: [Rule] = []) -> Reconciliation {
+  Reconciliation.new(november, 1000, statement, books, rules)
 }
 
 // An entry with so few possible values that generated ones often tie, match and make bundles.

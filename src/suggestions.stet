@@ -7,6 +7,7 @@ import ./entries { Entry, Side }
 import ./money { Money }
 import ./reconciliation { Label, Line, Mark, Reconciliation, differ_only_in_marks }
 import ./subset_sum { Search }
+import ./wording
 
 // Two dates are close if a long weekend and a day or two in the post could explain the gap.
 const close_days = 5
