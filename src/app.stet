@@ -3,6 +3,7 @@ import ./continuity { Continuity }
 import ./cursor { Cursor }
 import ./entries { Side }
 import ./money
+import ./payout_rules { Draft }
 import ./proposals { Proposal }
 import ./reconciliation {
   Change, Correction, Label, Line, Mark, Reconciliation, differ_only_in_marks, is_made,
@@ -27,6 +28,9 @@ pub type Mode =
   | amending(Text)
   // These changes to the books are waiting for her answer.
   | reviewing(List<Proposal>)
+  | listing_rules
+  // A payout rule is being typed.
+  | drafting_rule(Draft)
   | helping
   // She has asked for the work and its report to be saved now.
   | reporting
@@ -90,6 +94,10 @@ pub type Action =
   | propose_withdrawal
   | show_hints
   | accept
+  | show_rules
+  | type_rule(Draft)
+  | add_rule
+  | remove_rule
   | toggle_settled
   | undo
   | record_save(Saving)
@@ -202,12 +210,16 @@ pub fn App.apply(edit self, action: Action) {
   }
 
   // **Nothing else is matched for her.** Any other action leaves the work alone, except that one
-  // that writes a mark does so beside the line under the cursor.
+  // that writes a mark does so beside the line under the cursor, and a rule comes or goes without
+  // changing any line.
   claim if action is not :accept | :undo | :take_choice | :match_clear_ones {
     @work == old @work
+      or (action is :add_rule | :remove_rule and @work.lines == old @work.lines)
       or (action.writes_a_mark()
         and differ_only_at((old self).selected_line(), old @work.lines, @work.lines))
   }
+
+  claim @work.rules == old @work.rules or action is :add_rule | :remove_rule | :undo
 
   // **Undo goes back one step.** It gives back the latest version that was kept, and forgets it.
   claim if action is :undo and not @is_closed {
@@ -267,6 +279,10 @@ pub fn App.apply(edit self, action: Action) {
     :propose_withdrawal => @propose_withdrawal()
     :show_hints => @show_hints()
     :accept => @accept()
+    :show_rules => (@mode, @dialog_row, @notice) = (:listing_rules, 0, "")
+    :type_rule(typed) => @mode = :drafting_rule(typed)
+    :add_rule => @add_rule()
+    :remove_rule => @remove_rule()
     :toggle_settled => @toggle_settled()
     :undo => @undo()
     :record_save(outcome) => @saving = outcome
@@ -413,6 +429,23 @@ fn App.accept(edit self) {
   next.accept(proposal.change)
   @commit(next)
   @tell("Accepted. {proposal.title}")
+}
+
+fn App.add_rule(edit self) {
+  :drafting_rule(typed) = @mode else return
+  rule = typed.rule() catch mistake { return @tell(mistake.message) }
+  var next = copy @work
+  next.add_rule(rule)
+  @commit(next)
+  @tell("Added a rule: {rule.summary()}")
+}
+
+fn App.remove_rule(edit self) {
+  rule = @work.rules.get(@dialog_row) else return
+  var next = copy @work
+  next.remove_rule(@dialog_row)
+  @commit(next)
+  @tell("Removed a rule: {rule.summary()}")
 }
 
 fn App.toggle_settled(edit self) {

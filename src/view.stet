@@ -1,11 +1,12 @@
 // What the screen shows, and what each key does.
-part view_corrections, view_help, view_suggestions
+part view_corrections, view_help, view_rules, view_suggestions
 
 import extra/term_ui as ui
 import extra/tui { Style }
 import ./app { App, label_width }
 import ./entries { Side }
 import ./money { Money }
+import ./payout_rules { Draft }
 import ./proposals { Proposal }
 import ./reconciliation { Line }
 import ./slips { Hint }
@@ -70,6 +71,8 @@ pub fn show(edit app: App) {
     :choosing => choice_dialog(edit app)
     :amending(typed) => amount_dialog(edit app, typed)
     :reviewing(offered) => review_dialog(edit app, offered)
+    :listing_rules => rules_dialog(edit app)
+    :drafting_rule(typed) => rule_form(edit app, typed)
     :helping => help_dialog(edit app)
     :reporting | :leaving => {}
     :confirming_loss => loss_dialog(edit app)
@@ -135,6 +138,7 @@ fn browsing_keys(edit app: App) {
   if ui.is_pressed(:char('e')) { app.apply(:begin_amount) }
   if ui.is_pressed(:char('b')) { app.apply(:propose_missing) }
   if ui.is_pressed(:char('w')) { app.apply(:propose_withdrawal) }
+  if ui.is_pressed(:char('r')) { app.apply(:show_rules) }
   if ui.is_pressed(:char('f')) { app.apply(:toggle_settled) }
   if ui.is_pressed(:char('u')) { app.apply(:undo) }
   if ui.is_pressed(:char('s'), help: "save") { app.apply(:begin_report) }

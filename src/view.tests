@@ -6,7 +6,7 @@ import ./entries { Entry }
 import ./money { Amount }
 import ./plain
 import ./reconciliation { Mark, Reconciliation }
-import ./samples { Crowded, Worked, crowded_month, month_of, on }
+import ./samples { Crowded, Worked, card_rule, cash_rule, crowded_month, month_of, on }
 
 const up = "\x1b[A"
 const down = "\x1b[B"
@@ -338,7 +338,7 @@ test "whatever is typed, only y or u changes the books, and the screen's differe
 test "a screen of any size can be drawn" (columns: u8, rows: u8) {
   var desk = small_shop()
   desk.session.resize((Int(columns), Int(rows)))
-  _ = desk.press(each("", "1", "m", "b", "\te", "?"))
+  _ = desk.press(each("", "1", "m", "b", "\te", "?", "r", "ra"))
 }
 
 test "a month with no lines can be worked on" {
@@ -449,4 +449,42 @@ test "the outcome that's shown is that of the highlighted hint" {
   expect desk.press("h").contains("would go from -71.00 to -80.00")
   expect desk.press(down).contains("would go from -71.00 to 9.00")
   expect desk.press("y").contains("Unexplained 9.00")
+}
+
+const add_card_rule = "racard settlement\rcard takings\r1.70\r1.80\r"
+
+test "r adds, lists and removes rules, which can be undone and changes no match" {
+  var desk = small_shop()
+  expect desk.press("ar").contains("There are none yet.")
+  lines = desk.app.work.lines
+  _ = desk.press(delete + escape)
+  expect desk.press(add_card_rule).contains("Added a rule")
+  _ = desk.press("racounter deposit\ttill cash\t0\t0\r")
+  expect desk.app.work.rules == [card_rule, cash_rule] and desk.app.work.lines == lines
+
+  screen = desk.press("r")
+  expect screen.contains(`"card settlement" pays out "card takings", less 1.70% to 1.80%`)
+  expect screen.contains(`"counter deposit" pays out "till cash", less 0.00% to 0.00%`)
+  expect desk.press(down + delete).contains(`Removed a rule: "counter deposit"`)
+  expect desk.app.work.rules == [card_rule] and desk.app.work.lines == lines
+
+  _ = desk.press("u")
+  expect desk.app.work.rules == [card_rule, cash_rule]
+  _ = desk.press("uu")
+  expect desk.app.work.rules.is_empty() and desk.app.work.lines == lines
+}
+
+test "a rule that's refused says why, and stays to be mended or dropped" {
+  var desk = small_shop()
+  (typed, reason) = each(
+    ("a\rb\r1.80\r1.70\r", "The lowest fee is above the highest."),
+    ("a\rb\r1\r20.01\r", "A fee is from 0 to 20 percent"),
+    ("a\rb\r1.755\r2\r", "with two places at most"),
+    ("a\r\r1\r2\r", "Give some words"),
+  )
+  expect desk.press("ra{typed}").contains(reason) and desk.app.work.rules.is_empty()
+  expect desk.press(escape).contains("There are none yet.")
+
+  _ = desk.press("acard settlement\rcard takings\r1.9\r1.8\r" + up + "\x7f7\r\r")
+  expect desk.app.work.rules == [card_rule]
 }

@@ -7,6 +7,7 @@ const key_guide: List<(Text, Text)> = [
   ("Space", "Repeat the last label that you typed"),
   ("m", "Choose among the matches suggested for this line"),
   ("a", "Make every match that leaves nothing to choose"),
+  ("r", "List, add or remove the rules for how takings are paid in"),
   ("o", "Mark as outstanding, to carry into next month"),
   ("Delete", "Take off the label or the mark"),
   ("h", "See the typing slips that would explain a difference"),
@@ -19,8 +20,9 @@ const key_guide: List<(Text, Text)> = [
   ("q", "Quit"),
 ]
 
+// On a screen of 24 rows it can have 20, or it would cover the warning about the month before.
 fn help_dialog(edit app: App) {
-  ui.dialog("help", "Keys", width: :fixed(78), () => {
+  ui.dialog("help", "Keys (Esc closes)", width: :fixed(78), () => {
     for (keys, effect) in key_guide {
       ui.row(padding: (1, 0), () => {
         ui.label(keys, style: bold, width: :fixed(13))
@@ -28,9 +30,7 @@ fn help_dialog(edit app: App) {
       })
     }
 
-    ui.separator()
-    ui.label(" ✓ matched   ≠ sides differ   → outstanding   ▸ suggested   * corrected")
-    if ui.is_pressed(:escape, help: "close") or ui.is_pressed(:char('?')) { app.apply(:cancel) }
-    ui.key_help()
+    ui.label(" ✓ matched   ≠ sides differ   → outstanding   ▸ suggested   * corrected", style: dim)
+    if ui.is_pressed(:escape) or ui.is_pressed(:char('?')) { app.apply(:cancel) }
   })
 }
