@@ -11,21 +11,29 @@ pub table Reason | title: Str {
 // A duplicate is struck out by correcting it to 0.
 pub data Correction { amount: Amount, reason: Reason }
 
-// Each of these names a line by its index. Making one does nothing until it's accepted.
+// A line is named by its index. Making a Change does nothing until it's accepted.
 pub type Change =
   | correct(Size, Correction)
   // Adds an entry that the books lack, such as a bank's fee, with the same label as that line.
   | add_beside(Size, Entry)
   // Takes back a correction, or an entry that was added.
   | withdraw(Size)
+  // Makes each a match, with an entry for its fee if it has one.
+  | match_payouts(List<Payout>)
+  // Takes out the fee that has this label, and frees the other lines.
+  | withdraw_fee(Label)
 
-pub fn Change.index(self) -> Size {
-  match self {
-    :correct(index, _) | :add_beside(index, _) | :withdraw(index) => index
+pub fn Reconciliation.allows(self, change: Change) -> Bool {
+  match change {
+    :correct(index, _) | :withdraw(index) =>
+      index < @lines.size and @lines[index].side is :books and not @is_locked(@lines[index].mark)
+    :add_beside(index, _) => index < @lines.size and not @is_locked(@lines[index].mark)
+    :match_payouts(payouts) => payouts.all(payout => payout.is_within(@lines))
+    :withdraw_fee(label) => @is_locked(:label(label))
   }
 }
 
-pub fn Line.is_changed(self) -> Bool { @origin is :added or @correction is not none }
+pub fn Line.is_changed(self) -> Bool { @origin is :added | :fee or @correction is not none }
 
 pub spec fn statement_of(lines: [Line]) -> [Entry] {
   lines.filter(line => line.side is :statement).map(line => line.entry)
@@ -39,6 +47,8 @@ pub spec fn is_made(change: Change, was: [Line], now: [Line]) -> Bool {
     :withdraw(index) if index < was.size and was[index].origin is :added =>
       now == was.without(index)
     :withdraw(index) => is_amended(was, now, index, none)
+    :match_payouts(payouts) => are_paid_out(payouts, was, now)
+    :withdraw_fee(label) => is_fee_withdrawn(label, was, now)
   }
 }
 
@@ -68,8 +78,7 @@ spec fn is_added_beside(was: [Line], now: [Line], index: Size, entry: Entry) -> 
 }
 
 pub fn Reconciliation.accept(edit self, change: Change) {
-  require change.index() < @lines.size
-  require change is :add_beside(_, _) or @lines[change.index()].side is :books
+  require @allows(change)
 
   // **The statement never changes.**
   claim statement_of(@lines) == statement_of(old @lines) and @opening == old @opening
@@ -93,6 +102,8 @@ pub fn Reconciliation.accept(edit self, change: Change) {
     }
     :withdraw(index) if @lines[index].origin is :added => @lines.remove(index)
     :withdraw(index) => @lines[index] = @lines[index].with_correction(none)
+    :match_payouts(payouts) => @match_payouts(payouts)
+    :withdraw_fee(label) => @withdraw_fee(label)
   }
 }
 

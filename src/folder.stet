@@ -7,6 +7,7 @@ import ./continuity { Continuity }
 import ./failure { Failure }
 import ./reconciliation { Reconciliation }
 import ./report
+import ./tally { fees_are_matched, has_stray_fee }
 
 fn file_of(folder: Path, month: YearMonth) -> Path { "{folder}/{month}.json" }
 
@@ -54,7 +55,7 @@ pub fn latest_month(folder: Path) -> YearMonth? {
 }
 
 pub fn load(folder: Path, month: YearMonth) -> Reconciliation {
-  claim if succeeds { result.month == month }
+  claim if succeeds { result.month == month and fees_are_matched(result.lines) }
 
   file = file_of(folder, month)
   saved = io.read(file) catch e { fail failure_of(e) }
@@ -64,6 +65,10 @@ pub fn load(folder: Path, month: YearMonth) -> Reconciliation {
 
   if work.month != month {
     fail Failure { message: "{file.display()} holds {work.title()}" }
+  }
+
+  if has_stray_fee(work.lines) {
+    fail Failure { message: "{file.display()} is damaged: a payout's fee isn't in a match" }
   }
 
   work

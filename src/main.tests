@@ -206,6 +206,8 @@ test "a file that's damaged or misnamed is refused, and left alone" with scenari
       saved.first_bytes(90),
       saved.replace(`"2026-11",`, `"2026-10",`),
       saved.replace(`"listed"`, `"added"`),
+      saved.replace(`"listed"`, `"fee"`),
+      saved.replace(`"listed"`, `"fee"`).replace(`"statement"`, `"books"`),
       saved.replace(`"mark"`, `"mask"`),
     )
     write_file("shop/2026-11.json", damaged)

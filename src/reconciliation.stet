@@ -1,6 +1,6 @@
 // One month's reconciliation: the lines of both lists, and what the bookkeeper has written beside
 // them. This module knows nothing about the screen or about files.
-part corrections
+part corrections, fees
 
 import json { Json }
 import time { YearMonth }
@@ -24,6 +24,8 @@ pub type Origin =
   | carried
   // The bookkeeper added it to the books here.
   | added
+  // It's the fee of a payout that she accepted here, and has that payout's label.
+  | fee
 
 pub data Line {
   side: Side,
@@ -144,7 +146,7 @@ pub fn Reconciliation.closing(self, side: Side) -> Money {
       == books_opening(self) + @lines.sum(line => match (line.side, line.origin) {
         (:statement, _) => 0
         (:books, :carried) => line.amount().units - line.entry.amount.units
-        (:books, :listed | :added) => line.amount().units
+        (:books, :listed | :added | :fee) => line.amount().units
       })
   }
 
@@ -176,6 +178,7 @@ pub fn Reconciliation.by_date(self, side: Side) -> List<Size> {
 
 pub fn Reconciliation.set_mark(edit self, index: Size, mark: Mark) {
   require index < @lines.size
+  require not @is_locked(@lines[index].mark) and not @is_locked(mark)
 
   claim @lines == (old @lines).with_item_at(index, Line { ..(old @lines)[index], mark })
 

@@ -62,3 +62,26 @@ test "rules are saved, and one that she couldn't have typed isn't read" {
   (from, to) = each(("1.80", "20.01"), ("1.80", "1.69"), ("card takings", ""))
   expect json.decode_saved<Reconciliation>(saved.replace(from, to)) fails json.Error { .. }
 }
+
+test "a payout's fee comes with its match, and goes with it" {
+  var work =
+    month_of([on(4, 491.25, "", "CARDS"), on(9, 80)], [on(2, 520), on(3, -2), on(8, 80), on(20, 1)])
+  work.accept(:correct(3, Correction { amount: -20, reason: :by_hand }))
+  before = work.lines
+  (cards, cash) = (Payout { statement: 0, takings: [2, 3] }, Payout { statement: 1, takings: [4] })
+  work.accept(:match_payouts([cards, cash]))
+  (first, second) = (Mark.label("M1"), Mark.label("M2"))
+  expect work.lines.map(line => line.mark) == [first, second, first, first, second, :blank, first]
+  expect work.lines[6]
+    == Line { side: :books, entry: on(4, -8.75, "", "Fee on CARDS"), origin: :fee, mark: first }
+  expect work.closing(:books) == 1572.25
+  expect work.is_locked(first) and not work.is_locked(second) and not work.is_locked(:blank)
+
+  locked = each(2, 3, 6)
+  expect not work.allows(:correct(locked, Correction { amount: 1, reason: :by_hand }))
+  expect not work.allows(:withdraw(locked)) and not work.allows(:add_beside(locked, on(4, 1)))
+
+  work.accept(:withdraw_fee("M1"))
+  for index in [1, 4] { work.set_mark(index, :blank) }
+  expect work.lines == before
+}

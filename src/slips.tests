@@ -146,7 +146,8 @@ test "a line that has a likely match of any kind is doubted only for the total" 
   work = slippery_month(seed)
   likely = likely_matches(work)
   for hint in hints_for(work) {
-    expect hint.strength is :total or not likely.any(each => each.has(hint.proposal.change.index()))
+    :correct(index, _) = hint.proposal.change else panic("a hint is a correction")
+    expect hint.strength is :total or not likely.any(each => each.has(index))
   }
 }
 

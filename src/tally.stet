@@ -63,6 +63,18 @@ pub spec fn is_in_a_match(lines: [Line], line: Line) -> Bool {
   line.mark is :label(label) and labeled(lines, label, :statement) == labeled(lines, label, :books)
 }
 
+pub spec fn fees_are_matched(lines: [Line]) -> Bool {
+  every line in lines { line.origin is not :fee or is_in_a_match(lines, line) }
+}
+
+// Only an edit to a month's file can cause this.
+pub fn has_stray_fee(lines: [Line]) -> Bool {
+  claim result == not fees_are_matched(lines)
+
+  labels = add_up_labels(lines)
+  lines.any(line => line.origin is :fee and standing(line, labels) is not :matched)
+}
+
 // How far a line puts the statement ahead of the books.
 pub spec fn lead(line: Line) -> Int {
   if line.side is :statement { line.amount().units } else { -line.amount().units }

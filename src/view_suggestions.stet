@@ -33,6 +33,7 @@ fn history(line: Line) -> Text {
     :listed => ""
     :carried => " (carried in)"
     :added => " (added here)"
+    :fee => " (a payout's fee)"
   }
 
   if line.correction is none { origin } else { "{origin} (was {money.format(line.entry.amount)})" }
