@@ -263,10 +263,10 @@ pub fn App.apply(edit self, action: Action) {
     :begin_label => @begin_label()
     :type_char(char) => @type_char(char)
     :erase_char => if edit @mode is :labeling(typed) { _ = typed.pop() }
-    :end_label => @end_label()
+    :end_label => _ = @end_label()
     :end_label_and_move_on => @end_label_and_move_on()
     :repeat_label => @repeat_label()
-    :clear_mark => @mark_selected(:blank)
+    :clear_mark => _ = @mark_selected(:blank)
     :toggle_outstanding => @toggle_outstanding()
     :show_choices => @show_choices()
     :select_in_dialog(row) => @dialog_row = row
@@ -324,43 +324,55 @@ fn App.type_char(edit self, char: Char) {
   }
 }
 
-fn App.end_label(edit self) {
-  :labeling(typed) = replace(edit @mode, :browsing) else return
+// Returns false if the label is refused.
+fn App.end_label(edit self) -> Bool {
+  :labeling(typed) = replace(edit @mode, :browsing) else return true
   label = Label.of(typed) else return @mark_selected(:blank)
-  @mark_selected(:label(label))
+  if not @mark_selected(:label(label)) { return false }
   @last_label = label
+  true
 }
 
 fn App.end_label_and_move_on(edit self) {
   index = @selected_line()
-  @end_label()
-  @move_on_from(index)
+  if @end_label() { @move_on_from(index) }
 }
 
 fn App.repeat_label(edit self) {
   label = @last_label else return @tell("Type a label first, and Space will repeat it.")
   index = @selected_line()
-  @mark_selected(:label(label))
-  @move_on_from(index)
+  if @mark_selected(:label(label)) { @move_on_from(index) }
 }
 
 fn App.toggle_outstanding(edit self) {
   index = @selected_line() else return
+  if @explain_lock(@work.lines[index].mark) { return }
   match @work.lines[index].mark {
-    :blank => @mark_selected(:outstanding)
-    :outstanding => @mark_selected(:blank)
+    :blank => _ = @mark_selected(:outstanding)
+    :outstanding => _ = @mark_selected(:blank)
     :label(label) => return @tell("This line has the label {label}. Delete takes that off.")
   }
 
   @move_on_from(index)
 }
 
-fn App.mark_selected(edit self, mark: Mark) {
-  index = @selected_line() else return
+// Returns false if the mark is refused.
+fn App.mark_selected(edit self, mark: Mark) -> Bool {
+  index = @selected_line() else return true
+  if @explain_lock(@work.lines[index].mark) or @explain_lock(mark) { return false }
   var next = copy @work
   next.set_mark(index, mark)
   @commit(next)
   @tell(if mark is :label(label) { @tally.describe_label(label) } else { "" })
+  true
+}
+
+// Returns whether this is the label of a match that has a fee, and if so, tells her.
+fn App.explain_lock(edit self, mark: Mark) -> Bool {
+  :label(label) = mark else return false
+  if not @work.is_locked(mark) { return false }
+  @tell("{label} has a fee, so it can't be changed. Press w on it to withdraw the fee.")
+  true
 }
 
 fn App.show_choices(edit self) {
@@ -389,7 +401,8 @@ fn App.match_clear_ones(edit self) {
 
 fn App.begin_amount(edit self) {
   if @cursor.side is :statement { return @tell("Only the books can be corrected.") }
-  if @selected_line() is not none { (@mode, @notice) = (:amending(""), "") }
+  index = @selected_line() else return
+  if not @explain_lock(@work.lines[index].mark) { (@mode, @notice) = (:amending(""), "") }
 }
 
 fn App.end_amount(edit self) {

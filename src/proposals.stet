@@ -1,7 +1,7 @@
 // Changes to the books that are put to the bookkeeper, in words, for her to accept or refuse.
 import ./entries { Entry }
 import ./money { Amount, Money }
-import ./reconciliation { Change, Correction, Reconciliation }
+import ./reconciliation { Change, Correction, Label, Reconciliation }
 import ./tally { Tally }
 
 pub data Proposal { change: Change, title: Text, reason: Text = "" }
@@ -59,6 +59,7 @@ pub fn add_missing(work: Reconciliation, tally: Tally, index: Size) -> Proposal 
 
 pub fn withdraw(work: Reconciliation, index: Size) -> Proposal {
   line = work.lines[index]
+  if line.mark is :label(label) and work.is_locked(line.mark) { return withdraw_fee(work, label) }
   if not line.is_changed() {
     fail Refusal { message: "This line has no correction to withdraw." }
   }
@@ -70,4 +71,14 @@ pub fn withdraw(work: Reconciliation, index: Size) -> Proposal {
   }
 
   Proposal { change: :withdraw(index), title: "Withdraw: {line.summary()} {what}" }
+}
+
+fn withdraw_fee(work: Reconciliation, label: Label) -> Proposal {
+  fee = work.lines.first_where(line => line.origin is :fee and line.has_label(label))
+    else panic("the label has a fee")
+  Proposal {
+    change: :withdraw_fee(label),
+    title: "Withdraw: {fee.summary()}",
+    reason: "The fee is taken out, and the other lines of {label} are freed.",
+  }
 }

@@ -5,7 +5,7 @@ import ./app { max_undo_steps }
 import ./entries { Entry }
 import ./money { Amount }
 import ./plain
-import ./reconciliation { Mark, Reconciliation }
+import ./reconciliation { Correction, Mark, Payout, Reconciliation }
 import ./samples { Crowded, Worked, card_rule, cash_rule, crowded_month, month_of, on }
 
 const up = "\x1b[A"
@@ -487,4 +487,69 @@ test "a rule that's refused says why, and stays to be mended or dropped" {
 
   _ = desk.press("acard settlement\rcard takings\r1.9\r1.8\r" + up + "\x7f7\r\r")
   expect desk.app.work.rules == [card_rule]
+}
+
+const settlement = on(4, 491.25, "", "CARD SETTLEMENT 4471")
+const takings = on(2, 500, "", "Card takings")
+const till_cash = on(20, 80, "", "Till cash")
+const locked = "M1 has a fee, so it can't be changed. Press w"
+
+// The keys that go to each line of the payout: the statement's, the takings and the fee.
+const to_payout_line: List<Text> = ["", right, right + down]
+
+// The takings were entered as 50.00, and she has corrected them and taken the payout as M1.
+fn paid_out() -> Desk {
+  var work = month_of([settlement], [Entry { ..takings, amount: 50 }, till_cash])
+  work.accept(:correct(1, Correction { amount: 500, reason: :by_hand }))
+  work.accept(:match_payouts([Payout { statement: 0, takings: [1] }]))
+  Desk.new(work)
+}
+
+test "no line of a payout with a fee can be relabelled or unmarked" {
+  var desk = paid_out()
+  _ = desk.press(each(to_payout_line))
+  before = (desk.app.work, desk.app.selected_line())
+  expect desk.press(each(delete, "\x7f", "o", "7\r", "\r\x7f\x7f\r", "\rw\r")).contains(locked)
+  expect (desk.app.work, desk.app.selected_line()) == before
+}
+
+test "neither entry of a payout with a fee can be corrected or added to" {
+  var desk = paid_out()
+  before = desk.app.work
+  expect desk.press(each(to_payout_line[1..]) + "e").contains(locked)
+  expect desk.press("b").contains("This line is settled already.")
+  _ = desk.press("y")
+  expect desk.app.work == before
+}
+
+test "no other line can take the label of a payout with a fee" {
+  var desk = paid_out()
+  before = desk.app.work
+  expect desk.press(right + down + down + "\rm1" + each("\r", left, up)).contains(locked)
+  expect desk.app.work == before
+}
+
+test "Space neither relabels a payout with a fee, nor repeats a label that has since got one" {
+  var desk = paid_out()
+  before = desk.app.work
+  expect desk.press(right + down + down + "7\ru" + up + " ").contains(locked)
+  expect desk.press("wy\rM1\ruu" + down.repeat(2) + " ").contains(locked)
+  expect desk.app.work == before
+}
+
+test "w on any line of a payout asks, and then removes the fee and frees the rest" {
+  var desk = paid_out()
+  before = desk.app.work
+  screen = desk.press(each(to_payout_line) + "w")
+  expect screen.contains("Withdraw: 11-04 Fee on CARD SETTLEMENT 4471 -8.75")
+  expect screen.contains("The fee is taken out, and the other lines of M1 are freed.")
+  expect screen.contains("would go from -80.00 to -88.75")
+  _ = desk.press("\rn")
+  expect desk.app.work == before
+
+  _ = desk.press("wy")
+  expect desk.marks() == [:blank, :blank, :blank] and desk.app.work.closing(:books) == 1580
+  expect desk.app.work.lines[1].correction == before.lines[1].correction
+  _ = desk.press("u")
+  expect desk.app.work == before
 }

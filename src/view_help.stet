@@ -13,7 +13,7 @@ const key_guide: List<(Text, Text)> = [
   ("h", "See the typing slips that would explain a difference"),
   ("e", "Correct an amount in the books. 0 strikes the line out"),
   ("b", "Add to the books what this line or its label lacks"),
-  ("w", "Withdraw a correction"),
+  ("w", "Withdraw a correction, or a payout's fee with its match"),
   ("f", "Show only the lines that are still to do"),
   ("u", "Undo"),
   ("s", "Save now, with a report. Work is also saved as you go"),
