@@ -1,6 +1,6 @@
 // What she has said about how her takings are paid in.
 import unicode
-import ./money
+import ./money { Money }
 import ./wording
 
 pub type Hundredths = Decimal(2)
@@ -9,6 +9,14 @@ pub type Words = Text where not it.is_empty()
 
 pub data Rule { statement_words: Words, books_words: Words, lowest: Percent, highest: Percent }
   where lowest <= highest
+
+pub fn Rule.lowest_fee(self, takings: Money) -> Money {
+  takings.mul_div(@lowest.units, 100_00, :floor) else panic("a fee is less than its takings")
+}
+
+pub fn Rule.highest_fee(self, takings: Money) -> Money {
+  takings.mul_div(@highest.units, 100_00, :ceiling) else panic("a fee is less than its takings")
+}
 
 // A rule as she has typed it.
 pub data Draft {

@@ -1,8 +1,9 @@
 // NOTES.md's rules for suggestions, done the slow way, by trying every group of lines. It's for
 // checking the Finder, so it shares no code with that.
 import ./entries { Entry }
+import ./payout_rules { Rule }
 import ./plain
-import ./reconciliation { Line }
+import ./reconciliation { Line, Payout }
 import ./suggestions { Grade, Suggestion }
 
 fn key(reference: Str) -> Text {
@@ -99,12 +100,63 @@ fn grade(lines: [Line], deposit: Line, receipts: [Line]) -> Grade? {
   if is_bundle { :bundle } else { none }
 }
 
-pub fn candidates(lines: [Line]) -> List<Suggestion> {
-  var groups: List<List<Size>> = [[]], found = List<Suggestion>()
+fn groups_of_free_entries(lines: [Line]) -> List<List<Size>> {
+  var groups: List<List<Size>> = [[]]
   for index, line in lines {
     if line.side is :books and is_free(line) { groups.append(groups.map(group => group + [index])) }
   }
 
+  groups
+}
+
+fn spaced(text: Str) -> Text {
+  " {punctuation_as_spaces(text).upper_ascii().words().list().join(" ")} "
+}
+
+fn says(line: Line, words: Str) -> Bool {
+  spaced(line.entry.reference).contains(spaced(words))
+    or spaced(line.entry.description).contains(spaced(words))
+}
+
+// A fee in whole cents is within the rounded limits if it's less than a cent outside the exact
+// ones.
+fn is_payout(lines: [Line], rule: Rule, deposit: Line, takings: [Line]) -> Bool {
+  total = takings.sum(line => plain.amount(line)).units
+  fee = total - plain.amount(deposit).units
+  (fee + 1) * 10_000 > total * rule.lowest.units
+    and (fee - 1) * 10_000 < total * rule.highest.units
+    and plain.amount(deposit) > 0
+    and says(deposit, rule.statement_words)
+    and takings.all(line => says(line, rule.books_words))
+    and takings.all(line => 0 <= days_after(deposit.entry, line.entry) <= 7)
+    and (takings.size == 1
+      or takings == lines.filter(line => {
+        line.side is :books
+          and is_free(line)
+          and says(line, rule.books_words)
+          and takings.any(each => each.entry.date <= line.entry.date)
+          and takings.any(each => each.entry.date >= line.entry.date)
+      }))
+}
+
+pub fn payouts(lines: [Line], rules: [Rule]) -> List<Payout> {
+  var found = List<Payout>()
+  for takings in groups_of_free_entries(lines) {
+    entries = takings.map(index => lines[index])
+    for statement, deposit in lines {
+      if deposit.side is :books or not is_free(deposit) { continue }
+      if rules.any(rule => is_payout(lines, rule, deposit, entries)) {
+        found.push(Payout { statement, takings })
+      }
+    }
+  }
+
+  found
+}
+
+pub fn candidates(lines: [Line]) -> List<Suggestion> {
+  groups = groups_of_free_entries(lines)
+  var found = List<Suggestion>()
   for statement, deposit in lines {
     if deposit.side is :books or not is_free(deposit) { continue }
     for books in groups {

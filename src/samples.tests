@@ -1,4 +1,5 @@
 // Short ways to write lines and reconciliations in tests.
+import random
 import time { Date, YearMonth }
 import ./entries { Entry, Side }
 import ./money { Amount }
@@ -80,4 +81,33 @@ pub fn Step.apply(self, edit work: Reconciliation) {
     :add_beside(pick, added) => work.accept(:add_beside(pick % count, added.entry()))
     :carry_in(side, carried) => work.carry_in(side, carried.entry())
   }
+}
+
+const overlapping_rules: List<Rule> = [
+  Rule { statement_words: "pay out", books_words: "card", lowest: 0, highest: 10 },
+  Rule { statement_words: "Out", books_words: "CARD sales", lowest: 4.99, highest: 20 },
+  Rule { statement_words: "pay", books_words: "sales", lowest: 0, highest: 0 },
+]
+
+const payout_amounts: List<Amount> = [0.1, 0.18, 0.19, 0.2, 0.27, 0.3, 0.38, 0.6, -0.1]
+const takings_amounts: List<Amount> = [0.1, 0.1, 0.11, 0.2, 0.2, 0.3, -0.1, 0]
+const payout_words: List<Text> = ["PAY OUT", "Pay-out 7", "PAY", "OUT PAY", "PAYOUT"]
+const takings_words: List<Text> = ["Card sales", "Card sales", "Card", "Sales: card", "Cards"]
+
+// Returns a month of so few cents that rounding matters, in which payouts are often rivals of each
+// other, of pairs and of bundles. One line is marked already, and one is carried in.
+pub fn payout_month(seed: u64) -> Reconciliation {
+  var rng = random.new(seed)
+  statement = List.filled_by(3, _ => drawn(edit rng, 4, payout_amounts, payout_words))
+  books = List.filled_by(5, _ => drawn(edit rng, 1, takings_amounts, takings_words))
+  var work = month_of(statement, books, overlapping_rules.filter(_ => rng.below(3) > 0))
+  work.carry_in(:books, drawn(edit rng, 1, takings_amounts, takings_words))
+  work.set_mark(rng.below(9), if rng.below(2) == 0 { :outstanding } else { :label("M1") })
+  work
+}
+
+fn drawn(edit rng: random.Rng, first_day: Int, choices: [Amount], words: [Text]) -> Entry {
+  (day, amount) = (first_day + rng.below(9), choices[rng.below(choices.size)])
+  (written, other) = (words[rng.below(words.size)], references[rng.below(8)])
+  if rng.below(5) == 0 { on(day, amount, written, other) } else { on(day, amount, other, written) }
 }

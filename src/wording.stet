@@ -1,5 +1,6 @@
 // Divides what's written on a line into words.
 import unicode
+import ./entries { Entry }
 
 // A mark between two digits is part of a date or an amount, so it doesn't end a word.
 pub fn between_punctuation(text: Str) -> List<Str> {
@@ -21,4 +22,22 @@ pub fn between_punctuation(text: Str) -> List<Str> {
 
 fn starts_with_digit(text: Str) -> Bool {
   text.decode_char(0) is some((first, _)) and unicode.is_digit(first)
+}
+
+// Returns the words in a form that's the same whatever their case.
+pub fn keys(text: Str) -> List<Text> {
+  between_punctuation(text).map(word => unicode.name_key(word))
+}
+
+// The words with these keys come together and whole, in its reference or in its description.
+pub fn has(entry: Entry, wanted: [Text]) -> Bool {
+  has_run(keys(entry.reference), wanted) or has_run(keys(entry.description), wanted)
+}
+
+fn has_run(words: [Text], wanted: [Text]) -> Bool {
+  for first in 0..words.size {
+    if words[first..].first_items(wanted.size) == wanted { return not wanted.is_empty() }
+  }
+
+  false
 }
