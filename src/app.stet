@@ -67,7 +67,7 @@ pub type App {
   // **Never stale.** The figures on the screen are those of the current work, and the suggestions
   // are those of the line under the cursor.
   claim identical(@tally, Tally.new(@work))
-  claim identical(@finder, Finder.new(@work.lines))
+  claim identical(@finder, Finder.new(@work.lines, @work.rules))
   claim @choices == choices_for(@finder, @cursor.line())
 
   claim @history.size <= max_undo_steps
@@ -117,7 +117,7 @@ pub fn App.new(
   claim result.work == old work and result.is_closed == is_closed and result.history.is_empty()
   claim result.continuity == continuity
 
-  (tally, finder) = (Tally.new(work), Finder.new(work.lines))
+  (tally, finder) = (Tally.new(work), Finder.new(work.lines, work.rules))
   cursor = Cursor.new(work, tally)
   App {
     hints: slips.find(work, tally, finder),
@@ -196,10 +196,15 @@ pub fn App.apply(edit self, action: Action) {
     }
   }
 
-  // **The candidate that she picked.** Taking a suggestion matches just its lines.
+  // **The candidate that she picked.** Taking a suggestion matches just its lines, unless it has a
+  // fee. Then that very payout is put to her.
   claim if action is :take_choice and not @is_closed {
     if (old @choices).all.get(old @dialog_row) is some(picked) {
-      any label: Label { picked.is_matched(label, old @work.lines, @work.lines) }
+      if picked.as_payout().excess(old @work.lines) == 0 {
+        any label: Label { picked.is_matched(label, old @work.lines, @work.lines) }
+      } else {
+        @work == old @work and selected_change(self) == :match_payouts([picked.as_payout()])
+      }
     } else {
       @work == old @work
     }
@@ -382,6 +387,8 @@ fn App.show_choices(edit self) {
 
 fn App.take_choice(edit self) {
   suggestion = @choices.all.get(@dialog_row) else return
+  payout = suggestion.as_payout()
+  if payout.fee(@work.lines) != 0 { return @review([proposals.match_payouts(@work, [payout])]) }
   label = @work.unused_label()
   index = @selected_line()
   var next = copy @work
@@ -496,7 +503,7 @@ fn App.switch_to(edit self, take version: Reconciliation) -> Reconciliation {
   proved require version.month == @work.month
 
   replaced = replace(edit @work, version)
-  (@tally, @finder, @mode) = (Tally.new(@work), Finder.new(@work.lines), :browsing)
+  (@tally, @finder, @mode) = (Tally.new(@work), Finder.new(@work.lines, @work.rules), :browsing)
   @hints = slips.find(@work, @tally, @finder)
   @cursor.refresh(@work, @tally, @hides_settled)
   @choices = choices_for(@finder, @cursor.line())

@@ -175,6 +175,24 @@ pub fn candidates(lines: [Line]) -> List<Suggestion> {
   found
 }
 
+// Returns the candidates and the payouts. The same lines are there once, with their best grade.
+pub fn with_payouts(lines: [Line], rules: [Rule]) -> List<Suggestion> {
+  found = candidates(lines) + payouts(lines, rules).map(payout => {
+    days =
+      payout.takings.map(index => days_after(lines[payout.statement].entry, lines[index].entry))
+    Suggestion {
+      statement: payout.statement,
+      books: payout.takings,
+      grade: :payout,
+      days_apart: days.max() else 0,
+    }
+  })
+
+  found.filter(
+    each => found.all(other => other.lines() != each.lines() or place(each) <= place(other))
+  )
+}
+
 // Returns those of the candidates that this line is offered.
 pub fn offered(found: [Suggestion], index: Size) -> List<Suggestion> {
   own = found.filter(each => each.statement == index or each.books.has(index))
@@ -187,6 +205,7 @@ const best_first: List<Grade> = [
   :reference,
   :slip_bundle,
   :date,
+  :payout,
   :bundle,
   :amount_only,
 ]

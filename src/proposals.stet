@@ -1,7 +1,7 @@
 // Changes to the books that are put to the bookkeeper, in words, for her to accept or refuse.
 import ./entries { Entry }
 import ./money { Amount, Money }
-import ./reconciliation { Change, Correction, Label, Reconciliation }
+import ./reconciliation { Change, Correction, Label, Payout, Reconciliation }
 import ./tally { Tally }
 
 pub data Proposal { change: Change, title: Text, reason: Text = "" }
@@ -54,6 +54,15 @@ pub fn add_missing(work: Reconciliation, tally: Tally, index: Size) -> Proposal 
   Proposal {
     change: :add_beside(index, entry),
     title: "Add to the books: {entry.date} {entry.name()} {money.format(entry.amount)}",
+  }
+}
+
+pub fn match_payouts(work: Reconciliation, take payouts: List<Payout>) -> Proposal {
+  count = payouts.size.with_noun("payout", "payouts")
+  total = payouts.sum(payout => payout.fee(work.lines))
+  Proposal {
+    change: :match_payouts(payouts),
+    title: "Match {count}, with a total fee of {money.format(total)}",
   }
 }
 

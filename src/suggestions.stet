@@ -1,24 +1,27 @@
 // Finds the lines that a line might match. It only proposes: `Reconciliation.add_match` decides.
-part bundles, candidates, clear_matches, references
+part bundles, candidates, clear_matches, payout_suggestions, references
 
 import time { DayNumber }
 import unicode
 import ./entries { Entry, Side }
 import ./money { Money }
-import ./reconciliation { Label, Line, Mark, Reconciliation, differ_only_in_marks }
+import ./payout_rules { Rule }
+import ./payouts { Payouts }
+import ./reconciliation { Label, Line, Mark, Payout, Reconciliation, differ_only_in_marks }
 import ./subset_sum { Search }
 import ./wording
 
 // Two dates are close if a long weekend and a day or two in the post could explain the gap.
 const close_days = 5
 
-// How good the evidence is, from the best down. The amounts always agree. What needs review
-// could well be a coincidence, so it's never matched in bulk.
+// How good the evidence is, from the best down. The amounts always agree, apart from a payout's
+// fee. What needs review could well be a coincidence, so it's never matched without being shown.
 pub table Grade      | reason: Str                 | needs_review: Bool {
   reference_and_date | "same reference"            | false
   reference          | "same reference"            | false
   slip_bundle        | "bundle with one reference" | false
   date               | "close dates"               | false
+  payout             | "payout"                    | true
   bundle             | "bundle"                    | true
   amount_only        | "only the amount agrees"    | true
 }
@@ -164,6 +167,7 @@ pub type Finder {
   by_size: List<Size>,
   // Lines in the books that look alike, whether they're free or not.
   lookalikes: Map<Look, List<Size>>,
+  payouts: Payouts,
 }
   claim @is_free.size == @clues.size
 
@@ -171,7 +175,7 @@ pub type Finder {
   claim indexes_amounts(@by_amount, @clues, @is_free, @clues.size)
   claim indexes_references(@by_reference, @clues, @is_free, @clues.size)
 
-pub fn Finder.new(lines: [Line]) -> Finder {
+pub fn Finder.new(lines: [Line], rules: [Rule] = []) -> Finder {
   claim result.clues == lines.map(line => Clues(line))
   claim result.is_free == lines.map(line => line.is_free())
 
@@ -193,13 +197,26 @@ pub fn Finder.new(lines: [Line]) -> Finder {
   }
 
   by_size.sort_by_int(index => clues[index].cents())
-  Finder { clues, is_free, by_amount, by_reference, by_size, lookalikes }
+  Finder {
+    clues,
+    is_free,
+    by_amount,
+    by_reference,
+    by_size,
+    lookalikes,
+    payouts: Payouts.new(lines, rules),
+  }
 }
 
 pub fn Finder.choices(self, index: Size) -> Choices {
-  // **No rival is hidden.** Every pair and every bundle with one reference is offered.
+  // **No rival is hidden.** Every pair and every bundle with one reference is offered. Where
+  // only the amount agrees, the same lines may be offered as a payout instead, which ranks higher.
   claim every candidate: Suggestion {
-    if @is_candidate(candidate) and candidate.has(index) { is_among(result.all, candidate) }
+    if @is_candidate(candidate) and candidate.has(index) {
+      is_among(result.all, candidate)
+        or (candidate.grade is :amount_only
+          and is_among(result.all, Suggestion { ..candidate, grade: :payout }))
+    }
   }
 
   claim keeps_ties_together(result)
@@ -209,12 +226,15 @@ pub fn Finder.choices(self, index: Size) -> Choices {
 
   // Beside a reference that agrees, sums that happen to work out would only be noise.
   if direct.any(suggestion => suggestion.grade is :reference_and_date | :slip_bundle) {
-    return Choices.new(direct)
+    return Choices.new(@with_payouts(index, direct))
   }
 
   var search = Search.new(max_search_steps, max_bundles)
   bundles = @dated_bundles(index, edit search)
-  Choices { ..Choices.new(direct + bundles), may_have_more: search.was_cut_short }
+  Choices {
+    ..Choices.new(@with_payouts(index, direct + bundles)),
+    may_have_more: search.was_cut_short,
+  }
 }
 
 // Returns the free lines on the other side that this one would match by its date or its reference,

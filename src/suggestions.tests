@@ -1,7 +1,7 @@
 import random
 import ./money { Amount }
 import ./plain_matching
-import ./samples { Crowded, crowded_month, month_of, on }
+import ./samples { Crowded, crowded_month, month_of, on, payout_month }
 
 // The one statement line is line 0, so the books' lines count from 1.
 fn choices_for(statement: Entry, books: [Entry]) -> Choices {
@@ -421,8 +421,9 @@ fn in_order(found: [Suggestion]) -> List<Suggestion> { found.sorted_by(each => e
 test "a line is offered just what trying every group finds, with all the best together" (
   seed: u64,
 ) {
-  work = tangled_month(seed)
-  (finder, candidates) = (Finder.new(work.lines), plain_matching.candidates(work.lines))
+  work = each(tangled_month(seed), payout_month(seed))
+  finder = Finder.new(work.lines, work.rules)
+  candidates = plain_matching.with_payouts(work.lines, work.rules)
   for index in 0..work.lines.size {
     (choices, offered) = (finder.choices(index), plain_matching.offered(candidates, index))
     expect in_order(choices.all) == in_order(offered) and not choices.may_have_more
@@ -433,7 +434,7 @@ test "a line is offered just what trying every group finds, with all the best to
 }
 
 test "the matches made in bulk are just the clear ones, and her own marks stay" (seed: u64) {
-  before = tangled_month(seed)
+  before = each(tangled_month(seed), payout_month(seed))
   var work = copy before, made = Map<Label, List<Size>>()
   count = match_clear_ones(edit work)
   for index, line in work.lines {

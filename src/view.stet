@@ -1,5 +1,5 @@
 // What the screen shows, and what each key does.
-part view_corrections, view_help, view_rules, view_suggestions
+part view_corrections, view_help, view_payouts, view_rules, view_suggestions
 
 import extra/term_ui as ui
 import extra/tui { Style }
@@ -8,7 +8,7 @@ import ./entries { Side }
 import ./money { Money }
 import ./payout_rules { Draft }
 import ./proposals { Proposal }
-import ./reconciliation { Line }
+import ./reconciliation { Line, Payout }
 import ./slips { Hint }
 import ./suggestions { Choices, Suggestion }
 import ./tally { Standing, Tally }
@@ -70,6 +70,8 @@ pub fn show(edit app: App) {
     :labeling(_) => labeling_keys(edit app)
     :choosing => choice_dialog(edit app)
     :amending(typed) => amount_dialog(edit app, typed)
+    :reviewing([only]) if only.change is :match_payouts(payouts) =>
+      payout_dialog(edit app, only.title, payouts)
     :reviewing(offered) => review_dialog(edit app, offered)
     :listing_rules => rules_dialog(edit app)
     :drafting_rule(typed) => rule_form(edit app, typed)

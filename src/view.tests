@@ -553,3 +553,53 @@ test "w on any line of a payout asks, and then removes the fee and frees the res
   _ = desk.press("u")
   expect desk.app.work == before
 }
+
+test "m offers a payout from either of its lines, and its fee is added only after y" {
+  var desk = Desk.new(month_of([settlement], [takings]))
+  expect desk.press("m").contains("There's no suggestion for this line.")
+  expect desk.press(add_card_rule + "a").contains("Made 0 clear matches.")
+  expect desk.press(each("", right)).contains("payout, fee 8.75, 2 days")
+  expect desk.press("m").contains("1. Best: payout, fee 8.75, 2 days")
+
+  before = desk.app.work
+  var screen = desk.press("\r\r")
+  expect screen.contains("1. A fee of 8.75 is added to the books")
+  expect screen.contains("Statement 2026-11-04 CARD SETTLEMENT 4471 491.25")
+  expect screen.contains("Books 2026-11-02 Card takings 500.00")
+  _ = desk.press(each("n", escape))
+  expect desk.app.work == before and desk.app.mode is :browsing
+
+  screen = desk.press("m\ry")
+  expect screen.contains("Reconciled") and screen.count("✓M1") == 3
+  expect screen.contains("Closing balance 1,491.25 Closing balance 1,491.25")
+  expect desk.app.work.lines[2].entry == on(4, -8.75, "", "Fee on CARD SETTLEMENT 4471")
+}
+
+// The second takings are on that day. The 500.00 and the 500.10 both fit the first settlement.
+fn rival_takings(day: Int, others: [Entry] = []) -> Desk {
+  statement = [on(5, 491.25, "", "CARD SETTLEMENT"), on(6, 196.5, "", "CARD SETTLEMENT")]
+  books = [takings, on(day, 500.1, "", "Card takings"), on(4, 200, "", "Card takings")]
+  Desk.new(month_of(statement, books + others, [card_rule]))
+}
+
+test "equally good payouts are shown together, and a closer one comes first" {
+  var desk = rival_takings(2)
+  var screen = desk.press("m")
+  expect screen.contains("Equally good: payout, fee 8.75")
+  expect screen.contains("Equally good: payout, fee 8.85")
+  expect desk.press(down + "\ry").contains("Match 1 payout, with a total fee of 8.85")
+  expect desk.marks() == [:label("M1"), :blank, :blank, :label("M1"), :blank, :label("M1")]
+
+  desk = rival_takings(3)
+  screen = desk.press("m")
+  expect screen.contains("1. Best: payout, fee 8.85")
+  expect screen.contains("2. Weaker: payout, fee 8.75")
+}
+
+test "a payout with no fee is offered once, and is an ordinary match" {
+  (day, evidence) = each((20, "close dates, same day"), (27, "payout, fee 0.00, 7 days"))
+  var desk = Desk.new(month_of([on(day, 80, "", "COUNTER DEPOSIT")], [till_cash], [cash_rule]))
+  expect desk.press("m").contains("1. Best: {evidence}") and desk.app.choices.all.size == 1
+  expect desk.press("\r").contains("M1 is a match") and desk.app.work.lines.size == 2
+  expect desk.press(delete).contains("2 lines to go")
+}

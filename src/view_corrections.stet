@@ -23,7 +23,6 @@ fn amount_dialog(edit app: App, typed: Str) {
   })
 }
 
-// It takes y and not Enter, so that the Enter that opened it can't also accept it.
 fn review_dialog(edit app: App, offered: [Proposal]) {
   ui.dialog("review", "Change the books?", width: :percent(90), height: :percent(60), () => {
     row = ui.list("proposals", offered.size, app.dialog_row, at => {
@@ -36,11 +35,16 @@ fn review_dialog(edit app: App, offered: [Proposal]) {
     after = money.format(offered[row].outcome(app.work))
     ui.separator()
     ui.label("The unexplained difference would go from {before} to {after}.")
-    if ui.is_pressed(:char('y'), help: "accept") { app.apply(:accept) }
-    if ui.is_pressed(:escape, help: "leave the books alone") or ui.is_pressed(:char('n')) {
-      app.apply(:cancel)
-    }
-
-    ui.key_help()
+    answer_keys(edit app)
   })
+}
+
+// It takes y and not Enter, so that the Enter that opened a dialog can't also accept it.
+fn answer_keys(edit app: App) {
+  if ui.is_pressed(:char('y'), help: "accept") { app.apply(:accept) }
+  if ui.is_pressed(:escape, help: "leave the books alone") or ui.is_pressed(:char('n')) {
+    app.apply(:cancel)
+  }
+
+  ui.key_help()
 }

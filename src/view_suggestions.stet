@@ -57,7 +57,7 @@ fn preview(app: App, line: Line) {
     ui.row(gap: 1, style: if is_best { suggested } else { Style {} }, () => {
       ui.label(if is_best { "▸" } else { " " })
       ui.label(counterpart(app.work.lines, line, suggestion), width: :fill)
-      ui.label(evidence(suggestion))
+      ui.label(evidence(app.work.lines, suggestion))
     })
   }
 }
@@ -84,14 +84,15 @@ fn heading(choices: Choices) -> Text {
   if choices.may_have_more { "{found} (there may be more)" } else { found }
 }
 
-fn evidence(suggestion: Suggestion) -> Text {
+fn evidence(lines: [Line], suggestion: Suggestion) -> Text {
   days = if suggestion.days_apart == 0 {
     "same day"
   } else {
     suggestion.days_apart.with_noun("day", "days")
   }
 
-  "{suggestion.grade.reason}, {days}"
+  if suggestion.grade is not :payout { return "{suggestion.grade.reason}, {days}" }
+  "{suggestion.grade.reason}, fee {money.format(suggestion.as_payout().fee(lines))}, {days}"
 }
 
 fn choice_dialog(edit app: App) {
@@ -116,7 +117,7 @@ fn choice(app: App, row: Size) {
 
   is_long = suggestion.books.size > receipts_in_view
   advice = if is_long { " (Tab to scroll)" } else { "" }
-  ui.label("{row + 1}. {verdict}: {evidence(suggestion)}{advice}", style: bold)
+  ui.label("{row + 1}. {verdict}: {evidence(app.work.lines, suggestion)}{advice}", style: bold)
   dialog_line(app.work.lines[suggestion.statement])
   if is_long {
     ui.scroll_list("receipts", suggestion.books.size, height: :fixed(receipts_in_view), at => {
