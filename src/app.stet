@@ -87,6 +87,7 @@ pub type Action =
   | select_in_dialog(Size)
   | take_choice
   | match_clear_ones
+  | propose_payouts
   | begin_amount
   | type_amount(Text)
   | end_amount
@@ -277,6 +278,7 @@ pub fn App.apply(edit self, action: Action) {
     :select_in_dialog(row) => @dialog_row = row
     :take_choice => @take_choice()
     :match_clear_ones => @match_clear_ones()
+    :propose_payouts => @propose_payouts()
     :begin_amount => @begin_amount()
     :type_amount(typed) => if @mode is :amending(_) { @mode = :amending(typed) }
     :end_amount => @end_amount()
@@ -404,6 +406,16 @@ fn App.match_clear_ones(edit self) {
   @commit(next)
   rest = if @tally.is_reconciled() { "" } else { " The rest need your judgment." }
   @tell("Made {count.with_noun("clear match", "clear matches")}.{rest}")
+}
+
+fn App.propose_payouts(edit self) {
+  if @work.rules.is_empty() { return @tell("Press r to say how your takings are paid in.") }
+  clear = @finder.clear_payouts()
+  if clear.is_empty() {
+    return @tell("There's no clear payout. Press m on a line to choose one.")
+  }
+
+  @review([proposals.match_payouts(@work, clear)])
 }
 
 fn App.begin_amount(edit self) {

@@ -1,4 +1,4 @@
-// Ranks payouts among the other suggestions.
+// Ranks payouts among the other suggestions, and picks out those that leave nothing to choose.
 part of suggestions
 
 pub fn Suggestion.as_payout(self) -> Payout { Payout { statement: @statement, takings: @books } }
@@ -16,4 +16,23 @@ fn Finder.with_payouts(self, index: Size, take others: List<Suggestion>) -> List
   kept + own
     .filter(payout => not offered.has(payout))
     .map(payout => @suggestion(payout.statement, payout.takings, :payout))
+}
+
+// The line is in no other payout, and in no other suggestion with better evidence.
+fn Finder.is_only_choice(self, index: Size, payout: Payout) -> Bool {
+  @payouts.having(index) == [payout]
+    and @direct(index).all(other => not other.outranks_a_payout() or other.as_payout() == payout)
+}
+
+// Returns the payouts that are the only choice for each of their lines, in order of date.
+pub fn Finder.clear_payouts(self) -> List<Payout> {
+  var clear = List<Payout>()
+  for index, own in @clues {
+    if own.side is :books { continue }
+    [payout] = @payouts.having(index) else continue
+    if payout.lines().all(line => @is_only_choice(line, payout)) { clear.push(payout) }
+  }
+
+  clear.sort_by_int(payout => @clues[payout.statement].day)
+  clear
 }

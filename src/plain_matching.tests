@@ -247,3 +247,13 @@ pub fn clear_matches(take lines: List<Line>) -> List<List<Size>> {
     }
   }
 }
+
+// Returns the payouts that `p` should list.
+pub fn clear_payouts(lines: [Line], rules: [Rule]) -> List<Payout> {
+  all = payouts(lines, rules)
+  better = candidates(lines).filter(each => each.grade is not :bundle | :amount_only)
+  rivals = all.map(each => each.lines()) + better.map(each => each.lines())
+  all.filter(each => rivals.all(rival => {
+    rival == each.lines() or not rival.any(index => each.lines().has(index))
+  }))
+}

@@ -447,3 +447,9 @@ test "the matches made in bulk are just the clear ones, and her own marks stay" 
   expect made.values().sorted() == plain_matching.clear_matches(before.lines).sorted()
   expect count == made.size
 }
+
+test "the payouts taken in bulk are just the clear ones" (seed: u64) {
+  work = payout_month(seed)
+  expect Finder.new(work.lines, work.rules).clear_payouts().sorted_by(each => each.statement)
+    == plain_matching.clear_payouts(work.lines, work.rules).sorted_by(each => each.statement)
+}

@@ -140,6 +140,7 @@ fn browsing_keys(edit app: App) {
   if ui.is_pressed(:char('e')) { app.apply(:begin_amount) }
   if ui.is_pressed(:char('b')) { app.apply(:propose_missing) }
   if ui.is_pressed(:char('w')) { app.apply(:propose_withdrawal) }
+  if ui.is_pressed(:char('p')) { app.apply(:propose_payouts) }
   if ui.is_pressed(:char('r')) { app.apply(:show_rules) }
   if ui.is_pressed(:char('f')) { app.apply(:toggle_settled) }
   if ui.is_pressed(:char('u')) { app.apply(:undo) }

@@ -268,6 +268,7 @@ test "she's told of lines from another month" {
 test "? lists the keys" {
   var desk = small_shop()
   expect desk.press("?").contains("w Withdraw a correction")
+  expect desk.press("").contains("p List the payouts") and desk.press("").contains("r List, add")
   expect not desk.press(each("?", escape)).contains("Withdraw")
 }
 
@@ -338,7 +339,7 @@ test "whatever is typed, only y or u changes the books, and the screen's differe
 test "a screen of any size can be drawn" (columns: u8, rows: u8) {
   var desk = small_shop()
   desk.session.resize((Int(columns), Int(rows)))
-  _ = desk.press(each("", "1", "m", "b", "\te", "?", "r", "ra"))
+  _ = desk.press(each("", "1", "m", "b", "\te", "?", "r", "ra", "p"))
 }
 
 test "a month with no lines can be worked on" {
@@ -602,4 +603,54 @@ test "a payout with no fee is offered once, and is an ordinary match" {
   expect desk.press("m").contains("1. Best: {evidence}") and desk.app.choices.all.size == 1
   expect desk.press("\r").contains("M1 is a match") and desk.app.work.lines.size == 2
   expect desk.press(delete).contains("2 lines to go")
+}
+
+test "p leaves a line that has two payouts to her, even if one is closer" {
+  var desk = rival_takings(each(2, 3))
+  screen = desk.press("p")
+  expect screen.contains("Match 1 payout, with a total fee of 3.50.")
+  expect screen.contains("Statement 2026-11-06 CARD SETTLEMENT 196.50")
+  _ = desk.press("y")
+  expect desk.marks() == [:blank, :label("M1"), :blank, :blank, :label("M1"), :label("M1")]
+}
+
+test "p leaves a line that has better evidence to her" {
+  var desk = rival_takings(2, [on(5, 196.5, "", "Supplier refund")])
+  expect desk.press("p").contains("There's no clear payout.")
+}
+
+test "p without a rule points to r" {
+  var desk = Desk.new(month_of([settlement], [takings]))
+  expect desk.press("p").contains("Press r")
+}
+
+test "p takes the cards and a week's cash together, and one undo takes them back" {
+  cash = List.filled_by(6, at => on(2 + at, Money(101 + at), "", "Till cash"))
+  deposit = on(9, 621, "", "COUNTER DEPOSIT")
+  var desk = Desk.new(month_of([settlement, deposit], [takings] + cash, [card_rule, cash_rule]))
+  before = desk.app.work
+  expect desk.press("p").contains("Match 2 payouts, with a total fee of 8.75.")
+  _ = desk.press("\rn")
+  expect desk.app.work == before
+
+  expect desk.press("py").contains("Reconciled") and desk.app.work.lines.size == 10
+  expect desk.press("u").contains("9 lines to go") and desk.app.work == before
+  expect desk.press("py" + down + delete).contains("7 lines to go")
+}
+
+test "she can scroll through every line of every payout that p lists" {
+  statement = List.filled_by(12, at => on(20, Money(982 + 982 * at), "", "CARD SETTLEMENT"))
+  cards = List.filled_by(12, at => on(13, Money(1000 + 1000 * at), "", "Card takings"))
+  cash = List.filled_by(30, at => on(4, 1, "", "Till cash {at}"))
+  deposit = on(9, 30, "", "COUNTER DEPOSIT")
+  work = month_of(statement + [deposit], cash + cards, [card_rule, cash_rule])
+  var desk = Desk.new(work)
+  var seen = desk.press("p")
+  for _ in 0..70 { seen.add(desk.press(down)) }
+  for line in work.lines {
+    expect seen.contains("{line.entry.date} {line.entry.name()} {money.format(line.amount())}")
+  }
+
+  expect desk.press("").contains("Match 13 payouts, with a total fee of 1,404.00.")
+  expect desk.press("y").contains("Reconciled")
 }
