@@ -18,6 +18,8 @@ fn Finder.with_payouts(self, index: Size, take others: List<Suggestion>) -> List
     .map(payout => @suggestion(payout.statement, payout.takings, :payout))
 }
 
+pub fn Finder.lines_in_payouts(self) -> Set<Size> { @payouts.lines() }
+
 // The line is in no other payout, and in no other suggestion with better evidence.
 fn Finder.is_only_choice(self, index: Size, payout: Payout) -> Bool {
   @payouts.having(index) == [payout]

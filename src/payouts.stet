@@ -104,3 +104,14 @@ pub fn Payouts.new(lines: [Line], rules: [Rule]) -> Payouts {
 pub fn Payouts.having(self, index: Size) -> List<Payout> {
   Set.of(@routes.flat_map(route => route.payouts_with(index))).keys()
 }
+
+// Returns every line that's in a payout.
+pub fn Payouts.lines(self) -> Set<Size> {
+  var lines = Set<Size>()
+  for route in @routes {
+    for deposit in route.deposits { lines.add(deposit.index) }
+    for batch in route.batches { lines.extend(batch.takings) }
+  }
+
+  lines
+}

@@ -75,6 +75,7 @@ test "each line has just the payouts that trying every group finds, once each" (
   work = payout_month(seed)
   (found, expected) =
     (Payouts.new(work.lines, work.rules), plain_matching.payouts(work.lines, work.rules))
+  expect found.lines() == Set.of(expected.flat_map(payout => payout.lines()))
   for index in 0..work.lines.size {
     expect found.having(index).map(payout => payout.lines()).sorted()
       == expected.map(payout => payout.lines()).filter(lines => lines.has(index)).sorted()

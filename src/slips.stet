@@ -13,7 +13,8 @@ pub data Hint { proposal: Proposal, strength: Strength }
 
 // Returns the hints, the strongest first.
 pub fn find(work: Reconciliation, tally: Tally, finder: Finder) -> List<Hint> {
-  var evidence = Evidence { work, tally, finder, on_slips: finder.lines_on_slips() }
+  in_groups = finder.lines_on_slips().union(finder.lines_in_payouts())
+  var evidence = Evidence { work, tally, finder, in_groups }
   var hints = List<Hint>()
   for index, line in work.lines {
     if line.side is :statement or tally.standings[index] is :matched | :void { continue }
@@ -59,8 +60,8 @@ type Evidence {
   work: read Reconciliation,
   tally: read Tally,
   finder: read Finder,
-  // The lines that are in a bundle with one reference.
-  on_slips: Set<Size>,
+  // The lines that are in a bundle with one reference, or in a payout.
+  in_groups: Set<Size>,
   // Whether a line has a likely pair, once it's been asked. Many slips may ask about one line.
   has_pair: Map<Size, Bool> = Map(),
 }
@@ -103,7 +104,7 @@ fn Evidence.label_clue(self, line: Line, meant: Amount) -> Text? {
 }
 
 fn Evidence.has_likely_match(edit self, index: Size) -> Bool {
-  @on_slips.has(index) or @has_pair.get_or_insert_by(index, () => {
+  @in_groups.has(index) or @has_pair.get_or_insert_by(index, () => {
     not @finder.likely_partners(index, @work.lines[index].amount()).is_empty()
   })
 }

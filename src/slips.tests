@@ -2,10 +2,10 @@ import random
 import ./entries { Entry }
 import ./plain_matching
 import ./reconciliation { Change, Reason }
-import ./samples { Crowded, crowded_month, month_of, on }
+import ./samples { Crowded, card_rule, crowded_month, month_of, on, payout_month }
 
 fn hints_for(work: Reconciliation) -> List<Hint> {
-  find(work, Tally.new(work), Finder.new(work.lines))
+  find(work, Tally.new(work), Finder.new(work.lines, work.rules))
 }
 
 fn changes_for(work: Reconciliation) -> List<Change> {
@@ -122,6 +122,28 @@ test "a slip that's planted in books that agree is always found" (amount: Amount
   expect changes_for(work).first() == to(2, amount, slip.reason)
 }
 
+const till_cash = on(20, 80, "", "Till cash")
+
+test "takings that make a payout aren't called a slip, and nor is another entry for its line" {
+  statement = [on(4, 501, "", "CARD SETTLEMENT")]
+  books = [on(2, 510, "", "Card takings"), on(2, 105, "", "Voucher"), till_cash]
+  expect changes_for(month_of(statement, books))
+    == [to(1, 501, :swapped_digits), to(2, 501, :swapped_digits)]
+  expect changes_for(month_of(statement, books, [card_rule])).is_empty()
+}
+
+test "equal takings in one payout aren't called duplicates" {
+  statement = [on(4, 982.5, "", "CARD SETTLEMENT")]
+  books = [on(2, 500, "", "Card takings"), on(3, 500, "", "Card takings")]
+  expect changes_for(month_of(statement, books)).has(to(1, 0, :duplicate))
+  expect changes_for(month_of(statement, books, [card_rule])).is_empty()
+}
+
+test "no slip is looked for to make a payout" {
+  books = [on(2, 150, "", "Card takings"), till_cash]
+  expect changes_for(month_of([on(4, 501.1, "", "CARD SETTLEMENT")], books, [card_rule])).is_empty()
+}
+
 // Returns a month that's full of twins, near misses and bundles with one reference.
 fn slippery_month(seed: u64) -> Reconciliation {
   var rng = random.new(seed)
@@ -137,13 +159,13 @@ fn slippery_entry(edit rng: random.Rng, amounts: [Amount; 5]) -> Entry {
 
 // Returns the lines of each candidate that couldn't well be a coincidence.
 fn likely_matches(work: Reconciliation) -> List<List<Size>> {
-  plain_matching.candidates(work.lines)
+  plain_matching.with_payouts(work.lines, work.rules)
     .filter(each => each.grade is not :bundle | :amount_only)
     .map(each => each.lines())
 }
 
 test "a line that has a likely match of any kind is doubted only for the total" (seed: u64) {
-  work = slippery_month(seed)
+  work = each(slippery_month(seed), payout_month(seed))
   likely = likely_matches(work)
   for hint in hints_for(work) {
     :correct(index, _) = hint.proposal.change else panic("a hint is a correction")

@@ -654,3 +654,12 @@ test "she can scroll through every line of every payout that p lists" {
   expect desk.press("").contains("Match 13 payouts, with a total fee of 1,404.00.")
   expect desk.press("y").contains("Reconciled")
 }
+
+test "a rule turns what looked like swapped digits into a payout" {
+  books = [Entry { ..takings, amount: 510 }, till_cash]
+  var desk = Desk.new(month_of([on(4, 501, "", "CARD SETTLEMENT")], books))
+  expect desk.press("h").contains("Swapped digits: 11-02 Card takings 510.00 should be 501.00")
+  expect not desk.press("n" + add_card_rule).contains("Hint:")
+  expect desk.press("h").contains("No swapped digits")
+  expect desk.press("m").contains("Best: payout, fee 9.00")
+}
