@@ -43,6 +43,7 @@ pub fn text(work: Reconciliation, continuity: Continuity) -> Text {
 
   page.rows.append([[""], ["Unexplained difference", money.format(tally.unexplained())]])
   page.listing("Still to explain", lines_that(work, tally, standing => not standing.is_settled))
+  page.payouts(work)
   page.listing("Matches", lines_that(work, tally, standing => standing is :matched))
   unicode.format_table(page.rows, [:left, :right])
 }
@@ -77,7 +78,14 @@ fn Page.balance(edit self, work: Reconciliation, tally: Tally, side: Side) {
       "Closing balance before corrections",
       work.closing(side) - changed.sum(line => change_in(line)),
     )
-    for line in changed { @figure("  {describe_change(line)}", change_in(line)) }
+    for line in changed.filter(each => each.origin is not :fee) {
+      @figure("  {describe_change(line)}", change_in(line))
+    }
+
+    fees = changed.filter(line => line.origin is :fee)
+    if not fees.is_empty() {
+      @figure("  Fees on the payouts below", fees.sum(line => change_in(line)))
+    }
   }
 
   @figure("Closing balance", work.closing(side))
@@ -90,7 +98,7 @@ fn Page.balance(edit self, work: Reconciliation, tally: Tally, side: Side) {
 }
 
 fn change_in(line: Line) -> Money {
-  if line.origin is :added { line.amount() } else { line.amount() - line.entry.amount }
+  if line.origin is :added | :fee { line.amount() } else { line.amount() - line.entry.amount }
 }
 
 fn describe(line: Line) -> Text { "{line.entry.date} {line.entry.name()}".trim() }
@@ -108,13 +116,17 @@ fn label_of(line: Line) -> Str {
   if line.mark is :label(label) { label } else { "" }
 }
 
-// Each label's lines are together, and M9 comes before M10.
 fn lines_that(work: Reconciliation, tally: Tally, is_wanted: fn(Standing) -> Bool) -> List<Line> {
   var lines = List<Line>()
   for index, line in work.lines {
     if is_wanted(tally.standings[index]) { lines.push(line) }
   }
 
+  by_label(lines)
+}
+
+// Each label's lines are together, and M9 comes before M10.
+fn by_label(lines: [Line]) -> List<Line> {
   lines.sorted_by(line => (label_of(line).size, label_of(line), Int(line.side)))
 }
 
@@ -126,4 +138,12 @@ fn Page.listing(edit self, title: Str, lines: [Line]) {
       line.amount(),
     )
   }
+}
+
+fn Page.payouts(edit self, work: Reconciliation) {
+  fees = work.lines.filter(line => line.origin is :fee)
+  if fees.is_empty() { return }
+  labels = Set.of(fees.map(fee => fee.mark))
+  @listing("Payouts with a fee", by_label(work.lines.filter(line => labels.has(line.mark))))
+  @figure("Total of fees, to post as one entry", -fees.sum(fee => fee.amount()))
 }

@@ -1,7 +1,7 @@
 import time { YearMonth }
 import ./carry
 import ./plain
-import ./reconciliation { Correction }
+import ./reconciliation { Correction, Payout }
 import ./samples { Worked, month_of, on }
 
 test "the report leads from each opening balance to the adjusted one" {
@@ -41,6 +41,53 @@ test "the report leads from each opening balance to the adjusted one" {
       A     Books     2026-11-03 R1                       54.00
       M1    Statement 2026-11-30 Fee                     -12.00
       M1    Books     2026-11-30 Fee                     -12.00
+
+    """
+}
+
+test "the report lists each payout that has a fee, and counts the fees once" {
+  var work = month_of(
+    [on(4, 491.25, "", "CARDS"), on(9, 80, "", "CASH"), on(9, 196.5, "", "CARDS")],
+    [
+      on(2, 50, "", "Cards"),
+      on(8, 80, "", "Till"),
+      on(6, 220, "", "Cards"),
+      on(7, -20, "", "Refund"),
+    ],
+  )
+  work.accept(:correct(3, Correction { amount: 500, reason: :by_hand }))
+  work.accept(:match_payouts([
+    Payout { statement: 0, takings: [3] },
+    Payout { statement: 1, takings: [4] },
+    Payout { statement: 2, takings: [5, 6] },
+  ]))
+  expect text(work, :unbroken).cut_text("\nMatches\n").0 == """
+    November 2026: reconciled
+
+    Statement
+      Opening balance                                    1,000.00
+      Closing balance                                    1,767.75
+      Adjusted balance                                   1,767.75
+
+    Books
+      Opening balance                                    1,000.00
+      Closing balance before corrections                 1,330.00
+        Wrong amount: 2026-11-02 Cards, 50.00 to 500.00    450.00
+        Fees on the payouts below                          -12.25
+      Closing balance                                    1,767.75
+      Adjusted balance                                   1,767.75
+
+    Unexplained difference                                   0.00
+
+    Payouts with a fee
+      M1    Statement 2026-11-04 CARDS                     491.25
+      M1    Books     2026-11-02 Cards                     500.00
+      M1    Books     2026-11-04 Fee on CARDS               -8.75
+      M3    Statement 2026-11-09 CARDS                     196.50
+      M3    Books     2026-11-06 Cards                     220.00
+      M3    Books     2026-11-07 Refund                    -20.00
+      M3    Books     2026-11-09 Fee on CARDS               -3.50
+      Total of fees, to post as one entry                   12.25
 
     """
 }
