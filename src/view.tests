@@ -6,7 +6,9 @@ import ./entries { Entry }
 import ./money { Amount }
 import ./plain
 import ./reconciliation { Correction, Mark, Payout, Reconciliation }
-import ./samples { Crowded, Worked, card_rule, cash_rule, crowded_month, month_of, on }
+import ./samples {
+  Crowded, Worked, card_rule, cash_rule, crowded_month, month_of, on, payout_month,
+}
 
 const up = "\x1b[A"
 const down = "\x1b[B"
@@ -662,4 +664,58 @@ test "a rule turns what looked like swapped digits into a payout" {
   expect not desk.press("n" + add_card_rule).contains("Hint:")
   expect desk.press("h").contains("No swapped digits")
   expect desk.press("m").contains("Best: payout, fee 9.00")
+}
+
+const payout_keys: List<Text> = ["p", "py", "m\r", "m\ry", "\rM2\r", "e0.2\ry", "r"]
+
+// Returns the lines of each match that has a fee, which is the last of them.
+fn matches_with_fees(work: Reconciliation) -> List<List<Line>> {
+  work.lines
+    .filter(fee => fee.origin is :fee)
+    .map(fee => work.lines.filter(line => line.mark == fee.mark))
+}
+
+test "whatever is typed, a fee comes only with y, is exact, and stays with all of its payout" (
+  seed: u64,
+  choices: [u8; 30],
+) {
+  var desk = Desk.new(payout_month(seed))
+  keys_to_try = any_keys + payout_keys
+  for keys in [Text("m\ry"), "py"] + choices.map(choice => keys_to_try[choice % keys_to_try.size]) {
+    before = matches_with_fees(desk.app.work)
+    _ = desk.press(keys)
+    after = matches_with_fees(desk.app.work)
+    if keys != "u" and after != before {
+      expect keys.ends_with("y") and after.size != before.size
+      expect before.all(lines => after.has(lines)) or after.all(lines => before.has(lines))
+    }
+
+    for lines in after {
+      (paid, fee) = (lines[0], lines[lines.size - 1])
+      expect lines.count(line => line.side is :statement) == 1
+      expect lines.count(line => line.origin is :fee) == 1 and fee.entry.date == paid.entry.date
+      excess = plain.total(lines[..lines.size - 1], :books) - plain.amount(paid)
+      expect excess > 0 and plain.amount(fee) == -excess
+    }
+  }
+}
+
+test "p takes just the lines that it showed, with the total fee that it showed" (seed: u64) {
+  work = payout_month(seed)
+  var desk = Desk.new(work)
+  desk.session.resize((80, 40))
+  shown = desk.press("p")
+  _ = desk.press("y")
+  now = desk.app.work
+  var count = 0
+  for index, line in work.lines {
+    if now.lines[index] == line { continue }
+    count += 1
+    words = "{line.side.title} {line.entry.date} {line.entry.name()} {money.format(line.amount())}"
+    expect shown.contains(words)
+  }
+
+  expect shown.count("Statement 2026") + shown.count("Books 2026") == count
+  fees = plain.closing(work, :books) - plain.closing(now, :books)
+  expect if count == 0 { now == work } else { shown.contains("total fee of {money.format(fees)}.") }
 }
