@@ -22,7 +22,7 @@ pub fn Finder.lines_in_payouts(self) -> Set<Size> { @payouts.lines() }
 
 // The line is in no other payout, and in no other suggestion with better evidence.
 fn Finder.is_only_choice(self, index: Size, payout: Payout) -> Bool {
-  @payouts.having(index) == [payout]
+  not @payouts.has_rival(index, payout)
     and @direct(index).all(other => not other.outranks_a_payout() or other.as_payout() == payout)
 }
 

@@ -87,6 +87,19 @@ fn Route.payouts_with(self, index: Size) -> List<Payout> {
     + pair_up(@deposits, @batches.filter(batch => batch.takings.has(index)))
 }
 
+fn Route.has_rival(self, index: Size, payout: Payout) -> Bool {
+  @deposits.any(deposit => {
+    deposit.index == index and @batches.any(batch => make_another(deposit, batch, payout))
+  })
+    or @batches.any(batch => {
+      batch.takings.has(index) and @deposits.any(deposit => make_another(deposit, batch, payout))
+    })
+}
+
+fn make_another(deposit: Deposit, batch: Batch, payout: Payout) -> Bool {
+  batch.fits(deposit) and (deposit.index != payout.statement or batch.takings != payout.takings)
+}
+
 fn pair_up(deposits: [Deposit], batches: [Batch]) -> List<Payout> {
   deposits.flat_map(deposit => batches
     .filter(batch => batch.fits(deposit))
@@ -103,6 +116,12 @@ pub fn Payouts.new(lines: [Line], rules: [Rule]) -> Payouts {
 // Returns each payout that has this line once, however many rules describe it.
 pub fn Payouts.having(self, index: Size) -> List<Payout> {
   Set.of(@routes.flat_map(route => route.payouts_with(index))).keys()
+}
+
+// Returns whether the line is in a payout besides this one. It's for asking of every line, which
+// would take too long if each of their payouts had to be built.
+pub fn Payouts.has_rival(self, index: Size, payout: Payout) -> Bool {
+  @routes.any(route => route.has_rival(index, payout))
 }
 
 // Returns every line that's in a payout.
