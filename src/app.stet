@@ -201,7 +201,7 @@ pub fn App.apply(edit self, action: Action) {
   // fee. Then that very payout is put to her.
   claim if action is :take_choice and not @is_closed {
     if (old @choices).all.get(old @dialog_row) is some(picked) {
-      if picked.as_payout().excess(old @work.lines) == 0 {
+      if picked.grade is not :payout or picked.as_payout().excess(old @work.lines) == 0 {
         any label: Label { picked.is_matched(label, old @work.lines, @work.lines) }
       } else {
         @work == old @work and selected_change(self) == :match_payouts([picked.as_payout()])
@@ -209,6 +209,13 @@ pub fn App.apply(edit self, action: Action) {
     } else {
       @work == old @work
     }
+  }
+
+  // **No guessing.** The payouts that `p` puts to her have no rival for any of their lines.
+  claim if action is :propose_payouts {
+    @mode == old @mode
+      or (selected_change(self) is some(:match_payouts(listed))
+        and every payout in listed { @finder.is_clear_payout(payout) })
   }
 
   claim if action is :match_clear_ones {
@@ -390,7 +397,10 @@ fn App.show_choices(edit self) {
 fn App.take_choice(edit self) {
   suggestion = @choices.all.get(@dialog_row) else return
   payout = suggestion.as_payout()
-  if payout.fee(@work.lines) != 0 { return @review([proposals.match_payouts(@work, [payout])]) }
+  if suggestion.grade is :payout and payout.fee(@work.lines) != 0 {
+    return @review([proposals.match_payouts(@work, [payout])])
+  }
+
   label = @work.unused_label()
   index = @selected_line()
   var next = copy @work

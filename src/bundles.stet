@@ -112,6 +112,8 @@ fn Clues.cents(self) -> Int { @amount.units.abs() }
 // Returns the bundles with this line that only amounts and dates point to. It looks for the
 // smallest first, so that a search that's cut short has the likeliest.
 fn Finder.dated_bundles(self, index: Size, edit search: Search) -> List<Suggestion> {
+  claim every each in result { each.grade is :bundle }
+
   own = @clues[index]
   is_receipt = own.side is :books
   deposits: List<Size> = if is_receipt {

@@ -26,12 +26,16 @@ fn fee_entry(paid: Entry, amount: Amount) -> Entry {
 
 pub spec fn Payout.has(self, index: Size) -> Bool { @statement == index or @takings.has(index) }
 
+spec fn Payout.is_among(self, count: Int) -> Bool {
+  @statement < count and every index in @takings { index < count }
+}
+
 // What the takings exceed the payout by, in cents.
 pub spec fn Payout.excess(self, lines: [Line]) -> Int {
   @takings.sum(index => cents_at(lines, index)) - cents_at(lines, @statement)
 }
 
-spec fn cents_at(lines: [Line], index: Size) -> Int { lines.get(index)?.amount().units else 0 }
+pub spec fn cents_at(lines: [Line], index: Size) -> Int { lines.get(index)?.amount().units else 0 }
 
 // Just these payouts' lines have changed. They had no mark, and each payout has a label of its own.
 // After them comes one fee for each payout that has any.
@@ -49,6 +53,44 @@ spec fn are_paid_out(payouts: [Payout], was: [Line], now: [Line]) -> Bool {
     and every at, payout in charged { is_fee_of(payout, was, now, now[was.size + at]) }
 }
 
+spec fn is_paid_out(payout: Payout, label: Label, was: [Line], now: [Line]) -> Bool {
+  now.size == was.size + (if payout.excess(was) == 0 { 0 } else { 1 })
+    and every index, line in was {
+      if payout.has(index) {
+        line.mark is :blank and now[index] == Line { ..line, mark: :label(label) }
+      } else {
+        not line.has_label(label) and now[index] == line
+      }
+    }
+    and (payout.excess(was) == 0 or is_fee_of(payout, was, now, now[was.size]))
+}
+
+proof fn one_more_payout(
+  done: [Payout],
+  next: Payout,
+  label: Label,
+  first: [Line],
+  was: [Line],
+  now: [Line],
+) {
+  require next.is_among(first.size)
+  require are_paid_out(done, first, was), is_paid_out(next, label, was, now)
+
+  claim are_paid_out(done + [next], first, now)
+
+  prove every index in 0..first.size { cents_at(was, index) == cents_at(first, index) }
+  prove next.excess(was) == next.excess(first)
+}
+
+proof fn same_statement(a: [Line], b: [Line]) {
+  require a.size == b.size
+  require every index, line in a { line.side == b[index].side and line.entry == b[index].entry }
+
+  claim statement_of(a) == statement_of(b)
+
+  if a.size > 0 { same_statement(a[..a.size - 1], b[..b.size - 1]) }
+}
+
 spec fn has_own_label(payout: Payout, was: [Line], now: [Line]) -> Bool {
   payout.statement < was.size <= now.size
     and now[payout.statement].mark is :label(label)
@@ -62,19 +104,44 @@ spec fn is_fee_of(payout: Payout, was: [Line], now: [Line], fee: Line) -> Bool {
     and fee.entry.amount.units == -payout.excess(was)
 }
 
+spec fn without_fee(lines: [Line], label: Label) -> [Line] {
+  lines.filter(line => line.origin is not :fee or line.mark != :label(label))
+}
+
 // The fee has gone. The label's other lines have lost it, and nothing else.
 spec fn is_fee_withdrawn(label: Label, was: [Line], now: [Line]) -> Bool {
-  kept = was.filter(line => line.origin is not :fee or line.mark != :label(label))
+  kept = without_fee(was, label)
   now.size == kept.size and every index, line in kept {
     now[index] == Line { ..line, mark: if line.mark == :label(label) { :blank } else { line.mark } }
   }
 }
 
 fn Reconciliation.match_payouts(edit self, payouts: [Payout]) {
-  for at, label in @unused_labels(payouts.size) { @match_payout(payouts[at], label) }
+  proved require every payout in payouts { payout.is_among(@lines.size) }
+
+  claim are_paid_out(payouts, old @lines, @lines)
+  claim statement_of(@lines) == statement_of(old @lines)
+  claim identical(self, Reconciliation { ..old self, lines: @lines })
+
+  for at, label in @unused_labels(payouts.size) {
+    invariant are_paid_out(payouts[..at], old @lines, @lines)
+    invariant statement_of(@lines) == statement_of(old @lines)
+    invariant identical(self, Reconciliation { ..old self, lines: @lines })
+
+    spec before = @lines
+    @match_payout(payouts[at], label)
+    proof one_more_payout(payouts[..at], payouts[at], label, old @lines, before, @lines)
+    prove payouts[..at + 1] == payouts[..at] + [payouts[at]]
+  }
 }
 
 fn Reconciliation.match_payout(edit self, payout: Payout, label: Label) {
+  proved require payout.is_among(@lines.size)
+
+  claim is_paid_out(payout, label, old @lines, @lines)
+  claim statement_of(@lines) == statement_of(old @lines)
+  claim identical(self, Reconciliation { ..old self, lines: @lines })
+
   fee = payout.fee(@lines)
   var indexes = payout.lines()
   if fee != 0 {
@@ -84,11 +151,21 @@ fn Reconciliation.match_payout(edit self, payout: Payout, label: Label) {
     @lines.push(Line { side: :books, entry, origin: :fee })
   }
 
+  spec unlabeled = @lines
+  prove statement_of(unlabeled) == statement_of(old @lines)
   @add_match(indexes, label) catch _ { panic("a payout's lines are free") }
+  proof same_statement(unlabeled, @lines)
 }
 
 fn Reconciliation.withdraw_fee(edit self, label: Label) {
-  @lines = @lines
-    .filter(line => not (line.origin is :fee and line.has_label(label)))
-    .map(line => if line.has_label(label) { Line { ..line, mark: :blank } } else { line })
+  claim is_fee_withdrawn(label, old @lines, @lines)
+  claim statement_of(@lines) == statement_of(old @lines)
+  claim identical(self, Reconciliation { ..old self, lines: @lines })
+
+  kept = @lines.filter(line => not (line.origin is :fee and line.has_label(label)))
+  prove kept == without_fee(@lines, label)
+  prove statement_of(kept) == statement_of(@lines)
+  @lines =
+    kept.map(line => if line.has_label(label) { Line { ..line, mark: :blank } } else { line })
+  proof same_statement(kept, @lines)
 }

@@ -1,10 +1,12 @@
 // Finds the payouts that her rules describe. A month can have millions of them, so it keeps only
 // their two halves, and puts those together for one line at a time.
+part payouts_spec
+
 import time { DayNumber }
 import ./entries { Side }
 import ./money { Money }
 import ./payout_rules { Rule }
-import ./reconciliation { Line, Payout }
+import ./reconciliation { Line, Payout, cents_at }
 import ./wording
 
 // Takings are paid out on their own day, or within this many after it.
@@ -29,7 +31,17 @@ fn Batch.new(
   first_day: DayNumber,
   last_day: DayNumber,
 ) -> Batch {
+  proved require every index in takings {
+    index < lines.size and first_day <= day_at(lines, index) <= last_day
+  }
+
+  proved require any index in takings { day_at(lines, index) == first_day }
+  proved require any index in takings { day_at(lines, index) == last_day }
+
+  claim result.takings == old takings and result.is_right(lines, rule)
+
   total = takings.sum(index => lines[index].amount())
+  prove total.units == total_of(lines, takings)
   (least, most) = (total - rule.highest_fee(total), total - rule.lowest_fee(total))
   Batch { takings, first_day, last_day, least, most }
 }
@@ -44,19 +56,45 @@ fn Batch.fits(self, deposit: Deposit) -> Bool {
 type Route { deposits: List<Deposit>, batches: List<Batch> }
 
 fn Route.new(lines: [Line], rule: Rule) -> Route {
+  claim every payout: Payout {
+    result.offers(payout) == is_described_by(rule, lines, payout)
+  }
+
   deposits = free_lines_with(lines, :statement, rule.statement_words)
     .filter(index => lines[index].amount() > 0)
     .map(index => Deposit { index, day: day_of(lines[index]), amount: lines[index].amount() })
-  batches = batches_of(lines, rule).filter(batch => deposits.any(deposit => batch.fits(deposit)))
+  entries = free_lines_with(lines, :books, rule.books_words)
+  all = batches_of(lines, rule, entries)
+  prove every payout: Payout {
+    if is_described_by(rule, lines, payout) { are_paired(deposits, all, payout) }
+  } by {
+    paid = lines[payout.statement]
+    deposit = Deposit { index: payout.statement, day: day_of(paid), amount: paid.amount() }
+    prove deposits.has(deposit)
+    prove has_batch(all, payout.takings)
+    prove every batch in all {
+      if batch.takings == payout.takings { batch.fits(deposit) }
+    }
+  }
+
+  batches = all.filter(batch => deposits.any(deposit => batch.fits(deposit)))
   Route { deposits: deposits.filter(deposit => batches.any(batch => batch.fits(deposit))), batches }
 }
 
 fn day_of(line: Line) -> DayNumber { line.entry.date.day_number() }
 
 fn free_lines_with(lines: [Line], side: Side, words: Str) -> List<Size> {
+  claim every index: Size {
+    result.has(index) == (index < lines.size and is_free_with(lines[index], side, words))
+  }
+
   wanted = wording.keys(words)
   var found = List<Size>()
   for index, line in lines {
+    invariant every each: Size {
+      found.has(each) == (each < index and is_free_with(lines[each], side, words))
+    }
+
     if line.side == side and line.is_free() and wording.has(line.entry, wanted) {
       found.push(index)
     }
@@ -66,23 +104,103 @@ fn free_lines_with(lines: [Line], side: Side, words: Str) -> List<Size> {
 }
 
 // Returns each entry alone, and all of them from each date to each other that's near enough.
-fn batches_of(lines: [Line], rule: Rule) -> List<Batch> {
-  takings = free_lines_with(lines, :books, rule.books_words)
-  days = lines.map(line => day_of(line))
-  var batches = takings.map(index => Batch(lines, rule, [index], days[index], days[index]))
-  dates = Set.of(takings.map(index => days[index])).keys()
-  for first in dates {
-    for last in dates {
-      if not (first <= last <= first + max_wait_days) { continue }
-      between = takings.filter(index => first <= days[index] <= last)
-      batches.push(Batch(lines, rule, between, first, last))
+fn batches_of(lines: [Line], rule: Rule, entries: [Size]) -> List<Batch> {
+  proved require every index in entries { index < lines.size }
+
+  claim every batch in result {
+    batch.is_right(lines, rule) and is_group(lines, entries, batch.takings)
+  }
+
+  claim every group: List<Size> {
+    every day: Int {
+      if is_group(lines, entries, group) and are_in_time(lines, group, day) {
+        has_batch(result, group)
+      }
     }
+  }
+
+  days = lines.map(line => day_of(line))
+  var batches = List<Batch>()
+  for at, index in entries {
+    invariant every batch in batches {
+      batch.is_right(lines, rule) and is_group(lines, entries, batch.takings)
+    }
+
+    invariant every done in entries[..at] { has_batch(batches, [done]) }
+
+    batches.push(Batch(lines, rule, [index], days[index], days[index]))
+  }
+
+  dates = Set.of(entries.map(index => days[index])).keys()
+  for at, first in dates {
+    invariant every batch in batches {
+      batch.is_right(lines, rule) and is_group(lines, entries, batch.takings)
+    }
+
+    invariant every done in entries { has_batch(batches, [done]) }
+    invariant every from in dates[..at] {
+      every to in dates {
+        if from <= to <= from + 7 { has_batch(batches, dated(lines, entries, from, to)) }
+      }
+    }
+
+    batches.append(batches_from(lines, rule, entries, days, dates, first))
+  }
+
+  prove every index in entries {
+    dates.has(days[index]) and days[index] == day_at(lines, index)
+  }
+
+  proof has_every_group(lines, entries, dates, batches)
+  batches
+}
+
+fn batches_from(
+  lines: [Line],
+  rule: Rule,
+  entries: [Size],
+  days: [DayNumber],
+  dates: [DayNumber],
+  first: DayNumber,
+) -> List<Batch> {
+  proved require days == lines.map(line => day_of(line))
+  proved require every index in entries { index < lines.size }
+  proved require dates.has(first) and every date in dates {
+    any index in entries { day_at(lines, index) == date }
+  }
+
+  claim every batch in result {
+    batch.is_right(lines, rule) and is_group(lines, entries, batch.takings)
+  }
+
+  claim every to in dates {
+    if first <= to <= first + 7 { has_batch(result, dated(lines, entries, first, to)) }
+  }
+
+  var batches = List<Batch>()
+  for at, last in dates {
+    invariant every batch in batches {
+      batch.is_right(lines, rule) and is_group(lines, entries, batch.takings)
+    }
+
+    invariant every to in dates[..at] {
+      if first <= to <= first + 7 { has_batch(batches, dated(lines, entries, first, to)) }
+    }
+
+    if not (first <= last <= first + max_wait_days) { continue }
+    between = entries.filter(index => first <= days[index] <= last)
+    prove between == dated(lines, entries, first, last)
+    batches.push(Batch(lines, rule, between, first, last))
   }
 
   batches
 }
 
 fn Route.payouts_with(self, index: Size) -> List<Payout> {
+  claim every payout: Payout {
+    result.has(payout) == (@offers(payout) and payout.has(index))
+  }
+
   pair_up(@deposits.filter(deposit => deposit.index == index), @batches)
     + pair_up(@deposits, @batches.filter(batch => batch.takings.has(index)))
 }
@@ -101,6 +219,8 @@ fn make_another(deposit: Deposit, batch: Batch, payout: Payout) -> Bool {
 }
 
 fn pair_up(deposits: [Deposit], batches: [Batch]) -> List<Payout> {
+  claim every payout: Payout { result.has(payout) == are_paired(deposits, batches, payout) }
+
   deposits.flat_map(deposit => batches
     .filter(batch => batch.fits(deposit))
     .map(batch => Payout { statement: deposit.index, takings: batch.takings }))
@@ -110,17 +230,28 @@ fn pair_up(deposits: [Deposit], batches: [Batch]) -> List<Payout> {
 pub type Payouts { routes: List<Route> }
 
 pub fn Payouts.new(lines: [Line], rules: [Rule]) -> Payouts {
+  // **Just the payouts that her rules describe.**
+  claim every payout: Payout { result.offers(payout) == is_payout(lines, rules, payout) }
+
   Payouts { routes: rules.map(rule => Route(lines, rule)) }
 }
 
 // Returns each payout that has this line once, however many rules describe it.
 pub fn Payouts.having(self, index: Size) -> List<Payout> {
+  claim every payout: Payout {
+    result.has(payout) == (@offers(payout) and payout.has(index))
+  }
+
   Set.of(@routes.flat_map(route => route.payouts_with(index))).keys()
 }
 
 // Returns whether the line is in a payout besides this one. It's for asking of every line, which
 // would take too long if each of their payouts had to be built.
 pub fn Payouts.has_rival(self, index: Size, payout: Payout) -> Bool {
+  claim every rival: Payout {
+    if @offers(rival) and rival.has(index) and rival != payout { result }
+  }
+
   @routes.any(route => route.has_rival(index, payout))
 }
 

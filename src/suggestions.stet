@@ -6,7 +6,7 @@ import unicode
 import ./entries { Entry, Side }
 import ./money { Money }
 import ./payout_rules { Rule }
-import ./payouts { Payouts }
+import ./payouts { Payouts, is_payout }
 import ./reconciliation { Label, Line, Mark, Payout, Reconciliation, differ_only_in_marks }
 import ./subset_sum { Search }
 import ./wording
@@ -178,6 +178,9 @@ pub type Finder {
 pub fn Finder.new(lines: [Line], rules: [Rule] = []) -> Finder {
   claim result.clues == lines.map(line => Clues(line))
   claim result.is_free == lines.map(line => line.is_free())
+  claim every payout: Payout {
+    result.payouts.offers(payout) == is_payout(lines, rules, payout)
+  }
 
   clues = lines.map(line => Clues(line))
   is_free = lines.map(line => line.is_free())
@@ -214,9 +217,18 @@ pub fn Finder.choices(self, index: Size) -> Choices {
   claim every candidate: Suggestion {
     if @is_candidate(candidate) and candidate.has(index) {
       is_among(result.all, candidate)
-        or (candidate.grade is :amount_only
-          and is_among(result.all, Suggestion { ..candidate, grade: :payout }))
+        or (candidate.grade is :amount_only and has_payout(result.all, candidate.as_payout()))
     }
+  }
+
+  claim every payout: Payout {
+    if @is_free[index] and @payouts.offers(payout) and payout.has(index) {
+      has_payout(result.all, payout)
+    }
+  }
+
+  claim every found in result.all {
+    if found.grade is :payout { @payouts.offers(found.as_payout()) }
   }
 
   claim keeps_ties_together(result)
