@@ -6,7 +6,7 @@ import ./money
 import ./payout_rules { Draft }
 import ./proposals { Proposal }
 import ./reconciliation {
-  Change, Correction, Label, Line, Mark, Reconciliation, differ_only_in_marks, is_made,
+  Change, Correction, Label, Line, Mark, Reconciliation, differ_only_in_marks, is_made, keeps_fees,
 }
 import ./slips { Hint }
 import ./suggestions { Choices, Finder, favors_neither_twin, keeps_marks }
@@ -234,6 +234,17 @@ pub fn App.apply(edit self, action: Action) {
 
   claim @work.rules == old @work.rules or action is :add_rule | :remove_rule | :undo
 
+  // **A fee stays with its payout,** unless she accepts its withdrawal, or undoes a step.
+  claim if action is not :undo and @work != old @work {
+    withdrawn = if action is :accept and selected_change(old self) is some(change) {
+      change.withdrawn_fee()
+    } else {
+      none
+    }
+
+    keeps_fees(old @work.lines, @work.lines, withdrawn)
+  }
+
   // **Undo goes back one step.** It gives back the latest version that was kept, and forgets it.
   claim if action is :undo and not @is_closed {
     if (old @history).last() is some(earlier) {
@@ -375,6 +386,8 @@ fn App.mark_selected(edit self, mark: Mark) -> Bool {
   index = @selected_line() else return true
   if @explain_lock(@work.lines[index].mark) or @explain_lock(mark) { return false }
   var next = copy @work
+
+  // allow(slow-guard): looking through the lines for a fee costs less than copying them did.
   next.set_mark(index, mark)
   @commit(next)
   @tell(if mark is :label(label) { @tally.describe_label(label) } else { "" })
@@ -413,6 +426,7 @@ fn App.take_choice(edit self) {
 fn App.match_clear_ones(edit self) {
   var next = copy @work
   count = suggestions.match_clear_ones(edit next)
+  proof reconciliation.staying_clear_keeps_fees(@work.lines, next.lines)
   @commit(next)
   rest = if @tally.is_reconciled() { "" } else { " The rest need your judgment." }
   @tell("Made {count.with_noun("clear match", "clear matches")}.{rest}")
@@ -468,6 +482,8 @@ fn App.accept(edit self) {
   :reviewing(offered) = @mode else return
   proposal = offered.get(@dialog_row) else return
   var next = copy @work
+
+  // allow(slow-guard): looking through the lines for a fee costs less than copying them did.
   next.accept(proposal.change)
   @commit(next)
   @tell("Accepted. {proposal.title}")

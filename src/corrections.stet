@@ -23,6 +23,10 @@ pub type Change =
   // Takes out the fee that has this label, and frees the other lines.
   | withdraw_fee(Label)
 
+pub spec fn Change.withdrawn_fee(self) -> Label? {
+  if self is :withdraw_fee(label) { label } else { none }
+}
+
 pub fn Reconciliation.allows(self, change: Change) -> Bool {
   match change {
     :correct(index, _) | :withdraw(index) =>
@@ -86,6 +90,9 @@ pub fn Reconciliation.accept(edit self, change: Change) {
   // **Just what she accepted.**
   claim is_made(change, old @lines, @lines) and @month == old @month
 
+  // **A fee stays with its payout,** until it's withdrawn.
+  claim keeps_fees(old @lines, @lines, change.withdrawn_fee())
+
   // A correction gives one line its new amount, and touches no other.
   claim if change is :correct(index, correction) {
     @lines[index].amount() == correction.amount
@@ -105,6 +112,8 @@ pub fn Reconciliation.accept(edit self, change: Change) {
     :match_payouts(payouts) => @match_payouts(payouts)
     :withdraw_fee(label) => @withdraw_fee(label)
   }
+
+  proof change_keeps_fees(change, old self, @lines)
 }
 
 // It keeps its label unless it's struck out. But it was judged outstanding at its old amount, so

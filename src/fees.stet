@@ -119,18 +119,20 @@ spec fn is_fee_withdrawn(label: Label, was: [Line], now: [Line]) -> Bool {
 fn Reconciliation.match_payouts(edit self, payouts: [Payout]) {
   proved require every payout in payouts { payout.is_among(@lines.size) }
 
-  claim are_paid_out(payouts, old @lines, @lines)
+  claim are_paid_out(payouts, old @lines, @lines) and keeps_fees(old @lines, @lines, none)
   claim statement_of(@lines) == statement_of(old @lines)
   claim identical(self, Reconciliation { ..old self, lines: @lines })
 
   for at, label in @unused_labels(payouts.size) {
     invariant are_paid_out(payouts[..at], old @lines, @lines)
+    invariant keeps_fees(old @lines, @lines, none)
     invariant statement_of(@lines) == statement_of(old @lines)
     invariant identical(self, Reconciliation { ..old self, lines: @lines })
 
     spec before = @lines
     @match_payout(payouts[at], label)
     proof one_more_payout(payouts[..at], payouts[at], label, old @lines, before, @lines)
+    proof two_steps_keep_fees(old @lines, before, @lines)
     prove payouts[..at + 1] == payouts[..at] + [payouts[at]]
   }
 }
@@ -138,7 +140,7 @@ fn Reconciliation.match_payouts(edit self, payouts: [Payout]) {
 fn Reconciliation.match_payout(edit self, payout: Payout, label: Label) {
   proved require payout.is_among(@lines.size)
 
-  claim is_paid_out(payout, label, old @lines, @lines)
+  claim is_paid_out(payout, label, old @lines, @lines) and keeps_fees(old @lines, @lines, none)
   claim statement_of(@lines) == statement_of(old @lines)
   claim identical(self, Reconciliation { ..old self, lines: @lines })
 
@@ -155,6 +157,11 @@ fn Reconciliation.match_payout(edit self, payout: Payout, label: Label) {
   prove statement_of(unlabeled) == statement_of(old @lines)
   @add_match(indexes, label) catch _ { panic("a payout's lines are free") }
   proof same_statement(unlabeled, @lines)
+  proof labeled_are_those_listed(unlabeled, @lines, indexes, label, :statement)
+  proof labeled_are_those_listed(unlabeled, @lines, indexes, label, :books)
+  prove labeled(@lines, label, :statement) == labeled(@lines, label, :books)
+  prove is_paid_out(payout, label, old @lines, @lines)
+  proof staying_clear_keeps_fees(old @lines, @lines)
 }
 
 fn Reconciliation.withdraw_fee(edit self, label: Label) {

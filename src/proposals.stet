@@ -12,6 +12,8 @@ pub data Refusal { message: Text }
 // Returns what the unexplained difference would be if she accepted it.
 pub fn Proposal.outcome(self, work: Reconciliation) -> Money {
   var trial = copy work
+
+  // allow(slow-guard): looking through the lines for a fee costs less than copying them did.
   trial.accept(@change)
   Tally.new(trial).unexplained()
 }

@@ -1,12 +1,13 @@
 // One month's reconciliation: the lines of both lists, and what the bookkeeper has written beside
 // them. This module knows nothing about the screen or about files.
-part corrections, fees
+part corrections, fee_lemmas, fees
 
 import json { Json }
 import time { YearMonth }
 import ./entries { Entry, Side }
 import ./money { Amount, Money }
 import ./payout_rules { Rule }
+import ./tally { fees_are_matched, is_in_a_match, labeled }
 
 pub type Label = Text where not it.is_empty()
 
@@ -181,8 +182,10 @@ pub fn Reconciliation.set_mark(edit self, index: Size, mark: Mark) {
   require not @is_locked(@lines[index].mark) and not @is_locked(mark)
 
   claim @lines == (old @lines).with_item_at(index, Line { ..(old @lines)[index], mark })
+  claim keeps_fees(old @lines, @lines, none)
 
   @lines[index].mark = mark
+  proof staying_clear_keeps_fees(old @lines, @lines)
 }
 
 // Returns the first of M1, M2 and so on that no line has.
@@ -236,6 +239,8 @@ pub fn Reconciliation.add_match(edit self, indexes: [Size], label: Label) {
     indexes.sum(index => (old @lines)[index].amount_on(:statement))
       == indexes.sum(index => (old @lines)[index].amount_on(:books))
   }
+
+  claim if succeeds { indexes.all_distinct(index => index) }
 
   if @lines.any(line => line.has_label(label)) { fail MatchError.label_taken }
   if Set.of(indexes).size < indexes.size or not indexes.all(index => @lines[index].is_free()) {

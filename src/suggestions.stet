@@ -7,7 +7,9 @@ import ./entries { Entry, Side }
 import ./money { Money }
 import ./payout_rules { Rule }
 import ./payouts { Payouts, is_payout }
-import ./reconciliation { Label, Line, Mark, Payout, Reconciliation, differ_only_in_marks }
+import ./reconciliation {
+  Label, Line, Mark, Payout, Reconciliation, differ_only_in_marks, keeps_fees,
+}
 import ./subset_sum { Search }
 import ./wording
 
@@ -310,8 +312,10 @@ fn Finder.suggestion(self, statement: Size, take books: List<Size>, grade: Grade
 pub fn Suggestion.make_match(self, edit work: Reconciliation, label: Label) {
   claim differ_only_in_marks(work, old work)
   claim @is_matched(label, old work.lines, work.lines)
+  claim keeps_fees(old work.lines, work.lines, none)
 
   work.add_match(@lines(), label) catch _ { panic("a suggestion's lines are free, and agree") }
+  proof reconciliation.staying_clear_keeps_fees(old work.lines, work.lines)
 }
 
 // Just its lines have changed. They had no mark, and now they alone have this label.
