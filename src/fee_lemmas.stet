@@ -1,4 +1,4 @@
-// Why no change parts a fee from its payout.
+// Why no change parts a fee from its payout, and the steps behind the claims on taking one.
 part of reconciliation
 
 spec fn has_fee(lines: [Line], mark: Mark) -> Bool {
@@ -47,12 +47,6 @@ pub proof fn staying_clear_keeps_fees(was: [Line], now: [Line]) {
     same_lines_marked(was, now, :label(label))
   }
 
-  prove if fees_are_matched(was) {
-    every line in now {
-      line.origin is not :fee or is_in_a_match(now, line) or was.has(line)
-    }
-  }
-
   same_lines_keep_fees(was, now, none)
 }
 
@@ -97,7 +91,6 @@ proof fn same_lines_keep_fees(was: [Line], now: [Line], withdrawn: Label?) {
     }
   } by {
     only_its_lines_count(was, label)
-    only_its_lines_count(now, label)
   }
 }
 
@@ -111,8 +104,6 @@ proof fn removing_a_line_keeps_fees(was: [Line], index: Size) {
   require index < was.size and not has_fee(was, was[index].mark)
 
   claim keeps_fees(was, was.without(index), none)
-
-  same_lines_keep_fees(was, was.without(index), none)
 }
 
 proof fn other_lines_stay(lines: [Line], label: Label, other: Label) {
@@ -137,18 +128,6 @@ proof fn withdrawing_one_keeps_other_fees(label: Label, was: [Line], now: [Line]
   }
 
   same_lines_keep_fees(was, now, label)
-}
-
-proof fn two_steps_keep_fees(first: [Line], was: [Line], now: [Line]) {
-  require keeps_fees(first, was, none), keeps_fees(was, now, none)
-
-  claim keeps_fees(first, now, none)
-
-  prove every label: Label {
-    if has_fee(first, :label(label)) { has_fee(was, :label(label)) }
-  } by {
-    prove any line in lines_marked(first, :label(label)) { line.origin is :fee }
-  }
 }
 
 proof fn change_keeps_fees(change: Change, work: Reconciliation, now: [Line]) {
@@ -193,4 +172,30 @@ proof fn labeled_are_those_listed(
     label,
     side,
   )
+}
+
+proof fn one_more_payout(
+  done: [Payout],
+  next: Payout,
+  label: Label,
+  first: [Line],
+  was: [Line],
+  now: [Line],
+) {
+  require next.is_among(first.size)
+  require are_paid_out(done, first, was), is_paid_out(next, label, was, now)
+
+  claim are_paid_out(done + [next], first, now)
+
+  prove every index in 0..first.size { cents_at(was, index) == cents_at(first, index) }
+  prove next.excess(was) == next.excess(first)
+}
+
+proof fn same_statement(a: [Line], b: [Line]) {
+  require a.size == b.size
+  require every index, line in a { line.side == b[index].side and line.entry == b[index].entry }
+
+  claim statement_of(a) == statement_of(b)
+
+  if a.size > 0 { same_statement(a[..a.size - 1], b[..b.size - 1]) }
 }

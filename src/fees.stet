@@ -65,32 +65,6 @@ spec fn is_paid_out(payout: Payout, label: Label, was: [Line], now: [Line]) -> B
     and (payout.excess(was) == 0 or is_fee_of(payout, was, now, now[was.size]))
 }
 
-proof fn one_more_payout(
-  done: [Payout],
-  next: Payout,
-  label: Label,
-  first: [Line],
-  was: [Line],
-  now: [Line],
-) {
-  require next.is_among(first.size)
-  require are_paid_out(done, first, was), is_paid_out(next, label, was, now)
-
-  claim are_paid_out(done + [next], first, now)
-
-  prove every index in 0..first.size { cents_at(was, index) == cents_at(first, index) }
-  prove next.excess(was) == next.excess(first)
-}
-
-proof fn same_statement(a: [Line], b: [Line]) {
-  require a.size == b.size
-  require every index, line in a { line.side == b[index].side and line.entry == b[index].entry }
-
-  claim statement_of(a) == statement_of(b)
-
-  if a.size > 0 { same_statement(a[..a.size - 1], b[..b.size - 1]) }
-}
-
 spec fn has_own_label(payout: Payout, was: [Line], now: [Line]) -> Bool {
   payout.statement < was.size <= now.size
     and now[payout.statement].mark is :label(label)
@@ -126,14 +100,10 @@ fn Reconciliation.match_payouts(edit self, payouts: [Payout]) {
   for at, label in @unused_labels(payouts.size) {
     invariant are_paid_out(payouts[..at], old @lines, @lines)
     invariant keeps_fees(old @lines, @lines, none)
-    invariant statement_of(@lines) == statement_of(old @lines)
-    invariant identical(self, Reconciliation { ..old self, lines: @lines })
 
     spec before = @lines
     @match_payout(payouts[at], label)
     proof one_more_payout(payouts[..at], payouts[at], label, old @lines, before, @lines)
-    proof two_steps_keep_fees(old @lines, before, @lines)
-    prove payouts[..at + 1] == payouts[..at] + [payouts[at]]
   }
 }
 

@@ -26,7 +26,6 @@ fn Finder.with_payouts(self, index: Size, take others: List<Suggestion>) -> List
   offered = Set.of(found.map(other => other.as_payout()))
   for at, payout in own {
     invariant every each in kept { found.has(each) }
-    invariant every each in found { (old others).has(each) or @payouts.offers(each.as_payout()) }
     invariant every done in own[..at] { has_payout(found, done) }
 
     if not offered.has(payout) {

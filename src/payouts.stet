@@ -41,7 +41,6 @@ fn Batch.new(
   claim result.takings == old takings and result.is_right(lines, rule)
 
   total = takings.sum(index => lines[index].amount())
-  prove total.units == total_of(lines, takings)
   (least, most) = (total - rule.highest_fee(total), total - rule.lowest_fee(total))
   Batch { takings, first_day, last_day, least, most }
 }
@@ -71,10 +70,6 @@ fn Route.new(lines: [Line], rule: Rule) -> Route {
     paid = lines[payout.statement]
     deposit = Deposit { index: payout.statement, day: day_of(paid), amount: paid.amount() }
     prove deposits.has(deposit)
-    prove has_batch(all, payout.takings)
-    prove every batch in all {
-      if batch.takings == payout.takings { batch.fits(deposit) }
-    }
   }
 
   batches = all.filter(batch => deposits.any(deposit => batch.fits(deposit)))
@@ -91,10 +86,6 @@ fn free_lines_with(lines: [Line], side: Side, words: Str) -> List<Size> {
   wanted = wording.keys(words)
   var found = List<Size>()
   for index, line in lines {
-    invariant every each: Size {
-      found.has(each) == (each < index and is_free_with(lines[each], side, words))
-    }
-
     if line.side == side and line.is_free() and wording.has(line.entry, wanted) {
       found.push(index)
     }
@@ -122,10 +113,6 @@ fn batches_of(lines: [Line], rule: Rule, entries: [Size]) -> List<Batch> {
   days = lines.map(line => day_of(line))
   var batches = List<Batch>()
   for at, index in entries {
-    invariant every batch in batches {
-      batch.is_right(lines, rule) and is_group(lines, entries, batch.takings)
-    }
-
     invariant every done in entries[..at] { has_batch(batches, [done]) }
 
     batches.push(Batch(lines, rule, [index], days[index], days[index]))
@@ -133,11 +120,6 @@ fn batches_of(lines: [Line], rule: Rule, entries: [Size]) -> List<Batch> {
 
   dates = Set.of(entries.map(index => days[index])).keys()
   for at, first in dates {
-    invariant every batch in batches {
-      batch.is_right(lines, rule) and is_group(lines, entries, batch.takings)
-    }
-
-    invariant every done in entries { has_batch(batches, [done]) }
     invariant every from in dates[..at] {
       every to in dates {
         if from <= to <= from + 7 { has_batch(batches, dated(lines, entries, from, to)) }
@@ -145,10 +127,6 @@ fn batches_of(lines: [Line], rule: Rule, entries: [Size]) -> List<Batch> {
     }
 
     batches.append(batches_from(lines, rule, entries, days, dates, first))
-  }
-
-  prove every index in entries {
-    dates.has(days[index]) and days[index] == day_at(lines, index)
   }
 
   proof has_every_group(lines, entries, dates, batches)
@@ -178,15 +156,7 @@ fn batches_from(
   }
 
   var batches = List<Batch>()
-  for at, last in dates {
-    invariant every batch in batches {
-      batch.is_right(lines, rule) and is_group(lines, entries, batch.takings)
-    }
-
-    invariant every to in dates[..at] {
-      if first <= to <= first + 7 { has_batch(batches, dated(lines, entries, first, to)) }
-    }
-
+  for last in dates {
     if not (first <= last <= first + max_wait_days) { continue }
     between = entries.filter(index => first <= days[index] <= last)
     prove between == dated(lines, entries, first, last)

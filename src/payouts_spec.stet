@@ -95,15 +95,4 @@ proof fn has_every_group(lines: [Line], entries: [Size], dates: [DayNumber], bat
       }
     }
   }
-
-  prove every group: List<Size> {
-    if group is [only] { group == [only] }
-  }
-
-  prove every first in entries {
-    every last in entries {
-      (from, to) = (day_at(lines, first), day_at(lines, last))
-      if from <= to <= from + 7 { has_batch(batches, dated(lines, entries, from, to)) }
-    }
-  }
 }

@@ -185,7 +185,6 @@ pub fn Reconciliation.set_mark(edit self, index: Size, mark: Mark) {
   claim keeps_fees(old @lines, @lines, none)
 
   @lines[index].mark = mark
-  proof staying_clear_keeps_fees(old @lines, @lines)
 }
 
 // Returns the first of M1, M2 and so on that no line has.
