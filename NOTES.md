@@ -88,6 +88,7 @@ Payouts
   take its label. `w` on any of them removes the fee and frees the rest, which keep their corrections.
 - The report lists each payout that has a fee, and their total. Among the books' corrections the fees
   are one figure.
+- A month whose file has a fee outside a match is refused as damaged.
 
 Slips and corrections
 - A likely match is a pair with the same reference or close dates, a bundle with one reference, or a

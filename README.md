@@ -41,10 +41,11 @@ outstanding items that differ. It's only a warning, and you can carry on.
 | Space | Repeat the last label that you typed |
 | `m` | Choose among the matches suggested for this line |
 | `a` | Make every match that leaves nothing to choose |
+| `r`, `p` | List, add or remove payout rules, and take the payouts that leave nothing to choose |
 | `o` | Mark a line as outstanding, to carry into next month |
 | Delete | Take off a label or a mark |
 | `h` | See the hints about swapped digits, reversed signs and duplicates |
-| `e`, `b`, `w` | Correct an amount, add a missing entry to the books, or withdraw either. Each asks first |
+| `e`, `b`, `w` | Correct an amount, add a missing entry to the books, or withdraw either, or a payout's fee. Each asks first |
 | `f`, `u` | Show only what's still to do, and undo |
 | `s`, `?`, `q` | Save with a report, list the keys, and quit |
 
@@ -60,6 +61,27 @@ where the last month left them, or in the first month where the statement does. 
 
 Your files are never changed. Corrections are listed in the report, for you to copy into your
 accounts.
+
+## Payouts
+Card takings reach the bank less a fee, and a week's cash goes in as one sum. Say once how yours are
+paid in, and the rules are copied into each new month.
+
+    out/monthend cards start 2026-11 --statement sample/cards-bank-2026-11.csv \
+      --books sample/cards-books-2026-11.csv --opening 1,000.00 --closing 2,779.75
+
+1. `r` lists the rules, where `a` adds one and Delete removes one. Press `r` and `a`, and type
+   `card settlement`, `card takings`, `1.70` and `1.80`, with Enter after each. The settlement of
+   491.25 is now offered the takings of 500.00, with a fee of 8.75. `m` would take just that one.
+2. Add `counter deposit`, `till cash`, `0` and `0` in the same way.
+3. `p` lists three payouts, with a total fee of 26.25. `y` takes them, and it's reconciled.
+4. `s` saves a report, which has each payout with a fee, and one total for you to post.
+
+A payout's takings are one entry, or all of them from one date to another, from its own day or the
+seven before. A rule's words have to come together and whole, in any case. `p` leaves a line to you if
+it's in two payouts, or has a match with better evidence.
+
+A fee is an entry in its payout's match. Until `w` withdraws it, those lines can't be relabelled,
+unmarked or corrected, and no other line can have their label.
 
 ## References
 A reference is looked for in the other line's reference and description, whatever its case, spaces
@@ -92,7 +114,7 @@ rule out a panic.
 - A line counts as matched exactly when the two sides of its label agree to the cent. A line has
   room for only one label.
 - Taking a suggestion gives a new label to just the lines of the one that's selected, and none of
-  them had a mark.
+  them had a mark. One with a fee is only put to you.
 - `a` changes no label or outstanding mark of yours, and adds no line to a label that's in use.
 - An action that writes or clears a mark touches only the line under the cursor.
 
@@ -116,13 +138,30 @@ rule out a panic.
 **The books (4)**
 - No action changes a line or an amount, except accepting a change that's under review, and undo.
 - The screen accepts a change only on `y`. That makes the selected change, and no other: one entry
-  is corrected, added or taken back. It never changes the statement.
+  is corrected, added or taken back, or payouts are taken. It never changes the statement.
 - Undo gives back the version from before the last change, and so on back. Only the oldest version
   is ever dropped to make room.
 - Only the latest month is reopened to changes. No action changes a month that's open as carried
   forward.
 - *Only tested:* that the words and the outcome in the dialog describe that change, and finding
   the slips. The hints are compared with the same model as the suggestions.
+
+**Payouts (9 to 11)**
+- The payouts that are found are exactly those that your rules describe: their lines, their dates and
+  their fee's rounded limits. A free line is offered each one that it's in, and nothing else as a payout.
+- No line of a payout that `p` puts to you is in another payout, or in other lines' pair or bundle
+  with better evidence.
+- Accepting payouts gives each a new label, on just its lines. Each whose takings aren't equal to it
+  gets one fee, for exactly the excess, with its date and label. No other change adds a fee.
+- Until you withdraw its fee or undo a step, such a match keeps just the lines that it had, as they
+  were, and no fee comes to be outside a match. That rests on a check at each change, listed below.
+- Withdrawing a fee removes it and takes its label off the other lines, and changes no other line.
+- Adding or removing a rule changes no line. Only those two and undo change the rules, and next month
+  begins with the same ones.
+- *Only tested:* reading a typed rule, and finding its words in a line. The proofs use the program's own
+  answer to that. Also that the same lines are offered once, that `p` lists every payout that it could,
+  that `a` and the hints treat payouts as NOTES.md says, and that nothing differs without rules. Those
+  are compared with the slow model. The dialog, the refusals and the report are read back.
 
 **The difference (5)**
 - The unexplained difference is what the lines that are neither matched nor outstanding add up to. A
@@ -165,14 +204,15 @@ rule out a panic.
 ## What's checked as it runs
 - Before a month is started, its two lists are checked to be different files.
 - A suggestion's lines are checked to be free and to agree to the cent each time that it's taken, by
-  you or by `a`.
+  you, by `a` or by `p`. A payout's are checked with its fee.
+- Before any mark or correction is made, it's checked not to touch a match that has a fee.
 - Before each save, the folder is checked to be still the one that was locked, and the month's file
   to be as the sitting left it. Before a report, any file of that name is checked to be an earlier
   report. A change in the moment between a check and the write is still lost.
-- A month's file is checked as it's read, and refused if it's malformed, is another month's or has a
-  correction on the statement. An edit by hand that leaves it well formed isn't noticed when
-  it's opened.
+- A month's file is checked as it's read, and refused if it's malformed, is another month's, or has
+  a correction on the statement or a fee outside a match. An edit by hand that leaves it well formed
+  isn't noticed when it's opened.
 
 ## What else is only tested
-The other keys, the cursor and the layout of the screen. The built program is run on the tour above,
+The other keys, the cursor and the layout of the screen. The built program is run on the tours above,
 and on months of 10,000 lines.

@@ -270,7 +270,8 @@ test "she's told of lines from another month" {
 test "? lists the keys" {
   var desk = small_shop()
   expect desk.press("?").contains("w Withdraw a correction")
-  expect desk.press("").contains("p List the payouts") and desk.press("").contains("r List, add")
+  expect desk.press("").contains("p List and take the payouts that leave nothing to choose")
+    and desk.press("").contains("r List, add")
   expect not desk.press(each("?", escape)).contains("Withdraw")
 }
 

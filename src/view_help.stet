@@ -7,7 +7,7 @@ const key_guide: List<(Text, Text)> = [
   ("Space", "Repeat the last label that you typed"),
   ("m", "Choose among the matches suggested for this line"),
   ("a", "Make every match that leaves nothing to choose"),
-  ("p", "List the payouts that leave nothing to choose, and take them"),
+  ("p", "List and take the payouts that leave nothing to choose"),
   ("r", "List, add or remove the rules for how takings are paid in"),
   ("o", "Mark as outstanding, to carry into next month"),
   ("Delete", "Take off the label or the mark"),

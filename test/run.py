@@ -35,3 +35,15 @@ december = start("2026-12", "--closing", "5,450.16")
 december.press("", "2 items were carried in")
 december.press("a", "Unexplained -402.15")
 december.quit()
+
+cards = Program("cards", "start", "2026-11", "--statement", str(SAMPLE / "cards-bank-2026-11.csv"),
+                "--books", str(SAMPLE / "cards-books-2026-11.csv"),
+                "--opening", "1,000.00", "--closing", "2,779.75")
+cards.press("", "10 lines to go")
+cards.press("racard settlement\rcard takings\r1.70\r1.80\r", "payout, fee 8.75")
+cards.press("racounter deposit\rtill cash\r0\r0\r", 'Added a rule: "counter deposit"')
+cards.press("p", "Match 3 payouts, with a total fee of 26.25.")
+cards.press("y", "Reconciled")
+cards.press("s", "Saved, with a report")
+cards.quit()
+assert "Total of fees, to post as one entry 26.25" in " ".join(Path("cards/2026-11.txt").read_text().split())
