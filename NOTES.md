@@ -18,6 +18,8 @@ None.
    is exactly what the takings exceed the payout by.
 10. `p` takes just what it showed me, and never chooses between two payouts for one line.
 11. With no payout rules, every suggestion, hint and figure is as it was before there were payouts.
+12. A date changes only once I've accepted it, and never on the statement.
+13. Correcting a date changes no amount, label, mark or balance.
 
 ## Other rules
 Reading the lists
@@ -37,7 +39,7 @@ Matching
 - A match may have any number of lines on each side, or none on one, as with a cheque and its
   cancellation. It ends as soon as its sides stop agreeing.
 - A match leaves the unexplained difference as it was, since its sides are equal. It lowers the two
-  totals of what isn't matched yet. Outstanding marks and corrections move the difference.
+  totals of what isn't matched yet. Outstanding marks and corrected amounts move the difference.
 - Lines on either side can be outstanding. A line of 0.00 needs no match.
 - Only lines with no label or mark are suggested. From the best down, the evidence is: the same
   reference within five days, the same reference, a bundle with one reference, dates within five
@@ -94,16 +96,30 @@ Slips and corrections
 - A likely match is a pair with the same reference or close dates, a bundle with one reference, or a
   payout. No slip is looked for to make a payout.
 - A slip is hinted at if mending it would make a likely pair of two lines that have no likely match,
-  make its label agree, or explain the whole difference. Slips are looked for only in the books, one
-  to a line.
+  make its label agree, or explain the whole difference. Slips are looked for only in the books'
+  amounts, one to a line.
 - A duplicate has the same amount and reference as another entry, or the same description if neither
   has a reference. Their dates are within five days, unless the reference has a digit. It's hinted at
   only if the statement has no likely match left for it, or it would explain the whole difference.
   A bundle without a reference doesn't stop that hint, since it may be a coincidence.
 - If she posts a correction in the next month's accounts instead of this one's, she gives
   `--books-opening` then, and matches the entry with the gap.
-- A corrected line loses an outstanding mark, and one that's struck out loses its label too.
+- A line loses an outstanding mark when its amount is corrected, or that's withdrawn. One that's
+  struck out loses its label too.
 - Undo goes back up to 100 steps, within one sitting.
+
+Corrected dates
+- `d` works on just the lines that `e` does. It takes any real date, typed as 2026-11-04 whatever
+  `--dates` was, and ignores spaces around it. The entry stays in this month, with its label or mark.
+- The entry then has its new date everywhere. That includes the count of lines dated outside the
+  month, an entry that `b` adds for its label, and next month if it's outstanding.
+- A date and an amount are corrected apart, and typing the one first written takes back just that
+  one. For a carried line, that's the one that it was carried in with.
+- `w` takes back both, and leaves the label or mark if only the date was corrected. It removes an
+  entry that `b` added.
+- The report lists each corrected date under a heading of its own, with the date first written, even
+  for an entry that was added or struck out. Its other rows have the new date.
+- A month that was saved before dates could be corrected has none corrected.
 
 Following the month before
 - Whenever a month is opened or reported, it's compared with the latest earlier month in the folder,
