@@ -14,9 +14,10 @@ pub data Correction { amount: Amount, reason: Reason }
 // A line is named by its index. Making a Change does nothing until it's accepted.
 pub type Change =
   | correct(Size, Correction)
+  | correct_date(Size, Date)
   // Adds an entry that the books lack, such as a bank's fee, with the same label as that line.
   | add_beside(Size, Entry)
-  // Takes back a correction, or an entry that was added.
+  // Takes back a line's corrections, or an entry that was added.
   | withdraw(Size)
   // Makes each a match, with an entry for its fee if it has one.
   | match_payouts(List<Payout>)
@@ -29,7 +30,7 @@ pub spec fn Change.withdrawn_fee(self) -> Label? {
 
 pub fn Reconciliation.allows(self, change: Change) -> Bool {
   match change {
-    :correct(index, _) | :withdraw(index) =>
+    :correct(index, _) | :correct_date(index, _) | :withdraw(index) =>
       index < @lines.size and @lines[index].side is :books and not @is_locked(@lines[index].mark)
     :add_beside(index, _) => index < @lines.size and not @is_locked(@lines[index].mark)
     :match_payouts(payouts) => payouts.all(payout => payout.is_within(@lines))
@@ -37,7 +38,9 @@ pub fn Reconciliation.allows(self, change: Change) -> Bool {
   }
 }
 
-pub fn Line.is_changed(self) -> Bool { @origin is :added | :fee or @correction is not none }
+pub fn Line.has_new_amount(self) -> Bool { @origin is :added | :fee or @correction is not none }
+
+pub fn Line.is_changed(self) -> Bool { @has_new_amount() or @corrected_date is not none }
 
 pub spec fn statement_of(lines: [Line]) -> [Entry] {
   lines.filter(line => line.side is :statement).map(line => line.entry)
@@ -47,10 +50,11 @@ pub spec fn statement_of(lines: [Line]) -> [Entry] {
 pub spec fn is_made(change: Change, was: [Line], now: [Line]) -> Bool {
   match change {
     :correct(index, correction) => is_amended(was, now, index, correction)
+    :correct_date(index, date) => is_redated(was, now, index, date)
     :add_beside(index, entry) => is_added_beside(was, now, index, entry)
     :withdraw(index) if index < was.size and was[index].origin is :added =>
       now == was.without(index)
-    :withdraw(index) => is_amended(was, now, index, none)
+    :withdraw(index) => is_restored(was, now, index)
     :match_payouts(payouts) => are_paid_out(payouts, was, now)
     :withdraw_fee(label) => is_fee_withdrawn(label, was, now)
   }
@@ -58,15 +62,37 @@ pub spec fn is_made(change: Change, was: [Line], now: [Line]) -> Bool {
 
 // One line gets that correction, or is left with none if its amount is the one first written. It
 // keeps a label unless it's struck out, and loses any other mark.
-spec fn is_amended(was: [Line], now: [Line], index: Size, wanted: Correction?) -> Bool {
+spec fn is_amended(was: [Line], now: [Line], index: Size, wanted: Correction) -> Bool {
   if index >= was.size or now.size != was.size { return false }
   (before, after) = (was[index], now[index])
-  amount = wanted?.amount else before.entry.amount
-  correction: Correction? = if amount == before.entry.amount { none } else { wanted }
-  is_struck_out = wanted is not none and amount == 0
+  correction: Correction? = if wanted.amount == before.entry.amount { none } else { wanted }
+  is_struck_out = wanted.amount == 0
   mark: Mark = if before.mark is :label(_) and not is_struck_out { before.mark } else { :blank }
   after == Line { ..before, correction, mark }
-    and after.amount() == amount
+    and after.amount() == wanted.amount
+    and now == was.with_item_at(index, after)
+}
+
+// One line gets that date, which is no correction if it's the one first written.
+spec fn is_redated(was: [Line], now: [Line], index: Size, date: Date) -> Bool {
+  if index >= was.size or now.size != was.size { return false }
+  (before, after) = (was[index], now[index])
+  after == Line { ..before, corrected_date: after.corrected_date }
+    and after.date() == date
+    and (after.corrected_date is none) == (date == before.entry.date)
+    and now == was.with_item_at(index, after)
+}
+
+// One line goes back to the date and the amount first written. It keeps its mark, unless it was
+// outstanding at a corrected amount.
+spec fn is_restored(was: [Line], now: [Line], index: Size) -> Bool {
+  if index >= was.size or now.size != was.size { return false }
+  (before, after) = (was[index], now[index])
+  loses_mark = before.mark is :outstanding and before.correction is not none
+  mark: Mark = if loses_mark { :blank } else { before.mark }
+  after == Line { ..untouched(before.side, before.entry, before.origin), mark }
+    and after.amount() == before.entry.amount
+    and after.date() == before.entry.date
     and now == was.with_item_at(index, after)
 }
 
@@ -102,13 +128,14 @@ pub fn Reconciliation.accept(edit self, change: Change) {
 
   match change {
     :correct(index, correction) => @lines[index] = @lines[index].with_correction(correction)
+    :correct_date(index, date) => @lines[index] = @lines[index].with_date(date)
     :add_beside(index, entry) => {
       label = if @lines[index].mark is :label(own) { own } else { @unused_label() }
       @lines[index].mark = :label(label)
       @lines.push(Line { side: :books, entry, origin: :added, mark: :label(label) })
     }
     :withdraw(index) if @lines[index].origin is :added => @lines.remove(index)
-    :withdraw(index) => @lines[index] = @lines[index].with_correction(none)
+    :withdraw(index) => @lines[index] = @lines[index].without_corrections()
     :match_payouts(payouts) => @match_payouts(payouts)
     :withdraw_fee(label) => @withdraw_fee(label)
   }
@@ -125,4 +152,13 @@ fn Line.with_correction(self, correction: Correction?) -> Line {
     correction: if correction?.amount == @entry.amount { none } else { correction },
     mark: if keeps_mark { @mark } else { :blank },
   }
+}
+
+fn Line.with_date(self, date: Date) -> Line {
+  Line { ..self, corrected_date: if date == @entry.date { none } else { date } }
+}
+
+fn Line.without_corrections(self) -> Line {
+  restored = Line { ..self, corrected_date: none }
+  if @correction is none { restored } else { restored.with_correction(none) }
 }

@@ -140,7 +140,8 @@ proof fn change_keeps_fees(change: Change, work: Reconciliation, now: [Line]) {
     :withdraw_fee(label) => withdrawing_one_keeps_other_fees(label, work.lines, now)
     :withdraw(index) if work.lines[index].origin is :added =>
       removing_a_line_keeps_fees(work.lines, index)
-    :correct(_, _) | :add_beside(_, _) | :withdraw(_) => staying_clear_keeps_fees(work.lines, now)
+    :correct(_, _) | :correct_date(_, _) | :add_beside(_, _) | :withdraw(_) =>
+      staying_clear_keeps_fees(work.lines, now)
   }
 }
 

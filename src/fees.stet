@@ -73,7 +73,7 @@ spec fn has_own_label(payout: Payout, was: [Line], now: [Line]) -> Bool {
 
 spec fn is_fee_of(payout: Payout, was: [Line], now: [Line], fee: Line) -> Bool {
   paid = now.get(payout.statement) else return false
-  fee == Line { side: :books, entry: fee.entry, origin: :fee, correction: none, mark: paid.mark }
+  fee == Line { ..untouched(:books, fee.entry, :fee), mark: paid.mark }
     and fee.entry.date == paid.entry.date
     and fee.entry.amount.units == -payout.excess(was)
 }

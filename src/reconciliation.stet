@@ -3,7 +3,7 @@
 part corrections, fee_lemmas, fees
 
 import json { Json }
-import time { YearMonth }
+import time { Date, YearMonth }
 import ./entries { Entry, Side }
 import ./money { Amount, Money }
 import ./payout_rules { Rule }
@@ -33,8 +33,11 @@ pub data Line {
   entry: Entry,
   origin: Origin = :listed,
   correction: Correction? = none,
+  corrected_date: Date? = none,
   mark: Mark = :blank,
 }
+
+pub fn Line.date(self) -> Date { @corrected_date else @entry.date }
 
 pub fn Line.amount(self) -> Amount { @correction?.amount else @entry.amount }
 
@@ -93,7 +96,7 @@ pub spec fn as_listed(statement: [Entry], books: [Entry]) -> [Line] {
 
 // It gives every field, so that a wrong default in Line can't go unnoticed.
 pub spec fn untouched(side: Side, entry: Entry, origin: Origin) -> Line {
-  Line { side, entry, origin, correction: none, mark: :blank }
+  Line { side, entry, origin, correction: none, corrected_date: none, mark: :blank }
 }
 
 pub fn Reconciliation.new(

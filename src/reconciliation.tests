@@ -1,4 +1,4 @@
-import ./samples { card_rule, month_of, on }
+import ./samples { card_rule, month_of, november_day, on }
 
 test "a match gets a label that nothing else has" {
   var work = month_of([on(4, 100), on(5, 7)], [on(3, 60), on(3, 40), on(5, 7)])
@@ -79,9 +79,66 @@ test "a payout's fee comes with its match, and goes with it" {
 
   locked = each(2, 3, 6)
   expect not work.allows(:correct(locked, Correction { amount: 1, reason: :by_hand }))
+  expect not work.allows(:correct_date(locked, november_day(1)))
   expect not work.allows(:withdraw(locked)) and not work.allows(:add_beside(locked, on(4, 1)))
 
   work.accept(:withdraw_fee("M1"))
   for index in [1, 4] { work.set_mark(index, :blank) }
   expect work.lines == before
+}
+
+test "a date is corrected only in the books, and can be taken back, whatever the line's mark" {
+  var work = month_of([on(4, 120)], [on(24, 120)])
+  work.set_mark(1, each(:blank, :label("A"), :outstanding))
+  before = copy work
+  expect not work.allows(:correct_date(0, november_day(2)))
+
+  work.accept(:correct_date(1, november_day(2)))
+  expect work.lines[1].date() == november_day(2) and work.lines[1].is_changed()
+  expect work.lines[1].mark == before.lines[1].mark and work.closing(:books) == 1120
+
+  work.accept(each(:withdraw(1), :correct_date(1, november_day(24))))
+  expect work == before
+}
+
+test "a date and an amount are corrected apart, and withdrawn together" {
+  original = month_of([], [on(24, 120)])
+  var work = copy original
+  work.accept(:correct_date(0, november_day(2)))
+  work.accept(:correct(0, Correction { amount: 125, reason: :by_hand }))
+  work.set_mark(0, :outstanding)
+  (change, day, amount, mark): (Change, Int, Amount, Mark) = each(
+    (:correct_date(0, november_day(3)), 3, 125, :outstanding),
+    (:correct_date(0, november_day(24)), 24, 125, :outstanding),
+    (:correct(0, Correction { amount: 120, reason: :by_hand }), 2, 120, :blank),
+    (:withdraw(0), 24, 120, :blank),
+  )
+  work.accept(change)
+  line = work.lines[0]
+  expect line.date() == november_day(day) and line.amount() == amount and line.mark == mark
+  expect (work == original) == (change is :withdraw(_))
+}
+
+// The program wrote this before dates could be corrected.
+const saved_without_dates = """
+  \{"month": "2026-11", "opening": 1000.00, "rules": [], "lines": [
+    \{"side": "books", "origin": "listed", "mark": "blank",
+      "entry": \{"date": "2026-11-24", "reference": "", "description": "", "amount": 120.00},
+      "correction": \{"amount": 125.00, "reason": "by_hand"}}]}
+  """
+
+test "a month that was saved before dates could be corrected opens as it did" {
+  var work = month_of([], [on(24, 120)])
+  work.accept(:correct(0, Correction { amount: 125, reason: :by_hand }))
+  expect json.decode_saved<Reconciliation>(saved_without_dates) == work
+}
+
+test "a corrected date is saved, and one on the statement isn't read" {
+  var work = month_of([], [on(24, 120)])
+  work.accept(:correct_date(0, november_day(2)))
+  saved = json.encode(work)
+  expect json.decode_saved<Reconciliation>(saved) == work
+  expect json.decode_saved<Reconciliation>(saved.replace("books", "statement")) fails json.Error {
+    ..,
+  }
 }

@@ -70,7 +70,7 @@ fn Page.items(edit self, title: Str, lines: [Line]) {
 
 // Shows how one side gets from its opening balance to the figure that both should reach.
 fn Page.balance(edit self, work: Reconciliation, tally: Tally, side: Side) {
-  changed = work.lines.filter(line => line.side == side and line.is_changed())
+  changed = work.lines.filter(line => line.side == side and line.has_new_amount())
   @heading(side.title)
   @figure("Opening balance", work.opening_on(side))
   if not changed.is_empty() {

@@ -8,10 +8,11 @@ import ./reconciliation { Correction, Reconciliation }
 
 pub const november = YearMonth { year: 2026, month: 11 }
 
+pub fn november_day(day: Int) -> Date { Date.of(2026, 11, day) else panic("November has that day") }
+
 // Returns an entry for that day of November.
 pub fn on(day: Int, amount: Amount, reference: Str = "", description: Str = "") -> Entry {
-  date = Date.of(2026, 11, day) else panic("November has that day")
-  Entry { date, reference, description, amount }
+  Entry { date: november_day(day), reference, description, amount }
 }
 
 pub const card_rule = Rule {
