@@ -137,7 +137,7 @@ pub fn App.new(
 fn greeting(work: Reconciliation) -> Text {
   carried = work.lines.count(line => line.origin is :carried)
   strays =
-    work.lines.count(line => line.origin is :listed and line.entry.date.year_month() != work.month)
+    work.lines.count(line => line.origin is :listed and line.date().year_month() != work.month)
   var notice = ""
   if carried > 0 {
     notice.add("{carried.with_noun("item was", "items were")} carried in. ")

@@ -42,6 +42,16 @@ pub fn Line.has_new_amount(self) -> Bool { @origin is :added | :fee or @correcti
 
 pub fn Line.is_changed(self) -> Bool { @has_new_amount() or @corrected_date is not none }
 
+// Returns what was there before its corrections, such as "2026-11-24 and 120.00".
+pub fn Line.first_written(self) -> Text? {
+  match (@corrected_date, @correction) {
+    (none, none) => none
+    (none, some(_)) => money.format(@entry.amount)
+    (some(_), none) => "{@entry.date}"
+    (some(_), some(_)) => "{@entry.date} and {money.format(@entry.amount)}"
+  }
+}
+
 pub spec fn statement_of(lines: [Line]) -> [Entry] {
   lines.filter(line => line.side is :statement).map(line => line.entry)
 }

@@ -19,8 +19,6 @@ pub data Entry { date: Date, reference: Text = "", description: Text = "", amoun
 // Returns the reference and the description together.
 pub fn Entry.name(self) -> Text { "{@reference} {@description}".trim() }
 
-pub fn Entry.short_date(self) -> Text { "{@date.month.zero_pad(2)}-{@date.day.zero_pad(2)}" }
-
 // How to read a date that doesn't begin with its year.
 pub type DateOrder = dmy | mdy
 

@@ -76,7 +76,7 @@ fn Route.new(lines: [Line], rule: Rule) -> Route {
   Route { deposits: deposits.filter(deposit => batches.any(batch => batch.fits(deposit))), batches }
 }
 
-fn day_of(line: Line) -> DayNumber { line.entry.date.day_number() }
+fn day_of(line: Line) -> DayNumber { line.date().day_number() }
 
 fn free_lines_with(lines: [Line], side: Side, words: Str) -> List<Size> {
   claim every index: Size {

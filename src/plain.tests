@@ -1,11 +1,16 @@
 // A month's figures, worked out the slow way. They're for checking the real ones, so they use
 // neither the Tally nor a Line's methods.
+import time { Date }
 import ./entries { Side }
 import ./money { Money }
 import ./reconciliation { Line, Reconciliation }
 
 pub fn amount(line: Line) -> Money {
   if line.correction is some(correction) { correction.amount } else { line.entry.amount }
+}
+
+pub fn date(line: Line) -> Date {
+  if line.corrected_date is some(corrected) { corrected } else { line.entry.date }
 }
 
 pub fn total(lines: [Line], side: Side) -> Money {

@@ -64,12 +64,14 @@ fn contradicts(entry: Entry, other: Entry) -> Bool {
   })
 }
 
-fn days_after(entry: Entry, other: Entry) -> Int {
-  entry.date.day_number() - other.date.day_number()
+fn days_after(line: Line, other: Line) -> Int {
+  plain.date(line).day_number() - plain.date(other).day_number()
 }
 
-fn pair_grade(a: Entry, b: Entry) -> Grade {
-  is_close = -5 <= days_after(a, b) <= 5 and not contradicts(a, b) and not contradicts(b, a)
+fn pair_grade(deposit: Line, receipt: Line) -> Grade {
+  (a, b) = (deposit.entry, receipt.entry)
+  is_close =
+    -5 <= days_after(deposit, receipt) <= 5 and not contradicts(a, b) and not contradicts(b, a)
   match (names(a, b) or names(b, a), is_close) {
     (true, true) => :reference_and_date
     (true, false) => :reference
@@ -83,7 +85,7 @@ fn is_free(line: Line) -> Bool { line.mark is :blank and plain.amount(line) != 0
 // Returns none if these aren't worth suggesting, though their amounts agree.
 fn grade(lines: [Line], deposit: Line, receipts: [Line]) -> Grade? {
   first = receipts[0].entry
-  if receipts.size == 1 { return pair_grade(deposit.entry, first) }
+  if receipts.size == 1 { return pair_grade(deposit, receipts[0]) }
 
   on_slip = lines.filter(
     line => line.side is :books
@@ -93,7 +95,7 @@ fn grade(lines: [Line], deposit: Line, receipts: [Line]) -> Grade? {
   if names(deposit.entry, first) and receipts == on_slip { return :slip_bundle }
 
   is_bundle = receipts.size <= 5 and receipts.all(receipt => {
-    0 <= days_after(deposit.entry, receipt.entry) <= 7
+    0 <= days_after(deposit, receipt) <= 7
       and (plain.amount(receipt) > 0) == (plain.amount(deposit) > 0)
   })
 
@@ -128,14 +130,14 @@ fn is_payout(lines: [Line], rule: Rule, deposit: Line, takings: [Line]) -> Bool 
     and plain.amount(deposit) > 0
     and says(deposit, rule.statement_words)
     and takings.all(line => says(line, rule.books_words))
-    and takings.all(line => 0 <= days_after(deposit.entry, line.entry) <= 7)
+    and takings.all(line => 0 <= days_after(deposit, line) <= 7)
     and (takings.size == 1
       or takings == lines.filter(line => {
         line.side is :books
           and is_free(line)
           and says(line, rule.books_words)
-          and takings.any(each => each.entry.date <= line.entry.date)
-          and takings.any(each => each.entry.date >= line.entry.date)
+          and takings.any(each => plain.date(each) <= plain.date(line))
+          and takings.any(each => plain.date(each) >= plain.date(line))
       }))
 }
 
@@ -162,7 +164,7 @@ pub fn candidates(lines: [Line]) -> List<Suggestion> {
     for books in groups {
       if books.sum(index => plain.amount(lines[index])) != plain.amount(deposit) { continue }
       receipts = books.map(index => lines[index])
-      days = receipts.map(receipt => days_after(deposit.entry, receipt.entry).abs())
+      days = receipts.map(receipt => days_after(deposit, receipt).abs())
       found.push(Suggestion {
         statement,
         books,
@@ -178,8 +180,7 @@ pub fn candidates(lines: [Line]) -> List<Suggestion> {
 // Returns the candidates and the payouts. The same lines are there once, with their best grade.
 pub fn with_payouts(lines: [Line], rules: [Rule]) -> List<Suggestion> {
   found = candidates(lines) + payouts(lines, rules).map(payout => {
-    days =
-      payout.takings.map(index => days_after(lines[payout.statement].entry, lines[index].entry))
+    days = payout.takings.map(index => days_after(lines[payout.statement], lines[index]))
     Suggestion {
       statement: payout.statement,
       books: payout.takings,

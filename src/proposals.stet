@@ -44,7 +44,7 @@ pub fn add_missing(work: Reconciliation, tally: Tally, index: Size) -> Proposal 
   if tally.standings[index].is_settled { fail Refusal { message: "This line is settled already." } }
   entry = match line.mark {
     :label(label) => Entry {
-      date: line.entry.date,
+      date: line.date(),
       description: "Difference on {line.entry.name()}".trim(),
       amount: Amount.of(tally.label_sides(label).gap())
         else fail Refusal { message: "That's too much for one entry." },

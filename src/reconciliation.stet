@@ -60,9 +60,11 @@ pub fn Line.is_free(self) -> Bool { @mark is :blank and @amount() != 0 }
 
 pub fn Line.has_label(self, label: Str) -> Bool { @mark is :label(own) and own == label }
 
+pub fn Line.short_date(self) -> Text { "{@date().month.zero_pad(2)}-{@date().day.zero_pad(2)}" }
+
 // Such as "11-03 R1 Ann 250.00".
 pub fn Line.summary(self) -> Text {
-  parts: List<Text> = [@entry.short_date(), @entry.name(), money.format(@amount())]
+  parts: List<Text> = [@short_date(), @entry.name(), money.format(@amount())]
   parts.filter(part => not part.is_empty()).join(" ")
 }
 
@@ -176,7 +178,7 @@ pub fn Reconciliation.by_date(self, side: Side) -> List<Size> {
     if line.side == side { indexes.push(index) }
   }
 
-  indexes.sort_by_int(index => @lines[index].entry.date.day_number())
+  indexes.sort_by_int(index => @lines[index].date().day_number())
   indexes
 }
 

@@ -96,7 +96,8 @@ const payout_words: List<Text> = ["PAY OUT", "Pay-out 7", "PAY", "OUT PAY", "PAY
 const takings_words: List<Text> = ["Card sales", "Card sales", "Card", "Sales: card", "Cards"]
 
 // Returns a month of so few cents that rounding matters, in which payouts are often rivals of each
-// other, of pairs and of bundles. One line is marked already, and one is carried in.
+// other, of pairs and of bundles. One line is marked already, one is carried in, and one has had
+// its date corrected.
 pub fn payout_month(seed: u64) -> Reconciliation {
   var rng = random.new(seed)
   statement = List.filled_by(3, _ => drawn(edit rng, 4, payout_amounts, payout_words))
@@ -104,6 +105,7 @@ pub fn payout_month(seed: u64) -> Reconciliation {
   var work = month_of(statement, books, overlapping_rules.filter(_ => rng.below(3) > 0))
   work.carry_in(:books, drawn(edit rng, 1, takings_amounts, takings_words))
   work.set_mark(rng.below(9), if rng.below(2) == 0 { :outstanding } else { :label("M1") })
+  work.accept(:correct_date(3 + rng.below(6), november_day(1 + rng.below(9))))
   work
 }
 

@@ -83,7 +83,7 @@ fn Clues.new(line: Line) -> Clues {
   Clues {
     side: line.side,
     amount: line.amount(),
-    day: line.entry.date.day_number(),
+    day: line.date().day_number(),
     reference: reference_key(line.entry.reference),
     phrases,
     inner_phrases,

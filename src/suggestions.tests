@@ -1,7 +1,7 @@
 import random
 import ./money { Amount }
 import ./plain_matching
-import ./samples { Crowded, crowded_month, month_of, on, payout_month }
+import ./samples { Crowded, crowded_month, month_of, november_day, on, payout_month }
 
 // The one statement line is line 0, so the books' lines count from 1.
 fn choices_for(statement: Entry, books: [Entry]) -> Choices {
@@ -394,6 +394,7 @@ test "a line that has a twin is never matched alone" (
 }
 
 // Returns a month in which there are many rivals of every grade, and some lines are marked already.
+// One has had its date corrected.
 fn tangled_month(seed: u64) -> Reconciliation {
   var rng = random.new(seed)
   statement = List.filled_by(4, _ => tangled_entry(edit rng, [1, 2, 3, 3, 4, 5, -2, 0]))
@@ -401,6 +402,7 @@ fn tangled_month(seed: u64) -> Reconciliation {
   var work = month_of(statement, books)
   marks: List<Mark> = [:blank, :outstanding, :label("M1"), :label("A")]
   for _ in 0..2 { work.set_mark(rng.below(11), marks[rng.below(4)]) }
+  work.accept(:correct_date(4 + rng.below(7), november_day(1 + rng.below(10))))
   work
 }
 

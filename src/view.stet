@@ -208,7 +208,7 @@ fn line_row(app: App, index: Size) {
       "{if is_suggested { "▸" } else { symbol(standing) }}{mark_text(app, index)}",
       width: :fixed(label_width + 1),
     )
-    ui.label(line.entry.short_date())
+    ui.label(line.short_date())
     ui.label(line.entry.name(), width: :fill)
     ui.label("{if line.is_changed() { "*" } else { "" }}{money.format(line.amount())}")
   })

@@ -1,13 +1,15 @@
 // A Session runs the view with no terminal.
-import time { Date }
+import json { Json }
+import time { Date, YearMonth }
 import extra/tui { Frame }
-import ./app { max_undo_steps }
+import ./app { Action, max_undo_steps }
 import ./entries { Entry }
 import ./money { Amount }
+import ./payout_rules { Rule }
 import ./plain
-import ./reconciliation { Correction, Mark, Payout, Reconciliation }
+import ./reconciliation { Change, Correction, Mark, Payout, Reconciliation }
 import ./samples {
-  Crowded, Worked, card_rule, cash_rule, crowded_month, month_of, on, payout_month,
+  Crowded, Worked, card_rule, cash_rule, crowded_month, month_of, november_day, on, payout_month,
 }
 
 const up = "\x1b[A"
@@ -712,11 +714,67 @@ test "p takes just the lines that it showed, with the total fee that it showed" 
   for index, line in work.lines {
     if now.lines[index] == line { continue }
     count += 1
-    words = "{line.side.title} {line.entry.date} {line.entry.name()} {money.format(line.amount())}"
+    words = "{line.side.title} {plain.date(line)} {line.entry.name()} {money.format(line.amount())}"
     expect shown.contains(words)
   }
 
   expect shown.count("Statement 2026") + shown.count("Books 2026") == count
   fees = plain.closing(work, :books) - plain.closing(now, :books)
   expect if count == 0 { now == work } else { shown.contains("total fee of {money.format(fees)}.") }
+}
+
+data File { month: YearMonth, opening: Amount, lines: List<Line>, rules: List<Rule> }
+File is Json
+
+// Returns the month as it would be if its corrected dates had been written in the first place.
+fn as_if_written_so(work: Reconciliation) -> Reconciliation {
+  lines = work.lines.map(line => Line {
+    ..line,
+    entry: Entry { ..line.entry, date: plain.date(line) },
+    corrected_date: none,
+  })
+
+  file = File { month: work.month, opening: work.opening, lines, rules: work.rules }
+  json.decode_saved<Reconciliation>(json.encode(file))
+}
+
+test "a corrected date gives the order, suggestions, payouts and hints of one that was written so" (
+  seed: u64,
+  worked: Worked,
+  picks: [(u8, Crowded); 2],
+) {
+  var work = each(payout_month(seed), worked.month())
+  for (pick, other) in picks {
+    change: Change = :correct_date(pick % work.lines.size, other.entry().date)
+    if work.allows(change) { work.accept(change) }
+  }
+
+  var corrected = App.new(work), written = App.new(as_if_written_so(work))
+  expect corrected.hints == written.hints
+    and corrected.cursor.pane(:books) == written.cursor.pane(:books)
+  for row in 0..corrected.cursor.pane(:books).rows.size {
+    for action in [Action.select(:books, row), :propose_missing, :propose_payouts] {
+      corrected.apply(action)
+      written.apply(action)
+      expect corrected.choices == written.choices and corrected.mode == written.mode
+    }
+  }
+}
+
+test "an entry is listed at its corrected date, and the panel says what it was" {
+  var work = month_of([], [on(10, 80, "", "Till cash"), on(24, 120, "", "Sale")])
+  work.accept(:correct_date(1, Date { year: 2025, month: 12, day: 31 }))
+  var desk = Desk.new(work)
+  screen = desk.press(right)
+  expect screen.lines()[2].contains("12-31 Sale *120.00")
+  expect screen.contains("12-31 Sale 120.00 (was 2026-11-24)")
+  expect screen.contains("1 line is dated outside this month.")
+  expect desk.press("e125\ry").contains("12-31 Sale 125.00 (was 2026-11-24 and 120.00)")
+}
+
+test "a duplicate is hinted at by its corrected date" {
+  var work = month_of([], [on(1, -80, "RENT"), on(8, -80, "RENT")])
+  work.accept(:correct_date(1, november_day(2)))
+  var desk = Desk.new(work)
+  expect desk.press("h").contains("Duplicate: 11-02 RENT -80.00 should be struck out")
 }

@@ -36,7 +36,7 @@ fn history(line: Line) -> Text {
     :fee => " (a payout's fee)"
   }
 
-  if line.correction is none { origin } else { "{origin} (was {money.format(line.entry.amount)})" }
+  if line.first_written() is some(was) { "{origin} (was {was})" } else { origin }
 }
 
 fn preview(app: App, line: Line) {
@@ -131,7 +131,7 @@ fn choice(app: App, row: Size) {
 fn dialog_line(line: Line) {
   ui.row(gap: 1, padding: (3, 0), () => {
     ui.label(line.side.title, width: :fixed(9))
-    ui.label("{line.entry.date} {line.entry.name()}", width: :fill)
+    ui.label("{line.date()} {line.entry.name()}", width: :fill)
     ui.label(money.format(line.amount()))
   })
 }
