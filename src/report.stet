@@ -43,6 +43,7 @@ pub fn text(work: Reconciliation, continuity: Continuity) -> Text {
 
   page.rows.append([[""], ["Unexplained difference", money.format(tally.unexplained())]])
   page.listing("Still to explain", lines_that(work, tally, standing => not standing.is_settled))
+  page.corrected_dates(work)
   page.payouts(work)
   page.listing("Matches", lines_that(work, tally, standing => standing is :matched))
   unicode.format_table(page.rows, [:left, :right])
@@ -101,7 +102,7 @@ fn change_in(line: Line) -> Money {
   if line.origin is :added | :fee { line.amount() } else { line.amount() - line.entry.amount }
 }
 
-fn describe(line: Line) -> Text { "{line.entry.date} {line.entry.name()}".trim() }
+fn describe(line: Line) -> Text { "{line.date()} {line.entry.name()}".trim() }
 
 fn describe_change(line: Line) -> Text {
   if line.origin is :listed | :carried and line.correction is some(correction) {
@@ -137,6 +138,15 @@ fn Page.listing(edit self, title: Str, lines: [Line]) {
       "{label_of(line).pad_end(5)} {line.side.title.pad_end(9)} {describe(line)}",
       line.amount(),
     )
+  }
+}
+
+// They move no balance, so they're apart from the corrections that do.
+fn Page.corrected_dates(edit self, work: Reconciliation) {
+  corrected = work.lines.filter(line => line.corrected_date is not none)
+  if not corrected.is_empty() { @heading("Corrected dates") }
+  for line in corrected {
+    @figure("{line.entry.date} to {describe(line)}", line.amount())
   }
 }
 

@@ -2,7 +2,7 @@ import time { YearMonth }
 import ./carry
 import ./plain
 import ./reconciliation { Correction, Payout }
-import ./samples { Worked, month_of, on }
+import ./samples { Worked, month_of, november_day, on }
 
 test "the report leads from each opening balance to the adjusted one" {
   fee = on(30, -12, description: "Fee")
@@ -92,6 +92,46 @@ test "the report lists each payout that has a fee, and counts the fees once" {
     """
 }
 
+test "the report lists each corrected date, apart from what moves the balance" {
+  fee = on(30, -12, "", "Fee")
+  var work = month_of([fee], [on(10, 80, "", "Till cash"), on(24, 120, "", "Sale")])
+  work.accept(:add_beside(0, fee))
+  work.accept(:correct(2, Correction { amount: 125, reason: :by_hand }))
+  work.set_mark(1, :outstanding)
+  for (index, day) in [(1, 30), (2, 2), (3, 29)] {
+    work.accept(:correct_date(index, november_day(day)))
+  }
+
+  expect text(work, :unbroken).cut_text("\nMatches\n").0 == """
+    November 2026: NOT RECONCILED, 1 line to go
+
+    Statement
+      Opening balance                                    1,000.00
+      Closing balance                                      988.00
+        Outstanding: 2026-11-30 Till cash                   80.00
+      Adjusted balance                                   1,068.00
+
+    Books
+      Opening balance                                    1,000.00
+      Closing balance before corrections                 1,200.00
+        Wrong amount: 2026-11-02 Sale, 120.00 to 125.00      5.00
+        Added: 2026-11-29 Fee                              -12.00
+      Closing balance                                    1,193.00
+      Adjusted balance                                   1,193.00
+
+    Unexplained difference                                -125.00
+
+    Still to explain
+            Books     2026-11-02 Sale                      125.00
+
+    Corrected dates
+      2026-11-10 to 2026-11-30 Till cash                    80.00
+      2026-11-24 to 2026-11-02 Sale                        125.00
+      2026-11-30 to 2026-11-29 Fee                         -12.00
+
+    """
+}
+
 test "a warning comes first, with the balances and the items that differ" {
   var begun = month_of([], [on(28, -120, "1042", "Painter")])
   var changed = month_of([on(30, -5, "", "Fee")], [on(28, -210, "1042", "Painter")])
@@ -131,7 +171,7 @@ fn rows_of(page: Str, heading: Str) -> List<Row> {
   })
 }
 
-fn name_of(line: Line) -> Text { "{line.entry.date} {line.entry.reference}".trim() }
+fn name_of(line: Line) -> Text { "{plain.date(line)} {line.entry.reference}".trim() }
 
 fn listed(line: Line) -> Row {
   label: Text = if line.mark is :label(own) { own } else { "" }
@@ -193,4 +233,13 @@ test "the printed difference is what the lines still to explain add up to" (work
 
   matched = work.lines.filter(line => line.mark is :label(_) and not unsettled.has(line))
   expect in_order(rows_of(page, "Matches")) == in_order(matched.map(line => listed(line)))
+}
+
+test "just the entries whose dates differ from those first written are listed" (worked: Worked) {
+  work = worked.month()
+  redated = work.lines.filter(line => plain.date(line) != line.entry.date)
+  expect rows_of(text(work, :unbroken), "Corrected dates") == redated.map(line => Row {
+    title: "{line.entry.date} to {name_of(line)}",
+    amount: plain.amount(line),
+  })
 }

@@ -58,6 +58,7 @@ pub type Step =
   | label_b(u8)
   | outstanding(u8)
   | correct(u8, Choice)
+  | correct_date(u8, Day)
   | add_beside(u8, Crowded)
   | carry_in(Side, Crowded)
 
@@ -78,6 +79,9 @@ pub fn Step.apply(self, edit work: Reconciliation) {
     :outstanding(pick) => work.set_mark(pick % count, :outstanding)
     :correct(pick, amount) => if work.lines[pick % count].side is :books {
       work.accept(:correct(pick % count, Correction { amount: amounts[amount], reason: :by_hand }))
+    }
+    :correct_date(pick, day) => if work.lines[pick % count].side is :books {
+      work.accept(:correct_date(pick % count, november_day(day)))
     }
     :add_beside(pick, added) => work.accept(:add_beside(pick % count, added.entry()))
     :carry_in(side, carried) => work.carry_in(side, carried.entry())
