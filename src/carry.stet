@@ -7,9 +7,9 @@ import ./tally { Tally, is_dealt_with, lead }
 
 pub type CarryError = unsettled(count: Size) | balance_too_large
 
-// What an outstanding line is next month: unmarked, and at its corrected amount.
+// What an outstanding line is next month: unmarked, and at its corrected date and amount.
 spec fn brought_forward(line: Line) -> Line {
-  untouched(line.side, Entry { ..line.entry, amount: line.amount() }, :carried)
+  untouched(line.side, Entry { ..line.entry, date: line.date(), amount: line.amount() }, :carried)
 }
 
 pub spec fn carried_from(lines: [Line]) -> [Line] {
@@ -81,9 +81,7 @@ pub fn next_month(
     invariant next.lines.sum(each => each.carried_lag().units)
       == previous.lines[..at].sum(each => if each.mark is :outstanding { -lead(each) } else { 0 })
 
-    if line.mark is :outstanding {
-      next.carry_in(line.side, Entry { ..line.entry, amount: line.amount() })
-    }
+    if line.mark is :outstanding { next.carry_in(line.side, line.corrected_entry()) }
   }
 
   prove next.lines.sum(each => each.carried_lag().units) == -tally.outstanding.gap().units

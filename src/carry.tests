@@ -1,5 +1,5 @@
 import ./reconciliation { Correction }
-import ./samples { card_rule, cash_rule, month_of, on }
+import ./samples { card_rule, cash_rule, month_of, november_day, on }
 import ./suggestions
 
 const december = YearMonth { year: 2026, month: 12 }
@@ -21,6 +21,13 @@ test "outstanding items are carried at their corrected amounts, and aren't count
   ]
   expect work.opening_on(:statement) == 1088 and work.closing(:statement) == 1088
   expect work.opening_on(:books) == 1020 and work.closing(:books) == 1020
+}
+
+test "an outstanding item is carried at its corrected date, which is no correction next month" {
+  var work = reconciled_november()
+  work.accept(:correct_date(3, november_day(27)))
+  expect next_month(work, december, [], []).lines[1]
+    == Line { side: :books, entry: on(27, -80, "1042"), origin: :carried }
 }
 
 test "carried items clear against next month's lines" {

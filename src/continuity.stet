@@ -1,7 +1,6 @@
 // Checks that a month still follows the one before it, whose file may have been changed since.
 import time { YearMonth }
 import ./carry { carried_from, carried_into, follows, opening_gap }
-import ./entries { Entry }
 import ./money { Money }
 import ./reconciliation { Line, Reconciliation, title_of }
 import ./tally { Sides }
@@ -36,11 +35,9 @@ pub fn compare(earlier: Reconciliation, work: Reconciliation) -> Continuity {
   claim (result is :unbroken) == follows(earlier, work)
   claim result is :unbroken or (result is :broken(found) and found.earlier == earlier.month)
 
-  outstanding = earlier.lines.filter(line => line.mark is :outstanding).map(line => Line {
-    side: line.side,
-    entry: Entry { ..line.entry, amount: line.amount() },
-    origin: :carried,
-  })
+  outstanding = earlier.lines
+    .filter(line => line.mark is :outstanding)
+    .map(line => Line { side: line.side, entry: line.corrected_entry(), origin: :carried })
 
   var carried = work.lines
     .filter(line => line.origin is :carried)

@@ -1,5 +1,6 @@
 import json
-import ./samples { month_of, on }
+import ./entries { Entry }
+import ./samples { month_of, november_day, on }
 import ./two_months { TwoMonths }
 
 const december = YearMonth { year: 2026, month: 12 }
@@ -52,4 +53,18 @@ test "items that are alike are counted, though they cancel out" {
   work = carry.next_month(november_leaving(once), december, [], [])
   :broken(found) = compare(november_leaving(twice), work) else panic("two weren't carried")
   expect found.not_carried.map(line => line.entry) == once and found.not_outstanding.is_empty()
+}
+
+test "a date that's corrected breaks the join only in the earlier month, once it's been carried" {
+  var earlier = november_leaving([on(28, -120, "1042")])
+  earlier.accept(:correct_date(2, november_day(27)))
+  var work = carry.next_month(earlier, december, [], [])
+  carry.allow_for_books_opening(edit work, 990)
+  for index in [0, 1] { work.accept(:correct_date(index, november_day(26))) }
+  expect compare(earlier, work) is :unbroken
+
+  earlier.accept(:withdraw(2))
+  :broken(found) = compare(earlier, work) else panic("the cheque's date differs")
+  expect found.not_carried.map(line => line.entry) == [on(28, -120, "1042")]
+  expect found.not_outstanding.map(line => line.entry) == [on(27, -120, "1042")]
 }

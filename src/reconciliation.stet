@@ -41,6 +41,8 @@ pub fn Line.date(self) -> Date { @corrected_date else @entry.date }
 
 pub fn Line.amount(self) -> Amount { @correction?.amount else @entry.amount }
 
+pub fn Line.corrected_entry(self) -> Entry { Entry { ..@entry, date: @date(), amount: @amount() } }
+
 // Returns its amount if it's on that side, and otherwise 0.
 pub fn Line.amount_on(self, side: Side) -> Amount {
   if @side == side { @amount() } else { 0 }

@@ -74,8 +74,9 @@ pub fn TwoMonths.november(self) -> Reconciliation {
 
 fn handed_on(work: Reconciliation) -> List<Text> {
   balances = ["{plain.closing(work, :statement)} {plain.closing(work, :books)}"]
-  items = plain.outstanding(work)
-    .map(line => "{line.side} {Entry { ..line.entry, amount: plain.amount(line) }}")
+  items = plain.outstanding(work).map(
+    line => "{line.side} {Entry { ..line.entry, date: plain.date(line), amount: plain.amount(line) }}"
+  )
   balances + items.sorted()
 }
 
