@@ -1,4 +1,5 @@
 // The state of the interface, and what the bookkeeper can do to it.
+import time { Date }
 import ./continuity { Continuity }
 import ./cursor { Cursor }
 import ./entries { Side }
@@ -18,14 +19,17 @@ pub const label_width = 5
 // Each step keeps a copy of the month.
 pub const max_undo_steps = 100
 
+// What she can correct of an entry in the books.
+pub type Field = amount | date
+
 pub type Mode =
   | browsing
   // A label is being typed beside the selected line.
   | labeling(Text)
   // She's picking one of the selected line's suggestions.
   | choosing
-  // A new amount is being typed for the selected line.
-  | amending(Text)
+  // A new amount or date is being typed for the selected line.
+  | amending(Field, Text)
   // These changes to the books are waiting for her answer.
   | reviewing(List<Proposal>)
   | listing_rules
@@ -88,9 +92,9 @@ pub type Action =
   | take_choice
   | match_clear_ones
   | propose_payouts
-  | begin_amount
-  | type_amount(Text)
-  | end_amount
+  | begin_amending(Field)
+  | type_amendment(Text)
+  | end_amending
   | propose_missing
   | propose_withdrawal
   | show_hints
@@ -182,8 +186,8 @@ spec fn selected_change(app: App) -> Change? {
 
 // Every change to the state comes through here.
 pub fn App.apply(edit self, action: Action) {
-  // **The books wait for her.** No amount or line changes unless she accepts a change that has been
-  // put to her, or undoes a step.
+  // **The books wait for her.** No amount, date or line changes unless she accepts a change that
+  // has been put to her, or undoes a step.
   claim differ_only_in_marks(@work, old @work)
     or (action is :accept and old @mode is :reviewing(_))
     or action is :undo
@@ -297,9 +301,9 @@ pub fn App.apply(edit self, action: Action) {
     :take_choice => @take_choice()
     :match_clear_ones => @match_clear_ones()
     :propose_payouts => @propose_payouts()
-    :begin_amount => @begin_amount()
-    :type_amount(typed) => if @mode is :amending(_) { @mode = :amending(typed) }
-    :end_amount => @end_amount()
+    :begin_amending(field) => @begin_amending(field)
+    :type_amendment(typed) => if @mode is :amending(field, _) { @mode = :amending(field, typed) }
+    :end_amending => @end_amending()
     :propose_missing => @propose_missing()
     :propose_withdrawal => @propose_withdrawal()
     :show_hints => @show_hints()
@@ -442,16 +446,25 @@ fn App.propose_payouts(edit self) {
   @review([proposals.match_payouts(@work, clear)])
 }
 
-fn App.begin_amount(edit self) {
+fn App.begin_amending(edit self, field: Field) {
   if @cursor.side is :statement { return @tell("Only the books can be corrected.") }
   index = @selected_line() else return
-  if not @explain_lock(@work.lines[index].mark) { (@mode, @notice) = (:amending(""), "") }
+  if not @explain_lock(@work.lines[index].mark) { (@mode, @notice) = (:amending(field, ""), "") }
 }
 
-fn App.end_amount(edit self) {
-  (:amending(typed), some(index)) = (@mode, @selected_line()) else return
-  amount = money.parse(typed) else return @tell("That isn't an amount.")
-  @review([proposals.correct(@work, index, Correction { amount, reason: :by_hand })])
+fn App.end_amending(edit self) {
+  (:amending(field, typed), some(index)) = (@mode, @selected_line()) else return
+  match field {
+    :amount => {
+      amount = money.parse(typed) else return @tell("That isn't an amount.")
+      @review([proposals.correct(@work, index, Correction { amount, reason: :by_hand })])
+    }
+    :date => {
+      date =
+        Date.parse(typed.trim()) else return @tell("That isn't a real date such as 2026-11-04.")
+      @review([proposals.correct_date(@work, index, date)])
+    }
+  }
 }
 
 fn App.propose_missing(edit self) {

@@ -627,6 +627,8 @@ test "the warning stays through every dialog and her work, and she can go on to 
       ("?m", "match these"),
       ("\r\te", "Correct the amount"),
       ("5\r", "Change the books?"),
+      ("nd", "Correct the date"),
+      ("2026-11-27\r", "Wrong date"),
       ("nu", "Undone"),
       ("a", "Reconciled"),
     ] {
@@ -729,5 +731,29 @@ test "takings that are carried in are paid out by last month's rule" with scenar
     expect_no_warning()
     expect fee_total(run_command("shop report 2026-12").stdout) == "8.75"
     expect not run_command("shop report 2026-11").stdout.contains("8.75")
+  })
+}
+
+test "a date and an amount are both there when the month is reopened, and w takes back both"
+    with scenarios {
+  in_shop(() => {
+    write_file("bank.csv", header + "2026-11-04,,TRANSFER,120.00\n")
+    write_file("books.csv", header + "2026-11-10,,Till cash,80.00\n2026-11-24,,Sale,120.00\n")
+    both = "11-02 Sale 125.00 (was 2026-11-24 and 120.00)"
+    first = launch(start_november.replace("1,250", "1,120"))
+    press(first, "{to_second_entry}d2026-11-02\rye125.00\ry", both)
+    quit(first)
+    expect run_command("shop report").stdout.contains("2026-11-24 to 2026-11-02 Sale")
+
+    again = launch("shop")
+    press(again, "\t", both)
+    press(again, "w", "goes back to 2026-11-24 and 120.00")
+    press(again, "y", "11-24 Sale 120.00 ─")
+    press(again, "u", both)
+    press(again, "d2026-11-24\ry", "11-24 Sale 125.00 (was 120.00)")
+    quit(again)
+    page = run_command("shop report").stdout
+    expect page.contains("2026-11-24 Sale, 120.00 to 125.00")
+    expect not page.contains("Corrected dates") and not page.contains("2026-11-02")
   })
 }

@@ -1,4 +1,5 @@
 // Changes to the books that are put to the bookkeeper, in words, for her to accept or refuse.
+import time { Date }
 import ./entries { Entry }
 import ./money { Amount, Money }
 import ./reconciliation { Change, Correction, Label, Payout, Reconciliation }
@@ -37,6 +38,16 @@ pub fn correct(
   }
 }
 
+// The dates come first, so that a long description can't push them out of sight.
+pub fn correct_date(work: Reconciliation, index: Size, date: Date) -> Proposal {
+  line = work.lines[index]
+  Proposal {
+    change: :correct_date(index, date),
+    title: "Wrong date: {line.date()} should be {date}",
+    reason: line.summary(),
+  }
+}
+
 // Proposes the entry that would give this line a match: all of it if it's alone on the statement,
 // or else what its label is short by, as when a fee is taken out of a deposit.
 pub fn add_missing(work: Reconciliation, tally: Tally, index: Size) -> Proposal {
@@ -71,14 +82,12 @@ pub fn match_payouts(work: Reconciliation, take payouts: List<Payout>) -> Propos
 pub fn withdraw(work: Reconciliation, index: Size) -> Proposal {
   line = work.lines[index]
   if line.mark is :label(label) and work.is_locked(line.mark) { return withdraw_fee(work, label) }
-  if not line.is_changed() {
-    fail Refusal { message: "This line has no correction to withdraw." }
-  }
-
   what = if line.origin is :added {
     "is taken out again"
   } else {
-    "goes back to {money.format(line.entry.amount)}"
+    was = line.first_written()
+      else fail Refusal { message: "This line has no correction to withdraw." }
+    "goes back to {was}"
   }
 
   Proposal { change: :withdraw(index), title: "Withdraw: {line.summary()} {what}" }

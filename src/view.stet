@@ -3,7 +3,7 @@ part view_corrections, view_help, view_payouts, view_rules, view_suggestions
 
 import extra/term_ui as ui
 import extra/tui { Style }
-import ./app { App, label_width }
+import ./app { App, Field, label_width }
 import ./entries { Side }
 import ./money { Money }
 import ./payout_rules { Draft }
@@ -69,7 +69,7 @@ pub fn show(edit app: App) {
     :browsing => browsing_keys(edit app)
     :labeling(_) => labeling_keys(edit app)
     :choosing => choice_dialog(edit app)
-    :amending(typed) => amount_dialog(edit app, typed)
+    :amending(amended, typed) => amendment_dialog(edit app, amended, typed)
     :reviewing([only]) if only.change is :match_payouts(payouts) =>
       payout_dialog(edit app, only.title, payouts)
     :reviewing(offered) => review_dialog(edit app, offered)
@@ -137,7 +137,8 @@ fn browsing_keys(edit app: App) {
   if ui.is_pressed(:char('m'), help: "match") { app.apply(:show_choices) }
   if ui.is_pressed(:char('o'), help: "outstanding") { app.apply(:toggle_outstanding) }
   if ui.is_pressed(:char('h'), help: "hints") { app.apply(:show_hints) }
-  if ui.is_pressed(:char('e')) { app.apply(:begin_amount) }
+  if ui.is_pressed(:char('e')) { app.apply(:begin_amending(:amount)) }
+  if ui.is_pressed(:char('d')) { app.apply(:begin_amending(:date)) }
   if ui.is_pressed(:char('b')) { app.apply(:propose_missing) }
   if ui.is_pressed(:char('w')) { app.apply(:propose_withdrawal) }
   if ui.is_pressed(:char('p')) { app.apply(:propose_payouts) }

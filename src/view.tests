@@ -8,6 +8,7 @@ import ./money { Amount }
 import ./payout_rules { Rule }
 import ./plain
 import ./reconciliation { Change, Correction, Mark, Payout, Reconciliation }
+import ./report
 import ./samples {
   Crowded, Worked, card_rule, cash_rule, crowded_month, month_of, november_day, on, payout_month,
 }
@@ -274,6 +275,7 @@ test "? lists the keys" {
   expect desk.press("?").contains("w Withdraw a correction")
   expect desk.press("").contains("p List and take the payouts that leave nothing to choose")
     and desk.press("").contains("r List, add")
+  expect desk.press("").contains("d Correct the date")
   expect not desk.press(each("?", escape)).contains("Withdraw")
 }
 
@@ -344,7 +346,7 @@ test "whatever is typed, only y or u changes the books, and the screen's differe
 test "a screen of any size can be drawn" (columns: u8, rows: u8) {
   var desk = small_shop()
   desk.session.resize((Int(columns), Int(rows)))
-  _ = desk.press(each("", "1", "m", "b", "\te", "?", "r", "ra", "p"))
+  _ = desk.press(each("", "1", "m", "b", "\te", "\td", "?", "r", "ra", "p"))
 }
 
 test "a month with no lines can be worked on" {
@@ -522,7 +524,7 @@ test "no line of a payout with a fee can be relabelled or unmarked" {
 test "neither entry of a payout with a fee can be corrected or added to" {
   var desk = paid_out()
   before = desk.app.work
-  expect desk.press(each(to_payout_line[1..]) + "e").contains(locked)
+  expect desk.press(each(to_payout_line[1..]) + each("e", "d")).contains(locked)
   expect desk.press("b").contains("This line is settled already.")
   _ = desk.press("y")
   expect desk.app.work == before
@@ -777,4 +779,133 @@ test "a duplicate is hinted at by its corrected date" {
   work.accept(:correct_date(1, november_day(2)))
   var desk = Desk.new(work)
   expect desk.press("h").contains("Duplicate: 11-02 RENT -80.00 should be struck out")
+}
+
+// The sale should have been dated the 2nd. The lines are 0 to 2, in this order.
+fn misdated_sale() -> Desk {
+  Desk.new(
+    month_of([on(4, 120, "", "TRANSFER")], [on(10, 80, "", "Till cash"), on(24, 120, "", "Sale")])
+  )
+}
+
+const to_sale = right + down
+
+fn Desk.dates(self) -> List<Text> { @app.work.lines.map(line => "{plain.date(line)}") }
+
+test "a date that she corrects changes only after y, and the entry can then be matched" {
+  var desk = misdated_sale()
+  before = desk.app.work
+  expect desk.press("a").contains("Made 0 clear matches.")
+  expect desk.press(to_sale + "d2026-11-02\r\r").contains("2026-11-24 should be 2026-11-02")
+  _ = desk.press(each("n", escape))
+  expect desk.app.work == before and desk.app.mode is :browsing
+
+  screen = desk.press("d2026-11-02\ry")
+  expect screen.lines()[2].contains("11-02 Sale *120.00")
+  expect screen.lines()[3].contains("11-10 Till cash 80.00")
+  expect desk.app.selected_line() == 2 and screen.contains("Unexplained -80.00")
+  expect desk.press("a").contains("Made 1 clear match.")
+  expect desk.marks() == [:label("M1"), :blank, :label("M1")]
+  expect report.text(desk.app.work, :unbroken).contains("2026-11-24 to 2026-11-02 Sale")
+  expect desk.app.work.closing(:books) == 1200
+}
+
+test "a day's cash under the wrong week spoils two payouts until its date is corrected" {
+  deposits = [on(9, 306, "", "COUNTER DEPOSIT"), on(16, 410, "", "COUNTER DEPOSIT")]
+  cash: List<(Int, Amount)> = [(3, 101), (5, 103), (10, 200), (11, 102), (12, 210)]
+  books = cash.map(((day, amount)) => on(day, amount, "", "Till cash"))
+  var desk = Desk.new(month_of(deposits, books, [cash_rule]))
+  expect desk.press("p").contains("There's no clear payout.")
+  screen = desk.press(right + down.repeat(3) + "d2026-11-04\ryp")
+  expect screen.contains("Match 2 payouts") and screen.contains("2026-11-04 Till cash 102.00")
+  expect desk.press("y").contains("Reconciled")
+}
+
+test "anything but a real date is refused, and she's told what one looks like" {
+  var desk = misdated_sale()
+  before = desk.app.work
+  typed = each(
+    "2026-11-31",
+    "2026-13-01",
+    "soon",
+    "",
+    "2026-02-29",
+    "2026-11-4",
+    "2026/11/04",
+    "04-11-2026",
+    "26-11-04",
+    "2026-11-04 12:00",
+  )
+  expect desk.press("{to_sale}d{typed}\r").contains("That isn't a real date such as 2026-11-04.")
+  _ = desk.press("y" + escape)
+  expect desk.app.work == before and desk.app.mode is :browsing
+}
+
+test "d is refused on the statement, and in a month that's been carried forward" {
+  var desk = misdated_sale()
+  expect desk.press("d").contains("Only the books can be corrected.")
+  expect desk.app.mode is :browsing
+
+  desk.app = App.new(desk.app.work, is_closed: true)
+  expect desk.press(to_sale + "d").contains("has been carried forward")
+  expect desk.app.mode is :browsing
+}
+
+test "any real date will do, and one undo takes it back" {
+  var desk = misdated_sale()
+  _ = desk.press("ratransfer\rsale\r0\r1\r")
+  before = desk.app.work
+  typed = each("2025-12-31", "2028-02-29", " 2026-12-01 ", "0000-01-01", "9999-12-31")
+  expect desk.press("{to_sale}d{typed}\ry").contains("Sale *120.00")
+  expect desk.dates()[2] == typed.trim() and desk.app.work.closing(:books) == 1200
+
+  screen = desk.press("u")
+  expect screen.contains("11-24 Sale 120.00") and not screen.contains("*")
+  expect desk.app.work == before
+}
+
+test "corrected dates leave a month reconciled, and so does withdrawing them" {
+  var desk = misdated_sale()
+  expect desk.press("1" + right + "o1\r").contains("Reconciled")
+  before = desk.app.work
+  for (keys, till_date, sale_date) in [
+    ("d2026-11-03\ry", "2026-11-10", "2026-11-03"),
+    ("{down}d2026-11-30\ry", "2026-11-30", "2026-11-03"),
+    ("wy", "2026-11-10", "2026-11-03"),
+    ("{up}wy", "2026-11-10", "2026-11-24"),
+  ] {
+    expect desk.press(keys).contains("Reconciled")
+    expect desk.dates() == ["2026-11-04", till_date, sale_date]
+    expect desk.marks() == [:label("1"), :outstanding, :label("1")]
+  }
+
+  expect desk.app.work == before
+}
+
+test "a corrected date can make a tie, which is left to her" {
+  books = [on(2, 120, "", "Sale"), on(24, 120, "", "Gift voucher")]
+  var desk = Desk.new(month_of([on(4, 120, "", "TRANSFER")], books))
+  expect desk.press("m").contains("One best candidate")
+  _ = desk.press(escape)
+  expect desk.press(right + down + "d2026-11-06\ry" + left + "m").count("Equally good:") == 2
+  _ = desk.press(escape)
+  expect desk.press("a").contains("Made 0 clear matches.")
+}
+
+test "an entry that she added can be given another date, and w still removes it" {
+  var desk = Desk.new(month_of([on(30, -12, description: "Fee")], []))
+  screen = desk.press("by" + right + "d2026-11-29\ry")
+  expect screen.contains("✓M1 11-29 Fee *-12.00") and screen.contains("Reconciled")
+  expect desk.press("w").contains("11-29 Fee -12.00 is taken out again")
+  _ = desk.press("y")
+  expect desk.app.work.lines.size == 1
+}
+
+test "the cursor follows an entry to its new place, however far off that is" {
+  var desk = Desk.new(month_of([], [on(1, 7, "", "Moved")] + List.filled(60, on(15, 1))))
+  _ = desk.press(each("", "f") + right + "d2026-11-30\ry")
+  expect ui.highlighted_text(desk.render()).contains("11-30 Moved")
+  expect desk.press("w").contains("11-30 Moved 7.00 goes back to 2026-11-01")
+  _ = desk.press("y")
+  expect ui.highlighted_text(desk.render()).contains("11-01 Moved")
 }

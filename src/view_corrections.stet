@@ -10,16 +10,21 @@ fn hint_line(hints: [Hint]) {
   ui.label(" Hint: {text}", style: Style { color: :yellow })
 }
 
-fn amount_dialog(edit app: App, typed: Str) {
-  ui.dialog("amend", "Correct the amount in the books", () => {
+fn amendment_dialog(edit app: App, amended: Field, typed: Str) {
+  (example, advice) = match amended {
+    :amount => ("-1,234.50", "Money out is negative.")
+    :date => ("2026-11-04", "Year, month and day.")
+  }
+
+  ui.dialog("amend", "Correct the {amended.name} in the books", () => {
     if app.selected_line() is some(index) { ui.label(app.work.lines[index].summary()) }
     var edited: Text = typed
-    is_entered = ui.text_input("amount", edit edited, placeholder: "such as -1,234.50")
-    if edited != typed { app.apply(:type_amount(edited)) }
-    if is_entered { app.apply(:end_amount) }
+    is_entered = ui.text_input(amended.name, edit edited, placeholder: "such as {example}")
+    if edited != typed { app.apply(:type_amendment(edited)) }
+    if is_entered { app.apply(:end_amending) }
     if ui.is_pressed(:escape) { app.apply(:cancel) }
     ui.label(app.notice, style: Style { color: :red })
-    ui.label("Money out is negative. Enter goes on, Esc cancels.", style: dim)
+    ui.label("{advice} Enter goes on, Esc cancels.", style: dim)
   })
 }
 

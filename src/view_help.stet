@@ -13,12 +13,12 @@ const key_guide: List<(Text, Text)> = [
   ("Delete", "Take off the label or the mark"),
   ("h", "See the typing slips that would explain a difference"),
   ("e", "Correct an amount in the books. 0 strikes the line out"),
+  ("d", "Correct the date of an entry in the books"),
   ("b", "Add to the books what this line or its label lacks"),
   ("w", "Withdraw a correction, or a payout's fee with its match"),
   ("f", "Show only the lines that are still to do"),
-  ("u", "Undo"),
   ("s", "Save now, with a report. Work is also saved as you go"),
-  ("q", "Quit"),
+  ("u, q", "Undo, and quit"),
 ]
 
 // On a screen of 24 rows it can have 20, or it would cover the warning about the month before.
