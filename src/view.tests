@@ -307,6 +307,8 @@ const any_keys: List<Text> = [
   "e",
   "e21\r",
   "e0\r",
+  "d",
+  "d2026-11-05\r",
   "b",
   "w",
   "y",
@@ -320,6 +322,10 @@ fn amounts_on(work: Reconciliation, side: Side) -> List<Amount> {
   work.lines.filter(line => line.side == side).map(line => line.amount())
 }
 
+fn dates_on(work: Reconciliation, side: Side) -> List<Date> {
+  work.lines.filter(line => line.side == side).map(line => plain.date(line))
+}
+
 test "whatever is typed, only y or u changes the books, and the screen's difference is right" (
   statement: [Crowded; 3],
   books: List<Crowded>,
@@ -329,12 +335,13 @@ test "whatever is typed, only y or u changes the books, and the screen's differe
   var desk = Desk.new(first), shown = ""
   for choice in choices {
     keys = any_keys[choice % any_keys.size]
-    before = amounts_on(desk.app.work, :books)
+    before = (amounts_on(desk.app.work, :books), dates_on(desk.app.work, :books))
     is_answer = keys == "y" and shown.contains("Change the books?")
     shown = desk.press(keys)
     work = desk.app.work
-    expect amounts_on(work, :books) == before or is_answer or keys == "u"
+    expect (amounts_on(work, :books), dates_on(work, :books)) == before or is_answer or keys == "u"
     expect amounts_on(work, :statement) == amounts_on(first, :statement)
+    expect dates_on(work, :statement) == dates_on(first, :statement)
 
     counted = work.lines.filter(line => line.mark is not :outstanding)
     difference = counted.sum(line => line.amount_on(:statement) - line.amount_on(:books))
@@ -422,7 +429,13 @@ fn descriptions(was: [Line], now: [Line]) -> List<Text> {
   amount = money.format(plain.amount(now[at]))
   var endings: List<Text> = ["should be {amount}"]
   if plain.amount(now[at]) == 0 { endings.push("should be struck out") }
-  if now[at].correction is none { endings.push("goes back to {amount}") }
+  if plain.date(now[at]) != plain.date(was[at]) {
+    and_amount = if was[at].correction is none { "" } else { " and {amount}" }
+    endings = ["goes back to {plain.date(now[at])}{and_amount}"]
+  } else if now[at].correction is none {
+    endings.push("goes back to {amount}")
+  }
+
   endings.map(ending => "{was[at].summary()} {ending}")
 }
 
@@ -671,7 +684,9 @@ test "a rule turns what looked like swapped digits into a payout" {
   expect desk.press("m").contains("Best: payout, fee 9.00")
 }
 
-const payout_keys: List<Text> = ["p", "py", "m\r", "m\ry", "\rM2\r", "e0.2\ry", "r"]
+const payout_keys: List<Text> = [
+  "p", "py", "m\r", "m\ry", "\rM2\r", "e0.2\ry", "d2026-11-03\ry", "r",
+]
 
 // Returns the lines of each match that has a fee, which is the last of them.
 fn matches_with_fees(work: Reconciliation) -> List<List<Line>> {
@@ -908,4 +923,34 @@ test "the cursor follows an entry to its new place, however far off that is" {
   expect desk.press("w").contains("11-30 Moved 7.00 goes back to 2026-11-01")
   _ = desk.press("y")
   expect ui.highlighted_text(desk.render()).contains("11-01 Moved")
+}
+
+test "d works just where e does, and changes that line's date and no amount, mark or figure" (
+  worked: Worked,
+  seed: u64,
+  row: u8,
+  date: Date,
+) {
+  var desk = Desk.new(each(worked.month(), payout_month(seed)))
+  _ = desk.press(each("", "py") + each(left, right) + down.repeat(row % 8))
+  (before, tally) = (desk.app.work, desk.app.tally)
+  index = desk.app.selected_line() else panic("neither list is empty")
+  takes_amount = desk.press("e").contains("Correct the amount")
+  refusal = desk.app.notice
+  _ = desk.press(escape)
+  expect desk.press("d").contains("Correct the date") == takes_amount
+  expect desk.app.notice == refusal
+  if not takes_amount { return }
+
+  expect desk.press("{date}\r").contains("{plain.date(before.lines[index])} should be {date}")
+  expect desk.app.work == before
+  _ = desk.press("y")
+  now = desk.app.work
+  expect desk.app.selected_line() == index and desk.app.tally == tally
+  expect now.lines.size == before.lines.size
+    and dates_on(now, :statement) == dates_on(before, :statement)
+  for at, line in before.lines {
+    expect plain.date(now.lines[at]) == if at == index { date } else { plain.date(line) }
+    expect plain.amount(now.lines[at]) == plain.amount(line) and now.lines[at].mark == line.mark
+  }
 }

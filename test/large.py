@@ -31,6 +31,9 @@ def work_through(folder, statement, books, matches):
         ("move 40 rows", "\x1b[6~" * 20 + "\t" + "\x1b[B" * 20 + "?", "Repeat the last label"),
         ("label", "?7\r", "7 is"),
         ("undo", "u", "Undone"),
+        ("type a date", "d2025-12-31\r", "should be 2025-12-31"),
+        ("correct it", "y", "Accepted. Wrong date"),
+        ("withdraw it", "wy", "Accepted. Withdraw"),
         ("auto", "a", f"Made {matches:,} clear"),
         ("save", "s", "Saved, with a report"),
     ]:

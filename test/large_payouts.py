@@ -27,6 +27,9 @@ def work_through(folder, statement, books, lowest, highest, steps):
         ("open", "", "lines to go"),
         ("add a rule", f"racard settlement\rcard takings\r{lowest}\r{highest}\r", "Added a rule"),
         ("move 40 rows", "\x1b[6~" * 20 + "\t" + "\x1b[6~" * 20 + "?", "Repeat the last label"),
+        ("correct a date", "?d9999-12-31\ry", "Accepted. Wrong date"),
+        ("undo that", "u", "Undone"),
+        ("list the keys", "?", "Repeat the last label"),
         *steps,
         ("save", "s", "Saved, with a report"),
     ]:
