@@ -201,6 +201,15 @@ pub fn App.apply(edit self, action: Action) {
     }
   }
 
+  // **The date that she typed** is put to her, for the line under the cursor, if it's a real one.
+  claim if action is :end_amending and not @is_closed and old @mode is :amending(:date, typed) {
+    if (old self).selected_line() is some(index) and Date.parse(typed.trim()) is some(date) {
+      selected_change(self) == :correct_date(index, date)
+    } else {
+      @mode == old @mode
+    }
+  }
+
   // **The candidate that she picked.** Taking a suggestion matches just its lines, unless it has a
   // fee. Then that very payout is put to her.
   claim if action is :take_choice and not @is_closed {

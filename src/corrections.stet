@@ -136,6 +136,18 @@ pub fn Reconciliation.accept(edit self, change: Change) {
       and @lines == (old @lines).with_item_at(index, @lines[index])
   }
 
+  // **A date moves no money.** Correcting one changes no amount, label, mark or balance.
+  claim if change is :correct_date(_, _) {
+    @lines.size == (old @lines).size
+      and every index, was in old @lines {
+        @lines[index].amount() == was.amount() and @lines[index].mark == was.mark
+      }
+      and every side: Side {
+        @opening_on(side) == (old self).opening_on(side)
+          and @closing(side) == (old self).closing(side)
+      }
+  }
+
   match change {
     :correct(index, correction) => @lines[index] = @lines[index].with_correction(correction)
     :correct_date(index, date) => @lines[index] = @lines[index].with_date(date)

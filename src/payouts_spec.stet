@@ -10,7 +10,7 @@ spec fn is_described_by(rule: Rule, lines: [Line], payout: Payout) -> Bool {
   is_free_with(paid, :statement, rule.statement_words)
     and paid.amount() > 0
     and is_group(lines, free_lines_with(lines, :books, rule.books_words), payout.takings)
-    and are_in_time(lines, payout.takings, day_of(paid))
+    and are_in_time(lines, payout.takings, paid.date().day_number())
     and is_fair_fee(rule, total_of(lines, payout.takings), paid.amount().units)
 }
 
@@ -43,7 +43,7 @@ spec fn is_fair_fee(rule: Rule, total: Int, paid: Int) -> Bool {
 }
 
 spec fn day_at(lines: [Line], index: Size) -> Int {
-  if lines.get(index) is some(line) { day_of(line) } else { 0 }
+  if lines.get(index) is some(line) { line.date().day_number() } else { 0 }
 }
 
 spec fn total_of(lines: [Line], takings: [Size]) -> Int {

@@ -72,6 +72,8 @@ type Clues {
 }
 
 fn Clues.new(line: Line) -> Clues {
+  claim result.day == line.date().day_number()
+
   described = readings(line.entry.description)
   phrases = phrases_in(described[0])
   inner_phrases: List<Text> = if described is [_, punctuated] {
