@@ -852,6 +852,7 @@ test "anything but a real date is refused, and she's told what one looks like" {
     "2026-11-04 12:00",
   )
   expect desk.press("{to_sale}d{typed}\r").contains("That isn't a real date such as 2026-11-04.")
+  expect desk.press("").contains("Enter goes on, Esc cancels.")
   _ = desk.press("y" + escape)
   expect desk.app.work == before and desk.app.mode is :browsing
 }

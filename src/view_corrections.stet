@@ -13,7 +13,7 @@ fn hint_line(hints: [Hint]) {
 fn amendment_dialog(edit app: App, amended: Field, typed: Str) {
   (example, advice) = match amended {
     :amount => ("-1,234.50", "Money out is negative.")
-    :date => ("2026-11-04", "Year, month and day.")
+    :date => ("2026-11-04", "Year first.")
   }
 
   ui.dialog("amend", "Correct the {amended.name} in the books", () => {
