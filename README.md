@@ -45,7 +45,8 @@ outstanding items that differ. It's only a warning, and you can carry on.
 | `o` | Mark a line as outstanding, to carry into next month |
 | Delete | Take off a label or a mark |
 | `h` | See the hints about swapped digits, reversed signs and duplicates |
-| `e`, `b`, `w` | Correct an amount, add a missing entry to the books, or withdraw either, or a payout's fee. Each asks first |
+| `e`, `d` | Correct the amount or the date of an entry in the books. Each asks first |
+| `b`, `w` | Add a missing entry to the books, or withdraw that, an entry's corrections or a payout's fee. Each asks first |
 | `f`, `u` | Show only what's still to do, and undo |
 | `s`, `?`, `q` | Save with a report, list the keys, and quit |
 
@@ -61,6 +62,15 @@ where the last month left them, or in the first month where the statement does. 
 
 Your files are never changed. Corrections are listed in the report, for you to copy into your
 accounts.
+
+## A wrong date
+Press `d` on an entry in the books, and type its date as 2026-11-04. Enter shows the old date and the
+new, and `y` makes the change. Any real date will do, and the entry stays in this month. It moves to
+its new place with a `*`, keeps its label or mark, and is suggested by its new date. The report lists
+both dates.
+
+To take back just the date, type the one that was first written. `w` takes back a corrected amount
+with it. There are no hints about dates.
 
 ## Payouts
 Card takings reach the bank less a fee, and a week's cash goes in as one sum. Say once how yours are
@@ -135,16 +145,24 @@ rule out a panic.
 - *Only tested:* finding the references in a line, and deciding which disagree and which have a digit.
   The proof uses the program's own answers to those.
 
-**The books (4)**
-- No action changes a line or an amount, except accepting a change that's under review, and undo.
+**The books (4, 12 and 13)**
+- No action changes a line, an amount or a date, except accepting a change that's under review, and undo.
 - The screen accepts a change only on `y`. That makes the selected change, and no other: one entry
   is corrected, added or taken back, or payouts are taken. It never changes the statement.
+- Entering a real date puts that date to you, for the line under the cursor, and anything else puts
+  nothing to you. Accepting it changes that line's date, and no amount, label, mark, or opening or
+  closing balance. No line of the statement ever has a corrected date.
+- Correcting an amount leaves the date alone. Withdrawing gives back the date and the amount first
+  written, and keeps the label or mark if only the date was corrected.
+- What's proved of payouts and of false ticks goes by an entry's corrected date.
 - Undo gives back the version from before the last change, and so on back. Only the oldest version
   is ever dropped to make room.
 - Only the latest month is reopened to changes. No action changes a month that's open as carried
   forward.
 - *Only tested:* that the words and the outcome in the dialog describe that change, and finding
-  the slips. The hints are compared with the same model as the suggestions.
+  the slips. The hints are compared with the same model as the suggestions. Also that `d` is refused
+  just where `e` is, and that the lists, the other suggestions, the hints and the report go by a
+  corrected date.
 
 **Payouts (9 to 11)**
 - The payouts that are found are exactly those that your rules describe: their lines, their dates and
@@ -174,7 +192,7 @@ rule out a panic.
 
 **Next month (6)**
 - A new month has just the rows that were read from the two lists, each on its own side and
-  unmarked, and then each outstanding item of the latest month once, at its corrected amount.
+  unmarked, and then each outstanding item of the latest month once, at its corrected date and amount.
   `--books-opening` can add one line, for the gap.
 - Next month starts only from a reconciled one. Both balances open where they closed, unless
   `--books-opening` gives the books another.
