@@ -98,7 +98,8 @@ A reference is looked for in the other line's reference and description, whateve
 and punctuation, so INV-207 is found in `TRANSFER REF:INV207`. Close dates count for nothing if the
 lines have different cheque numbers, or the same letters with different numbers, as INV-207 and
 INV-208 do. A reference with no digit, such as WAGES, comes round again, so on that alone `a` only
-matches lines within five days.
+pairs two lines within five days. A bundle of entries with one reference is matched at any distance,
+whatever that reference is.
 
 These rules don't recognize:
 - **A reference that's run into other letters or digits.** INV207 isn't found in `REFINV207` or
@@ -111,6 +112,8 @@ These rules don't recognize:
   `REFINV207` or a bare `207`.
 - **Two invoices, if neither is a reference of just letters and then digits.** INV-207A doesn't
   disagree with INV-208A, and two that are both only in descriptions aren't compared.
+- **A cheque's number,** unless it's the whole reference, or is the word after cheque, check or chq
+  (and any "no" or "number"). Cheque 1041 doesn't disagree with `CHQ1042` or `CHEQUE PAID 1042`.
 - **A reference that has a digit and still comes round again,** such as FLAT2. `a` matches that at any
   distance.
 
@@ -118,7 +121,11 @@ Where no disagreement is recognized, `a` may still match two lines by their amou
 
 ## What's proved
 The numbers are those of the rules in NOTES.md. The proofs are about calls that return, and don't
-rule out a panic.
+rule out a panic. A line is *free* if it has no label or mark, and isn't 0.00.
+
+Reading a line for matching is only tested: taking its amount, finding its references and a rule's
+words, and deciding which references disagree or have a digit. The proofs of ties, false ticks and
+payouts take the program's own answers to those as right.
 
 **Matches (1 and 2)**
 - A line counts as matched exactly when the two sides of its label agree to the cent. A line has
@@ -130,39 +137,40 @@ rule out a panic.
 
 **Ties (3)**
 - A free line is offered every free line on the other side that has its amount, and every bundle
-  with one reference that it's in. All of the suggestions that none outranks are the best together.
-- `a` works in rounds. In each, it makes a match only if none of its lines has another such
-  candidate with evidence as good. Of two lines that are exactly alike, it never picks one.
+  with one reference that it's in. Suggestions that tie for the top rank all count as the best.
+- `a` makes a match only if none of its lines has another such pair or bundle with evidence as good,
+  among the lines that are still free. Of two lines that are exactly alike, it never picks one.
 - The suggestions are always those of the current work, and of the line under the cursor.
 - *Only tested:* that evidence is graded and ranked as NOTES.md says, the search for bundles
   without a reference, and that `a` makes every match that it could. These are compared with a
   model that tries every group of lines, on small generated months.
 
 **False ticks (8)**
-- If two lines are found to disagree, or are more than five days apart, `a` pairs them only if one
-  names the other's reference, and they share a reference with a digit or a cheque's number. If they
-  disagree, close dates don't count as evidence.
-- *Only tested:* finding the references in a line, and deciding which disagree and which have a digit.
-  The proof uses the program's own answers to those.
+- `a` never pairs two lines by their dates if their references disagree, or if they're more than five
+  days apart. It then pairs them only if one names the other's reference, and they share a cheque's
+  number or a reference with a digit.
+- That covers only one line against one. `a` can match a bundle with one reference whatever its dates,
+  and whatever other references its lines have.
 
 **The books (4, 12 and 13)**
 - No action changes a line, an amount or a date, except accepting a change that's under review, and undo.
 - The screen accepts a change only on `y`. That makes the selected change, and no other: one entry
   is corrected, added or taken back, or payouts are taken. It never changes the statement.
-- Entering a real date puts that date to you, for the line under the cursor, and anything else puts
-  nothing to you. Accepting it changes that line's date, and no amount, label, mark, or opening or
+- When you type a real date, you're asked to accept that date for the line under the cursor. Anything
+  else is refused. Accepting changes that line's date, and no amount, label, mark, or opening or
   closing balance. No line of the statement ever has a corrected date.
 - Correcting an amount leaves the date alone. Withdrawing gives back the date and the amount first
-  written, and keeps the label or mark if only the date was corrected.
+  written, and keeps the label or mark if only the date was corrected. An entry that `b` added is
+  removed instead.
 - What's proved of payouts and of false ticks goes by an entry's corrected date.
 - Undo gives back the version from before the last change, and so on back. Only the oldest version
   is ever dropped to make room.
 - Only the latest month is reopened to changes. No action changes a month that's open as carried
   forward.
-- *Only tested:* that the words and the outcome in the dialog describe that change, and finding
-  the slips. The hints are compared with the same model as the suggestions. Also that `d` is refused
-  just where `e` is, and that the lists, the other suggestions, the hints and the report go by a
-  corrected date.
+- *Only tested:* that `e`, `b` and `w` ask about the right line and amount, that the dialog describes
+  the change that `y` makes, and finding the slips. The hints are compared with the same model as the
+  suggestions. Also that `d` is refused just where `e` is, and that the lists, the other suggestions,
+  the hints and the report go by a corrected date.
 
 **Payouts (9 to 11)**
 - The payouts that are found are exactly those that your rules describe: their lines, their dates and
@@ -171,15 +179,14 @@ rule out a panic.
   with better evidence.
 - Accepting payouts gives each a new label, on just its lines. Each whose takings aren't equal to it
   gets one fee, for exactly the excess, with its date and label. No other change adds a fee.
-- Until you withdraw its fee or undo a step, such a match keeps just the lines that it had, as they
-  were, and no fee comes to be outside a match. That rests on a check at each change, listed below.
+- A match that has a fee stays exactly as it is until you withdraw the fee or undo, and no change
+  leaves a fee outside a match. That rests on a check at each change, listed below.
 - Withdrawing a fee removes it and takes its label off the other lines, and changes no other line.
 - Adding or removing a rule changes no line. Only those two and undo change the rules, and next month
   begins with the same ones.
-- *Only tested:* reading a typed rule, and finding its words in a line. The proofs use the program's own
-  answer to that. Also that the same lines are offered once, that `p` lists every payout that it could,
-  that `a` and the hints treat payouts as NOTES.md says, and that nothing differs without rules. Those
-  are compared with the slow model. The dialog, the refusals and the report are read back.
+- *Only tested:* reading a typed rule, the dialog, the refusals and the report. Also that the same lines
+  are offered once, that `p` lists every payout that it could, that `a` and the hints treat payouts as
+  NOTES.md says, and that nothing differs without rules. Those four are compared with the model.
 
 **The difference (5)**
 - The unexplained difference is what the lines that are neither matched nor outstanding add up to. A
@@ -196,11 +203,11 @@ rule out a panic.
   `--books-opening` can add one line, for the gap.
 - Next month starts only from a reconciled one. Both balances open where they closed, unless
   `--books-opening` gives the books another.
-- A month is found to follow another exactly when it was begun from both its closing balances and
-  just its outstanding items, apart from a last carried line with the date and words of a
-  `--books-opening` gap. One that has just been begun without a gap does follow.
-- It's compared with the latest earlier month that's listed in the folder. The screen as it opens, and
-  each report, are given the result of comparing that very work. Only a new comparison changes it.
+- A month counts as following the one before exactly when it was begun from that month's two closing
+  balances and just its outstanding items. One more carried line is allowed, if it comes last and has
+  the date and words of a `--books-opening` gap. A month that has just been begun without a gap follows.
+- Each time a month is opened or reported, it's compared with the latest earlier month in the folder.
+  Only a new comparison can bring on the warning or take it off.
 - *Only tested:* reading the lists, finding the latest month in the folder, and the checks on the
   order of months and the statement's balances. Also showing the warning and its details, that
   neither a declared gap nor your work within the month brings it on, and that a month goes unchecked
@@ -209,13 +216,13 @@ rule out a panic.
 **Saving (7)**
 - The program writes only a month's file, its report and the folder, and saves only through the
   folder's lock. A month goes to its own file, whole, and starting one never replaces a file.
-- A save replaces a file only after finding in it a version that the sitting counts as its own, and
-  finding no later month. Saving adds nothing to those versions but the work being saved.
-- No action changes which month is open. Every change leaves the work waiting to be saved. No key
-  ends that wait, and a save ends it only once that very work has been written.
+- A save replaces a file only after finding that it holds what this window opened, saved or tried to
+  save, and that the folder has no later month.
+- No action changes which month is open. After any change, the work counts as saved only once that
+  very work has been written.
 - A reconciliation's JSON decodes to the same reconciliation.
 - *Only tested:* that the lock keeps a second copy out, that a saved file reads back, reading what's
-  in the folder before a save, that a sitting saves only the month that it opened, and that saves are
+  in the folder before a save, that a window saves only the month that it opened, and that saves are
   made on time. Saving and starting a month are tried with a failing disk, a kill, a power cut and two
   copies at once, and saving with files that are replaced, damaged or removed meanwhile.
 
@@ -225,7 +232,7 @@ rule out a panic.
   you, by `a` or by `p`. A payout's are checked with its fee.
 - Before any mark or correction is made, it's checked not to touch a match that has a fee.
 - Before each save, the folder is checked to be still the one that was locked, and the month's file
-  to be as the sitting left it. Before a report, any file of that name is checked to be an earlier
+  to be as this window left it. Before a report, any file of that name is checked to be an earlier
   report. A change in the moment between a check and the write is still lost.
 - A month's file is checked as it's read, and refused if it's malformed, is another month's, or has
   a correction on the statement or a fee outside a match. An edit by hand that leaves it well formed
