@@ -54,3 +54,86 @@ are Date, Reference, Description, Amount, in November 2026.
    break within a cell be pointed out?
 9. **Delete twice in the list of rules takes off a label.** The first removes a rule and closes the
    list, so the second acts on the line under the cursor. `u` puts it back.
+
+## 2027-01-07, of 49e7f65
+A second review, of what the first didn't try. **It found three bugs.** The first misreads the books
+without warning, and the other two are small. The nine cases above are still open.
+
+### Bugs
+1. **A column called Deposit or Receipts is read as the money, in place of Debit.** November opens at
+   1,000.00, the statement has `2026-11-04,,COUNTER,120.00`, and the books give each sale's paying-in
+   slip:
+
+       Date,Description,Debit,Credit,Deposit
+       2026-11-02,Sale,120.00,,17
+       2026-11-30,Sale,80.00,,18
+
+   - *Right:* sales of 120.00 and 80.00, and books that close at 1,200.00, as they do if that column is
+     called Slip. NOTES.md says that Debit is money in in the books, and README.md that other columns
+     are ignored. Refusing the file as unclear would do no harm either.
+   - *Seen:* sales of 17.00 and 18.00, and books that close at 1,035.00, with no warning.
+   - It can end in a false "Reconciled". The statement has `2026-11-04,,RENT,-120.00`, and these books
+     count the receipts that are on file:
+
+         Date,Description,Debit,Credit,Receipts
+         2026-11-02,Rent,,120.00,0
+         2026-11-30,Sale,80.00,,0
+
+     The sale is ticked as 0.00, and `a` reconciles the month with the books at 880.00. They should be
+     at 960.00, with the sale still to go. The report doesn't mention it.
+2. **A list is refused if two columns that aren't used have one heading.** The books are:
+
+       Date,Description,Amount,Currency,Balance,Currency
+       2026-11-02,Sale,120.00,GBP,1120.00,GBP
+
+   - *Right:* one sale of 120.00, since README.md says that other columns are ignored.
+   - *Seen:* "line 1: two columns have the same name", and no month is started.
+3. **The mouse wheel puts ▸ beside a line that isn't suggested.** The statement has
+   `2026-11-02,,FEE,-5.00` and `2026-11-20,,TRANSFER,80.00`, and the books have
+   `2026-11-03,,Sale,120.00` and `2026-11-19,,Till,80.00`. With the cursor on FEE, turn the wheel down
+   one notch over the books.
+   - *Right:* no ▸ while the cursor is on FEE, which has no suggestion. README.md says that the
+     suggestions are always those of the line under the cursor.
+   - *Seen:* TRANSFER has a ▸, though the panel still shows FEE and says that nothing matches it. It
+     stays until the next key. No work is changed.
+
+### What I tried
+All of it was in the built program, on a terminal.
+- **Headings:** about 30 lists with repeated, blank, extra and competing columns, blank lines, and
+  separators or JSON's own marks within a description.
+- **The command line:** overdrawn and very large balances, the first and last months, odd names for
+  the folder, and lists that are links, pipes or within the folder.
+- **The screen:** clicks, the wheel, pasting and resizing, also within a label or a dialog; two long
+  bundles that tie; long descriptions; and sizes down to 30 by 8.
+- **Typing ahead:** 120 small months with up to 50 random actions, half of them with the mouse. Each
+  saved the same work whether the keys came singly or all at once, and nothing panicked.
+- **Month after month:** 40 folders of four months, across a new year, with random work, a payout rule
+  and opening gaps. The closing balances and carried items agreed with sums made outside the program,
+  and there was no false warning.
+- **Size:** 10,000 receipts on one paying-in slip took `a` under a second. With 5,000 payments of one
+  amount and bank descriptions of about 175 characters, `a` took 18 s. With prices of 25.00 and 52.00,
+  each label took 7 s. With 1,000 payments of one amount, `a` took about a second.
+
+### For the owner to decide
+I saw each of these. Rows are as in the first review, and the numbers go on from its list.
+
+10. **A cheque's number is dropped if the list also has a Reference column.** Books headed
+    `Date,Reference,Cheque number,Description,Amount` have `04,,1042,Rent,-120.00`, and `a` matches that
+    with statement `06,1041,CHEQUE,-120.00`. Without the empty Reference column it doesn't. Should both
+    columns count?
+11. **A column called Number is taken as the reference,** which README.md doesn't say. If it only numbers
+    the rows of both lists, `a` matches row 1 with row 1: a deposit of 20.00 on the 3rd with a sale on
+    the 28th, though row 2 is a deposit of 20.00 on the 28th. Should README.md list every heading that's
+    read?
+12. **Amount is used even if the list has Money in and Money out too.** Rent with an Amount of 50.00
+    and Money out of 50.00 is read as money in, and the hint calls that her slip. Should a row in which
+    they disagree be refused?
+13. **Labels that differ only after five characters become one.** She types the cheque numbers 100041
+    and 100042 as labels, and both are 10004. Statement lines of 50.00 and 60.00 are then ticked against
+    entries of 60.00 and 50.00, and it's reconciled. Should a sixth character be pointed out?
+14. **A slip of the hand can take off a mark or a label.** Enter twice on an outstanding line takes
+    off its mark. And once `e` has been refused on the statement, the rest of `125.00` and Enter
+    relabels that line 12500, which ends its match. Both show on the screen, and can be undone.
+15. **Long descriptions hide what she needs.** At 80 columns, `m` cuts each at 32 characters, so
+    two equally good `FASTER PAYMENTS RECEIPT FROM THE ACCOUNT OF …` look the same. In the report, one
+    of 210 characters moves every amount past column 240. Should they wrap?
