@@ -74,3 +74,29 @@ test "every row comes back once, in order and as it was written" (
 
   expect read(file, each(Side.all)) == entries + entries
 }
+
+// Returns why the list is refused, or none if it's read.
+fn refusal(file: Str, side: Side = :books) -> Text? {
+  _ = read(file, side) catch e { return e.reason }
+  none
+}
+
+const two_sales = "2026-11-02,Sale,120.00,,17\n2026-11-30,Sale,80.00,,18\n"
+
+test "two columns that could each be the money in, or the money out, refuse the list" {
+  (headings, reason) = each(
+    ("Debit,Credit,Deposit", "Debit and Deposit could each be the money in"),
+    ("Debit,Credit,Receipts", "Debit and Receipts could each be the money in"),
+    ("Debit,Credit,Payments", "Credit and Payments could each be the money out"),
+    ("Receipts,Payments,Deposit", "Receipts and Deposit could each be the money in"),
+  )
+  expect refusal("Date,Description,{headings}\n{two_sales}")?.contains(reason) == true
+}
+
+test "a paying-in slip's column is ignored if it can't be taken for the money" {
+  headings = each("Debit,Credit,Slip", "Receipts,Payments,Slip", "Money in,Money out,Deposit")
+  expect read("Date,Description,{headings}\n{two_sales}", :books)
+    == [on(2, 120, "", "Sale"), on(30, 80, "", "Sale")]
+  expect read("Date,Description,Amount,Deposit,Receipts\n2026-11-02,Sale,120.00,17,0\n", :books)
+    == [on(2, 120, "", "Sale")]
+}

@@ -79,6 +79,15 @@ test "a list that can't be read is named, with the line" with scenarios {
   })
 }
 
+test "a list whose headings are unclear is refused, and nothing is written" with scenarios {
+  in_shop(() => {
+    write_file("books.csv", "Date,Description,Debit,Credit,Deposit\n2026-11-02,Sale,120.00,,17\n")
+    result = run_command(start_november)
+    expect result.exit_code == 1 and result.stderr.contains("books.csv: line 1: Debit and Deposit")
+    expect read_file("shop/2026-11.json") is none
+  })
+}
+
 test "one file is refused as both lists, but a copy of it isn't" with scenarios {
   in_shop(() => {
     write_file("old/other.csv", header)
