@@ -1,3 +1,4 @@
+import ./money { Money }
 import ./samples { on }
 
 test "columns are found by their headings, in any order" {
@@ -99,4 +100,46 @@ test "a paying-in slip's column is ignored if it can't be taken for the money" {
     == [on(2, 120, "", "Sale"), on(30, 80, "", "Sale")]
   expect read("Date,Description,Amount,Deposit,Receipts\n2026-11-02,Sale,120.00,17,0\n", :books)
     == [on(2, 120, "", "Sale")]
+}
+
+const headings_for_in: List<Text> = ["Money in", "Paid in", "Deposit", "Deposits", "Receipts"]
+
+const headings_for_out: List<Text> = [
+  "Money out", "Paid out", "Withdrawal", "Withdrawals", "Payments",
+]
+
+const other_headings: List<Text> = ["Amount", "Debit", "Credit", "Slip", "Balance"]
+
+// No two columns hold the same amount, and no two pairs of them differ by the same.
+fn amount_under(headings: [Text], heading: Str) -> Amount {
+  Money(Int(2).pow(headings.find(heading) else panic("the list has that column")))
+}
+
+test "an amount is never read from a column that was picked by a guess" (
+  picks: [u8; 5],
+  count: u8,
+) {
+  known = headings_for_in + headings_for_out + other_headings
+  headings = Set.of(picks.first_items(2 + count % 4).map(pick => known[pick % known.size])).keys()
+  cells = headings.map(heading => money.format(amount_under(headings, heading)))
+  file = "Date,{headings.join(",")}\n2026-11-02,{cells.join(",")}\n"
+  (side, word_for_in, word_for_out) =
+    each((Side.statement, "Credit", "Debit"), (Side.books, "Debit", "Credit"))
+  ins = headings.filter(heading => headings_for_in.has(heading) or heading == word_for_in)
+  outs = headings.filter(heading => headings_for_out.has(heading) or heading == word_for_out)
+
+  amount: Amount = if headings.has("Amount") {
+    amount_under(headings, "Amount")
+  } else if headings.has("Money in") and headings.has("Money out") {
+    amount_under(headings, "Money in") - amount_under(headings, "Money out")
+  } else if ins is [money_in] and outs is [money_out] {
+    amount_under(headings, money_in) - amount_under(headings, money_out)
+  } else {
+    reason = refusal(file, side) else panic("it was read by a guess")
+    rivals = if ins.size > 1 { ins } else { outs }
+    expect rivals.size < 2 or rivals.all(heading => reason.contains(heading))
+    return
+  }
+
+  expect read(file, side) == [on(2, amount)]
 }
