@@ -20,6 +20,7 @@ None.
 11. With no payout rules, every suggestion, hint and figure is as it was before there were payouts.
 12. A date changes only once I've accepted it, and never on the statement.
 13. Correcting a date changes no amount, label, mark or balance.
+14. No amount is read from a column that was picked by a guess.
 
 ## Other rules
 Reading the lists
@@ -27,7 +28,7 @@ Reading the lists
   file and begin again.
 - One row that can't be read refuses the file. Amounts have a decimal point and at most two places,
   and are under ten billion. Money in and Money out can't be negative.
-- Debit is money out on the statement and money in in the books, and Credit is the reverse.
+- A list that's refused gives the exit code 1, and nothing is written.
 - A file that isn't UTF-8 is read as Latin-1. A year of two digits is in the 2000s.
 - A month isn't started if the statement's lines don't lead from its opening balance to its closing one.
 - Nor is it started if the two lists are one file, by whatever name or link. Nothing is written, and

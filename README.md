@@ -56,6 +56,21 @@ Amount, in which money out is negative, or Money in and Money out. Reference and
 optional, and other columns are ignored. Dates look like 2026-11-30, or else add `--dates dmy` or
 `--dates mdy`. They have to be two different files.
 
+These are all the headings that are read. Case doesn't matter, and `_` counts as a space.
+
+| For | Headings | If a list has several |
+|-|-|-|
+| The date | Date, Transaction date, Posting date, Posted date | The first of these is read |
+| The reference | Reference, Ref, Check number, Cheque number, Number | The first of these is read |
+| The description | Description, Details, Payee, Name, Memo | The first of these is read |
+| The amount | Amount | It comes before all of those below |
+| The money in | Money in, Paid in, Deposit, Deposits, Receipts, and Credit on the statement or Debit in the books | See below |
+| The money out | Money out, Paid out, Withdrawal, Withdrawals, Payments, and Debit on the statement or Credit in the books | See below |
+
+A list with no Amount is read by Money in and Money out if it has both of those. Any other is refused
+if two columns could each be the money in, or each the money out. Both are named, so that you can
+rename the one that isn't.
+
 `--opening` and `--closing` are the balances printed on the statement. The books are taken to open
 where the last month left them, or in the first month where the statement does. Give
 `--books-opening` to check that too, and any gap becomes a line to explain.

@@ -24,20 +24,17 @@ pub type DateOrder = dmy | mdy
 
 pub data Unreadable { line: Size, reason: Text }
 
-// The position of each column. A file has either `amount`, or both `money_in` and `money_out`.
-type Columns {
-  date: Size,
-  reference: Size?,
-  description: Size?,
-  amount: Size?,
-  money_in: Size?,
-  money_out: Size?,
-}
+// The position of each column that's read.
+type Columns { date: Size, reference: Size?, description: Size?, money: MoneyColumns }
+
+type MoneyColumns = signed(Size) | split(money_in: Size, money_out: Size)
 
 // The headings that each column goes by. If a file has several, the earliest here is used.
 const date_names: List<Text> = ["date", "transaction date", "posting date", "posted date"]
 const reference_names: List<Text> = ["reference", "ref", "check number", "cheque number", "number"]
 const description_names: List<Text> = ["description", "details", "payee", "name", "memo"]
+
+// None of these comes before another, since a Deposit or a Receipts may as well be a slip's number.
 const money_in_names: List<Text> = ["money in", "paid in", "deposit", "deposits", "receipts"]
 
 const money_out_names: List<Text> = [
@@ -70,7 +67,24 @@ fn decode(file: [u8]) -> Text {
 }
 
 fn find_columns(headings: [Text], side: Side) -> Columns {
-  names = headings.map(heading => heading.trim().lower_ascii().replace("_", " "))
+  names = headings.map(heading => name_of(heading))
+  date = find_column(names, date_names)
+    else fail Unreadable { line: 1, reason: "there's no column called Date" }
+  Columns {
+    date,
+    reference: find_column(names, reference_names),
+    description: find_column(names, description_names),
+    money: find_money(headings, names, side),
+  }
+}
+
+fn name_of(heading: Str) -> Text { heading.trim().lower_ascii().replace("_", " ") }
+
+fn find_money(headings: [Text], names: [Text], side: Side) -> MoneyColumns {
+  if names.find("amount") is some(amount) { return :signed(amount) }
+  if (names.find("money in"), names.find("money out")) is (some(money_in), some(money_out)) {
+    return :split(money_in, money_out)
+  }
 
   // A bank credits the shop with money that comes in, and the shop debits its own bank account.
   (word_for_in, word_for_out) = match side {
@@ -78,21 +92,29 @@ fn find_columns(headings: [Text], side: Side) -> Columns {
     :books => ("debit", "credit")
   }
 
-  date = find_column(names, date_names)
-    else fail Unreadable { line: 1, reason: "there's no column called Date" }
-  amount = names.find("amount")
-  money_in = find_column(names, money_in_names) else names.find(word_for_in)
-  money_out = find_column(names, money_out_names) else names.find(word_for_out)
-  if amount is none and (money_in is none or money_out is none) {
+  found = (
+    only_column(headings, money_in_names + [word_for_in], "the money in"),
+    only_column(headings, money_out_names + [word_for_out], "the money out"),
+  )
+  (some(money_in), some(money_out)) = found else fail Unreadable {
+    line: 1,
+    reason: "it needs a column called Amount, or Money in and Money out",
+  }
+
+  :split(money_in, money_out)
+}
+
+// Refuses the list if several columns have one of these names.
+fn only_column(headings: [Text], wanted: [Text], meaning: Str) -> Size? {
+  rivals = headings.filter(heading => wanted.has(name_of(heading))).map(heading => heading.trim())
+  if rivals.size > 1 {
     fail Unreadable {
       line: 1,
-      reason: "it needs a column called Amount, or Money in and Money out",
+      reason: "{rivals.join(" and ")} could each be {meaning}. Rename any that isn't.",
     }
   }
 
-  reference = find_column(names, reference_names)
-  description = find_column(names, description_names)
-  Columns { date, reference, description, amount, money_in, money_out }
+  headings.find_where(heading => wanted.has(name_of(heading)))
 }
 
 fn find_column(names: [Text], wanted: [Text]) -> Size? {
@@ -109,7 +131,7 @@ fn Row.cell(self, column: Size?) -> Str {
   if column is some(position) { @cells[position].trim() } else { "" }
 }
 
-fn Row.amount(self, column: Size?) -> Amount {
+fn Row.amount(self, column: Size) -> Amount {
   money.parse(@cell(column)) else fail Unreadable {
     line: @line,
     reason: "\"{@cell(column)}\" isn't an amount such as -1,234.50",
@@ -118,7 +140,7 @@ fn Row.amount(self, column: Size?) -> Amount {
 
 // Reads a cell of Money in or Money out, where the column gives the direction. Banks disagree on
 // whether a minus sign there repeats the direction or reverses it, so it's refused.
-fn Row.unsigned_amount(self, column: Size?) -> Amount {
+fn Row.unsigned_amount(self, column: Size) -> Amount {
   if @cell(column).is_empty() { return 0 }
   amount = @amount(column)
   if amount < 0 {
@@ -135,12 +157,15 @@ fn read_row(row: Row, columns: Columns, order: DateOrder?) -> Entry {
     fail Unreadable { line: row.line, reason: "\"{written}\" isn't a date{advice}" }
   }
 
-  amount: Amount = if columns.amount is not none {
-    row.amount(columns.amount)
-  } else if row.cell(columns.money_in).is_empty() and row.cell(columns.money_out).is_empty() {
-    fail Unreadable { line: row.line, reason: "it has no amount" }
-  } else {
-    row.unsigned_amount(columns.money_in) - row.unsigned_amount(columns.money_out)
+  amount: Amount = match columns.money {
+    :signed(column) => row.amount(column)
+    :split(money_in, money_out) => {
+      if row.cell(money_in).is_empty() and row.cell(money_out).is_empty() {
+        fail Unreadable { line: row.line, reason: "it has no amount" }
+      }
+
+      row.unsigned_amount(money_in) - row.unsigned_amount(money_out)
+    }
   }
 
   Entry {
