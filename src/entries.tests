@@ -143,3 +143,10 @@ test "an amount is never read from a column that was picked by a guess" (
 
   expect read(file, side) == [on(2, amount)]
 }
+
+test "a cheque's number is the reference of a row that has no other" {
+  heading = each("Cheque number", "Check number")
+  file = "Date,Reference,{heading},Description,Amount\n"
+    + "2026-11-04,,1042,Rent,-120.00\n2026-11-04,INV-9,1042,Rent,-120.00\n"
+  expect read(file, each(Side.all)) == [on(4, -120, "1042", "Rent"), on(4, -120, "INV-9", "Rent")]
+}

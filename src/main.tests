@@ -88,6 +88,20 @@ test "a list whose headings are unclear is refused, and nothing is written" with
   })
 }
 
+test "a cheque is matched by its number, though its Reference is empty" with scenarios {
+  in_shop(() => {
+    cheques = "2026-11-06,1041,CHEQUE,-120.00\n2026-11-26,1042,CHEQUE,-120.00\n"
+    write_file("bank.csv", header + cheques)
+    headings = "Date,Reference,Cheque number,Description,Amount\n"
+    write_file("books.csv", headings + "2026-11-04,,1042,Rent,-120.00\n")
+    program = launch(start_november.replace("1,250", "760"))
+    press(program, "a", "Made 1 clear match.")
+    expect screen(program).contains("✓M1    11-26 1042 CHEQUE")
+    expect screen(program).contains("✓M1    11-04 1042 Rent")
+    quit(program)
+  })
+}
+
 test "one file is refused as both lists, but a copy of it isn't" with scenarios {
   in_shop(() => {
     write_file("old/other.csv", header)
