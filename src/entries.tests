@@ -150,3 +150,30 @@ test "a cheque's number is the reference of a row that has no other" {
     + "2026-11-04,,1042,Rent,-120.00\n2026-11-04,INV-9,1042,Rent,-120.00\n"
   expect read(file, each(Side.all)) == [on(4, -120, "1042", "Rent"), on(4, -120, "INV-9", "Rent")]
 }
+
+const reference_headings: List<Text> = [
+  "Reference", "Ref", "Check number", "Cheque number", "Number",
+]
+
+test "a cheque's number is never lost, unless the row has another reference" (
+  cells: [(u8, Bool); 3],
+) {
+  var row = Map<Text, Text>()
+  for (pick, is_filled) in cells {
+    heading = reference_headings[pick % reference_headings.size]
+    row[heading] = if is_filled { "{heading} 7" } else { each("", " ") }
+  }
+
+  file = "Date,Amount,{row.keys().join(",")}\n2026-11-02,5,{row.values().join(",")}\n"
+  own = row.get("Reference") else row.get("Ref")
+  given = [own, row.get("Check number"), row.get("Cheque number")].filter_map(cell => cell)
+
+  // A Number may only count the rows, so it never stands in for an empty cell.
+  expected = if given.is_empty() {
+    row.get("Number")
+  } else {
+    given.first_where(cell => cell.size > 1)
+  }
+
+  expect read(file, each(Side.all)) == [on(2, 5, expected?.trim() else "")]
+}
