@@ -61,7 +61,7 @@ These are all the headings that are read. Case doesn't matter, and `_` counts as
 | For | Headings | If a list has several |
 |-|-|-|
 | The date | Date, Transaction date, Posting date, Posted date | The first of these is read |
-| The reference | Reference, Ref, Check number, Cheque number, Number | The first of these is read |
+| The reference | Reference, Ref, Check number, Cheque number, Number | The first of these is read, but see below |
 | The description | Description, Details, Payee, Name, Memo | The first of these is read |
 | The amount | Amount | It comes before all of those below |
 | The money in | Money in, Paid in, Deposit, Deposits, Receipts, and Credit on the statement or Debit in the books | See below |
@@ -70,6 +70,9 @@ These are all the headings that are read. Case doesn't matter, and `_` counts as
 A list with no Amount is read by Money in and Money out if it has both of those. Any other is refused
 if two columns could each be the money in, or each the money out. Both are named, so that you can
 rename the one that isn't.
+
+Where a row's Reference (or Ref) is empty, its Check number or else its Cheque number is its reference.
+Where both are filled, Reference is used. Number is read only in a list that has none of those four.
 
 `--opening` and `--closing` are the balances printed on the statement. The books are taken to open
 where the last month left them, or in the first month where the statement does. Give

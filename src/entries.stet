@@ -25,13 +25,13 @@ pub type DateOrder = dmy | mdy
 pub data Unreadable { line: Size, reason: Text }
 
 // The position of each column that's read.
-type Columns { date: Size, reference: Size?, description: Size?, money: MoneyColumns }
+type Columns { date: Size, references: List<Size>, description: Size?, money: MoneyColumns }
 
 type MoneyColumns = signed(Size) | split(money_in: Size, money_out: Size)
 
 // The headings that each column goes by. If a file has several, the earliest here is used.
 const date_names: List<Text> = ["date", "transaction date", "posting date", "posted date"]
-const reference_names: List<Text> = ["reference", "ref", "check number", "cheque number", "number"]
+const reference_names: List<Text> = ["reference", "ref"]
 const description_names: List<Text> = ["description", "details", "payee", "name", "memo"]
 
 // None of these comes before another, since a Deposit or a Receipts may as well be a slip's number.
@@ -72,13 +72,22 @@ fn find_columns(headings: [Text], side: Side) -> Columns {
     else fail Unreadable { line: 1, reason: "there's no column called Date" }
   Columns {
     date,
-    reference: find_column(names, reference_names),
+    references: find_references(names),
     description: find_column(names, description_names),
     money: find_money(headings, names, side),
   }
 }
 
 fn name_of(heading: Str) -> Text { heading.trim().lower_ascii().replace("_", " ") }
+
+// Returns the columns to try, in order, for a row's reference. A Number may only count the rows, so
+// it never stands in for an empty cell.
+fn find_references(names: [Text]) -> List<Size> {
+  own = find_column(names, reference_names)
+  found: List<Size> =
+    [own, names.find("check number"), names.find("cheque number")].filter_map(each => each)
+  if found.is_empty() and names.find("number") is some(number) { [number] } else { found }
+}
 
 fn find_money(headings: [Text], names: [Text], side: Side) -> MoneyColumns {
   if names.find("amount") is some(amount) { return :signed(amount) }
@@ -170,7 +179,7 @@ fn read_row(row: Row, columns: Columns, order: DateOrder?) -> Entry {
 
   Entry {
     date,
-    reference: row.cell(columns.reference),
+    reference: row.cell(columns.references.first_where(column => not row.cell(column).is_empty())),
     description: row.cell(columns.description),
     amount,
   }
