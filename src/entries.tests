@@ -177,3 +177,14 @@ test "a cheque's number is never lost, unless the row has another reference" (
 
   expect read(file, each(Side.all)) == [on(2, 5, expected?.trim() else "")]
 }
+
+test "a heading may be repeated if its column isn't read" {
+  file =
+    "Date,Description,Amount,Currency,Balance,Currency\n2026-11-02,Sale,120.00,GBP,1120.00,GBP\n"
+  expect read(file, :books) == [on(2, 120, "", "Sale")]
+}
+
+test "a heading that's read is refused if it comes twice, in whatever case" {
+  file = "Date,Description,Amount,{each("AMOUNT", "Amount")}\n2026-11-02,Sale,120.00,100.00\n"
+  expect refusal(file)?.contains("Amount") == true
+}

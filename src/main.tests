@@ -81,9 +81,13 @@ test "a list that can't be read is named, with the line" with scenarios {
 
 test "a list whose headings are unclear is refused, and nothing is written" with scenarios {
   in_shop(() => {
-    write_file("books.csv", "Date,Description,Debit,Credit,Deposit\n2026-11-02,Sale,120.00,,17\n")
+    (list, named) = each(
+      ("Date,Description,Debit,Credit,Deposit\n2026-11-02,Sale,120.00,,17\n", "Debit and Deposit"),
+      ("Date,Description,Amount,AMOUNT\n2026-11-02,Sale,120.00,100.00\n", "Amount"),
+    )
+    write_file("books.csv", list)
     result = run_command(start_november)
-    expect result.exit_code == 1 and result.stderr.contains("books.csv: line 1: Debit and Deposit")
+    expect result.exit_code == 1 and result.stderr.contains("books.csv: line 1: {named}")
     expect read_file("shop/2026-11.json") is none
   })
 }
