@@ -188,3 +188,38 @@ test "a heading that's read is refused if it comes twice, in whatever case" {
   file = "Date,Description,Amount,{each("AMOUNT", "Amount")}\n2026-11-02,Sale,120.00,100.00\n"
   expect refusal(file)?.contains("Amount") == true
 }
+
+const date_headings: List<Text> = ["Date", "Posting date"]
+const text_headings: List<Text> = ["Description", "Memo", "Currency", ""]
+
+// Returns the entries of a list with one row, or none if it's refused.
+fn one_row(headings: [Text], cells: [Text]) -> List<Entry>? {
+  read("{headings.join(",")}\n{cells.join(",")}\n", :books) catch _ { none }
+}
+
+test "a second column with one heading refuses the list if the first is read, and else is ignored" (
+  picks: [u8; 4],
+  place: u8,
+) {
+  amounts = headings_for_in + headings_for_out + other_headings
+  known = date_headings + text_headings + reference_headings + amounts
+  needed: List<Text> = each(["Amount"], ["Money in", "Money out"], ["Debit", "Credit"])
+  headings = Set.of(picks.map(pick => known[pick % known.size]) + ["Date"] + needed).keys()
+  cells: List<Text> = headings.map(heading => {
+    if date_headings.has(heading) { "2026-11-02" } else if amounts.has(heading) { "5" } else { "" }
+  })
+
+  alone = one_row(headings, cells) else return
+  for column, heading in headings {
+    var spoiled = copy cells
+    spoiled[column] = "x"
+    is_read = one_row(headings, spoiled) != alone
+    for spelling in [heading, heading.upper_ascii(), " {heading.replace(" ", "_")} "] {
+      var more_headings = copy headings, more_cells = copy cells
+      more_headings.insert(place % (headings.size + 1), spelling)
+      more_cells.insert(place % (headings.size + 1), "x")
+      expect one_row(more_headings, more_cells) == if is_read { none } else { alone }
+      if refusal(more_headings.join(",")) is some(reason) { expect reason.contains(heading) }
+    }
+  }
+}
