@@ -74,6 +74,9 @@ rename the one that isn't.
 Where a row's Reference (or Ref) is empty, its Check number or else its Cheque number is its reference.
 Where both are filled, Reference is used. Number is read only in a list that has none of those four.
 
+A list is refused if the heading of a column that's read comes twice, in whatever case. Any other
+heading may be repeated, as Deposit may be in a list that has an Amount.
+
 `--opening` and `--closing` are the balances printed on the statement. The books are taken to open
 where the last month left them, or in the first month where the statement does. Give
 `--books-opening` to check that too, and any gap becomes a line to explain.

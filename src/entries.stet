@@ -29,6 +29,16 @@ type Columns { date: Size, references: List<Size>, description: Size?, money: Mo
 
 type MoneyColumns = signed(Size) | split(money_in: Size, money_out: Size)
 
+fn Columns.all(self) -> List<Size> {
+  amounts: List<Size> = match @money {
+    :signed(amount) => [amount]
+    :split(money_in, money_out) => [money_in, money_out]
+  }
+
+  described: List<Size> = if @description is some(column) { [column] } else { [] }
+  [@date] + @references + described + amounts
+}
+
 // The headings that each column goes by. If a file has several, the earliest here is used.
 const date_names: List<Text> = ["date", "transaction date", "posting date", "posted date"]
 const reference_names: List<Text> = ["reference", "ref"]
@@ -45,9 +55,16 @@ pub fn read(file: [u8], side: Side, order: DateOrder? = none) -> List<Entry> {
   text = decode(file)
   var entries = List<Entry>()
   {
-    var reader = csv.named_reader(text, csv.guess_separator(text))
-    columns = find_columns(reader.names, side)
+    // A named reader would refuse any repeated heading, even that of a column that isn't read.
+    var reader = csv.reader(text, csv.guess_separator(text))
+    headings: List<Text> = if reader.next() { copy reader.row } else { [] }
+    columns = find_columns(headings, side)
+    check_not_repeated(headings, columns)
     while reader.next() {
+      if reader.row.size != headings.size {
+        fail csv.ParseError { line: reader.line, kind: :wrong_cell_count }
+      }
+
       if reader.row.all(cell => cell.is_blank()) { continue }
       entries.push(read_row(Row { cells: reader.row, line: reader.line }, columns, order))
     }
@@ -76,6 +93,22 @@ fn find_columns(headings: [Text], side: Side) -> Columns {
     description: find_column(names, description_names),
     money: find_money(headings, names, side),
   }
+}
+
+fn check_not_repeated(headings: [Text], columns: Columns) {
+  for column in columns.all() {
+    alike = headings_among(headings, [name_of(headings[column])])
+    if alike.size == 1 { continue }
+    fail Unreadable {
+      line: 1,
+      reason: "{Set.of(alike).keys().join(" or ")} is the heading of {alike.size} columns. Rename all but one.",
+    }
+  }
+}
+
+// Returns the headings that have one of these names, as she wrote them.
+fn headings_among(headings: [Text], wanted: [Text]) -> List<Text> {
+  headings.filter(heading => wanted.has(name_of(heading))).map(heading => heading.trim())
 }
 
 fn name_of(heading: Str) -> Text { heading.trim().lower_ascii().replace("_", " ") }
@@ -115,7 +148,7 @@ fn find_money(headings: [Text], names: [Text], side: Side) -> MoneyColumns {
 
 // Refuses the list if several columns have one of these names.
 fn only_column(headings: [Text], wanted: [Text], meaning: Str) -> Size? {
-  rivals = headings.filter(heading => wanted.has(name_of(heading))).map(heading => heading.trim())
+  rivals = headings_among(headings, wanted)
   if rivals.size > 1 {
     fail Unreadable {
       line: 1,

@@ -34,7 +34,14 @@ test "an older spreadsheet's accents are read" {
 }
 
 test "one bad row refuses the file, and its line is named" {
-  bad = each("2026-11-31,5,", "2026-11-01,5.001,", "2026-11-01,,", "2026-11-01,,-5", "2026-11-01,5")
+  bad = each(
+    "2026-11-31,5,",
+    "2026-11-01,5.001,",
+    "2026-11-01,,",
+    "2026-11-01,,-5",
+    "2026-11-01,5",
+    "2026-11-01,5,,",
+  )
   file = "date,money in,money out\n2026-11-01,5,\n{bad}\n"
   expect read(file, :books) fails Unreadable { line: 3, .. }
 }
