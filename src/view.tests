@@ -88,6 +88,27 @@ test "Enter starts a label of letters, in which no letter is a command" {
   expect desk.marks()[0] == :label("Q1ABC") and desk.app.mode is :browsing
 }
 
+// The cheque is matched as M1, and the cursor is on the statement's line.
+fn matched_cheque() -> Desk {
+  var desk = Desk.new(month_of([on(4, -50, "100041", "CHEQUE")], [on(1, -50, "100041", "Rent")]))
+  expect desk.press("a").count("✓M1") == 2
+  desk
+}
+
+test "a label that can't be kept whole is refused with the reason, and changes no line" {
+  var desk = matched_cheque()
+  (typed, reason) = each(("100041", "at most 5 characters"), ("1.1", "only letters"))
+  screen = desk.press("{typed}\r")
+  expect screen.contains(reason) and screen.count("✓M1") == 2
+}
+
+test "a label that's too long is shown whole, and Backspace mends it" {
+  var desk = matched_cheque()
+  expect desk.press("100041").contains("100041 11-04")
+  _ = desk.press("\x7f\r")
+  expect desk.marks() == [:label("10004"), :label("M1")]
+}
+
 test "a key that moves keeps the label, and Esc drops it" {
   var desk = small_shop()
   _ = desk.press("1" + down + "2" + right + "3" + escape)
