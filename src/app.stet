@@ -356,6 +356,11 @@ fn App.begin_label(edit self) {
 
 // A character that's typed while browsing starts a new label.
 fn App.type_char(edit self, char: Char) {
+  // Only a space is left out.
+  claim if old @mode is :labeling(typed) and char != ' ' {
+    @mode == :labeling(typed + "{char}".upper_ascii())
+  }
+
   if @mode is :browsing and @selected_line() is not none { @mode = :labeling("") }
   if edit @mode is :labeling(typed) and typed.size < label_width {
     if char is 'a'..='z' | 'A'..='Z' | '0'..='9' { typed.add("{char}".upper_ascii()) }
@@ -364,6 +369,17 @@ fn App.type_char(edit self, char: Char) {
 
 // Returns false if the label is refused.
 fn App.end_label(edit self) -> Bool {
+  // **Kept whole, or refused.**
+  claim if old @mode is :labeling(typed) and (old self).selected_line() is some(index) {
+    if not result {
+      @work == old @work
+    } else if not typed.is_empty() {
+      @work.lines[index].has_label(typed)
+        and typed.size <= 5
+        and every byte in typed.bytes { byte.is_digit() or byte.is_letter() }
+    }
+  }
+
   :labeling(typed) = replace(edit @mode, :browsing) else return true
   label = Label.of(typed) else return @mark_selected(:blank)
   if not @mark_selected(:label(label)) { return false }

@@ -1,5 +1,6 @@
 // A Session runs the view with no terminal.
 import json { Json }
+import random
 import time { Date, YearMonth }
 import extra/tui { Frame }
 import ./app { Action, max_undo_steps }
@@ -107,6 +108,42 @@ test "a label that's too long is shown whole, and Backspace mends it" {
   expect desk.press("100041").contains("100041 11-04")
   _ = desk.press("\x7f\r")
   expect desk.marks() == [:label("10004"), :label("M1")]
+}
+
+// Here < stands for Backspace, and + for pasting "4 1".
+const label_keys = "0149aqZ0149aqZ .-é<<<+"
+
+test "a label that she types is kept whole or refused with the reason, however she ends it" (
+  seed: u64,
+) {
+  var rng = random.new(seed)
+  keys = label_keys.char_list()
+  for ending in ["\r", down, up, right, "\t"] {
+    var desk = small_shop(), meant = ""
+    _ = desk.press("o" + up + "\r")
+    before = desk.marks()
+    for _ in 0..rng.below(11) {
+      key = keys[rng.below(keys.size)]
+      match key {
+        '<' => _ = meant.pop()
+        '+' => meant.add("41")
+        else => meant.add("{key}".trim().upper_ascii())
+      }
+
+      shown = desk.press("{key}".replace("<", "\x7f").replace("+", "\x1b[200~4 1\x1b[201~"))
+      expect shown.lines()[2].starts_with("│→{meant}") and desk.marks() == before
+    }
+
+    screen = desk.press(ending)
+    expect desk.app.mode is :browsing and desk.marks()[1..] == before[1..]
+    if meant.bytes.any(byte => not byte.is_digit() and not byte.is_letter()) {
+      expect screen.contains("only letters") and desk.marks() == before
+    } else if meant.size > 5 {
+      expect screen.contains("at most 5 characters") and desk.marks() == before
+    } else {
+      expect desk.marks()[0] == if meant.is_empty() { :blank } else { :label(meant) }
+    }
+  }
 }
 
 test "a key that moves keeps the label, and Esc drops it" {
