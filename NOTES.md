@@ -21,6 +21,7 @@ None.
 12. A date changes only once I've accepted it, and never on the statement.
 13. Correcting a date changes no amount, label, mark or balance.
 14. No amount is read from a column that was picked by a guess.
+15. A label that I type is kept whole, or refused with the reason.
 
 ## Other rules
 Reading the lists
@@ -36,7 +37,8 @@ Reading the lists
 - Lines that are dated outside the month are kept, and she's told how many there are.
 
 Matching
-- A typed label has up to five letters or digits, in either case. Suggested matches get M1, M2 and so on.
+- A label that's refused changes no line, and ends the typing. It isn't the one that Space repeats.
+  What's pasted into a label counts as typed. Suggested matches get M1, M2 and so on.
 - A match may have any number of lines on each side, or none on one, as with a cheque and its
   cancellation. It ends as soon as its sides stop agreeing.
 - A match leaves the unexplained difference as it was, since its sides are equal. It lowers the two

@@ -50,6 +50,9 @@ outstanding items that differ. It's only a warning, and you can carry on.
 | `f`, `u` | Show only what's still to do, and undo |
 | `s`, `?`, `q` | Save with a report, list the keys, and quit |
 
+A label has up to five letters from A to Z or digits, in either case, and spaces are left out. Any other
+is refused with the reason when you finish it. Until then, Backspace can mend it.
+
 ## Your own lists
 Each is a CSV file of that month's lines, with a row of headings. It needs a Date, and either an
 Amount, in which money out is negative, or Money in and Money out. Reference and Description are

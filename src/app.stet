@@ -13,7 +13,7 @@ import ./slips { Hint }
 import ./suggestions { Choices, Finder, favors_neither_twin, keeps_marks }
 import ./tally { Tally }
 
-// The width of the column that labels are typed in.
+// The most characters that a typed label can have, and the width of their column.
 pub const label_width = 5
 
 // Each step keeps a copy of the month.
@@ -362,9 +362,16 @@ fn App.type_char(edit self, char: Char) {
   }
 
   if @mode is :browsing and @selected_line() is not none { @mode = :labeling("") }
-  if edit @mode is :labeling(typed) and typed.size < label_width {
-    if char is 'a'..='z' | 'A'..='Z' | '0'..='9' { typed.add("{char}".upper_ascii()) }
+  if edit @mode is :labeling(typed) and char != ' ' { typed.add("{char}".upper_ascii()) }
+}
+
+// Returns why this can't be a label, if it can't.
+fn fault_in_label(typed: Str) -> Text? {
+  if not typed.bytes.all(byte => byte.is_digit() or byte.is_letter()) {
+    return "A label has only letters from A to Z and digits"
   }
+
+  if typed.size > label_width { "A label has at most {label_width} characters" } else { none }
 }
 
 // Returns false if the label is refused.
@@ -381,6 +388,11 @@ fn App.end_label(edit self) -> Bool {
   }
 
   :labeling(typed) = replace(edit @mode, :browsing) else return true
+  if fault_in_label(typed) is some(fault) {
+    @tell("{fault}, so {typed} is refused.")
+    return false
+  }
+
   label = Label.of(typed) else return @mark_selected(:blank)
   if not @mark_selected(:label(label)) { return false }
   @last_label = label

@@ -155,6 +155,10 @@ fn browsing_keys(edit app: App) {
 fn labeling_keys(edit app: App) {
   ui.label(" Type letters or digits. Enter keeps the label, and Esc drops it.", style: bold)
   ui.intercept_keys(event => {
+    if event is :paste(pasted) {
+      for char in pasted.trim().chars { app.apply(:type_char(char)) }
+    }
+
     :key(key, mods) = event else return true
     match key {
       :char(char) if mods is :plain => app.apply(:type_char(char))
@@ -207,7 +211,7 @@ fn line_row(app: App, index: Size) {
   ui.row(gap: 1, style: style, () => {
     ui.label(
       "{if is_suggested { "▸" } else { symbol(standing) }}{mark_text(app, index)}",
-      width: :fixed(label_width + 1),
+      width: if typed_beside(app, index) is none { :fixed(label_width + 1) } else { :fit },
     )
     ui.label(line.short_date())
     ui.label(line.entry.name(), width: :fill)
@@ -215,11 +219,14 @@ fn line_row(app: App, index: Size) {
   })
 }
 
-fn mark_text(app: App, index: Size) -> Text {
-  if app.mode is :labeling(typed) and app.selected_line() == index {
-    return typed.pad_end(label_width, '_')
-  }
+// Returns the label that's being typed beside this line. It may be too long for its column, and is
+// shown whole so that she can mend it.
+fn typed_beside(app: App, index: Size) -> Str? {
+  if app.mode is :labeling(typed) and app.selected_line() == index { typed } else { none }
+}
 
+fn mark_text(app: App, index: Size) -> Text {
+  if typed_beside(app, index) is some(typed) { return typed.pad_end(label_width, '_') }
   match app.work.lines[index].mark {
     :blank => ""
     :outstanding => "next"

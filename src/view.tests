@@ -85,7 +85,7 @@ test "labels are typed beside rows, and become a match when the sides agree" {
 
 test "Enter starts a label of letters, in which no letter is a command" {
   var desk = small_shop()
-  _ = desk.press("\rq-é1x\x7fabcdef\r")
+  _ = desk.press("\rq1x\x7fabc\r")
   expect desk.marks()[0] == :label("Q1ABC") and desk.app.mode is :browsing
 }
 
