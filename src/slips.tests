@@ -144,6 +144,37 @@ test "no slip is looked for to make a payout" {
   expect changes_for(month_of([on(4, 501.1, "", "CARD SETTLEMENT")], books, [card_rule])).is_empty()
 }
 
+fn clear_count(take work: Reconciliation) -> Size { suggestions.match_clear_ones(edit work) }
+
+test "a mistyped cheque is still a slip if it's outstanding, and isn't once it has a label" {
+  var work = month_of([on(6, -54, "1042")], [on(4, -45, "1042"), on(7, -54), till_cash])
+  work.set_mark(1, :outstanding)
+  expect changes_for(work) == [to(1, -54, :swapped_digits)] and clear_count(work) == 0
+  work.set_mark(1, :label("A"))
+  expect changes_for(work).is_empty() and clear_count(work) == 1
+}
+
+test "the hint names the line with the reference, though another would match by its date" {
+  work = month_of([on(3, -54), on(26, -54, "1042")], [on(4, -45, "1042"), till_cash])
+  expect hints_for(work).map(hint => hint.proposal.reason)
+    == ["The statement has 11-26 1042 -54.00."]
+}
+
+test "a line that's held back for a slip still makes a tie for others" {
+  books = [on(4, -45, "1042"), on(7, -54), till_cash]
+  work = month_of([on(6, -54, "1042"), on(11, -54)], books)
+  expect changes_for(work) == [to(2, -54, :swapped_digits)] and clear_count(work) == 0
+}
+
+test "a payout stops the hint about a numbered reference, and then a goes by the dates" {
+  statement = [on(4, 501, "77", "CARD SETTLEMENT")]
+  books = [on(2, 105, "77"), on(3, 501), on(2, 510, "", "Card takings"), till_cash]
+  without = month_of(statement, books)
+  expect changes_for(without) == [to(1, 501, :swapped_digits)] and clear_count(without) == 0
+  with_rule = month_of(statement, books, [card_rule])
+  expect changes_for(with_rule).is_empty() and clear_count(with_rule) == 1
+}
+
 // Returns a month that's full of twins, near misses and bundles with one reference.
 fn slippery_month(seed: u64) -> Reconciliation {
   var rng = random.new(seed)

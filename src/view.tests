@@ -313,6 +313,52 @@ test "a hint appears as the difference narrows, and changes nothing until it's a
   expect desk.press("u").contains("Unexplained 9.00") and desk.app.work == before
 }
 
+const cheque = on(6, -54, "1042", "CHEQUE")
+const painter = on(4, -45, "1042", "Painter")
+const stationery = on(7, -54, "", "Stationery")
+const till = on(20, 80, "", "Till")
+
+test "a mistyped cheque is hinted at, and isn't matched with what happens to have its amount" {
+  var desk = Desk.new(month_of([cheque], [painter, stationery, till], each([], [card_rule])))
+  expect desk.press("a").contains("Made 0 clear matches.")
+  expect desk.press("m").contains("1. Best: close dates, 1 day")
+  expect desk.press("").contains("2026-11-07 Stationery -54.00")
+  _ = desk.press(escape)
+  expect desk.press("h").contains("Swapped digits: 11-04 1042 Painter -45.00 should be -54.00")
+  expect desk.app.hints.size == 1
+  expect desk.press("ya").contains("2 lines to go Unexplained -26.00")
+  expect desk.marks() == [:label("M1"), :label("M1"), :blank, :blank]
+}
+
+test "an invoice with its sign reversed is hinted at, and its payment isn't matched with the till" {
+  books = [on(4, -54, "INV-207", "Lind"), on(7, 54, "", "Till"), till]
+  var desk = Desk.new(month_of([on(6, 54, "", "TRANSFER INV-207")], books))
+  expect desk.press("a").contains("Made 0 clear matches.")
+  expect desk.press("h").contains("Reversed sign: 11-04 INV-207 Lind -54.00 should be 54.00")
+  expect desk.app.hints.size == 1
+}
+
+test "close dates still make the match if no slip would pair two lines by a numbered reference" {
+  (bank, books) = each(
+    (cheque, [Entry { ..painter, amount: -46 }, stationery, till]),
+    (Entry { ..cheque, reference: "" }, [Entry { ..painter, reference: "" }, stationery, till]),
+    (Entry { ..cheque, reference: "DD" }, [Entry { ..painter, reference: "DD" }, stationery, till]),
+    (cheque, [painter, Entry { ..stationery, reference: "1042" }, till]),
+  )
+  var desk = Desk.new(month_of([bank], books))
+  expect desk.press("h").contains("No swapped digits")
+  _ = desk.press("a")
+  expect desk.marks() == [:label("M1"), :blank, :label("M1"), :blank]
+}
+
+test "a doesn't hide a slip that its own matches bring to light" {
+  statement = [on(2, 540, "FLAT2"), on(16, 540, "FLAT2"), on(17, 450, "", "COUNTER")]
+  var desk = Desk.new(month_of(statement, [on(2, 540, "FLAT2"), on(16, 450, "FLAT2"), till]))
+  expect desk.press("h").contains("No swapped digits")
+  expect desk.press("a").contains("Made 1 clear match.")
+  expect desk.press("").contains("Hint: Swapped digits: 11-16 FLAT2 450.00 should be 540.00")
+}
+
 test "equally strong hints are shown together" {
   var desk = Desk.new(month_of([on(4, 44)], [on(3, 12), on(3, 23)]))
   expect desk.press("").contains("Hint: 2 possible slips.")
