@@ -229,18 +229,79 @@ fn is_left_to_her(lines: [Line], candidate: Suggestion) -> Bool {
     or (candidate.grade is :reference and not names_by_a_digit(a, b) and not names_by_a_digit(b, a))
 }
 
+// They differ just in their signs, or just in the places of two digits.
+fn is_one_slip_apart(a: Int, b: Int) -> Bool {
+  (ours, theirs) = (a.abs().zero_pad(3), b.abs().zero_pad(3))
+  if a.sign() != b.sign() { return ours == theirs }
+  if ours.size != theirs.size { return false }
+  [first, second] =
+    List.filled_by(ours.size, at => at).filter(at => ours[at] != theirs[at]) else return false
+  ours[first] == theirs[second] and ours[second] == theirs[first]
+}
+
+// Returns each statement line and entry that have one reference with a digit, and that mending a
+// slip would pair.
+fn near_misses(lines: [Line]) -> List<List<Size>> {
+  var found = List<List<Size>>()
+  for statement, bank in lines {
+    for book, shop in lines {
+      if bank.side is :statement
+          and is_free(bank)
+          and shop.side is :books
+          and shop.mark is not :label(_)
+          and is_one_slip_apart(plain.amount(bank).units, plain.amount(shop).units)
+          and (names_by_a_digit(bank.entry, shop.entry)
+            or names_by_a_digit(shop.entry, bank.entry)) {
+        found.push([statement, book])
+      }
+    }
+  }
+
+  found
+}
+
+// It has a likely match that isn't by close dates alone. An outstanding line may have a pair too.
+fn has_more_than_dates(lines: [Line], rules: [Rule], index: Size) -> Bool {
+  own = lines[index]
+  lines.any(other => {
+    other.side != own.side
+      and is_free(other)
+      and plain.amount(other) == plain.amount(own)
+      and pair_grade(own, other) is :reference_and_date | :reference
+  })
+    or candidates(lines).any(each => each.grade is :slip_bundle and each.lines().has(index))
+    or payouts(lines, rules).any(each => each.lines().has(index))
+}
+
+// Returns the near misses that should be hinted at, whatever else has close dates.
+pub fn numbered_slips(lines: [Line], rules: [Rule]) -> List<List<Size>> {
+  near_misses(lines).filter(pair => not pair.any(index => has_more_than_dates(lines, rules, index)))
+}
+
+fn without_dates_of(found: [Suggestion], pairs: [List<Size>]) -> List<Suggestion> {
+  found.filter(
+    each => each.grade is not :date
+      or not pairs.any(pair => pair.any(index => each.lines().has(index)))
+  )
+}
+
 // Returns the lines of each match that `a` should make.
-pub fn clear_matches(take lines: List<Line>) -> List<List<Size>> {
+pub fn clear_matches(take lines: List<Line>, rules: [Rule]) -> List<List<Size>> {
   var made = List<List<Size>>()
   loop {
     found = candidates(lines)
-    clear = found.filter(
+    unrivaled = found.filter(
       each => not is_left_to_her(lines, each) and found.all(rival => {
         shares_a_line =
           rival.statement == each.statement or rival.books.any(book => each.books.has(book))
         rival == each or not shares_a_line or place(each) < place(rival)
       })
     )
+    var clear = without_dates_of(unrivaled, near_misses(lines))
+    if clear.is_empty() {
+      clear = without_dates_of(unrivaled, numbered_slips(lines, rules))
+    }
+
     if clear.is_empty() { return made }
     for each in clear {
       made.push([each.statement] + each.books)

@@ -118,3 +118,22 @@ fn drawn(edit rng: random.Rng, first_day: Int, choices: [Amount], words: [Text])
   (written, other) = (words[rng.below(words.size)], references[rng.below(8)])
   if rng.below(5) == 0 { on(day, amount, written, other) } else { on(day, amount, other, written) }
 }
+
+const slip_rule = Rule { statement_words: "out", books_words: "card", lowest: 0, highest: 15 }
+
+// Returns a month in which lines often share a reference and are a slip apart, and have other
+// matches of every kind besides. One line is marked already.
+pub fn mistyped_month(seed: u64) -> Reconciliation {
+  var rng = random.new(seed)
+  statement = List.filled_by(4, _ => mistyped(edit rng, [12, 21, 21, 24, -12], "Out"))
+  books = List.filled_by(5, _ => mistyped(edit rng, [12, 12, 21, 24, -12], "Card"))
+  var work = month_of(statement, books, if rng.below(2) == 0 { [slip_rule] } else { [] })
+  work.set_mark(rng.below(9), if rng.below(3) == 0 { :label("A") } else { :outstanding })
+  work
+}
+
+fn mistyped(edit rng: random.Rng, choices: [Amount; 5], words: Str) -> Entry {
+  written: [Str; 6] = ["", "", "S1", "S1", "7", "DD"]
+  described: [Str; 4] = ["", "", words, "Ref S1"]
+  on(1 + rng.below(20), choices[rng.below(5)], written[rng.below(6)], described[rng.below(4)])
+}

@@ -2,7 +2,7 @@ import random
 import ./entries { Entry }
 import ./plain_matching
 import ./reconciliation { Change, Reason }
-import ./samples { Crowded, card_rule, crowded_month, month_of, on, payout_month }
+import ./samples { Crowded, card_rule, crowded_month, mistyped_month, month_of, on, payout_month }
 
 fn hints_for(work: Reconciliation) -> List<Hint> {
   find(work, Tally.new(work), Finder.new(work.lines, work.rules))
@@ -195,20 +195,27 @@ fn likely_matches(work: Reconciliation) -> List<List<Size>> {
     .map(each => each.lines())
 }
 
-test "a line that has a likely match of any kind is doubted only for the total" (seed: u64) {
-  work = each(slippery_month(seed), payout_month(seed))
-  likely = likely_matches(work)
+test "a line that has a likely match is doubted only for the total, or for a numbered reference" (
+  seed: u64,
+) {
+  work = each(slippery_month(seed), payout_month(seed), mistyped_month(seed))
+  (likely, numbered) = (likely_matches(work), plain_matching.numbered_slips(work.lines, work.rules))
   for hint in hints_for(work) {
-    :correct(index, _) = hint.proposal.change else panic("a hint is a correction")
-    expect hint.strength is :total or not likely.any(each => each.has(index))
+    :correct(index, correction) = hint.proposal.change else panic("a hint is a correction")
+    expect hint.strength is :total
+      or not likely.any(each => each.has(index))
+      or numbered.any(
+        pair => pair[1] == index and work.lines[pair[0]].amount() == correction.amount
+      )
   }
 }
 
-test "a retyping has a clue exactly when it would pair two lines that have no likely match" (
+test "a retyping has a clue exactly when it pairs lines with no likely match, or numbered ones" (
   seed: u64,
 ) {
   work = slippery_month(seed)
   (hints, likely) = (hints_for(work), likely_matches(work))
+  numbered = plain_matching.numbered_slips(work.lines, work.rules)
   for index, line in work.lines {
     if line.side is :statement { continue }
     for correction in retypings(line.amount()) {
@@ -218,12 +225,50 @@ test "a retyping has a clue exactly when it would pair two lines that have no li
       gained = likely_matches(mended).filter(
         pair => pair.size == 2
           and pair.has(index)
-          and not likely.any(each => each.has(pair[0]) or each.has(index))
+          and (numbered.has(pair) or not likely.any(each => each.has(pair[0]) or each.has(index)))
       )
       hint = hints.first_where(each => each.proposal.change == change and each.strength != :total)
       expect (hint is none) == gained.is_empty()
       if hint is some(found) {
         expect gained.any(pair => found.proposal.reason.contains(work.lines[pair[0]].summary()))
+      }
+    }
+  }
+}
+
+test "a slip that keeps a numbered reference from its pair is hinted at, whatever has close dates" (
+  seed: u64,
+) {
+  for offset in 0..10 {
+    work = mistyped_month(seed +% u64(offset))
+    hints = hints_for(work).filter(hint => hint.strength != :total)
+    for pair in plain_matching.numbered_slips(work.lines, work.rules) {
+      expect hints.any(hint => {
+        hint.proposal.change is :correct(index, correction)
+          and index == pair[1]
+          and correction.amount == work.lines[pair[0]].amount()
+      })
+    }
+  }
+}
+
+// It has no payout rules, since a payout that one such match breaks up may have hidden another's.
+test "undoing a match that a made on dates alone never brings out a slip in either line" (
+  seed: u64,
+) {
+  for offset in 0..10 {
+    var work = mistyped_month(seed +% u64(offset))
+    if not work.rules.is_empty() { work.remove_rule(0) }
+    by_dates = plain_matching.candidates(work.lines).filter(each => each.grade is :date)
+    _ = suggestions.match_clear_ones(edit work)
+    for pair in by_dates.map(each => each.lines()) {
+      (bank, entry) = (work.lines[pair[0]], work.lines[pair[1]])
+      if bank.is_free() or bank.mark != entry.mark { continue }
+      if work.lines.count(line => line.mark == bank.mark) > 2 { continue }
+      var undone = copy work
+      for index in pair { undone.set_mark(index, :blank) }
+      for slip in plain_matching.numbered_slips(undone.lines, []) {
+        expect not slip.any(index => pair.has(index))
       }
     }
   }

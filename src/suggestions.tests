@@ -1,7 +1,9 @@
 import random
 import ./money { Amount }
 import ./plain_matching
-import ./samples { Crowded, crowded_month, month_of, november_day, on, payout_month }
+import ./samples {
+  Crowded, crowded_month, mistyped_month, month_of, november_day, on, payout_month,
+}
 
 // The one statement line is line 0, so the books' lines count from 1.
 fn choices_for(statement: Entry, books: [Entry]) -> Choices {
@@ -436,7 +438,7 @@ test "a line is offered just what trying every group finds, with all the best to
 }
 
 test "the matches made in bulk are just the clear ones, and her own marks stay" (seed: u64) {
-  before = each(tangled_month(seed), payout_month(seed))
+  before = each(tangled_month(seed), payout_month(seed), mistyped_month(seed))
   var work = copy before, made = Map<Label, List<Size>>()
   count = match_clear_ones(edit work)
   for index, line in work.lines {
@@ -446,7 +448,7 @@ test "the matches made in bulk are just the clear ones, and her own marks stay" 
     made.get_or_insert(label, []).push(index)
   }
 
-  expect made.values().sorted() == plain_matching.clear_matches(before.lines).sorted()
+  expect made.values().sorted() == plain_matching.clear_matches(before.lines, before.rules).sorted()
   expect count == made.size
 }
 
