@@ -17,11 +17,13 @@ None.
 9. A payout's fee is in my books only once I've accepted it, only as part of that payout's match, and
    is exactly what the takings exceed the payout by.
 10. `p` takes just what it showed me, and never chooses between two payouts for one line.
-11. With no payout rules, every suggestion, hint and figure is as it was before there were payouts.
+11. Payouts change no suggestion, hint or figure of mine if I have no payout rules.
 12. A date changes only once I've accepted it, and never on the statement.
 13. Correcting a date changes no amount, label, mark or balance.
 14. No amount is read from a column that was picked by a guess.
 15. A label that I type is kept whole, or refused with the reason.
+16. `a` never hides swapped digits or a reversed sign, between two lines that have one reference with a
+    digit, by pairing either line on dates alone.
 
 ## Other rules
 Reading the lists
@@ -66,7 +68,7 @@ Matching
   bundle with one reference, or the same reference within five days.
 - The search for bundles stops at 100 of them or a fixed amount of work, and the screen then says so.
 - `a` makes a match only if none of its lines has another with the same or better evidence. It never
-  makes one on the amount alone, or a bundle without a reference, and it takes no notice of payouts.
+  makes one on the amount alone, or a bundle without a reference, and no payout is its rival.
 - A reference with no digit comes round again. If a pair shares only that, and no cheque's number or
   reference with a digit, `a` leaves it to her unless it has the evidence of close dates. It keeps its
   place in `m`, and still stops `a` from making a weaker match for either line.
@@ -101,6 +103,12 @@ Slips and corrections
 - A slip is hinted at if mending it would make a likely pair of two lines that have no likely match,
   make its label agree, or explain the whole difference. Slips are looked for only in the books'
   amounts, one to a line.
+- If that pair would have the same reference, and the reference has a digit, a match of either line by
+  close dates alone doesn't stop the hint. Any other likely match does, a payout included. The hint
+  names a statement line with that reference before any other.
+- While there's such a hint, `a` pairs neither of the two lines by close dates alone. Those pairs keep
+  their place in `m`, and still make ties. If another likely match is all that stops the hint, `a` makes
+  its other matches first, since they may bring the hint out.
 - A duplicate has the same amount and reference as another entry, or the same description if neither
   has a reference. Their dates are within five days, unless the reference has a digit. It's hinted at
   only if the statement has no likely match left for it, or it would explain the whole difference.

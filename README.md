@@ -125,6 +125,10 @@ INV-208 do. A reference with no digit, such as WAGES, comes round again, so on t
 pairs two lines within five days. A bundle of entries with one reference is matched at any distance,
 whatever that reference is.
 
+If two lines have the same reference, with a digit in it, and swapped digits or a reversed sign keep them
+apart, `h` says so even if one of them has another match by close dates. While it does, `a` pairs neither
+line by its date alone, though `m` still offers that. A match by a reference or as a payout stops the hint.
+
 These rules don't recognize:
 - **A reference that's run into other letters or digits.** INV207 isn't found in `REFINV207` or
   `INV207LIND`. Nor is it in `INV207/208` or `INV207/12`, where the mark is between two digits, and

@@ -91,7 +91,7 @@ fn Finder.bundles_for(self, reference: Text, only: Size?) -> List<Suggestion> {
 }
 
 // Returns every line that's in a bundle with one reference.
-pub fn Finder.lines_on_slips(self) -> Set<Size> {
+fn Finder.lines_on_slips(self) -> Set<Size> {
   var lines = Set<Size>()
   for reference, _ in @by_reference {
     for bundle in @bundles_for(reference, none) { lines.extend(bundle.lines()) }

@@ -136,7 +136,7 @@ fn match_one_round(edit work: Reconciliation) -> List<Suggestion> {
   claim favors_neither_twin(old work.lines, work.lines)
 
   finder = Finder.new(work.lines)
-  clear = finder.clear_matches()
+  clear = finder.without_hiding_slips(work, finder.clear_matches())
   for at, label in work.unused_labels(clear.size) {
     invariant are_matched(clear[..at], old work.lines, work.lines)
 

@@ -43,8 +43,6 @@ spec fn has_payout(found: [Suggestion], payout: Payout) -> Bool {
   }
 }
 
-pub fn Finder.lines_in_payouts(self) -> Set<Size> { @payouts.lines() }
-
 // None of its lines is in another payout, or in another suggestion with better evidence.
 pub spec fn Finder.is_clear_payout(self, chosen: Payout) -> Bool {
   @payouts.offers(chosen) and every index: Size {

@@ -3,7 +3,7 @@
 import ./money { Amount, Money }
 import ./proposals { Proposal }
 import ./reconciliation { Correction, Line, Reconciliation }
-import ./suggestions { Finder }
+import ./suggestions { Finder, Grade, Partner }
 import ./tally { Tally }
 
 // From the strongest down. A clue is something besides the total, such as a line that would match.
@@ -13,8 +13,7 @@ pub data Hint { proposal: Proposal, strength: Strength }
 
 // Returns the hints, the strongest first.
 pub fn find(work: Reconciliation, tally: Tally, finder: Finder) -> List<Hint> {
-  in_groups = finder.lines_on_slips().union(finder.lines_in_payouts())
-  var evidence = Evidence { work, tally, finder, in_groups }
+  var evidence = Evidence { work, tally, finder, in_groups: finder.lines_in_groups() }
   var hints = List<Hint>()
   for index, line in work.lines {
     if line.side is :statement or tally.standings[index] is :matched | :void { continue }
@@ -31,7 +30,7 @@ pub fn find(work: Reconciliation, tally: Tally, finder: Finder) -> List<Hint> {
 }
 
 // Returns what may have been meant, if this amount was mistyped.
-fn retypings(amount: Amount) -> List<Correction> {
+pub fn retypings(amount: Amount) -> List<Correction> {
   swapped_digits(amount).map(meant => Correction { amount: meant, reason: :swapped_digits })
     + [Correction { amount: -amount, reason: :reversed_sign }]
 }
@@ -62,8 +61,8 @@ type Evidence {
   finder: read Finder,
   // The lines that are in a bundle with one reference, or in a payout.
   in_groups: Set<Size>,
-  // Whether a line has a likely pair, once it's been asked. Many slips may ask about one line.
-  has_pair: Map<Size, Bool> = Map(),
+  // The grade of a line's best pair, once it's been asked. Many slips may ask about one line.
+  best_pairs: Map<Size, Grade> = Map(),
 }
 
 // Returns a hint if there's a clue, or if the correction would clear the whole difference.
@@ -90,11 +89,25 @@ fn Evidence.retyping_clue(edit self, index: Size, meant: Amount) -> Text? {
   line = @work.lines[index]
   if line.mark is :label(_) { return @label_clue(line, meant) }
 
-  // Neither of the two may have a likely match as it stands.
   partners = @finder.likely_partners(index, meant)
+  partner = try (@numbered_partner(index, partners) else @unmatched_partner(index, partners))
+  "The statement has {@work.lines[partner.index].summary()}."
+}
+
+// A reference with a digit names one payment, so it outweighs either line's match by close dates.
+fn Evidence.numbered_partner(edit self, index: Size, partners: [Partner]) -> Partner? {
+  partners.first_where(each => {
+    each.grade.outranks_dates()
+      and not @has_more_than_dates(index)
+      and not @has_more_than_dates(each.index)
+      and @finder.share_a_numbered_reference(index, each.index)
+  })
+}
+
+// Without such a reference, neither of the two may have a likely match as it stands.
+fn Evidence.unmatched_partner(edit self, index: Size, partners: [Partner]) -> Partner? {
   if partners.is_empty() or @has_likely_match(index) { return none }
-  partner = try partners.first_where(each => not @has_likely_match(each))
-  "The statement has {@work.lines[partner].summary()}."
+  partners.first_where(each => not @has_likely_match(each.index))
 }
 
 fn Evidence.label_clue(self, line: Line, meant: Amount) -> Text? {
@@ -104,9 +117,15 @@ fn Evidence.label_clue(self, line: Line, meant: Amount) -> Text? {
 }
 
 fn Evidence.has_likely_match(edit self, index: Size) -> Bool {
-  @in_groups.has(index) or @has_pair.get_or_insert_by(index, () => {
-    not @finder.likely_partners(index, @work.lines[index].amount()).is_empty()
-  })
+  @in_groups.has(index) or @best_pair(index) is not :amount_only
+}
+
+fn Evidence.has_more_than_dates(edit self, index: Size) -> Bool {
+  @in_groups.has(index) or @best_pair(index).outranks_dates()
+}
+
+fn Evidence.best_pair(edit self, index: Size) -> Grade {
+  @best_pairs.get_or_insert_by(index, () => @finder.best_pair(index))
 }
 
 // A twin is only a clue if the statement has nothing left for this line. Otherwise they may be two

@@ -1,5 +1,5 @@
 // Finds the lines that a line might match. It only proposes: `Reconciliation.add_match` decides.
-part bundles, candidates, clear_matches, payout_suggestions, references
+part bundles, candidates, clear_matches, near_misses, payout_suggestions, references
 
 import time { DayNumber }
 import unicode
@@ -10,6 +10,7 @@ import ./payouts { Payouts, is_payout }
 import ./reconciliation {
   Label, Line, Mark, Payout, Reconciliation, differ_only_in_marks, keeps_fees,
 }
+import ./slips
 import ./subset_sum { Search }
 import ./wording
 
@@ -27,6 +28,8 @@ pub table Grade      | reason: Str                 | needs_review: Bool {
   bundle             | "bundle"                    | true
   amount_only        | "only the amount agrees"    | true
 }
+
+pub fn Grade.outranks_dates(self) -> Bool { Int(self) < Int(Grade.date) }
 
 // One statement line, and the lines in the books that make it up.
 pub data Suggestion { statement: Size, books: List<Size>, grade: Grade, days_apart: Size }
@@ -107,11 +110,14 @@ fn Clues.shares_a_number(self, other: Clues) -> Bool {
   @numbers.any(number => other.numbers.has(number))
 }
 
-// They share something that names one payment. A reference with no digit comes round again.
-fn Clues.is_identified_with(self, other: Clues) -> Bool {
+fn Clues.shares_a_numbered_reference(self, other: Clues) -> Bool {
   (has_digit(@reference) and @is_named_by(other))
     or (has_digit(other.reference) and other.is_named_by(self))
-    or @shares_a_number(other)
+}
+
+// They share something that names one payment. A reference with no digit comes round again.
+fn Clues.is_identified_with(self, other: Clues) -> Bool {
+  @shares_a_numbered_reference(other) or @shares_a_number(other)
 }
 
 // Two different numbers are probably two different cheques.
@@ -253,13 +259,28 @@ pub fn Finder.choices(self, index: Size) -> Choices {
   }
 }
 
+// The other line of a pair, and how good the evidence for that pair is.
+pub data Partner { index: Size, grade: Grade }
+
 // Returns the free lines on the other side that this one would match by its date or its reference,
 // if its amount were `amount`.
-pub fn Finder.likely_partners(self, index: Size, amount: Money) -> List<Size> {
+pub fn Finder.likely_partners(self, index: Size, amount: Money) -> List<Partner> {
   own = @clues[index]
-  partners = @by_amount.get((own.side.other(), amount)) else return []
-  partners.filter(partner => grade_of(own, @clues[partner]) is not :amount_only)
+  others = @by_amount.get((own.side.other(), amount)) else return []
+  others.filter_map(other => {
+    grade = grade_of(own, @clues[other])
+    if grade is :amount_only { none } else { Partner { index: other, grade } }
+  })
 }
+
+// Returns the best evidence that pairs this line with a free one, or :amount_only if there's none.
+pub fn Finder.best_pair(self, index: Size) -> Grade {
+  partners = @likely_partners(index, @clues[index].amount)
+  partners.min_by(partner => Int(partner.grade))?.grade else :amount_only
+}
+
+// Returns every line that's in a bundle with one reference, or in a payout.
+pub fn Finder.lines_in_groups(self) -> Set<Size> { @lines_on_slips().union(@payouts.lines()) }
 
 // Returns another line in the books that looks like the same entry. A reference with a number in it
 // names one entry, but one such as RENT comes round again, so then the dates have to be close.
