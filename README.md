@@ -180,6 +180,20 @@ payouts take the program's own answers to those as right.
 - That covers only one line against one. `a` can match a bundle with one reference whatever its dates,
   and whatever other references its lines have.
 
+**Hidden slips (16)**
+- Say that swapped digits or a reversed sign keep a free statement line from an entry with no label,
+  and they share a reference with a digit. Then `a` pairs neither on dates alone, unless one of them
+  still has a pair by reference, a bundle with one reference or a payout at that moment.
+- *Only tested:* working out which amounts are a slip apart and which lines have those other matches,
+  that `h` has the hint whenever `a` holds back, and that `a` makes its other matches first.
+
+**Labels (15)**
+- Each character that's added to a label is kept, in upper case, unless it's a space. A finished label
+  that isn't empty either goes beside the line whole, or changes nothing. One that's kept has at most
+  five characters, all letters from A to Z or digits.
+- *Only tested:* that the keys reach the label, Backspace, that a good label is accepted, and that
+  you're told why any other isn't.
+
 **The books (4, 12 and 13)**
 - No action changes a line, an amount or a date, except accepting a change that's under review, and undo.
 - The screen accepts a change only on `y`. That makes the selected change, and no other: one entry
@@ -267,5 +281,6 @@ payouts take the program's own answers to those as right.
   isn't noticed when it's opened.
 
 ## What else is only tested
+Which columns are read, and which lists are refused for their headings (14), on generated headings.
 The other keys, the cursor and the layout of the screen. The built program is run on the tours above,
 and on months of 10,000 lines.

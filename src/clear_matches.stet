@@ -132,6 +132,9 @@ fn match_one_round(edit work: Reconciliation) -> List<Suggestion> {
     }
   }
 
+  // **No hidden slip.**
+  claim every made in result { Finder.new(old work.lines).hides_no_slip(old work, made) }
+
   claim differ_only_in_marks(work, old work) and keeps_marks(old work.lines, work.lines)
   claim favors_neither_twin(old work.lines, work.lines)
 
