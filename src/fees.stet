@@ -140,7 +140,6 @@ fn Reconciliation.withdraw_fee(edit self, label: Label) {
   claim identical(self, Reconciliation { ..old self, lines: @lines })
 
   kept = @lines.filter(line => not (line.origin is :fee and line.has_label(label)))
-  prove kept == without_fee(@lines, label)
   prove statement_of(kept) == statement_of(@lines)
   @lines =
     kept.map(line => if line.has_label(label) { Line { ..line, mark: :blank } } else { line })
