@@ -55,6 +55,11 @@ assert work_through("varied", rows, rows, LINES).startswith("November 2026: reco
 rows = [(day(), "", 2500) for _ in range(LINES // 2)]
 work_through("alike", rows, rows, 0)
 
+# Every cheque has its sign reversed in the books, beside another entry that has its date and amount.
+cheques = [(day(), f"{n}", -rng.randint(1, 9999999)) for n in range(1, 2 * LINES // 3)]
+entries = [(on, number, -cents) for on, number, cents in cheques]
+work_through("mistyped", cheques, entries + [(on, "", cents) for on, _, cents in cheques], 0)
+
 # No group of even amounts makes an odd one, so every search for a bundle uses its whole allowance.
 deposits = [(day(), "", rng.randint(50000, 99999) * 2 + 1) for _ in range(LINES)]
 receipts = [(day(), "", rng.randint(1, 49999) * 2) for _ in range(LINES)]
