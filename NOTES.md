@@ -1,7 +1,10 @@
 # Notes
 
 ## Open questions
-None.
+- Should rule 16 cover a cheque's number that isn't the same reference, as with `1042` and `CHQ 1042`, or
+  one that's only in both descriptions? Today those count as close dates, so a match by date still stops
+  the hint.
+- Should a label take letters such as é? Today they're refused with the reason.
 
 ## Rules that must always hold
 1. The two sides of a match agree to the cent.
