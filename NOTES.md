@@ -1,16 +1,11 @@
 # Notes
 
-## Open questions
-- Should rule 16 cover a cheque's number that isn't the same reference, as with `1042` and `CHQ 1042`, or
-  one that's only in both descriptions? Today those count as close dates, so a match by date still stops
-  the hint.
-- Should a label take letters such as é? Today they're refused with the reason.
-
 ## Rules that must always hold
 1. The two sides of a match agree to the cent.
 2. No line belongs to two matches.
-3. When candidates are equally good, I see them together, and the program never picks one for me.
-4. My books don't change until I accept a correction, and the statement never changes.
+3. When candidates are equally good, I see them together, and the program never picks one for me. `p`
+   never chooses between two payouts for one line, and takes just what it showed me.
+4. My books don't change, in an amount or a date, until I accept a correction. The statement never changes.
 5. The unexplained difference is exactly what the lines that I haven't dealt with add up to.
 6. Every outstanding item reaches next month once, and next month opens where this one closed. A
    month that doesn't follow the one before it is never shown or reported without a warning, and one
@@ -19,14 +14,11 @@
 8. `a` never pairs two lines by their dates when their references disagree.
 9. A payout's fee is in my books only once I've accepted it, only as part of that payout's match, and
    is exactly what the takings exceed the payout by.
-10. `p` takes just what it showed me, and never chooses between two payouts for one line.
-11. Payouts change no suggestion, hint or figure of mine if I have no payout rules.
-12. A date changes only once I've accepted it, and never on the statement.
-13. Correcting a date changes no amount, label, mark or balance.
-14. No amount is read from a column that was picked by a guess.
-15. A label that I type is kept whole, or refused with the reason.
-16. `a` never hides swapped digits or a reversed sign, between two lines that have one reference with a
-    digit, by pairing either line on dates alone.
+10. Correcting a date changes no amount, label, mark or balance.
+11. No amount is read from a column that was picked by a guess.
+12. A label that I type is kept whole, or refused with the reason.
+13. `a` never hides swapped digits or a reversed sign, between two lines that have the same reference
+    with a digit, by pairing either line on dates alone.
 
 ## Other rules
 Reading the lists
@@ -83,7 +75,7 @@ Payouts
 - A line has the words if they come together, whole and in any case, within its reference or within
   its description. Punctuation separates words, in the rule too, unless it has a digit on each side.
 - Rules are saved with the month and copied into the next. Adding or removing one can be undone, and
-  changes no match. A month that was saved before there were rules has none.
+  changes no match.
 - A payout is one free statement line of money in, with a rule's words, and its takings. Those are
   free entries with that rule's words for the books, from the line's day or the seven before it: one
   entry, or all of them from one date to another. Refunds and carried lines count.
@@ -133,7 +125,6 @@ Corrected dates
   entry that `b` added.
 - The report lists each corrected date under a heading of its own, with the date first written, even
   for an entry that was added or struck out. Its other rows have the new date.
-- A month that was saved before dates could be corrected has none corrected.
 
 Following the month before
 - Whenever a month is opened or reported, it's compared with the latest earlier month in the folder,

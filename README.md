@@ -50,8 +50,8 @@ outstanding items that differ. It's only a warning, and you can carry on.
 | `f`, `u` | Show only what's still to do, and undo |
 | `s`, `?`, `q` | Save with a report, list the keys, and quit |
 
-A label has up to five letters from A to Z or digits, in either case, and spaces are left out. Any other
-is refused with the reason when you finish it. Until then, Backspace can mend it.
+A label has up to five letters from A to Z or digits, in either case, and spaces are left out. Any other,
+such as one with é, is refused with the reason when you finish it. Until then, Backspace can mend it.
 
 ## Your own lists
 Each is a CSV file of that month's lines, with a row of headings. It needs a Date, and either an
@@ -128,6 +128,8 @@ whatever that reference is.
 If two lines have the same reference, with a digit in it, and swapped digits or a reversed sign keep them
 apart, `h` says so even if one of them has another match by close dates. While it does, `a` pairs neither
 line by its date alone, though `m` still offers that. A match by a reference or as a payout stops the hint.
+It has to be the same reference, so this doesn't cover `1042` against `CHQ 1042`, or a cheque's number that's
+only in both descriptions.
 
 These rules don't recognize:
 - **A reference that's run into other letters or digits.** INV207 isn't found in `REFINV207` or
@@ -180,21 +182,21 @@ payouts take the program's own answers to those as right.
 - That covers only one line against one. `a` can match a bundle with one reference whatever its dates,
   and whatever other references its lines have.
 
-**Hidden slips (16)**
+**Hidden slips (13)**
 - Say that swapped digits or a reversed sign keep a free statement line from an entry with no label,
   and they share a reference with a digit. Then `a` pairs neither on dates alone, unless one of them
   still has a pair by reference, a bundle with one reference or a payout at that moment.
 - *Only tested:* working out which amounts are a slip apart and which lines have those other matches,
   that `h` has the hint whenever `a` holds back, and that `a` makes its other matches first.
 
-**Labels (15)**
+**Labels (12)**
 - Each character that's added to a label is kept, in upper case, unless it's a space. A finished label
   that isn't empty either goes beside the line whole, or changes nothing. One that's kept has at most
   five characters, all letters from A to Z or digits.
 - *Only tested:* that the keys reach the label, Backspace, that a good label is accepted, and that
   you're told why any other isn't.
 
-**The books (4, 12 and 13)**
+**The books (4 and 10)**
 - No action changes a line, an amount or a date, except accepting a change that's under review, and undo.
 - The screen accepts a change only on `y`. That makes the selected change, and no other: one entry
   is corrected, added or taken back, or payouts are taken. It never changes the statement.
@@ -214,7 +216,7 @@ payouts take the program's own answers to those as right.
   suggestions. Also that `d` is refused just where `e` is, and that the lists, the other suggestions,
   the hints and the report go by a corrected date.
 
-**Payouts (9 to 11)**
+**Payouts (3 and 9)**
 - The payouts that are found are exactly those that your rules describe: their lines, their dates and
   their fee's rounded limits. A free line is offered each one that it's in, and nothing else as a payout.
 - No line of a payout that `p` puts to you is in another payout, or in other lines' pair or bundle
@@ -281,6 +283,6 @@ payouts take the program's own answers to those as right.
   isn't noticed when it's opened.
 
 ## What else is only tested
-Which columns are read, and which lists are refused for their headings (14), on generated headings.
+Which columns are read, and which lists are refused for their headings (11), on generated headings.
 The other keys, the cursor and the layout of the screen. The built program is run on the tours above,
 and on months of 10,000 lines.
