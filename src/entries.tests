@@ -6,6 +6,12 @@ test "columns are found by their headings, in any order" {
   expect read(file, :statement) == [on(9, -1080, "1041", "Ng, J")]
 }
 
+test "of several headings for one thing, the best is read wherever it comes" {
+  file = "Posted date,Transaction_Date,Memo,Name,Details,Ref,Amount\n"
+    + "2026-11-09,2026-11-02,Note,Ann,Sale,R1,120.00\n"
+  expect read(file, :books) == [on(2, 120, "R1", "Sale")]
+}
+
 test "a date and an amount are enough, and empty rows are skipped" {
   expect read("\u{feff}date;amount\n2026/11/03;5\n;\n\n", :books) == [on(3, 5)]
   expect read("date,amount\n", :books).is_empty()

@@ -106,6 +106,43 @@ test "a cheque is matched by its number, though its Reference is empty" with sce
   })
 }
 
+test "--dates says which of the day and the month comes first, and neither is assumed"
+    with scenarios {
+  in_shop(() => {
+    write_file("bank.csv", header + "04/11/2026,,TRANSFER,120.00\n")
+    write_file("books.csv", header + "2.11.26,,Sale,120.00\n")
+    command = start_november.replace("1,250", "1,120")
+    refused = run_command(command)
+    expect refused.exit_code == 1
+    expect refused.stderr.contains("bank.csv: line 2") and refused.stderr.contains("--dates")
+
+    if each(true, false) {
+      press(launch("{command} --dates dmy"), "a", "Reconciled")
+    } else {
+      program = launch("{command} --dates mdy")
+      expect screen(program).contains("2 lines are dated outside this month.")
+      press(program, "a", "Made 0 clear matches.")
+    }
+  })
+}
+
+test "a folder with no month can't be opened or reported" with scenarios {
+  in_shop(() => {
+    write_file("shop/notes.txt", "Ask the bank")
+    result = run_command(each("shop", "shop report"))
+    expect result.exit_code == 1 and result.stderr.contains("no month has been started in shop")
+  })
+}
+
+test "a balance that isn't an amount is refused, and no month is begun" with scenarios {
+  in_shop(() => {
+    result = run_command(start_november.replace("1,250", "12,00"))
+    expect result.exit_code == 1
+    expect result.stderr.contains("--closing needs an amount, such as 1,234.50")
+    expect read_file(november_file) is none
+  })
+}
+
 test "one file is refused as both lists, but a copy of it isn't" with scenarios {
   in_shop(() => {
     write_file("old/other.csv", header)
@@ -265,6 +302,23 @@ test "an outstanding cheque is carried into next month, and the old month is clo
     quit(november)
     expect read_file("shop/2026-11.json") == saved
     expect screen(launch("shop")).contains("December 2026")
+  })
+}
+
+test "a month can be skipped, and the one after it takes what was outstanding" with scenarios {
+  in_shop(() => {
+    write_file("bank.csv", header + "2026-11-04,,TRANSFER,120.00\n")
+    write_file("books.csv", header + "2026-11-02,,Sale,120.00\n2026-11-28,1042,Painter,-45.00\n")
+    write_file("january.csv", header + "2027-01-06,1042,CHEQUE,-45.00\n")
+    november = launch(start_november.replace("1,250", "1,120"))
+    press(november, "a{to_second_entry}o", "Reconciled")
+    quit(november)
+
+    january = launch("shop start 2027-01 --statement january.csv --books none.csv --closing 1,075")
+    expect screen(january).contains("1 item was carried in.")
+    expect not screen(january).contains("Warning")
+    press(january, "a", "Reconciled")
+    expect screen(january).count("1,075.00") == 2
   })
 }
 

@@ -3,6 +3,7 @@ import ./carry
 import ./plain
 import ./reconciliation { Correction, Payout }
 import ./samples { Worked, month_of, november_day, on }
+import ./suggestions
 
 test "the report leads from each opening balance to the adjusted one" {
   fee = on(30, -12, description: "Fee")
@@ -130,6 +131,18 @@ test "the report lists each corrected date, apart from what moves the balance" {
       2026-11-30 to 2026-11-29 Fee                         -12.00
 
     """
+}
+
+test "matches are listed from M1 to M10, each with its statement line first" {
+  sales = List.filled_by(10, at => on(1 + at, Money(1 + at), "R{1 + at}", "Sale"))
+  var work = month_of(sales, sales)
+  expect suggestions.match_clear_ones(edit work) == 10
+  rows = rows_of(text(work, :unbroken), "Matches")
+  expect rows.size == 20
+  for at, sale in sales {
+    expect rows[2 * at].title == "M{1 + at} Statement {sale.date} {sale.name()}"
+    expect rows[2 * at + 1].title == "M{1 + at} Books {sale.date} {sale.name()}"
+  }
 }
 
 test "a warning comes first, with the balances and the items that differ" {

@@ -21,6 +21,9 @@ const left = "\x1b[D"
 const delete = "\x1b[3~"
 const escape = "\x1b"
 
+// The left button goes down and up. The top left corner is column 1 of row 1.
+fn click(column: Int, row: Int) -> Text { "\x1b[<0;{column};{row}M\x1b[<0;{column};{row}m" }
+
 // The program on a screen of 80 by 24.
 type Desk { app: App, session: ui.Session }
 
@@ -153,6 +156,33 @@ test "a key that moves keeps the label, and Esc drops it" {
   expect desk.app.selected_line() == 4
 }
 
+// The statement's lines are 0 and 1, and the books' are 2 and 3.
+fn two_sales() -> Desk {
+  Desk.new(
+    month_of(
+      [on(4, 120, "", "TRANSFER"), on(6, 80, "", "COUNTER")],
+      [on(2, 120, "", "Sale"), on(5, 80, "", "Till")],
+    )
+  )
+}
+
+test "Space repeats the last label that was kept, and says so if there's none" {
+  var desk = two_sales()
+  expect desk.press(" ").contains("Type a label first, and Space will repeat it.")
+  expect desk.press("7\r100041\r").contains("so 100041 is refused.")
+  screen = desk.press(right + " ")
+  expect screen.contains("7 is a match") and screen.contains("2 lines to go")
+  expect desk.marks() == [:label("7"), :blank, :label("7"), :blank]
+}
+
+test "a click on another row drops a label that's half typed" {
+  var desk = two_sales()
+  expect desk.press("12").contains("12___ 11-04 TRANSFER")
+  _ = desk.press(click(column: 16, row: 4))
+  expect desk.app.selected_line() == 1 and desk.app.mode is :browsing
+  expect desk.marks().all(mark => mark is :blank)
+}
+
 test "Delete or an empty label clears a mark" {
   var desk = small_shop()
   _ = desk.press("1\r2\r" + delete + up + "\r\x7f\r")
@@ -280,6 +310,13 @@ test "an amount that she corrects changes only after y" {
   expect desk.press("y").contains("11-03 R1 -54.00 (was -50.00)")
   expect desk.app.work.closing(:books) == 946
   expect not desk.press("wy").contains("(was") and desk.app.work.closing(:books) == 950
+}
+
+test "w asks nothing about a line that has no correction" {
+  var desk = two_sales()
+  screen = desk.press(right + "w")
+  expect screen.contains("This line has no correction to withdraw.")
+  expect not screen.contains("Change the books?") and desk.app.mode is :browsing
 }
 
 test "b adds a bank's fee to the books, and matches it" {
