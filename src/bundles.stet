@@ -11,13 +11,13 @@ const max_bundles = 100
 
 // Returns the bundles with this line in which all the receipts that have one reference, such as a
 // paying-in slip's number, make a deposit that names it. They may be of any size.
-fn Finder.slip_bundles(self, index: Size) -> List<Suggestion> {
+fn Finder.reference_bundles(self, index: Size) -> List<Suggestion> {
   claim if @is_free.get(index) == true {
-    every found in result { @is_slip_bundle(found) and found.has(index) }
+    every found in result { @is_reference_bundle(found) and found.has(index) }
   }
 
   claim every bundle: Suggestion {
-    if @is_slip_bundle(bundle) and bundle.has(index) { is_among(result, bundle) }
+    if @is_reference_bundle(bundle) and bundle.has(index) { is_among(result, bundle) }
   }
 
   own = @clues[index]
@@ -30,7 +30,7 @@ fn Finder.slip_bundles(self, index: Size) -> List<Suggestion> {
   only: Size? = if own.side is :books { none } else { index }
   distinct = Set.of(references).keys()
   prove every bundle: Suggestion {
-    if @is_slip_bundle(bundle) and bundle.has(index) {
+    if @is_reference_bundle(bundle) and bundle.has(index) {
       distinct.has(@clues[bundle.books[0]].reference)
         and @is_bundle_for(@clues[bundle.books[0]].reference, only, bundle)
     }
@@ -39,7 +39,7 @@ fn Finder.slip_bundles(self, index: Size) -> List<Suggestion> {
   var found = List<Suggestion>()
   for at, reference in distinct {
     invariant if @is_free.get(index) == true {
-      every each in found { @is_slip_bundle(each) and each.has(index) }
+      every each in found { @is_reference_bundle(each) and each.has(index) }
     }
 
     invariant every bundle: Suggestion {
@@ -83,7 +83,7 @@ fn Finder.bundles_for(self, reference: Text, only: Size?) -> List<Suggestion> {
 
     is_wanted = only is none or only == deposit
     if is_wanted and @clues[receipts[0]].is_named_by(@clues[deposit]) {
-      found.push(@suggestion(deposit, receipts, :slip_bundle))
+      found.push(@suggestion(deposit, receipts, :reference_bundle))
     }
   }
 
@@ -91,7 +91,7 @@ fn Finder.bundles_for(self, reference: Text, only: Size?) -> List<Suggestion> {
 }
 
 // Returns every line that's in a bundle with one reference.
-fn Finder.lines_on_slips(self) -> Set<Size> {
+fn Finder.lines_in_reference_bundles(self) -> Set<Size> {
   var lines = Set<Size>()
   for reference, _ in @by_reference {
     for bundle in @bundles_for(reference, none) { lines.extend(bundle.lines()) }

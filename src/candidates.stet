@@ -14,7 +14,7 @@ spec fn Finder.is_free_on(self, side: Side, index: Size) -> Bool {
 }
 
 spec fn Finder.is_candidate(self, suggestion: Suggestion) -> Bool {
-  @is_pair(suggestion) or @is_slip_bundle(suggestion)
+  @is_pair(suggestion) or @is_reference_bundle(suggestion)
 }
 
 // A free line from each side, with the same amount.
@@ -28,8 +28,8 @@ spec fn Finder.is_pair(self, pair: Suggestion) -> Bool {
 
 // All the free entries with one reference, and a free statement line that names it and has their
 // total.
-spec fn Finder.is_slip_bundle(self, bundle: Suggestion) -> Bool {
-  bundle.grade is :slip_bundle
+spec fn Finder.is_reference_bundle(self, bundle: Suggestion) -> Bool {
+  bundle.grade is :reference_bundle
     and bundle.books.size >= 2
     and @is_free_on(:statement, bundle.statement)
     and @is_free_on(:books, bundle.books[0])
@@ -39,7 +39,7 @@ spec fn Finder.is_slip_bundle(self, bundle: Suggestion) -> Bool {
 }
 
 spec fn Finder.is_bundle_for(self, reference: Text, only: Size?, bundle: Suggestion) -> Bool {
-  @is_slip_bundle(bundle)
+  @is_reference_bundle(bundle)
     and @clues[bundle.books[0]].reference == reference
     and (only is none or only == bundle.statement)
 }

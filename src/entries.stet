@@ -44,7 +44,7 @@ const date_names: List<Text> = ["date", "transaction date", "posting date", "pos
 const reference_names: List<Text> = ["reference", "ref"]
 const description_names: List<Text> = ["description", "details", "payee", "name", "memo"]
 
-// None of these comes before another, since a Deposit or a Receipts may as well be a slip's number.
+// None of these comes before another, since a Deposit may as well be a paying-in slip's number.
 const money_in_names: List<Text> = ["money in", "paid in", "deposit", "deposits", "receipts"]
 
 const money_out_names: List<Text> = [

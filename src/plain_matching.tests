@@ -87,12 +87,12 @@ fn grade(lines: [Line], deposit: Line, receipts: [Line]) -> Grade? {
   first = receipts[0].entry
   if receipts.size == 1 { return pair_grade(deposit, receipts[0]) }
 
-  on_slip = lines.filter(
+  with_reference = lines.filter(
     line => line.side is :books
       and is_free(line)
       and key(line.entry.reference) == key(first.reference)
   )
-  if names(deposit.entry, first) and receipts == on_slip { return :slip_bundle }
+  if names(deposit.entry, first) and receipts == with_reference { return :reference_bundle }
 
   is_bundle = receipts.size <= 5 and receipts.all(receipt => {
     0 <= days_after(deposit, receipt) <= 7
@@ -197,14 +197,14 @@ pub fn with_payouts(lines: [Line], rules: [Rule]) -> List<Suggestion> {
 // Returns those of the candidates that this line is offered.
 pub fn offered(found: [Suggestion], index: Size) -> List<Suggestion> {
   own = found.filter(each => each.statement == index or each.books.has(index))
-  has_reference = own.any(each => each.grade is :reference_and_date | :slip_bundle)
+  has_reference = own.any(each => each.grade is :reference_and_date | :reference_bundle)
   own.filter(each => not (has_reference and each.grade is :bundle))
 }
 
 const best_first: List<Grade> = [
   :reference_and_date,
   :reference,
-  :slip_bundle,
+  :reference_bundle,
   :date,
   :payout,
   :bundle,
@@ -269,7 +269,7 @@ fn has_more_than_dates(lines: [Line], rules: [Rule], index: Size) -> Bool {
       and plain.amount(other) == plain.amount(own)
       and pair_grade(own, other) is :reference_and_date | :reference
   })
-    or candidates(lines).any(each => each.grade is :slip_bundle and each.lines().has(index))
+    or candidates(lines).any(each => each.grade is :reference_bundle and each.lines().has(index))
     or payouts(lines, rules).any(each => each.lines().has(index))
 }
 

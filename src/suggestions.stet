@@ -22,7 +22,7 @@ const close_days = 5
 pub table Grade      | reason: Str                 | needs_review: Bool {
   reference_and_date | "same reference"            | false
   reference          | "same reference"            | false
-  slip_bundle        | "bundle with one reference" | false
+  reference_bundle   | "bundle with one reference" | false
   date               | "close dates"               | false
   payout             | "payout"                    | true
   bundle             | "bundle"                    | true
@@ -247,7 +247,7 @@ pub fn Finder.choices(self, index: Size) -> Choices {
   direct = @direct(index)
 
   // Beside a reference that agrees, sums that happen to work out would only be noise.
-  if direct.any(suggestion => suggestion.grade is :reference_and_date | :slip_bundle) {
+  if direct.any(suggestion => suggestion.grade is :reference_and_date | :reference_bundle) {
     return Choices.new(@with_payouts(index, direct))
   }
 
@@ -280,7 +280,9 @@ pub fn Finder.best_pair(self, index: Size) -> Grade {
 }
 
 // Returns every line that's in a bundle with one reference, or in a payout.
-pub fn Finder.lines_in_groups(self) -> Set<Size> { @lines_on_slips().union(@payouts.lines()) }
+pub fn Finder.lines_in_groups(self) -> Set<Size> {
+  @lines_in_reference_bundles().union(@payouts.lines())
+}
 
 // Returns another line in the books that looks like the same entry. A reference with a number in it
 // names one entry, but one such as RENT comes round again, so then the dates have to be close.
@@ -301,7 +303,7 @@ fn Finder.direct(self, index: Size) -> List<Suggestion> {
     if @is_candidate(candidate) and candidate.has(index) { is_among(result, candidate) }
   }
 
-  @pairs(index) + @slip_bundles(index)
+  @pairs(index) + @reference_bundles(index)
 }
 
 fn Finder.pairs(self, index: Size) -> List<Suggestion> {

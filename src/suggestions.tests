@@ -95,8 +95,8 @@ test "a reference is recognized however each list spells it, and a longer one is
     .map(found => (found.books[0], found.grade))
   expect grades == [(1, :reference), (2, :amount_only)]
 
-  on_slip = choices_for(statement, [on(4, 30, ours), on(4, 50, theirs)])
-  expect on_slip.all.map(found => found.grade) == [:slip_bundle]
+  bundled = choices_for(statement, [on(4, 30, ours), on(4, 50, theirs)])
+  expect bundled.all.map(found => found.grade) == [:reference_bundle]
 }
 
 const joiners: [Str; 9] = [" ", ": ", ":", "/", "-", ".", "+", "–", "、"]
@@ -119,8 +119,8 @@ test "a reference is found whatever joins it to its neighbors, unless that makes
   grades = choices_for(statement, [on(4, 80, reference)]).all.map(found => found.grade)
   expect grades == if is_swallowed { [:amount_only] } else { [:reference] }
 
-  on_slip = choices_for(statement, [on(4, 30, reference), on(4, 50, reference)])
-  expect on_slip.all.is_empty() == is_swallowed
+  bundled = choices_for(statement, [on(4, 30, reference), on(4, 50, reference)])
+  expect bundled.all.is_empty() == is_swallowed
 }
 
 test "a reference with no space in it is found however many parts it has" (picks: [u8; 8]) {

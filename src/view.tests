@@ -233,23 +233,23 @@ test "a bundled deposit is found and matched" {
 }
 
 // That many receipts of 1.00 on one paying-in slip, and two deposits that they might be.
-fn long_slip(count: Size) -> Desk {
+fn long_bundle(count: Size) -> Desk {
   deposits = [on(20, Money(count), "S1", "First"), on(20, Money(count), "S1", "Second")]
   Desk.new(month_of(deposits, List.filled_by(count, at => on(4, 1, "S1", "Till{at}"))))
 }
 
 test "a long bundle doesn't hide an equally good one, and can be read to its end" {
-  var desk = long_slip(20)
+  var desk = long_bundle(20)
   expect desk.press(right + "m").count("Equally good:") == 2
   expect desk.press("\t" + down.repeat(20)).contains("2026-11-04 S1 Till19 1.00")
 }
 
-type SlipSize = Size where 2 <= it <= 30
+type BundleSize = Size where 2 <= it <= 30
 
 test "every line of a bundle of any size can be seen, and Enter takes the one that was read" (
-  count: SlipSize,
+  count: BundleSize,
 ) {
-  var desk = long_slip(count)
+  var desk = long_bundle(count)
   deposit = each(0, 1)
   var seen = desk.press(right + "m" + down.repeat(deposit))
   expect seen.count("Equally good:") == 2
