@@ -138,6 +138,7 @@ fn match_one_round(edit work: Reconciliation) -> List<Suggestion> {
   claim differ_only_in_marks(work, old work) and keeps_marks(old work.lines, work.lines)
   claim favors_neither_twin(old work.lines, work.lines)
 
+  // No payout is a rival here, and finding them in every round would be slow, so it has no rules.
   finder = Finder.new(work.lines)
   clear = finder.without_hiding_slips(work, finder.clear_matches())
   for at, label in work.unused_labels(clear.size) {

@@ -12,7 +12,7 @@ spec fn Finder.is_near_miss(self, lines: [Line], miss: NearMiss) -> Bool {
     and lines[miss.book].side is :books
     and lines[miss.book].mark is not :label(_)
     and @share_a_numbered_reference(miss.book, miss.statement)
-    and any meant in slips.retypings(lines[miss.book].amount()) {
+    and any meant in retypings(lines[miss.book].amount()) {
       meant.amount == @clues[miss.statement].amount
     }
 }
@@ -29,7 +29,8 @@ spec fn Finder.hides_no_slip(self, work: Reconciliation, made: Suggestion) -> Bo
 }
 
 spec fn Finder.has_more_than_dates(self, work: Reconciliation, index: Size) -> Bool {
-  Finder.new(work.lines, work.rules).lines_in_groups().has(index)
+  @lines_in_reference_bundles().has(index)
+    or Payouts.new(work.lines, work.rules).lines().has(index)
     or @best_pair(index).outranks_dates()
 }
 
@@ -41,7 +42,7 @@ fn lines_of(misses: [NearMiss]) -> Set<Size> {
   Set.of(misses.map(miss => miss.statement) + misses.map(miss => miss.book))
 }
 
-pub fn Finder.share_a_numbered_reference(self, one: Size, other: Size) -> Bool {
+fn Finder.share_a_numbered_reference(self, one: Size, other: Size) -> Bool {
   @clues[one].shares_a_numbered_reference(@clues[other])
 }
 
@@ -59,7 +60,7 @@ fn Finder.near_misses(self, lines: [Line], wanted: Set<Size>) -> List<NearMiss> 
 
     if line.side is :statement or line.mark is :label(_) { continue }
     found.append(
-      slips.retypings(line.amount()).flat_map(meant => @near_misses_at(book, meant.amount, wanted))
+      retypings(line.amount()).flat_map(meant => @near_misses_at(book, meant.amount, wanted))
     )
   }
 
@@ -113,25 +114,28 @@ fn Finder.without_hiding_slips(
 
   // A near miss that has no hint yet may get one once other lines are matched, so those go first.
   misses = @near_misses(work.lines, dated)
-  suspects = lines_of(misses)
-  safe = without_dates_of(clear, suspects)
+  safe = without_dates_of(clear, lines_of(misses))
   if not safe.is_empty() { return safe }
 
-  // A likely match by more than dates stops the hint, and it may be a payout.
-  in_groups = Finder.new(work.lines, work.rules).lines_in_groups()
-  accounted_for = Set.of(
-    suspects.keys().filter(index => in_groups.has(index) or @best_pair(index).outranks_dates())
-  )
-  prove every index: Size {
-    if accounted_for.has(index) { @has_more_than_dates(work, index) }
+  // A payout can stop a hint, so this is the one place where `a` has to find them.
+  var likely = LikelyMatches.new(self, Payouts.new(work.lines, work.rules))
+  without_dates_of(clear, lines_of(likely.hinted_among(misses)))
+}
+
+fn LikelyMatches.hinted_among(edit self, misses: [NearMiss]) -> List<NearMiss> {
+  claim every miss in misses {
+    if (old self).is_hinted(miss.statement, miss.book) { result.has(miss) }
   }
 
-  hinted = misses.filter(miss => not miss.is_in(accounted_for))
-  prove every miss in misses {
-    hinted.has(miss)
-      or @has_more_than_dates(work, miss.statement)
-      or @has_more_than_dates(work, miss.book)
+  var found = List<NearMiss>()
+  for at, miss in misses {
+    invariant identical(@finder, old @finder) and identical(@in_groups, old @in_groups)
+    invariant every done in misses[..at] {
+      if (old self).is_hinted(done.statement, done.book) { found.has(done) }
+    }
+
+    if @hint_stands(miss.statement, miss.book) { found.push(miss) }
   }
 
-  without_dates_of(clear, lines_of(hinted))
+  found
 }

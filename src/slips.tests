@@ -1,5 +1,6 @@
 import random
 import ./entries { Entry }
+import ./mistyping { retypings }
 import ./plain_matching
 import ./reconciliation { Change, Reason }
 import ./samples { Crowded, card_rule, crowded_month, mistyped_month, month_of, on, payout_month }
@@ -14,19 +15,6 @@ fn changes_for(work: Reconciliation) -> List<Change> {
 
 fn to(index: Size, amount: Amount, reason: Reason) -> Change {
   :correct(index, Correction { amount, reason })
-}
-
-test "any two digits may be swapped, but not to put a zero in front" {
-  expect swapped_digits(-1.23) == [-2.13, -3.21, -1.32]
-  expect swapped_digits(10.50) == [50.10, 15.00, 10.05]
-  expect swapped_digits(0.05) == [5.00, 0.50]
-  expect swapped_digits(7.77).is_empty()
-}
-
-test "a swap can always be swapped back, and is out by a multiple of nine" (amount: Amount) {
-  for meant in swapped_digits(amount) {
-    expect swapped_digits(meant).has(amount) and (meant - amount).units % 9 == 0
-  }
 }
 
 test "several slips are each found by the statement line that they'd match" {

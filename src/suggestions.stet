@@ -1,16 +1,16 @@
 // Finds the lines that a line might match. It only proposes: `Reconciliation.add_match` decides.
-part bundles, candidates, clear_matches, near_misses, payout_suggestions, references
+part bundles, candidates, clear_matches, likely_matches, near_misses, payout_suggestions, references
 
 import time { DayNumber }
 import unicode
 import ./entries { Entry, Side }
+import ./mistyping { retypings }
 import ./money { Money }
 import ./payout_rules { Rule }
 import ./payouts { Payouts, is_payout }
 import ./reconciliation {
   Label, Line, Mark, Payout, Reconciliation, differ_only_in_marks, keeps_fees,
 }
-import ./slips
 import ./subset_sum { Search }
 import ./wording
 
@@ -257,31 +257,6 @@ pub fn Finder.choices(self, index: Size) -> Choices {
     ..Choices.new(@with_payouts(index, direct + bundles)),
     may_have_more: search.was_cut_short,
   }
-}
-
-// The other line of a pair, and how good the evidence for that pair is.
-pub data Partner { index: Size, grade: Grade }
-
-// Returns the free lines on the other side that this one would match by its date or its reference,
-// if its amount were `amount`.
-pub fn Finder.likely_partners(self, index: Size, amount: Money) -> List<Partner> {
-  own = @clues[index]
-  others = @by_amount.get((own.side.other(), amount)) else return []
-  others.filter_map(other => {
-    grade = grade_of(own, @clues[other])
-    if grade is :amount_only { none } else { Partner { index: other, grade } }
-  })
-}
-
-// Returns the best evidence that pairs this line with a free one, or :amount_only if there's none.
-pub fn Finder.best_pair(self, index: Size) -> Grade {
-  partners = @likely_partners(index, @clues[index].amount)
-  partners.min_by(partner => Int(partner.grade))?.grade else :amount_only
-}
-
-// Returns every line that's in a bundle with one reference, or in a payout.
-pub fn Finder.lines_in_groups(self) -> Set<Size> {
-  @lines_in_reference_bundles().union(@payouts.lines())
 }
 
 // Returns another line in the books that looks like the same entry. A reference with a number in it
