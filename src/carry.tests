@@ -1,8 +1,6 @@
 import ./reconciliation { Correction }
-import ./samples { card_rule, cash_rule, month_of, november_day, on }
+import ./samples { card_rule, cash_rule, december, month_of, november_day, on }
 import ./suggestions
-
-const december = YearMonth { year: 2026, month: 12 }
 
 // The bank has wrongly charged 12.00, and a cheque, which was entered as 8.00, hasn't cleared.
 fn reconciled_november() -> Reconciliation {

@@ -1,9 +1,7 @@
 import json
 import ./entries { Entry }
-import ./samples { month_of, november_day, on }
+import ./samples { december, month_of, november_day, on }
 import ./two_months { TwoMonths }
-
-const december = YearMonth { year: 2026, month: 12 }
 
 fn november_leaving(items: [Entry]) -> Reconciliation {
   var work = month_of([on(6, 100)], [on(6, 100)] + items)

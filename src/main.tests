@@ -5,9 +5,15 @@ import server/scenarios {
   HostProcess, becomes_true, power_loss, read_file, run_command, set_disk_fault, start_command,
   main_host, remove_file, wait, write_file,
 }
+import ./keys { add_card_rule, down, to_second_entry }
 import ./two_months { TwoMonths }
 
 const header = "date,reference,description,amount\n"
+
+const november_file = "shop/2026-11.json"
+const november_report = "shop/2026-11.txt"
+const december_file = "shop/2026-12.json"
+const december_report = "shop/2026-12.txt"
 
 const start_november =
   "shop start 2026-11 --statement bank.csv --books books.csv --opening 1,000 --closing 1,250"
@@ -88,7 +94,7 @@ test "a list whose headings are unclear is refused, and nothing is written" with
     write_file("books.csv", list)
     result = run_command(start_november)
     expect result.exit_code == 1 and result.stderr.contains("books.csv: line 1: {named}")
-    expect read_file("shop/2026-11.json") is none
+    expect read_file(november_file) is none
   })
 }
 
@@ -149,7 +155,7 @@ test "one file is refused as both lists, but a copy of it isn't" with scenarios 
     spelling = each("bank.csv", "./bank.csv", "old/../bank.csv")
     result = run_command(start_november.replace("books.csv", spelling))
     expect result.exit_code == 1 and result.stderr.contains("are the same file")
-    expect read_file("shop/2026-11.json") is none
+    expect read_file(november_file) is none
 
     write_file("copy.csv", read_file("bank.csv") else panic("it was written"))
     quit(launch(start_november.replace("books.csv", "copy.csv")))
@@ -201,10 +207,10 @@ test "a month can't be started over saved work" with scenarios {
     program = launch(start_november)
     press(program, "a", "1 line to go")
     quit(program)
-    saved = read_file("shop/2026-11.json")
+    saved = read_file(november_file)
     result = run_command(start_november.replace("2026-11", each("2026-11", "2026-10")))
     expect result.exit_code == 1 and result.stderr.contains("2026-11 has been started already")
-    expect read_file("shop/2026-11.json") == saved
+    expect read_file(november_file) == saved
   })
 }
 
@@ -237,11 +243,11 @@ test "a full disk is reported, and the work is saved once there's room" with sce
 test "quitting without a save isn't a success, and leaves the earlier save" with scenarios {
   in_shop(() => {
     program = launch(start_november)
-    saved = read_file("shop/2026-11.json")
+    saved = read_file(november_file)
     set_disk_fault(:full)
     press(program, "aq", "Quit without saving?")
     program.type_text("y")
-    expect program.wait_for_exit(5s) == 1 and read_file("shop/2026-11.json") == saved
+    expect program.wait_for_exit(5s) == 1 and read_file(november_file) == saved
   })
 }
 
@@ -265,7 +271,7 @@ test "whatever fails during a save, the file is the old one or the new one" with
 test "a file that's damaged or misnamed is refused, and left alone" with scenarios {
   in_shop(() => {
     quit(launch(start_november))
-    saved = read_file("shop/2026-11.json") else panic("it was saved")
+    saved = read_file(november_file) else panic("it was saved")
     damaged = each(
       saved.first_bytes(90),
       saved.replace(`"2026-11",`, `"2026-10",`),
@@ -274,16 +280,16 @@ test "a file that's damaged or misnamed is refused, and left alone" with scenari
       saved.replace(`"listed"`, `"fee"`).replace(`"statement"`, `"books"`),
       saved.replace(`"mark"`, `"mask"`),
     )
-    write_file("shop/2026-11.json", damaged)
+    write_file(november_file, damaged)
     result = run_command("shop")
     expect result.exit_code == 1 and result.stderr.contains("2026-11.json")
-    expect read_file("shop/2026-11.json") == damaged
+    expect read_file(november_file) == damaged
   })
 }
 
 fn reconcile_november() {
   program = launch(start_november)
-  press(program, "a\t\x1b[Bo", "Reconciled")
+  press(program, "a{to_second_entry}o", "Reconciled")
   quit(program)
 }
 
@@ -291,7 +297,7 @@ test "an outstanding cheque is carried into next month, and the old month is clo
     with scenarios {
   in_shop(() => {
     reconcile_november()
-    saved = read_file("shop/2026-11.json")
+    saved = read_file(november_file)
     december = launch(start_december)
     expect screen(december).contains("1 item was carried in.")
     press(december, "a", "Reconciled")
@@ -300,7 +306,7 @@ test "an outstanding cheque is carried into next month, and the old month is clo
     november = launch("shop open 2026-11")
     press(november, each("o", "\x7f", "1", "\te", "p", "r"), "so it can't be changed")
     quit(november)
-    expect read_file("shop/2026-11.json") == saved
+    expect read_file(november_file) == saved
     expect screen(launch("shop")).contains("December 2026")
   })
 }
@@ -328,7 +334,7 @@ test "next month can't start until this one is reconciled" with scenarios {
     quit(launch(start_november))
     result = run_command(start_december)
     expect result.exit_code == 1 and result.stderr.contains("November 2026 has 3 lines left")
-    expect read_file("shop/2026-12.json") is none
+    expect read_file(december_file) is none
   })
 }
 
@@ -351,7 +357,7 @@ test "s saves a report beside the month, and the report command prints the same"
     press(program, "s", "Saved, with a report in shop/2026-11.txt")
     printed = run_command(each("shop report", "shop report 2026-11")).stdout
     expect printed.starts_with("November 2026: reconciled\n")
-    expect read_file("shop/2026-11.txt") == printed
+    expect read_file(november_report) == printed
 
     set_disk_fault(:full)
     press(program, "s", "The report wasn't saved")
@@ -369,9 +375,9 @@ test "a copy whose folder was moved away can't overwrite the one that took its n
     first = launch(start_november)
     rename("shop", "old")
     reconcile_november()
-    saved = read_file("shop/2026-11.json")
+    saved = read_file(november_file)
     press(first, "os", "Not saved: shop has been moved or replaced")
-    expect read_file("shop/2026-11.json") == saved and read_file("shop/2026-11.txt") is none
+    expect read_file(november_file) == saved and read_file(november_report) is none
 
     rename("shop", "new")
     rename("old", "shop")
@@ -384,23 +390,23 @@ test "a copy whose folder was moved away can't overwrite the one that took its n
 test "a report replaces an earlier one, but never a list of hers that has its name" with scenarios {
   in_shop(() => {
     list = header + "2026-11-04,,Deposit,250.00\n"
-    write_file("shop/2026-11.txt", list)
-    program = launch(start_november.replace("bank.csv", "shop/2026-11.txt"))
+    write_file(november_report, list)
+    program = launch(start_november.replace("bank.csv", november_report))
     press(program, "s", "shop/2026-11.txt is in the way")
-    expect read_file("shop/2026-11.txt") == list
+    expect read_file(november_report) == list
 
-    rename("shop/2026-11.txt", "shop/bank.txt")
+    rename(november_report, "shop/bank.txt")
     press(program, "s", "Saved, with a report")
     press(program, "a", "1 line to go")
     press(program, "s", "Saved, with a report")
-    expect read_file("shop/2026-11.txt") is some(page) and page.contains("1 line to go")
+    expect read_file(november_report) is some(page) and page.contains("1 line to go")
   })
 }
 
 test "while a month is open, no other copy can open or start one" with scenarios {
   in_shop(() => {
     var program = launch(start_november)
-    press(program, "a\t\x1b[Bo", "Reconciled")
+    press(program, "a{to_second_entry}o", "Reconciled")
     if each(false, true) {
       quit(program)
       program = launch("shop")
@@ -408,7 +414,7 @@ test "while a month is open, no other copy can open or start one" with scenarios
 
     result = run_command(each("shop", start_december))
     expect result.exit_code == 1 and result.stderr.contains("open in another window")
-    expect read_file("shop/2026-12.json") is none
+    expect read_file(december_file) is none
     quit(program)
   })
 }
@@ -435,7 +441,7 @@ test "whatever fails as next month starts, the old one is whole and the cheque i
     with scenarios {
   in_shop(() => {
     reconcile_november()
-    november = read_file("shop/2026-11.json")
+    november = read_file(november_file)
     exit_code = simulate(() => {
       program = start_command(start_december, has_terminal: true)
       program.type_text("q")
@@ -445,12 +451,12 @@ test "whatever fails as next month starts, the old one is whole and the cheque i
       }
     })
 
-    has_begun = read_file("shop/2026-12.json") is not none
+    has_begun = read_file(december_file) is not none
     expect has_begun or exit_code != 0
     quit(launch(if has_begun { "shop" } else { start_december }))
     printed = run_command("shop report").stdout
     expect printed.starts_with("December 2026: NOT RECONCILED, 2 lines to go")
-    expect printed.count("1042 Printer") == 1 and read_file("shop/2026-11.json") == november
+    expect printed.count("1042 Printer") == 1 and read_file(november_file) == november
   })
 }
 
@@ -466,17 +472,17 @@ test "Debit and Credit are read the bank's way in one list, and the shop's way i
 test "a month that's restored from a backup while it's open isn't overwritten" with scenarios {
   in_shop(() => {
     reconcile_november()
-    backup = read_file("shop/2026-11.json") else panic("it was saved")
+    backup = read_file(november_file) else panic("it was saved")
     program = launch("shop")
     press(program, "\x7f", "2 lines to go")
     wait(1s)
-    write_file("shop/2026-11.json", backup)
+    write_file(november_file, backup)
     press(program, "o", "1 line to go")
     wait(1s)
-    expect read_file("shop/2026-11.json") == backup
+    expect read_file(november_file) == backup
     press(program, "", "Not saved: 2026-11.json was changed outside this window")
 
-    rename("shop/2026-11.json", "shop/backup.json")
+    rename(november_file, "shop/backup.json")
     press(program, "", "November 2026 saved")
     quit(program)
     expect screen(launch("shop")).contains("1 line to go")
@@ -486,14 +492,14 @@ test "a month that's restored from a backup while it's open isn't overwritten" w
 test "a month isn't changed once a later one has arrived in its folder" with scenarios {
   in_shop(() => {
     reconcile_november()
-    saved = read_file("shop/2026-11.json")
+    saved = read_file(november_file)
     quit(launch(start_december))
-    rename("shop/2026-12.json", "elsewhere.json")
+    rename(december_file, "elsewhere.json")
     november = launch("shop")
-    rename("elsewhere.json", "shop/2026-12.json")
+    rename("elsewhere.json", december_file)
     press(november, "\x7f", "2 lines to go")
     wait(1s)
-    expect read_file("shop/2026-11.json") == saved
+    expect read_file(november_file) == saved
     press(november, "", "Not saved: 2026-12 has been started")
   })
 }
@@ -501,10 +507,10 @@ test "a month isn't changed once a later one has arrived in its folder" with sce
 test "s saves a month whose file has gone, though nothing has changed" with scenarios {
   in_shop(() => {
     program = launch(start_november)
-    saved = read_file("shop/2026-11.json")
-    rename("shop/2026-11.json", "trash.json")
+    saved = read_file(november_file)
+    rename(november_file, "trash.json")
     press(program, "s", "Saved, with a report")
-    expect read_file("shop/2026-11.json") == saved
+    expect read_file(november_file) == saved
   })
 }
 
@@ -522,7 +528,7 @@ test "whatever happens to the folder, a sitting replaces only its own work, and 
   happenings: [Happening; 6],
 ) with scenarios {
   in_shop(() => {
-    (month, page, later) = ("shop/2026-11.json", "shop/2026-11.txt", "shop/2026-12.json")
+    (month, page, later) = (november_file, november_report, december_file)
     program = launch(start_november)
     first = read_file(month) else panic("it was saved")
     var is_marked = false, is_foreign = false
@@ -564,7 +570,7 @@ test "a save that fails partway is never mistaken for an outside change" with sc
     set_disk_fault(:error_after(each(0..5)), optional: true)
     press(program, "a", "1 line to go")
     wait(1s)
-    press(program, "\t\x1b[Bo", "Reconciled")
+    press(program, "{to_second_entry}o", "Reconciled")
     wait(1s)
     set_disk_fault(:ok)
     quit(program)
@@ -575,17 +581,15 @@ test "a save that fails partway is never mistaken for an outside change" with sc
 test "a report doesn't replace her notes, though they begin with the month's name" with scenarios {
   in_shop(() => {
     notes = "November 2026: questions for the accountant\n"
-    write_file("shop/2026-11.txt", notes)
+    write_file(november_report, notes)
     program = launch(start_november)
     program.type_text("s")
     wait(1s)
-    expect read_file("shop/2026-11.txt") == notes and screen(program).contains("is in the way")
+    expect read_file(november_report) == notes and screen(program).contains("is in the way")
   })
 }
 
-const november_file = "shop/2026-11.json"
 const not_following = "doesn't follow November 2026"
-const to_second_entry = "\t\x1b[B"
 
 // November closes with a painter's cheque outstanding, and December is begun from it.
 fn begin_after_painter(options: Str = "") -> HostProcess {
@@ -600,11 +604,11 @@ fn begin_after_painter(options: Str = "") -> HostProcess {
 
 // She moves December's file away, works on November, and puts it back.
 fn rework_november(keys: Str, expected: Str) {
-  rename("shop/2026-12.json", "elsewhere.json")
+  rename(december_file, "elsewhere.json")
   november = launch("shop")
   press(november, keys, expected)
   quit(november)
-  rename("elsewhere.json", "shop/2026-12.json")
+  rename("elsewhere.json", december_file)
 }
 
 // Returns December's screen and its report, which has to be the same printed and saved.
@@ -614,7 +618,7 @@ fn look_at_december() -> (Text, Text) {
   press(december, "s", "Saved, with a report")
   quit(december)
   printed = run_command("shop report 2026-12")
-  expect printed.exit_code == 0 and read_file("shop/2026-12.txt") == printed.stdout
+  expect printed.exit_code == 0 and read_file(december_report) == printed.stdout
   (shown, printed.stdout)
 }
 
@@ -672,7 +676,7 @@ test "a month has the warning exactly when the one before no longer hands on wha
 ) with scenarios {
   in_shop(() => {
     write_file(november_file, json.encode(months.november()))
-    write_file("shop/2026-12.json", json.encode(months.december()))
+    write_file(december_file, json.encode(months.december()))
     (shown, page) = look_at_december()
     expect shown.contains(not_following) != months.still_join()
     expect top_of(page).contains(not_following) != months.still_join()
@@ -683,10 +687,7 @@ test "an earlier month that can't be read is said to be unchecked, and she can g
     with scenarios {
   in_shop(() => {
     quit(begin_after_painter())
-    write_file(
-      november_file,
-      each(Text("\{"), read_file("shop/2026-12.json") else panic("it was saved")),
-    )
+    write_file(november_file, each(Text("\{"), read_file(december_file) else panic("it was saved")))
     (shown, page) = look_at_december()
     for text in [shown[..], top_of(page)] {
       expect text.contains("November 2026 can't be read, so it couldn't be checked")
@@ -739,7 +740,7 @@ test "s compares the months again, for the report and for the screen" with scena
       december.type_text("s")
       wait(1s)
       expect screen(december).contains(not_following) == is_warned
-      expect read_file("shop/2026-12.txt")?.contains(not_following) == is_warned
+      expect read_file(december_report)?.contains(not_following) == is_warned
     }
   })
 }
@@ -754,8 +755,6 @@ test "a month is compared with the latest before it, however long ago that was" 
     expect look_at_december().0.contains("December 2025 can't be read")
   })
 }
-
-const add_card_rule = "racard settlement\rcard takings\r1.70\r1.80\r"
 
 test "a fee stays with its payout after the rule has gone and the month is reopened"
     with scenarios {
@@ -772,7 +771,7 @@ test "a fee stays with its payout after the rule has gone and the month is reope
     saved = read_file(november_file)
     expect fee_total(run_command("shop report").stdout) == "8.75"
 
-    (down, tries) = ("\x1b[B", ["\x7f", "7\r", "e"])
+    tries = ["\x7f", "7\r", "e"]
     for keys in tries[..2].map(key => Text(key))
         + tries.map(key => "\t{key}")
         + tries.map(key => "\t{down}{key}")

@@ -1,8 +1,7 @@
-import time { YearMonth }
 import ./carry
 import ./plain
 import ./reconciliation { Correction, Payout }
-import ./samples { Worked, month_of, november_day, on }
+import ./samples { Worked, december, month_of, november_day, on }
 import ./suggestions
 
 test "the report leads from each opening balance to the adjusted one" {
@@ -150,7 +149,7 @@ test "a warning comes first, with the balances and the items that differ" {
   var changed = month_of([on(30, -5, "", "Fee")], [on(28, -210, "1042", "Painter")])
   begun.set_mark(0, :outstanding)
   for index in [0, 1] { changed.set_mark(index, :outstanding) }
-  work = carry.next_month(begun, YearMonth { year: 2026, month: 12 }, [], [])
+  work = carry.next_month(begun, december, [], [])
   expect text(work, continuity.compare(changed, work)).cut_text("\nStatement\n").0 == """
     December 2026: NOT RECONCILED, 1 line to go
 

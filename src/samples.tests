@@ -1,12 +1,14 @@
 // Short ways to write lines and reconciliations in tests.
+import json { Json }
 import random
 import time { Date, YearMonth }
 import ./entries { Entry, Side }
 import ./money { Amount }
 import ./payout_rules { Rule }
-import ./reconciliation { Correction, Reconciliation }
+import ./reconciliation { Correction, Line, Reconciliation }
 
 pub const november = YearMonth { year: 2026, month: 11 }
+pub const december = YearMonth { year: 2026, month: 12 }
 
 pub fn november_day(day: Int) -> Date { Date.of(2026, 11, day) else panic("November has that day") }
 
@@ -14,6 +16,8 @@ pub fn november_day(day: Int) -> Date { Date.of(2026, 11, day) else panic("Novem
 pub fn on(day: Int, amount: Amount, reference: Str = "", description: Str = "") -> Entry {
   Entry { date: november_day(day), reference, description, amount }
 }
+
+pub const till_cash = on(20, 80, "", "Till cash")
 
 pub const card_rule = Rule {
   statement_words: "card settlement",
@@ -32,6 +36,18 @@ pub const cash_rule = Rule {
 // It opens at 1,000.00. The statement's lines have the first indexes, and the books' follow them.
 pub fn month_of(statement: [Entry], books: [Entry], rules: [Rule] = []) -> Reconciliation {
   Reconciliation.new(november, 1000, statement, books, rules)
+}
+
+// A month's file, as something other than the program might change it.
+pub data MonthFile { month: YearMonth, opening: Amount, lines: List<Line>, rules: List<Rule> }
+MonthFile is Json
+
+pub fn MonthFile.of(work: Reconciliation) -> MonthFile {
+  MonthFile { month: work.month, opening: work.opening, lines: work.lines, rules: work.rules }
+}
+
+pub fn MonthFile.read(self) -> Reconciliation {
+  json.decode_saved<Reconciliation>(json.encode(self))
 }
 
 // An entry with so few possible values that generated ones often tie, match and make bundles.

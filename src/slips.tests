@@ -3,7 +3,10 @@ import ./entries { Entry }
 import ./mistyping { retypings }
 import ./plain_matching
 import ./reconciliation { Change, Reason }
-import ./samples { Crowded, card_rule, crowded_month, mistyped_month, month_of, on, payout_month }
+import ./samples {
+  Crowded, card_rule, crowded_month, mistyped_month, month_of, on, payout_month, till_cash,
+}
+import ./suggestions { clear_count }
 
 fn hints_for(work: Reconciliation) -> List<Hint> {
   find(work, Tally.new(work), Finder.new(work.lines, work.rules))
@@ -110,8 +113,6 @@ test "a slip that's planted in books that agree is always found" (amount: Amount
   expect changes_for(work).first() == to(2, amount, slip.reason)
 }
 
-const till_cash = on(20, 80, "", "Till cash")
-
 test "takings that make a payout aren't called a slip, and nor is another entry for its line" {
   statement = [on(4, 501, "", "CARD SETTLEMENT")]
   books = [on(2, 510, "", "Card takings"), on(2, 105, "", "Voucher"), till_cash]
@@ -131,8 +132,6 @@ test "no slip is looked for to make a payout" {
   books = [on(2, 150, "", "Card takings"), till_cash]
   expect changes_for(month_of([on(4, 501.1, "", "CARD SETTLEMENT")], books, [card_rule])).is_empty()
 }
-
-fn clear_count(take work: Reconciliation) -> Size { suggestions.match_clear_ones(edit work) }
 
 test "a mistyped cheque is still a slip if it's outstanding, and isn't once it has a label" {
   var work = month_of([on(6, -54, "1042")], [on(4, -45, "1042"), on(7, -54), till_cash])

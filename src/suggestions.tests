@@ -12,6 +12,9 @@ fn choices_for(statement: Entry, books: [Entry]) -> Choices {
 
 fn Choices.books(self) -> List<List<Size>> { @all.map(suggestion => suggestion.books) }
 
+// Returns how many matches `a` makes.
+pub fn clear_count(take work: Reconciliation) -> Size { match_clear_ones(edit work) }
+
 test "a reference beats a date, and a date beats the amount alone" {
   choices = choices_for(on(20, -80, "1041"), [
     on(14, -80),
@@ -55,7 +58,7 @@ test "an invoice is found though punctuation joins it to the next word" {
 test "part of a date isn't a reference" {
   (statement, books) = (on(26, -30, "", "CARD 12/11/2026"), on(4, -30, "12", "Stationery"))
   expect choices_for(statement, [books]).all[0].grade == :amount_only
-  expect clear_count([statement], [books]) == 0
+  expect clear_count(month_of([statement], [books])) == 0
 }
 
 // Each part of a reference, in lower case and in upper.
@@ -143,7 +146,8 @@ test "another cheque's number outweighs a close date" {
 }
 
 test "a cheque that the statement only numbers in its description isn't matched with another" {
-  expect clear_count([on(5, -80, description: "CHEQUE 001041")], [on(4, -80, "1042")]) == 0
+  expect clear_count(month_of([on(5, -80, description: "CHEQUE 001041")], [on(4, -80, "1042")]))
+    == 0
 }
 
 // Each way that a list may give a cheque's number.
@@ -167,18 +171,18 @@ test "two cheques are matched in bulk exactly when they have one number, whereve
   in_books = each(number, other)
   (bank, shop) = (cheque(5, number), cheque(4, in_books))
   references_disagree = bank.reference == "TX-5" and shop.reference == "TX-4"
-  expect clear_count([bank], [shop])
+  expect clear_count(month_of([bank], [shop]))
     == if in_books == number and not references_disagree { 1 } else { 0 }
 }
 
 test "an entry's own number doesn't outweigh the cheque's that both lists give" {
   statement = on(5, -80, description: "CHEQUE 001041")
-  expect clear_count([statement], [on(4, -80, "77", "Cheque 1041")]) == 1
+  expect clear_count(month_of([statement], [on(4, -80, "77", "Cheque 1041")])) == 1
 }
 
 test "a number in a description that isn't a cheque's doesn't outweigh a close date" {
   description = each("CARD 4921 PAPER CO", "CHECK CARD 4921", "CHEQUE DEPOSIT")
-  expect clear_count([on(5, -80, "", description)], [on(4, -80, "1042")]) == 1
+  expect clear_count(month_of([on(5, -80, "", description)], [on(4, -80, "1042")])) == 1
 }
 
 test "a payment for one invoice isn't matched with another by their dates" {
@@ -188,13 +192,15 @@ test "a payment for one invoice isn't matched with another by their dates" {
     on(6, 120, "INV-207", "TRANSFER"),
   )
   books = [on(4, 120, "INV-208", "Lind")]
-  expect clear_count([statement], books) == 0
+  expect clear_count(month_of([statement], books)) == 0
   expect choices_for(statement, books).all.map(found => found.grade.reason)
     == ["only the amount agrees"]
 }
 
 test "the bank's own reference doesn't outweigh a close date" {
-  expect clear_count([on(6, 120, "FPI88213", "TRANSFER")], [on(4, 120, "INV-208", "Lind")]) == 1
+  expect clear_count(
+    month_of([on(6, 120, "FPI88213", "TRANSFER")], [on(4, 120, "INV-208", "Lind")])
+  ) == 1
 }
 
 const series: [Str; 5] = ["INV", "PINV", "R", "счёт", "S/O"]
@@ -223,17 +229,18 @@ test "close dates make a match unless the other line has the same letters with a
   one = on(4, 80, "{unicode.lower(ours)}-{numbers[0]}")
   other = giving(theirs, separators[separator % separators.size], number)
   expected = if theirs == ours and number != numbers[0] { 0 } else { 1 }
-  expect clear_count([one], [other]) == expected and clear_count([other], [one]) == expected
+  expect clear_count(month_of([one], [other])) == expected
+    and clear_count(month_of([other], [one])) == expected
 }
 
 test "a line that names an invoice among others is matched with it" {
-  expect clear_count([on(6, 120, "", "INV-207 INV-208")], [on(4, 120, "INV-208")]) == 1
+  expect clear_count(month_of([on(6, 120, "", "INV-207 INV-208")], [on(4, 120, "INV-208")])) == 1
 }
 
 test "close dates don't decide between two entries in favor of one that disagrees" {
   statement = on(26, 120, "AC55", "TRANSFER INV-207")
   books = [on(4, 120, "INV-207"), on(25, 120, "INV-208", "Account AC55")]
-  expect clear_count([statement], books) == 0
+  expect clear_count(month_of([statement], books)) == 0
 }
 
 test "the bank's own number doesn't disagree with one that its line names" {
@@ -306,36 +313,30 @@ test "every suggestion has the line, and would be accepted as a match" (
   }
 }
 
-fn clear_count(statement: [Entry], books: [Entry]) -> Size {
-  var work = month_of(statement, books)
-  match_clear_ones(edit work)
-}
-
 test "clear matches are made in bulk" {
   expect clear_count(
-    [on(4, 45), on(25, 45), on(28, -80, "7")],
-    [on(3, 45), on(24, 45), on(1, -80, "7")],
+    month_of([on(4, 45), on(25, 45), on(28, -80, "7")], [on(3, 45), on(24, 45), on(1, -80, "7")])
   ) == 3
-  expect clear_count([on(4, 45, "S1")], [on(3, 40, "S1"), on(3, 5, "S1")]) == 1
+  expect clear_count(month_of([on(4, 45, "S1")], [on(3, 40, "S1"), on(3, 5, "S1")])) == 1
 }
 
 test "a rival on either side leaves the choice to her, even one that's a day further off" {
-  expect clear_count([on(4, 45)], [on(4, 45), on(3, 45)]) == 0
-  expect clear_count([on(4, 45), on(3, 45)], [on(4, 45)]) == 0
+  expect clear_count(month_of([on(4, 45)], [on(4, 45), on(3, 45)])) == 0
+  expect clear_count(month_of([on(4, 45), on(3, 45)], [on(4, 45)])) == 0
 }
 
 test "what may be a coincidence is left to her" {
-  expect clear_count([on(4, 45)], [on(3, 40), on(3, 5)]) == 0
-  expect clear_count([on(24, 45)], [on(3, 45)]) == 0
+  expect clear_count(month_of([on(4, 45)], [on(3, 40), on(3, 5)])) == 0
+  expect clear_count(month_of([on(24, 45)], [on(3, 45)])) == 0
 }
 
 test "one payday isn't matched with another, or with anything weaker" {
   (statement, wages) = (on(28, -900, "WAGES", "Pay"), on(22, -900, "WAGES", "Pay"))
   books = [wages, on(27, -900, "", "Rent")].first_items(each(1, 2))
-  expect clear_count([statement], books) == 0
+  expect clear_count(month_of([statement], books)) == 0
   best = choices_for(statement, books).all[0]
   expect best.books == [1] and best.grade.reason == "same reference"
-  expect clear_count([on(27, -900, "WAGES", "Pay")], [wages]) == 1
+  expect clear_count(month_of([on(27, -900, "WAGES", "Pay")], [wages])) == 1
 }
 
 test "a reference alone makes a match at any distance only if it has a digit" (days: [u8; 2]) {
@@ -345,7 +346,8 @@ test "a reference alone makes a match at any distance only if it has a digit" (d
   one = on(shop_day, -900, reference)
   other = each(on(bank_day, -900, reference), on(bank_day, -900, "TX9", "BACS:{reference} paid"))
   expected = if is_numbered or (bank_day - shop_day).abs() <= 5 { 1 } else { 0 }
-  expect clear_count([one], [other]) == expected and clear_count([other], [one]) == expected
+  expect clear_count(month_of([one], [other])) == expected
+    and clear_count(month_of([other], [one])) == expected
 }
 
 test "a pair that also shares a numbered reference or a cheque is matched at any distance" {
@@ -353,7 +355,7 @@ test "a pair that also shares a numbered reference or a cheque is matched at any
     (on(28, 120, "LIND", "INV-208"), on(2, 120, "INV-208", "Lind")),
     (on(28, -900, "WAGES", "CHEQUE 1041"), on(2, -900, "WAGES", "Cheque 1041")),
   )
-  expect clear_count([statement], [entry]) == 1
+  expect clear_count(month_of([statement], [entry])) == 1
 }
 
 test "a reference that comes round again doesn't pair two lines that disagree" {
@@ -361,15 +363,17 @@ test "a reference that comes round again doesn't pair two lines that disagree" {
     (on(6, 120, "LIND", "TRANSFER INV-207"), on(4, 120, "INV-208", "Lind")),
     (on(6, -900, "WAGES", "CHEQUE 1041"), on(4, -900, "WAGES", "Cheque 1042")),
   )
-  expect clear_count([statement], [entry]) == 0
+  expect clear_count(month_of([statement], [entry])) == 0
 }
 
 test "a bundle whose reference has no digit is still matched at any distance" {
-  expect clear_count([on(28, -900, "WAGES")], [on(2, -400, "WAGES"), on(2, -500, "WAGES")]) == 1
+  expect clear_count(
+    month_of([on(28, -900, "WAGES")], [on(2, -400, "WAGES"), on(2, -500, "WAGES")])
+  ) == 1
 }
 
 test "a match by reference can clear the way for one by date" {
-  expect clear_count([on(4, 45, "A"), on(4, 45)], [on(3, 45, "A"), on(3, 45)]) == 2
+  expect clear_count(month_of([on(4, 45, "A"), on(4, 45)], [on(3, 45, "A"), on(3, 45)])) == 2
 }
 
 // Returns the entries that are matched in bulk, in an order that doesn't depend on the lists'.

@@ -1,12 +1,10 @@
 // A December that was begun from November, and a November that may have been changed since.
-import json { Json }
-import time { YearMonth }
 import ./carry
 import ./entries { Entry }
 import ./money { Amount }
 import ./plain
 import ./reconciliation { Line, Reconciliation }
-import ./samples { Crowded, Step, Worked }
+import ./samples { Crowded, MonthFile, Step, Worked, december }
 
 // What may happen to November's file. Some of these leave all that December took from it alone.
 pub type Revision =
@@ -38,8 +36,7 @@ fn TwoMonths.original(self) -> Reconciliation {
 }
 
 pub fn TwoMonths.december(self) -> Reconciliation {
-  month = YearMonth { year: 2026, month: 12 }
-  var work = carry.next_month(@original(), month, [@receipt.entry()], [@receipt.entry()])
+  var work = carry.next_month(@original(), december, [@receipt.entry()], [@receipt.entry()])
   if @gap is some(gap) {
     carry.allow_for_books_opening(edit work, work.opening_on(:books) + Amount.units(gap))
   }
@@ -51,14 +48,10 @@ pub fn TwoMonths.december(self) -> Reconciliation {
   work
 }
 
-// A month's file, as something other than the program might change it.
-data File { month: YearMonth, opening: Amount, lines: List<Line> }
-File is Json
-
 pub fn TwoMonths.november(self) -> Reconciliation {
   var work = @original()
   if @revision is :rework(step) { step.apply(edit work) }
-  var file = File { month: work.month, opening: work.opening, lines: work.lines }
+  var file = MonthFile.of(work)
   count = work.lines.size
   match @revision {
     :untouched | :rework(_) => {}
@@ -69,7 +62,7 @@ pub fn TwoMonths.november(self) -> Reconciliation {
     :reword_line(pick) => file.lines[pick % count].entry.description = "Reworded"
   }
 
-  json.decode_saved<Reconciliation>(json.encode(file))
+  file.read()
 }
 
 fn handed_on(work: Reconciliation) -> List<Text> {

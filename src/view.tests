@@ -1,28 +1,18 @@
 // A Session runs the view with no terminal.
-import json { Json }
 import random
 import time { Date, YearMonth }
 import extra/tui { Frame }
 import ./app { Action, max_undo_steps }
 import ./entries { Entry }
+import ./keys { add_card_rule, click, delete, down, escape, left, right, up }
 import ./money { Amount }
-import ./payout_rules { Rule }
 import ./plain
 import ./reconciliation { Change, Correction, Mark, Payout, Reconciliation }
 import ./report
 import ./samples {
-  Crowded, Worked, card_rule, cash_rule, crowded_month, month_of, november_day, on, payout_month,
+  Crowded, MonthFile, Worked, till_cash, card_rule, cash_rule, crowded_month, month_of,
+  november_day, on, payout_month,
 }
-
-const up = "\x1b[A"
-const down = "\x1b[B"
-const right = "\x1b[C"
-const left = "\x1b[D"
-const delete = "\x1b[3~"
-const escape = "\x1b"
-
-// The left button goes down and up. The top left corner is column 1 of row 1.
-fn click(column: Int, row: Int) -> Text { "\x1b[<0;{column};{row}M\x1b[<0;{column};{row}m" }
 
 // The program on a screen of 80 by 24.
 type Desk { app: App, session: ui.Session }
@@ -353,10 +343,9 @@ test "a hint appears as the difference narrows, and changes nothing until it's a
 const cheque = on(6, -54, "1042", "CHEQUE")
 const painter = on(4, -45, "1042", "Painter")
 const stationery = on(7, -54, "", "Stationery")
-const till = on(20, 80, "", "Till")
 
 test "a mistyped cheque is hinted at, and isn't matched with what happens to have its amount" {
-  var desk = Desk.new(month_of([cheque], [painter, stationery, till], each([], [card_rule])))
+  var desk = Desk.new(month_of([cheque], [painter, stationery, till_cash], each([], [card_rule])))
   expect desk.press("a").contains("Made 0 clear matches.")
   expect desk.press("m").contains("1. Best: close dates, 1 day")
   expect desk.press("").contains("2026-11-07 Stationery -54.00")
@@ -368,7 +357,7 @@ test "a mistyped cheque is hinted at, and isn't matched with what happens to hav
 }
 
 test "an invoice with its sign reversed is hinted at, and its payment isn't matched with the till" {
-  books = [on(4, -54, "INV-207", "Lind"), on(7, 54, "", "Till"), till]
+  books = [on(4, -54, "INV-207", "Lind"), on(7, 54, "", "Till"), till_cash]
   var desk = Desk.new(month_of([on(6, 54, "", "TRANSFER INV-207")], books))
   expect desk.press("a").contains("Made 0 clear matches.")
   expect desk.press("h").contains("Reversed sign: 11-04 INV-207 Lind -54.00 should be 54.00")
@@ -377,10 +366,16 @@ test "an invoice with its sign reversed is hinted at, and its payment isn't matc
 
 test "close dates still make the match if no slip would pair two lines by a numbered reference" {
   (bank, books) = each(
-    (cheque, [Entry { ..painter, amount: -46 }, stationery, till]),
-    (Entry { ..cheque, reference: "" }, [Entry { ..painter, reference: "" }, stationery, till]),
-    (Entry { ..cheque, reference: "DD" }, [Entry { ..painter, reference: "DD" }, stationery, till]),
-    (cheque, [painter, Entry { ..stationery, reference: "1042" }, till]),
+    (cheque, [Entry { ..painter, amount: -46 }, stationery, till_cash]),
+    (
+      Entry { ..cheque, reference: "" },
+      [Entry { ..painter, reference: "" }, stationery, till_cash],
+    ),
+    (
+      Entry { ..cheque, reference: "DD" },
+      [Entry { ..painter, reference: "DD" }, stationery, till_cash],
+    ),
+    (cheque, [painter, Entry { ..stationery, reference: "1042" }, till_cash]),
   )
   var desk = Desk.new(month_of([bank], books))
   expect desk.press("h").contains("No swapped digits")
@@ -390,7 +385,7 @@ test "close dates still make the match if no slip would pair two lines by a numb
 
 test "a doesn't hide a slip that its own matches bring to light" {
   statement = [on(2, 540, "FLAT2"), on(16, 540, "FLAT2"), on(17, 450, "", "COUNTER")]
-  var desk = Desk.new(month_of(statement, [on(2, 540, "FLAT2"), on(16, 450, "FLAT2"), till]))
+  var desk = Desk.new(month_of(statement, [on(2, 540, "FLAT2"), on(16, 450, "FLAT2"), till_cash]))
   expect desk.press("h").contains("No swapped digits")
   expect desk.press("a").contains("Made 1 clear match.")
   expect desk.press("").contains("Hint: Swapped digits: 11-16 FLAT2 450.00 should be 540.00")
@@ -613,8 +608,6 @@ test "the outcome that's shown is that of the highlighted hint" {
   expect desk.press("y").contains("Unexplained 9.00")
 }
 
-const add_card_rule = "racard settlement\rcard takings\r1.70\r1.80\r"
-
 test "r adds, lists and removes rules, which can be undone and changes no match" {
   var desk = small_shop()
   expect desk.press("ar").contains("There are none yet.")
@@ -653,7 +646,6 @@ test "a rule that's refused says why, and stays to be mended or dropped" {
 
 const settlement = on(4, 491.25, "", "CARD SETTLEMENT 4471")
 const takings = on(2, 500, "", "Card takings")
-const till_cash = on(20, 80, "", "Till cash")
 const locked = "M1 has a fee, so it can't be changed. Press w"
 
 // The keys that go to each line of the payout: the statement's, the takings and the fee.
@@ -881,9 +873,6 @@ test "p takes just the lines that it showed, with the total fee that it showed" 
   expect if count == 0 { now == work } else { shown.contains("total fee of {money.format(fees)}.") }
 }
 
-data File { month: YearMonth, opening: Amount, lines: List<Line>, rules: List<Rule> }
-File is Json
-
 // Returns the month as it would be if its corrected dates had been written in the first place.
 fn as_if_written_so(work: Reconciliation) -> Reconciliation {
   lines = work.lines.map(line => Line {
@@ -892,8 +881,7 @@ fn as_if_written_so(work: Reconciliation) -> Reconciliation {
     corrected_date: none,
   })
 
-  file = File { month: work.month, opening: work.opening, lines, rules: work.rules }
-  json.decode_saved<Reconciliation>(json.encode(file))
+  MonthFile { ..MonthFile.of(work), lines }.read()
 }
 
 test "a corrected date gives the order, suggestions, payouts and hints of one that was written so" (
