@@ -137,19 +137,53 @@ fn drawn(edit rng: random.Rng, first_day: Int, choices: [Amount], words: [Text])
 
 const slip_rule = Rule { statement_words: "out", books_words: "card", lowest: 0, highest: 15 }
 
-// Returns a month in which lines often share a reference and are a slip apart, and have other
-// matches of every kind besides. One line is marked already.
-pub fn mistyped_month(seed: u64) -> Reconciliation {
+// What one side's lines are drawn from.
+pub data Pool { amounts: List<Amount>, references: List<Text>, descriptions: List<Text> = [""] }
+
+// If it's begun, one line is marked already, and there may be a payout rule.
+pub data Mix { statement: Pool, books: Pool, is_begun: Bool }
+
+const mixed_references: List<Text> = ["", "", "S1", "S1", "7", "DD"]
+
+// Its lines have other matches of every kind.
+const every_kind = Mix {
+  statement: Pool {
+    amounts: [12, 21, 21, 24, -12],
+    references: mixed_references,
+    descriptions: ["", "", "Out", "Ref S1"],
+  },
+  books: Pool {
+    amounts: [12, 12, 21, 24, -12],
+    references: mixed_references,
+    descriptions: ["", "", "Card", "Ref S1"],
+  },
+  is_begun: true,
+}
+
+// With no words and few references, it's full of twins and of bundles with one reference.
+pub const mostly_twins = Mix {
+  statement: Pool { amounts: [12, 21, 21, 24, 42], references: ["", "", "S1", "S2"] },
+  books: Pool { amounts: [12, 12, 21, 24, -21], references: ["", "", "S1", "S2"] },
+  is_begun: false,
+}
+
+// Returns a month in which lines often share a reference and are a slip apart.
+pub fn mistyped_month(seed: u64, mix: Mix = every_kind) -> Reconciliation {
   var rng = random.new(seed)
-  statement = List.filled_by(4, _ => mistyped(edit rng, [12, 21, 21, 24, -12], "Out"))
-  books = List.filled_by(5, _ => mistyped(edit rng, [12, 12, 21, 24, -12], "Card"))
+  statement = List.filled_by(4, _ => mix.statement.draw(edit rng))
+  books = List.filled_by(5, _ => mix.books.draw(edit rng))
+  if not mix.is_begun { return month_of(statement, books) }
+
   var work = month_of(statement, books, if rng.below(2) == 0 { [slip_rule] } else { [] })
   work.set_mark(rng.below(9), if rng.below(3) == 0 { :label("A") } else { :outstanding })
   work
 }
 
-fn mistyped(edit rng: random.Rng, choices: [Amount; 5], words: Str) -> Entry {
-  written: [Str; 6] = ["", "", "S1", "S1", "7", "DD"]
-  described: [Str; 4] = ["", "", words, "Ref S1"]
-  on(1 + rng.below(20), choices[rng.below(5)], written[rng.below(6)], described[rng.below(4)])
+fn Pool.draw(self, edit rng: random.Rng) -> Entry {
+  on(
+    1 + rng.below(20),
+    @amounts[rng.below(@amounts.size)],
+    @references[rng.below(@references.size)],
+    @descriptions[rng.below(@descriptions.size)],
+  )
 }

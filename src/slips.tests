@@ -1,10 +1,9 @@
-import random
-import ./entries { Entry }
 import ./mistyping { retypings }
 import ./plain_matching
 import ./reconciliation { Change, Reason }
 import ./samples {
-  Crowded, card_rule, crowded_month, mistyped_month, month_of, on, payout_month, till_cash,
+  Crowded, card_rule, crowded_month, mistyped_month, month_of, mostly_twins, on, payout_month,
+  till_cash,
 }
 import ./suggestions { clear_count }
 
@@ -162,19 +161,6 @@ test "a payout stops the hint about a numbered reference, and then a goes by the
   expect changes_for(with_rule).is_empty() and clear_count(with_rule) == 1
 }
 
-// Returns a month that's full of twins, near misses and bundles with one reference.
-fn slippery_month(seed: u64) -> Reconciliation {
-  var rng = random.new(seed)
-  statement = List.filled_by(4, _ => slippery_entry(edit rng, [12, 21, 21, 24, 42]))
-  books = List.filled_by(5, _ => slippery_entry(edit rng, [12, 12, 21, 24, -21]))
-  month_of(statement, books)
-}
-
-fn slippery_entry(edit rng: random.Rng, amounts: [Amount; 5]) -> Entry {
-  references: [Str; 4] = ["", "", "S1", "S2"]
-  on(1 + rng.below(20), amounts[rng.below(5)], references[rng.below(4)])
-}
-
 // Returns the lines of each candidate that couldn't well be a coincidence.
 fn likely_matches(work: Reconciliation) -> List<List<Size>> {
   plain_matching.with_payouts(work.lines, work.rules)
@@ -185,7 +171,7 @@ fn likely_matches(work: Reconciliation) -> List<List<Size>> {
 test "a line that has a likely match is doubted only for the total, or for a numbered reference" (
   seed: u64,
 ) {
-  work = each(slippery_month(seed), payout_month(seed), mistyped_month(seed))
+  work = each(mistyped_month(seed, mostly_twins), payout_month(seed), mistyped_month(seed))
   (likely, numbered) = (likely_matches(work), plain_matching.numbered_slips(work.lines, work.rules))
   for hint in hints_for(work) {
     :correct(index, correction) = hint.proposal.change else panic("a hint is a correction")
@@ -200,7 +186,7 @@ test "a line that has a likely match is doubted only for the total, or for a num
 test "a retyping has a clue exactly when it pairs lines with no likely match, or numbered ones" (
   seed: u64,
 ) {
-  work = slippery_month(seed)
+  work = mistyped_month(seed, mostly_twins)
   (hints, likely) = (hints_for(work), likely_matches(work))
   numbered = plain_matching.numbered_slips(work.lines, work.rules)
   for index, line in work.lines {
