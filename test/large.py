@@ -5,29 +5,15 @@ import random
 import subprocess
 import time
 from pathlib import Path
+from months import money, work_through, write
 from screen import Program
 
 LINES = 5000
 rng = random.Random(1)
 
 
-def money(cents):
-    return f"{'-' if cents < 0 else ''}{abs(cents) // 100}.{abs(cents) % 100:02}"
-
-
-def write(name, rows):
-    lines = [f"2026-11-{day:02},{reference},Sale,{money(cents)}\n" for day, reference, cents in rows]
-    Path(name).write_text("date,reference,description,amount\n" + "".join(lines))
-
-
-def work_through(folder, statement, books, matches):
-    write("bank.csv", statement)
-    write("books.csv", books)
-    closing = money(sum(cents for _, _, cents in statement))
-    program = Program(folder, "start", "2026-11", "--statement", "bank.csv", "--books", "books.csv",
-                      "--opening", "0", "--closing", closing)
-    for name, keys, expected in [
-        ("open", "", "lines to go"),
+def match_clear_ones(folder, statement, books, matches):
+    saved = work_through(folder, statement, books, [
         ("move 40 rows", "\x1b[6~" * 20 + "\t" + "\x1b[B" * 20 + "?", "Repeat the last label"),
         ("label", "?7\r", "7 is"),
         ("undo", "u", "Undone"),
@@ -35,13 +21,9 @@ def work_through(folder, statement, books, matches):
         ("correct it", "y", "Accepted. Wrong date"),
         ("withdraw it", "wy", "Accepted. Withdraw"),
         ("auto", "a", f"Made {matches:,} clear"),
-        ("save", "s", "Saved, with a report"),
-    ]:
-        began = time.time()
-        program.press(keys, expected)
-        print(f"{folder}: {name}: {time.time() - began:.2f} s")
-    program.quit()
-    return subprocess.check_output([os.environ["PROGRAM"], folder, "report"], text=True)
+    ])
+    assert subprocess.check_output([os.environ["PROGRAM"], folder, "report"], text=True) == saved
+    return saved
 
 
 def day():
@@ -49,27 +31,27 @@ def day():
 
 
 rows = [(day(), f"R{n}", rng.randint(1, 99999)) for n in range(LINES)]
-assert work_through("varied", rows, rows, LINES).startswith("November 2026: reconciled")
+assert match_clear_ones("varied", rows, rows, LINES).startswith("November 2026: reconciled")
 
 # Every line is a candidate for every line on the other side.
 rows = [(day(), "", 2500) for _ in range(LINES // 2)]
-work_through("alike", rows, rows, 0)
+match_clear_ones("alike", rows, rows, 0)
 
 # Every cheque has its sign reversed in the books, beside another entry that has its date and amount.
 cheques = [(day(), f"{n}", -rng.randint(1, 9999999)) for n in range(1, 2 * LINES // 3)]
 entries = [(on, number, -cents) for on, number, cents in cheques]
-work_through("mistyped", cheques, entries + [(on, "", cents) for on, _, cents in cheques], 0)
+match_clear_ones("mistyped", cheques, entries + [(on, "", cents) for on, _, cents in cheques], 0)
 
 # No group of even amounts makes an odd one, so every search for a bundle uses its whole allowance.
 deposits = [(day(), "", rng.randint(50000, 99999) * 2 + 1) for _ in range(LINES)]
 receipts = [(day(), "", rng.randint(1, 49999) * 2) for _ in range(LINES)]
-work_through("hopeless", deposits, receipts, 0)
+match_clear_ones("hopeless", deposits, receipts, 0)
 
 # All 10,000 lines are carried into December, and then November comes back with each one reworded.
 november = Path("hopeless/2026-11.json")
 november.write_text(november.read_text().replace('"blank"', '"outstanding"'))
-write("bank.csv", [])
-write("books.csv", [])
+write("bank.csv", [], "Sale")
+write("books.csv", [], "Sale")
 december = Program("hopeless", "start", "2026-12", "--statement", "bank.csv", "--books", "books.csv",
                    "--closing", money(sum(cents for _, _, cents in deposits)))
 december.press("", "lines to go")
