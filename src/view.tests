@@ -1,8 +1,7 @@
-// A Session runs the view with no terminal.
-import random
+// The lists, the figures and undo, and what has to hold whatever is typed.
 import time { Date, YearMonth }
-import extra/tui { Frame }
 import ./app { Action, max_undo_steps }
+import ./desk { Desk, small_shop, two_sales }
 import ./entries { Entry }
 import ./keys { add_card_rule, click, delete, down, escape, left, right, up }
 import ./money { Amount }
@@ -12,37 +11,6 @@ import ./report
 import ./samples {
   Crowded, MonthFile, Worked, till_cash, card_rule, cash_rule, crowded_month, month_of,
   november_day, on, payout_month,
-}
-
-// The program on a screen of 80 by 24.
-type Desk { app: App, session: ui.Session }
-
-fn Desk.new(work: Reconciliation) -> Desk {
-  var desk = Desk { app: App.new(work), session: ui.Session.new((80, 24)) }
-  _ = desk.render()
-  desk
-}
-
-fn Desk.render(edit self) -> Frame {
-  @session.render((edit provider) => with ui.View = edit provider { show(edit @app) })
-}
-
-// Types the keys, and returns the text on the screen with each run of spaces made into one.
-fn Desk.press(edit self, keys: Str) -> Text {
-  @session.send_keys(keys)
-  @render().text().lines().map(line => line.words().list().join(" ")).join("\n")
-}
-
-fn Desk.marks(self) -> List<Mark> { @app.work.lines.map(line => line.mark) }
-
-// The statement's lines are 0 and 1, and the books' are 2 to 4.
-fn small_shop() -> Desk {
-  Desk.new(
-    month_of(
-      [on(4, 1250, description: "Deposit"), on(9, -80, "1041", "Cheque")],
-      [on(3, 1000, "R1", "Ann"), on(3, 250, "R2", "Bo"), on(1, -80, "1041", "Window cleaner")],
-    )
-  )
 }
 
 test "both lists are shown side by side, in order of date" {
@@ -65,120 +33,6 @@ test "each list keeps its own place" {
   expect desk.app.selected_line() == 2
 }
 
-test "labels are typed beside rows, and become a match when the sides agree" {
-  var desk = small_shop()
-  expect desk.press("7").contains("7____ 11-04")
-  expect desk.press("\r").contains("≠7 11-04")
-  expect desk.press(right + down + " ").contains("7 is 250.00 apart")
-
-  screen = desk.press(" ")
-  expect screen.contains("7 is a match, with 1,250.00 on each side.")
-  expect screen.count("✓7") == 3
-}
-
-test "Enter starts a label of letters, in which no letter is a command" {
-  var desk = small_shop()
-  _ = desk.press("\rq1x\x7fabc\r")
-  expect desk.marks()[0] == :label("Q1ABC") and desk.app.mode is :browsing
-}
-
-// The cheque is matched as M1, and the cursor is on the statement's line.
-fn matched_cheque() -> Desk {
-  var desk = Desk.new(month_of([on(4, -50, "100041", "CHEQUE")], [on(1, -50, "100041", "Rent")]))
-  expect desk.press("a").count("✓M1") == 2
-  desk
-}
-
-test "a label that can't be kept whole is refused with the reason, and changes no line" {
-  var desk = matched_cheque()
-  (typed, reason) = each(("100041", "at most 5 characters"), ("1.1", "only letters"))
-  screen = desk.press("{typed}\r")
-  expect screen.contains(reason) and screen.count("✓M1") == 2
-}
-
-test "a label that's too long is shown whole, and Backspace mends it" {
-  var desk = matched_cheque()
-  expect desk.press("100041").contains("100041 11-04")
-  _ = desk.press("\x7f\r")
-  expect desk.marks() == [:label("10004"), :label("M1")]
-}
-
-// Here < stands for Backspace, and + for pasting "4 1".
-const label_keys = "0149aqZ0149aqZ .-é<<<+"
-
-test "a label that she types is kept whole or refused with the reason, however she ends it" (
-  seed: u64,
-) {
-  var rng = random.new(seed)
-  keys = label_keys.char_list()
-  for ending in ["\r", down, up, right, "\t"] {
-    var desk = small_shop(), meant = ""
-    _ = desk.press("o" + up + "\r")
-    before = desk.marks()
-    for _ in 0..rng.below(11) {
-      key = keys[rng.below(keys.size)]
-      match key {
-        '<' => _ = meant.pop()
-        '+' => meant.add("41")
-        else => meant.add("{key}".trim().upper_ascii())
-      }
-
-      shown = desk.press("{key}".replace("<", "\x7f").replace("+", "\x1b[200~4 1\x1b[201~"))
-      expect shown.lines()[2].starts_with("│→{meant}") and desk.marks() == before
-    }
-
-    screen = desk.press(ending)
-    expect desk.app.mode is :browsing and desk.marks()[1..] == before[1..]
-    if meant.bytes.any(byte => not byte.is_digit() and not byte.is_letter()) {
-      expect screen.contains("only letters") and desk.marks() == before
-    } else if meant.size > 5 {
-      expect screen.contains("at most 5 characters") and desk.marks() == before
-    } else {
-      expect desk.marks()[0] == if meant.is_empty() { :blank } else { :label(meant) }
-    }
-  }
-}
-
-test "a key that moves keeps the label, and Esc drops it" {
-  var desk = small_shop()
-  _ = desk.press("1" + down + "2" + right + "3" + escape)
-  expect desk.marks() == [:label("1"), :label("2"), :blank, :blank, :blank]
-  expect desk.app.selected_line() == 4
-}
-
-// The statement's lines are 0 and 1, and the books' are 2 and 3.
-fn two_sales() -> Desk {
-  Desk.new(
-    month_of(
-      [on(4, 120, "", "TRANSFER"), on(6, 80, "", "COUNTER")],
-      [on(2, 120, "", "Sale"), on(5, 80, "", "Till")],
-    )
-  )
-}
-
-test "Space repeats the last label that was kept, and says so if there's none" {
-  var desk = two_sales()
-  expect desk.press(" ").contains("Type a label first, and Space will repeat it.")
-  expect desk.press("7\r100041\r").contains("so 100041 is refused.")
-  screen = desk.press(right + " ")
-  expect screen.contains("7 is a match") and screen.contains("2 lines to go")
-  expect desk.marks() == [:label("7"), :blank, :label("7"), :blank]
-}
-
-test "a click on another row drops a label that's half typed" {
-  var desk = two_sales()
-  expect desk.press("12").contains("12___ 11-04 TRANSFER")
-  _ = desk.press(click(column: 16, row: 4))
-  expect desk.app.selected_line() == 1 and desk.app.mode is :browsing
-  expect desk.marks().all(mark => mark is :blank)
-}
-
-test "Delete or an empty label clears a mark" {
-  var desk = small_shop()
-  _ = desk.press("1\r2\r" + delete + up + "\r\x7f\r")
-  expect desk.marks().all(mark => mark is :blank)
-}
-
 test "the unexplained difference and the totals follow the work" {
   var desk = Desk.new(month_of([on(4, 100)], [on(3, 100), on(29, -80)]))
   screen = desk.press("")
@@ -189,80 +43,6 @@ test "the unexplained difference and the totals follow the work" {
   expect desk.press("o").contains("Reconciled")
   expect desk.press("").contains("Outstanding 0.00 Outstanding -80.00")
   expect desk.press("o").contains("1 line to go Unexplained 80.00")
-}
-
-test "o doesn't take a line out of its match" {
-  var desk = small_shop()
-  expect desk.press("1\r" + up + "o").contains("This line has the label 1")
-  expect desk.marks()[0] == :label("1")
-}
-
-test "equally good candidates are shown together, and she picks one" {
-  var desk = Desk.new(month_of([on(4, 45)], [on(3, 45, "R1"), on(3, 45, "R2"), on(20, 45, "R3")]))
-  screen = desk.press("")
-  expect screen.contains("2 equally good candidates, and 1 weaker")
-  expect screen.contains("▸ 11-03 R1 45.00 close dates, 1 day")
-  expect screen.contains("▸ 11-03 R2 45.00 close dates, 1 day")
-
-  expect desk.press("m").count("Equally good:") == 2
-  _ = desk.press(escape)
-  expect desk.marks().all(mark => mark is :blank)
-
-  expect desk.press("m" + down + "\r").contains("M1 is a match")
-  expect desk.marks() == [:label("M1"), :blank, :label("M1"), :blank]
-  expect desk.press("m").contains("There's no suggestion for this line.")
-}
-
-test "a bundled deposit is found and matched" {
-  var desk = small_shop()
-  screen = desk.press("")
-  expect screen.contains("▸ 1,000.00 + 250.00 bundle, 1 day")
-  expect screen.contains("│▸ 11-03 R2 Bo 250.00 │")
-  expect desk.press(right + down).contains("▸ 1,000.00 + 250.00 = 11-04 Deposit 1,250.00")
-  expect desk.press("m\r").count("✓M1") == 3
-}
-
-// That many receipts of 1.00 on one paying-in slip, and two deposits that they might be.
-fn long_bundle(count: Size) -> Desk {
-  deposits = [on(20, Money(count), "S1", "First"), on(20, Money(count), "S1", "Second")]
-  Desk.new(month_of(deposits, List.filled_by(count, at => on(4, 1, "S1", "Till{at}"))))
-}
-
-test "a long bundle doesn't hide an equally good one, and can be read to its end" {
-  var desk = long_bundle(20)
-  expect desk.press(right + "m").count("Equally good:") == 2
-  expect desk.press("\t" + down.repeat(20)).contains("2026-11-04 S1 Till19 1.00")
-}
-
-type BundleSize = Size where 2 <= it <= 30
-
-test "every line of a bundle of any size can be seen, and Enter takes the one that was read" (
-  count: BundleSize,
-) {
-  var desk = long_bundle(count)
-  deposit = each(0, 1)
-  var seen = desk.press(right + "m" + down.repeat(deposit))
-  expect seen.count("Equally good:") == 2
-
-  if seen.contains("Tab") {
-    _ = desk.press("\t")
-    for _ in 0..count { seen.add(desk.press(down)) }
-  }
-
-  for at in 0..count { expect seen.contains("2026-11-04 S1 Till{at} 1.00") }
-  _ = desk.press("\r")
-  expect desk.marks()[deposit] == :label("M1") and desk.marks()[1 - deposit] == :blank
-}
-
-test "the screen says when a search for bundles was cut short" {
-  var desk = Desk.new(month_of([on(5, 30)], List.filled(40, on(4, 10))))
-  expect desk.press("").contains("100 equally good candidates (there may be more)")
-}
-
-test "a makes the clear matches" {
-  var desk = small_shop()
-  expect desk.press("a").contains("Made 1 clear match.")
-  expect desk.marks() == [:blank, :label("M1"), :blank, :blank, :label("M1")]
 }
 
 test "u undoes one step at a time, and a key that changed nothing isn't a step" {
