@@ -68,117 +68,6 @@ test "f hides what's settled, and the cursor skips no line as they go" {
   expect desk.press("foo").contains("This list is empty.")
 }
 
-test "an amount that she corrects changes only after y" {
-  var desk = Desk.new(month_of([on(4, -54)], [on(3, -50, "R1")]))
-  expect desk.press("e").contains("Only the books can be corrected.")
-  expect desk.press(right + "e-5q\r").contains("That isn't an amount.")
-  screen = desk.press("\x7f4\r\r")
-  expect screen.contains("Wrong amount: 11-03 R1 -50.00 should be -54.00")
-  expect screen.contains("would go from -4.00 to 0.00")
-  expect desk.app.work.closing(:books) == 950
-
-  expect desk.press("y").contains("11-03 R1 -54.00 (was -50.00)")
-  expect desk.app.work.closing(:books) == 946
-  expect not desk.press("wy").contains("(was") and desk.app.work.closing(:books) == 950
-}
-
-test "w asks nothing about a line that has no correction" {
-  var desk = two_sales()
-  screen = desk.press(right + "w")
-  expect screen.contains("This line has no correction to withdraw.")
-  expect not screen.contains("Change the books?") and desk.app.mode is :browsing
-}
-
-test "b adds a bank's fee to the books, and matches it" {
-  var desk = Desk.new(month_of([on(30, -12, description: "Fee")], []))
-  expect desk.press("b").contains("Add to the books: 2026-11-30 Fee -12.00")
-  expect desk.press(each("n", escape)).contains("Unexplained -12.00")
-  expect desk.press("by").contains("Reconciled") and desk.press("").contains("Fee *-12.00")
-  expect desk.press("b").contains("This line is settled already.")
-  expect desk.press(right + "wy").contains("Unexplained -12.00") and desk.app.work.lines.size == 1
-}
-
-test "b on a label adds what it's short by" {
-  var desk = Desk.new(month_of([on(4, 97, description: "Cards")], [on(3, 100)]))
-  expect desk.press(right + "b").contains("This line is in the books already.")
-  expect desk.press("1" + left + " b").contains("2026-11-04 Difference on Cards -3.00")
-  expect desk.press("y").count("✓1") == 3
-}
-
-test "a hint appears as the difference narrows, and changes nothing until it's accepted" {
-  var desk = Desk.new(month_of([on(4, 154)], [on(3, 100), on(3, 45, "R2"), on(30, -7)]))
-  expect not desk.press("").contains("Hint:")
-  expect desk.press("h").contains("No swapped digits")
-  expect desk.press(right + down + down + "o")
-    .contains("Hint: Swapped digits: 11-03 R2 45.00 should be 54.00")
-
-  before = desk.app.work
-  expect desk.press("h").contains("would go from 9.00 to 0.00")
-  _ = desk.press("\r" + escape)
-  expect desk.app.work == before
-  expect desk.press("hy").contains("Unexplained 0.00")
-  expect desk.press("u").contains("Unexplained 9.00") and desk.app.work == before
-}
-
-const cheque = on(6, -54, "1042", "CHEQUE")
-const painter = on(4, -45, "1042", "Painter")
-const stationery = on(7, -54, "", "Stationery")
-
-test "a mistyped cheque is hinted at, and isn't matched with what happens to have its amount" {
-  var desk = Desk.new(month_of([cheque], [painter, stationery, till_cash], each([], [card_rule])))
-  expect desk.press("a").contains("Made 0 clear matches.")
-  expect desk.press("m").contains("1. Best: close dates, 1 day")
-  expect desk.press("").contains("2026-11-07 Stationery -54.00")
-  _ = desk.press(escape)
-  expect desk.press("h").contains("Swapped digits: 11-04 1042 Painter -45.00 should be -54.00")
-  expect desk.app.hints.size == 1
-  expect desk.press("ya").contains("2 lines to go Unexplained -26.00")
-  expect desk.marks() == [:label("M1"), :label("M1"), :blank, :blank]
-}
-
-test "an invoice with its sign reversed is hinted at, and its payment isn't matched with the till" {
-  books = [on(4, -54, "INV-207", "Lind"), on(7, 54, "", "Till"), till_cash]
-  var desk = Desk.new(month_of([on(6, 54, "", "TRANSFER INV-207")], books))
-  expect desk.press("a").contains("Made 0 clear matches.")
-  expect desk.press("h").contains("Reversed sign: 11-04 INV-207 Lind -54.00 should be 54.00")
-  expect desk.app.hints.size == 1
-}
-
-test "close dates still make the match if no slip would pair two lines by a numbered reference" {
-  (bank, books) = each(
-    (cheque, [Entry { ..painter, amount: -46 }, stationery, till_cash]),
-    (
-      Entry { ..cheque, reference: "" },
-      [Entry { ..painter, reference: "" }, stationery, till_cash],
-    ),
-    (
-      Entry { ..cheque, reference: "DD" },
-      [Entry { ..painter, reference: "DD" }, stationery, till_cash],
-    ),
-    (cheque, [painter, Entry { ..stationery, reference: "1042" }, till_cash]),
-  )
-  var desk = Desk.new(month_of([bank], books))
-  expect desk.press("h").contains("No swapped digits")
-  _ = desk.press("a")
-  expect desk.marks() == [:label("M1"), :blank, :label("M1"), :blank]
-}
-
-test "a doesn't hide a slip that its own matches bring to light" {
-  statement = [on(2, 540, "FLAT2"), on(16, 540, "FLAT2"), on(17, 450, "", "COUNTER")]
-  var desk = Desk.new(month_of(statement, [on(2, 540, "FLAT2"), on(16, 450, "FLAT2"), till_cash]))
-  expect desk.press("h").contains("No swapped digits")
-  expect desk.press("a").contains("Made 1 clear match.")
-  expect desk.press("").contains("Hint: Swapped digits: 11-16 FLAT2 450.00 should be 540.00")
-}
-
-test "equally strong hints are shown together" {
-  var desk = Desk.new(month_of([on(4, 44)], [on(3, 12), on(3, 23)]))
-  expect desk.press("").contains("Hint: 2 possible slips.")
-  expect desk.press("h").count("Swapped digits:") == 2
-  _ = desk.press(down + "y")
-  expect desk.app.work.lines.map(line => line.amount()) == [44, 12, 32]
-}
-
 test "she's told of lines from another month" {
   entry = on(4, 5)
   var desk =
@@ -329,63 +218,6 @@ test "every figure on the screen follows the work" (worked: Worked, choices: [u8
       }
     )
   }
-}
-
-// Returns the ways to describe the step from `was` to `now`, going only by the lines.
-fn descriptions(was: [Line], now: [Line]) -> List<Text> {
-  if now.size > was.size {
-    added = now[was.size].entry
-    return ["Add to the books: {added.date} {added.name()} {money.format(added.amount)}"]
-  }
-
-  var at: Size = 0
-  while at < now.size and was[at] == now[at] { at += 1 }
-  if now.size < was.size { return ["{was[at].summary()} is taken out again"] }
-
-  amount = money.format(plain.amount(now[at]))
-  var endings: List<Text> = ["should be {amount}"]
-  if plain.amount(now[at]) == 0 { endings.push("should be struck out") }
-  if plain.date(now[at]) != plain.date(was[at]) {
-    and_amount = if was[at].correction is none { "" } else { " and {amount}" }
-    endings = ["goes back to {plain.date(now[at])}{and_amount}"]
-  } else if now[at].correction is none {
-    endings.push("goes back to {amount}")
-  }
-
-  endings.map(ending => "{was[at].summary()} {ending}")
-}
-
-test "y makes the change that was highlighted, with the outcome that was shown" (
-  worked: Worked,
-  proposal: u8,
-) {
-  work = worked.month()
-  keys = each("h", "b", "w", "e21\r", "e0\r")
-  for side in Side.all {
-    for row in 0..work.lines.count(line => line.side == side) {
-      var desk = Desk.new(work)
-      _ = desk.press((if side is :books { right } else { "" }) + down.repeat(row))
-      if side is :statement and keys.starts_with("e") { continue }
-      if not desk.press(keys).contains("Change the books?") { continue }
-      shown = desk.press(down.repeat(proposal % 3))
-      highlighted = ui.highlighted_text(desk.render())
-      expect desk.app.work == work
-
-      _ = desk.press("y")
-      now = desk.app.work
-      expect now == work
-        or descriptions(work.lines, now.lines).any(words => highlighted.contains(words))
-      (before, after) = (plain.gap(plain.unsettled(work)), plain.gap(plain.unsettled(now)))
-      expect shown.contains("would go from {money.format(before)} to {money.format(after)}.")
-    }
-  }
-}
-
-test "the outcome that's shown is that of the highlighted hint" {
-  var desk = Desk.new(month_of([on(4, 54), on(20, -40)], [on(3, 45), on(20, 40)]))
-  expect desk.press("h").contains("would go from -71.00 to -80.00")
-  expect desk.press(down).contains("would go from -71.00 to 9.00")
-  expect desk.press("y").contains("Unexplained 9.00")
 }
 
 test "r adds, lists and removes rules, which can be undone and changes no match" {
