@@ -13,6 +13,10 @@ pub fn date(line: Line) -> Date {
   if line.corrected_date is some(corrected) { corrected } else { line.entry.date }
 }
 
+pub fn dates_on(work: Reconciliation, side: Side) -> List<Date> {
+  work.lines.filter(line => line.side == side).map(line => date(line))
+}
+
 pub fn total(lines: [Line], side: Side) -> Money {
   lines.filter(line => line.side == side).sum(line => amount(line))
 }
