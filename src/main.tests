@@ -1,12 +1,11 @@
 // These tests run the real main on a simulated machine, where waiting takes no time.
-import json
 import extra/tui
 import server/scenarios {
   HostProcess, becomes_true, power_loss, read_file, run_command, set_disk_fault, start_command,
   main_host, remove_file, wait, write_file,
 }
 import ./keys { add_card_rule, down, to_second_entry }
-import ./two_months { TwoMonths }
+import ./main_warning { expect_no_warning }
 
 pub const header = "date,reference,description,amount\n"
 
@@ -193,63 +192,6 @@ test "a month can't be started over saved work" with scenarios {
   })
 }
 
-test "an outstanding cheque is carried into next month, and the old month is closed"
-    with scenarios {
-  in_shop(() => {
-    reconcile_november()
-    saved = read_file(november_file)
-    december = launch(start_december)
-    expect screen(december).contains("1 item was carried in.")
-    press(december, "a", "Reconciled")
-    quit(december)
-
-    november = launch("shop open 2026-11")
-    press(november, each("o", "\x7f", "1", "\te", "p", "r"), "so it can't be changed")
-    quit(november)
-    expect read_file(november_file) == saved
-    expect screen(launch("shop")).contains("December 2026")
-  })
-}
-
-test "a month can be skipped, and the one after it takes what was outstanding" with scenarios {
-  in_shop(() => {
-    write_file("bank.csv", header + "2026-11-04,,TRANSFER,120.00\n")
-    write_file("books.csv", header + "2026-11-02,,Sale,120.00\n2026-11-28,1042,Painter,-45.00\n")
-    write_file("january.csv", header + "2027-01-06,1042,CHEQUE,-45.00\n")
-    november = launch(start_november.replace("1,250", "1,120"))
-    press(november, "a{to_second_entry}o", "Reconciled")
-    quit(november)
-
-    january = launch("shop start 2027-01 --statement january.csv --books none.csv --closing 1,075")
-    expect screen(january).contains("1 item was carried in.")
-    expect not screen(january).contains("Warning")
-    press(january, "a", "Reconciled")
-    expect screen(january).count("1,075.00") == 2
-  })
-}
-
-test "next month can't start until this one is reconciled" with scenarios {
-  in_shop(() => {
-    expect run_command(start_december).stderr.contains("the first month needs --opening")
-    quit(launch(start_november))
-    result = run_command(start_december)
-    expect result.exit_code == 1 and result.stderr.contains("November 2026 has 3 lines left")
-    expect read_file(december_file) is none
-  })
-}
-
-test "opening balances that she gives are compared with last month's closing ones" with scenarios {
-  in_shop(() => {
-    reconcile_november()
-    result = run_command("{start_december} --opening 1,205")
-    expect result.exit_code == 1
-      and result.stderr.contains("closed at 1,250.00, and not at 1,205.00")
-
-    program = launch("{start_december} --opening 1,250 --books-opening 1,175")
-    press(program, "a", "Unexplained -5.00")
-  })
-}
-
 test "s saves a report beside the month, and the report command prints the same" with scenarios {
   in_shop(() => {
     reconcile_november()
@@ -280,29 +222,6 @@ test "a report replaces an earlier one, but never a list of hers that has its na
   })
 }
 
-test "whatever fails as next month starts, the old one is whole and the cheque is carried once"
-    with scenarios {
-  in_shop(() => {
-    reconcile_november()
-    november = read_file(november_file)
-    exit_code = simulate(() => {
-      program = start_command(start_december, has_terminal: true)
-      program.type_text("q")
-      program.wait_for_exit(1m) else {
-        program.signal(:kill)
-        program.wait_for_exit(1m) else panic("it was killed")
-      }
-    })
-
-    has_begun = read_file(december_file) is not none
-    expect has_begun or exit_code != 0
-    quit(launch(if has_begun { "shop" } else { start_december }))
-    printed = run_command("shop report").stdout
-    expect printed.starts_with("December 2026: NOT RECONCILED, 2 lines to go")
-    expect printed.count("1042 Printer") == 1 and read_file(november_file) == november
-  })
-}
-
 test "Debit and Credit are read the bank's way in one list, and the shop's way in the other"
     with scenarios {
   in_shop(() => {
@@ -320,173 +239,6 @@ test "a report doesn't replace her notes, though they begin with the month's nam
     program.type_text("s")
     wait(1s)
     expect read_file(november_report) == notes and screen(program).contains("is in the way")
-  })
-}
-
-const not_following = "doesn't follow November 2026"
-
-// November closes with a painter's cheque outstanding, and December is begun from it.
-fn begin_after_painter(options: Str = "") -> HostProcess {
-  write_file("bank.csv", header + "2026-11-06,,Till,100.00\n")
-  write_file("books.csv", header + "2026-11-06,,Till,100.00\n2026-11-28,1042,Painter,-120.00\n")
-  write_file("december.csv", header + "2026-12-06,,CHEQUE 1042,-120.00\n")
-  november = launch(start_november.replace("1,250", "1,100"))
-  press(november, "a{to_second_entry}o", "Reconciled")
-  quit(november)
-  launch(start_december.replace("1,170", "980{options}"))
-}
-
-// She moves December's file away, works on November, and puts it back.
-fn rework_november(keys: Str, expected: Str) {
-  rename(december_file, "elsewhere.json")
-  november = launch("shop")
-  press(november, keys, expected)
-  quit(november)
-  rename("elsewhere.json", december_file)
-}
-
-// Returns December's screen and its report, which has to be the same printed and saved.
-fn look_at_december() -> (Text, Text) {
-  december = launch("shop open 2026-12")
-  shown = screen(december)
-  press(december, "s", "Saved, with a report")
-  quit(december)
-  printed = run_command("shop report 2026-12")
-  expect printed.exit_code == 0 and read_file(december_report) == printed.stdout
-  (shown, printed.stdout)
-}
-
-fn top_of(page: Str) -> Str { page.cut_text("\nStatement\n").0 }
-
-fn expect_no_warning() {
-  (shown, page) = look_at_december()
-  expect not shown.contains("Warning") and not page.contains("Warning")
-}
-
-test "a month warns while the one before it closes at another balance" with scenarios {
-  in_shop(() => {
-    december = begin_after_painter()
-    press(december, "a", "Reconciled")
-    quit(december)
-    expect_no_warning()
-
-    first = read_file(november_file) else panic("it was saved")
-    rework_november("{to_second_entry}e-210\ryo", "890.00")
-    (shown, page) = look_at_december()
-    expect shown.contains(not_following)
-    expect [not_following, "890.00", "980.00"].all(words => top_of(page).contains(words))
-
-    write_file(november_file, first)
-    expect_no_warning()
-  })
-}
-
-test "a month warns if the balances join, but an item it carried isn't outstanding" with scenarios {
-  in_shop(() => {
-    quit(begin_after_painter())
-    rework_november("{to_second_entry}o", "1 line to go")
-    (shown, page) = look_at_december()
-    expect shown.contains(not_following)
-    expect top_of(page).contains(not_following) and top_of(page).contains("1042 Painter")
-    expect not top_of(page).contains("980.00")
-  })
-}
-
-test "a gap that she declared, and her work on a carried item, are no cause for a warning"
-    with scenarios {
-  in_shop(() => {
-    december = begin_after_painter(" --books-opening 990.00")
-    expect not screen(december).contains("Warning")
-    press(december, "\te-210\ry", "*-210.00")
-    quit(december)
-    expect_no_warning()
-    rename(november_file, "elsewhere.json")
-    expect_no_warning()
-  })
-}
-
-test "a month has the warning exactly when the one before no longer hands on what it did" (
-  months: TwoMonths,
-) with scenarios {
-  in_shop(() => {
-    write_file(november_file, json.encode(months.november()))
-    write_file(december_file, json.encode(months.december()))
-    (shown, page) = look_at_december()
-    expect shown.contains(not_following) != months.still_join()
-    expect top_of(page).contains(not_following) != months.still_join()
-  })
-}
-
-test "an earlier month that can't be read is said to be unchecked, and she can go on"
-    with scenarios {
-  in_shop(() => {
-    quit(begin_after_painter())
-    write_file(november_file, each(Text("\{"), read_file(december_file) else panic("it was saved")))
-    (shown, page) = look_at_december()
-    for text in [shown[..], top_of(page)] {
-      expect text.contains("November 2026 can't be read, so it couldn't be checked")
-      expect not text.contains(not_following)
-    }
-
-    press(launch("shop"), "a", "Reconciled")
-  })
-}
-
-test "the warning stays through every dialog and her work, and she can go on to next month"
-    with scenarios {
-  in_shop(() => {
-    quit(begin_after_painter())
-    rework_november("{to_second_entry}o", "1 line to go")
-    (november, december) = (read_file(november_file), launch("shop"))
-    for (keys, expected) in [
-      ("?", "Repeat the last label"),
-      ("?m", "match these"),
-      ("\r\te", "Correct the amount"),
-      ("5\r", "Change the books?"),
-      ("nd", "Correct the date"),
-      ("2026-11-27\r", "Wrong date"),
-      ("nu", "Undone"),
-      ("a", "Reconciled"),
-    ] {
-      press(december, keys, expected)
-      expect screen(december).contains(not_following)
-    }
-
-    quit(december)
-    write_file("empty.csv", header)
-    january = launch("shop start 2027-01 --statement none.csv --books empty.csv --closing 980")
-    expect not screen(january).contains("Warning")
-    quit(january)
-    expect not run_command("shop report").stdout.contains("Warning")
-
-    (shown, page) = look_at_december()
-    expect shown.contains(not_following) and page.contains(not_following)
-    expect read_file(november_file) == november
-  })
-}
-
-test "s compares the months again, for the report and for the screen" with scenarios {
-  in_shop(() => {
-    december = begin_after_painter()
-    first = read_file(november_file) else panic("it was saved")
-    for (november, is_warned) in [(first.replace("1042", "1043"), true), (first, false)] {
-      write_file(november_file, november)
-      december.type_text("s")
-      wait(1s)
-      expect screen(december).contains(not_following) == is_warned
-      expect read_file(december_report)?.contains(not_following) == is_warned
-    }
-  })
-}
-
-test "a month is compared with the latest before it, however long ago that was" with scenarios {
-  in_shop(() => {
-    quit(begin_after_painter())
-    write_file("shop/2025-12.json", "damaged")
-    write_file("shop/2027-01.json", "damaged")
-    expect_no_warning()
-    rename(november_file, "elsewhere.json")
-    expect look_at_december().0.contains("December 2025 can't be read")
   })
 }
 
