@@ -1,11 +1,10 @@
-// These tests run the real main on a simulated machine, where waiting takes no time.
+// These tests run the real main on a simulated machine, where waiting takes no time. Those here
+// open and start a month, and the main_*.tests beside them share these helpers.
 import extra/tui
 import server/scenarios {
-  HostProcess, becomes_true, power_loss, read_file, run_command, set_disk_fault, start_command,
-  main_host, remove_file, wait, write_file,
+  HostProcess, becomes_true, main_host, read_file, run_command, start_command, write_file,
 }
-import ./keys { add_card_rule, down, to_second_entry }
-import ./main_warning { expect_no_warning }
+import ./keys { to_second_entry }
 
 pub const header = "date,reference,description,amount\n"
 
@@ -108,6 +107,15 @@ test "a list whose headings are unclear is refused, and nothing is written" with
   })
 }
 
+test "Debit and Credit are read the bank's way in one list, and the shop's way in the other"
+    with scenarios {
+  in_shop(() => {
+    write_file("bank.csv", "date,debit,credit\n2026-11-04,,250\n")
+    write_file("books.csv", "date,debit,credit\n2026-11-03,250,\n")
+    press(launch(start_november), "a", "Reconciled")
+  })
+}
+
 test "a cheque is matched by its number, though its Reference is empty" with scenarios {
   in_shop(() => {
     cheques = "2026-11-06,1041,CHEQUE,-120.00\n2026-11-26,1042,CHEQUE,-120.00\n"
@@ -189,137 +197,5 @@ test "a month can't be started over saved work" with scenarios {
     result = run_command(start_november.replace("2026-11", each("2026-11", "2026-10")))
     expect result.exit_code == 1 and result.stderr.contains("2026-11 has been started already")
     expect read_file(november_file) == saved
-  })
-}
-
-test "s saves a report beside the month, and the report command prints the same" with scenarios {
-  in_shop(() => {
-    reconcile_november()
-    program = launch("shop")
-    press(program, "s", "Saved, with a report in shop/2026-11.txt")
-    printed = run_command(each("shop report", "shop report 2026-11")).stdout
-    expect printed.starts_with("November 2026: reconciled\n")
-    expect read_file(november_report) == printed
-
-    set_disk_fault(:full)
-    press(program, "s", "The report wasn't saved")
-  })
-}
-
-test "a report replaces an earlier one, but never a list of hers that has its name" with scenarios {
-  in_shop(() => {
-    list = header + "2026-11-04,,Deposit,250.00\n"
-    write_file(november_report, list)
-    program = launch(start_november.replace("bank.csv", november_report))
-    press(program, "s", "shop/2026-11.txt is in the way")
-    expect read_file(november_report) == list
-
-    rename(november_report, "shop/bank.txt")
-    press(program, "s", "Saved, with a report")
-    press(program, "a", "1 line to go")
-    press(program, "s", "Saved, with a report")
-    expect read_file(november_report) is some(page) and page.contains("1 line to go")
-  })
-}
-
-test "Debit and Credit are read the bank's way in one list, and the shop's way in the other"
-    with scenarios {
-  in_shop(() => {
-    write_file("bank.csv", "date,debit,credit\n2026-11-04,,250\n")
-    write_file("books.csv", "date,debit,credit\n2026-11-03,250,\n")
-    press(launch(start_november), "a", "Reconciled")
-  })
-}
-
-test "a report doesn't replace her notes, though they begin with the month's name" with scenarios {
-  in_shop(() => {
-    notes = "November 2026: questions for the accountant\n"
-    write_file(november_report, notes)
-    program = launch(start_november)
-    program.type_text("s")
-    wait(1s)
-    expect read_file(november_report) == notes and screen(program).contains("is in the way")
-  })
-}
-
-test "a fee stays with its payout after the rule has gone and the month is reopened"
-    with scenarios {
-  in_shop(() => {
-    write_file("bank.csv", header + "2026-11-04,,CARD SETTLEMENT 4471,491.25\n")
-    write_file(
-      "books.csv",
-      header + "2026-11-02,,Card takings,500.00\n2026-11-20,,Till cash,80.00\n",
-    )
-    first = launch(start_november.replace("1,250", "1,491.25"))
-    press(first, add_card_rule + "m\ry", "1 line to go")
-    press(first, "r\x7f", "Removed a rule")
-    quit(first)
-    saved = read_file(november_file)
-    expect fee_total(run_command("shop report").stdout) == "8.75"
-
-    tries = ["\x7f", "7\r", "e"]
-    for keys in tries[..2].map(key => Text(key))
-        + tries.map(key => "\t{key}")
-        + tries.map(key => "\t{down}{key}")
-        + ["\t{down}{down}\rM1\r"] {
-      program = launch("shop")
-      press(program, keys, "M1 has a fee, so it can't be changed. Press w")
-      quit(program)
-      expect read_file(november_file) == saved
-    }
-
-    last = launch("shop")
-    press(last, "\twy", "3 lines to go")
-    expect screen(last).contains("1,580.00")
-    quit(last)
-    expect fee_total(run_command("shop report").stdout) is none
-  })
-}
-
-fn fee_total(page: Str) -> Str? {
-  row = try page.lines().first_where(line => line.contains("Total of fees"))
-  row.words().last()
-}
-
-test "takings that are carried in are paid out by last month's rule" with scenarios {
-  in_shop(() => {
-    write_file("bank.csv", header + "2026-11-06,,Till,100.00\n")
-    write_file("books.csv", header + "2026-11-06,,Till,100.00\n2026-11-30,,Card takings,500.00\n")
-    write_file("december.csv", header + "2026-12-02,,CARD SETTLEMENT,491.25\n")
-    november = launch(start_november.replace("1,250", "1,100"))
-    press(november, "{add_card_rule}a{to_second_entry}o", "Reconciled")
-    quit(november)
-
-    december = launch(start_december.replace("1,170", "1,591.25"))
-    press(december, "py", "Reconciled")
-    expect screen(december).count("1,591.25") == 2
-    quit(december)
-    expect_no_warning()
-    expect fee_total(run_command("shop report 2026-12").stdout) == "8.75"
-    expect not run_command("shop report 2026-11").stdout.contains("8.75")
-  })
-}
-
-test "a date and an amount are both there when the month is reopened, and w takes back both"
-    with scenarios {
-  in_shop(() => {
-    write_file("bank.csv", header + "2026-11-04,,TRANSFER,120.00\n")
-    write_file("books.csv", header + "2026-11-10,,Till cash,80.00\n2026-11-24,,Sale,120.00\n")
-    both = "11-02 Sale 125.00 (was 2026-11-24 and 120.00)"
-    first = launch(start_november.replace("1,250", "1,120"))
-    press(first, "{to_second_entry}d2026-11-02\rye125.00\ry", both)
-    quit(first)
-    expect run_command("shop report").stdout.contains("2026-11-24 to 2026-11-02 Sale")
-
-    again = launch("shop")
-    press(again, "\t", both)
-    press(again, "w", "goes back to 2026-11-24 and 120.00")
-    press(again, "y", "11-24 Sale 120.00 ─")
-    press(again, "u", both)
-    press(again, "d2026-11-24\ry", "11-24 Sale 125.00 (was 120.00)")
-    quit(again)
-    page = run_command("shop report").stdout
-    expect page.contains("2026-11-24 Sale, 120.00 to 125.00")
-    expect not page.contains("Corrected dates") and not page.contains("2026-11-02")
   })
 }

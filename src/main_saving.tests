@@ -4,8 +4,8 @@ import server/scenarios {
 }
 import ./keys { to_second_entry }
 import ./main {
-  december_file, in_shop, launch, november_file, november_report, press, quit, reconcile_november,
-  rename, screen, start_december, start_november,
+  december_file, header, in_shop, launch, november_file, november_report, press, quit,
+  reconcile_november, rename, screen, start_december, start_november,
 }
 
 // What she does in the window, and what something else does to the folder meanwhile.
@@ -36,6 +36,30 @@ test "work is saved however the program ends, and is there when it's opened agai
     again = launch(each("shop", "shop open 2026-11"))
     expect screen(again).count("✓M1") == 2
     quit(again)
+  })
+}
+
+test "a date and an amount are both there when the month is reopened, and w takes back both"
+    with scenarios {
+  in_shop(() => {
+    write_file("bank.csv", header + "2026-11-04,,TRANSFER,120.00\n")
+    write_file("books.csv", header + "2026-11-10,,Till cash,80.00\n2026-11-24,,Sale,120.00\n")
+    both = "11-02 Sale 125.00 (was 2026-11-24 and 120.00)"
+    first = launch(start_november.replace("1,250", "1,120"))
+    press(first, "{to_second_entry}d2026-11-02\rye125.00\ry", both)
+    quit(first)
+    expect run_command("shop report").stdout.contains("2026-11-24 to 2026-11-02 Sale")
+
+    again = launch("shop")
+    press(again, "\t", both)
+    press(again, "w", "goes back to 2026-11-24 and 120.00")
+    press(again, "y", "11-24 Sale 120.00 ─")
+    press(again, "u", both)
+    press(again, "d2026-11-24\ry", "11-24 Sale 125.00 (was 120.00)")
+    quit(again)
+    page = run_command("shop report").stdout
+    expect page.contains("2026-11-24 Sale, 120.00 to 125.00")
+    expect not page.contains("Corrected dates") and not page.contains("2026-11-02")
   })
 }
 
