@@ -1,4 +1,6 @@
 // The state of the interface, and what the bookkeeper can do to it.
+part app_corrections, app_marks, app_payouts, app_suggestions, app_undo
+
 import time { Date }
 import ./continuity { Continuity }
 import ./cursor { Cursor }
@@ -15,9 +17,6 @@ import ./tally { Tally }
 
 // The most characters that a typed label can have, and the width of their column.
 pub const label_width = 5
-
-// Each step keeps a copy of the month.
-pub const max_undo_steps = 100
 
 // What she can correct of an entry in the books.
 pub type Field = amount | date
@@ -349,213 +348,6 @@ fn App.move_on_from(edit self, index: Size?) {
   }
 }
 
-fn App.begin_label(edit self) {
-  index = @selected_line() else return
-  @mode = :labeling(if @work.lines[index].mark is :label(label) { label } else { "" })
-}
-
-// A character that's typed while browsing starts a new label.
-fn App.type_char(edit self, char: Char) {
-  // Only a space is left out.
-  claim if old @mode is :labeling(typed) and char != ' ' {
-    @mode == :labeling(typed + "{char}".upper_ascii())
-  }
-
-  if @mode is :browsing and @selected_line() is not none { @mode = :labeling("") }
-  if edit @mode is :labeling(typed) and char != ' ' { typed.add("{char}".upper_ascii()) }
-}
-
-// Returns why this can't be a label, if it can't.
-fn fault_in_label(typed: Str) -> Text? {
-  if not typed.bytes.all(byte => byte.is_digit() or byte.is_letter()) {
-    return "A label has only letters from A to Z and digits"
-  }
-
-  if typed.size > label_width { "A label has at most {label_width} characters" } else { none }
-}
-
-// Returns false if the label is refused.
-fn App.end_label(edit self) -> Bool {
-  // **Kept whole, or refused.**
-  claim if old @mode is :labeling(typed) and (old self).selected_line() is some(index) {
-    if not result {
-      @work == old @work
-    } else if not typed.is_empty() {
-      @work.lines[index].has_label(typed)
-        and typed.size <= 5
-        and every byte in typed.bytes { byte.is_digit() or byte.is_letter() }
-    }
-  }
-
-  :labeling(typed) = replace(edit @mode, :browsing) else return true
-  if fault_in_label(typed) is some(fault) {
-    @tell("{fault}, so {typed} is refused.")
-    return false
-  }
-
-  label = Label.of(typed) else return @mark_selected(:blank)
-  if not @mark_selected(:label(label)) { return false }
-  @last_label = label
-  true
-}
-
-fn App.end_label_and_move_on(edit self) {
-  index = @selected_line()
-  if @end_label() { @move_on_from(index) }
-}
-
-fn App.repeat_label(edit self) {
-  label = @last_label else return @tell("Type a label first, and Space will repeat it.")
-  index = @selected_line()
-  if @mark_selected(:label(label)) { @move_on_from(index) }
-}
-
-fn App.toggle_outstanding(edit self) {
-  index = @selected_line() else return
-  if @explain_lock(@work.lines[index].mark) { return }
-  match @work.lines[index].mark {
-    :blank => _ = @mark_selected(:outstanding)
-    :outstanding => _ = @mark_selected(:blank)
-    :label(label) => return @tell("This line has the label {label}. Delete takes that off.")
-  }
-
-  @move_on_from(index)
-}
-
-// Returns false if the mark is refused.
-fn App.mark_selected(edit self, mark: Mark) -> Bool {
-  index = @selected_line() else return true
-  if @explain_lock(@work.lines[index].mark) or @explain_lock(mark) { return false }
-  var next = copy @work
-
-  // allow(slow-guard): looking through the lines for a fee costs less than copying them did.
-  next.set_mark(index, mark)
-  @commit(next)
-  @tell(if mark is :label(label) { @tally.describe_label(label) } else { "" })
-  true
-}
-
-// Returns whether this is the label of a match that has a fee, and if so, tells her.
-fn App.explain_lock(edit self, mark: Mark) -> Bool {
-  :label(label) = mark else return false
-  if not @work.is_locked(mark) { return false }
-  @tell("{label} has a fee, so it can't be changed. Press w on it to withdraw the fee.")
-  true
-}
-
-fn App.show_choices(edit self) {
-  if @choices.all.is_empty() { return @tell("There's no suggestion for this line.") }
-  (@mode, @dialog_row) = (:choosing, 0)
-}
-
-fn App.take_choice(edit self) {
-  suggestion = @choices.all.get(@dialog_row) else return
-  payout = suggestion.as_payout()
-  if suggestion.grade is :payout and payout.fee(@work.lines) != 0 {
-    return @review([proposals.match_payouts(@work, [payout])])
-  }
-
-  label = @work.unused_label()
-  index = @selected_line()
-  var next = copy @work
-  suggestion.make_match(edit next, label)
-  @commit(next)
-  @move_on_from(index)
-  @tell(@tally.describe_label(label))
-}
-
-fn App.match_clear_ones(edit self) {
-  var next = copy @work
-  count = suggestions.match_clear_ones(edit next)
-  proof reconciliation.staying_clear_keeps_fees(@work.lines, next.lines)
-  @commit(next)
-  rest = if @tally.is_reconciled() { "" } else { " The rest need your judgment." }
-  @tell("Made {count.with_noun("clear match", "clear matches")}.{rest}")
-}
-
-fn App.propose_payouts(edit self) {
-  if @work.rules.is_empty() { return @tell("Press r to say how your takings are paid in.") }
-  clear = @finder.clear_payouts()
-  if clear.is_empty() {
-    return @tell("There's no clear payout. Press m on a line to choose one.")
-  }
-
-  @review([proposals.match_payouts(@work, clear)])
-}
-
-fn App.begin_amending(edit self, field: Field) {
-  if @cursor.side is :statement { return @tell("Only the books can be corrected.") }
-  index = @selected_line() else return
-  if not @explain_lock(@work.lines[index].mark) { (@mode, @notice) = (:amending(field, ""), "") }
-}
-
-fn App.end_amending(edit self) {
-  (:amending(field, typed), some(index)) = (@mode, @selected_line()) else return
-  match field {
-    :amount => {
-      amount = money.parse(typed) else return @tell("That isn't an amount.")
-      @review([proposals.correct(@work, index, Correction { amount, reason: :by_hand })])
-    }
-    :date => {
-      date =
-        Date.parse(typed.trim()) else return @tell("That isn't a real date such as 2026-11-04.")
-      @review([proposals.correct_date(@work, index, date)])
-    }
-  }
-}
-
-fn App.propose_missing(edit self) {
-  index = @selected_line() else return
-  proposal = proposals.add_missing(@work, @tally, index) catch e { return @tell(e.message) }
-  @review([proposal])
-}
-
-fn App.propose_withdrawal(edit self) {
-  index = @selected_line() else return
-  proposal = proposals.withdraw(@work, index) catch e { return @tell(e.message) }
-  @review([proposal])
-}
-
-fn App.show_hints(edit self) {
-  if @hints.is_empty() {
-    return @tell("No swapped digits, reversed sign or duplicate was found.")
-  }
-
-  @review(@hints.map(hint => hint.proposal))
-}
-
-fn App.review(edit self, take offered: List<Proposal>) {
-  (@mode, @dialog_row, @notice) = (:reviewing(offered), 0, "")
-}
-
-fn App.accept(edit self) {
-  :reviewing(offered) = @mode else return
-  proposal = offered.get(@dialog_row) else return
-  var next = copy @work
-
-  // allow(slow-guard): looking through the lines for a fee costs less than copying them did.
-  next.accept(proposal.change)
-  @commit(next)
-  @tell("Accepted. {proposal.title}")
-}
-
-fn App.add_rule(edit self) {
-  :drafting_rule(typed) = @mode else return
-  rule = typed.rule() catch mistake { return @tell(mistake.message) }
-  var next = copy @work
-  next.add_rule(rule)
-  @commit(next)
-  @tell("Added a rule: {rule.summary()}")
-}
-
-fn App.remove_rule(edit self) {
-  rule = @work.rules.get(@dialog_row) else return
-  var next = copy @work
-  next.remove_rule(@dialog_row)
-  @commit(next)
-  @tell("Removed a rule: {rule.summary()}")
-}
-
 fn App.toggle_settled(edit self) {
   @hides_settled = not @hides_settled
   @cursor.refresh(@work, @tally, @hides_settled)
@@ -567,38 +359,6 @@ fn App.toggle_settled(edit self) {
       ""
     }
   )
-}
-
-// Makes this the current version, as one step that can be undone.
-fn App.commit(edit self, take next: Reconciliation) {
-  proved require next.month == @work.month
-
-  @mode = :browsing
-  if next == @work { return }
-  if @history.size == max_undo_steps { @history.remove(0) }
-  replaced = @switch_to(next)
-  @history.push(Frozen.of(replaced))
-}
-
-fn App.undo(edit self) {
-  earlier = @history.pop() else return @tell("There's nothing to undo.")
-  _ = @switch_to(earlier.value)
-  @tell("Undone.")
-}
-
-// Works out again all that follows from the work, and returns the version that it replaces.
-fn App.switch_to(edit self, take version: Reconciliation) -> Reconciliation {
-  proved require version.month == @work.month
-
-  replaced = replace(edit @work, version)
-  (@tally, @finder, @mode) = (Tally.new(@work), Finder.new(@work.lines, @work.rules), :browsing)
-  @hints = slips.find(@work, @tally, @finder)
-  @cursor.refresh(@work, @tally, @hides_settled)
-  @choices = choices_for(@finder, @cursor.line())
-
-  // The warning about a save that failed stays up until one succeeds.
-  if @saving is :saved { @saving = :pending }
-  replaced
 }
 
 fn App.tell(edit self, notice: Str) { @notice = notice }
