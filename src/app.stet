@@ -10,13 +10,11 @@ import ./payout_rules { Draft }
 import ./proposals { Proposal }
 import ./reconciliation {
   Change, Correction, Label, Line, Mark, Reconciliation, differ_only_in_marks, is_made, keeps_fees,
+  label_width,
 }
 import ./slips { Hint }
 import ./suggestions { Choices, Finder, favors_neither_twin, keeps_marks }
 import ./tally { Tally }
-
-// The most characters that a typed label can have, and the width of their column.
-pub const label_width = 5
 
 // What she can correct of an entry in the books.
 pub type Field = amount | date

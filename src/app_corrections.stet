@@ -4,7 +4,8 @@ part of app
 fn App.begin_amending(edit self, field: Field) {
   if @cursor.side is :statement { return @tell("Only the books can be corrected.") }
   index = @selected_line() else return
-  if not @explain_lock(@work.lines[index].mark) { (@mode, @notice) = (:amending(field, ""), "") }
+  if @why_locked(@work.lines[index].mark) is some(reason) { return @tell(reason) }
+  (@mode, @notice) = (:amending(field, ""), "")
 }
 
 fn App.end_amending(edit self) {

@@ -64,7 +64,7 @@ fn App.repeat_label(edit self) {
 
 fn App.toggle_outstanding(edit self) {
   index = @selected_line() else return
-  if @explain_lock(@work.lines[index].mark) { return }
+  if @why_locked(@work.lines[index].mark) is some(reason) { return @tell(reason) }
   match @work.lines[index].mark {
     :blank => _ = @mark_selected(:outstanding)
     :outstanding => _ = @mark_selected(:blank)
@@ -77,20 +77,16 @@ fn App.toggle_outstanding(edit self) {
 // Returns false if the mark is refused.
 fn App.mark_selected(edit self, mark: Mark) -> Bool {
   index = @selected_line() else return true
-  if @explain_lock(@work.lines[index].mark) or @explain_lock(mark) { return false }
+  if (@why_locked(@work.lines[index].mark) else @why_locked(mark)) is some(reason) {
+    @tell(reason)
+    return false
+  }
+
   var next = copy @work
 
   // allow(slow-guard): looking through the lines for a fee costs less than copying them did.
   next.set_mark(index, mark)
   @commit(next)
   @tell(if mark is :label(label) { @tally.describe_label(label) } else { "" })
-  true
-}
-
-// Returns whether this is the label of a match that has a fee, and if so, tells her.
-fn App.explain_lock(edit self, mark: Mark) -> Bool {
-  :label(label) = mark else return false
-  if not @work.is_locked(mark) { return false }
-  @tell("{label} has a fee, so it can't be changed. Press w on it to withdraw the fee.")
   true
 }

@@ -1,4 +1,4 @@
-// Her payout rules, and putting the clear payouts to her.
+// Her payout rules, the clear payouts, and why a payout's lines can't be changed.
 part of app
 
 fn App.propose_payouts(edit self) {
@@ -26,4 +26,11 @@ fn App.remove_rule(edit self) {
   next.remove_rule(@dialog_row)
   @commit(next)
   @tell("Removed a rule: {rule.summary()}")
+}
+
+// Returns none unless this is the label of a match that has a fee.
+fn App.why_locked(self, mark: Mark) -> Text? {
+  :label(label) = mark else return none
+  if not @work.is_locked(mark) { return none }
+  "{label} has a fee, so it can't be changed. Press w on it to withdraw the fee."
 }

@@ -11,6 +11,9 @@ import ./tally { fees_are_matched, is_in_a_match, labeled }
 
 pub type Label = Text where not it.is_empty()
 
+// The most characters that a typed label can have, and the width of their column.
+pub const label_width = 5
+
 // What's written beside a line. There's room for one label, so **no line belongs to two matches.**
 pub type Mark =
   | blank

@@ -3,7 +3,7 @@ import unicode
 import ./continuity { Break, Continuity }
 import ./entries { Side }
 import ./money { Money }
-import ./reconciliation { Line, Reconciliation, title_of }
+import ./reconciliation { Line, Reconciliation, label_width, title_of }
 import ./tally { Standing, Tally }
 
 const warning_prefix = "Warning: "
@@ -135,7 +135,7 @@ fn Page.listing(edit self, title: Str, lines: [Line]) {
   if not lines.is_empty() { @heading(title) }
   for line in lines {
     @figure(
-      "{label_of(line).pad_end(5)} {line.side.title.pad_end(9)} {describe(line)}",
+      "{label_of(line).pad_end(label_width)} {line.side.title.pad_end(9)} {describe(line)}",
       line.amount(),
     )
   }

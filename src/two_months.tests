@@ -3,7 +3,7 @@ import ./carry
 import ./entries { Entry }
 import ./money { Amount }
 import ./plain
-import ./reconciliation { Line, Reconciliation }
+import ./reconciliation { Reconciliation }
 import ./samples { Crowded, MonthFile, Step, Worked, december }
 
 // What may happen to November's file. Some of these leave all that December took from it alone.

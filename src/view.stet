@@ -3,12 +3,12 @@ part view_corrections, view_help, view_payouts, view_rules, view_suggestions
 
 import extra/term_ui as ui
 import extra/tui { Style }
-import ./app { App, Field, label_width }
+import ./app { App, Field }
 import ./entries { Side }
 import ./money { Money }
 import ./payout_rules { Draft }
 import ./proposals { Proposal }
-import ./reconciliation { Line, Payout }
+import ./reconciliation { Line, Payout, label_width }
 import ./slips { Hint }
 import ./suggestions { Choices, Suggestion }
 import ./tally { Standing, Tally }
