@@ -1,5 +1,5 @@
 // The state of the interface, and what the bookkeeper can do to it.
-part app_corrections, app_marks, app_payouts, app_suggestions, app_undo
+part app_corrections, app_marks, app_payouts, app_spec, app_suggestions, app_undo
 
 import time { Date }
 import ./continuity { Continuity }
@@ -164,129 +164,23 @@ fn Action.only_looks(self) -> Bool {
 
 pub fn App.selected_line(self) -> Size? { @cursor.line() }
 
-spec fn Action.writes_a_mark(self) -> Bool {
-  self is :end_label | :end_label_and_move_on | :repeat_label | :clear_mark | :toggle_outstanding
-}
-
-spec fn differ_only_at(line: Size?, was: [Line], now: [Line]) -> Bool {
-  line is some(index)
-    and index < was.size
-    and now.size == was.size
-    and now == was.with_item_at(index, now[index])
-}
-
-// The change that's highlighted in the dialog, if one is waiting for her answer.
-spec fn selected_change(app: App) -> Change? {
-  :reviewing(offered) = app.mode else return none
-  offered.get(app.dialog_row)?.change
-}
-
-// Every change to the state comes through here.
+// Every change to the state comes through here. app_spec.stet spells out its claims.
 pub fn App.apply(edit self, action: Action) {
-  // **The books wait for her.** No amount, date or line changes unless she accepts a change that
-  // has been put to her, or undoes a step.
-  claim differ_only_in_marks(@work, old @work)
-    or (action is :accept and old @mode is :reviewing(_))
-    or action is :undo
-
-  // **The change that she picked.** Accepting makes that one, and does nothing if there's none.
-  claim if action is :accept and not @is_closed {
-    if selected_change(old self) is some(change) {
-      is_made(change, old @work.lines, @work.lines) and @work.opening == old @work.opening
-    } else {
-      @work == old @work
-    }
-  }
-
-  // **The date that she typed** is put to her, for the line under the cursor, if it's a real one.
-  claim if action is :end_amending and not @is_closed and old @mode is :amending(:date, typed) {
-    if (old self).selected_line() is some(index) and Date.parse(typed.trim()) is some(date) {
-      selected_change(self) == :correct_date(index, date)
-    } else {
-      @mode == old @mode
-    }
-  }
-
-  // **The candidate that she picked.** Taking a suggestion matches just its lines, unless it has a
-  // fee. Then that very payout is put to her.
-  claim if action is :take_choice and not @is_closed {
-    if (old @choices).all.get(old @dialog_row) is some(picked) {
-      if picked.grade is not :payout or picked.as_payout().excess(old @work.lines) == 0 {
-        any label: Label { picked.is_matched(label, old @work.lines, @work.lines) }
-      } else {
-        @work == old @work and selected_change(self) == :match_payouts([picked.as_payout()])
-      }
-    } else {
-      @work == old @work
-    }
-  }
-
-  // **No guessing.** The payouts that `p` puts to her have no rival for any of their lines.
-  claim if action is :propose_payouts {
-    @mode == old @mode
-      or (selected_change(self) is some(:match_payouts(listed))
-        and every payout in listed { @finder.is_clear_payout(payout) })
-  }
-
-  claim if action is :match_clear_ones {
-    keeps_marks(old @work.lines, @work.lines) and favors_neither_twin(old @work.lines, @work.lines)
-  }
-
-  // **Nothing else is matched for her.** Any other action leaves the work alone, except that one
-  // that writes a mark does so beside the line under the cursor, and a rule comes or goes without
-  // changing any line.
-  claim if action is not :accept | :undo | :take_choice | :match_clear_ones {
-    @work == old @work
-      or (action is :add_rule | :remove_rule and @work.lines == old @work.lines)
-      or (action.writes_a_mark()
-        and differ_only_at((old self).selected_line(), old @work.lines, @work.lines))
-  }
-
-  claim @work.rules == old @work.rules or action is :add_rule | :remove_rule | :undo
-
-  // **A fee stays with its payout,** unless she accepts its withdrawal, or undoes a step.
-  claim if action is not :undo and @work != old @work {
-    withdrawn = if action is :accept and selected_change(old self) is some(change) {
-      change.withdrawn_fee()
-    } else {
-      none
-    }
-
-    keeps_fees(old @work.lines, @work.lines, withdrawn)
-  }
-
-  // **Undo goes back one step.** It gives back the latest version that was kept, and forgets it.
-  claim if action is :undo and not @is_closed {
-    if (old @history).last() is some(earlier) {
-      @work == earlier.value and @history + [earlier] == old @history
-    } else {
-      @work == old @work and @history.is_empty()
-    }
-  }
-
-  // Any other action that changes the work keeps the version that it replaced, and nothing else is
-  // ever kept. Only the oldest is dropped to make room.
-  claim if action is not :undo {
-    if @work == old @work {
-      @history == old @history
-    } else {
-      @history.last() is some(kept)
-        and kept.value == old @work
-        and @history == (old @history).last_items(max_undo_steps - 1) + [kept]
-    }
-  }
-
-  // No dialog stays open about work that has changed, and the change is waiting to be saved.
-  claim if @work != old @work { @mode is :browsing and @saving is not :saved }
-
-  claim if @saving is :saved and old @saving is not :saved { action is :record_save(:saved) }
-  claim if action is :record_save(outcome) and not @is_closed { @saving == outcome }
-
-  // **The warning stays.** Only a new comparison with the month before changes it.
-  claim @continuity == if action is :record_continuity(found) { found } else { old @continuity }
-
-  claim @is_closed == old @is_closed and @work.month == old @work.month
-  claim if @is_closed { @work == old @work }
+  claim books_wait_for_her(old self, action, self)
+  claim makes_the_change_she_picked(old self, action, self)
+  claim offers_the_date_she_typed(old self, action, self)
+  claim takes_the_candidate_she_picked(old self, action, self)
+  claim offers_only_clear_payouts(old self, action, self)
+  claim matches_without_guessing(old self, action, self)
+  claim changes_nothing_else(old self, action, self)
+  claim keeps_her_rules(old self, action, self)
+  claim keeps_fees_with_payouts(old self, action, self)
+  claim undoes_one_step(old self, action, self)
+  claim keeps_each_version(old self, action, self)
+  claim waits_to_be_saved(old self, self)
+  claim records_only_real_saves(old self, action, self)
+  claim keeps_the_warning(old self, action, self)
+  claim keeps_the_month(old self, self)
 
   if @is_closed and not action.only_looks() {
     return @tell("This month has been carried forward, so it can't be changed.")
