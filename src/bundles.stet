@@ -21,18 +21,18 @@ fn Finder.reference_bundles(self, index: Size) -> List<Suggestion> {
   }
 
   own = @clues[index]
-  references: List<Text> = if own.side is :books {
-    [own.reference]
+  named: List<Text> = if own.side is :books {
+    [own.references.key]
   } else {
-    [own.reference] + own.phrases + own.inner_phrases
+    [own.references.key] + own.references.phrases
   }
 
   only: Size? = if own.side is :books { none } else { index }
-  distinct = Set.of(references).keys()
+  distinct = Set.of(named).keys()
   prove every bundle: Suggestion {
     if @is_reference_bundle(bundle) and bundle.has(index) {
-      distinct.has(@clues[bundle.books[0]].reference)
-        and @is_bundle_for(@clues[bundle.books[0]].reference, only, bundle)
+      distinct.has(@references(bundle.books[0]).key)
+        and @is_bundle_for(@references(bundle.books[0]).key, only, bundle)
     }
   }
 
@@ -82,7 +82,7 @@ fn Finder.bundles_for(self, reference: Text, only: Size?) -> List<Suggestion> {
     }
 
     is_wanted = only is none or only == deposit
-    if is_wanted and @clues[receipts[0]].is_named_by(@clues[deposit]) {
+    if is_wanted and @references(receipts[0]).is_named_by(@references(deposit)) {
       found.push(@suggestion(deposit, receipts, :reference_bundle))
     }
   }

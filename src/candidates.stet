@@ -33,14 +33,14 @@ spec fn Finder.is_reference_bundle(self, bundle: Suggestion) -> Bool {
     and bundle.books.size >= 2
     and @is_free_on(:statement, bundle.statement)
     and @is_free_on(:books, bundle.books[0])
-    and @by_reference.get(@clues[bundle.books[0]].reference) == bundle.books
-    and @clues[bundle.books[0]].is_named_by(@clues[bundle.statement])
+    and @by_reference.get(@references(bundle.books[0]).key) == bundle.books
+    and @references(bundle.books[0]).is_named_by(@references(bundle.statement))
     and @clues[bundle.statement].amount.units == bundle.books.sum(book => @clues[book].amount.units)
 }
 
 spec fn Finder.is_bundle_for(self, reference: Text, only: Size?, bundle: Suggestion) -> Bool {
   @is_reference_bundle(bundle)
-    and @clues[bundle.books[0]].reference == reference
+    and @references(bundle.books[0]).key == reference
     and (only is none or only == bundle.statement)
 }
 
@@ -75,7 +75,7 @@ spec fn indexes_references(
         == (index < count
           and is_free[index]
           and clues[index].side is :books
-          and clues[index].reference == reference
+          and clues[index].references.key == reference
           and reference != "")
     }
   }

@@ -30,7 +30,7 @@ spec fn stands_out(found: [Suggestion], at: Size) -> Bool {
 // rival to other candidates, like any pair of its grade.
 fn Finder.may_be_recurring(self, suggestion: Suggestion) -> Bool {
   suggestion.grade is :reference
-    and not @clues[suggestion.statement].is_identified_with(@clues[suggestion.books[0]])
+    and not @references(suggestion.statement).is_identified_with(@references(suggestion.books[0]))
 }
 
 // Its evidence needs no review, and is better than that of any other candidate for any of its
@@ -124,10 +124,11 @@ fn match_one_round(edit work: Reconciliation) -> List<Suggestion> {
   claim every made in result {
     if made.books is [book] {
       (bank, entry) = (Clues((old work.lines)[made.statement]), Clues((old work.lines)[book]))
-      if bank.disagrees_with(entry) or (bank.day - entry.day).abs() > 5 {
+      (theirs, ours) = (bank.references, entry.references)
+      if theirs.disagrees_with(ours) or (bank.day - entry.day).abs() > 5 {
         made.grade is :reference
-          and (bank.is_named_by(entry) or entry.is_named_by(bank))
-          and bank.is_identified_with(entry)
+          and (theirs.is_named_by(ours) or ours.is_named_by(theirs))
+          and theirs.is_identified_with(ours)
       }
     }
   }

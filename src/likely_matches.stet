@@ -47,7 +47,7 @@ spec fn LikelyMatches.is_hinted(self, statement: Size, book: Size) -> Bool {
     and not @in_groups.has(statement)
     and not @finder.best_pair(book).outranks_dates()
     and not @finder.best_pair(statement).outranks_dates()
-    and @finder.share_a_numbered_reference(book, statement)
+    and @finder.references(book).shares_reference_with_digit(@finder.references(statement))
 }
 
 // Returns whether a slip between these two lines is hinted at, whatever else has close dates. A
@@ -57,7 +57,7 @@ pub fn LikelyMatches.hint_stands(edit self, statement: Size, book: Size) -> Bool
 
   not @has_more_than_dates(book)
     and not @has_more_than_dates(statement)
-    and @finder.share_a_numbered_reference(book, statement)
+    and @finder.references(book).shares_reference_with_digit(@finder.references(statement))
 }
 
 fn LikelyMatches.has_more_than_dates(edit self, index: Size) -> Bool {

@@ -11,7 +11,7 @@ spec fn Finder.is_near_miss(self, lines: [Line], miss: NearMiss) -> Bool {
     and miss.book < @clues.size
     and lines[miss.book].side is :books
     and lines[miss.book].mark is not :label(_)
-    and @share_a_numbered_reference(miss.book, miss.statement)
+    and @references(miss.book).shares_reference_with_digit(@references(miss.statement))
     and any meant in retypings(lines[miss.book].amount()) {
       meant.amount == @clues[miss.statement].amount
     }
@@ -42,10 +42,6 @@ fn lines_of(misses: [NearMiss]) -> Set<Size> {
   Set.of(misses.map(miss => miss.statement) + misses.map(miss => miss.book))
 }
 
-fn Finder.share_a_numbered_reference(self, one: Size, other: Size) -> Bool {
-  @clues[one].shares_a_numbered_reference(@clues[other])
-}
-
 // Returns the near misses that have one of the wanted lines.
 fn Finder.near_misses(self, lines: [Line], wanted: Set<Size>) -> List<NearMiss> {
   claim every miss: NearMiss {
@@ -74,7 +70,7 @@ fn Finder.near_misses_at(self, book: Size, amount: Money, wanted: Set<Size>) -> 
         and miss.is_in(wanted)
         and @is_free_on(:statement, miss.statement)
         and @clues[miss.statement].amount == amount
-        and @share_a_numbered_reference(book, miss.statement) {
+        and @references(book).shares_reference_with_digit(@references(miss.statement)) {
       result.has(miss)
     }
   }
@@ -82,7 +78,10 @@ fn Finder.near_misses_at(self, book: Size, amount: Money, wanted: Set<Size>) -> 
   partners = @by_amount.get((:statement, amount)) else return []
   partners
     .map(statement => NearMiss { statement, book })
-    .filter(miss => miss.is_in(wanted) and @share_a_numbered_reference(book, miss.statement))
+    .filter(
+      miss => miss.is_in(wanted)
+        and @references(book).shares_reference_with_digit(@references(miss.statement))
+    )
 }
 
 fn without_dates_of(found: [Suggestion], doubted: Set<Size>) -> List<Suggestion> {

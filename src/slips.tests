@@ -69,6 +69,12 @@ test "punctuation within a word doesn't hide a duplicate" {
   expect changes_for(month_of([], books)).has(to(1, 0, :duplicate))
 }
 
+test "entries with one reference are duplicates at any distance only if it has a digit from 0 to 9" {
+  (reference, is_duplicate) = each(("أجر7", true), ("أجر٧", false))
+  work = month_of([], [on(1, -80, reference), on(20, -80, reference)])
+  expect changes_for(work).has(to(1, 0, :duplicate)) == is_duplicate
+}
+
 test "a weekly payment, another cheque or another customer isn't a duplicate" {
   (first, second) = each(
     (on(1, -80, "RENT"), on(8, -80, "RENT")),

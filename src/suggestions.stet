@@ -1,8 +1,7 @@
 // Finds the lines that a line might match. It only proposes: `Reconciliation.add_match` decides.
-part bundles, candidates, clear_matches, likely_matches, near_misses, payout_suggestions, references
+part bundles, candidates, clear_matches, likely_matches, near_misses, payout_suggestions
 
 import time { DayNumber }
-import unicode
 import ./entries { Entry, Side }
 import ./mistyping { retypings }
 import ./money { Money }
@@ -11,8 +10,8 @@ import ./payouts { Payouts, is_payout }
 import ./reconciliation {
   Label, Line, Mark, Payout, Reconciliation, differ_only_in_marks, keeps_fees,
 }
+import ./references { References }
 import ./subset_sum { Search }
-import ./wording
 
 // Two dates are close if a long weekend and a day or two in the post could explain the gap.
 const close_days = 5
@@ -60,106 +59,35 @@ fn Choices.new(take found: List<Suggestion>) -> Choices {
 }
 
 // What's compared of a line, worked out once.
-type Clues {
-  side: Side,
-  amount: Money,
-  day: DayNumber,
-  reference: Text,
-  // The description's phrases, and the further ones that dividing it at punctuation gives.
-  phrases: List<Text>,
-  inner_phrases: List<Text>,
-  numbers: List<Text>,
-  // Its reference, if that's a serial, and every serial within its reference or its description.
-  serial: Serial?,
-  serials: List<Serial>,
-}
+type Clues { side: Side, amount: Money, day: DayNumber, references: References }
 
 fn Clues.new(line: Line) -> Clues {
   claim result.day == line.date().day_number()
-
-  described = readings(line.entry.description)
-  phrases = phrases_in(described[0])
-  inner_phrases: List<Text> = if described is [_, punctuated] {
-    Set.of(phrases_in(punctuated)).difference(Set.of(phrases)).keys()
-  } else {
-    []
-  }
 
   Clues {
     side: line.side,
     amount: line.amount(),
     day: line.date().day_number(),
-    reference: reference_key(line.entry.reference),
-    phrases,
-    inner_phrases,
-    numbers: numbers_of(line.entry),
-    serial: serial_of(line.entry.reference),
-    serials: (readings(line.entry.reference) + described).flat_map(words => serials_in(words)),
+    references: References(line.entry),
   }
-}
-
-// A statement often has no column for references, and puts them in the description.
-fn Clues.is_named_by(self, other: Clues) -> Bool {
-  not @reference.is_empty()
-    and (@reference == other.reference
-      or other.phrases.has(@reference)
-      or other.inner_phrases.has(@reference))
-}
-
-fn Clues.shares_a_number(self, other: Clues) -> Bool {
-  @numbers.any(number => other.numbers.has(number))
-}
-
-fn Clues.shares_a_numbered_reference(self, other: Clues) -> Bool {
-  (has_digit(@reference) and @is_named_by(other))
-    or (has_digit(other.reference) and other.is_named_by(self))
-}
-
-// They share something that names one payment. A reference with no digit comes round again.
-fn Clues.is_identified_with(self, other: Clues) -> Bool {
-  @shares_a_numbered_reference(other) or @shares_a_number(other)
-}
-
-// Two different numbers are probably two different cheques.
-fn Clues.has_other_number(self, other: Clues) -> Bool {
-  not @numbers.is_empty()
-    and not other.numbers.is_empty()
-    and not @shares_a_number(other)
-    and not @is_number_named_by(other)
-    and not other.is_number_named_by(self)
-}
-
-fn Clues.is_number_named_by(self, other: Clues) -> Bool {
-  @numbers.has(@reference) and @is_named_by(other)
-}
-
-// INV-207 and INV-208 are two invoices, but a reference with other letters may be the bank's own.
-fn Clues.has_other_serial(self, other: Clues) -> Bool {
-  own = @serial else return false
-  other.serials.any(each => each.letters == own.letters and each.number != own.number)
-    and not @is_named_by(other)
-}
-
-fn Clues.disagrees_with(self, other: Clues) -> Bool {
-  @has_other_number(other) or @has_other_serial(other) or other.has_other_serial(self)
 }
 
 fn Clues.is_close_to(self, other: Clues) -> Bool { (@day - other.day).abs() <= close_days }
 
 // The amount with the reference, or with the description if there's no reference.
-type Look { amount: Money, reference: Text, phrases: List<Text> }
+type Look { amount: Money, reference: Text, description: List<Text> }
 
 fn Clues.look(self) -> Look {
   Look {
     amount: @amount,
-    reference: @reference,
-    phrases: if @reference.is_empty() { @phrases } else { [] },
+    reference: @references.key,
+    description: if @references.key.is_empty() { @references.description_key() } else { [] },
   }
 }
 
 fn grade_of(a: Clues, b: Clues) -> Grade {
-  dates_count = a.is_close_to(b) and not a.disagrees_with(b)
-  if a.is_named_by(b) or b.is_named_by(a) {
+  dates_count = a.is_close_to(b) and not a.references.disagrees_with(b.references)
+  if a.references.shares_reference(b.references) {
     return if dates_count { :reference_and_date } else { :reference }
   }
 
@@ -204,8 +132,8 @@ pub fn Finder.new(lines: [Line], rules: [Rule] = []) -> Finder {
     if not is_free[index] { continue }
     by_size.push(index)
     by_amount.get_or_insert((own.side, own.amount), []).push(index)
-    if own.side is :books and not own.reference.is_empty() {
-      by_reference.get_or_insert(own.reference, []).push(index)
+    if own.side is :books and not own.references.key.is_empty() {
+      by_reference.get_or_insert(own.references.key, []).push(index)
     }
   }
 
@@ -259,11 +187,13 @@ pub fn Finder.choices(self, index: Size) -> Choices {
   }
 }
 
+fn Finder.references(self, index: Size) -> read References { @clues[index].references }
+
 // Returns another line in the books that looks like the same entry. A reference with a number in it
 // names one entry, but one such as RENT comes round again, so then the dates have to be close.
 pub fn Finder.twin(self, index: Size) -> Size? {
   own = @clues[index]
-  is_numbered = own.reference.bytes.any(byte => byte.is_digit())
+  is_numbered = own.references.has_ascii_digit()
   alike = try @lookalikes.get(own.look())
   alike.first_where(other => other != index and (is_numbered or own.is_close_to(@clues[other])))
 }

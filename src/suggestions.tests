@@ -1,4 +1,5 @@
 import random
+import unicode
 import ./money { Amount }
 import ./plain_matching
 import ./samples {
@@ -130,11 +131,6 @@ test "a reference with no space in it is found however many parts it has" (picks
   reference = Spelling { prefix: 0, separator: 2, is_upper: true }.of(picks)
   statement = on(20, 80, description: "Paid {reference} today")
   expect choices_for(statement, [on(4, 80, reference)]).all[0].grade == :reference
-}
-
-test "an accent or a vowel sign tells two references apart" {
-  (one, other) = each(("é1", "e1"), ("e\u{301}1", "e1"), ("कि7", "का7"))
-  expect reference_key(one) != reference_key(other)
 }
 
 test "blank references aren't the same reference" {
@@ -412,15 +408,15 @@ fn tangled_month(seed: u64) -> Reconciliation {
   work
 }
 
-const references: [Str; 11] = ["", "", "", "1", "#01", "2", "A", "a", "a-2", "A1", "B1"]
-const descriptions: [Str; 8] = ["", "", "", "Sale", "Slip 001", "A 2", "Ref:A2/Bo", "1/2"]
+const tangled_references: [Str; 11] = ["", "", "", "1", "#01", "2", "A", "a", "a-2", "A1", "B1"]
+const tangled_descriptions: [Str; 8] = ["", "", "", "Sale", "Slip 001", "A 2", "Ref:A2/Bo", "1/2"]
 
 fn tangled_entry(edit rng: random.Rng, amounts: [Amount; 8]) -> Entry {
   on(
     1 + rng.below(10),
     amounts[rng.below(8)],
-    references[rng.below(11)],
-    descriptions[rng.below(8)],
+    tangled_references[rng.below(11)],
+    tangled_descriptions[rng.below(8)],
   )
 }
 
