@@ -1,6 +1,6 @@
 // Begins a month from the one before it.
 import time { YearMonth }
-import ./entries { Entry, Side }
+import ./entries { Entry }
 import ./money { Amount }
 import ./reconciliation { Line, Reconciliation, as_listed, books_opening, untouched }
 import ./tally { Tally, is_dealt_with, lead }

@@ -2,7 +2,7 @@
 part bundles, candidates, clear_matches, likely_matches, near_misses, payout_suggestions
 
 import time { DayNumber }
-import ./entries { Entry, Side }
+import ./entries { Side }
 import ./mistyping { retypings }
 import ./money { Money }
 import ./payout_rules { Rule }
