@@ -1,5 +1,7 @@
 // Reads the statement and the books from CSV files, as banks and accounting programs export them.
 // One row that can't be read refuses the whole file, since a skipped row would pass for a slip.
+part headings
+
 import csv
 import time { Date }
 import ./money { Amount }
@@ -24,42 +26,14 @@ pub type DateOrder = dmy | mdy
 
 pub data Unreadable { line: Size, reason: Text }
 
-// The position of each column that's read.
-type Columns { date: Size, references: List<Size>, description: Size?, money: MoneyColumns }
-
-type MoneyColumns = signed(Size) | split(money_in: Size, money_out: Size)
-
-fn Columns.all(self) -> List<Size> {
-  amounts: List<Size> = match @money {
-    :signed(amount) => [amount]
-    :split(money_in, money_out) => [money_in, money_out]
-  }
-
-  described: List<Size> = if @description is some(column) { [column] } else { [] }
-  [@date] + @references + described + amounts
-}
-
-// The headings that each column goes by. If a file has several, the earliest here is used.
-const date_names: List<Text> = ["date", "transaction date", "posting date", "posted date"]
-const reference_names: List<Text> = ["reference", "ref"]
-const description_names: List<Text> = ["description", "details", "payee", "name", "memo"]
-
-// None of these comes before another, since a Deposit may as well be a paying-in slip's number.
-const money_in_names: List<Text> = ["money in", "paid in", "deposit", "deposits", "receipts"]
-
-const money_out_names: List<Text> = [
-  "money out", "paid out", "withdrawal", "withdrawals", "payments",
-]
-
 pub fn read(file: [u8], side: Side, order: DateOrder? = none) -> List<Entry> {
   text = decode(file)
   var entries = List<Entry>()
   {
     // A named reader would refuse any repeated heading, even that of a column that isn't read.
     var reader = csv.reader(text, csv.guess_separator(text))
-    headings: List<Text> = if reader.next() { copy reader.row } else { [] }
+    headings = read_headings(if reader.next() { reader.row[..] } else { [] })
     columns = find_columns(headings, side)
-    check_not_repeated(headings, columns)
     while reader.next() {
       if reader.row.size != headings.size {
         fail csv.ParseError { line: reader.line, kind: :wrong_cell_count }
@@ -81,90 +55,6 @@ fn decode(file: [u8]) -> Text {
   var text = ""
   for byte in file { text.push_char(Char(byte)) }
   text
-}
-
-fn find_columns(headings: [Text], side: Side) -> Columns {
-  names = headings.map(heading => name_of(heading))
-  date = find_column(names, date_names)
-    else fail Unreadable { line: 1, reason: "there's no column called Date" }
-  Columns {
-    date,
-    references: find_references(names),
-    description: find_column(names, description_names),
-    money: find_money(headings, names, side),
-  }
-}
-
-fn check_not_repeated(headings: [Text], columns: Columns) {
-  for column in columns.all() {
-    alike = headings_among(headings, [name_of(headings[column])])
-    if alike.size == 1 { continue }
-    fail Unreadable {
-      line: 1,
-      reason: "{Set.of(alike).keys().join(" or ")} is the heading of {alike.size} columns. Rename all but one.",
-    }
-  }
-}
-
-// Returns the headings that have one of these names, as she wrote them.
-fn headings_among(headings: [Text], wanted: [Text]) -> List<Text> {
-  headings.filter(heading => wanted.has(name_of(heading))).map(heading => heading.trim())
-}
-
-fn name_of(heading: Str) -> Text { heading.trim().lower_ascii().replace("_", " ") }
-
-// Returns the columns to try, in order, for a row's reference. A Number may only count the rows, so
-// it never stands in for an empty cell.
-fn find_references(names: [Text]) -> List<Size> {
-  own = find_column(names, reference_names)
-  found: List<Size> =
-    [own, names.find("check number"), names.find("cheque number")].filter_map(each => each)
-  if found.is_empty() and names.find("number") is some(number) { [number] } else { found }
-}
-
-fn find_money(headings: [Text], names: [Text], side: Side) -> MoneyColumns {
-  if names.find("amount") is some(amount) { return :signed(amount) }
-  if (names.find("money in"), names.find("money out")) is (some(money_in), some(money_out)) {
-    return :split(money_in, money_out)
-  }
-
-  // A bank credits the shop with money that comes in, and the shop debits its own bank account.
-  (word_for_in, word_for_out) = match side {
-    :statement => ("credit", "debit")
-    :books => ("debit", "credit")
-  }
-
-  found = (
-    only_column(headings, money_in_names + [word_for_in], "the money in"),
-    only_column(headings, money_out_names + [word_for_out], "the money out"),
-  )
-  (some(money_in), some(money_out)) = found else fail Unreadable {
-    line: 1,
-    reason: "it needs a column called Amount, or Money in and Money out",
-  }
-
-  :split(money_in, money_out)
-}
-
-// Refuses the list if several columns have one of these names.
-fn only_column(headings: [Text], wanted: [Text], meaning: Str) -> Size? {
-  rivals = headings_among(headings, wanted)
-  if rivals.size > 1 {
-    fail Unreadable {
-      line: 1,
-      reason: "{rivals.join(" and ")} could each be {meaning}. Rename any that isn't.",
-    }
-  }
-
-  headings.find_where(heading => wanted.has(name_of(heading)))
-}
-
-fn find_column(names: [Text], wanted: [Text]) -> Size? {
-  for name in wanted {
-    if names.find(name) is some(position) { return position }
-  }
-
-  none
 }
 
 type Row { cells: [Text], line: Size }
