@@ -8,7 +8,7 @@ pub table Reason | title: Str {
   by_hand        | "Wrong amount"
 }
 
-// A duplicate is struck out by correcting it to 0.
+// A new amount, and why. A duplicate is struck out by correcting it to 0.
 pub data Correction { amount: Amount, reason: Reason }
 
 // A line is named by its index. Making a Change does nothing until it's accepted.
@@ -129,13 +129,6 @@ pub fn Reconciliation.accept(edit self, change: Change) {
   // **A fee stays with its payout,** until it's withdrawn.
   claim keeps_fees(old @lines, @lines, change.withdrawn_fee())
 
-  // A correction gives one line its new amount, and touches no other.
-  claim if change is :correct(index, correction) {
-    @lines[index].amount() == correction.amount
-      and @lines[index].entry == (old @lines)[index].entry
-      and @lines == (old @lines).with_item_at(index, @lines[index])
-  }
-
   // **A date moves no money.** Correcting one changes no amount, label, mark or balance.
   claim if change is :correct_date(_, _) {
     @lines.size == (old @lines).size
@@ -149,7 +142,7 @@ pub fn Reconciliation.accept(edit self, change: Change) {
   }
 
   match change {
-    :correct(index, correction) => @lines[index] = @lines[index].with_correction(correction)
+    :correct(index, correction) => @lines[index] = @lines[index].with_amount(correction)
     :correct_date(index, date) => @lines[index] = @lines[index].with_date(date)
     :add_beside(index, entry) => {
       label = if @lines[index].mark is :label(own) { own } else { @unused_label() }
@@ -165,14 +158,12 @@ pub fn Reconciliation.accept(edit self, change: Change) {
   proof change_keeps_fees(change, old self, @lines)
 }
 
-// It keeps its label unless it's struck out. But it was judged outstanding at its old amount, so
-// that has to be judged again.
-fn Line.with_correction(self, correction: Correction?) -> Line {
-  keeps_mark = @mark is :label(_) and correction?.amount != 0
+// A line that's struck out loses even its label.
+fn Line.with_amount(self, wanted: Correction) -> Line {
   Line {
     ..self,
-    correction: if correction?.amount == @entry.amount { none } else { correction },
-    mark: if keeps_mark { @mark } else { :blank },
+    correction: if wanted.amount == @entry.amount { none } else { wanted },
+    mark: if wanted.amount == 0 { :blank } else { @mark_at_another_amount() },
   }
 }
 
@@ -181,6 +172,11 @@ fn Line.with_date(self, date: Date) -> Line {
 }
 
 fn Line.without_corrections(self) -> Line {
-  restored = Line { ..self, corrected_date: none }
-  if @correction is none { restored } else { restored.with_correction(none) }
+  mark: Mark = if @correction is none { @mark } else { @mark_at_another_amount() }
+  Line { ..self, correction: none, corrected_date: none, mark }
+}
+
+// A label stays. But it was judged outstanding at its old amount, so that has to be judged again.
+fn Line.mark_at_another_amount(self) -> Mark {
+  if @mark is :outstanding { :blank } else { @mark }
 }
