@@ -166,8 +166,7 @@ pub fn App.selected_line(self) -> Size? { @cursor.line() }
 
 // Every change to the state comes through here. app_spec.stet spells out its claims.
 pub fn App.apply(edit self, action: Action) {
-  // Taking one action at a time spares this one the longer search.
-  claim books_wait_for_her(old self, action, self) by { cases action }
+  claim books_wait_for_her(old self, action, self)
   claim makes_the_change_she_picked(old self, action, self)
   claim offers_the_date_she_typed(old self, action, self)
   claim takes_the_candidate_she_picked(old self, action, self)
