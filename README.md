@@ -1,33 +1,43 @@
 # Month End Reconciliation
 
-A full-screen terminal program for explaining why a shop's books and its bank statement disagree.
-You type match labels beside the rows of the two lists. It suggests matches, finds the receipts that
-make a deposit, points out the typing slip behind a difference, and carries outstanding items into
-next month.
+This full-screen terminal program helps a shop's bookkeeper to explain, once a month, why the books
+and the bank statement disagree. It shows the two lists side by side, and you type the same label
+beside the lines that belong together. It suggests matches, finds the receipts that make one deposit,
+and points out the typing slip behind a difference. Whatever is still outstanding is carried into next
+month.
 
-## Try it
-Build it, and start the sample November. `shop` is a folder that will keep this account's months.
+## Reconcile a month
+Run these commands in this folder. The first builds the program, which can take several minutes. The
+second starts the sample November, from its two lists and the balances that are printed on its
+statement. It makes the folder `shop`, which will keep this account's months.
 
     stet release -o out/monthend
     out/monthend shop start 2026-11 --statement sample/bank-2026-11.csv \
       --books sample/books-2026-11.csv --opening 3,000.00 --closing 4,279.36
 
-1. `a` makes the clear matches, and `f` hides them.
-2. `m` and Enter match the counter deposit with its three receipts.
-3. `m` now offers two equally good gift vouchers. Enter takes Ann's.
-4. `h` shows three slips, and `y` accepts one. Do that three times, and then press `a` again.
-5. `b` and `y` add the bank's fee to the books.
-6. Tab goes to the books, where `o` and `o` mark the last two lines as outstanding. It's reconciled.
-7. `s` saves a report, and `q` quits.
+The statement is on the left, and the books are on the right. The top row counts the lines that you
+have yet to explain, and the month is reconciled when there are none.
 
-Your work is saved as you go. To reopen the latest month, print it, or go on to the next:
+1. Press `a` to make the matches that leave nothing to choose, and `f` to hide them.
+2. The cursor is now on a counter deposit. Press `m` and Enter to match it with its three receipts.
+3. Press `m` again. Two gift vouchers are equally good for the transfer, and Enter takes Ann's.
+4. Press `h` to see three typing slips in the books, and `y` to correct the first. Do the same for the
+   other two, and then press `a` to match the corrected lines.
+5. The bank's fee isn't in the books. Press `b` and `y` to add it.
+6. Press Tab to go to the books. The bank hasn't seen their last two lines yet, so press `o` twice to
+   mark them as outstanding. The month is now reconciled.
+7. Press `s` to save a report in `shop/2026-11.txt`, and `q` to quit.
+
+Your work is saved as you go, and your own files are never changed. The report lists your corrections,
+for you to copy into your accounts. These commands reopen the latest month, print its report, and start
+December with the two outstanding items:
 
     out/monthend shop
     out/monthend shop report
     out/monthend shop start 2026-12 --statement sample/bank-2026-12.csv \
       --books sample/books-2026-12.csv --closing 5,450.16
 
-`out/monthend shop open 2026-11` shows an earlier month, which can no longer be changed.
+After that, `out/monthend shop open 2026-11` shows November, which can no longer be changed.
 
 If a month's file is changed or restored after the next one has begun, the two may stop joining up.
 The later month then has a warning on its screen and in its report, which lists the balances and
@@ -50,14 +60,11 @@ outstanding items that differ. It's only a warning, and you can carry on.
 | `f`, `u` | Show only what's still to do, and undo |
 | `s`, `?`, `q` | Save with a report, list the keys, and quit |
 
-A label has up to five letters from A to Z or digits, in either case, and spaces are left out. Any other,
-such as one with é, is refused with the reason when you finish it. Until then, Backspace can mend it.
-
 ## Your own lists
-Each is a CSV file of that month's lines, with a row of headings. It needs a Date, and either an
+Each list is a CSV file of that month's lines, with a row of headings. It needs a Date, and either an
 Amount, in which money out is negative, or Money in and Money out. Reference and Description are
 optional, and other columns are ignored. Dates look like 2026-11-30, or else add `--dates dmy` or
-`--dates mdy`. They have to be two different files.
+`--dates mdy`. The two lists have to be different files.
 
 These are all the headings that are read. Case doesn't matter, and `_` counts as a space.
 
@@ -80,12 +87,8 @@ Where both are filled, Reference is used. Number is read only in a list that has
 A list is refused if the heading of a column that's read comes twice, in whatever case. Any other
 heading may be repeated, as Deposit may be in a list that has an Amount.
 
-`--opening` and `--closing` are the balances printed on the statement. The books are taken to open
-where the last month left them, or in the first month where the statement does. Give
-`--books-opening` to check that too, and any gap becomes a line to explain.
-
-Your files are never changed. Corrections are listed in the report, for you to copy into your
-accounts.
+The books are taken to open where the last month left them, or in the first month where the statement
+does. Give `--books-opening` to check that, and any gap becomes a line to explain.
 
 ## A wrong date
 Press `d` on an entry in the books, and type its date as 2026-11-04. Enter shows the old date and the
@@ -94,7 +97,7 @@ its new place with a `*`, keeps its label or mark, and is suggested by its new d
 both dates.
 
 To take back just the date, type the one that was first written. `w` takes back a corrected amount
-with it. There are no hints about dates.
+with it.
 
 ## Payouts
 Card takings reach the bank less a fee, and a week's cash goes in as one sum. Say once how yours are
@@ -122,32 +125,65 @@ A reference is looked for in the other line's reference and description, whateve
 and punctuation, so INV-207 is found in `TRANSFER REF:INV207`. Close dates count for nothing if the
 lines have different cheque numbers, or the same letters with different numbers, as INV-207 and
 INV-208 do. A reference with no digit, such as WAGES, comes round again, so on that alone `a` only
-pairs two lines within five days. A bundle of entries with one reference is matched at any distance,
-whatever that reference is.
+pairs two lines within five days.
 
 If two lines have the same reference, with a digit in it, and swapped digits or a reversed sign keep them
 apart, `h` says so even if one of them has another match by close dates. While it does, `a` pairs neither
 line by its date alone, though `m` still offers that. A match by a reference or as a payout stops the hint.
-It has to be the same reference, so this doesn't cover `1042` against `CHQ 1042`, or a cheque's number that's
-only in both descriptions.
 
-These rules don't recognize:
-- **A reference that's run into other letters or digits.** INV207 isn't found in `REFINV207` or
-  `INV207LIND`. Nor is it in `INV207/208` or `INV207/12`, where the mark is between two digits, and
-  so part of another number.
-- **Other zeros, or another abbreviation.** INV-207 isn't found in `INV-0207`, `INVOICE 207` or `207`.
-- **Part of a Reference column,** such as INV-207 in `INV-207 LIND`. That column has to be equal.
-- **A reference of more than four words,** unless it's written with no space and has one on each side.
-- **Two invoices whose letters differ.** INV-208 doesn't disagree with `INVOICE 207`, `INV NO 207`,
+## Limits
+**Lists**
+- The lists are copied in when a month starts. To use a new export, remove that month's file and begin
+  again.
+- An amount has at most two places after a decimal point, and is under ten billion.
+- Two lone quotes swallow a row. If two rows each have just a ditto mark (`"`) as their description,
+  they're read as one entry with the second amount, and there's no warning.
+
+**References.** Where no disagreement is recognized, `a` may match two lines by their amount and close
+dates, and so tick off the wrong cheque or invoice.
+- A reference isn't found if it's run into other letters or digits. INV207 isn't found in `REFINV207` or
+  `INV207LIND`, or in `INV207/208` or `INV207/12`, where the mark is between two digits.
+- Other zeros and abbreviations aren't recognized. INV-207 isn't found in `INV-0207`, `INVOICE 207` or `207`.
+- A Reference column has to be equal as a whole, so INV-207 isn't found in one that says `INV-207 LIND`.
+- A reference of more than four words is found only if it's written with no space, and has one on each side.
+- Two invoices don't disagree if their letters differ, as INV-208 does from `INVOICE 207`, `INV NO 207`,
   `REFINV207` or a bare `207`.
-- **Two invoices, if neither is a reference of just letters and then digits.** INV-207A doesn't
+- Nor do they disagree unless one is a reference of just letters and then digits. INV-207A doesn't
   disagree with INV-208A, and two that are both only in descriptions aren't compared.
-- **A cheque's number,** unless it's the whole reference, or is the word after cheque, check or chq
+- A cheque's number is recognized only as the whole reference, or as the word after cheque, check or chq
   (and any "no" or "number"). Cheque 1041 doesn't disagree with `CHQ1042` or `CHEQUE PAID 1042`.
-- **A reference that has a digit and still comes round again,** such as FLAT2. `a` matches that at any
-  distance.
 
-Where no disagreement is recognized, `a` may still match two lines by their amount and close dates.
+**Matches and hints**
+- `a` matches on a reference with a digit at any distance, even one that comes round again, such as
+  FLAT2. A short one is found in ordinary words, so receipt 3 can be matched with `TRANSFER 3 NOV`.
+- `a` matches a bundle of entries with one reference at any distance, even if that's WAGES, and whatever
+  other references its lines have.
+- A bundle without a reference has two to five entries of one sign, from the day of the statement's line
+  or the seven before it. The search stops at 100 bundles or a fixed amount of work, and says so.
+- `a` holds back for a slip only if the two lines have the same reference (rule 13 in NOTES.md). That
+  doesn't cover `1042` against `CHQ 1042`, or a cheque's number that's only in both descriptions, so
+  there a match by close dates can still hide the slip.
+- Slips are looked for only in the books' amounts, one to a line. There are no hints about dates.
+- If you move an entry's date into next month, mark it as outstanding and copy that date into your
+  accounts, next month gets it twice: once carried in, and once in the new export. It's hinted at as a
+  duplicate. If you accept that, the report tells you to strike out an entry that you have only once.
+
+**The screen**
+- A label has up to five letters from A to Z or digits, in either case, and spaces are left out. Any other,
+  such as one with é, is refused with the reason when you finish it. Until then, Backspace can mend it.
+- Undo goes back up to 100 steps, within one sitting.
+- Turning the mouse wheel over the other list can leave a stray ▸ beside a line that isn't suggested. It
+  goes at the next key, and no work is changed.
+- Long descriptions are cut short, so two candidates in `m` can look the same.
+
+**Files**
+- If a month's file is removed while it's open, the screen still says "saved". It's written again at your
+  next change or by `s`, but if you just quit, the month is gone.
+- `s` replaces the month's report without asking, so anything that you've added to that file is lost.
+- An edit by hand that leaves a month's file well formed isn't noticed. If it changes an amount on the
+  statement, the month can reconcile at a balance that isn't the `--closing` that you gave.
+- A save first checks that nothing else has changed the month's file, but a change in the moment between
+  that check and the write is lost.
 
 ## What's proved
 The numbers are those of the rules in NOTES.md. The proofs are about calls that return, and don't
