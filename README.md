@@ -185,140 +185,43 @@ dates, and so tick off the wrong cheque or invoice.
 - A save first checks that nothing else has changed the month's file, but a change in the moment between
   that check and the write is lost.
 
-## What's proved
-The numbers are those of the rules in NOTES.md. The proofs are about calls that return, and don't
-rule out a panic. A line is *free* if it has no label or mark, and isn't 0.00.
+## What's proved, and what's only tested
+The numbers are those of the rules in NOTES.md. The proofs are about calls that return, so they don't
+rule out a panic. They take as right the program's reading of a line: its amount, its references, a
+rule's words, and which references disagree. A line is *free* if it has no label or mark, and isn't 0.00.
 
-Reading a line for matching is only tested: taking its amount, finding its references and a rule's
-words, and deciding which references disagree or have a digit. The proofs of ties, false ticks and
-payouts take the program's own answers to those as right.
+- **Matches (1 and 2).** A line counts as matched exactly when the two sides of its label agree to the
+  cent, and it has room for only one label. `a` leaves your own labels and marks alone.
+- **Ties (3).** A free line is offered every free line on the other side that has its amount, and every
+  bundle with one reference that it's in. Those that tie for the top rank all count as the best. `a` makes
+  a match only if none of its lines has another such candidate with evidence as good. Grading the evidence,
+  and finding other bundles, are only tested.
+- **The books (4 and 10).** No amount or date changes unless you accept a change with `y`, or undo.
+  Accepting makes just the selected change, and never alters the statement's entries. Correcting a date
+  changes no amount, label, mark or balance. Finding slips, and describing the change, are only tested.
+- **The difference (5).** The unexplained difference is what the lines that are neither matched nor
+  outstanding add up to. A month is reconciled only when there are none, apart from lines of 0.00.
+- **Next month (6).** It starts only from a reconciled month, and gets each outstanding item once. Both
+  balances open where they closed, unless `--books-opening` gives the books another. The comparison of two
+  months finds a break exactly when there is one. Finding the months, and showing the warning, are only tested.
+- **Saving (7).** Starting a month never replaces a file. A save replaces one only after finding this
+  window's own work in it, and no later month in the folder. That the lock keeps a second copy out, and that
+  a saved file reads back, are only tested, also with a failing disk, a kill and a power cut.
+- **False ticks (8).** `a` never pairs one line with another by their dates if their references disagree,
+  or if they're more than five days apart. This doesn't cover bundles.
+- **Payouts (3 and 9).** The payouts that are found are exactly those that your rules describe, and `p`
+  offers none that shares a line with another. A fee is added only when you accept its payout, and is
+  exactly what the takings exceed it by. That `p` lists every payout that it could is only tested.
+- **Labels (12).** A label that you finish goes beside the line whole, or changes nothing. That a good one
+  is accepted, and that you're told why any other isn't, are only tested.
+- **Hidden slips (13).** If a slip keeps a free statement line from an unlabelled entry, and they share a
+  reference with a digit, `a` pairs neither on dates alone unless one has a likely match by more than dates.
+  Working out which amounts are a slip apart, finding those matches, and showing the hint are only tested.
 
-**Matches (1 and 2)**
-- A line counts as matched exactly when the two sides of its label agree to the cent. A line has
-  room for only one label.
-- Taking a suggestion gives a new label to just the lines of the one that's selected, and none of
-  them had a mark. One with a fee is only put to you.
-- `a` changes no label or outstanding mark of yours, and adds no line to a label that's in use.
-- An action that writes or clears a mark touches only the line under the cursor.
+Some rules are checked each time that they apply. A suggestion's lines are checked to be free and to
+agree when it's taken, and a mark or a correction is checked not to touch a match that has a fee. A month's
+file is checked as it's read, and refused if it's damaged or is another month's.
 
-**Ties (3)**
-- A free line is offered every free line on the other side that has its amount, and every bundle
-  with one reference that it's in. Suggestions that tie for the top rank all count as the best.
-- `a` makes a match only if none of its lines has another such pair or bundle with evidence as good,
-  among the lines that are still free. Of two lines that are exactly alike, it never picks one.
-- The suggestions are always those of the current work, and of the line under the cursor.
-- *Only tested:* that evidence is graded and ranked as NOTES.md says, the search for bundles
-  without a reference, and that `a` makes every match that it could. These are compared with a
-  model that tries every group of lines, on small generated months.
-
-**False ticks (8)**
-- `a` never pairs two lines by their dates if their references disagree, or if they're more than five
-  days apart. It then pairs them only if one names the other's reference, and they share a cheque's
-  number or a reference with a digit.
-- That covers only one line against one. `a` can match a bundle with one reference whatever its dates,
-  and whatever other references its lines have.
-
-**Hidden slips (13)**
-- Say that swapped digits or a reversed sign keep a free statement line from an entry with no label,
-  and they share a reference with a digit. Then `a` pairs neither on dates alone, unless one of them
-  still has a pair by reference, a bundle with one reference or a payout at that moment.
-- *Only tested:* working out which amounts are a slip apart and which lines have those other matches,
-  that `h` has the hint whenever `a` holds back, and that `a` makes its other matches first.
-
-**Labels (12)**
-- Each character that's added to a label is kept, in upper case, unless it's a space. A finished label
-  that isn't empty either goes beside the line whole, or changes nothing. One that's kept has at most
-  five characters, all letters from A to Z or digits.
-- *Only tested:* that the keys reach the label, Backspace, that a good label is accepted, and that
-  you're told why any other isn't.
-
-**The books (4 and 10)**
-- No action changes a line, an amount or a date, except accepting a change that's under review, and undo.
-- The screen accepts a change only on `y`. That makes the selected change, and no other: one entry
-  is corrected, added or taken back, or payouts are taken. It never changes the statement.
-- When you type a real date, you're asked to accept that date for the line under the cursor. Anything
-  else is refused. Accepting changes that line's date, and no amount, label, mark, or opening or
-  closing balance. No line of the statement ever has a corrected date.
-- Correcting an amount leaves the date alone. Withdrawing gives back the date and the amount first
-  written, and keeps the label or mark if only the date was corrected. An entry that `b` added is
-  removed instead.
-- What's proved of payouts and of false ticks goes by an entry's corrected date.
-- Undo gives back the version from before the last change, and so on back. Only the oldest version
-  is ever dropped to make room.
-- Only the latest month is reopened to changes. No action changes a month that's open as carried
-  forward.
-- *Only tested:* that `e`, `b` and `w` ask about the right line and amount, that the dialog describes
-  the change that `y` makes, and finding the slips. The hints are compared with the same model as the
-  suggestions. Also that `d` is refused just where `e` is, and that the lists, the other suggestions,
-  the hints and the report go by a corrected date.
-
-**Payouts (3 and 9)**
-- The payouts that are found are exactly those that your rules describe: their lines, their dates and
-  their fee's rounded limits. A free line is offered each one that it's in, and nothing else as a payout.
-- No line of a payout that `p` puts to you is in another payout, or in other lines' pair or bundle
-  with better evidence.
-- Accepting payouts gives each a new label, on just its lines. Each whose takings aren't equal to it
-  gets one fee, for exactly the excess, with its date and label. No other change adds a fee.
-- A match that has a fee stays exactly as it is until you withdraw the fee or undo, and no change
-  leaves a fee outside a match. That rests on a check at each change, listed below.
-- Withdrawing a fee removes it and takes its label off the other lines, and changes no other line.
-- Adding or removing a rule changes no line. Only those two and undo change the rules, and next month
-  begins with the same ones.
-- *Only tested:* reading a typed rule, the dialog, the refusals and the report. Also that the same lines
-  are offered once, that `p` lists every payout that it could, that `a` and the hints treat payouts as
-  NOTES.md says, and that nothing differs without rules. Those four are compared with the model.
-
-**The difference (5)**
-- The unexplained difference is what the lines that are neither matched nor outstanding add up to. A
-  month counts as reconciled only when there are none, apart from lines of 0.00.
-- The number of lines to go, and each side's closing balance, outstanding total and unmatched total,
-  are what its lines make them. The figures that the screen is given are always those of the current
-  work.
-- *Only tested:* drawing those figures, and the report. Both are read back and compared with a plain
-  model, on generated months.
-
-**Next month (6)**
-- A new month has just the rows that were read from the two lists, each on its own side and
-  unmarked, and then each outstanding item of the latest month once, at its corrected date and amount.
-  `--books-opening` can add one line, for the gap.
-- Next month starts only from a reconciled one. Both balances open where they closed, unless
-  `--books-opening` gives the books another.
-- A month counts as following the one before exactly when it was begun from that month's two closing
-  balances and just its outstanding items. One more carried line is allowed, if it comes last and has
-  the date and words of a `--books-opening` gap. A month that has just been begun without a gap follows.
-- Each time a month is opened or reported, it's compared with the latest earlier month in the folder.
-  Only a new comparison can bring on the warning or take it off.
-- *Only tested:* reading the lists, finding the latest month in the folder, and the checks on the
-  order of months and the statement's balances. Also showing the warning and its details, that
-  neither a declared gap nor your work within the month brings it on, and that a month goes unchecked
-  only if the earlier one can't be read.
-
-**Saving (7)**
-- The program writes only a month's file, its report and the folder, and saves only through the
-  folder's lock. A month goes to its own file, whole, and starting one never replaces a file.
-- A save replaces a file only after finding that it holds what this window opened, saved or tried to
-  save, and that the folder has no later month.
-- No action changes which month is open. After any change, the work counts as saved only once that
-  very work has been written.
-- A reconciliation's JSON decodes to the same reconciliation.
-- *Only tested:* that the lock keeps a second copy out, that a saved file reads back, reading what's
-  in the folder before a save, that a window saves only the month that it opened, and that saves are
-  made on time. Saving and starting a month are tried with a failing disk, a kill, a power cut and two
-  copies at once, and saving with files that are replaced, damaged or removed meanwhile.
-
-## What's checked as it runs
-- Before a month is started, its two lists are checked to be different files.
-- A suggestion's lines are checked to be free and to agree to the cent each time that it's taken, by
-  you, by `a` or by `p`. A payout's are checked with its fee.
-- Before any mark or correction is made, it's checked not to touch a match that has a fee.
-- Before each save, the folder is checked to be still the one that was locked, and the month's file
-  to be as this window left it. Before a report, any file of that name is checked to be an earlier
-  report. A change in the moment between a check and the write is still lost.
-- A month's file is checked as it's read, and refused if it's malformed, is another month's, or has
-  a correction on the statement or a fee outside a match. An edit by hand that leaves it well formed
-  isn't noticed when it's opened.
-
-## What else is only tested
-Which columns are read, and which lists are refused for their headings (11), on generated headings.
-The other keys, the cursor and the layout of the screen. The built program is run on the tours above,
-and on months of 10,000 lines.
+Reading the lists and choosing their columns (11), the other keys, the screen and the report are only
+tested. The suggestions, the hints and the figures are compared with slow, plain models on small generated
+months. The built program is run on the two tours above, and on months of 10,000 lines.
