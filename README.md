@@ -205,22 +205,22 @@ rule's words, and which references disagree. A line is *free* if it has no label
   balances open where they closed, unless `--books-opening` gives the books another. The comparison of two
   months finds a break exactly when there is one. Finding the months, and showing the warning, are only tested.
 - **Saving (7).** Starting a month never replaces a file. A save replaces one only after finding this
-  window's own work in it, and no later month in the folder. That the lock keeps a second copy out, and that
-  a saved file reads back, are only tested, also with a failing disk, a kill and a power cut.
+  window's own work in it, and no later month in the folder. Reading the folder and its files, and that the
+  lock keeps a second copy out, are only tested. Saving is tried with a failing disk, a kill and a power cut.
 - **False ticks (8).** `a` never pairs one line with another by their dates if their references disagree,
   or if they're more than five days apart. This doesn't cover bundles.
 - **Payouts (3 and 9).** The payouts that are found are exactly those that your rules describe, and `p`
-  offers none that shares a line with another. A fee is added only when you accept its payout, and is
-  exactly what the takings exceed it by. That `p` lists every payout that it could is only tested.
-- **Labels (12).** A label that you finish goes beside the line whole, or changes nothing. That a good one
-  is accepted, and that you're told why any other isn't, are only tested.
-- **Hidden slips (13).** If a slip keeps a free statement line from an unlabelled entry, and they share a
-  reference with a digit, `a` pairs neither on dates alone unless one has a likely match by more than dates.
-  Working out which amounts are a slip apart, finding those matches, and showing the hint are only tested.
+  offers none that shares a line with another. Accepting a payout adds a fee of exactly what the takings
+  exceed it by, and no other change makes one. That `p` lists every payout that it could is only tested.
+- **Labels (12).** A label that you finish goes beside the line whole, or changes nothing. That your keys
+  reach it, that a good one is accepted, and that you're told why any other isn't, are only tested.
+- **Hidden slips (13).** If swapped digits or a reversed sign keep a free statement line from an unlabelled
+  entry, and they share a reference with a digit, `a` pairs neither on dates alone unless one has a match by
+  a reference or a payout. Spotting the slip, finding those matches, and showing the hint are only tested.
 
 Some rules are checked each time that they apply. A suggestion's lines are checked to be free and to
 agree when it's taken, and a mark or a correction is checked not to touch a match that has a fee. A month's
-file is checked as it's read, and refused if it's damaged or is another month's.
+file is checked as it's read, and refused if it's malformed or is another month's.
 
 Reading the lists and choosing their columns (11), the other keys, the screen and the report are only
 tested. The suggestions, the hints and the figures are compared with slow, plain models on small generated
