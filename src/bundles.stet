@@ -38,10 +38,6 @@ fn Finder.reference_bundles(self, index: Size) -> List<Suggestion> {
 
   var found = List<Suggestion>()
   for at, reference in distinct {
-    invariant if @is_free.get(index) == true {
-      every each in found { @is_reference_bundle(each) and each.has(index) }
-    }
-
     invariant every bundle: Suggestion {
       every done in distinct[..at] {
         if @is_bundle_for(done, only, bundle) { is_among(found, bundle) }

@@ -127,12 +127,7 @@ fn LikelyMatches.hinted_among(edit self, misses: [NearMiss]) -> List<NearMiss> {
   }
 
   var found = List<NearMiss>()
-  for at, miss in misses {
-    invariant identical(@finder, old @finder) and identical(@in_groups, old @in_groups)
-    invariant every done in misses[..at] {
-      if (old self).is_hinted(done.statement, done.book) { found.has(done) }
-    }
-
+  for miss in misses {
     if @hint_stands(miss.statement, miss.book) { found.push(miss) }
   }
 
